@@ -1,8 +1,10 @@
 // What the directory keeps: three kinds of record, their fields, and the values that those take.
-import time
 
-// A calendar day, counted from January 1, 1970.
-pub type Day = time.DayNumber
+// Days are counted from January 1, 1970. These are the ends of the years 0 to 9999.
+pub const first_day = -719_528
+pub const last_day = 2_932_896
+
+pub type Day = Int where first_day <= it <= last_day
 
 // Records are numbered in the order that they were added, whatever their kind.
 pub type Id = Size
