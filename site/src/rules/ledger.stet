@@ -25,6 +25,11 @@ pub fn Ledger.value(self, id: Id, field: Field, day: Day) -> Value {
   (@timeline(id, field) else return :blank).value(day)
 }
 
+// Returns the value that was in force on the eve of this day.
+pub fn Ledger.value_before(self, id: Id, field: Field, day: Day) -> Value {
+  @value(id, field, Day.of(day - 1) else return :blank)
+}
+
 pub fn Ledger.link(self, id: Id, field: Field, day: Day) -> Id? { @value(id, field, day).target() }
 
 pub fn Ledger.is_active(self, id: Id, day: Day) -> Bool { @value(id, :status, day) is :active }
@@ -81,11 +86,8 @@ pub fn Ledger.days_of(self, id: Id) -> Set<Day> {
 
 // A value starts on the day of its entry, and carries over to each day that has none.
 pub proof fn carries_over(ledger: Ledger, spot: Spot) {
-  claim ledger.value_at(spot) == match (ledger.entry(spot), Day.of(spot.day - 1)) {
-    (some(entry), _) => entry.value
-    (none, some(eve)) => ledger.value(spot.id, spot.field, eve)
-    (none, none) => Value.blank
-  }
+  spec carried = ledger.value_before(spot.id, spot.field, spot.day)
+  claim ledger.value_at(spot) == (ledger.entry(spot)?.value else carried)
 
   if ledger.timeline(spot.id, spot.field) is some(line) { timeline.carries_over(line, spot.day) }
 }
