@@ -34,6 +34,18 @@ pub fn Ledger.link(self, id: Id, field: Field, day: Day) -> Id? { @value(id, fie
 
 pub fn Ledger.is_active(self, id: Id, day: Day) -> Bool { @value(id, :status, day) is :active }
 
+// Whether this record has such a field, and the field takes such a value.
+pub fn Ledger.fits(self, id: Id, field: Field, value: Value) -> Bool {
+  kind = @kind(id) else return false
+  if field is :status { return value is :active | :ended }
+  kind.fields().has(field) and match value {
+    :blank => true
+    :text(text) => field.links_to is none and not text.is_blank()
+    :link(target) => field.links_to is some(wanted) and @kind(target) == wanted
+    :active | :ended => false
+  }
+}
+
 // Whether a spot comes before a change on `changed`, or after a later entry has taken over from it.
 pub spec fn Ledger.is_out_of_reach(self, changed: Day, spot: Spot) -> Bool {
   spot.day < changed or any next: Day {

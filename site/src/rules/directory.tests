@@ -1,0 +1,116 @@
+import ./fixtures { ada, bo, change, chief, clerk, cy, di, head, lead, small_office }
+
+test "an edit that's harmless now is refused if it loops with a planned one" {
+  var staff = small_office()
+  staff.record(change(10, lead, :reports_to, :link(chief)))
+  staff.record(change(500, head, :reports_to, :link(lead)))
+  before = staff
+  expect staff.record(change(20, lead, :reports_to, :link(head))) fails :clash(
+    Clash { day: 500, .. },
+    _,
+  )
+  expect staff == before
+}
+
+test "erasing or postponing the entry that averts a loop is refused" {
+  var staff = small_office()
+  staff.record(change(10, lead, :reports_to, :link(chief)))
+  staff.record(change(50, head, :reports_to, :link(lead)))
+  averting = Spot { id: lead, field: :reports_to, day: 10 }
+  expect staff.erase([averting]) fails :clash(Clash { day: 50, .. }, _)
+  expect staff.move([averting], 51) fails :clash(Clash { day: 50, .. }, _)
+  staff.move([averting], 50)
+  expect staff.ledger.link(lead, :reports_to, 49) == head
+}
+
+test "a move doesn't write over another entry" {
+  var staff = small_office()
+  staff.record(change(10, ada, :location, :text("Leeds")))
+  staff.record(change(20, ada, :location, :text("Oslo")))
+  expect staff.move([Spot { id: ada, field: :location, day: 10 }], 20) fails :day_taken(_)
+}
+
+test "two people can swap positions in one change" {
+  var staff = small_office(), swap = change(10, cy, :position, :link(clerk))
+  expect staff.record(swap) fails :clash(_, _)
+  swap.values[(di, :position)] = :link(lead)
+  staff.record(swap)
+}
+
+test "a value has to suit its field" {
+  var staff = small_office()
+  expect staff.record(change(1, ada, :position, :link(bo))) fails :misfit
+  expect staff.record(change(1, ada, :reports_to, :link(head))) fails :misfit
+  expect staff.record(change(1, ada, :name, :text(" "))) fails :misfit
+  expect staff.record(change(1, 99, :name, :text("Nobody"))) fails :misfit
+}
+
+type Week = Int where 0 <= it <= 5
+type Post = Int where 1 <= it <= 4
+type Step = point(Post, Week, Post?) | erase(Post, Week) | move(Post, Week, Week)
+
+// The model is a plain table of reporting lines, which it tries on every day for every position.
+type Lines = Map<(Id, Day), Id?>
+
+fn model_boss(lines: Lines, position: Id, day: Day) -> Id? {
+  for earlier in reverse 0..=day {
+    if lines.get((position, earlier)) is some(boss) { return boss }
+  }
+
+  none
+}
+
+fn model_has_loop(lines: Lines) -> Bool {
+  for day in 0..=6 {
+    for start in 1..=4 {
+      var at: Id? = start
+      for _ in 0..5 { at = model_boss(lines, at else break, day) }
+      if at is not none { return true }
+    }
+  }
+
+  false
+}
+
+fn model_step(take lines: Lines, step: Step) -> Lines? {
+  match step {
+    :point(id, day, boss) => lines[(id, day)] = boss.map(it => Id(it))
+    :erase(id, day) => _ = try lines.swap_remove((id, day))
+    :move(id, from, to) => {
+      boss = try lines.swap_remove((id, from))
+      if lines.has((id, to)) { return none }
+      lines[(id, to)] = boss
+    }
+  }
+
+  if model_has_loop(lines) { none } else { lines }
+}
+
+fn is_accepted(edit staff: Directory, step: Step) -> Bool {
+  match step {
+    :point(id, day, boss) =>
+      staff.record(change(day, id, :reports_to, boss.map(it => Value.link(it)) else :blank))
+    :erase(id, day) => staff.erase([Spot { id, field: :reports_to, day }])
+    :move(id, day, to) => staff.move([Spot { id, field: :reports_to, day }], to)
+  } catch _ {
+    return false
+  }
+
+  true
+}
+
+test "it takes and refuses the same edits as a plain model" (steps: List<Step>) {
+  var staff = small_office(), lines = Lines()
+  for position in [head, lead, clerk] { lines[(position, 0)] = position - 1 }
+  for step in steps {
+    expected = model_step(lines, step)
+    expect is_accepted(edit staff, step) == (expected is not none)
+    lines = expected else lines
+  }
+
+  for day in 0..=6 {
+    for id in 1..=4 {
+      expect staff.ledger.link(id, :reports_to, day) == model_boss(lines, id, day)
+    }
+  }
+}

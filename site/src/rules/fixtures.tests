@@ -1,0 +1,42 @@
+// A small organization for the rules' tests. It all starts on day 0.
+//
+//     Chief (Ada) ← Head (Bo) ← Lead (Cy) ← Clerk (Di)
+import ./directory { Change, Directory }
+import ./schema { Day, Field, Id, Kind, Value }
+
+pub const office: Id = 0
+pub const chief: Id = 1
+pub const head: Id = 2
+pub const lead: Id = 3
+pub const clerk: Id = 4
+pub const ada: Id = 5
+pub const bo: Id = 6
+pub const cy: Id = 7
+pub const di: Id = 8
+
+pub fn change(day: Day, id: Id, field: Field, value: Value) -> Change {
+  Change { day, values: Map.of_pairs([((id, field), value)]) }
+}
+
+pub fn add(edit staff: Directory, kind: Kind, name: Str, links: [(Field, Id)], day: Day = 0) {
+  id = staff.next_id()
+  var start = Change { ..change(day, id, :status, :active), adds: kind }
+  start.values[(id, :name)] = :text(name)
+  for (field, target) in links { start.values[(id, field)] = :link(target) }
+  staff.record(start)
+}
+
+pub fn small_office() -> Directory {
+  var staff = Directory()
+  add(edit staff, :department, "Office", [])
+  add(edit staff, :position, "Chief", [(:department, office)])
+  for (title, boss) in [("Head", chief), ("Lead", head), ("Clerk", lead)] {
+    add(edit staff, :position, title, [(:department, office), (:reports_to, boss)])
+  }
+
+  for (name, position) in [("Ada", chief), ("Bo", head), ("Cy", lead), ("Di", clerk)] {
+    add(edit staff, :person, name, [(:position, position)])
+  }
+
+  staff
+}
