@@ -34,6 +34,14 @@ pub fn Ledger.link(self, id: Id, field: Field, day: Day) -> Id? { @value(id, fie
 
 pub fn Ledger.is_active(self, id: Id, day: Day) -> Bool { @value(id, :status, day) is :active }
 
+pub fn Ledger.ids(self, kind: Kind) -> List<Id> {
+  List.filled_by(@records.size, id => Id(id)).filter(id => @kind(id) == kind)
+}
+
+pub fn Ledger.active(self, kind: Kind, day: Day) -> List<Id> {
+  @ids(kind).filter(id => @is_active(id, day))
+}
+
 // Whether this record has such a field, and the field takes such a value.
 pub fn Ledger.fits(self, id: Id, field: Field, value: Value) -> Bool {
   kind = @kind(id) else return false

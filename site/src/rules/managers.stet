@@ -1,0 +1,103 @@
+// Who manages whom on one day, including who acts while a position is vacant.
+import ./org { Org }
+import ./schema { Id }
+
+// Returns whoever answers for a position: its holder, or else its stand-in, or else whoever answers
+// for the position above it.
+pub fn in_charge(org: Org, position: Id) -> Id? {
+  claim result == nearest_occupant(org, position)
+  claim terminates
+
+  var at = position
+  loop {
+    invariant nearest_occupant(org, at) == nearest_occupant(org, position)
+    decreases level_of(org, at)
+
+    seat = try org.seats.get(at)
+    if seat.occupant() is some(person) { return person }
+    at = try seat.boss
+  }
+}
+
+spec fn level_of(org: Org, position: Id) -> Int { org.seats.get(position)?.level else 0 }
+
+spec fn nearest_occupant(org: Org, position: Id) -> Id? {
+  claim if result is some(person) { reaches(org, person, level_of(org, position)) }
+  decreases level_of(org, position)
+
+  seat = try org.seats.get(position)
+  seat.holder else seat.stand_in else nearest_occupant(org, try seat.boss)
+}
+
+// Whether someone occupies a position at this level or a higher one.
+spec fn reaches(org: Org, person: Id, level: Int) -> Bool {
+  any _, seat in org.seats { seat.occupant() == person and seat.level <= level }
+}
+
+// Someone who stands in above their own level takes on that position's reporting line. Otherwise
+// they'd be managing their own manager. At the same level, their own position comes first.
+fn highest_seat(org: Org, person: Id) -> Id? {
+  claim if result is some(id) {
+    org.seats.get(id)?.occupant() == person and not reaches(org, person, level_of(org, id) - 1)
+  }
+
+  var highest: Id? = none, level = 0
+  for id, seat in org.seats {
+    invariant if highest is some(best) {
+      org.seats.get(best) is some(it) and it.level == level and it.occupant() == person
+    }
+
+    invariant every other, it in org.seats {
+      if not _rest.has(other) and it.occupant() == person {
+        highest is not none and level <= it.level
+      }
+    }
+
+    if seat.occupant() != person { continue }
+    if highest is none or seat.level < level or (seat.level == level and seat.holder == person) {
+      (highest, level) = (id, seat.level)
+    }
+  }
+
+  highest
+}
+
+// `position` is the one that's reported to. A manager who doesn't hold it is acting.
+pub data Manager { person: Id, position: Id, is_acting: Bool }
+
+pub fn manager_of(org: Org, person: Id) -> Manager? {
+  // A manager is always higher up than the person is, in any of their positions.
+  claim every level: Int {
+    if result is some(manager) and reaches(org, person, level) {
+      reaches(org, manager.person, level - 1)
+    }
+  }
+
+  position = try org.seats[try highest_seat(org, person)].boss
+  manager = try in_charge(org, position)
+  Manager { person: manager, position, is_acting: org.seats[position].holder is none }
+}
+
+// Stand-ins can't make a loop among people: there's no group in which everyone's manager is in that
+// same group. So nobody manages themselves, directly or through others.
+pub proof fn people_never_loop(org: Org, ring: [Id]) {
+  claim ring.is_empty() or not is_self_managed(org, ring)
+
+  if ring.size > 0 and is_self_managed(org, ring) and highest_seat(org, ring[0]) is some(seat) {
+    nobody_reaches(org, ring, level_of(org, seat))
+  }
+}
+
+spec fn is_self_managed(org: Org, ring: [Id]) -> Bool {
+  every person in ring {
+    manager_of(org, person) is some(manager) and ring.has(manager.person)
+  }
+}
+
+proof fn nobody_reaches(org: Org, ring: [Id], level: Int) {
+  require is_self_managed(org, ring)
+  claim every person in ring { not reaches(org, person, level) }
+  decreases max(level + 1, 0)
+
+  if level >= 0 { nobody_reaches(org, ring, level - 1) }
+}

@@ -1,0 +1,71 @@
+// The organization on one day: its open positions, and who is in each.
+import ./conflicts { position_held }
+import ./directory { Directory }
+import ./ledger { Ledger }
+import ./schema { Day, Id }
+
+// An open position. `level` counts the positions above it.
+pub data Seat { boss: Id?, level: Int, holder: Id?, stand_in: Id? }
+
+pub type Org { pub readonly seats: Map<Id, Seat> }
+  claim every _, seat in @seats { is_well_placed(@seats, seat) }
+
+spec fn is_well_placed(seats: Map<Id, Seat>, seat: Seat) -> Bool {
+  seat.level >= 0
+    and if seat.boss is some(boss) {
+      seats.get(boss) is some(above) and above.level + 1 == seat.level
+    }
+}
+
+// A stand-in only steps in while there's no holder.
+pub fn Seat.occupant(self) -> Id? { @holder else @stand_in }
+
+pub fn Org.on(staff: Directory, day: Day) -> Org {
+  ledger = staff.ledger
+  holders = holders_on(ledger, day)
+  var seats = Map<Id, Seat>(), waiting = ledger.active(:position, day)
+
+  // Each round seats the positions whose boss has a seat. There are no loops, so it always seats
+  // some.
+  while not waiting.is_empty() {
+    invariant every _, seat in seats { is_well_placed(seats, seat) }
+
+    for id in waiting {
+      invariant every _, seat in seats { is_well_placed(seats, seat) }
+
+      boss = ledger.link(id, :reports_to, day)
+      level = if boss is some(above) { (seats.get(above) else continue).level + 1 } else { 0 }
+      stand_in = stand_in_on(ledger, id, day)
+      _ = seats.get_or_insert(id, Seat { boss, level, holder: holders.get(id), stand_in })
+    }
+
+    waiting.retain(id => not seats.has(id))
+  }
+
+  Org { seats }
+}
+
+fn holders_on(ledger: Ledger, day: Day) -> Map<Id, Id> {
+  var holders = Map<Id, Id>()
+  for person in 0..ledger.records.size {
+    if position_held(ledger, person, day) is some(position) { holders[position] = person }
+  }
+
+  holders
+}
+
+// Someone who isn't on the staff that day can't stand in.
+fn stand_in_on(ledger: Ledger, position: Id, day: Day) -> Id? {
+  person = try ledger.link(position, :stand_in, day)
+  if ledger.is_active(person, day) { person } else { none }
+}
+
+// Returns the positions that report straight to this one, or with none, those at the top.
+pub fn Org.under(self, boss: Id?) -> List<Id> {
+  @seats.filter_map((id, seat) => if seat.boss == boss { some(id) } else { none }).sorted()
+}
+
+// Returns the positions that nobody holds, from the top down.
+pub fn Org.vacancies(self) -> List<Id> {
+  @seats.keys().filter(id => @seats[id].holder is none).sorted_by(id => (@seats[id].level, id))
+}
