@@ -1,4 +1,6 @@
 // A ledger that's free of conflicts, and the three ways to edit it.
+import json { Json }
+import ./archive { Archive }
 import ./conflicts { Clash, first_clash, is_sound }
 import ./ledger { Ledger, Spot, reach_is_limited }
 import ./loops { is_loop }
@@ -12,6 +14,14 @@ pub type Directory { pub readonly ledger: Ledger }
   }
   // Nor is there any other conflict, such as two people in one position.
   claim is_sound(@ledger)
+
+pub Directory is StandIn {
+  fn stand_in(self) -> Archive { archive.pack(self) }
+
+  fn from_stand_in(take saved: Archive) -> Directory? { archive.unpack(saved) }
+}
+
+pub Directory is Json
 
 // Values that take effect together. If it `adds` a record, that gets the directory's `next_id`.
 pub data Change { day: Day, values: Map<(Id, Field), Value>, note: Text = "", adds: Kind? = none }

@@ -1,0 +1,47 @@
+// A directory as JSON, for the browser's storage and for backup files.
+import json { Json }
+import time
+import ./directory { Directory }
+import ./ledger { Ledger, Spot }
+import ./schema { Field, Kind, Value }
+import ./timeline { Entry }
+
+// A record's id is its place in this list.
+pub data Archive { records: List<SavedRecord> }
+pub data SavedRecord { kind: Kind, entries: List<SavedEntry> }
+pub data SavedEntry { field: Field, from: time.Date, value: Value, note: Text = "" }
+
+Archive is Json
+
+pub fn pack(staff: Directory) -> Archive {
+  var records = List<SavedRecord>()
+  for record in staff.ledger.records {
+    var entries = List<SavedEntry>()
+    for field in Field.all {
+      for entry in record.timelines[Int(field)].entries {
+        from = time.Date.from_day_number(entry.day)
+        entries.push(SavedEntry { field, from, value: entry.value, note: entry.note })
+      }
+    }
+
+    records.push(SavedRecord { kind: record.kind, entries })
+  }
+
+  Archive { records }
+}
+
+// A file may have been edited by hand, so it has to pass the same rules as any edit.
+pub fn unpack(archive: Archive) -> Directory? {
+  var ledger = Ledger()
+  for record in archive.records { _ = ledger.add(record.kind) }
+  for id, record in archive.records {
+    for saved in record.entries {
+      (field, day) = (saved.field, saved.from.day_number())
+      if not ledger.fits(id, field, saved.value) { return none }
+      if ledger.entry(Spot { id, field, day }) is not none { return none }
+      ledger.put(id, field, Entry { day, value: saved.value, note: saved.note })
+    }
+  }
+
+  Directory.of(ledger) catch _ { return none }
+}
