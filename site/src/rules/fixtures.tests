@@ -1,4 +1,4 @@
-// A small organization for the rules' tests. It all starts on day 0.
+// A small organization for tests. It all starts on one day.
 //
 //     Chief (Ada) ← Head (Bo) ← Lead (Cy) ← Clerk (Di)
 import ./directory { Change, Directory }
@@ -26,16 +26,16 @@ pub fn add(edit staff: Directory, kind: Kind, name: Str, links: [(Field, Id)], d
   staff.record(start)
 }
 
-pub fn small_office() -> Directory {
+pub fn small_office(day: Day = 0) -> Directory {
   var staff = Directory()
-  add(edit staff, :department, "Office", [])
-  add(edit staff, :position, "Chief", [(:department, office)])
+  add(edit staff, :department, "Office", [], day: day)
+  add(edit staff, :position, "Chief", [(:department, office)], day: day)
   for (title, boss) in [("Head", chief), ("Lead", head), ("Clerk", lead)] {
-    add(edit staff, :position, title, [(:department, office), (:reports_to, boss)])
+    add(edit staff, :position, title, [(:department, office), (:reports_to, boss)], day: day)
   }
 
   for (name, position) in [("Ada", chief), ("Bo", head), ("Cy", lead), ("Di", clerk)] {
-    add(edit staff, :person, name, [(:position, position)])
+    add(edit staff, :person, name, [(:position, position)], day: day)
   }
 
   staff

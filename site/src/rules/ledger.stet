@@ -34,6 +34,9 @@ pub fn Ledger.link(self, id: Id, field: Field, day: Day) -> Id? { @value(id, fie
 
 pub fn Ledger.is_active(self, id: Id, day: Day) -> Bool { @value(id, :status, day) is :active }
 
+// Returns a record's first day, or none if all of its entries have been erased.
+pub fn Ledger.start_of(self, id: Id) -> Day? { (try @timeline(id, :status)).entries.first()?.day }
+
 pub fn Ledger.ids(self, kind: Kind) -> List<Id> {
   List.filled_by(@records.size, id => Id(id)).filter(id => @kind(id) == kind)
 }

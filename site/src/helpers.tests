@@ -1,0 +1,44 @@
+// What the page tests share. Their clock starts on March 1, 2027.
+import json
+import test_tabs { BrowserTab, css, open_tab }
+import time
+import ./rules/directory { Directory }
+import ./rules/fixtures { add, bo, change, chief, clerk, cy, di, head, small_office }
+import ./rules/schema { Day, Id }
+
+pub const depot: Id = 9
+
+pub fn day(text: Str) -> Day {
+  (time.Date.parse(text) else panic("not a date")).day_number()
+}
+
+// From January 1, 2026, it's Chief (Ada) ← Head (Bo) ← Lead (Cy) ← Clerk (Di), all in Office.
+pub fn office_history() -> Directory {
+  var staff = small_office(day: day("2026-01-01"))
+  staff.record(change(day("2026-01-01"), di, :location, :text("Leeds")))
+  add(edit staff, :department, "Depot", [], day: day("2026-06-01"))
+  staff.record(change(day("2026-06-01"), clerk, :department, :link(depot)))
+  staff.record(change(day("2026-10-01"), di, :location, :text("Oslo")))
+  staff.record(change(day("2027-02-01"), bo, :status, :ended))
+  staff.record(change(day("2027-04-01"), cy, :position, :link(head)))
+  staff
+}
+
+pub fn open_with(staff: Directory, address: Str) -> BrowserTab {
+  tab = open_tab(address)
+  tab.store(:unsent, "directory", json.encode(staff))
+  tab.reload()
+  tab
+}
+
+pub fn open_office(address: Str = "/?view=people") -> BrowserTab {
+  open_with(office_history(), address)
+}
+
+pub fn show_day(tab: BrowserTab, date: Str) { tab.type("Day to show", date) }
+
+pub fn row_names(tab: BrowserTab) -> List<Text> { tab.texts(css(".row-link")) }
+
+pub fn cells(tab: BrowserTab, number: Int) -> List<Text> {
+  tab.texts(css("tbody td:nth-child({number})"))
+}

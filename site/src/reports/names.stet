@@ -1,0 +1,27 @@
+// What records, fields and values are called.
+import ../rules/ledger { Ledger }
+import ../rules/schema { Day, Field, Id, Kind, Value }
+
+// Before a record starts, it goes by the name that it will start with.
+pub fn name_of(ledger: Ledger, id: Id, day: Day) -> Text {
+  start = ledger.start_of(id) else return "a deleted record"
+  value_text(ledger, ledger.value(id, :name, max(day, start)), day)
+}
+
+pub fn value_text(ledger: Ledger, value: Value, day: Day) -> Text {
+  match value {
+    :text(text) => text
+    :link(id) => name_of(ledger, id, day)
+    :blank | :active | :ended => ""
+  }
+}
+
+pub fn field_text(ledger: Ledger, id: Id, field: Field, day: Day) -> Text {
+  value_text(ledger, ledger.value(id, field, day), day)
+}
+
+// A department keeps its color through time. The look has six, and 0 stands for none.
+pub fn hue_of(ledger: Ledger, department: Id?) -> Int {
+  id = department else return 0
+  ledger.records[..id].count(record => record.kind is :department) % 6 + 1
+}

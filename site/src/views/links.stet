@@ -1,0 +1,36 @@
+// Links that open a record in the detail pane.
+import ../reports/names
+import ../rules/schema { Id }
+import ../state/place
+import ../state/shown
+import ../state/store
+
+pub view RecordLink(id: Id?) {
+  if id is some(record) {
+    <a href={place.record_link(record)}>{shown.name(record)}</a>
+  } else {
+    <span class="muted">"—"</span>
+  }
+}
+
+// The link in a table's first column, which covers its whole row.
+pub view RowLink(id: Id) {
+  <a class="row-link" href={place.record_link(id)} aria-current={if place.open == id { "true" }}>
+    {shown.name(id)}
+  </a>
+}
+
+pub view ManagerLink(id: Id?, is_acting: Bool) {
+  <RecordLink id={id}/>
+  if is_acting and id is not none { " " <span class="badge warning">"acting"</span> }
+}
+
+pub view DepartmentLink(id: Id?) {
+  if id is some(department) {
+    <a class="badge hue-{names.hue_of(store.ledger, id)}" href={place.record_link(department)}>
+      {shown.name(department)}
+    </a>
+  } else {
+    <span class="muted">"—"</span>
+  }
+}
