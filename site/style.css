@@ -33,3 +33,14 @@ td a:not(.badge) { color: inherit }
 .row-link { font-weight: 600 }
 
 .person { display: inline-flex; align-items: center; gap: 0.6rem }
+
+/* Each department's colors. They match the look's hue-1 to hue-6, which only style badges. */
+.tone-0 { --tint: var(--secondary); --ink: var(--muted-foreground) }
+.tone-1 { --tint: var(--tint-1); --ink: var(--ink-1) }
+.tone-2 { --tint: var(--tint-2); --ink: var(--ink-2) }
+.tone-3 { --tint: var(--tint-3); --ink: var(--ink-3) }
+.tone-4 { --tint: var(--tint-4); --ink: var(--ink-4) }
+.tone-5 { --tint: var(--tint-5); --ink: var(--ink-5) }
+.tone-6 { --tint: var(--tint-6); --ink: var(--ink-6) }
+
+.swatch { width: 0.8rem; height: 0.8rem; border: 2px solid var(--ink); border-radius: 50%; background: var(--tint) }

@@ -3,7 +3,9 @@ import icons { Icon }
 import ./state/calendar
 import ./state/place { Section }
 import ./views/date_bar { DateBar }
+import ./views/departments_table { DepartmentsTable }
 import ./views/people_table { PeopleTable }
+import ./views/positions_table { PositionsTable }
 
 view Page() {
   <div class="shell era-{calendar.era.name}">
@@ -24,6 +26,8 @@ view SectionLink(section: Section) {
   <a href={place.section_link(section)} aria-current={if place.section == section { "page" }}>
     match section {
       :people => <Icon name={icons.users}/>
+      :positions => <Icon name={icons.briefcase}/>
+      :departments => <Icon name={icons.building}/>
     }
     {section.label}
   </a>
@@ -33,6 +37,8 @@ view Listing() {
   <div class="listing">
     match place.section {
       :people => <PeopleTable/>
+      :positions => <PositionsTable/>
+      :departments => <DepartmentsTable/>
     }
   </div>
 }

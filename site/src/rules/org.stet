@@ -60,6 +60,8 @@ fn stand_in_on(ledger: Ledger, position: Id, day: Day) -> Id? {
   if ledger.is_active(person, day) { person } else { none }
 }
 
+pub fn Org.holder(self, position: Id) -> Id? { (try @seats.get(position)).holder }
+
 // Returns the positions that report straight to this one, or with none, those at the top.
 pub fn Org.under(self, boss: Id?) -> List<Id> {
   @seats.filter_map((id, seat) => if seat.boss == boss { some(id) } else { none }).sorted()

@@ -5,6 +5,8 @@ import ./store
 
 pub table Section | label: Str {
   people          | "People"
+  positions       | "Positions"
+  departments     | "Departments"
 }
 
 pub live section = Section.from_name(router.query("view") else "") else Section.all[0]

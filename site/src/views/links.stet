@@ -25,6 +25,14 @@ pub view ManagerLink(id: Id?, is_acting: Bool) {
   if is_acting and id is not none { " " <span class="badge warning">"acting"</span> }
 }
 
+pub view HolderLink(id: Id?, is_vacant: Bool) {
+  if is_vacant { <span class="badge warning">"Vacant"</span> " " }
+  if id is not none {
+    <RecordLink id={id}/>
+    if is_vacant { <span class="muted">" acts"</span> }
+  }
+}
+
 pub view DepartmentLink(id: Id?) {
   if id is some(department) {
     <a class="badge hue-{names.hue_of(store.ledger, id)}" href={place.record_link(department)}>
