@@ -1,5 +1,6 @@
 // A staff directory in which every change has the date that it takes effect.
 import icons { Icon }
+import widgets/tooltips
 import ./state/calendar
 import ./state/place { Section }
 import ./views/date_bar { DateBar }
@@ -19,6 +20,7 @@ view Page() {
       <DateBar/>
       <Listing/>
     </main>
+    <tooltips.Tooltips/>
   </div>
 }
 

@@ -5,6 +5,11 @@ import ../rules/schema { Day }
 
 pub fn date_of(day: Day) -> time.Date { time.Date.from_day_number(day) }
 
+pub fn local_day() -> Day {
+  now = Clock.now()
+  (locale.local_date(now) else time.date(now)).day_number()
+}
+
 pub fn show(day: Day) -> Text { locale.date(date_of(day)) }
 
 // While a year is being typed, a date field passes through years such as 0002 and 0020. So a date

@@ -1,9 +1,12 @@
 // The directory, which is saved in the browser.
 import storage
+import ../reports/dates
+import ../reports/ruler
 import ../sample
-import ./calendar
 
-live slot = storage.slot("directory", sample.company(calendar.opened_on), area: :unsent)
+var opened_on = dates.local_day()
+live slot = storage.slot("directory", sample.company(@opened_on), area: :unsent)
 
 pub live staff = @slot.value
 pub live ledger = @staff.ledger
+pub live change_days = ruler.change_days(@ledger)

@@ -26,3 +26,26 @@ test "a page that's left open moves on at midnight" {
   wait(24h)
   expect heading(tab) == "March 2, 2027, today"
 }
+
+test "the arrows step from one change to the next" {
+  tab = open_office()
+  tab.click("Next change")
+  expect tab.value("Day to show") == "2027-04-01" and tab.is_disabled("Next change")
+  tab.click("Previous change")
+  tab.click("Previous change")
+  expect tab.value("Day to show") == "2026-10-01"
+}
+
+test "playing tells the story from the start, until another day is chosen" {
+  tab = open_office()
+  tab.click("Play the history")
+  expect tab.value("Day to show") == "2026-01-01"
+  wait(1s)
+  expect tab.value("Day to show") == "2026-06-01"
+  show_day(tab, "2026-12-25")
+  wait(5s)
+  expect tab.value("Day to show") == "2026-12-25"
+  tab.click("Play the history")
+  wait(5s)
+  expect tab.value("Day to show") == "2027-04-01" and tab.is_visible("Play the history")
+}
