@@ -5,6 +5,7 @@ import ./state/calendar
 import ./state/place { Section }
 import ./views/date_bar { DateBar }
 import ./views/departments_table { DepartmentsTable }
+import ./views/org_chart { OrgChart }
 import ./views/people_table { PeopleTable }
 import ./views/positions_table { PositionsTable }
 
@@ -27,6 +28,7 @@ view Page() {
 view SectionLink(section: Section) {
   <a href={place.section_link(section)} aria-current={if place.section == section { "page" }}>
     match section {
+      :chart => <Icon name={icons.network}/>
       :people => <Icon name={icons.users}/>
       :positions => <Icon name={icons.briefcase}/>
       :departments => <Icon name={icons.building}/>
@@ -38,6 +40,7 @@ view SectionLink(section: Section) {
 view Listing() {
   <div class="listing">
     match place.section {
+      :chart => <OrgChart/>
       :people => <PeopleTable/>
       :positions => <PositionsTable/>
       :departments => <DepartmentsTable/>

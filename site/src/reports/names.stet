@@ -25,3 +25,25 @@ pub fn hue_of(ledger: Ledger, department: Id?) -> Int {
   id = department else return 0
   ledger.records[..id].count(record => record.kind is :department) % 6 + 1
 }
+
+pub fn initials(name: Str) -> Text {
+  words = name.split(' ').list().filter(word => not word.is_empty())
+  first = first_chars(words.first() else return "", 1)
+  if words.size == 1 { first } else { first + first_chars(words[words.size - 1], 1) }
+}
+
+pub fn shortened(text: Str, limit: Int) -> Text {
+  if text.char_count() <= limit { text } else { "{first_chars(text, limit - 1)}…" }
+}
+
+fn first_chars(text: Str, count: Int) -> Text {
+  var kept = ""
+  for char in text.chars {
+    if kept.char_count() < count { kept.push_char(char) }
+  }
+
+  kept
+}
+
+expect initials("Émile van Zola") == "ÉZ" and initials("Bo") == "B"
+expect shortened("Chloé Martin", 6) == "Chloé…" and shortened("Chloé", 5) == "Chloé"

@@ -4,6 +4,7 @@ import ../rules/schema { Id }
 import ./store
 
 pub table Section | label: Str {
+  chart           | "Chart"
   people          | "People"
   positions       | "Positions"
   departments     | "Departments"

@@ -16,3 +16,6 @@ pub fn text(id: Id, field: Field) -> Text {
 }
 
 pub fn link(id: Id, field: Field) -> Id? { store.ledger.link(id, field, calendar.day) }
+
+// Whether one of a record's changes takes effect on this very day.
+pub fn has_changed(id: Id) -> Bool { store.ledger.days_of(id).has(calendar.day) }

@@ -25,7 +25,7 @@ svg, input { position: absolute; inset: 0; width: 100%; height: 100% }
 }
 
 /* The real slider lies over the graph, and only its thumb shows. */
-input { margin: 0 -8px; width: calc(100% + 16px); max-width: none; appearance: none; background: none; cursor: ew-resize }
+input { margin: 0 -8px; width: calc(100% + 16px); max-width: none; height: calc(100% + 8px); appearance: none; background: none; cursor: ew-resize }
 input { --thumb: radial-gradient(circle at 50% calc(100% - 7px), var(--era) 6.5px, transparent 7px), linear-gradient(var(--era), var(--era)) center / 2px 100% no-repeat }
 input::-webkit-slider-runnable-track { height: 100%; background: none }
 input::-moz-range-track { background: none }
