@@ -44,3 +44,4 @@ td a:not(.badge) { color: inherit }
 .tone-6 { --tint: var(--tint-6); --ink: var(--ink-6) }
 
 .swatch { width: 0.8rem; height: 0.8rem; border: 2px solid var(--ink); border-radius: 50%; background: var(--tint) }
+.note { display: block; color: var(--muted-foreground); font-style: italic }

@@ -3,6 +3,7 @@ import icons { Icon }
 import widgets/tooltips
 import ./state/calendar
 import ./state/place { Section }
+import ./views/changes_table { ChangesTable }
 import ./views/date_bar { DateBar }
 import ./views/departments_table { DepartmentsTable }
 import ./views/org_chart { OrgChart }
@@ -32,6 +33,7 @@ view SectionLink(section: Section) {
       :people => <Icon name={icons.users}/>
       :positions => <Icon name={icons.briefcase}/>
       :departments => <Icon name={icons.building}/>
+      :changes => <Icon name={icons.calendar_range}/>
     }
     {section.label}
   </a>
@@ -44,6 +46,7 @@ view Listing() {
       :people => <PeopleTable/>
       :positions => <PositionsTable/>
       :departments => <DepartmentsTable/>
+      :changes => <ChangesTable/>
     }
   </div>
 }

@@ -2,6 +2,20 @@
 import ../rules/ledger { Ledger }
 import ../rules/schema { Day, Field, Id, Kind, Value }
 
+pub table label_of(kind: Kind, field: Field) -> Str {
+  :position | :name       => "Title"
+  _         | :name       => "Name"
+  _         | :status     => "Status"
+  _         | :position   => "Position"
+  _         | :location   => "Location"
+  _         | :email      => "Email"
+  _         | :phone      => "Phone"
+  _         | :department => "Department"
+  _         | :reports_to => "Reports to"
+  _         | :stand_in   => "Stand-in"
+  _         | :purpose    => "Purpose"
+}
+
 // Before a record starts, it goes by the name that it will start with.
 pub fn name_of(ledger: Ledger, id: Id, day: Day) -> Text {
   start = ledger.start_of(id) else return "a deleted record"

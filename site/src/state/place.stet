@@ -8,6 +8,7 @@ pub table Section | label: Str {
   people          | "People"
   positions       | "Positions"
   departments     | "Departments"
+  changes         | "Changes"
 }
 
 pub live section = Section.from_name(router.query("view") else "") else Section.all[0]

@@ -1,6 +1,8 @@
 // Links that open a record in the detail pane.
+import ../reports/dates
 import ../reports/names
-import ../rules/schema { Id }
+import ../rules/schema { Day, Id }
+import ../state/calendar
 import ../state/place
 import ../state/shown
 import ../state/store
@@ -41,4 +43,11 @@ pub view DepartmentLink(id: Id?) {
   } else {
     <span class="muted">"—"</span>
   }
+}
+
+// A date that takes the page to that day.
+pub view DayButton(day: Day) {
+  <button type="button" class="link" data-tip="Show this day" on.click={calendar.go_to(day)}>
+    {dates.show(day)}
+  </button>
 }
