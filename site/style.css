@@ -11,19 +11,27 @@
 
 .shell > header { padding-inline: 1.25rem }
 
-.workspace {
-  display: flex;
-  flex-direction: column;
-  height: calc(100dvh - var(--look-bars));
+.listing, .side-pane { display: flex; flex-direction: column; padding: 1rem 1.25rem }
+.listing { gap: 0.75rem }
+.side-pane { gap: 1.4rem; overflow-wrap: anywhere }
+.side-pane .list > li { padding-block: 0.5rem }
+.side-pane .list > li > div > a { color: inherit; font-weight: 600 }
+.side-pane .link { flex: none; white-space: nowrap }
+
+.side-pane h3 {
+  margin: 0 0 0.4rem;
+  color: var(--muted-foreground);
+  font: 600 0.72rem var(--font-sans);
+  letter-spacing: 0.06em;
+  text-transform: uppercase;
 }
 
-.listing {
-  display: flex;
-  flex-direction: column;
-  gap: 0.75rem;
-  height: 100%;
-  min-height: 0;
-  padding: 1rem 1.25rem;
+/* On a wide screen the page fills the window, and each pane scrolls by itself. */
+@media screen and (min-width: 56rem) {
+  .workspace { display: flex; flex-direction: column; height: calc(100dvh - var(--look-bars)) }
+  .beside { flex: 1; min-height: 0 }
+  .listing, .side-pane { height: 100%; min-height: 0 }
+  .side-pane { overflow-y: auto; background: var(--card) }
 }
 
 /* A list is nearly all links, so they only look like links under the pointer. */

@@ -3,12 +3,8 @@ import icons { Icon }
 import widgets/tooltips
 import ./state/calendar
 import ./state/place { Section }
-import ./views/changes_table { ChangesTable }
 import ./views/date_bar { DateBar }
-import ./views/departments_table { DepartmentsTable }
-import ./views/org_chart { OrgChart }
-import ./views/people_table { PeopleTable }
-import ./views/positions_table { PositionsTable }
+import ./views/workspace { Workspace }
 
 view Page() {
   <div class="shell era-{calendar.era.name}">
@@ -20,7 +16,7 @@ view Page() {
     </header>
     <main class="workspace">
       <DateBar/>
-      <Listing/>
+      <Workspace/>
     </main>
     <tooltips.Tooltips/>
   </div>
@@ -37,16 +33,4 @@ view SectionLink(section: Section) {
     }
     {section.label}
   </a>
-}
-
-view Listing() {
-  <div class="listing">
-    match place.section {
-      :chart => <OrgChart/>
-      :people => <PeopleTable/>
-      :positions => <PositionsTable/>
-      :departments => <DepartmentsTable/>
-      :changes => <ChangesTable/>
-    }
-  </div>
 }

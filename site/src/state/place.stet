@@ -24,3 +24,15 @@ fn existing(number: Str) -> Id? {
 pub fn record_link(id: Id) -> Href { "?view={@section.name}&open={id}" }
 
 pub fn section_link(target: Section) -> Href { "?view={target.name}" }
+
+// Whether there's room for a list and the side pane together. style.css has the same width.
+const wide_screen = "(min-width: 56rem)"
+
+pub var is_wide = Window.matches_media(wide_screen)
+
+task follow_the_window {
+  loop {
+    await Window.wait_for(["resize"])
+    @is_wide = Window.matches_media(wide_screen)
+  }
+}

@@ -1,0 +1,41 @@
+// The current list, with the side pane beside it. A narrow screen has one above the other.
+import extra/panes { Pane, Panes }
+import ../state/place
+import ./changes_table { ChangesTable }
+import ./departments_table { DepartmentsTable }
+import ./org_chart { OrgChart }
+import ./overview { Overview }
+import ./people_table { PeopleTable }
+import ./positions_table { PositionsTable }
+
+const two_panes = [
+  Pane { label: "List", least: 420 },
+  Pane { label: "Details", size: 380, least: 300 },
+]
+
+pub view Workspace() {
+  if place.is_wide {
+    <div class="beside">
+      <Panes panes={two_panes}>
+        view pane(index) {
+          if index == 0 { <Listing/> } else { <Overview/> }
+        }
+      </Panes>
+    </div>
+  } else {
+    <Listing/>
+    if place.section is :chart { <Overview/> }
+  }
+}
+
+view Listing() {
+  <div class="listing">
+    match place.section {
+      :chart => <OrgChart/>
+      :people => <PeopleTable/>
+      :positions => <PositionsTable/>
+      :departments => <DepartmentsTable/>
+      :changes => <ChangesTable/>
+    }
+  </div>
+}
