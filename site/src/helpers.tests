@@ -42,3 +42,13 @@ pub fn row_names(tab: BrowserTab) -> List<Text> { tab.texts(css(".row-link")) }
 pub fn cells(tab: BrowserTab, number: Int) -> List<Text> {
   tab.texts(css("tbody td:nth-child({number})"))
 }
+
+pub fn open_record(id: Id) -> BrowserTab { open_office(address: "/?view=people&open={id}") }
+
+// Returns what the side pane says of the open record, as in "Manager: Bo".
+pub fn facts_shown(tab: BrowserTab) -> List<Text> {
+  (labels, values) = (tab.texts(css(".facts dt")), tab.texts(css(".facts dd")))
+  List.filled_by(labels.size, index => "{labels[index]}: {values[index]}")
+}
+
+pub fn history_shown(tab: BrowserTab) -> List<Text> { tab.texts(css(".history .what")) }

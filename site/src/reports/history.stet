@@ -1,5 +1,4 @@
 // A ledger's entries, told as events.
-import ../rules/conflicts { position_held }
 import ../rules/ledger { Ledger, Spot }
 import ../rules/schema { Day, Field, Id, Kind }
 import ./names { field_text, label_of, value_text }

@@ -1,8 +1,10 @@
-// The current list, with the side pane beside it. A narrow screen has one above the other.
+// The current list, with the side pane beside it. On a narrow screen, an open record takes the
+// list's place.
 import extra/panes { Pane, Panes }
 import ../state/place
 import ./changes_table { ChangesTable }
 import ./departments_table { DepartmentsTable }
+import ./detail { Detail }
 import ./org_chart { OrgChart }
 import ./overview { Overview }
 import ./people_table { PeopleTable }
@@ -18,14 +20,20 @@ pub view Workspace() {
     <div class="beside">
       <Panes panes={two_panes}>
         view pane(index) {
-          if index == 0 { <Listing/> } else { <Overview/> }
+          if index == 0 { <Listing/> } else { <SidePane/> }
         }
       </Panes>
     </div>
+  } else if place.open is not none {
+    <SidePane/>
   } else {
     <Listing/>
     if place.section is :chart { <Overview/> }
   }
+}
+
+view SidePane() {
+  if place.open is some(id) { <Detail id={id} key={id}/> } else { <Overview/> }
 }
 
 view Listing() {

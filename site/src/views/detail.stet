@@ -1,0 +1,45 @@
+// The side pane for one record: how it stands on the day that's shown, and its whole history.
+import avatar { Avatar }
+import icons { Icon }
+import ../reports/standing { standing_of }
+import ../rules/schema { Id }
+import ../state/calendar
+import ../state/place
+import ../state/shown
+import ../state/store
+import ./facts { DepartmentFacts, PersonFacts, PositionFacts }
+import ./record_history { Holders, RecordHistory }
+
+pub view Detail(id: Id) {
+  kind = store.ledger.kind(id) else return
+
+  <aside class="side-pane" aria-label="Details">
+    <header>
+      match kind {
+        :person => <Avatar name={shown.name(id)} class="emblem"/>
+        :position => <span class="emblem plain-emblem"><Icon name={icons.briefcase}/></span>
+        :department => <span class="emblem plain-emblem"><Icon name={icons.building}/></span>
+      }
+      <hgroup>
+        <h2>{shown.name(id)}</h2>
+        <p class="standing">{standing_of(store.ledger, id, calendar.day)}</p>
+      </hgroup>
+      <a
+        class="button icon ghost"
+        aria-label="Close details"
+        href={place.section_link(place.section)}
+      >
+        <Icon name={icons.x}/>
+      </a>
+    </header>
+    if store.ledger.is_active(id, calendar.day) {
+      match kind {
+        :person => <PersonFacts id={id}/>
+        :position => <PositionFacts id={id}/>
+        :department => <DepartmentFacts id={id}/>
+      }
+    }
+    if kind is :position { <Holders position={id}/> }
+    <RecordHistory id={id}/>
+  </aside>
+}
