@@ -1,0 +1,116 @@
+// What the forms say: how a change will fit among the others, and why one can't be made.
+import ../reports/dates
+import ../reports/names { label_of, name_of, value_text }
+import ../rules/conflicts { Clash }
+import ../rules/directory { Refusal }
+import ../rules/ledger { Ledger, Spot }
+import ../rules/schema { Day, Id, Value }
+import ./draft { Draft }
+
+// Says what a new value at this spot replaces, and how long it will last.
+pub fn reach_of(ledger: Ledger, spot: Spot) -> Text {
+  Spot { id, field, day } = spot
+  was = quoted(ledger, ledger.value(id, field, day), day)
+  start = if ledger.entry(spot) is none {
+    "Was {was}."
+  } else {
+    "Replaces {was}, recorded for the same day."
+  }
+
+  entries = (ledger.timeline(id, field) else return "").entries
+  next = entries.first_where(entry => entry.day > day) else return start
+  "{start} Lasts until {dates.show(next.day)}, when it becomes {quoted(ledger, next.value, next.day)}."
+}
+
+fn quoted(ledger: Ledger, value: Value, day: Day) -> Text {
+  if value is :blank { "blank" } else { "“{value_text(ledger, value, day)}”" }
+}
+
+// Returns what's wrong with a form, before the directory is asked.
+pub fn problem_with(form: Draft, ledger: Ledger, day: Day) -> Text? {
+  if form.intent is not :add and timing_problem(form, ledger, day) is some(problem) {
+    return problem
+  }
+
+  if (form.changed(ledger, :name, day) else ledger.value(form.id(ledger), :name, day)) is :blank {
+    return "Enter a {label_of(form.kind, :name).lower_ascii()}."
+  }
+
+  other = try form.displaced(ledger, day)
+  if form.handovers.has(other) {
+    none
+  } else {
+    "Choose what happens to {name_of(ledger, other, day)}."
+  }
+}
+
+fn timing_problem(form: Draft, ledger: Ledger, day: Day) -> Text? {
+  id = form.id(ledger)
+  name = name_of(ledger, id, day)
+  state = if form.kind is :person { "on the staff" } else { "open" }
+  if form.status() is some(status) and rival_status(ledger, id, status, day) is some(other) {
+    return "{name} already has a change of status on {dates.show(other)}. Move or remove that one in the history."
+  }
+
+  match (form.intent, ledger.value(id, :status, day)) {
+    (:restore(_), :active) => "{name} is already {state} on {dates.show(day)}."
+    (:restore(_), :ended) | (_, :active) => none
+    (:change(_), _) if ledger.days_of(id).has(day) => none
+    else => "{name} isn't {state} on {dates.show(day)}."
+  }
+}
+
+// Returns the day of an entry that this status would overwrite, or would only repeat.
+fn rival_status(ledger: Ledger, id: Id, status: Value, day: Day) -> Day? {
+  next = try (try ledger.timeline(id, :status)).entries.first_where(entry => entry.day >= day)
+  if next.day == day or next.value == status { next.day } else { none }
+}
+
+pub fn explain(refusal: Refusal, ledger: Ledger) -> Text {
+  match refusal {
+    :clash(found, proposed) => explain_clash(found, proposed, ledger)
+    :day_taken(Spot { id, field, day }) => {
+      label = label_of(ledger.records[id].kind, field)
+      "{name_of(ledger, id, day)} already has a change of “{label}” on {dates.show(day)}, and a field has only one value a day."
+    }
+    :misfit => "The directory was just changed in another tab. Check this, and try again."
+  }
+}
+
+fn explain_clash(clash: Clash, proposed: Ledger, ledger: Ledger) -> Text {
+  Clash { day, conflict } = clash
+  date = dates.show(day)
+
+  // A refused edit may have erased a name, or added a record that the ledger doesn't have.
+  names = List.filled_by(proposed.records.size, id => {
+    if ledger.start_of(id) is none { name_of(proposed, id, day) } else { name_of(ledger, id, day) }
+  })
+
+  match conflict {
+    :reporting_loop(path) => {
+      ring = closed_ring(proposed, path, day).map(id => names[id])
+      "That would make a reporting loop on {date}: {ring.join(" → ")}."
+    }
+    :two_holders(first, second) => {
+      title = value_text(ledger, proposed.value(first, :position, day), day)
+      "{names[first]} and {names[second]} would both be {title} on {date}."
+    }
+    :dead_link(from, field, to) => {
+      verb = match field {
+        :position => "hold"
+        :reports_to => "report to"
+        else => "belong to"
+      }
+
+      "On {date}, {names[from]} would {verb} {names[to]}, which wouldn't be open."
+    }
+    :before_start(id, _) | :nameless(id) =>
+      "{names[id]} would have a change on {date}, with no start before it."
+  }
+}
+
+// Leaves out any positions that only lead into the loop, and ends where it began.
+fn closed_ring(ledger: Ledger, path: [Id], day: Day) -> List<Id> {
+  again = ledger.link(path[path.size - 1], :reports_to, day) else panic("a loop has no top")
+  path[(path.find(again) else panic("a loop stays on its path"))..] + [again]
+}

@@ -1,0 +1,45 @@
+import messages
+import ../rules/directory { Directory }
+import ../rules/fixtures { ada, bo, change, chief, clerk, cy, head, lead, office, small_office }
+import ./draft { Intent }
+
+with Intl = messages.English {}
+
+fn refusal_of(take staff: Directory, attempt: directory.Change) -> Text {
+  staff.record(attempt) catch refusal { return explain(refusal, staff.ledger) }
+  "accepted"
+}
+
+test "a refusal names the day and the records" {
+  staff = small_office()
+  expect refusal_of(staff, change(1, head, :reports_to, :link(clerk)))
+    == "That would make a reporting loop on Jan 2, 1970: Head → Clerk → Lead → Head."
+  expect refusal_of(staff, change(1, bo, :position, :link(chief)))
+    == "Bo and Ada would both be Chief on Jan 2, 1970."
+  expect refusal_of(staff, change(1, office, :status, :ended))
+    == "On Jan 2, 1970, Chief would belong to Office, which wouldn't be open."
+}
+
+test "a value's reach ends at the next entry for its own field" {
+  var staff = small_office()
+  staff.record(change(10, ada, :phone, :text("101")))
+  staff.record(change(20, ada, :location, :text("Oslo")))
+  expect reach_of(staff.ledger, Spot { id: ada, field: :location, day: 5 })
+    == "Was blank. Lasts until Jan 21, 1970, when it becomes “Oslo”."
+  expect reach_of(staff.ledger, Spot { id: ada, field: :location, day: 20 })
+    == "Replaces “Oslo”, recorded for the same day."
+}
+
+// Cy joins on day 0 and leaves on day 10.
+fn allowed_days(intent: Intent) -> List<Day> {
+  var staff = small_office()
+  staff.record(change(10, cy, :status, :ended))
+  days: List<Day> = [-5, 0, 5, 10, 15]
+  days.filter(day => problem_with(Draft { kind: :person, intent }, staff.ledger, day) is none)
+}
+
+test "nobody leaves twice, rejoins while they're here, or changes while they're away" {
+  expect allowed_days(:end(cy)).is_empty() and allowed_days(:end(bo)) == [5, 10, 15]
+  expect allowed_days(:restore(cy)) == [15]
+  expect allowed_days(:change(cy)) == [0, 5, 10]
+}

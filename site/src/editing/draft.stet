@@ -1,0 +1,87 @@
+// What has been entered in the change form, and the change that it comes to.
+import unicode
+import ../reports/history { event_on }
+import ../rules/conflicts { position_held }
+import ../rules/directory { Change }
+import ../rules/ledger { Ledger, Spot }
+import ../rules/schema { Day, Field, Id, Kind, Value }
+
+pub type Intent = add | change(Id) | end(Id) | restore(Id)
+
+// What becomes of someone whose position is given to another.
+pub type Handover = swap | unassign
+
+// `entered` has only the fields that were touched. The others show whatever is in force on the
+// effective date, and aren't saved. If they were, a backdated form would write today's values into
+// the past.
+pub data Draft {
+  kind: Kind,
+  intent: Intent,
+  entered: Map<Field, Value> = Map(),
+  note: Text? = none,
+  handovers: Map<Id, Handover> = Map(),
+}
+
+pub fn Draft.id(self, ledger: Ledger) -> Id {
+  match @intent {
+    :add => ledger.records.size
+    :change(id) | :end(id) | :restore(id) => id
+  }
+}
+
+pub fn Draft.status(self) -> Value? {
+  match @intent {
+    :add | :restore(_) => :active
+    :end(_) => :ended
+    :change(_) => none
+  }
+}
+
+pub fn Draft.shown(self, ledger: Ledger, field: Field, day: Day) -> Value {
+  @entered.get(field) else ledger.value(@id(ledger), field, day)
+}
+
+pub fn Draft.shown_note(self, ledger: Ledger, day: Day) -> Text {
+  @note else event_on(ledger, @id(ledger), day).note
+}
+
+// Returns a field's new value, unless that's in force already.
+pub fn Draft.changed(self, ledger: Ledger, field: Field, day: Day) -> Value? {
+  value = tidied(try @entered.get(field))
+  if value == ledger.value(@id(ledger), field, day) { none } else { value }
+}
+
+fn tidied(value: Value) -> Value {
+  :text(typed) = value else return value
+  text = unicode.trim(typed)
+  if text.is_empty() { :blank } else { :text(text) }
+}
+
+// Returns whoever else holds the chosen position on that day.
+pub fn Draft.displaced(self, ledger: Ledger, day: Day) -> Id? {
+  if @intent is :end(_) { return none }
+  position = try @shown(ledger, :position, day).target()
+  others = ledger.ids(:person).filter(other => other != @id(ledger))
+  others.first_where(other => position_held(ledger, other, day) == position)
+}
+
+pub fn Draft.to_change(self, ledger: Ledger, day: Day) -> Change {
+  id = @id(ledger)
+  var values = Map<(Id, Field), Value>()
+  for field in Field.all {
+    // What the record already has for this day is entered again, so that it all shares one note.
+    kept = ledger.entry(Spot { id, field, day })?.value
+    values[(id, field)] = @changed(ledger, field, day) else kept else continue
+  }
+
+  if @status() is some(status) { values[(id, :status)] = status }
+  if @displaced(ledger, day) is some(other) and @handovers.get(other) is some(handover) {
+    values[(other, :position)] = match (handover, position_held(ledger, id, day)) {
+      (:swap, some(vacated)) => :link(vacated)
+      else => :blank
+    }
+  }
+
+  adds = if @intent is :add { some(@kind) } else { none }
+  Change { day, values, note: unicode.trim(@shown_note(ledger, day)), adds }
+}

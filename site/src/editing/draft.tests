@@ -1,0 +1,23 @@
+import ../rules/fixtures { bo, change, clerk, cy, di, head, lead, small_office }
+
+fn draft_for(id: Id, entered: List<(Field, Value)>) -> Draft {
+  Draft { kind: :person, intent: :change(id), entered: Map.of_pairs(entered) }
+}
+
+test "only the fields that differ on the effective date are saved" {
+  var staff = small_office()
+  staff.record(change(20, di, :location, :text("Oslo")))
+  form = draft_for(di, [(:name, :text(" Di ")), (:location, :text("Oslo")), (:phone, :text(" "))])
+  expect form.to_change(staff.ledger, 10) == change(10, di, :location, :text("Oslo"))
+  expect form.to_change(staff.ledger, 30).values.is_empty()
+}
+
+test "a handover applies only to the person that it was chosen for" {
+  ledger = small_office().ledger
+  var form = draft_for(di, [(:position, :link(lead))])
+  form.handovers[cy] = :swap
+  expect form.to_change(ledger, 10).values.get((cy, :position)) == Value.link(clerk)
+  form.entered[:position] = :link(head)
+  expect form.displaced(ledger, 10) == bo
+  expect form.to_change(ledger, 10) == change(10, di, :position, :link(head))
+}
