@@ -53,3 +53,9 @@ td a:not(.badge) { color: inherit }
 
 .swatch { width: 0.8rem; height: 0.8rem; border: 2px solid var(--ink); border-radius: 50%; background: var(--tint) }
 .note { display: block; color: var(--muted-foreground); font-style: italic }
+
+dialog.editor { width: 32rem }
+.editor form { display: grid; grid-template-columns: 1fr 1fr; gap: 0.75rem; align-items: start }
+.editor form > :not(.half) { grid-column: 1 / -1 }
+.editor h2 { margin: 0; overflow-wrap: anywhere }
+.editor .reach { color: var(--primary-text); font-weight: 600 }

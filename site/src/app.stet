@@ -1,8 +1,12 @@
 // A staff directory in which every change has the date that it takes effect.
 import icons { Icon }
+import widgets/dialog
+import widgets/toasts
 import widgets/tooltips
 import ./state/calendar
+import ./state/forms
 import ./state/place { Section }
+import ./views/change_form { ChangeForm }
 import ./views/date_bar { DateBar }
 import ./views/workspace { Workspace }
 
@@ -18,6 +22,12 @@ view Page() {
       <DateBar/>
       <Workspace/>
     </main>
+    match forms.open {
+      some(:change(start, day)) => <ChangeForm start={start} first_day={day}/>
+      none => {}
+    }
+    <dialog.ConfirmDialog/>
+    <toasts.ToastList/>
     <tooltips.Tooltips/>
   </div>
 }

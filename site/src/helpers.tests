@@ -52,3 +52,14 @@ pub fn facts_shown(tab: BrowserTab) -> List<Text> {
 }
 
 pub fn history_shown(tab: BrowserTab) -> List<Text> { tab.texts(css(".history .what")) }
+
+pub fn pick(tab: BrowserTab, label: Str, name: Str) {
+  tab.type(css("dialog input[aria-label='{label}']"), name)
+  tab.click(css("[role=option] span", text: name))
+}
+
+pub fn fill(tab: BrowserTab, label: Str, text: Str) {
+  tab.type(css("dialog input[aria-label='{label}']"), text)
+}
+
+pub fn problem_shown(tab: BrowserTab) -> Text { tab.texts(css(".problem")).join("") }

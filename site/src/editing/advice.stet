@@ -36,6 +36,10 @@ pub fn problem_with(form: Draft, ledger: Ledger, day: Day) -> Text? {
     return "Enter a {label_of(form.kind, :name).lower_ascii()}."
   }
 
+  if form.searches.keys().first() is some(field) {
+    return "Choose from the list under “{label_of(form.kind, field)}”, or clear it."
+  }
+
   other = try form.displaced(ledger, day)
   if form.handovers.has(other) {
     none

@@ -18,6 +18,7 @@ pub data Draft {
   kind: Kind,
   intent: Intent,
   entered: Map<Field, Value> = Map(),
+  searches: Map<Field, Text> = Map(),  // Words in a picker that no choice has followed yet.
   note: Text? = none,
   handovers: Map<Id, Handover> = Map(),
 }
@@ -35,6 +36,16 @@ pub fn Draft.status(self) -> Value? {
     :end(_) => :ended
     :change(_) => none
   }
+}
+
+// Emptying a picker is a way to choose none.
+pub fn Draft.search(edit self, field: Field, words: Str) {
+  if words.is_blank() { @pick(field, none) } else { @searches[field] = words }
+}
+
+pub fn Draft.pick(edit self, field: Field, target: Id?) {
+  @searches.swap_remove(field)
+  @entered[field] = target.map(id => Value.link(id)) else :blank
 }
 
 pub fn Draft.shown(self, ledger: Ledger, field: Field, day: Day) -> Value {

@@ -3,6 +3,7 @@ import storage
 import ../reports/dates
 import ../reports/history
 import ../reports/ruler
+import ../rules/directory { Change, Directory, Refusal }
 import ../sample
 
 var opened_on = dates.local_day()
@@ -12,3 +13,20 @@ pub live staff = @slot.value
 pub live ledger = @staff.ledger
 pub live events = history.all_events(@ledger)
 pub live change_days = ruler.change_days(@ledger)
+
+// Each of these fails with a Refusal, and then changes nothing.
+
+pub fn record(change: Change) {
+  var next = copy @staff
+  next.record(change)
+  commit(next)
+}
+
+// An edit is worked out from what this tab shows, so it mustn't be saved over another tab's.
+fn commit(next: Directory) {
+  seen = copy @staff
+  @slot.change(saved => {
+    if saved != seen { fail Refusal.misfit }
+    saved = copy next
+  })
+}

@@ -4,6 +4,7 @@ import icons { Icon }
 import ../reports/standing { standing_of }
 import ../rules/schema { Id }
 import ../state/calendar
+import ../state/forms
 import ../state/place
 import ../state/shown
 import ../state/store
@@ -33,6 +34,7 @@ pub view Detail(id: Id) {
       </a>
     </header>
     if store.ledger.is_active(id, calendar.day) {
+      <button class="primary" on.click={forms.begin(kind, :change(id))}>"Record a change"</button>
       match kind {
         :person => <PersonFacts id={id}/>
         :position => <PositionFacts id={id}/>

@@ -1,0 +1,121 @@
+// The dialog that records a change on its effective date.
+import router
+import time
+import widgets/dialog
+import widgets/toasts
+import ../editing/advice
+import ../editing/draft { Draft }
+import ../reports/dates
+import ../reports/names { label_of, value_text }
+import ../rules/ledger { Spot }
+import ../rules/schema { Day, Field }
+import ../state/calendar
+import ../state/forms
+import ../state/place
+import ../state/shown
+import ../state/store
+import ./form_parts { DayField, Problem }
+import ./picker { Picker }
+
+pub view ChangeForm(start: Draft, first_day: Day) {
+  var entries = start
+  var date: time.Date? = dates.date_of(first_day)
+  var problem: Text? = none
+  live day = dates.entered(@date) else first_day
+
+  task forget_the_problem {
+    restart on @entries, @date
+
+    @problem = none
+  }
+
+  fn save() {
+    @problem = advice.problem_with(@entries, store.ledger, @day)
+    if @problem is not none { return }
+    (id, before) = (@entries.id(store.ledger), copy store.staff)
+    store.record(@entries.to_change(store.ledger, @day)) catch refusal {
+      @problem = advice.explain(refusal, store.ledger)
+      return
+    }
+
+    forms.close()
+    if store.staff == before { return toasts.show("Nothing was changed.") }
+    toasts.show("Recorded. Showing {dates.show(@day)}.", kind: :success)
+    calendar.go_to(@day)
+    if place.open != id { router.push(place.record_link(id)) }
+  }
+
+  // Escape and a click outside are easy to do by accident.
+  action dismiss() {
+    skip if running
+
+    if @entries == start
+        or await dialog.confirm(
+          "Discard what you've entered?",
+          accept: "Discard",
+          decline: "Keep editing",
+        ) {
+      forms.close()
+    }
+  }
+
+  <dialog.Dialog aria-labelledby="form-title" class="editor" on.close={dismiss()}>
+    <form on.submit={save()}>
+      <h2 id="form-title">"Change {shown.name(start.id(store.ledger))}"</h2>
+      <DayField label="Takes effect" date={edit @date}/>
+      for field in start.kind.fields() {
+        <FieldRow entries={edit @entries} field={field} day={@day}/>
+      }
+      <label>
+        "Note"
+        <input
+          placeholder="Why, or who agreed it"
+          value={@entries.shown_note(store.ledger, @day)}
+          on.input={@entries.note = value}
+        />
+      </label>
+      <Problem text={@problem}/>
+      <footer>
+        <button type="button" on.click={forms.close()}>"Cancel"</button>
+        <button class="primary">"Save"</button>
+      </footer>
+    </form>
+  </dialog.Dialog>
+}
+
+view FieldRow(edit entries: Draft, field: Field, day: Day) {
+  live id = @entries.id(store.ledger)
+  live label = label_of(@entries.kind, field)
+  live current = @entries.shown(store.ledger, field, day)
+  live is_changed =
+    @entries.intent is not :add and @entries.changed(store.ledger, field, day) is not none
+
+  <label class.half={field is :email | :phone}>
+    {@label}
+    if field.links_to is some(kind) {
+      <Picker
+        label={@label}
+        kind={kind}
+        day={day}
+        chosen={@current.target()}
+        except={@id}
+        typed={@entries.searches.get(field)}
+        on.search={@entries.search(field, value)}
+        on.pick={@entries.pick(field, value)}
+      />
+    } else {
+      <input
+        aria-label={@label}
+        autocomplete="off"
+        value={value_text(store.ledger, @current, day)}
+        on.input={@entries.entered[field] = :text(value)}
+      />
+    }
+    if field is :stand_in {
+      <small>"Acts while this is vacant. With none, the next manager up does."</small>
+    }
+    if @is_changed {
+      <small class="reach">{advice.reach_of(store.ledger, Spot { id: @id, field, day })}</small>
+    }
+  </label>
+}
