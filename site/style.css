@@ -59,3 +59,7 @@ dialog.editor { width: 32rem }
 .editor form > :not(.half) { grid-column: 1 / -1 }
 .editor h2 { margin: 0; overflow-wrap: anywhere }
 .editor .reach { color: var(--primary-text); font-weight: 600 }
+.handover { padding: 0.6rem 0.8rem; border: 0; border-radius: var(--radius); background: var(--warning-soft) }
+.handover legend { float: left; width: 100%; margin: 0; font-size: 1em }
+
+.toolbar { --gap: 0.25rem; flex-wrap: nowrap }

@@ -8,6 +8,7 @@ import ./state/forms
 import ./state/place { Section }
 import ./views/change_form { ChangeForm }
 import ./views/date_bar { DateBar }
+import ./views/toolbar { Toolbar }
 import ./views/workspace { Workspace }
 
 view Page() {
@@ -17,6 +18,7 @@ view Page() {
       <nav aria-label="Sections">
         for section in Section.all { <SectionLink section={section}/> }
       </nav>
+      <Toolbar/>
     </header>
     <main class="workspace">
       <DateBar/>

@@ -7,6 +7,25 @@ import ../rules/ledger { Ledger, Spot }
 import ../rules/schema { Day, Id, Value }
 import ./draft { Draft }
 
+pub fn title_of(form: Draft, ledger: Ledger, day: Day) -> Text {
+  name = name_of(ledger, form.id(ledger), day)
+  match (form.intent, form.kind) {
+    (:add, kind) => "New {kind.name}"
+    (:change(_), _) => "Change {name}"
+    (:end(_), :person) => "{name} leaves"
+    (:end(_), _) => "Close {name}"
+    (:restore(_), :person) => "{name} rejoins"
+    (:restore(_), _) => "Reopen {name}"
+  }
+}
+
+// The effective date of an ending is the first day without the record, which is easy to mistake.
+pub fn ending_of(ledger: Ledger, id: Id, day: Day) -> Text {
+  last = "The last day will be {dates.show(day - 1)}."
+  if not ledger.days_of(id).any(other => other > day) { return last }
+  "{last} Later changes stay in the history, but have no effect."
+}
+
 // Says what a new value at this spot replaces, and how long it will last.
 pub fn reach_of(ledger: Ledger, spot: Spot) -> Text {
   Spot { id, field, day } = spot

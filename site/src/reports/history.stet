@@ -70,6 +70,7 @@ fn later_line(ledger: Ledger, spot: Spot) -> Line {
     else => "{label_of(kind, field)}: {now}"
   }
 
+  if not ledger.is_active(id, day) { return Line { spots: [spot], text: "{text} (no effect)" } }
   Line { spots: [spot], text, detail: if was.is_empty() { "" } else { "was {was}" } }
 }
 

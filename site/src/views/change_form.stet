@@ -4,15 +4,15 @@ import time
 import widgets/dialog
 import widgets/toasts
 import ../editing/advice
-import ../editing/draft { Draft }
+import ../editing/draft { Draft, Handover }
 import ../reports/dates
-import ../reports/names { label_of, value_text }
+import ../reports/names { label_of, name_of, value_text }
+import ../rules/conflicts { position_held }
 import ../rules/ledger { Spot }
 import ../rules/schema { Day, Field }
 import ../state/calendar
 import ../state/forms
 import ../state/place
-import ../state/shown
 import ../state/store
 import ./form_parts { DayField, Problem }
 import ./picker { Picker }
@@ -61,10 +61,15 @@ pub view ChangeForm(start: Draft, first_day: Day) {
 
   <dialog.Dialog aria-labelledby="form-title" class="editor" on.close={dismiss()}>
     <form on.submit={save()}>
-      <h2 id="form-title">"Change {shown.name(start.id(store.ledger))}"</h2>
+      <h2 id="form-title">{advice.title_of(start, store.ledger, first_day)}</h2>
       <DayField label="Takes effect" date={edit @date}/>
-      for field in start.kind.fields() {
-        <FieldRow entries={edit @entries} field={field} day={@day}/>
+      if start.intent is :end(id) {
+        <p class="reach">{advice.ending_of(store.ledger, id, @day)}</p>
+      } else {
+        for field in start.kind.fields() {
+          <FieldRow entries={edit @entries} field={field} day={@day}/>
+          if field is :position { <HandoverChoice entries={edit @entries} day={@day}/> }
+        }
       }
       <label>
         "Note"
@@ -118,4 +123,30 @@ view FieldRow(edit entries: Draft, field: Field, day: Day) {
       <small class="reach">{advice.reach_of(store.ledger, Spot { id: @id, field, day })}</small>
     }
   </label>
+}
+
+// A position has one holder, so giving it to another has to move that person in the same change.
+view HandoverChoice(edit entries: Draft, day: Day) {
+  other = @entries.displaced(store.ledger, day) else return
+  name = name_of(store.ledger, other, day)
+  vacated = position_held(store.ledger, @entries.id(store.ledger), day)
+
+  <fieldset class="handover">
+    <legend>"{name} holds that position on {dates.show(day)}"</legend>
+    for handover in Handover.all {
+      outcome: Text = match handover {
+        :swap => "They swap, and {name} becomes {name_of(store.ledger, vacated else continue, day)}"
+        :unassign => "{name} is left without a position"
+      }
+      <label>
+        <input
+          type="radio"
+          name="handover"
+          checked={@entries.handovers.get(other) == handover}
+          on.change={@entries.handovers[other] = handover}
+        />
+        {outcome}
+      </label>
+    }
+  </fieldset>
 }

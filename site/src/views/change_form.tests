@@ -1,6 +1,8 @@
 import test_tabs { BrowserTab, css }
-import ../helpers { facts_shown, fill, history_shown, open_record, pick, problem_shown, show_day }
-import ../rules/fixtures { chief, di, head, lead }
+import ../helpers {
+  cells, row_names, facts_shown, fill, history_shown, open_record, pick, problem_shown, show_day,
+}
+import ../rules/fixtures { bo, cy, di, head, lead }
 
 with test_tabs
 
@@ -103,4 +105,72 @@ test "Escape asks before it throws away what was typed" {
   expect tab.value("Phone") == ""
   tab.click("Save")
   expect tab.is_visible("Nothing was changed.")
+}
+
+test "a department, a position and a person are added ahead of time" {
+  tab = open_record(di)
+  show_day(tab, "2027-05-03")
+  tab.click("Add")
+  tab.click("New department")
+  fill(tab, "Name", "Garden")
+  tab.click("Save")
+  tab.click("Add")
+  tab.click("New position")
+  fill(tab, "Title", "Gardener")
+  pick(tab, "Department", "Garden")
+  pick(tab, "Reports to", "Lead")
+  tab.click("Save")
+  tab.click("Add")
+  tab.click("New person")
+  fill(tab, "Name", " Eve ")
+  pick(tab, "Position", "Gardener")
+  tab.double_click("Save")
+  expect facts_shown(tab) == ["Position: Gardener", "Department: Garden", "Manager: Cy acting"]
+  expect row_names(tab) == ["Ada", "Cy", "Di", "Eve"]
+  tab.click("Today")
+  expect row_names(tab) == ["Ada", "Cy", "Di"]
+}
+
+test "taking a position that's held asks what happens to its holder" {
+  tab = open_record(di)
+  tab.click("Record a change")
+  pick(tab, "Position", "Lead")
+  tab.click("Save")
+  expect problem_shown(tab) == "Choose what happens to Cy."
+  (choice, position) =
+    each(("They swap, and Cy becomes Clerk", "Clerk"), ("Cy is left without a position", "—"))
+  tab.click(choice)
+  tab.click("Save")
+  expect cells(tab, 2) == ["Chief", position, "Lead"]
+  show_day(tab, "2027-04-01")
+  expect cells(tab, 2) == ["Chief", "Head", "Lead"]
+}
+
+test "a vacancy that's promised to someone else can't be filled for good" {
+  tab = open_record(di)
+  tab.click("Record a change")
+  pick(tab, "Position", "Head")
+  tab.click("Save")
+  expect problem_shown(tab) == "Cy and Di would both be Head on Apr 1, 2027."
+}
+
+test "someone who leaves doesn't get their planned promotion" {
+  tab = open_record(cy)
+  tab.click("Record leaving")
+  expect tab.has_text(css(".reach"), "The last day will be Feb 28, 2027.")
+  tab.click("Save")
+  expect history_shown(tab) == ["Becomes Head (no effect)", "Leaves", "Joins as Lead"]
+  show_day(tab, "2027-04-01")
+  expect row_names(tab) == ["Ada", "Di"] and cells(tab, 4) == ["—", "Ada acting"]
+}
+
+test "someone can return, though not straight into a position that has been filled" {
+  tab = open_record(bo)
+  tab.click("Record a return")
+  fill(tab, "Takes effect", "2027-06-01")
+  tab.click("Save")
+  expect problem_shown(tab) == "Choose what happens to Cy."
+  pick(tab, "Position", "Lead")
+  tab.click("Save")
+  expect cells(tab, 2) == ["Chief", "Lead", "Head", "Clerk"]
 }

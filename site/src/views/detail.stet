@@ -2,7 +2,7 @@
 import avatar { Avatar }
 import icons { Icon }
 import ../reports/standing { standing_of }
-import ../rules/schema { Id }
+import ../rules/schema { Id, Kind }
 import ../state/calendar
 import ../state/forms
 import ../state/place
@@ -33,8 +33,8 @@ pub view Detail(id: Id) {
         <Icon name={icons.x}/>
       </a>
     </header>
+    <Actions id={id} kind={kind}/>
     if store.ledger.is_active(id, calendar.day) {
-      <button class="primary" on.click={forms.begin(kind, :change(id))}>"Record a change"</button>
       match kind {
         :person => <PersonFacts id={id}/>
         :position => <PositionFacts id={id}/>
@@ -44,4 +44,27 @@ pub view Detail(id: Id) {
     if kind is :position { <Holders position={id}/> }
     <RecordHistory id={id}/>
   </aside>
+}
+
+view Actions(id: Id, kind: Kind) {
+  <div class="row">
+    match store.ledger.value(id, :status, calendar.day) {
+      :active => {
+        <button class="primary" on.click={forms.begin(kind, :change(id))}>"Record a change"</button>
+        <button on.click={forms.begin(kind, :end(id))}>
+          if kind is :person { "Record leaving" } else { "Close {kind.name}" }
+        </button>
+      }
+      :ended => {
+        <button on.click={forms.begin(kind, :restore(id))}>
+          if kind is :person { "Record a return" } else { "Reopen {kind.name}" }
+        </button>
+      }
+      else => {
+        <button on.click={calendar.go_to(store.ledger.start_of(id) else return)}>
+          "Go to the first day"
+        </button>
+      }
+    }
+  </div>
 }
