@@ -6,6 +6,7 @@ import widgets/tooltips
 import ./state/calendar
 import ./state/forms
 import ./state/place { Section }
+import ./views/amend_form { AmendForm }
 import ./views/change_form { ChangeForm }
 import ./views/date_bar { DateBar }
 import ./views/toolbar { Toolbar }
@@ -26,6 +27,7 @@ view Page() {
     </main>
     match forms.open {
       some(:change(start, day)) => <ChangeForm start={start} first_day={day}/>
+      some(:amend(what, id, day)) => <AmendForm what={what} id={id} day={day}/>
       none => {}
     }
     <dialog.ConfirmDialog/>

@@ -1,9 +1,10 @@
 // The form that's open, if any.
+import ../editing/amendment { Amendment }
 import ../editing/draft { Draft, Intent }
-import ../rules/schema { Day, Kind }
+import ../rules/schema { Day, Id, Kind }
 import ./calendar
 
-pub type Form = change(start: Draft, day: Day)
+pub type Form = change(start: Draft, day: Day) | amend(what: Amendment, id: Id, day: Day)
 
 pub var open: Form? = none
 

@@ -4,6 +4,8 @@ import ../reports/dates
 import ../reports/history
 import ../reports/ruler
 import ../rules/directory { Change, Directory, Refusal }
+import ../rules/ledger { Spot }
+import ../rules/schema { Day }
 import ../sample
 
 var opened_on = dates.local_day()
@@ -19,6 +21,18 @@ pub live change_days = ruler.change_days(@ledger)
 pub fn record(change: Change) {
   var next = copy @staff
   next.record(change)
+  commit(next)
+}
+
+pub fn move(spots: [Spot], day: Day) {
+  var next = copy @staff
+  next.move(spots, day)
+  commit(next)
+}
+
+pub fn erase(spots: [Spot]) {
+  var next = copy @staff
+  next.erase(spots)
   commit(next)
 }
 

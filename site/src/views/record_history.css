@@ -17,6 +17,7 @@
 .later::before { background: var(--card) }
 .later .what { color: var(--muted-foreground) }
 .when { display: flex; align-items: center; gap: 0.5rem; min-height: 1.6rem; font-size: 0.82rem }
+.amend { margin-inline-start: auto }
 .what { margin: 0; font-weight: 600 }
 .detail { display: block; color: var(--muted-foreground) }
 

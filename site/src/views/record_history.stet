@@ -1,9 +1,14 @@
 // A record's past and plans, with the latest first.
+import icons { Icon }
+import widgets/menus { Menu, MenuItem }
+import ../editing/amendment { Amendment }
+import ../editing/draft { Draft }
 import ../reports/dates
 import ../reports/history { Event, events_of }
 import ../reports/standing { tenures_of }
-import ../rules/schema { Id }
+import ../rules/schema { Day, Id }
 import ../state/calendar
+import ../state/forms
 import ../state/store
 import ./links { DayButton, RecordLink }
 
@@ -26,6 +31,7 @@ view EventItem(step: Event) {
     <div class="when">
       <DayButton day={step.day}/>
       if step.day > calendar.today { <span class="badge">"planned"</span> }
+      <EventMenu id={step.id} day={step.day}/>
     </div>
     for index, line in step.lines key index {
       <p class="what">{line.text}</p>
@@ -33,6 +39,20 @@ view EventItem(step: Event) {
     }
     if not step.note.is_empty() { <small class="note">{step.note}</small> }
   </li>
+}
+
+view EventMenu(id: Id, day: Day) {
+  kind = store.ledger.kind(id) else return
+
+  <Menu class="icon ghost small amend" aria-label="Amend the change of {dates.show(day)}">
+    view label() { <Icon name={icons.pencil}/> }
+    <MenuItem on.click={forms.show(:change(Draft { kind, intent: :change(id) }, day))}>
+      "Correct the details"
+    </MenuItem>
+    for what in Amendment.all {
+      <MenuItem on.click={forms.show(:amend(what, id, day))}>{what.title}</MenuItem>
+    }
+  </Menu>
 }
 
 pub view Holders(position: Id) {

@@ -1,0 +1,45 @@
+// The entries that are offered when a change is moved to another date, or removed.
+import ../reports/dates
+import ../reports/history { Event, event_on, events_of }
+import ../reports/names { name_of }
+import ../rules/ledger { Ledger, Spot }
+import ../rules/schema { Day, Id }
+
+pub table Amendment | title: Str                | verb: Str {
+  move              | "Move to another date"    | "Move"
+  remove            | "Remove from the history" | "Remove"
+}
+
+pub data Offer { label: Text, spots: List<Spot>, is_own: Bool, is_ticked: Bool }
+
+// Other records' changes on the same day are offered too, unticked, since a swap or a
+// reorganization can only be moved or removed as a whole.
+pub fn offers_for(ledger: Ledger, amendment: Amendment, id: Id, day: Day) -> List<Offer> {
+  // A record can't have changes without a start, so removing that takes its whole history.
+  is_deletion = amendment is :remove and ledger.start_of(id) == day
+  own = events_of(ledger, id).filter(event => is_deletion or event.day == day)
+  var offers = List<Offer>()
+  for event in own { offers.append(offers_of(ledger, event, day, is_own: true)) }
+  for other in 0..ledger.records.size {
+    if other != id {
+      offers.append(offers_of(ledger, event_on(ledger, other, day), day))
+    }
+  }
+
+  offers
+}
+
+fn offers_of(ledger: Ledger, event: Event, day: Day, is_own: Bool = false) -> List<Offer> {
+  name = name_of(ledger, event.id, day)
+  when = if event.day == day { "" } else { " ({dates.show(event.day)})" }
+  event.lines.map(line => Offer {
+    label: "{name}: {line.text}{when}",
+    spots: line.spots,
+    is_own,
+    is_ticked: is_own,
+  })
+}
+
+pub fn ticked_spots(offers: [Offer]) -> List<Spot> {
+  offers.filter(offer => offer.is_ticked).flat_map(offer => offer.spots)
+}

@@ -1,0 +1,77 @@
+// The dialog that moves recorded changes to another date, or removes them.
+import time
+import widgets/dialog
+import widgets/toasts
+import ../editing/advice
+import ../editing/amendment { Amendment, Offer, offers_for, ticked_spots }
+import ../reports/dates
+import ../rules/schema { Day, Id }
+import ../state/forms
+import ../state/store
+import ./form_parts { DayField, Problem }
+
+pub view AmendForm(what: Amendment, id: Id, day: Day) {
+  live offered = offers_for(store.ledger, what, id, day)
+  var offers = @offered
+  var date: time.Date? = dates.date_of(day)
+  var problem: Text? = none
+  live spots = ticked_spots(@offers)
+
+  task follow_other_tabs {
+    restart on @offered
+
+    @offers = @offered
+  }
+
+  task forget_the_problem {
+    restart on @offers, @date
+
+    @problem = none
+  }
+
+  fn save() {
+    target = dates.entered(@date) else day
+    match what {
+      :move => store.move(@spots, target)
+      :remove => store.erase(@spots)
+    } catch refusal {
+      @problem = advice.explain(refusal, store.ledger)
+      return
+    }
+
+    toasts.show(
+      if what is :move { "Moved to {dates.show(target)}." } else { "Removed." },
+      kind: :success,
+    )
+    forms.close()
+  }
+
+  <dialog.Dialog aria-labelledby="form-title" class="editor" on.close={forms.close()}>
+    <form on.submit={save()}>
+      <h2 id="form-title">{what.title}</h2>
+      <Ticks legend="Recorded for {dates.show(day)}" offers={edit @offers} is_own={true}/>
+      <Ticks legend="Other changes that day, to take along" offers={edit @offers} is_own={false}/>
+      if what is :move { <DayField label="New date" date={edit @date}/> }
+      <Problem text={@problem}/>
+      <footer>
+        <button type="button" on.click={forms.close()}>"Cancel"</button>
+        <button
+          class={if what is :move { "primary" } else { "danger" }}
+          disabled={@spots.is_empty()}
+        >
+          {what.verb}
+        </button>
+      </footer>
+    </form>
+  </dialog.Dialog>
+}
+
+view Ticks(legend: Str, edit offers: List<Offer>, is_own: Bool) {
+  if not @offers.any(offer => offer.is_own == is_own) { return }
+  <fieldset>
+    <legend>{legend}</legend>
+    for index, offer in @offers if offer.is_own == is_own key index {
+      <label><input type="checkbox" checked={edit @offers[index].is_ticked}/>{offer.label}</label>
+    }
+  </fieldset>
+}

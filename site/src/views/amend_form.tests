@@ -1,0 +1,74 @@
+import test_tabs { BrowserTab, css }
+import ../helpers {
+  cells, day, fill, history_shown, office_history, open_record, open_with, problem_shown, row_names,
+}
+import ../rules/fixtures { change, clerk, cy, di, head, lead }
+
+with test_tabs
+
+fn amend(tab: BrowserTab, date: Str, choice: Str) {
+  tab.click("Amend the change of {date}")
+  tab.click(choice)
+}
+
+test "a promotion can be brought forward, but not to before the position was free" {
+  tab = open_record(cy)
+  amend(tab, "Apr 1, 2027", "Move to another date")
+  fill(tab, "New date", "2027-01-31")
+  tab.click("Move")
+  expect problem_shown(tab) == "Cy and Bo would both be Head on Jan 31, 2027."
+  fill(tab, "New date", "2027-02-01")
+  tab.click("Move")
+  expect cells(tab, 2) == ["Chief", "Head", "Clerk"]
+  expect tab.texts(css(".when .link")) == ["Feb 1, 2027", "Jan 1, 2026"]
+}
+
+test "a start can't be moved onto a later change, or past it" {
+  tab = open_record(di)
+  amend(tab, "Jan 1, 2026", "Move to another date")
+  fill(tab, "New date", "2026-10-01")
+  tab.click("Move")
+  expect problem_shown(tab).starts_with("Di already has a change of “Location” on Oct 1, 2026")
+  fill(tab, "New date", "2026-11-01")
+  tab.click("Move")
+  expect problem_shown(tab) == "Di would have a change on Oct 1, 2026, with no start before it."
+}
+
+test "a swap is removed as a whole" {
+  var staff = office_history(), swap = change(day("2026-12-01"), di, :position, :link(lead))
+  swap.values[(cy, :position)] = :link(clerk)
+  staff.record(swap)
+  tab = open_with(staff, "/?view=people&open={di}")
+  amend(tab, "Dec 1, 2026", "Remove from the history")
+  tab.click("Remove")
+  expect problem_shown(tab) == "Cy and Di would both be Clerk on Dec 1, 2026."
+  tab.click("Cy: Becomes Clerk")
+  tab.click("Remove")
+  expect cells(tab, 2) == ["Chief", "Lead", "Clerk"]
+}
+
+test "removing a start deletes the record, unless something needs it" {
+  tab = open_record(di)
+  amend(tab, "Jan 1, 2026", "Remove from the history")
+  expect tab.is_checked("Di: Moves to Oslo (Oct 1, 2026)")
+  tab.click("Remove")
+  expect row_names(tab) == ["Ada", "Cy"] and tab.texts(css(".figures dd")) == ["2", "4", "2"]
+  tab.visit("/?open={head}")
+  amend(tab, "Jan 1, 2026", "Remove from the history")
+  tab.click("Remove")
+  expect problem_shown(tab) == "On Jan 1, 2026, Lead would report to Head, which wouldn't be open."
+}
+
+test "a name and a note are corrected where they were entered" {
+  tab = open_record(di)
+  amend(tab, "Jan 1, 2026", "Correct the details")
+  fill(tab, "Name", "Dee")
+  tab.type("Note", "Came from the agency.")
+  tab.click("Save")
+  expect history_shown(tab) == ["Moves to Oslo", "Joins as Clerk"]
+  expect tab.texts(css("h2, .note")) == ["Dee", "Came from the agency."]
+  amend(tab, "Jan 1, 2026", "Correct the details")
+  tab.type("Note", "Came by bike.")
+  tab.click("Save")
+  expect tab.texts(css(".note")) == ["Came by bike."]
+}
