@@ -1,4 +1,5 @@
 // The directory, which is saved in the browser.
+import extra/undo { History }
 import storage
 import ../reports/dates
 import ../reports/history
@@ -9,10 +10,13 @@ import ../rules/schema { Day }
 import ../sample
 
 var opened_on = dates.local_day()
-live slot = storage.slot("directory", sample.company(@opened_on), area: :unsent)
+live slot = storage.slot("directory", sample.company(@opened_on), area: :unsent, on.outside_change: @steps.clear())
+var steps = History<Directory>.new(max_steps: 50)
 
 pub live staff = @slot.value
 pub live ledger = @staff.ledger
+pub live can_undo = @steps.can_undo()
+pub live can_redo = @steps.can_redo()
 pub live events = history.all_events(@ledger)
 pub live change_days = ruler.change_days(@ledger)
 
@@ -36,8 +40,24 @@ pub fn erase(spots: [Spot]) {
   commit(next)
 }
 
-// An edit is worked out from what this tab shows, so it mustn't be saved over another tab's.
+pub fn step_back() {
+  var earlier = copy @staff
+  if @steps.undo(edit earlier) { save(earlier) }
+}
+
+pub fn step_forward() {
+  var later = copy @staff
+  if @steps.redo(edit later) { save(later) }
+}
+
 fn commit(next: Directory) {
+  before = copy @staff
+  save(next)
+  if next != before { @steps.record(before) }
+}
+
+// An edit is worked out from what this tab shows, so it mustn't be saved over another tab's.
+fn save(next: Directory) {
   seen = copy @staff
   @slot.change(saved => {
     if saved != seen { fail Refusal.misfit }

@@ -1,11 +1,32 @@
 // The buttons at the end of the top bar.
 import icons { Icon }
 import widgets/menus { Menu, MenuItem }
+import widgets/toasts
+import ../editing/advice { explain }
 import ../rules/schema { Kind }
 import ../state/forms
+import ../state/store
 
 pub view Toolbar() {
   <div class="row toolbar">
+    <button
+      class="icon ghost"
+      aria-label="Undo"
+      data-tip="Undo"
+      disabled={not store.can_undo}
+      on.click={undo()}
+    >
+      <Icon name={icons.undo_2}/>
+    </button>
+    <button
+      class="icon ghost"
+      aria-label="Redo"
+      data-tip="Redo"
+      disabled={not store.can_redo}
+      on.click={redo()}
+    >
+      <Icon name={icons.redo_2}/>
+    </button>
     <Menu>
       view label() { <Icon name={icons.plus}/> "Add" }
       for kind in Kind.all {
@@ -13,4 +34,22 @@ pub view Toolbar() {
       }
     </Menu>
   </div>
+}
+
+// What's undone may be on a day that isn't showing, so these say that it happened.
+
+pub fn undo() {
+  store.step_back() catch refusal {
+    return toasts.show(explain(refusal, store.ledger), kind: :error)
+  }
+
+  toasts.show("The last edit was undone.")
+}
+
+pub fn redo() {
+  store.step_forward() catch refusal {
+    return toasts.show(explain(refusal, store.ledger), kind: :error)
+  }
+
+  toasts.show("The edit was made again.")
 }

@@ -1,0 +1,44 @@
+import json
+import test_tabs { BrowserTab, open_tab }
+import ../helpers { day, facts_shown, fill, office_history, open_record, problem_shown }
+import ../rules/fixtures { change, di }
+
+with test_tabs
+
+fn enter(tab: BrowserTab, label: Str, text: Str) {
+  tab.click("Record a change")
+  fill(tab, label, text)
+}
+
+test "an edit can be undone and made again" {
+  tab = open_record(di)
+  enter(tab, "Phone", "101")
+  tab.click("Save")
+  tab.click("Undo")
+  expect not facts_shown(tab).has("Phone: 101") and tab.is_disabled("Undo")
+  tab.click("Redo")
+  expect facts_shown(tab).has("Phone: 101") and tab.is_disabled("Redo")
+}
+
+test "two tabs that edit at once keep both edits, and neither can undo the other's" {
+  first = open_record(di)
+  second = open_tab("/?open={di}")
+  enter(first, "Phone", "101")
+  enter(second, "Location", "Porto")
+  first.click("Save")
+  second.click("Save")
+  expect facts_shown(first)[3..] == ["Location: Porto", "Phone: 101"]
+  expect first.is_disabled("Undo")
+}
+
+test "a save that this tab hasn't heard of yet isn't written over" {
+  tab = open_record(di)
+  enter(tab, "Phone", "101")
+  var elsewhere = office_history()
+  elsewhere.record(change(day("2027-01-01"), di, :location, :text("Porto")))
+  tab.store(:unsent, "directory", json.encode(elsewhere), is_heard: false)
+  tab.click("Save")
+  expect problem_shown(tab).contains("another tab")
+  tab.click("Save")
+  expect facts_shown(tab)[3..] == ["Location: Porto", "Phone: 101"]
+}
