@@ -63,3 +63,8 @@ dialog.editor { width: 32rem }
 .handover legend { float: left; width: 100%; margin: 0; font-size: 1em }
 
 .toolbar { --gap: 0.25rem; flex-wrap: nowrap }
+.data-menu { --gap: 0.4rem }
+.data-menu button { justify-content: start }
+
+.sample-notice { margin: 0; padding: 0.35rem 1.25rem; border-bottom: 1px solid var(--border); font-size: 0.85rem }
+.listing > .empty { margin-block: auto }

@@ -8,6 +8,7 @@ import ./state/forms
 import ./state/place { Section }
 import ./views/amend_form { AmendForm }
 import ./views/change_form { ChangeForm }
+import ./views/data_menu { SampleNotice }
 import ./views/date_bar { DateBar }
 import ./views/toolbar { Toolbar }
 import ./views/workspace { Workspace }
@@ -23,6 +24,7 @@ view Page() {
     </header>
     <main class="workspace">
       <DateBar/>
+      <SampleNotice/>
       <Workspace/>
     </main>
     match forms.open {

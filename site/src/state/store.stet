@@ -1,6 +1,6 @@
 // The directory, which is saved in the browser.
-import extra/undo { History }
 import storage
+import extra/undo { History }
 import ../reports/dates
 import ../reports/history
 import ../reports/ruler
@@ -10,11 +10,20 @@ import ../rules/schema { Day }
 import ../sample
 
 var opened_on = dates.local_day()
-live slot = storage.slot("directory", sample.company(@opened_on), area: :unsent, on.outside_change: @steps.clear())
+
+live slot = storage.slot(
+  "directory",
+  sample.company(@opened_on),
+  area: :unsent,
+  on.outside_change: @steps.clear(),
+)
+
 var steps = History<Directory>.new(max_steps: 50)
 
 pub live staff = @slot.value
 pub live ledger = @staff.ledger
+pub live is_sample = @slot.found is none
+pub live is_unreadable = @slot.is_unreadable
 pub live can_undo = @steps.can_undo()
 pub live can_redo = @steps.can_redo()
 pub live events = history.all_events(@ledger)
@@ -50,7 +59,8 @@ pub fn step_forward() {
   if @steps.redo(edit later) { save(later) }
 }
 
-fn commit(next: Directory) {
+// Puts another directory in the place of this one, as a step that can be undone.
+pub fn commit(next: Directory) {
   before = copy @staff
   save(next)
   if next != before { @steps.record(before) }

@@ -6,6 +6,7 @@ import ../editing/advice { explain }
 import ../rules/schema { Kind }
 import ../state/forms
 import ../state/store
+import ./data_menu { DataMenu }
 
 pub view Toolbar() {
   <div class="row toolbar">
@@ -33,6 +34,7 @@ pub view Toolbar() {
         <MenuItem on.click={forms.begin(kind, :add)}>"New {kind.name}"</MenuItem>
       }
     </Menu>
+    <DataMenu/>
   </div>
 }
 

@@ -2,9 +2,11 @@
 // list's place.
 import extra/panes { Pane, Panes }
 import ../state/place
+import ../state/shown
 import ./changes_table { ChangesTable }
 import ./departments_table { DepartmentsTable }
 import ./detail { Detail }
+import ./empty_chart { EmptyChart }
 import ./org_chart { OrgChart }
 import ./overview { Overview }
 import ./people_table { PeopleTable }
@@ -39,6 +41,7 @@ view SidePane() {
 view Listing() {
   <div class="listing">
     match place.section {
+      :chart if shown.chart.seats.is_empty() => <EmptyChart/>
       :chart => <OrgChart/>
       :people => <PeopleTable/>
       :positions => <PositionsTable/>
