@@ -68,3 +68,5 @@ dialog.editor { width: 32rem }
 
 .sample-notice { margin: 0; padding: 0.35rem 1.25rem; border-bottom: 1px solid var(--border); font-size: 0.85rem }
 .listing > .empty { margin-block: auto }
+.chart-bar { --gap: 0.4rem }
+.outline { flex: 1; min-height: 0; max-width: 44rem }

@@ -1,4 +1,6 @@
 .chart { position: relative; flex: 1; min-height: 0 }
+@media (max-width: 55.99rem) { .chart { flex: none; height: 60vh } }
+
 .line { fill: none; stroke: var(--input); stroke-width: 1.2; stroke-linejoin: round }
 
 rect { fill: var(--tint); stroke: color-mix(in oklab, var(--ink) 30%, var(--tint)); transition: fill 400ms }

@@ -7,10 +7,10 @@ import ./changes_table { ChangesTable }
 import ./departments_table { DepartmentsTable }
 import ./detail { Detail }
 import ./empty_chart { EmptyChart }
-import ./org_chart { OrgChart }
 import ./overview { Overview }
 import ./people_table { PeopleTable }
 import ./positions_table { PositionsTable }
+import ./reporting_lines { ReportingLines }
 
 const two_panes = [
   Pane { label: "List", least: 420 },
@@ -42,7 +42,7 @@ view Listing() {
   <div class="listing">
     match place.section {
       :chart if shown.chart.seats.is_empty() => <EmptyChart/>
-      :chart => <OrgChart/>
+      :chart => <ReportingLines/>
       :people => <PeopleTable/>
       :positions => <PositionsTable/>
       :departments => <DepartmentsTable/>
