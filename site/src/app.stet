@@ -10,11 +10,13 @@ import ./views/amend_form { AmendForm }
 import ./views/change_form { ChangeForm }
 import ./views/data_menu { SampleNotice }
 import ./views/date_bar { DateBar }
+import ./views/finder { Finder }
+import ./views/keys
 import ./views/toolbar { Toolbar }
 import ./views/workspace { Workspace }
 
 view Page() {
-  <div class="shell era-{calendar.era.name}">
+  <div class="shell era-{calendar.era.name}" on.keydown={keys.press(event)}>
     <header>
       <a class="brand" href="?"><Icon name={icons.calendar_clock}/>"Staff Directory"</a>
       <nav aria-label="Sections">
@@ -30,6 +32,7 @@ view Page() {
     match forms.open {
       some(:change(start, day)) => <ChangeForm start={start} first_day={day}/>
       some(:amend(what, id, day)) => <AmendForm what={what} id={id} day={day}/>
+      some(:find) => <Finder/>
       none => {}
     }
     <dialog.ConfirmDialog/>

@@ -4,7 +4,7 @@ import ../editing/draft { Draft, Intent }
 import ../rules/schema { Day, Id, Kind }
 import ./calendar
 
-pub type Form = change(start: Draft, day: Day) | amend(what: Amendment, id: Id, day: Day)
+pub type Form = change(start: Draft, day: Day) | amend(what: Amendment, id: Id, day: Day) | find
 
 pub var open: Form? = none
 

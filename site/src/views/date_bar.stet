@@ -15,11 +15,11 @@ pub view DateBar() {
       <span class="era">{dates.distance(calendar.day, calendar.today)}</span>
       <div class="date-controls">
         <PlayButton/>
-        <StepButton label="Previous change" target={calendar.previous_change}>
+        <StepButton label="Previous change" keys="[" target={calendar.previous_change}>
           <Icon name={icons.chevron_left}/>
         </StepButton>
         <DateField/>
-        <StepButton label="Next change" target={calendar.next_change}>
+        <StepButton label="Next change" keys="]" target={calendar.next_change}>
           <Icon name={icons.chevron_right}/>
         </StepButton>
         <button disabled={calendar.era is :present} on.click={calendar.go_to(calendar.today)}>
@@ -45,11 +45,12 @@ view PlayButton() {
   </button>
 }
 
-view StepButton(label: Str, target: Day?, children: view()) {
+view StepButton(label: Str, keys: Str, target: Day?, children: view()) {
   <button
     class="icon ghost"
     aria-label={label}
     data-tip={label}
+    data-tip-keys={keys}
     disabled={target is none}
     on.click={calendar.go_to(target else return)}
   >

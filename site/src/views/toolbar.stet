@@ -12,6 +12,15 @@ pub view Toolbar() {
   <div class="row toolbar">
     <button
       class="icon ghost"
+      aria-label="Find"
+      data-tip="Find anyone, past or future"
+      data-tip-keys="/"
+      on.click={forms.show(:find)}
+    >
+      <Icon name={icons.search}/>
+    </button>
+    <button
+      class="icon ghost"
       aria-label="Undo"
       data-tip="Undo"
       disabled={not store.can_undo}
@@ -20,7 +29,7 @@ pub view Toolbar() {
       <Icon name={icons.undo_2}/>
     </button>
     <button
-      class="icon ghost"
+      class="icon ghost wide-only"
       aria-label="Redo"
       data-tip="Redo"
       disabled={not store.can_redo}
