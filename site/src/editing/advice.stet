@@ -12,6 +12,7 @@ pub fn title_of(form: Draft, ledger: Ledger, day: Day) -> Text {
   match (form.intent, form.kind) {
     (:add, kind) => "New {kind.name}"
     (:change(_), _) => "Change {name}"
+    (:correct(_), _) => "Correct a change to {name}"
     (:end(_), :person) => "{name} leaves"
     (:end(_), _) => "Close {name}"
     (:restore(_), :person) => "{name} rejoins"
@@ -59,6 +60,11 @@ pub fn problem_with(form: Draft, ledger: Ledger, day: Day) -> Text? {
     return "Choose from the list under “{label_of(form.kind, field)}”, or clear it."
   }
 
+  change = form.to_change(ledger, day)
+  if change.values.is_empty() and not change.note.is_empty() {
+    return "A note needs a change to go with it."
+  }
+
   other = try form.displaced(ledger, day)
   if form.handovers.has(other) {
     none
@@ -78,7 +84,7 @@ fn timing_problem(form: Draft, ledger: Ledger, day: Day) -> Text? {
   match (form.intent, ledger.value(id, :status, day)) {
     (:restore(_), :active) => "{name} is already {state} on {dates.show(day)}."
     (:restore(_), :ended) | (_, :active) => none
-    (:change(_), _) if ledger.days_of(id).has(day) => none
+    (:correct(_), _) if ledger.days_of(id).has(day) => none
     else => "{name} isn't {state} on {dates.show(day)}."
   }
 }

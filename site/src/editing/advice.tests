@@ -41,5 +41,10 @@ fn allowed_days(intent: Intent) -> List<Day> {
 test "nobody leaves twice, rejoins while they're here, or changes while they're away" {
   expect allowed_days(:end(cy)).is_empty() and allowed_days(:end(bo)) == [5, 10, 15]
   expect allowed_days(:restore(cy)) == [15]
-  expect allowed_days(:change(cy)) == [0, 5, 10]
+  expect allowed_days(:change(cy)) == [0, 5] and allowed_days(:correct(cy)) == [0, 5, 10]
+}
+
+test "a note with no change isn't silently dropped" {
+  form = Draft { kind: :person, intent: :change(cy), note: "On leave" }
+  expect problem_with(form, small_office().ledger, 5) == "A note needs a change to go with it."
 }

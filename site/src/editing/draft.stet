@@ -6,7 +6,8 @@ import ../rules/directory { Change }
 import ../rules/ledger { Ledger, Spot }
 import ../rules/schema { Day, Field, Id, Kind, Value }
 
-pub type Intent = add | change(Id) | end(Id) | restore(Id)
+// A correction is a change to what was recorded for one day, so its date is fixed.
+pub type Intent = add | change(Id) | correct(Id) | end(Id) | restore(Id)
 
 // What becomes of someone whose position is given to another.
 pub type Handover = swap | unassign
@@ -26,7 +27,7 @@ pub data Draft {
 pub fn Draft.id(self, ledger: Ledger) -> Id {
   match @intent {
     :add => ledger.records.size
-    :change(id) | :end(id) | :restore(id) => id
+    :change(id) | :correct(id) | :end(id) | :restore(id) => id
   }
 }
 
@@ -34,7 +35,7 @@ pub fn Draft.status(self) -> Value? {
   match @intent {
     :add | :restore(_) => :active
     :end(_) => :ended
-    :change(_) => none
+    :change(_) | :correct(_) => none
   }
 }
 

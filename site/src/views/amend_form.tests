@@ -62,6 +62,7 @@ test "removing a start deletes the record, unless something needs it" {
 test "a name and a note are corrected where they were entered" {
   tab = open_record(di)
   amend(tab, "Jan 1, 2026", "Correct the details")
+  expect tab.is_disabled("Takes effect")
   fill(tab, "Name", "Dee")
   tab.type("Note", "Came from the agency.")
   tab.click("Save")

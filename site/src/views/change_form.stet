@@ -62,7 +62,15 @@ pub view ChangeForm(start: Draft, first_day: Day) {
   <dialog.Dialog aria-labelledby="form-title" class="editor" on.close={dismiss()}>
     <form on.submit={save()}>
       <h2 id="form-title">{advice.title_of(start, store.ledger, first_day)}</h2>
-      <DayField label="Takes effect" date={edit @date}/>
+      <DayField label="Takes effect" date={edit @date} is_fixed={start.intent is :correct(_)}/>
+      <label class="half">
+        "Note"
+        <input
+          placeholder="Why, or who agreed it"
+          value={@entries.shown_note(store.ledger, @day)}
+          on.input={@entries.note = value}
+        />
+      </label>
       if start.intent is :end(id) {
         <p class="reach">{advice.ending_of(store.ledger, id, @day)}</p>
       } else {
@@ -71,14 +79,6 @@ pub view ChangeForm(start: Draft, first_day: Day) {
           if field is :position { <HandoverChoice entries={edit @entries} day={@day}/> }
         }
       }
-      <label>
-        "Note"
-        <input
-          placeholder="Why, or who agreed it"
-          value={@entries.shown_note(store.ledger, @day)}
-          on.input={@entries.note = value}
-        />
-      </label>
       <Problem text={@problem}/>
       <footer>
         <button type="button" on.click={forms.close()}>"Cancel"</button>
@@ -112,6 +112,7 @@ view FieldRow(edit entries: Draft, field: Field, day: Day) {
       <input
         aria-label={@label}
         autocomplete="off"
+        autofocus={field is :name and @entries.intent is :add}
         value={value_text(store.ledger, @current, day)}
         on.input={@entries.entered[field] = :text(value)}
       />

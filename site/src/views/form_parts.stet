@@ -3,13 +3,14 @@ import time
 import ../reports/dates
 import ../state/calendar
 
-pub view DayField(label: Str, edit date: time.Date?) {
-  <label>
+pub view DayField(label: Str, edit date: time.Date?, is_fixed: Bool = false) {
+  <label class="half">
     {label}
     <input
       type="date"
       aria-label={label}
       required
+      disabled={is_fixed}
       min={dates.earliest}
       max={dates.latest}
       value={edit @date}

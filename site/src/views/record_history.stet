@@ -46,7 +46,7 @@ view EventMenu(id: Id, day: Day) {
 
   <Menu class="icon ghost small amend" aria-label="Amend the change of {dates.show(day)}">
     view label() { <Icon name={icons.pencil}/> }
-    <MenuItem on.click={forms.show(:change(Draft { kind, intent: :change(id) }, day))}>
+    <MenuItem on.click={forms.show(:change(Draft { kind, intent: :correct(id) }, day))}>
       "Correct the details"
     </MenuItem>
     for what in Amendment.all {
