@@ -16,6 +16,7 @@
 .side-pane { gap: 1.4rem; overflow-wrap: anywhere }
 .side-pane .list > li { padding-block: 0.5rem }
 .side-pane .list > li > div > a { color: inherit; font-weight: 600 }
+.side-pane .list small { white-space: normal }
 .side-pane .link { flex: none; white-space: nowrap }
 
 .side-pane h3 {
@@ -54,11 +55,21 @@ td a:not(.badge) { color: inherit }
 .swatch { width: 0.8rem; height: 0.8rem; border: 2px solid var(--ink); border-radius: 50%; background: var(--tint) }
 .note { display: block; color: var(--muted-foreground); font-style: italic }
 
-dialog.editor { width: 32rem }
+dialog.editor { width: 34rem }
 .editor form { display: grid; grid-template-columns: 1fr 1fr; gap: 0.75rem; align-items: start }
 .editor form > :not(.half) { grid-column: 1 / -1 }
 .editor h2 { margin: 0; overflow-wrap: anywhere }
 .editor .reach { color: var(--primary-text); font-weight: 600 }
+
+/* A small arrow says that the field has a list. */
+input.picker {
+  padding-right: 2rem;
+  background-image: conic-gradient(from -45deg at bottom, var(--muted-foreground) 90deg, transparent 0);
+  background-position: right 0.8rem center;
+  background-size: 10px 5px;
+  background-repeat: no-repeat;
+}
+
 .handover { padding: 0.6rem 0.8rem; border: 0; border-radius: var(--radius); background: var(--warning-soft) }
 .handover legend { float: left; width: 100%; margin: 0; font-size: 1em }
 

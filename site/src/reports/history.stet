@@ -62,6 +62,8 @@ fn later_line(ledger: Ledger, spot: Spot) -> Line {
   now = field_text(ledger, id, field, day)
   was = value_text(ledger, ledger.value_before(id, field, day), day)
   text = match field {
+    :stand_in if now.is_empty() => "No longer has a stand-in"
+    :stand_in => "Gets {now} as its stand-in"
     _ if now.is_empty() => "{label_of(kind, field)}: none"
     :name => "Is renamed {now}"
     :position => "Becomes {now}"

@@ -31,10 +31,10 @@ fn timing(day: Day) -> Str {
 pub view ChangesTable() {
   live changes = store.events.map(event => change_row(event))
   live columns = [
-    column("name", "Record"),
-    column("date", "Takes effect"),
+    column("name", "Record", width: 190),
+    column("date", "Takes effect", width: 130),
     column("change", "Change", sortable: false, cell_class: "wrap", also_shows: ["note"]),
-    column("timing", "Timing", sortable: false, filter: true),
+    column("timing", "Timing", sortable: false, filter: true, width: 110),
   ]
   live table = data_table.table(
     @changes,

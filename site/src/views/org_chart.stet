@@ -10,8 +10,8 @@ import ../state/store
 
 // The frame keeps its size and the chart is scaled inside it, since a viewBox can't be animated.
 const frame_width = 1000.0
-const frame_height = 620.0
-const margin = 16.0
+const frame_height = 530.0
+const margin = 10.0
 
 pub view OrgChart() {
   live drawn = lay_out(shown.chart)

@@ -31,6 +31,7 @@ pub view Picker(
 
   <Combobox
     aria-label={label}
+    class="picker"
     placeholder="None"
     text={typed else @chosen_name}
     options={@found[..min(most_offered, @found.size)]}
