@@ -78,9 +78,22 @@ pub fn Draft.displaced(self, ledger: Ledger, day: Day) -> Id? {
 }
 
 pub fn Draft.to_change(self, ledger: Ledger, day: Day) -> Change {
+  // A field that wasn't touched gets no new value.
+  claim every field: Field {
+    if field is not :status
+        and not @entered.has(field)
+        and result.values.get((@id(ledger), field)) is some(value) {
+      ledger.entry(Spot { id: @id(ledger), field, day })?.value == value
+    }
+  }
+
   id = @id(ledger)
   var values = Map<(Id, Field), Value>()
   for field in Field.all {
+    invariant every (_, saved), value in values {
+      @entered.has(saved) or ledger.entry(Spot { id, field: saved, day })?.value == value
+    }
+
     // What the record already has for this day is entered again, so that it all shares one note.
     kept = ledger.entry(Spot { id, field, day })?.value
     values[(id, field)] = @changed(ledger, field, day) else kept else continue

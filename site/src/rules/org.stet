@@ -17,21 +17,33 @@ spec fn is_well_placed(seats: Map<Id, Seat>, seat: Seat) -> Bool {
     }
 }
 
+spec fn is_as_recorded(ledger: Ledger, position: Id, seat: Seat, day: Day) -> Bool {
+  seat.boss == ledger.link(position, :reports_to, day)
+    and seat.stand_in == stand_in_on(ledger, position, day)
+    and every person: Id {
+      (seat.holder == person) == (position_held(ledger, person, day) == position)
+    }
+}
+
 // A stand-in only steps in while there's no holder.
 pub fn Seat.occupant(self) -> Id? { @holder else @stand_in }
 
 pub fn Org.on(staff: Directory, day: Day) -> Org {
+  claim every id, seat in result.seats { is_as_recorded(staff.ledger, id, seat, day) }
+
   ledger = staff.ledger
-  holders = holders_on(ledger, day)
+  holders = holders_on(staff, day)
   var seats = Map<Id, Seat>(), waiting = ledger.active(:position, day)
 
   // Each round seats the positions whose boss has a seat. There are no loops, so it always seats
   // some.
   while not waiting.is_empty() {
     invariant every _, seat in seats { is_well_placed(seats, seat) }
+    invariant every id, seat in seats { is_as_recorded(ledger, id, seat, day) }
 
     for id in waiting {
       invariant every _, seat in seats { is_well_placed(seats, seat) }
+      invariant every seated, seat in seats { is_as_recorded(ledger, seated, seat, day) }
 
       boss = ledger.link(id, :reports_to, day)
       level = if boss is some(above) { (seats.get(above) else continue).level + 1 } else { 0 }
@@ -45,9 +57,24 @@ pub fn Org.on(staff: Directory, day: Day) -> Org {
   Org { seats }
 }
 
-fn holders_on(ledger: Ledger, day: Day) -> Map<Id, Id> {
+fn holders_on(staff: Directory, day: Day) -> Map<Id, Id> {
+  claim every position, person in result { position_held(staff.ledger, person, day) == position }
+  claim every person: Id {
+    if position_held(staff.ledger, person, day) is some(position) { result.get(position) == person }
+  }
+
+  ledger = staff.ledger
   var holders = Map<Id, Id>()
   for person in 0..ledger.records.size {
+    invariant every position, holder in holders { position_held(ledger, holder, day) == position }
+    invariant every earlier in 0..person {
+      if position_held(ledger, earlier, day) is some(held) { holders.get(held) == earlier }
+    }
+
+    prove every other: Id {
+      not conflicts.exists_on(ledger, :two_holders(person, other), day)
+    }
+
     if position_held(ledger, person, day) is some(position) { holders[position] = person }
   }
 
