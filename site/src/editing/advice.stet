@@ -28,7 +28,7 @@ pub fn ending_of(ledger: Ledger, id: Id, day: Day) -> Text {
 }
 
 // Says what a new value at this spot replaces, and how long it will last.
-pub fn reach_of(ledger: Ledger, spot: Spot) -> Text {
+pub fn reach_of(ledger: Ledger, spot: Spot, back_on: Day? = none) -> Text {
   Spot { id, field, day } = spot
   was = quoted(ledger, ledger.value(id, field, day), day)
   start = if ledger.entry(spot) is none {
@@ -37,8 +37,12 @@ pub fn reach_of(ledger: Ledger, spot: Spot) -> Text {
     "Replaces {was}, recorded for the same day."
   }
 
-  entries = (ledger.timeline(id, field) else return "").entries
-  next = entries.first_where(entry => entry.day > day) else return start
+  recorded = ledger.next_entry(spot)
+  if back_on is some(back) and back > day and not (recorded is some(it) and it.day <= back) {
+    return "{start} Changes back on {dates.show(back)}."
+  }
+
+  next = recorded else return start
   "{start} Lasts until {dates.show(next.day)}, when it becomes {quoted(ledger, next.value, next.day)}."
 }
 
@@ -54,6 +58,10 @@ pub fn problem_with(form: Draft, ledger: Ledger, day: Day) -> Text? {
 
   if (form.changed(ledger, :name, day) else ledger.value(form.id(ledger), :name, day)) is :blank {
     return "Enter a {label_of(form.kind, :name).lower_ascii()}."
+  }
+
+  if form.back_on is some(back) and back <= day {
+    return "It can only change back after it takes effect."
   }
 
   if form.searches.keys().first() is some(field) {

@@ -21,6 +21,7 @@ pub data Draft {
   entered: Map<Field, Value> = Map(),
   searches: Map<Field, Text> = Map(),  // Words in a picker that no choice has followed yet.
   note: Text? = none,
+  back_on: Day? = none,  // The day that a temporary change is over.
   handovers: Map<Id, Handover> = Map(),
 }
 
@@ -109,4 +110,20 @@ pub fn Draft.to_change(self, ledger: Ledger, day: Day) -> Change {
 
   adds = if @intent is :add { some(@kind) } else { none }
   Change { day, values, note: unicode.trim(@shown_note(ledger, day)), adds }
+}
+
+// Returns the changes to record, in order. A temporary change's ending goes first. That only
+// repeats values that are in force, and without it the change could clash with one that comes after
+// it.
+pub fn Draft.to_changes(self, ledger: Ledger, day: Day) -> List<Change> {
+  change = @to_change(ledger, day)
+  back = @back_on else return [change]
+  var ending = Change { day: back, values: Map() }
+  for (id, field), value in change.values {
+    was = ledger.value(id, field, day)
+    is_over = ledger.next_entry(Spot { id, field, day }) is some(next) and next.day <= back
+    if value != was and not is_over { ending.values[(id, field)] = was }
+  }
+
+  [ending, change]
 }

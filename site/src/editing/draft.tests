@@ -21,3 +21,15 @@ test "a handover applies only to the person that it was chosen for" {
   expect form.displaced(ledger, 10) == bo
   expect form.to_change(ledger, 10) == change(10, di, :position, :link(head))
 }
+
+test "the end of a temporary change doesn't undo a change that came meanwhile" {
+  var staff = small_office()
+  staff.record(change(each(20, 30), di, :location, :text("Oslo")))
+  var form = draft_for(di, [(:location, :text("Porto")), (:position, :link(lead))])
+  form.handovers[cy] = :swap
+  form.back_on = 30
+  for step in form.to_changes(staff.ledger, 10) { staff.record(step) }
+  expect staff.ledger.value(di, :location, 30) == :text("Oslo")
+  expect staff.ledger.link(cy, :position, 29) == clerk
+    and staff.ledger.link(cy, :position, 30) == lead
+}

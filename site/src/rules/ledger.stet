@@ -21,6 +21,10 @@ pub fn Ledger.entry(self, spot: Spot) -> Entry? {
   (try @timeline(spot.id, spot.field)).entry(spot.day)
 }
 
+pub fn Ledger.next_entry(self, spot: Spot) -> Entry? {
+  (try @timeline(spot.id, spot.field)).entries.first_where(entry => entry.day > spot.day)
+}
+
 pub fn Ledger.value(self, id: Id, field: Field, day: Day) -> Value {
   (@timeline(id, field) else return :blank).value(day)
 }

@@ -31,9 +31,9 @@ pub live change_days = ruler.change_days(@ledger)
 
 // Each of these fails with a Refusal, and then changes nothing.
 
-pub fn record(change: Change) {
+pub fn record(changes: [Change]) {
   var next = copy @staff
-  next.record(change)
+  for change in changes { next.record(change) }
   commit(next)
 }
 

@@ -14,7 +14,7 @@ import ../state/calendar
 import ../state/forms
 import ../state/place
 import ../state/store
-import ./form_parts { DayField, Problem }
+import ./form_parts { BackField, DayField, Problem }
 import ./picker { Picker }
 
 pub view ChangeForm(start: Draft, first_day: Day) {
@@ -33,7 +33,7 @@ pub view ChangeForm(start: Draft, first_day: Day) {
     @problem = advice.problem_with(@entries, store.ledger, @day)
     if @problem is not none { return }
     (id, before) = (@entries.id(store.ledger), copy store.staff)
-    store.record(@entries.to_change(store.ledger, @day)) catch refusal {
+    store.record(@entries.to_changes(store.ledger, @day)) catch refusal {
       @problem = advice.explain(refusal, store.ledger)
       return
     }
@@ -79,6 +79,7 @@ pub view ChangeForm(start: Draft, first_day: Day) {
           if field is :position { <HandoverChoice entries={edit @entries} day={@day}/> }
         }
       }
+      if start.intent is :change(_) { <BackField back_on={edit @entries.back_on}/> }
       <Problem text={@problem}/>
       <footer>
         <button type="button" on.click={forms.close()}>"Cancel"</button>
@@ -121,7 +122,9 @@ view FieldRow(edit entries: Draft, field: Field, day: Day) {
       <small>"Acts while this is vacant. With none, the next manager up does."</small>
     }
     if @is_changed {
-      <small class="reach">{advice.reach_of(store.ledger, Spot { id: @id, field, day })}</small>
+      <small class="reach">
+        {advice.reach_of(store.ledger, Spot { id: @id, field, day }, back_on: @entries.back_on)}
+      </small>
     }
   </label>
 }

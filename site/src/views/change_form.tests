@@ -146,12 +146,21 @@ test "taking a position that's held asks what happens to its holder" {
   expect cells(tab, 2) == ["Chief", "Head", "Lead"]
 }
 
-test "a vacancy that's promised to someone else can't be filled for good" {
+test "a vacancy that's promised to someone else can only be filled for a while" {
   tab = open_record(di)
   tab.click("Record a change")
   pick(tab, "Position", "Head")
   tab.click("Save")
   expect problem_shown(tab) == "Cy and Di would both be Head on Apr 1, 2027."
+  tab.type("If it's temporary, change back on", "2027-03-01")
+  tab.click("Save")
+  expect problem_shown(tab) == "It can only change back after it takes effect."
+  tab.type("If it's temporary, change back on", "2027-04-01")
+  expect tab.texts(css(".reach")) == ["Was “Clerk”. Changes back on Apr 1, 2027."]
+  tab.click("Save")
+  expect history_shown(tab)[..2] == ["Becomes Clerk", "Becomes Head"]
+  tab.click("Undo")
+  expect history_shown(tab) == ["Moves to Oslo", "Joins as Clerk"]
 }
 
 test "someone who leaves doesn't get their planned promotion" {

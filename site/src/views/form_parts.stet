@@ -1,6 +1,7 @@
 // Pieces that the dialogs share.
 import time
 import ../reports/dates
+import ../rules/schema { Day }
 import ../state/calendar
 
 pub view DayField(label: Str, edit date: time.Date?, is_fixed: Bool = false) {
@@ -23,6 +24,21 @@ pub view DayField(label: Str, edit date: time.Date?, is_fixed: Bool = false) {
         some(_) => "Today"
       }
     </small>
+  </label>
+}
+
+pub view BackField(edit back_on: Day?) {
+  var date: time.Date? = none
+
+  <label class="temporary">
+    "If it's temporary, change back on"
+    <input
+      type="date"
+      min={dates.earliest}
+      max={dates.latest}
+      value={edit @date}
+      on.input={@back_on = dates.entered(@date)}
+    />
   </label>
 }
 
