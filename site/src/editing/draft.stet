@@ -72,7 +72,7 @@ fn tidied(value: Value) -> Value {
 
 // Returns whoever else holds the chosen position on that day.
 pub fn Draft.displaced(self, ledger: Ledger, day: Day) -> Id? {
-  if @intent is :end(_) { return none }
+  if (@status() else ledger.value(@id(ledger), :status, day)) is not :active { return none }
   position = try @shown(ledger, :position, day).target()
   others = ledger.ids(:person).filter(other => other != @id(ledger))
   others.first_where(other => position_held(ledger, other, day) == position)

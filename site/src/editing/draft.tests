@@ -33,3 +33,10 @@ test "the end of a temporary change doesn't undo a change that came meanwhile" {
   expect staff.ledger.link(cy, :position, 29) == clerk
     and staff.ledger.link(cy, :position, 30) == lead
 }
+
+test "correcting someone's leaving doesn't displace their successor" {
+  var staff = small_office()
+  staff.record(change(10, bo, :status, :ended))
+  staff.record(change(10, cy, :position, :link(head)))
+  expect Draft { kind: :person, intent: :correct(bo) }.displaced(staff.ledger, 10) is none
+}
