@@ -10,6 +10,8 @@
 .era-future { --era: light-dark(#6244c5, #b7a4f7) }
 
 .shell > header { padding-inline: 1.25rem }
+.brand { white-space: nowrap }
+@media (max-width: 40rem) { .shell > header { column-gap: 0.25rem; padding-inline: 0.75rem } }
 
 .listing, .side-pane { display: flex; flex-direction: column; padding: 1rem 1.25rem }
 .listing { gap: 0.75rem }
@@ -58,6 +60,7 @@ td a:not(.badge) { color: inherit }
 dialog.editor { width: 34rem }
 .editor form { display: grid; grid-template-columns: 1fr 1fr; gap: 0.75rem; align-items: start }
 .editor form > :not(.half) { grid-column: 1 / -1 }
+@media (max-width: 30rem) { .editor .half { grid-column: 1 / -1 } }
 .editor h2 { margin: 0; overflow-wrap: anywhere }
 .editor .reach { color: var(--primary-text); font-weight: 600 }
 
@@ -70,14 +73,15 @@ input.picker {
   background-repeat: no-repeat;
 }
 
+.picker-list [role=listbox] { max-height: 15rem; overflow-y: auto }
 .handover { padding: 0.6rem 0.8rem; border: 0; border-radius: var(--radius); background: var(--warning-soft) }
 .handover legend { float: left; width: 100%; margin: 0; font-size: 1em }
 
 .toolbar { --gap: 0.25rem; flex-wrap: nowrap }
 .data-menu { --gap: 0.4rem }
-.data-menu button { justify-content: start }
+.data-menu button { width: 100%; justify-content: start }
 
 .sample-notice { margin: 0; padding: 0.35rem 1.25rem; border-bottom: 1px solid var(--border); font-size: 0.85rem }
-.listing > .empty { margin-block: auto }
+.listing > .empty { gap: 0.75rem; margin-block: auto }
 .chart-bar { --gap: 0.4rem }
 .outline { flex: 1; min-height: 0; max-width: 44rem }

@@ -84,7 +84,7 @@ pub fn problem_with(form: Draft, ledger: Ledger, day: Day) -> Text? {
 fn timing_problem(form: Draft, ledger: Ledger, day: Day) -> Text? {
   id = form.id(ledger)
   name = name_of(ledger, id, day)
-  state = if form.kind is :person { "on the staff" } else { "open" }
+  state = if form.kind is :person { "on the staff" } else { "in the organization" }
   if form.status() is some(status) and rival_status(ledger, id, status, day) is some(other) {
     return "{name} already has a change of status on {dates.show(other)}. Move or remove that one in the history."
   }
@@ -139,7 +139,7 @@ fn explain_clash(clash: Clash, proposed: Ledger, ledger: Ledger) -> Text {
         else => "belong to"
       }
 
-      "On {date}, {names[from]} would {verb} {names[to]}, which wouldn't be open."
+      "On {date}, {names[from]} would {verb} {names[to]}, which wouldn't exist."
     }
     :before_start(id, _) | :nameless(id) =>
       "{names[id]} would have a change on {date}, with no start before it."

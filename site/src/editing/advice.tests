@@ -17,7 +17,7 @@ test "a refusal names the day and the records" {
   expect refusal_of(staff, change(1, bo, :position, :link(chief)))
     == "Bo and Ada would both be Chief on Jan 2, 1970."
   expect refusal_of(staff, change(1, office, :status, :ended))
-    == "On Jan 2, 1970, Chief would belong to Office, which wouldn't be open."
+    == "On Jan 2, 1970, Chief would belong to Office, which wouldn't exist."
 }
 
 test "a value's reach ends at the next entry for its own field" {

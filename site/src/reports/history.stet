@@ -38,8 +38,12 @@ pub fn event_on(ledger: Ledger, id: Id, day: Day) -> Event {
 fn first_line(ledger: Ledger, id: Id, day: Day, spots: [Spot]) -> Line {
   (verb, joiner, main) = match ledger.records[id].kind {
     :person => ("Joins", "as", Field.position)
-    :position => ("Opens", "under", Field.reports_to)
-    :department => ("Is formed", "as", Field.name)
+    :position => ("Is created", "under", Field.reports_to)
+    :department => return Line {
+      spots,
+      text: "Is formed",
+      detail: field_text(ledger, id, :purpose, day),
+    }
   }
 
   named = field_text(ledger, id, main, day)

@@ -15,9 +15,9 @@ table standing_words(kind: Kind, status: Value) -> Str {
   :person | :active => "On the staff since"
   :person | :ended  => "Off the staff since"
   :person | _       => "Doesn't join until"
-  _       | :active => "Open since"
+  _       | :active => "Has existed since"
   _       | :ended  => "Closed since"
-  _       | _       => "Doesn't open until"
+  _       | _       => "Doesn't exist until"
 }
 
 // `through` is the holder's last day in the position.

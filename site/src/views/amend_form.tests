@@ -56,7 +56,7 @@ test "removing a start deletes the record, unless something needs it" {
   tab.visit("/?open={head}")
   amend(tab, "Jan 1, 2026", "Remove from the history")
   tab.click("Remove")
-  expect problem_shown(tab) == "On Jan 1, 2026, Lead would report to Head, which wouldn't be open."
+  expect problem_shown(tab) == "On Jan 1, 2026, Lead would report to Head, which wouldn't exist."
 }
 
 test "a name and a note are corrected where they were entered" {

@@ -61,7 +61,7 @@ test "a change that would loop with a planned one is refused, and can be mended"
   pick(tab, "Reports to", "None")
   expect problem_shown(tab) == ""
   tab.click("Save")
-  expect history_shown(tab) == ["Reports to: none", "Reports to Chief", "Opens under Head"]
+  expect history_shown(tab) == ["Reports to: none", "Reports to Chief", "Is created under Head"]
 }
 
 test "a stand-in who is named with the keyboard acts from that day" {

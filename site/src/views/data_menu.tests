@@ -12,7 +12,7 @@ test "a backup brings back a directory that was cleared" {
   tab.click("Your data")
   tab.click("Clear everything")
   tab.click("Replace")
-  expect tab.is_visible("No position is open on Mar 1, 2027")
+  expect tab.is_visible("There are no positions on Mar 1, 2027")
 
   tab.add_file(backup.name, "application/json", backup.body)
   tab.click("Your data")

@@ -8,7 +8,7 @@ import ../state/forms
 pub view EmptyChart() {
   <div class="empty">
     <Icon name={icons.network}/>
-    <h2>"No position is open on {dates.show(calendar.day)}"</h2>
+    <h2>"There are no positions on {dates.show(calendar.day)}"</h2>
     <p>
       "Add departments, then their positions, then the people who hold them. " "If you mean to enter the past too, date each one from when it really began."
     </p>

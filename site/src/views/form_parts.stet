@@ -30,7 +30,7 @@ pub view DayField(label: Str, edit date: time.Date?, is_fixed: Bool = false) {
 pub view BackField(edit back_on: Day?) {
   var date: time.Date? = none
 
-  <label class="temporary">
+  <label>
     "If it's temporary, change back on"
     <input
       type="date"

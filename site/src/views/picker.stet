@@ -32,6 +32,7 @@ pub view Picker(
   <Combobox
     aria-label={label}
     class="picker"
+    popup_class="picker-list"
     placeholder="None"
     text={typed else @chosen_name}
     options={@found[..min(most_offered, @found.size)]}

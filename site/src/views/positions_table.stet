@@ -26,7 +26,7 @@ pub view PositionsTable() {
   <DataTable
     table={@table}
     label="Positions"
-    empty="No position is open on this day."
+    empty="There are no positions on this day."
     class="in-pane"
   >
     view cell(row, field) {
