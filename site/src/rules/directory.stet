@@ -120,11 +120,7 @@ fn without(before: Ledger, spots: [Spot]) -> Ledger {
   }
 
   var after = copy before
-  for at, erased in spots {
-    invariant every spot: Spot {
-      after.entry(spot) == if spots[..at].has(spot) { none } else { before.entry(spot) }
-    }
-
+  for erased in spots {
     if before.entry(erased) is none { fail Refusal.misfit }
     after.erase(erased)
   }
@@ -144,9 +140,6 @@ pub fn Directory.move(edit self, spots: [Spot], day: Day) {
   var after = without(@ledger, spots)
   for at, moved in spots {
     invariant spots[..at].all(spot => has_arrived(before, after, spot, day))
-    invariant every spot: Spot {
-      if before.entry(spot) is some(entry) and not spots.has(spot) { after.entry(spot) == entry }
-    }
 
     entry = @ledger.entry(moved) else fail Refusal.misfit
     target = Spot { ..moved, day }

@@ -130,6 +130,7 @@ pub proof fn reach_is_limited(before: Ledger, after: Ledger, changed: Day, spot:
   claim after.value_at(spot) == before.value_at(spot)
   decreases spot.day - schema.first_day
 
+  // Either both have the same entry on this day, or both carry over the day before.
   carries_over(before, spot)
   carries_over(after, spot)
   if before.entry(spot) is none and Day.of(spot.day - 1) is some(eve) {

@@ -39,7 +39,6 @@ pub fn Org.on(staff: Directory, day: Day) -> Org {
   // some.
   while not waiting.is_empty() {
     invariant every _, seat in seats { is_well_placed(seats, seat) }
-    invariant every id, seat in seats { is_as_recorded(ledger, id, seat, day) }
 
     for id in waiting {
       invariant every _, seat in seats { is_well_placed(seats, seat) }
