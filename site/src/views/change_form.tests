@@ -183,3 +183,22 @@ test "someone can return, though not straight into a position that has been fill
   tab.click("Save")
   expect cells(tab, 2) == ["Chief", "Lead", "Head", "Clerk"]
 }
+
+test "the form's choices and its hint follow its own date" {
+  tab = open_record(head)
+  (date, hint, names) = each(
+    ("2027-01-31", "Backdated: 4 weeks ago", "None Ada Bo Cy Di"),
+    ("2027-03-04", "Planned: in 3 days", "None Ada Cy Di"),
+  )
+  begin_change(tab, date)
+  expect tab.texts(css(".timing")) == [hint]
+  tab.click(css("input[aria-label='Stand-in']"))
+  expect tab.texts(css("[role=option] span")).join(" ") == names
+}
+
+test "a position can't be closed while another reports to it" {
+  tab = open_record(head)
+  tab.click("Close position")
+  tab.click("Save")
+  expect problem_shown(tab) == "On Mar 1, 2027, Lead would report to Head, which wouldn't exist."
+}

@@ -1,5 +1,6 @@
 import test_tabs
-import ../helpers { cells, open_office, row_names, show_day }
+import ../helpers { cells, day, office_history, open_office, open_with, row_names, show_day }
+import ../rules/fixtures { change, di }
 
 test "a department counts its staff and vacancies on the day" with test_tabs {
   tab = open_office(address: "/?view=departments")
@@ -9,4 +10,10 @@ test "a department counts its staff and vacancies on the day" with test_tabs {
   show_day(tab, "2026-05-31")
   expect row_names(tab) == ["Office"]
   expect cells(tab, 3) == ["4"] and cells(tab, 4) == ["0"]
+}
+
+test "a department whose top position is vacant has an acting leader" with test_tabs {
+  var staff = office_history()
+  staff.record(change(day("2027-03-01"), di, :status, :ended))
+  expect cells(open_with(staff, "/?view=departments"), 2) == ["Cy acting", "Ada"]
 }

@@ -1,6 +1,8 @@
 import test_tabs { css }
-import ../helpers { facts_shown, history_shown, open_office, open_record, show_day }
-import ../rules/fixtures { ada, bo, di, head, office }
+import ../helpers {
+  day, facts_shown, history_shown, office_history, open_office, open_record, open_with, show_day,
+}
+import ../rules/fixtures { ada, bo, change, cy, di, head, office }
 
 with test_tabs
 
@@ -62,4 +64,19 @@ test "links open records, and Back returns" {
 
 test "an address that names no record shows the overview" {
   expect open_office(address: "/?view=nowhere&open=99").count(css(".figures")) == 1
+}
+
+test "a change is marked as planned by today's date, whichever day is showing" {
+  tab = open_record(cy)
+  show_day(tab, each("2025-01-01", "2028-01-01"))
+  expect tab.texts(css(".when:has(.badge) .link")) == ["Apr 1, 2027"]
+}
+
+test "a record goes by the name that it had on the day" {
+  var staff = office_history()
+  staff.record(change(day("2026-09-01"), cy, :name, :text("Cyrus")))
+  tab = open_with(staff, "/?open={di}")
+  expect facts_shown(tab).has("Manager: Cyrus")
+  show_day(tab, "2026-08-31")
+  expect facts_shown(tab).has("Manager: Cy")
 }

@@ -14,3 +14,12 @@ test "the chart shows who holds or acts for each position, and marks what just c
   tab.click("Di, Clerk")
   expect tab.address() == "/?view=chart&open=8" and tab.value("Day to show") == "2027-04-01"
 }
+
+test "a chain of command is drawn straight down" with test_tabs {
+  boxes = open_office(address: "/").bounding_boxes(css(".seat rect"))
+  expect boxes.size == 4
+  for index in 1..4 {
+    (above, below) = (boxes[index - 1], boxes[index])
+    expect below.x == above.x and below.y > above.y + above.height
+  }
+}
