@@ -62,4 +62,14 @@ pub fn fill(tab: BrowserTab, label: Str, text: Str) {
   tab.type(css("dialog input[aria-label='{label}']"), text)
 }
 
+pub fn begin_change(tab: BrowserTab, date: Str) {
+  tab.click("Record a change")
+  fill(tab, "Takes effect", date)
+}
+
+pub fn amend(tab: BrowserTab, date: Str, choice: Str) {
+  tab.click("Amend the change of {date}")
+  tab.click(choice)
+}
+
 pub fn problem_shown(tab: BrowserTab) -> Text { tab.texts(css(".problem")).join("") }

@@ -1,15 +1,10 @@
-import test_tabs { BrowserTab, css }
+import test_tabs { css }
 import ../helpers {
-  cells, day, fill, history_shown, office_history, open_record, open_with, problem_shown, row_names,
+  amend, cells, day, fill, history_shown, office_history, open_record, open_with, problem_shown, row_names,
 }
 import ../rules/fixtures { change, clerk, cy, di, head, lead }
 
 with test_tabs
-
-fn amend(tab: BrowserTab, date: Str, choice: Str) {
-  tab.click("Amend the change of {date}")
-  tab.click(choice)
-}
 
 test "a promotion can be brought forward, but not to before the position was free" {
   tab = open_record(cy)

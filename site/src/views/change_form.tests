@@ -1,15 +1,10 @@
-import test_tabs { BrowserTab, css }
+import test_tabs { css }
 import ../helpers {
-  cells, row_names, facts_shown, fill, history_shown, open_record, pick, problem_shown, show_day,
+  begin_change, cells, row_names, facts_shown, fill, history_shown, open_record, pick, problem_shown, show_day,
 }
 import ../rules/fixtures { bo, cy, di, head, lead }
 
 with test_tabs
-
-fn begin_change(tab: BrowserTab, date: Str) {
-  tab.click("Record a change")
-  fill(tab, "Takes effect", date)
-}
 
 test "a backdated change is fitted in before a later one, and is kept" {
   tab = open_record(di)

@@ -1,0 +1,185 @@
+// Temporary changes, from the form to the history. "The stay" is Di in Paris for June 2027.
+import test_tabs { BrowserTab, css }
+import ../helpers {
+  amend, begin_change, cells, day, facts_shown, fill, history_shown, open_with, pick, problem_shown,
+  show_day,
+}
+import ../rules/fixtures { change, clerk, cy, di, lead, small_office }
+
+with test_tabs
+
+// Chief (Ada) ← Head (Bo) ← Lead (vacant) ← Clerk (Di, in Oslo)
+fn open_di() -> BrowserTab {
+  var staff = small_office(day: day("2026-01-01"))
+  staff.record(change(day("2026-01-01"), di, :location, :text("Oslo")))
+  staff.record(change(day("2026-01-02"), cy, :status, :ended))
+  open_with(staff, "/?view=people&open={di}")
+}
+
+fn fill_in(tab: BrowserTab, label: Str, value: Str, from: Str, back: Str? = none) {
+  begin_change(tab, "2027-{from}")
+  if label is "Position" | "Reports to" { pick(tab, label, value) } else { fill(tab, label, value) }
+  if back is some(date) { tab.type("If it's temporary, change back on", "2027-{date}") }
+}
+
+fn enter(tab: BrowserTab, label: Str, value: Str, from: Str, back: Str? = none) {
+  fill_in(tab, label, value, from, back: back)
+  tab.click("Save")
+}
+
+fn enter_the_stay(tab: BrowserTab) { enter(tab, "Location", "Paris", "06-01", back: "07-01") }
+
+fn remove(tab: BrowserTab, date: Str) {
+  amend(tab, "{date}, 2027", "Remove from the history")
+  tab.click("Remove")
+}
+
+fn move(tab: BrowserTab, date: Str, to: Str) {
+  amend(tab, "{date}, 2027", "Move to another date")
+  fill(tab, "New date", "2027-{to}")
+  tab.click("Move")
+}
+
+// Returns what the side pane shows for one field on each of these dates.
+fn shown_on(tab: BrowserTab, label: Str, dates: [Str]) -> List<Text> {
+  var values = List<Text>()
+  for date in dates {
+    show_day(tab, "2027-{date}")
+    for fact in facts_shown(tab) { values.push(fact.strip_prefix("{label}: ") else continue) }
+  }
+
+  values
+}
+
+fn places(tab: BrowserTab, dates: [Str]) -> List<Text> { shown_on(tab, "Location", dates) }
+
+fn restore_a_backup(tab: BrowserTab) {
+  tab.click("Your data")
+  tab.click("Download a backup")
+  backup = tab.downloads()[0]
+  tab.click("Undo")
+  tab.add_file(backup.name, "application/json", backup.body)
+  tab.click("Your data")
+  tab.type(css("input[type=file]"), backup.name)
+  tab.click("Replace")
+  tab.visit("/?view=people&open={di}")
+}
+
+test "a stay goes back to a transfer that was reported late" {
+  tab = open_di()
+  enter_the_stay(tab)
+  if each(true, false) { tab.reload() } else { restore_a_backup(tab) }
+  enter(tab, "Location", "Rome", "02-01")
+  expect places(tab, ["01-31", "05-31", "06-01", "06-30", "07-01"])
+    == ["Oslo", "Rome", "Paris", "Paris", "Rome"]
+  remove(tab, "Feb 1")
+  expect places(tab, ["07-01"]) == ["Oslo"]
+}
+
+test "a move during a stay outlasts it, whichever was entered first" {
+  tab = open_di()
+  is_stay_first = each(true, false)
+  if is_stay_first { enter_the_stay(tab) }
+  enter(tab, "Location", "Rome", "06-15")
+  if not is_stay_first { enter_the_stay(tab) }
+  expect places(tab, ["06-14", "06-15", "08-01"]) == ["Paris", "Rome", "Rome"]
+  remove(tab, "Jun 15")
+  expect places(tab, ["06-30", "07-01"]) == ["Paris", "Oslo"]
+}
+
+test "removing a temporary change removes its end" {
+  tab = open_di()
+  enter(tab, "Position", "Lead", "06-01", back: "07-01")
+  remove(tab, "Jun 1")
+  expect history_shown(tab) == ["Joins as Clerk"]
+  enter(tab, "Position", "Lead", "05-01")
+  expect shown_on(tab, "Position", ["08-01"]) == ["Lead"]
+}
+
+test "a stay can't be moved to start on or after its end" {
+  tab = open_di()
+  enter_the_stay(tab)
+  (date, to, other) = each(
+    ("Jun 1", "07-01", "Jul 1"),
+    ("Jun 1", "07-05", "Jul 1"),
+    ("Jul 1", "06-01", "Jun 1"),
+    ("Jul 1", "05-20", "Jun 1"),
+  )
+  move(tab, date, to)
+  expect problem_shown(tab).contains("{other}, 2027")
+  tab.click("Cancel")
+  expect places(tab, ["05-31", "06-01", "07-01", "12-01"]) == ["Oslo", "Paris", "Oslo", "Oslo"]
+}
+
+test "a stay is postponed one date at a time, and lasts once its end is removed" {
+  tab = open_di()
+  enter_the_stay(tab)
+  move(tab, "Jul 1", "08-05")
+  move(tab, "Jun 1", "07-05")
+  expect places(tab, ["07-04", "08-04", "08-05"]) == ["Oslo", "Paris", "Oslo"]
+  remove(tab, "Aug 5")
+  expect places(tab, ["12-01"]) == ["Paris"]
+}
+
+test "a stay that ends as another starts keeps its end when the other is removed" {
+  tab = open_di()
+  enter_the_stay(tab)
+  enter(tab, "Location", "Rome", "05-01", back: "06-01")
+  expect places(tab, ["05-31", "06-01", "07-01"]) == ["Rome", "Paris", "Oslo"]
+  remove(tab, "Jun 1")
+  expect places(tab, ["05-31", "06-01"]) == ["Rome", "Oslo"]
+}
+
+test "a trip during a stay goes back to the stay, unless that's over" {
+  tab = open_di()
+  enter_the_stay(tab)
+  enter(tab, "Location", "Rome", "06-10", back: "06-20")
+  expect places(tab, ["06-20", "07-01"]) == ["Paris", "Oslo"]
+  move(tab, "Jun 20", "07-10")
+  expect places(tab, ["07-09", "07-10"]) == ["Rome", "Oslo"]
+}
+
+test "a reporting line is refused if it would come back into a loop" {
+  tab = open_di()
+  tab.visit("/?view=people&open={clerk}")
+  enter(tab, "Reports to", "Chief", "01-01")
+  enter(tab, "Reports to", "Head", "06-01", back: "07-01")
+  tab.visit("/?view=people&open={lead}")
+  enter(tab, "Reports to", "Clerk", "08-01")
+  tab.visit("/?view=people&open={clerk}")
+  before = tab.stored(:unsent, "directory")
+  enter(tab, "Reports to", "Lead", "02-01")
+  expect problem_shown(tab)
+    == "That would make a reporting loop on Aug 1, 2027: Lead → Clerk → Lead."
+  expect tab.stored(:unsent, "directory") == before
+}
+
+fn positions_on(tab: BrowserTab, date: Str) -> List<Text> {
+  show_day(tab, "2027-{date}")
+  cells(tab, 2)
+}
+
+fn history_dates(tab: BrowserTab, name: Str) -> List<Text> {
+  tab.click(css(".row-link", text: name))
+  tab.texts(css(".when .link"))
+}
+
+test "a temporary swap ends, is removed and is brought back for both people" {
+  tab = open_di()
+  fill_in(tab, "Position", "Head", "06-01", back: "07-01")
+  tab.click("They swap, and Bo becomes Clerk")
+  tab.click("Save")
+  enter(tab, "Position", "Lead", "02-01")
+  expect positions_on(tab, "06-30") == ["Chief", "Clerk", "Head"]
+  expect positions_on(tab, "07-01") == ["Chief", "Head", "Lead"]
+
+  amend(tab, "Jun 1, 2027", "Remove from the history")
+  tab.click(css("fieldset + fieldset input"))
+  tab.click("Remove")
+  expect history_dates(tab, "Bo") == ["Jan 1, 2026"]
+  expect history_dates(tab, "Di") == ["Feb 1, 2027", "Jan 1, 2026"]
+
+  tab.click("Undo")
+  expect positions_on(tab, "06-30") == ["Chief", "Clerk", "Head"]
+  expect positions_on(tab, "07-01") == ["Chief", "Head", "Lead"]
+}
