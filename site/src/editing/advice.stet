@@ -29,15 +29,15 @@ pub fn ending_of(ledger: Ledger, id: Id, day: Day) -> Text {
 
 // Says what a new value at this spot replaces, and how long it will last.
 pub fn reach_of(ledger: Ledger, spot: Spot, back_on: Day? = none) -> Text {
-  Spot { id, field, day } = spot
+  Spot { id, field, day, .. } = spot
   was = quoted(ledger, ledger.value(id, field, day), day)
-  start = if ledger.entry(spot) is none {
+  start = if ledger.starting(id, field, day) is none {
     "Was {was}."
   } else {
     "Replaces {was}, recorded for the same day."
   }
 
-  recorded = ledger.next_entry(spot)
+  recorded = (ledger.timeline(id, field) else return start).entries.first_where(it => it.day > day)
   if back_on is some(back) and back > day and not (recorded is some(it) and it.day <= back) {
     return "{start} Changes back on {dates.show(back)}."
   }
@@ -106,10 +106,12 @@ fn rival_status(ledger: Ledger, id: Id, status: Value, day: Day) -> Day? {
 pub fn explain(refusal: Refusal, ledger: Ledger) -> Text {
   match refusal {
     :clash(found, proposed) => explain_clash(found, proposed, ledger)
-    :day_taken(Spot { id, field, day }) => {
+    :day_taken(Spot { id, field, day, .. }) => {
       label = label_of(ledger.records[id].kind, field)
       "{name_of(ledger, id, day)} already has a change of “{label}” on {dates.show(day)}, and a field has only one value a day."
     }
+    :late_start(end) => "A temporary change has to start before it ends, on {dates.show(end)}."
+    :early_end(start) => "A temporary change has to end after it starts, on {dates.show(start)}."
     :misfit => "The directory was just changed in another tab. Check this, and try again."
   }
 }

@@ -1,6 +1,6 @@
 // The entries that are offered when a change is moved to another date, or removed.
 import ../reports/dates
-import ../reports/history { Event, event_on, events_of }
+import ../reports/history { Event, Part, event_on, events_of }
 import ../reports/names { name_of }
 import ../rules/ledger { Ledger, Spot }
 import ../rules/schema { Day, Id }
@@ -10,7 +10,7 @@ pub table Amendment | title: Str                | verb: Str {
   remove            | "Remove from the history" | "Remove"
 }
 
-pub data Offer { label: Text, spots: List<Spot>, is_own: Bool, is_ticked: Bool }
+pub data Offer { label: Text, spots: List<Spot>, part: Part, is_own: Bool, is_ticked: Bool = false }
 
 // Other records' changes on the same day are offered too, unticked, since a swap or a
 // reorganization can only be moved or removed as a whole.
@@ -20,6 +20,12 @@ pub fn offers_for(ledger: Ledger, amendment: Amendment, id: Id, day: Day) -> Lis
   own = events_of(ledger, id).filter(event => is_deletion or event.day == day)
   var offers = List<Offer>()
   for event in own { offers.append(offers_of(ledger, event, day, is_own: true)) }
+
+  // An end or a covered start belongs to another change than the one that takes effect that day.
+  main = Part.all.first_where(part => offers.any(offer => offer.part == part))
+  for edit offer in offers { offer.is_ticked = is_deletion or offer.part == main }
+  if is_deletion { offers.retain(offer => offer.part is not :end) }
+
   for other in 0..ledger.records.size {
     if other != id {
       offers.append(offers_of(ledger, event_on(ledger, other, day), day))
@@ -35,11 +41,15 @@ fn offers_of(ledger: Ledger, event: Event, day: Day, is_own: Bool = false) -> Li
   event.lines.map(line => Offer {
     label: "{name}: {line.text}{when}",
     spots: line.spots,
+    part: line.part,
     is_own,
-    is_ticked: is_own,
   })
 }
 
-pub fn ticked_spots(offers: [Offer]) -> List<Spot> {
-  offers.filter(offer => offer.is_ticked).flat_map(offer => offer.spots)
+pub fn ticked_starts(offers: [Offer]) -> List<Spot> {
+  offers.filter(offer => offer.is_ticked and offer.part is not :end).flat_map(offer => offer.spots)
+}
+
+pub fn ticked_ends(offers: [Offer]) -> List<Spot> {
+  offers.filter(offer => offer.is_ticked and offer.part is :end).flat_map(offer => offer.spots)
 }

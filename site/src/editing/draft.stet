@@ -1,9 +1,9 @@
 // What has been entered in the change form, and the change that it comes to.
 import unicode
-import ../reports/history { event_on }
+import ../reports/history { note_on }
 import ../rules/conflicts { position_held }
 import ../rules/directory { Change }
-import ../rules/ledger { Ledger, Spot }
+import ../rules/ledger { Ledger }
 import ../rules/schema { Day, Field, Id, Kind, Value }
 
 // A correction is a change to what was recorded for one day, so its date is fixed.
@@ -55,13 +55,22 @@ pub fn Draft.shown(self, ledger: Ledger, field: Field, day: Day) -> Value {
 }
 
 pub fn Draft.shown_note(self, ledger: Ledger, day: Day) -> Text {
-  @note else event_on(ledger, @id(ledger), day).note
+  @note else note_on(ledger, @id(ledger), day)
 }
 
-// Returns a field's new value, unless that's in force already.
+// Returns the day that a field's new value is over. A correction keeps the end that's there.
+pub fn Draft.end_of(self, ledger: Ledger, field: Field, day: Day) -> Day? {
+  if @intent is :correct(id) { (try ledger.starting(id, field, day)).until } else { @back_on }
+}
+
+// Returns a field's new value, unless that's in force already. One that's only in force for a while
+// is still new if it's given other dates.
 pub fn Draft.changed(self, ledger: Ledger, field: Field, day: Day) -> Value? {
   value = tidied(try @entered.get(field))
-  if value == ledger.value(@id(ledger), field, day) { none } else { value }
+  if value != ledger.value(@id(ledger), field, day) { return value }
+  current = try ledger.in_force(@id(ledger), field, day)
+  has_same_dates = current.day == day and current.until == @end_of(ledger, field, day)
+  if current.until is none or has_same_dates { none } else { value }
 }
 
 fn tidied(value: Value) -> Value {
@@ -79,25 +88,22 @@ pub fn Draft.displaced(self, ledger: Ledger, day: Day) -> Id? {
 }
 
 pub fn Draft.to_change(self, ledger: Ledger, day: Day) -> Change {
-  // A field that wasn't touched gets no new value.
+  // A field that wasn't touched gets no new value, and no new end.
   claim every field: Field {
-    if field is not :status
-        and not @entered.has(field)
-        and result.values.get((@id(ledger), field)) is some(value) {
-      ledger.entry(Spot { id: @id(ledger), field, day })?.value == value
+    key = (@id(ledger), field)
+    if field is not :status and not @entered.has(field) and result.values.get(key) is some(value) {
+      ledger.starting(key.0, field, day) is some(kept)
+        and kept.value == value
+        and kept.until == result.ends.get(key)
     }
   }
 
   id = @id(ledger)
-  var values = Map<(Id, Field), Value>()
+  var values = Map<(Id, Field), Value>(), ends = Map<(Id, Field), Day>()
   for field in Field.all {
-    invariant every (_, saved), value in values {
-      @entered.has(saved) or ledger.entry(Spot { id, field: saved, day })?.value == value
-    }
-
-    // What the record already has for this day is entered again, so that it all shares one note.
-    kept = ledger.entry(Spot { id, field, day })?.value
-    values[(id, field)] = @changed(ledger, field, day) else kept else continue
+    (value, until) = @saved(ledger, field, day) else continue
+    values[(id, field)] = value
+    if until is some(end) { ends[(id, field)] = end }
   }
 
   if @status() is some(status) { values[(id, :status)] = status }
@@ -106,24 +112,18 @@ pub fn Draft.to_change(self, ledger: Ledger, day: Day) -> Change {
       (:swap, some(vacated)) => :link(vacated)
       else => :blank
     }
+
+    if @end_of(ledger, :position, day) is some(end) { ends[(other, :position)] = end }
   }
 
   adds = if @intent is :add { some(@kind) } else { none }
-  Change { day, values, note: unicode.trim(@shown_note(ledger, day)), adds }
+  Change { day, values, ends, note: unicode.trim(@shown_note(ledger, day)), adds }
 }
 
-// Returns the changes to record, in order. A temporary change's ending goes first. That only
-// repeats values that are in force, and without it the change could clash with one that comes after
-// it.
-pub fn Draft.to_changes(self, ledger: Ledger, day: Day) -> List<Change> {
-  change = @to_change(ledger, day)
-  back = @back_on else return [change]
-  var ending = Change { day: back, values: Map() }
-  for (id, field), value in change.values {
-    was = ledger.value(id, field, day)
-    is_over = ledger.next_entry(Spot { id, field, day }) is some(next) and next.day <= back
-    if value != was and not is_over { ending.values[(id, field)] = was }
-  }
-
-  [ending, change]
+// Returns the value and the end to save for a field. What the record already has for this day is
+// entered again, so that it all shares one note.
+fn Draft.saved(self, ledger: Ledger, field: Field, day: Day) -> (Value, Day?)? {
+  if @changed(ledger, field, day) is some(value) { return (value, @end_of(ledger, field, day)) }
+  kept = try ledger.starting(@id(ledger), field, day)
+  (kept.value, kept.until)
 }

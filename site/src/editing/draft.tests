@@ -1,3 +1,4 @@
+import ../rules/directory { Directory }
 import ../rules/fixtures { bo, change, clerk, cy, di, head, lead, small_office }
 
 fn draft_for(id: Id, entered: List<(Field, Value)>) -> Draft {
@@ -28,7 +29,7 @@ test "the end of a temporary change doesn't undo a change that came meanwhile" {
   var form = draft_for(di, [(:location, :text("Porto")), (:position, :link(lead))])
   form.handovers[cy] = :swap
   form.back_on = 30
-  for step in form.to_changes(staff.ledger, 10) { staff.record(step) }
+  staff.record(form.to_change(staff.ledger, 10))
   expect staff.ledger.value(di, :location, 30) == :text("Oslo")
   expect staff.ledger.link(cy, :position, 29) == clerk
     and staff.ledger.link(cy, :position, 30) == lead
@@ -39,4 +40,41 @@ test "correcting someone's leaving doesn't displace their successor" {
   staff.record(change(10, bo, :status, :ended))
   staff.record(change(10, cy, :position, :link(head)))
   expect Draft { kind: :person, intent: :correct(bo) }.displaced(staff.ledger, 10) is none
+}
+
+fn send_to_paris(edit staff: Directory, from: Day) {
+  form = Draft { ..draft_for(di, [(:location, :text("Paris"))]), back_on: 30 }
+  staff.record(form.to_change(staff.ledger, from))
+}
+
+test "a temporary change gives no end to the other changes of its day, and keeps its own" {
+  var staff = small_office()
+  send_to_paris(edit staff, 0)
+  staff.record(draft_for(di, [(:phone, :text("101"))]).to_change(staff.ledger, 0))
+  expect staff.ledger.value(di, :location, 29) == :text("Paris")
+  expect staff.ledger.value(di, :location, 30) == :blank
+  expect staff.ledger.value(di, :phone, 30) == :text("101")
+  expect position_held(staff.ledger, di, 30) == clerk
+}
+
+test "correcting a temporary change keeps its end" {
+  var staff = small_office()
+  send_to_paris(edit staff, 10)
+  place = each("Rome", "Paris")
+  form = Draft { ..draft_for(di, [(:location, :text(place))]), intent: :correct(di), note: "Audit" }
+  staff.record(form.to_change(staff.ledger, 10))
+  expect staff.ledger.value(di, :location, 29) == :text(place)
+  expect staff.ledger.value(di, :location, 30) == :blank
+  expect note_on(staff.ledger, di, 10) == "Audit"
+}
+
+test "someone who is displaced by a corrected temporary change comes back at its end" {
+  var staff = small_office()
+  staff.record(
+    Draft { ..draft_for(di, [(:position, :blank)]), back_on: 30 }.to_change(staff.ledger, 10)
+  )
+  var form = Draft { ..draft_for(di, [(:position, :link(head))]), intent: :correct(di) }
+  form.handovers[bo] = :unassign
+  staff.record(form.to_change(staff.ledger, 10))
+  expect position_held(staff.ledger, bo, 29) is none and position_held(staff.ledger, bo, 30) == head
 }

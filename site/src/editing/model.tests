@@ -66,7 +66,7 @@ fn Subject.start(self) -> Directory {
 fn Subject.enter(self, edit staff: Directory, entered: Entered) {
   var form = Draft { kind: @kind, intent: :change(@id), back_on: entered.end }
   form.entered[@field] = @value(entered.choice)
-  for part in form.to_changes(staff.ledger, entered.start) { staff.record(part) }
+  staff.record(form.to_change(staff.ledger, entered.start))
 }
 
 // The model is a list of these, in the order that they were entered.
@@ -145,11 +145,11 @@ fn is_accepted(subject: Subject, edit staff: Directory, model: [Entered], step: 
       subject.enter(edit staff, Entered { start, end: step.end(), choice })
     :remove(which) | :remove_end(which) | :move_start(which, _) | :move_end(which, _) => {
       entered = model[place_of(model, which) else return false]
-      spot = Spot { id: subject.id, field: subject.field, day: entered.start }
+      spot = Spot { id: subject.id, field: subject.field, day: entered.start, until: entered.end }
       match step {
         :move_start(_, to) => staff.move([spot], to)
-        :move_end(_, to) => staff.move([Spot { ..spot, day: entered.end else return false }], to)
-        :remove_end(_) => staff.erase([Spot { ..spot, day: entered.end else return false }])
+        :move_end(_, to) => staff.move([], to, ends: [spot])
+        :remove_end(_) => staff.erase([], ends: [spot])
         else => staff.erase([spot])
       }
     }

@@ -3,13 +3,20 @@ import json { Json }
 import time
 import ./directory { Directory }
 import ./ledger { Ledger, Spot }
-import ./schema { Field, Kind, Value }
+import ./schema { Day, Field, Kind, Value }
 import ./timeline { Entry }
 
 // A record's id is its place in this list.
 pub data Archive { records: List<SavedRecord> }
 pub data SavedRecord { kind: Kind, entries: List<SavedEntry> }
-pub data SavedEntry { field: Field, from: time.Date, value: Value, note: Text = "" }
+
+pub data SavedEntry {
+  field: Field,
+  from: time.Date,
+  value: Value,
+  note: Text = "",
+  until: time.Date? = none,
+}
 
 Archive is Json
 
@@ -20,7 +27,8 @@ pub fn pack(staff: Directory) -> Archive {
     for field in Field.all {
       for entry in record.timelines[Int(field)].entries {
         from = time.Date.from_day_number(entry.day)
-        entries.push(SavedEntry { field, from, value: entry.value, note: entry.note })
+        until = entry.until.map(day => time.Date.from_day_number(day))
+        entries.push(SavedEntry { field, from, value: entry.value, note: entry.note, until })
       }
     }
 
@@ -37,9 +45,10 @@ pub fn unpack(archive: Archive) -> Directory? {
   for id, record in archive.records {
     for saved in record.entries {
       (field, day) = (saved.field, saved.from.day_number())
-      if not ledger.fits(id, field, saved.value) { return none }
-      if ledger.entry(Spot { id, field, day }) is not none { return none }
-      ledger.put(id, field, Entry { day, value: saved.value, note: saved.note })
+      until = saved.until.map(date => Day(date.day_number()))
+      spot = Spot { id, field, day, until }
+      if not ledger.fits(spot, saved.value) or ledger.entry(spot) is not none { return none }
+      ledger.put(id, field, Entry { day, value: saved.value, note: saved.note, until })
     }
   }
 

@@ -1,5 +1,5 @@
 // The things that must never be true of the organization, and the search for them through time.
-import ./ledger { Ledger, Spot, carries_over }
+import ./ledger { Ledger, carries_over }
 import ./loops { is_loop, loop_above }
 import ./schema { Day, Field, Id }
 
@@ -143,14 +143,18 @@ pub fn first_clash(ledger: Ledger) -> Clash? {
 
 // Returns each day on which a record changes, with that record, in order.
 fn checkpoints(ledger: Ledger) -> List<(Day, Id)> {
-  claim every spot: Spot {
-    if ledger.entry(spot) is not none { result.has((spot.day, spot.id)) }
+  claim every id: Id {
+    every day: Day {
+      if ledger.changes_on(id, day) { result.has((day, id)) }
+    }
   }
 
   var found = List<(Day, Id)>()
   for id in 0..ledger.records.size {
-    invariant every spot: Spot {
-      if spot.id < id and ledger.entry(spot) is not none { found.has((spot.day, spot.id)) }
+    invariant every earlier: Id {
+      every day: Day {
+        if earlier < id and ledger.changes_on(earlier, day) { found.has((day, earlier)) }
+      }
     }
 
     found.append(ledger.days_of(id).map(day => (day, id)))
@@ -161,19 +165,16 @@ fn checkpoints(ledger: Ledger) -> List<(Day, Id)> {
 
 // Going back from any day, a conflict would last until a day when one of its records changed.
 proof fn never_begins(ledger: Ledger, conflict: Conflict, day: Day) {
-  require every spot: Spot {
-    if ledger.entry(spot) is not none { is_clear(ledger, spot.id, spot.day) }
+  require every id: Id {
+    every other: Day {
+      if ledger.changes_on(id, other) { is_clear(ledger, id, other) }
+    }
   }
 
   claim not exists_on(ledger, conflict, day)
   decreases day - schema.first_day
 
-  if any spot: Spot {
-    spot.day == day and conflict.involves(spot.id) and ledger.entry(spot) is not none
-  } {
-    return
-  }
-
+  if any id: Id { conflict.involves(id) and ledger.changes_on(id, day) } { return }
   if Day.of(day - 1) is some(eve) { never_begins(ledger, conflict, eve) }
   prove every id: Id {
     every field: Field {
@@ -182,6 +183,6 @@ proof fn never_begins(ledger: Ledger, conflict: Conflict, day: Day) {
       }
     }
   } by {
-    carries_over(ledger, Spot { id, field, day })
+    carries_over(ledger, id, field, day)
   }
 }

@@ -5,7 +5,7 @@ import ./conflicts { Clash, first_clash, is_sound }
 import ./ledger { Ledger, Spot, reach_is_limited }
 import ./loops { is_loop }
 import ./schema { Day, Field, Id, Kind, Value }
-import ./timeline { Entry }
+import ./timeline { Entry, stop_of }
 
 pub type Directory { pub readonly ledger: Ledger }
   // There's no reporting loop on any date.
@@ -24,11 +24,23 @@ pub Directory is StandIn {
 pub Directory is Json
 
 // Values that take effect together. If it `adds` a record, that gets the directory's `next_id`.
-pub data Change { day: Day, values: Map<(Id, Field), Value>, note: Text = "", adds: Kind? = none }
+pub data Change {
+  day: Day,
+  values: Map<(Id, Field), Value>,
+  ends: Map<(Id, Field), Day> = Map(),  // The day that each temporary value is over.
+  note: Text = "",
+  adds: Kind? = none,
+}
+
+fn Change.spot_for(self, id: Id, field: Field) -> Spot {
+  Spot { id, field, day: @day, until: @ends.get((id, field)) }
+}
 
 pub type Refusal =
   | clash(found: Clash, proposed: Ledger)
   | day_taken(spot: Spot)  // A moved entry would land on another.
+  | late_start(end: Day)   // A temporary entry's start would be moved to its end, or beyond.
+  | early_end(start: Day)  // Or its end would be moved back as far as its start.
   | misfit                 // It names something that isn't there, or has a value of the wrong sort.
 
 pub fn Directory.new() -> Directory { Directory { ledger: Ledger() } }
@@ -54,7 +66,7 @@ pub fn Directory.record(edit self, change: Change) {
   spec before = old @ledger
   claim if fails { identical(self, old self) }
 
-  // Its values are entered on its day, and every other entry stays exactly as it was.
+  // Its values are entered on its day, and every entry that they don't replace stays as it was.
   claim if succeeds {
     every spot: Spot { @ledger.entry(spot) == entry_after(before, change, spot) }
   }
@@ -73,11 +85,11 @@ pub fn Directory.record(edit self, change: Change) {
 }
 
 spec fn entry_after(before: Ledger, change: Change, spot: Spot) -> Entry? {
-  if spot.day == change.day and change.values.get((spot.id, spot.field)) is some(value) {
-    Entry { day: change.day, value, note: change.note }
-  } else {
-    before.entry(spot)
-  }
+  value = change.values.get((spot.id, spot.field)) else return before.entry(spot)
+  written = change.spot_for(spot.id, spot.field)
+  if not written.replaces(spot) { return before.entry(spot) }
+  if spot != written or stop_of(spot.until) <= spot.day { return none }
+  Entry { day: spot.day, value, note: change.note, until: spot.until }
 }
 
 fn with_change(before: Ledger, change: Change) -> Ledger {
@@ -94,22 +106,25 @@ fn with_change(before: Ledger, change: Change) -> Ledger {
         == if is_waiting { before.entry(spot) } else { entry_after(before, change, spot) }
     }
 
-    if not after.fits(id, field, value) { fail Refusal.misfit }
-    after.put(id, field, Entry { day: change.day, value, note: change.note })
+    target = change.spot_for(id, field)
+    if not after.fits(target, value) { fail Refusal.misfit }
+    after.enter(id, field, Entry { day: change.day, value, note: change.note, until: target.until })
   }
 
   after
 }
 
-// Takes back entries that were made by mistake.
-pub fn Directory.erase(edit self, spots: [Spot]) {
+// Takes back entries that were made by mistake. Those in `ends` lose only their end, and so last.
+pub fn Directory.erase(edit self, spots: [Spot], ends: [Spot] = []) {
   claim if fails { identical(self, old self) }
   claim if succeeds { spots.all(spot => @ledger.entry(spot) is none) }
   claim every spot: Spot {
-    spots.has(spot) or @ledger.entry(spot) == (old @ledger).entry(spot)
+    spots.has(spot)
+      or is_swept(spot, ends, none)
+      or @ledger.entry(spot) == (old @ledger).entry(spot)
   }
 
-  self = Directory.of(without(@ledger, spots))
+  self = Directory.of(without(with_ends(@ledger, ends, none), spots))
 }
 
 fn without(before: Ledger, spots: [Spot]) -> Ledger {
@@ -128,22 +143,70 @@ fn without(before: Ledger, spots: [Spot]) -> Ledger {
   after
 }
 
-// Gives entries another effective date. It never writes over an entry that's staying.
-pub fn Directory.move(edit self, spots: [Spot], day: Day) {
-  spec before = old @ledger
-  claim if fails { identical(self, old self) }
-  claim if succeeds { spots.all(spot => has_arrived(before, @ledger, spot, day)) }
-  claim every spot: Spot {
-    if before.entry(spot) is some(entry) and not spots.has(spot) { @ledger.entry(spot) == entry }
+// Gives temporary entries another end, or none.
+fn with_ends(before: Ledger, ends: [Spot], until: Day?) -> Ledger {
+  claim if succeeds {
+    every spot: Spot {
+      is_swept(spot, ends, until) or result.entry(spot) == before.entry(spot)
+    }
   }
 
-  var after = without(@ledger, spots)
-  for at, moved in spots {
-    invariant spots[..at].all(spot => has_arrived(before, after, spot, day))
+  var after = copy before
+  for moved in ends {
+    if moved.until is none or after.entry(moved) is none { fail Refusal.misfit }
+    if until is some(end) {
+      if end <= moved.day { fail Refusal.early_end(moved.day) }
+      if is_replaced_until(after, moved, end) { fail Refusal.day_taken(moved) }
+    }
 
-    entry = @ledger.entry(moved) else fail Refusal.misfit
+    after.set_end(moved, until)
+  }
+
+  after
+}
+
+// Whether a shorter entry of the same day shows in this one's place all the way to `end`.
+fn is_replaced_until(ledger: Ledger, spot: Spot, end: Day) -> Bool {
+  entries = (ledger.timeline(spot.id, spot.field) else return false).entries
+  entries.any(it => it.day == spot.day and end <= stop_of(it.until) < stop_of(spot.until))
+}
+
+// Whether one of `ends` has this spot's start, and has this spot's end on its way to `until`.
+spec fn is_swept(spot: Spot, ends: [Spot], until: Day?) -> Bool {
+  any moved in ends {
+    moved.starts_with(spot)
+      and (spot.until == moved.until
+        or spot.until == until
+        or stop_of(moved.until) < stop_of(spot.until) < stop_of(until))
+  }
+}
+
+// Moves the start of each entry in `spots`, and the end of each in `ends`, to another day. A start
+// never writes over an entry that's staying.
+pub fn Directory.move(edit self, spots: [Spot], day: Day, ends: [Spot] = []) {
+  spec before = old @ledger
+  claim if fails { identical(self, old self) }
+  claim if succeeds {
+    spots.all(spot => is_swept(spot, ends, day) or has_arrived(before, @ledger, spot, day))
+  }
+
+  claim every spot: Spot {
+    if before.entry(spot) is some(entry) and not spots.has(spot) and not is_swept(spot, ends, day) {
+      @ledger.entry(spot) == entry
+    }
+  }
+
+  ended = with_ends(@ledger, ends, day)
+  staying = without(ended, spots)
+  var after = copy staying
+  for at, moved in spots {
+    invariant spots[..at].all(spot => has_arrived(ended, after, spot, day))
+
+    entry = ended.entry(moved) else fail Refusal.misfit
     target = Spot { ..moved, day }
-    if after.entry(target) is not none { fail Refusal.day_taken(target) }
+    if moved.until is some(end) and end <= day { fail Refusal.late_start(end) }
+    is_taken = day != moved.day and staying.starting(moved.id, moved.field, day) is not none
+    if is_taken or after.entry(target) is not none { fail Refusal.day_taken(target) }
     after.put(moved.id, moved.field, Entry { ..entry, day })
   }
 

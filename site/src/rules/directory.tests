@@ -1,4 +1,4 @@
-import ./fixtures { ada, bo, change, chief, clerk, cy, di, head, lead, small_office }
+import ./fixtures { ada, bo, change, chief, clerk, cy, di, head, lead, small_office, temporary }
 
 test "an edit that's harmless now is refused if it loops with a planned one" {
   var staff = small_office()
@@ -35,6 +35,21 @@ test "two people can swap positions in one change" {
   expect staff.record(swap) fails :clash(_, _)
   swap.values[(di, :position)] = :link(lead)
   staff.record(swap)
+}
+
+test "a position can't be given away for good while its holder is due back" {
+  var staff = small_office()
+  staff.record(temporary(10, 20, cy, :position, :blank))
+  expect staff.record(change(15, di, :position, :link(lead))) fails :clash(Clash { day: 20, .. }, _)
+  staff.record(temporary(15, 20, di, :position, :link(lead)))
+
+  away = Spot { id: cy, field: :position, day: 10, until: 20 }
+  cover = Spot { id: di, field: :position, day: 15, until: 20 }
+  expect staff.erase([], ends: [cover]) fails :clash(Clash { day: 20, .. }, _)
+  expect staff.move([], 19, ends: [away]) fails :clash(Clash { day: 19, .. }, _)
+  staff.move([], 30, ends: [away, cover])
+  expect staff.ledger.link(di, :position, 29) == lead
+    and staff.ledger.link(cy, :position, 30) == lead
 }
 
 test "a value has to suit its field" {

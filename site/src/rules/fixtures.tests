@@ -18,6 +18,10 @@ pub fn change(day: Day, id: Id, field: Field, value: Value) -> Change {
   Change { day, values: Map.of_pairs([((id, field), value)]) }
 }
 
+pub fn temporary(day: Day, until: Day, id: Id, field: Field, value: Value) -> Change {
+  Change { ..change(day, id, field, value), ends: Map.of_pairs([((id, field), until)]) }
+}
+
 pub fn add(edit staff: Directory, kind: Kind, name: Str, links: [(Field, Id)], day: Day = 0) {
   id = staff.next_id()
   var start = Change { ..change(day, id, :status, :active), adds: kind }

@@ -1,9 +1,18 @@
 // Every record's timelines. A ledger takes any entry, and a Directory decides which are allowed.
 import ./schema { Day, Field, Id, Kind, Value }
-import ./timeline { Entry, Timeline }
+import ./timeline { Entry, Timeline, stop_of }
 
-// Says where an entry is, or would be.
-pub data Spot { id: Id, field: Field, day: Day }
+// Says where an entry is, or would be. A temporary one is known by both of its dates.
+pub data Spot { id: Id, field: Field, day: Day, until: Day? = none }
+
+pub spec fn Spot.starts_with(self, other: Spot) -> Bool {
+  @id == other.id and @field == other.field and @day == other.day
+}
+
+// Whether an entry here would leave one at the other spot no day to show on.
+pub spec fn Spot.replaces(self, other: Spot) -> Bool {
+  @starts_with(other) and stop_of(other.until) <= stop_of(@until)
+}
 
 pub data Record { kind: Kind, timelines: List<Timeline> } where timelines.size == Field.all.size
 
@@ -18,11 +27,17 @@ pub fn Ledger.timeline(self, id: Id, field: Field) -> read Timeline? {
 }
 
 pub fn Ledger.entry(self, spot: Spot) -> Entry? {
-  (try @timeline(spot.id, spot.field)).entry(spot.day)
+  (try @timeline(spot.id, spot.field)).entry(spot.day, spot.until)
 }
 
-pub fn Ledger.next_entry(self, spot: Spot) -> Entry? {
-  (try @timeline(spot.id, spot.field)).entries.first_where(entry => entry.day > spot.day)
+pub fn Ledger.in_force(self, id: Id, field: Field, day: Day) -> Entry? {
+  (try @timeline(id, field)).in_force(day)
+}
+
+// Returns the entry that takes effect on exactly this day.
+pub fn Ledger.starting(self, id: Id, field: Field, day: Day) -> Entry? {
+  entry = try @in_force(id, field, day)
+  if entry.day == day { entry } else { none }
 }
 
 pub fn Ledger.value(self, id: Id, field: Field, day: Day) -> Value {
@@ -49,10 +64,12 @@ pub fn Ledger.active(self, kind: Kind, day: Day) -> List<Id> {
   @ids(kind).filter(id => @is_active(id, day))
 }
 
-// Whether this record has such a field, and the field takes such a value.
-pub fn Ledger.fits(self, id: Id, field: Field, value: Value) -> Bool {
+// Whether this record has such a field, and the field takes such a value for such a time.
+pub fn Ledger.fits(self, spot: Spot, value: Value) -> Bool {
+  Spot { id, field, day, until } = spot
   kind = @kind(id) else return false
-  if field is :status { return value is :active | :ended }
+  if stop_of(until) <= day { return false }
+  if field is :status { return until is none and value is :active | :ended }
   kind.fields().has(field) and match value {
     :blank => true
     :text(text) => field.links_to is none and not text.is_blank()
@@ -61,11 +78,10 @@ pub fn Ledger.fits(self, id: Id, field: Field, value: Value) -> Bool {
   }
 }
 
-// Whether a spot comes before a change on `changed`, or after a later entry has taken over from it.
+// Whether a spot comes before a change on `changed`, or while a later entry has taken over from it.
 pub spec fn Ledger.is_out_of_reach(self, changed: Day, spot: Spot) -> Bool {
-  spot.day < changed or any next: Day {
-    changed < next <= spot.day and @entry(Spot { ..spot, day: next }) is not none
-  }
+  spot.day < changed
+    or (@in_force(spot.id, spot.field, spot.day) is some(entry) and entry.day > changed)
 }
 
 pub spec fn Ledger.value_at(self, spot: Spot) -> Value { @value(spot.id, spot.field, spot.day) }
@@ -82,12 +98,25 @@ pub fn Ledger.add(edit self, kind: Kind) -> Id {
 
 pub fn Ledger.put(edit self, id: Id, field: Field, entry: Entry) {
   require id < @records.size
-  spec written = Spot { id, field, day: entry.day }
+  spec written = Spot { id, field, day: entry.day, until: entry.until }
   claim @records.size == old @records.size
   claim @entry(written) == entry
   claim every spot: Spot { spot == written or @entry(spot) == (old self).entry(spot) }
 
   @records[id].timelines[Int(field)].put(entry)
+}
+
+pub fn Ledger.enter(edit self, id: Id, field: Field, entry: Entry) {
+  require id < @records.size
+  spec written = Spot { id, field, day: entry.day, until: entry.until }
+  claim @records.size == old @records.size
+  claim @entry(written) == entry
+  claim every spot: Spot {
+    spot == written
+      or @entry(spot) == if written.replaces(spot) { none } else { (old self).entry(spot) }
+  }
+
+  @records[id].timelines[Int(field)].enter(entry)
 }
 
 pub fn Ledger.erase(edit self, erased: Spot) {
@@ -96,31 +125,49 @@ pub fn Ledger.erase(edit self, erased: Spot) {
   claim @entry(erased) is none
   claim every spot: Spot { spot == erased or @entry(spot) == (old self).entry(spot) }
 
-  @records[erased.id].timelines[Int(erased.field)].erase(erased.day)
+  @records[erased.id].timelines[Int(erased.field)].erase(erased.day, erased.until, erased.until)
 }
 
-// Returns the days on which any of a record's fields has an entry, in no particular order.
+// Gives an entry another end. It replaces those of the same day that then no longer outlast it.
+pub fn Ledger.set_end(edit self, moved: Spot, until: Day?) {
+  require moved.day < stop_of(until)
+  spec target = Spot { ..moved, until }
+  claim (old self).entry(moved) is some(entry) and @entry(target) == Entry { ..entry, until }
+  claim every spot: Spot {
+    is_gone = spot == moved or (target.replaces(spot) and not moved.replaces(spot))
+    spot == target or @entry(spot) == if is_gone { none } else { (old self).entry(spot) }
+  }
+
+  entry = @entry(moved) else panic("only an entry has an end")
+  @erase(moved)
+  @records[moved.id].timelines[Int(moved.field)].erase(moved.day, moved.until, until)
+  @put(moved.id, moved.field, Entry { ..entry, until })
+}
+
+// Returns the days on which any of a record's entries starts or ends, in no particular order.
 pub fn Ledger.days_of(self, id: Id) -> Set<Day> {
-  claim every field: Field {
-    every day: Day {
-      if @entry(Spot { id, field, day }) is not none { result.has(day) }
-    }
+  claim every day: Day {
+    if @changes_on(id, day) { result.has(day) }
   }
 
   record = @records.get(id) else return Set()
-  Set.of(record.timelines.flat_map(line => line.entries.map(entry => entry.day)))
+  Set.of(record.timelines.flat_map(line => line.days()))
 }
 
-// A value starts on the day of its entry, and carries over to each day that has none.
-pub proof fn carries_over(ledger: Ledger, spot: Spot) {
-  spec carried = ledger.value_before(spot.id, spot.field, spot.day)
-  claim ledger.value_at(spot) == (ledger.entry(spot)?.value else carried)
+pub spec fn Ledger.changes_on(self, id: Id, day: Day) -> Bool {
+  any spot: Spot {
+    spot.id == id and @entry(spot) is not none and (spot.day == day or spot.until == day)
+  }
+}
 
-  if ledger.timeline(spot.id, spot.field) is some(line) { timeline.carries_over(line, spot.day) }
+// A value carries over to each day on which nothing starts or ends.
+pub proof fn carries_over(ledger: Ledger, id: Id, field: Field, day: Day) {
+  require not ledger.changes_on(id, day)
+  claim ledger.value(id, field, day) == ledger.value_before(id, field, day)
 }
 
 // If two ledgers differ only in their entries for the day `changed`, they agree about a field on
-// every earlier day, and on every day from that field's next entry on.
+// every earlier day, and whenever a later entry is in force.
 pub proof fn reach_is_limited(before: Ledger, after: Ledger, changed: Day, spot: Spot) {
   require every other: Spot {
     other.day == changed or after.entry(other) == before.entry(other)
@@ -128,12 +175,4 @@ pub proof fn reach_is_limited(before: Ledger, after: Ledger, changed: Day, spot:
 
   require before.is_out_of_reach(changed, spot)
   claim after.value_at(spot) == before.value_at(spot)
-  decreases spot.day - schema.first_day
-
-  // Either both have the same entry on this day, or both carry over the day before.
-  carries_over(before, spot)
-  carries_over(after, spot)
-  if before.entry(spot) is none and Day.of(spot.day - 1) is some(eve) {
-    reach_is_limited(before, after, changed, Spot { ..spot, day: eve })
-  }
 }

@@ -1,67 +1,95 @@
 // The history of one field of one record.
 import ./schema { Day, Value }
 
-// A value is in force from its entry's day until the day of the next entry.
-pub data Entry { day: Day, value: Value, note: Text = "" }
+// A change to the field. If it's temporary, `until` is the first day without it.
+pub data Entry { day: Day, value: Value, note: Text = "", until: Day? = none }
+  where day < stop_of(until)
+
+// For comparing ends, a lasting change stops after the last day that there is.
+pub fn stop_of(until: Day?) -> Int { until else schema.last_day + 1 }
+
+// Whether it has begun by this day, and hasn't ended.
+pub fn Entry.spans(self, day: Day) -> Bool { @day <= day < stop_of(@until) }
+
+// An entry gives way to one that starts later, and to a shorter one of the same day.
+pub fn Entry.yields_to(self, other: Entry) -> Bool {
+  @day < other.day or (@day == other.day and stop_of(other.until) < stop_of(@until))
+}
 
 pub type Timeline { pub readonly entries: List<Entry> }
-  // The entries are in order, and no two are on the same day.
+  // Each entry gives way to all that follow it, so two never tie for a day.
   claim every later in 0..@entries.size {
-    every earlier in 0..later { @entries[earlier].day < @entries[later].day }
+    every earlier in 0..later { @entries[earlier].yields_to(@entries[later]) }
   }
 
 pub fn Timeline.new() -> Timeline { Timeline { entries: [] } }
 
-// Returns how many entries have taken effect by this day.
-fn Timeline.count_by(self, day: Int) -> Size {
-  claim result <= @entries.size
-  claim every i in 0..@entries.size { (i < result) == (@entries[i].day <= day) }
-
-  @entries.find_where(entry => entry.day > day) else @entries.size
-}
-
-// Returns the entry that takes effect on exactly this day.
-pub fn Timeline.entry(self, day: Day) -> Entry? {
+// Returns the entry that has exactly these dates.
+pub fn Timeline.entry(self, day: Day, until: Day?) -> Entry? {
   claim every entry in @entries {
-    if entry.day == day { result == entry }
+    if entry.day == day and entry.until == until { result == entry }
   }
 
-  claim if result is some(entry) { entry.day == day and @entries.has(entry) }
+  claim if result is some(entry) {
+    entry.day == day and entry.until == until and @entries.has(entry)
+  }
 
-  @entries.first_where(entry => entry.day == day)
+  @entries.first_where(entry => entry.day == day and entry.until == until)
 }
 
-// Returns the value that's in force on this day.
-pub fn Timeline.value(self, day: Day) -> Value {
-  count = @count_by(day)
-  if count == 0 { :blank } else { @entries[count - 1].value }
+// Returns the latest-starting entry that has begun by this day, and hasn't ended.
+pub fn Timeline.in_force(self, day: Day) -> read Entry? {
+  claim if result is some(found) { @entries.has(found) and found.spans(day) }
+  claim every other in @entries {
+    if other.spans(day) {
+      result is some(found) and (other == found or other.yields_to(found))
+    }
+  }
+
+  @entries.last_where(entry => entry.spans(day))
 }
 
-// Fits an entry between the others. It replaces one that's on the same day.
+pub fn Timeline.value(self, day: Day) -> Value { (@in_force(day) else return :blank).value }
+
+// Returns the days on which an entry starts or ends, in no particular order.
+pub fn Timeline.days(self) -> List<Day> {
+  @entries.map(entry => entry.day) + @entries.filter_map(entry => entry.until)
+}
+
+// Fits an entry between the others. It replaces one that has the same dates.
 pub fn Timeline.put(edit self, entry: Entry) {
-  claim @entry(entry.day) == entry
-  claim every day: Day { day == entry.day or @entry(day) == (old self).entry(day) }
+  claim @entry(entry.day, entry.until) == entry
+  claim every day: Day {
+    every until: Day? {
+      (day == entry.day and until == entry.until)
+        or @entry(day, until) == (old self).entry(day, until)
+    }
+  }
 
-  count = @count_by(entry.day)
-  if count > 0 and @entries[count - 1].day == entry.day {
-    @entries[count - 1] = entry
+  at = @entries.find_where(other => not other.yields_to(entry)) else @entries.size
+  if at < @entries.size and not entry.yields_to(@entries[at]) {
+    @entries[at] = entry
   } else {
-    @entries.insert(count, entry)
+    @entries.insert(at, entry)
   }
 }
 
-pub fn Timeline.erase(edit self, day: Day) {
-  claim @entry(day) is none
-  claim every other: Day { other == day or @entry(other) == (old self).entry(other) }
-
-  if @entries.find_where(entry => entry.day == day) is some(at) { _ = @entries.remove(at) }
+// Puts an entry over those of the same day. Any that outlast it stay, to take over at its end.
+pub fn Timeline.enter(edit self, entry: Entry) {
+  @erase(entry.day, entry.day, entry.until)
+  @put(entry)
 }
 
-// A value starts on the day of its entry, and carries over to each day that has none.
-pub proof fn carries_over(timeline: Timeline, day: Day) {
-  claim timeline.value(day) == match (timeline.entry(day), Day.of(day - 1)) {
-    (some(entry), _) => entry.value
-    (none, some(eve)) => timeline.value(eve)
-    (none, none) => Value.blank
+// Erases the entries that start on this day, and end anywhere from `soonest` to `latest`.
+pub fn Timeline.erase(edit self, day: Day, soonest: Day?, latest: Day?) {
+  claim every start: Day {
+    every until: Day? {
+      is_erased = start == day and stop_of(soonest) <= stop_of(until) <= stop_of(latest)
+      @entry(start, until) == if is_erased { none } else { (old self).entry(start, until) }
+    }
   }
+
+  @entries.retain(
+    it => not (it.day == day and stop_of(soonest) <= stop_of(it.until) <= stop_of(latest))
+  )
 }

@@ -18,6 +18,17 @@ test "a second value on one day replaces the first" {
 test "a later entry is kept even while it repeats the value before it" {
   var timeline = Timeline()
   for entry in [city(10, "Leeds"), city(30, "Oslo"), city(20, "Oslo")] { timeline.put(entry) }
-  timeline.erase(20)
+  timeline.erase(20, none, none)
   expect timeline.value(29) == :text("Leeds") and timeline.value(30) == :text("Oslo")
+}
+
+test "a value replaces those of the same day for as long as it lasts" {
+  var timeline = Timeline()
+  timeline.enter(city(10, "Leeds"))
+  timeline.enter(Entry { ..city(10, "Oslo"), until: 30 })
+  timeline.enter(Entry { ..city(10, "Porto"), until: 20 })
+  expect timeline.value(19) == :text("Porto") and timeline.value(20) == :text("Oslo")
+  expect timeline.value(30) == :text("Leeds")
+  timeline.enter(city(10, "Rome"))
+  expect timeline.entries == [city(10, "Rome")]
 }

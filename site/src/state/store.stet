@@ -31,21 +31,21 @@ pub live change_days = ruler.change_days(@ledger)
 
 // Each of these fails with a Refusal, and then changes nothing.
 
-pub fn record(changes: [Change]) {
+pub fn record(change: Change) {
   var next = copy @staff
-  for change in changes { next.record(change) }
+  next.record(change)
   commit(next)
 }
 
-pub fn move(spots: [Spot], day: Day) {
+pub fn move(spots: [Spot], ends: [Spot], day: Day) {
   var next = copy @staff
-  next.move(spots, day)
+  next.move(spots, day, ends: ends)
   commit(next)
 }
 
-pub fn erase(spots: [Spot]) {
+pub fn erase(spots: [Spot], ends: [Spot]) {
   var next = copy @staff
-  next.erase(spots)
+  next.erase(spots, ends: ends)
   commit(next)
 }
 

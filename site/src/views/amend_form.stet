@@ -3,7 +3,7 @@ import time
 import widgets/dialog
 import widgets/toasts
 import ../editing/advice
-import ../editing/amendment { Amendment, Offer, offers_for, ticked_spots }
+import ../editing/amendment { Amendment, Offer, offers_for, ticked_ends, ticked_starts }
 import ../reports/dates
 import ../rules/schema { Day, Id }
 import ../state/forms
@@ -15,7 +15,8 @@ pub view AmendForm(what: Amendment, id: Id, day: Day) {
   var offers = @offered
   var date: time.Date? = dates.date_of(day)
   var problem: Text? = none
-  live spots = ticked_spots(@offers)
+  live starts = ticked_starts(@offers)
+  live ends = ticked_ends(@offers)
 
   task follow_other_tabs {
     restart on @offered
@@ -32,8 +33,8 @@ pub view AmendForm(what: Amendment, id: Id, day: Day) {
   fn save() {
     target = dates.entered(@date) else day
     match what {
-      :move => store.move(@spots, target)
-      :remove => store.erase(@spots)
+      :move => store.move(@starts, @ends, target)
+      :remove => store.erase(@starts, @ends)
     } catch refusal {
       @problem = advice.explain(refusal, store.ledger)
       return
@@ -57,7 +58,7 @@ pub view AmendForm(what: Amendment, id: Id, day: Day) {
         <button type="button" on.click={forms.close()}>"Cancel"</button>
         <button
           class={if what is :move { "primary" } else { "danger" }}
-          disabled={@spots.is_empty()}
+          disabled={@starts.is_empty() and @ends.is_empty()}
         >
           {what.verb}
         </button>

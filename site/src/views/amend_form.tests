@@ -1,6 +1,7 @@
 import test_tabs { css }
 import ../helpers {
-  amend, cells, day, fill, history_shown, office_history, open_record, open_with, problem_shown, row_names,
+  amend, cells, day, fill, history_shown, office_history, open_record, open_with, problem_shown,
+  row_names,
 }
 import ../rules/fixtures { change, clerk, cy, di, head, lead }
 

@@ -33,7 +33,7 @@ pub view ChangeForm(start: Draft, first_day: Day) {
     @problem = advice.problem_with(@entries, store.ledger, @day)
     if @problem is not none { return }
     (id, before) = (@entries.id(store.ledger), copy store.staff)
-    store.record(@entries.to_changes(store.ledger, @day)) catch refusal {
+    store.record(@entries.to_change(store.ledger, @day)) catch refusal {
       @problem = advice.explain(refusal, store.ledger)
       return
     }

@@ -1,6 +1,7 @@
 import test_tabs { css }
 import ../helpers {
-  begin_change, cells, row_names, facts_shown, fill, history_shown, open_record, pick, problem_shown, show_day,
+  begin_change, cells, row_names, facts_shown, fill, history_shown, open_record, pick,
+  problem_shown, show_day,
 }
 import ../rules/fixtures { bo, cy, di, head, lead }
 
@@ -153,7 +154,8 @@ test "a vacancy that's promised to someone else can only be filled for a while" 
   tab.type("If it's temporary, change back on", "2027-04-01")
   expect tab.texts(css(".reach")) == ["Was “Clerk”. Changes back on Apr 1, 2027."]
   tab.click("Save")
-  expect history_shown(tab)[..2] == ["Becomes Clerk", "Becomes Head"]
+  expect history_shown(tab)[..2]
+    == ["Becomes Clerk (a temporary change ends)", "Becomes Head (temporary, until Apr 1, 2027)"]
   tab.click("Undo")
   expect history_shown(tab) == ["Moves to Oslo", "Joins as Clerk"]
 }

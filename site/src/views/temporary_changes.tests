@@ -99,15 +99,15 @@ test "removing a temporary change removes its end" {
 test "a stay can't be moved to start on or after its end" {
   tab = open_di()
   enter_the_stay(tab)
-  (date, to, other) = each(
-    ("Jun 1", "07-01", "Jul 1"),
-    ("Jun 1", "07-05", "Jul 1"),
-    ("Jul 1", "06-01", "Jun 1"),
+  for (date, to, other) in [
+    ("Jun 1", "07-01", "Jul 1"), ("Jun 1", "07-05", "Jul 1"), ("Jul 1", "06-01", "Jun 1"),
     ("Jul 1", "05-20", "Jun 1"),
-  )
-  move(tab, date, to)
-  expect problem_shown(tab).contains("{other}, 2027")
-  tab.click("Cancel")
+  ] {
+    move(tab, date, to)
+    expect problem_shown(tab).contains("{other}, 2027")
+    tab.click("Cancel")
+  }
+
   expect places(tab, ["05-31", "06-01", "07-01", "12-01"]) == ["Oslo", "Paris", "Oslo", "Oslo"]
 }
 
@@ -182,4 +182,58 @@ test "a temporary swap ends, is removed and is brought back for both people" {
   tab.click("Undo")
   expect positions_on(tab, "06-30") == ["Chief", "Clerk", "Head"]
   expect positions_on(tab, "07-01") == ["Chief", "Head", "Lead"]
+}
+
+test "the history marks a stay, and says what its end really brings" {
+  tab = open_di()
+  enter_the_stay(tab)
+  expect history_shown(tab) == [
+    "Moves to Oslo (a temporary change ends)",
+    "Moves to Paris (temporary, until Jul 1, 2027)",
+    "Joins as Clerk",
+  ]
+  enter(tab, "Location", "Rome", "02-01")
+  expect history_shown(tab)[0] == "Moves to Rome (a temporary change ends)"
+  expect tab.texts(css(".history .detail")) == ["was Paris", "was Rome", "was Oslo", "Oslo"]
+  enter(tab, "Location", "Bern", "06-15")
+  expect tab.texts(css(".history .detail")) == ["was Paris", "was Rome", "was Oslo", "Oslo"]
+  latest: List<Text> = [
+    "Temporary “Location: Paris” ends (no change)",
+    "Moves to Bern",
+    "Moves to Paris (temporary, until Jul 1, 2027)",
+  ]
+  expect history_shown(tab)[..3] == latest
+  tab.click("Changes")
+  expect cells(tab, 3)[..3] == latest
+}
+
+test "a lasting change of the same day takes over from a stay, and isn't removed with it" {
+  tab = open_di()
+  enter(tab, "Location", "Rome", "06-01")
+  enter_the_stay(tab)
+  expect places(tab, ["06-01", "07-01"]) == ["Paris", "Rome"]
+  expect history_shown(tab)[1..3] == [
+    "Moves to Rome (replaced until Jul 1, 2027)",
+    "Moves to Paris (temporary, until Jul 1, 2027)",
+  ]
+  remove(tab, "Jun 1")
+  expect places(tab, ["06-01", "07-01"]) == ["Rome", "Rome"]
+  tab.click("Undo")
+  remove(tab, "Jul 1")
+  expect history_shown(tab) == ["Moves to Paris", "Joins as Clerk"]
+}
+
+test "someone who holds a position for a while can be given it for good" {
+  tab = open_di()
+  enter(tab, "Position", "Lead", "06-01", back: "07-01")
+  enter(tab, "Position", "Lead", "06-15")
+  expect shown_on(tab, "Position", ["08-01"]) == ["Lead"]
+}
+
+test "a record that has a stay can be deleted" {
+  tab = open_di()
+  enter_the_stay(tab)
+  amend(tab, "Jan 1, 2026", "Remove from the history")
+  tab.click("Remove")
+  expect cells(tab, 2) == ["Chief", "Head"]
 }

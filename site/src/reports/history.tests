@@ -1,0 +1,37 @@
+import messages
+import ../rules/fixtures { change, di, small_office, temporary }
+
+with Intl = messages.English {}
+
+const no_change = "Temporary “Location: Paris” ends (no change)"
+
+test "an end reports no change if the value stays, or the person has left" {
+  var staff = small_office()
+  staff.record(temporary(10, 20, di, :location, :text("Paris")))
+  staff.record(
+    each(
+      change(5, di, :location, :text("Paris")),
+      temporary(15, 25, di, :location, :text("Rome")),
+      change(15, di, :status, :ended),
+    )
+  )
+  expect event_on(staff.ledger, di, 20).summary() == no_change
+}
+
+test "a day's new value is told once" {
+  var staff = small_office()
+  staff.record(temporary(10, 20, di, :location, :text("Paris")))
+  staff.record(temporary(15, 20, di, :location, :text("Rome")))
+  expect event_on(staff.ledger, di, 20).summary()
+    == "{no_change} · Location: none (a temporary change ends)"
+  staff.record(change(20, di, :location, :text("Bern")))
+  expect event_on(staff.ledger, di, 20).summary()
+    == "{no_change} · Temporary “Location: Rome” ends (no change) · Moves to Bern"
+}
+
+test "a temporary change on a record's first day has a line of its own" {
+  var staff = small_office()
+  staff.record(temporary(0, 20, di, :position, :blank))
+  expect event_on(staff.ledger, di, 0).summary()
+    == "Joins as Clerk · Position: none (temporary, until Jan 21, 1970)"
+}
