@@ -237,3 +237,35 @@ test "a record that has a stay can be deleted" {
   tab.click("Remove")
   expect cells(tab, 2) == ["Chief", "Head"]
 }
+
+test "the form says how long a value lasts around a stay" {
+  tab = open_di()
+  enter_the_stay(tab)
+  cases: List<(Str, Str?, Str)> = [
+    (
+      "02-01",
+      none,
+      "Was “Oslo”. Gives way to “Paris” on Jun 1, 2027, and comes back on Jul 1, 2027.",
+    ),
+    (
+      "02-01",
+      "08-01",
+      "Was “Oslo”. Gives way to “Paris” on Jun 1, 2027, and comes back on Jul 1, 2027. Changes back on Aug 1, 2027.",
+    ),
+    ("02-01", "06-15", "Was “Oslo”. Lasts until Jun 1, 2027, when it becomes “Paris”."),
+    (
+      "06-01",
+      none,
+      "Replaces “Paris”, recorded for the same day. That was temporary, and this isn't.",
+    ),
+    ("06-10", none, "Was “Paris”. That was temporary, and this isn't."),
+    ("06-10", "06-20", "Was “Paris”. Changes back on Jun 20, 2027."),
+    ("06-10", "07-10", "Was “Paris”. Lasts until Jul 10, 2027, when it becomes “Oslo”."),
+    ("07-01", none, "Was “Oslo”."),
+  ]
+  for (from, back, said) in cases {
+    fill_in(tab, "Location", "Rome", from, back: back)
+    expect tab.texts(css(".reach")).join("") == said
+    tab.click("Cancel")
+  }
+}
