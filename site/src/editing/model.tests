@@ -1,12 +1,17 @@
 // Edits one field at random, and compares it with a plain list of the changes that were entered.
 import json
+import messages
+import ../reports/dates
 import ../rules/directory { Directory }
 import ../rules/fixtures {
   ada, add, bo, change, chief, clerk, cy, di, head, lead, office, small_office,
 }
 import ../rules/ledger { Spot }
 import ../rules/schema { Day, Field, Id, Kind, Value }
+import ./advice
 import ./draft { Draft }
+
+with Intl = messages.English {}
 
 // There are few days and values, so that changes often meet.
 type Date = Int where 1 <= it <= 6
@@ -209,5 +214,26 @@ test "once a temporary change is over, it's as if it had never been entered" (
   subject.enter(edit without, next)
   for day in end..=final_day {
     expect staff.ledger.value(di, :location, day) == without.ledger.value(di, :location, day)
+  }
+}
+
+test "the form names just the days on which a new value will go and come back" (
+  before: List<Step>,
+  start: Date,
+  length: Length?,
+) {
+  var staff = after_steps(Subject { kind: :person, id: di, field: :location }, before)
+  (value, back_on) = (Value.text("New"), length.map(it => Day(start + it)))
+  said =
+    advice.reach_of(staff.ledger, Spot { id: di, field: :location, day: start }, back_on: back_on)
+
+  var form = Draft { kind: :person, intent: :change(di), back_on }
+  form.entered[:location] = value
+  staff.record(form.to_change(staff.ledger, start))
+  for day in start + 1..=final_day {
+    was_shown = staff.ledger.value(di, :location, day - 1) == value
+    is_shown = staff.ledger.value(di, :location, day) == value
+    expect said.contains(dates.show(day)) == (is_shown != was_shown)
+    expect said.contains("comes back on {dates.show(day)}") == (is_shown and not was_shown)
   }
 }
