@@ -5,6 +5,7 @@ import ../rules/conflicts { Clash }
 import ../rules/directory { Refusal }
 import ../rules/ledger { Ledger, Spot }
 import ../rules/schema { Day, Id, Value }
+import ../rules/timeline { Entry, Timeline, stop_of }
 import ./draft { Draft }
 
 pub fn title_of(form: Draft, ledger: Ledger, day: Day) -> Text {
@@ -28,22 +29,52 @@ pub fn ending_of(ledger: Ledger, id: Id, day: Day) -> Text {
 }
 
 // Says what a new value at this spot replaces, and how long it will last.
-pub fn reach_of(ledger: Ledger, spot: Spot, back_on: Day? = none) -> Text {
-  Spot { id, field, day, .. } = spot
+pub fn reach_of(ledger: Ledger, spot: Spot, value: Value) -> Text {
+  Spot { id, field, day, until } = spot
   was = quoted(ledger, ledger.value(id, field, day), day)
-  start = if ledger.starting(id, field, day) is none {
+  var said = if ledger.starting(id, field, day) is none {
     "Was {was}."
   } else {
     "Replaces {was}, recorded for the same day."
   }
 
-  recorded = (ledger.timeline(id, field) else return start).entries.first_where(it => it.day > day)
-  if back_on is some(back) and back > day and not (recorded is some(it) and it.day <= back) {
-    return "{start} Changes back on {dates.show(back)}."
+  if until is none
+      and ledger.in_force(id, field, day) is some(current)
+      and current.until is not none {
+    said.add(" That was temporary, and this isn't.")
   }
 
-  next = recorded else return start
-  "{start} Lasts until {dates.show(next.day)}, when it becomes {quoted(ledger, next.value, next.day)}."
+  if day < stop_of(until) and ledger.timeline(id, field) is some(line) {
+    said.add(course_of(ledger, line, Entry { day, value, until }))
+  }
+
+  said
+}
+
+// Tries an entry in a timeline, and tells of each day that its value would go or come back.
+fn course_of(ledger: Ledger, take line: Timeline, entry: Entry) -> Text {
+  was = line.value(entry.day)
+  line.enter(entry)
+  days = line.days().filter(day => day > entry.day).sorted()
+  last_return = days.last_where(day => line.in_force(day) == entry) else entry.day
+  var said = "", is_shown = true
+  for day in days {
+    now = line.value(day)
+    if (now == entry.value) == is_shown { continue }
+    is_shown = not is_shown
+    (date, named) = (dates.show(day), quoted(ledger, now, day))
+    if is_shown {
+      said.add(", and comes back on {date}.")
+    } else if day < last_return {
+      said.add(" Gives way to {named} on {date}")
+    } else if day == entry.until and now == was {
+      return "{said} Changes back on {date}."
+    } else {
+      return "{said} Lasts until {date}, when it becomes {named}."
+    }
+  }
+
+  said
 }
 
 fn quoted(ledger: Ledger, value: Value, day: Day) -> Text {

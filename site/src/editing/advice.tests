@@ -1,6 +1,8 @@
 import messages
 import ../rules/directory { Directory }
-import ../rules/fixtures { ada, bo, change, chief, clerk, cy, head, lead, office, small_office }
+import ../rules/fixtures {
+  ada, bo, change, chief, clerk, cy, head, lead, office, small_office, temporary,
+}
 import ./draft { Intent }
 
 with Intl = messages.English {}
@@ -24,10 +26,19 @@ test "a value's reach ends at the next entry for its own field" {
   var staff = small_office()
   staff.record(change(10, ada, :phone, :text("101")))
   staff.record(change(20, ada, :location, :text("Oslo")))
-  expect reach_of(staff.ledger, Spot { id: ada, field: :location, day: 5 })
+  expect reach_of(staff.ledger, Spot { id: ada, field: :location, day: 5 }, :text("Rome"))
     == "Was blank. Lasts until Jan 21, 1970, when it becomes “Oslo”."
-  expect reach_of(staff.ledger, Spot { id: ada, field: :location, day: 20 })
+  expect reach_of(staff.ledger, Spot { id: ada, field: :location, day: 20 }, :text("Rome"))
     == "Replaces “Oslo”, recorded for the same day."
+}
+
+test "a value isn't said to end while another entry keeps it" {
+  var staff = small_office()
+  staff.record(temporary(10, 20, ada, :location, :text("Paris")))
+  spot = Spot { id: ada, field: :location, day: 5 }
+  expect reach_of(staff.ledger, spot, :text("Paris")) == "Was blank."
+  expect reach_of(staff.ledger, Spot { ..spot, until: 10 }, :text("Paris"))
+    == "Was blank. Lasts until Jan 21, 1970, when it becomes blank."
 }
 
 // Cy joins on day 0 and leaves on day 10.

@@ -224,8 +224,11 @@ test "the form names just the days on which a new value will go and come back" (
 ) {
   var staff = after_steps(Subject { kind: :person, id: di, field: :location }, before)
   (value, back_on) = (Value.text("New"), length.map(it => Day(start + it)))
-  said =
-    advice.reach_of(staff.ledger, Spot { id: di, field: :location, day: start }, back_on: back_on)
+  said = advice.reach_of(
+    staff.ledger,
+    Spot { id: di, field: :location, day: start, until: back_on },
+    value,
+  )
 
   var form = Draft { kind: :person, intent: :change(di), back_on }
   form.entered[:location] = value

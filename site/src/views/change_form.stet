@@ -93,8 +93,7 @@ view FieldRow(edit entries: Draft, field: Field, day: Day) {
   live id = @entries.id(store.ledger)
   live label = label_of(@entries.kind, field)
   live current = @entries.shown(store.ledger, field, day)
-  live is_changed =
-    @entries.intent is not :add and @entries.changed(store.ledger, field, day) is not none
+  live spot = Spot { id: @id, field, day, until: @entries.end_of(store.ledger, field, day) }
 
   <label class.half={field is :email | :phone}>
     {@label}
@@ -121,10 +120,8 @@ view FieldRow(edit entries: Draft, field: Field, day: Day) {
     if field is :stand_in {
       <small>"Acts while this is vacant. With none, the next manager up does."</small>
     }
-    if @is_changed {
-      <small class="reach">
-        {advice.reach_of(store.ledger, Spot { id: @id, field, day }, back_on: @entries.back_on)}
-      </small>
+    if @entries.intent is not :add and @entries.changed(store.ledger, field, day) is some(fresh) {
+      <small class="reach">{advice.reach_of(store.ledger, @spot, fresh)}</small>
     }
   </label>
 }

@@ -269,3 +269,15 @@ test "the form says how long a value lasts around a stay" {
     tab.click("Cancel")
   }
 }
+
+test "correcting a stay keeps its end, and says so" {
+  tab = open_di()
+  enter_the_stay(tab)
+  amend(tab, "Jun 1, 2027", "Correct the details")
+  fill(tab, "Location", "Lyon")
+  expect tab.texts(css(".reach")) == [
+    "Replaces “Paris”, recorded for the same day. Lasts until Jul 1, 2027, when it becomes “Oslo”.",
+  ]
+  tab.click("Save")
+  expect places(tab, ["06-30", "07-01"]) == ["Lyon", "Oslo"]
+}
