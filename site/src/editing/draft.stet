@@ -101,6 +101,11 @@ pub fn Draft.to_change(self, ledger: Ledger, day: Day) -> Change {
   id = @id(ledger)
   var values = Map<(Id, Field), Value>(), ends = Map<(Id, Field), Day>()
   for field in Field.all {
+    invariant every key, _ in ends { values.has(key) }
+    invariant every key, value in values {
+      @saved(ledger, key.1, day) == some((value, ends.get(key)))
+    }
+
     (value, until) = @saved(ledger, field, day) else continue
     values[(id, field)] = value
     if until is some(end) { ends[(id, field)] = end }

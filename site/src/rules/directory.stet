@@ -2,7 +2,7 @@
 import json { Json }
 import ./archive { Archive }
 import ./conflicts { Clash, first_clash, is_sound }
-import ./ledger { Ledger, Spot, reach_is_limited }
+import ./ledger { Ledger, Spot, only_current_entries_count, reach_is_limited }
 import ./loops { is_loop }
 import ./schema { Day, Field, Id, Kind, Value }
 import ./timeline { Entry, stop_of }
@@ -34,6 +34,10 @@ pub data Change {
 
 fn Change.spot_for(self, id: Id, field: Field) -> Spot {
   Spot { id, field, day: @day, until: @ends.get((id, field)) }
+}
+
+spec fn Change.is_over(self, spot: Spot) -> Bool {
+  @ends.get((spot.id, spot.field)) is some(end) and end <= spot.day
 }
 
 pub type Refusal =
@@ -76,7 +80,18 @@ pub fn Directory.record(edit self, change: Change) {
     if before.is_out_of_reach(change.day, spot) { @ledger.value_at(spot) == before.value_at(spot) }
   }
 
+  // Once a temporary value is over, its field reads as if it had never been entered.
+  claim every spot: Spot {
+    if change.is_over(spot) { @ledger.value_at(spot) == before.value_at(spot) }
+  }
+
   self = Directory.of(with_change(@ledger, change))
+  prove every spot: Spot {
+    if change.is_over(spot) { @ledger.value_at(spot) == before.value_at(spot) }
+  } by {
+    only_current_entries_count(before, @ledger, spot.id, spot.field, spot.day)
+  }
+
   prove every spot: Spot {
     if before.is_out_of_reach(change.day, spot) { @ledger.value_at(spot) == before.value_at(spot) }
   } by {
@@ -145,6 +160,7 @@ fn without(before: Ledger, spots: [Spot]) -> Ledger {
 
 // Gives temporary entries another end, or none.
 fn with_ends(before: Ledger, ends: [Spot], until: Day?) -> Ledger {
+  claim if succeeds { ends.all(spot => spot.day < stop_of(until)) }
   claim if succeeds {
     every spot: Spot {
       is_swept(spot, ends, until) or result.entry(spot) == before.entry(spot)
@@ -186,6 +202,12 @@ spec fn is_swept(spot: Spot, ends: [Spot], until: Day?) -> Bool {
 pub fn Directory.move(edit self, spots: [Spot], day: Day, ends: [Spot] = []) {
   spec before = old @ledger
   claim if fails { identical(self, old self) }
+
+  // No start is put on or after its end.
+  claim if succeeds {
+    spots.all(spot => day < stop_of(spot.until)) and ends.all(spot => spot.day < day)
+  }
+
   claim if succeeds {
     spots.all(spot => is_swept(spot, ends, day) or has_arrived(before, @ledger, spot, day))
   }

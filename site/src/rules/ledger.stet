@@ -160,10 +160,32 @@ pub spec fn Ledger.changes_on(self, id: Id, day: Day) -> Bool {
   }
 }
 
+// A field shows the latest-starting of its entries that have begun and haven't ended.
+pub proof fn shows_the_latest(ledger: Ledger, id: Id, field: Field, day: Day) {
+  spec shown = ledger.in_force(id, field, day)
+  claim ledger.value(id, field, day) == (shown?.value else :blank)
+  claim if shown is some(found) {
+    found.spans(day)
+      and ledger.entry(Spot { id, field, day: found.day, until: found.until }) == found
+  }
+
+  claim every spot: Spot {
+    if spot.id == id
+        and spot.field == field
+        and ledger.entry(spot) is some(other)
+        and other.spans(day) {
+      shown is some(found) and (other == found or other.yields_to(found))
+    }
+  }
+}
+
 // A value carries over to each day on which nothing starts or ends.
 pub proof fn carries_over(ledger: Ledger, id: Id, field: Field, day: Day) {
   require not ledger.changes_on(id, day)
   claim ledger.value(id, field, day) == ledger.value_before(id, field, day)
+
+  shows_the_latest(ledger, id, field, day)
+  if Day.of(day - 1) is some(eve) { shows_the_latest(ledger, id, field, eve) }
 }
 
 // If two ledgers differ only in their entries for the day `changed`, they agree about a field on
@@ -175,4 +197,28 @@ pub proof fn reach_is_limited(before: Ledger, after: Ledger, changed: Day, spot:
 
   require before.is_out_of_reach(changed, spot)
   claim after.value_at(spot) == before.value_at(spot)
+
+  shows_the_latest(before, spot.id, spot.field, spot.day)
+  shows_the_latest(after, spot.id, spot.field, spot.day)
+}
+
+// A field's value on a day depends only on its entries that have begun and haven't ended. So once a
+// temporary change is over, a ledger reads as one that never had it, whatever else they both have.
+pub proof fn only_current_entries_count(
+  one: Ledger,
+  other: Ledger,
+  id: Id,
+  field: Field,
+  day: Day,
+) {
+  require every spot: Spot {
+    if spot.id == id and spot.field == field and spot.day <= day < stop_of(spot.until) {
+      one.entry(spot) == other.entry(spot)
+    }
+  }
+
+  claim one.value(id, field, day) == other.value(id, field, day)
+
+  shows_the_latest(one, id, field, day)
+  shows_the_latest(other, id, field, day)
 }
