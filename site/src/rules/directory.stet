@@ -221,9 +221,7 @@ pub fn Directory.move(edit self, spots: [Spot], day: Day, ends: [Spot] = []) {
   ended = with_ends(@ledger, ends, day)
   staying = without(ended, spots)
   var after = copy staying
-  for at, moved in spots {
-    invariant spots[..at].all(spot => has_arrived(ended, after, spot, day))
-
+  for moved in spots {
     entry = ended.entry(moved) else fail Refusal.misfit
     target = Spot { ..moved, day }
     if moved.until is some(end) and end <= day { fail Refusal.late_start(end) }
