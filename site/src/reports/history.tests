@@ -1,4 +1,5 @@
 import messages
+import ../rules/directory { Change }
 import ../rules/fixtures { change, di, small_office, temporary }
 
 with Intl = messages.English {}
@@ -34,4 +35,12 @@ test "a temporary change on a record's first day has a line of its own" {
   staff.record(temporary(0, 20, di, :position, :blank))
   expect event_on(staff.ledger, di, 0).summary()
     == "Joins as Clerk · Position: none (temporary, until Jan 21, 1970)"
+}
+
+test "a change that's replaced for a while keeps its own note" {
+  var staff = small_office()
+  staff.record(Change { ..change(10, di, :location, :text("Rome")), note: "Transfer" })
+  staff.record(Change { ..temporary(10, 20, di, :location, :text("Paris")), note: "Audit" })
+  event = event_on(staff.ledger, di, 10)
+  expect event.note == "Audit" and event.lines.map(line => line.detail) == ["Transfer", ""]
 }
