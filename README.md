@@ -24,19 +24,45 @@ The first visit shows a sample company. **Start your own** clears it.
   the page is reloaded or another tab saves.
 - **Download a backup** from the button at the top right. The data is only in this browser.
 
+## Temporary changes
+
+On any day, a field shows the latest-starting change that has begun and hasn't ended. A temporary
+change's end is part of it, and has no value or note of its own.
+
+- The history has a line for the start and one for the end, which names the value that comes back
+  or says "no change". Each can be moved, so long as the start stays before the end. Removing the
+  start removes both, removing the end makes the change last, and a correction keeps the end.
+- When you move or remove a day's changes, only those that take effect that day are ticked at first.
+  Ends are ticked if the day has nothing else.
+- A second value on the same day replaces the first for as long as the second lasts. If the first
+  lasts longer, even if it's temporary too, it stays in the history and takes over at the end.
+  Otherwise it's gone, as it is once the second's end is removed or put off that far. While it's
+  replaced, it can't be corrected, or cut so short that it would never show.
+- Entering a value that's already in force changes nothing, unless it's only in force temporarily.
+  So to keep someone in a post that they hold for a while, choose it again.
+- **Directories and backups from before ends were saved read as they did.** A temporary change in
+  one stays two ordinary changes. To tie them together, remove both and enter it again.
+
 ## The rules, and what's proved
 
 1. **There's no reporting loop on any date.** It's proved that no directory has a loop of positions
    on any day, whether it came from an edit, from Undo or from a file. It's also proved that acting
    managers can't make a loop among people.
-2. **A field never has two values on one day.** That's proved of every field's history. A second
-   value for the same day replaces the first, and the form says so before you save. Moving a change
-   onto another for the same field is refused.
-3. **A backdated correction leaves later changes intact.** It's proved that recording a change
-   alters only its own entries, and that each field reads as it did before that day, and from its
-   next entry on. Moving or removing entries is proved to keep all the others. It's proved that the
-   form gives no new value to a field of its record that wasn't touched. The entry that ends a
-   temporary change, and the one that moves a position's earlier holder, are only tested.
+2. **A field never has two values on one day.** It's proved that of any two of a field's changes,
+   one gives way, and that the field shows the latest that has begun and hasn't ended. A second
+   value for the same day replaces the first, and the form says so before you save. Moving a
+   change's start onto another's for the same field is refused.
+3. **A backdated correction leaves later changes intact,** temporary ones included. It's proved that
+   recording a change alters only its own entries and those of its day that it replaces, and that
+   each field reads as it did before that day, and whenever a later change is in force. Moving or
+   removing entries is proved to keep all the others, except one of the same start that a
+   lengthened change now replaces. It's proved that the form gives no new value or end to a field of
+   its record that wasn't touched. The entry that moves a position's earlier holder is only tested.
+4. **Once a temporary change is over, its field reads as if it had never been entered.** It's proved
+   that recording one leaves its field as it was from its end on, and that a day's value never
+   depends on a change that's over, whatever else is in the history. It's also proved that no move
+   puts a start on or after its end. That a change gets the end that you typed, in the form or by a
+   move, is only tested. So is that it lasts once its end is removed.
 
 These are proved too:
 
@@ -44,8 +70,8 @@ These are proved too:
   position or department that doesn't exist then. A record has no values before it starts, and has
   a name from then on.
 - A refused edit changes nothing, and a conflict that's reported really exists on the day that's
-  named. That a good edit is never refused for another reason is only tested, against a plain model
-  for reporting lines and by examples for the rest.
+  named. That a good edit is never refused for another reason is only tested, against plain models
+  of reporting lines and of one field's history, and by examples for the rest.
 - Whoever acts for a vacancy is its stand-in, or else the holder or stand-in of the nearest position
   above that has one. Each position in a day's organization has the boss and the holder that were
   recorded for that day. That none is left out is only tested, and so is which position's line a
