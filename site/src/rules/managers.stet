@@ -1,5 +1,5 @@
 // Who manages whom on one day, including who acts while a position is vacant.
-import ./org { Org }
+import ./org { Org, Seat }
 import ./schema { Id }
 
 // Returns whoever answers for a position: its holder, or else its stand-in, or else whoever answers
@@ -36,7 +36,25 @@ spec fn reaches(org: Org, person: Id, level: Int) -> Bool {
 
 // Someone who stands in above their own level takes on that position's reporting line. Otherwise
 // they'd be managing their own manager. At the same level, their own position comes first.
+spec fn gives_the_line(org: Org, person: Id, seat: Seat) -> Bool {
+  seat.occupant() == person and every _, other in org.seats {
+    if other.occupant() == person {
+      is_preferred = other.holder == person and seat.holder != person
+      if is_preferred { seat.level < other.level } else { seat.level <= other.level }
+    }
+  }
+}
+
+spec fn has_a_seat(org: Org, person: Id) -> Bool {
+  any _, seat in org.seats { seat.occupant() == person }
+}
+
 fn highest_seat(org: Org, person: Id) -> Id? {
+  claim match result {
+    some(id) => org.seats.get(id) is some(seat) and gives_the_line(org, person, seat)
+    none => not has_a_seat(org, person)
+  }
+
   claim if result is some(id) {
     org.seats.get(id)?.occupant() == person and not reaches(org, person, level_of(org, id) - 1)
   }
@@ -49,7 +67,9 @@ fn highest_seat(org: Org, person: Id) -> Id? {
 
     invariant every other, it in org.seats {
       if not _rest.has(other) and it.occupant() == person {
-        highest is not none and level <= it.level
+        highest is some(best)
+          and level <= it.level
+          and if it.level == level and it.holder == person { org.holder(best) == person }
       }
     }
 
@@ -65,7 +85,22 @@ fn highest_seat(org: Org, person: Id) -> Id? {
 // `position` is the one that's reported to. A manager who doesn't hold it is acting.
 pub data Manager { person: Id, position: Id, is_acting: Bool }
 
+spec fn manager_above(org: Org, seat: Seat) -> Manager? {
+  position = try seat.boss
+  person = try nearest_occupant(org, position)
+  Manager { person, position, is_acting: org.seats.get(position)?.holder != person }
+}
+
 pub fn manager_of(org: Org, person: Id) -> Manager? {
+  // It's whoever answers for the position above the person's highest one.
+  claim if has_a_seat(org, person) {
+    any _, seat in org.seats {
+      gives_the_line(org, person, seat) and result == manager_above(org, seat)
+    }
+  } else {
+    result is none
+  }
+
   // A manager is always higher up than the person is, in any of their positions.
   claim every level: Int {
     if result is some(manager) and reaches(org, person, level) {

@@ -50,3 +50,19 @@ test "a position is seated under a boss that was added after it" {
   expect Org.on(staff, 9).under(none) == [chief] and Org.on(staff, 10).under(none) == [board]
   expect Org.on(staff, 10).seats[clerk].level == 4
 }
+
+test "standing in below one's own level doesn't change one's manager" {
+  var staff = small_office()
+  staff.record(change(0, lead, :stand_in, :link(bo)))
+  staff.record(change(0, cy, :position, :blank))
+  expect managers(staff, 0) == [none, ada, none, bo]
+}
+
+test "someone with no position has a manager only while they stand in" {
+  var staff = small_office()
+  staff.record(change(0, di, :position, :blank))
+  staff.record(change(0, lead, :stand_in, :link(di)))
+  staff.record(change(10, cy, :status, :ended))
+  expect managers(staff, 9) == [none, ada, bo, none]
+  expect managers(staff, 10) == [none, ada, none, bo]
+}

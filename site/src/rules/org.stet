@@ -11,10 +11,10 @@ pub type Org { pub readonly seats: Map<Id, Seat> }
   claim every _, seat in @seats { is_well_placed(@seats, seat) }
 
 spec fn is_well_placed(seats: Map<Id, Seat>, seat: Seat) -> Bool {
-  seat.level >= 0
-    and if seat.boss is some(boss) {
-      seats.get(boss) is some(above) and above.level + 1 == seat.level
-    }
+  seat.level >= 0 and match seat.boss {
+    some(boss) => seats.get(boss) is some(above) and above.level + 1 == seat.level
+    none => seat.level == 0
+  }
 }
 
 spec fn is_as_recorded(ledger: Ledger, position: Id, seat: Seat, day: Day) -> Bool {
@@ -26,7 +26,11 @@ spec fn is_as_recorded(ledger: Ledger, position: Id, seat: Seat, day: Day) -> Bo
 }
 
 // A stand-in only steps in while there's no holder.
-pub fn Seat.occupant(self) -> Id? { @holder else @stand_in }
+pub fn Seat.occupant(self) -> Id? {
+  claim result == if @holder is none { @stand_in } else { @holder }
+
+  @holder else @stand_in
+}
 
 pub fn Org.on(staff: Directory, day: Day) -> Org {
   claim every id, seat in result.seats { is_as_recorded(staff.ledger, id, seat, day) }
