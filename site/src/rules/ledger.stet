@@ -57,6 +57,8 @@ pub fn Ledger.is_active(self, id: Id, day: Day) -> Bool { @value(id, :status, da
 pub fn Ledger.start_of(self, id: Id) -> Day? { (try @timeline(id, :status)).entries.first()?.day }
 
 pub fn Ledger.ids(self, kind: Kind) -> List<Id> {
+  claim every id: Id { result.has(id) == (@kind(id) == kind) }
+
   List.filled_by(@records.size, id => Id(id)).filter(id => @kind(id) == kind)
 }
 

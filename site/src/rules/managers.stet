@@ -1,6 +1,8 @@
 // Who manages whom on one day, including who acts while a position is vacant.
+import ./conflicts { position_held }
+import ./directory { Directory }
 import ./org { Org, Seat }
-import ./schema { Id }
+import ./schema { Day, Id }
 
 // Returns whoever answers for a position: its holder, or else its stand-in, or else whoever answers
 // for the position above it.
@@ -111,6 +113,26 @@ pub fn manager_of(org: Org, person: Id) -> Manager? {
   position = try org.seats[try highest_seat(org, person)].boss
   manager = try in_charge(org, position)
   Manager { person: manager, position, is_acting: org.seats[position].holder is none }
+}
+
+// The everyday case, from what was recorded to who is named: unless someone stands in elsewhere,
+// they're managed by the holder of the position that theirs reports to.
+pub proof fn the_holder_above_manages(
+  staff: Directory,
+  person: Id,
+  own: Id,
+  boss: Manager,
+  day: Day,
+) {
+  spec ledger = staff.ledger
+
+  require ledger.kind(own) is some(:position) and ledger.is_active(own, day)
+  require position_held(ledger, person, day) == own
+  require ledger.link(own, :reports_to, day) == boss.position
+  require position_held(ledger, boss.person, day) == boss.position and not boss.is_acting
+  require every other: Id { ledger.link(other, :stand_in, day) != person }
+
+  claim manager_of(Org.on(staff, day), person) == boss
 }
 
 // Stand-ins can't make a loop among people: there's no group in which everyone's manager is in that

@@ -1,6 +1,4 @@
-import ./directory { Directory }
 import ./fixtures { ada, bo, change, chief, clerk, cy, di, head, lead, small_office }
-import ./schema { Day }
 
 // Returns the managers of Ada, Bo, Cy and Di.
 fn managers(staff: Directory, day: Day) -> List<Id?> {

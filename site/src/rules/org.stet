@@ -17,12 +17,17 @@ spec fn is_well_placed(seats: Map<Id, Seat>, seat: Seat) -> Bool {
   }
 }
 
+spec fn is_open(ledger: Ledger, id: Id, day: Day) -> Bool {
+  ledger.kind(id) is some(:position) and ledger.value(id, :status, day) is :active
+}
+
 spec fn is_as_recorded(ledger: Ledger, position: Id, seat: Seat, day: Day) -> Bool {
-  seat.boss == ledger.link(position, :reports_to, day)
-    and seat.stand_in == stand_in_on(ledger, position, day)
-    and every person: Id {
-      (seat.holder == person) == (position_held(ledger, person, day) == position)
-    }
+  seat.boss == ledger.link(position, :reports_to, day) and every person: Id {
+    is_on_staff = ledger.is_active(person, day)
+    holds = is_on_staff and ledger.link(person, :position, day) == position
+    stands_in = is_on_staff and ledger.link(position, :stand_in, day) == person
+    (seat.holder == person) == holds and (seat.stand_in == person) == stands_in
+  }
 }
 
 // A stand-in only steps in while there's no holder.
@@ -34,6 +39,7 @@ pub fn Seat.occupant(self) -> Id? {
 
 pub fn Org.on(staff: Directory, day: Day) -> Org {
   claim every id, seat in result.seats { is_as_recorded(staff.ledger, id, seat, day) }
+  claim every id: Id { result.seats.has(id) == is_open(staff.ledger, id, day) }
 
   ledger = staff.ledger
   holders = holders_on(staff, day)
@@ -43,8 +49,15 @@ pub fn Org.on(staff: Directory, day: Day) -> Org {
   // some.
   while not waiting.is_empty() {
     invariant every _, seat in seats { is_well_placed(seats, seat) }
+    invariant every id: Id {
+      is_open(ledger, id, day) == (seats.has(id) or waiting.has(id))
+    }
 
     for id in waiting {
+      invariant every it: Id {
+        is_open(ledger, it, day) == (seats.has(it) or waiting.has(it))
+      }
+
       invariant every _, seat in seats { is_well_placed(seats, seat) }
       invariant every seated, seat in seats { is_as_recorded(ledger, seated, seat, day) }
 
@@ -94,10 +107,18 @@ pub fn Org.holder(self, position: Id) -> Id? { (try @seats.get(position)).holder
 
 // Returns the positions that report straight to this one, or with none, those at the top.
 pub fn Org.under(self, boss: Id?) -> List<Id> {
+  claim every id: Id {
+    result.has(id) == (@seats.get(id) is some(seat) and seat.boss == boss)
+  }
+
   @seats.filter_map((id, seat) => if seat.boss == boss { some(id) } else { none }).sorted()
 }
 
 // Returns the positions that nobody holds, from the top down.
 pub fn Org.vacancies(self) -> List<Id> {
+  claim every id: Id {
+    result.has(id) == (@seats.get(id) is some(seat) and seat.holder is none)
+  }
+
   @seats.keys().filter(id => @seats[id].holder is none).sorted_by(id => (@seats[id].level, id))
 }
