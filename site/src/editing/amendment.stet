@@ -47,9 +47,19 @@ fn offers_of(ledger: Ledger, event: Event, day: Day, is_own: Bool = false) -> Li
 }
 
 pub fn ticked_starts(offers: [Offer]) -> List<Spot> {
+  claim every spot: Spot {
+    result.has(spot) == offers.any(
+      it => it.is_ticked and it.part is :start | :covered_start and it.spots.has(spot)
+    )
+  }
+
   offers.filter(offer => offer.is_ticked and offer.part is not :end).flat_map(offer => offer.spots)
 }
 
 pub fn ticked_ends(offers: [Offer]) -> List<Spot> {
+  claim every spot: Spot {
+    result.has(spot) == offers.any(it => it.is_ticked and it.part is :end and it.spots.has(spot))
+  }
+
   offers.filter(offer => offer.is_ticked and offer.part is :end).flat_map(offer => offer.spots)
 }

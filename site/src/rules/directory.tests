@@ -52,6 +52,15 @@ test "a position can't be given away for good while its holder is due back" {
     and staff.ledger.link(cy, :position, 30) == lead
 }
 
+test "two ends of one start can't be moved or removed at once, since one change would vanish" {
+  var staff = small_office()
+  staff.record(temporary(10, 30, ada, :location, :text("Oslo")))
+  staff.record(temporary(10, 20, ada, :location, :text("Rome")))
+  ends = each([20, 30], [30, 20]).map(until => Spot { id: ada, field: :location, day: 10, until })
+  expect staff.move([], each(30, 40), ends: ends) fails :misfit
+  expect staff.erase([], ends: ends) fails :misfit
+}
+
 test "a value has to suit its field" {
   var staff = small_office()
   expect staff.record(change(1, ada, :position, :link(bo))) fails :misfit
