@@ -2,9 +2,11 @@
 import unicode
 import ../reports/history { note_on }
 import ../rules/conflicts { position_held }
-import ../rules/directory { Change }
-import ../rules/ledger { Ledger }
+import ../rules/directory { Change, is_recorded }
+import ../rules/ledger { Ledger, Spot, shows_the_latest }
 import ../rules/schema { Day, Field, Id, Kind, Value }
+
+part saving_proofs
 
 // A correction is a change to what was recorded for one day, so its date is fixed.
 pub type Intent = add | change(Id) | correct(Id) | end(Id) | restore(Id)
@@ -60,12 +62,19 @@ pub fn Draft.shown_note(self, ledger: Ledger, day: Day) -> Text {
 
 // Returns the day that a field's new value is over. A correction keeps the end that's there.
 pub fn Draft.end_of(self, ledger: Ledger, field: Field, day: Day) -> Day? {
+  claim result == @typed_end(ledger, field, day)
+
   if @intent is :correct(id) { (try ledger.starting(id, field, day)).until } else { @back_on }
 }
 
 // Returns a field's new value, unless that's in force already. One that's only in force for a while
 // is still new if it's given other dates.
 pub fn Draft.changed(self, ledger: Ledger, field: Field, day: Day) -> Value? {
+  claim result == match @entered.get(field) {
+    some(typed) if not @repeats(ledger, field, as_typed(typed), day) => some(as_typed(typed))
+    else => none
+  }
+
   value = tidied(try @entered.get(field))
   if value != ledger.value(@id(ledger), field, day) { return value }
   current = try ledger.in_force(@id(ledger), field, day)
@@ -74,6 +83,8 @@ pub fn Draft.changed(self, ledger: Ledger, field: Field, day: Day) -> Value? {
 }
 
 fn tidied(value: Value) -> Value {
+  claim result == as_typed(value)
+
   :text(typed) = value else return value
   text = unicode.trim(typed)
   if text.is_empty() { :blank } else { :text(text) }
@@ -81,6 +92,11 @@ fn tidied(value: Value) -> Value {
 
 // Returns whoever else holds the chosen position on that day.
 pub fn Draft.displaced(self, ledger: Ledger, day: Day) -> Id? {
+  claim match result {
+    some(other) => @displaces(ledger, other, day)
+    none => every other: Id { not @displaces(ledger, other, day) }
+  }
+
   if (@status() else ledger.value(@id(ledger), :status, day)) is not :active { return none }
   position = try @shown(ledger, :position, day).target()
   others = ledger.ids(:person).filter(other => other != @id(ledger))
@@ -90,27 +106,51 @@ pub fn Draft.displaced(self, ledger: Ledger, day: Day) -> Id? {
 pub fn Draft.to_change(self, ledger: Ledger, day: Day) -> Change {
   // A field that wasn't touched gets no new value, and no new end.
   claim every field: Field {
-    key = (@id(ledger), field)
-    if field is not :status and not @entered.has(field) and result.values.get(key) is some(value) {
-      ledger.starting(key.0, field, day) is some(kept)
-        and kept.value == value
-        and kept.until == result.ends.get(key)
+    if field is not :status and not @entered.has(field) {
+      leaves_alone(result, ledger, @id(ledger), field)
     }
   }
+
+  // One that was touched gets the value and the end that were typed, unless it has them already.
+  claim every field, typed in @entered {
+    key = (@id(ledger), field)
+    if field is not :status and not @repeats(ledger, field, as_typed(typed), day) {
+      result.values.get(key) == as_typed(typed)
+        and result.ends.get(key) == @typed_end(ledger, field, day)
+    }
+  }
+
+  claim every field, typed in @entered {
+    if field is not :status and @repeats(ledger, field, as_typed(typed), day) {
+      leaves_alone(result, ledger, @id(ledger), field)
+    }
+  }
+
+  // The status changes only if that's what the form is for. No form has a box for it.
+  claim match @intent {
+    :add | :restore(_) => result.values.get((@id(ledger), :status)) == Value.active
+    :end(id) => result.values.get((id, :status)) == Value.ended
+    :change(id) | :correct(id) => @entered.has(:status) or leaves_alone(result, ledger, id, :status)
+  }
+
+  // No other record changes, except that a position's holder may be handed another, or none.
+  claim every (other, field), _ in result.values {
+    other == @id(ledger)
+      or (field is :position and @displaces(ledger, other, day) and @handovers.has(other))
+  }
+
+  // That's done as it was chosen, and for as long as the position is taken.
+  claim if @displaced(ledger, day) is some(other) and @handovers.get(other) is some(handover) {
+    handed = if handover is :swap { position_held(ledger, @id(ledger), day) } else { none }
+    result.values.get((other, :position)) == (handed.map(it => Value.link(it)) else :blank)
+      and result.ends.get((other, :position)) == @typed_end(ledger, :position, day)
+  }
+
+  claim result.day == day and result.adds == if @intent is :add { some(@kind) } else { none }
+  claim if @note is some(note) { result.note == unicode.trim(note) }
 
   id = @id(ledger)
-  var values = Map<(Id, Field), Value>(), ends = Map<(Id, Field), Day>()
-  for field in Field.all {
-    invariant every key, _ in ends { values.has(key) }
-    invariant every key, value in values {
-      @saved(ledger, key.1, day) == some((value, ends.get(key)))
-    }
-
-    (value, until) = @saved(ledger, field, day) else continue
-    values[(id, field)] = value
-    if until is some(end) { ends[(id, field)] = end }
-  }
-
+  var (values, ends) = @saved_fields(ledger, day)
   if @status() is some(status) { values[(id, :status)] = status }
   if @displaced(ledger, day) is some(other) and @handovers.get(other) is some(handover) {
     values[(other, :position)] = match (handover, position_held(ledger, id, day)) {
@@ -125,10 +165,99 @@ pub fn Draft.to_change(self, ledger: Ledger, day: Day) -> Change {
   Change { day, values, ends, note: unicode.trim(@shown_note(ledger, day)), adds }
 }
 
+fn Draft.saved_fields(
+  self,
+  ledger: Ledger,
+  day: Day,
+) -> (Map<(Id, Field), Value>, Map<(Id, Field), Day>) {
+  claim every key, _ in result.0 { key.0 == @id(ledger) }
+  claim every key, _ in result.1 { result.0.has(key) }
+  claim every field: Field {
+    key = (@id(ledger), field)
+    match @saved(ledger, field, day) {
+      some((value, until)) => result.0.get(key) == value and result.1.get(key) == until
+      none => not result.0.has(key)
+    }
+  }
+
+  id = @id(ledger)
+  var values = Map<(Id, Field), Value>(), ends = Map<(Id, Field), Day>()
+  for at, field in Field.all {
+    invariant every key, _ in values { key.0 == id }
+    invariant every done: Field {
+      if Int(done) < at {
+        values.has((id, done)) == (@saved(ledger, done, day) is not none)
+      }
+    }
+
+    invariant every key, _ in ends { values.has(key) }
+    invariant every key, value in values {
+      @saved(ledger, key.1, day) == some((value, ends.get(key)))
+    }
+
+    (value, until) = @saved(ledger, field, day) else continue
+    values[(id, field)] = value
+    if until is some(end) { ends[(id, field)] = end }
+  }
+
+  (values, ends)
+}
+
 // Returns the value and the end to save for a field. What the record already has for this day is
 // entered again, so that it all shares one note.
 fn Draft.saved(self, ledger: Ledger, field: Field, day: Day) -> (Value, Day?)? {
   if @changed(ledger, field, day) is some(value) { return (value, @end_of(ledger, field, day)) }
   kept = try ledger.starting(@id(ledger), field, day)
   (kept.value, kept.until)
+}
+
+// The claims use these in place of the code's own helpers, so that one slip can't change both.
+
+spec fn as_typed(value: Value) -> Value {
+  opaque
+  match value {
+    :text(typed) if unicode.trim(typed) == "" => :blank
+    :text(typed) => :text(unicode.trim(typed))
+    else => value
+  }
+}
+
+// A correction has no box for an end, and keeps the one that's there.
+spec fn Draft.typed_end(self, ledger: Ledger, field: Field, day: Day) -> Day? {
+  :correct(id) = @intent else return @back_on
+  corrected = try ledger.in_force(id, field, day)
+  if corrected.day == day { corrected.until } else { none }
+}
+
+// Whether a field has this value already, either for good or with the very same dates.
+spec fn Draft.repeats(self, ledger: Ledger, field: Field, value: Value, day: Day) -> Bool {
+  current = ledger.in_force(@id(ledger), field, day) else return value is :blank
+  current.value == value
+    and (current.until is none
+      or (current.day == day and current.until == @typed_end(ledger, field, day)))
+}
+
+// Whether this is another person, who holds the position that the form's own person would hold.
+spec fn Draft.displaces(self, ledger: Ledger, other: Id, day: Day) -> Bool {
+  is_on_staff = match @intent {
+    :add | :restore(_) => true
+    :end(_) => false
+    :change(id) | :correct(id) => ledger.is_active(id, day)
+  }
+
+  chosen = @entered.get(:position) else ledger.value(@id(ledger), :position, day)
+  is_on_staff
+    and other != @id(ledger)
+    and ledger.kind(other) is some(:person)
+    and chosen is :link(position)
+    and position_held(ledger, other, day) == position
+}
+
+// Whether a change leaves a field out, or only enters again what it has for that day.
+spec fn leaves_alone(change: Change, ledger: Ledger, id: Id, field: Field) -> Bool {
+  value = change.values.get((id, field)) else return true
+  ledger.in_force(id, field, change.day) is some(kept)
+    and kept.day == change.day
+    and kept.value == value
+    and kept.until == change.ends.get((id, field))
 }

@@ -71,9 +71,7 @@ pub fn Directory.record(edit self, change: Change) {
   claim if fails { identical(self, old self) }
 
   // Its values are entered on its day, and every entry that they don't replace stays as it was.
-  claim if succeeds {
-    every spot: Spot { @ledger.entry(spot) == entry_after(before, change, spot) }
-  }
+  claim if succeeds { is_recorded(before, change, @ledger) }
 
   // Whoever looks at a date that a later change governs sees no difference.
   claim every spot: Spot {
@@ -99,6 +97,11 @@ pub fn Directory.record(edit self, change: Change) {
   }
 }
 
+pub spec fn is_recorded(before: Ledger, change: Change, after: Ledger) -> Bool {
+  (every key, _ in change.values { change.day < stop_of(change.ends.get(key)) })
+    and every spot: Spot { after.entry(spot) == entry_after(before, change, spot) }
+}
+
 spec fn entry_after(before: Ledger, change: Change, spot: Spot) -> Entry? {
   value = change.values.get((spot.id, spot.field)) else return before.entry(spot)
   written = change.spot_for(spot.id, spot.field)
@@ -108,9 +111,7 @@ spec fn entry_after(before: Ledger, change: Change, spot: Spot) -> Entry? {
 }
 
 fn with_change(before: Ledger, change: Change) -> Ledger {
-  claim if succeeds {
-    every spot: Spot { result.entry(spot) == entry_after(before, change, spot) }
-  }
+  claim if succeeds { is_recorded(before, change, result) }
 
   var after = copy before
   if change.adds is some(kind) { _ = after.add(kind) }

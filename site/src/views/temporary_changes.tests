@@ -281,3 +281,25 @@ test "correcting a stay keeps its end, and says so" {
   tab.click("Save")
   expect places(tab, ["06-30", "07-01"]) == ["Lyon", "Oslo"]
 }
+
+test "an end with a mistyped year isn't saved as a lasting change" {
+  tab = open_di()
+  enter(tab, "Location", "Leeds", "05-01")
+  fill_in(tab, "Location", "Paris", "06-01", back: "07-01")
+  tab.type("If it's temporary, change back on", each("0027-07-01", "2207-07-01"))
+  tab.click("Save")
+  expect history_shown(tab) == ["Moves to Leeds", "Joins as Clerk"]
+}
+
+test "every field that's touched gets the end that was typed last, or none if that's cleared" {
+  tab = open_di()
+  fill_in(tab, "Location", "Paris", "06-01", back: "07-01")
+  fill(tab, "Phone", " 101 ")
+  back = each("2027-08-01", "")
+  tab.type("If it's temporary, change back on", back)
+  tab.click("Save")
+  expect places(tab, ["05-31", "06-01", "07-31"]) == ["Oslo", "Paris", "Paris"]
+  expect facts_shown(tab).has("Phone: 101")
+  expect places(tab, ["08-01"]) == [if back.is_empty() { "Paris" } else { "Oslo" }]
+  expect facts_shown(tab).has("Phone: 101") == back.is_empty()
+}

@@ -1,0 +1,48 @@
+// What the directory shows once a form has been saved. These join the claims of `Draft.to_change`
+// to those of `Directory.record`.
+part of draft
+
+// A field that was touched shows what was typed, on the day that it takes effect.
+pub proof fn shows_what_was_typed(
+  form: Draft,
+  before: Ledger,
+  after: Ledger,
+  field: Field,
+  day: Day,
+) {
+  require is_recorded(before, form.to_change(before, day), after) and field is not :status
+  claim if form.entered.get(field) is some(typed) {
+    after.value(form.id(before), field, day) == as_typed(typed)
+  }
+
+  shows_the_latest(before, form.id(before), field, day)
+  shows_the_latest(after, form.id(before), field, day)
+  spec change = form.to_change(before, day)
+  spec key = (form.id(before), field)
+  prove if change.values.get(key) is some(value) {
+    after.entry(Spot { id: key.0, field, day, until: change.ends.get(key) })?.value == value
+  }
+}
+
+// Every other field of every record reads as it did on every day, apart from the record's own
+// status and the position of someone who was displaced.
+pub proof fn shows_no_other_change(
+  form: Draft,
+  before: Ledger,
+  after: Ledger,
+  day: Day,
+  seen: Spot,
+) {
+  require is_recorded(before, form.to_change(before, day), after)
+  require if seen.id == form.id(before) {
+    seen.field is not :status and not form.entered.has(seen.field)
+  } else {
+    seen.field is not :position or not form.displaces(before, seen.id, day)
+  }
+
+  claim after.value_at(seen) == before.value_at(seen)
+
+  shows_the_latest(before, seen.id, seen.field, day)
+  shows_the_latest(before, seen.id, seen.field, seen.day)
+  shows_the_latest(after, seen.id, seen.field, seen.day)
+}
