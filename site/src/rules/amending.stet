@@ -1,0 +1,226 @@
+// Removing entries from a directory, and moving them to another day.
+part of directory
+
+// Takes back entries that were made by mistake. Those in `ends` lose only their end, and so last.
+pub fn Directory.erase(edit self, spots: [Spot], ends: [Spot] = []) {
+  claim if fails { identical(self, old self) }
+  claim if succeeds { spots.all(spot => @ledger.entry(spot) is none) }
+  claim every spot: Spot {
+    spots.has(spot)
+      or is_swept(spot, ends, none)
+      or @ledger.entry(spot) == (old @ledger).entry(spot)
+  }
+
+  // A change that loses its end lasts, with the value and the note that it had.
+  claim if succeeds {
+    every spot in ends {
+      spots.has(Spot { ..spot, until: none }) or has_new_end(old @ledger, @ledger, spot, none)
+    }
+  }
+
+  claim if succeeds { is_erased(old @ledger, spots, ends, @ledger) }
+
+  self = Directory.of(without(with_ends(@ledger, ends, none), spots))
+}
+
+// This says what's at every spot, so nothing is left behind or added.
+spec fn is_erased(before: Ledger, spots: [Spot], ends: [Spot], after: Ledger) -> Bool {
+  every spot: Spot {
+    after.entry(spot)
+      == if spots.has(spot) { none } else { entry_with_ends(before, ends, none, spot) }
+  }
+}
+
+fn without(before: Ledger, spots: [Spot]) -> Ledger {
+  claim if succeeds {
+    every spot: Spot {
+      result.entry(spot) == if spots.has(spot) { none } else { before.entry(spot) }
+    }
+  }
+
+  var after = copy before
+  for erased in spots {
+    if before.entry(erased) is none { fail Refusal.misfit }
+    after.erase(erased)
+  }
+
+  after
+}
+
+// Gives temporary entries another end, or none.
+fn with_ends(before: Ledger, ends: [Spot], until: Day?) -> Ledger {
+  claim if succeeds { ends.all(spot => spot.day < stop_of(until)) }
+  claim if succeeds {
+    every spot: Spot {
+      is_swept(spot, ends, until) or result.entry(spot) == before.entry(spot)
+    }
+  }
+
+  claim if succeeds {
+    every spot in ends { has_new_end(before, result, spot, until) }
+  }
+
+  claim if succeeds {
+    every spot: Spot {
+      result.entry(spot) == entry_with_ends(before, ends, until, spot)
+    }
+  }
+
+  var after = copy before, starts = Set<Spot>()
+  for at, moved in ends {
+    invariant every spot: Spot {
+      after.entry(spot) == entry_with_ends(before, ends[..at], until, spot)
+    }
+
+    invariant every spot: Spot {
+      starts.has(Spot { ..spot, until: none }) == ends[..at].any(it => it.starts_with(spot))
+    }
+
+    invariant every spot in ends[..at] { has_new_end(before, after, spot, until) }
+
+    // Two entries of one start can't be given the same end, since one would vanish.
+    if not starts.add(Spot { ..moved, until: none }) { fail Refusal.misfit }
+    if moved.until is none or after.entry(moved) is none { fail Refusal.misfit }
+    if until is some(end) {
+      if end <= moved.day { fail Refusal.early_end(moved.day) }
+      if is_replaced_until(after, moved, end) { fail Refusal.day_taken(moved) }
+    }
+
+    after.set_end(moved, until)
+  }
+
+  after
+}
+
+spec fn has_new_end(before: Ledger, after: Ledger, spot: Spot, until: Day?) -> Bool {
+  before.entry(spot) is some(entry)
+    and entry.day < stop_of(until)
+    and after.entry(Spot { ..spot, until }) == Entry { ..entry, until }
+}
+
+// An entry goes to its new end, and replaces those of its start that it's lengthened over.
+spec fn entry_with_ends(before: Ledger, ends: [Spot], until: Day?, spot: Spot) -> Entry? {
+  moved = ends.first_where(it => it.starts_with(spot)) else return before.entry(spot)
+  if spot.until == until and before.entry(moved) is some(entry) and entry.day < stop_of(until) {
+    return Entry { ..entry, until }
+  }
+
+  is_overtaken = stop_of(moved.until) < stop_of(spot.until) < stop_of(until)
+  if spot == moved or is_overtaken { none } else { before.entry(spot) }
+}
+
+// Whether a shorter entry of the same day shows in this one's place all the way to `end`.
+fn is_replaced_until(ledger: Ledger, spot: Spot, end: Day) -> Bool {
+  entries = (ledger.timeline(spot.id, spot.field) else return false).entries
+  entries.any(it => it.day == spot.day and end <= stop_of(it.until) < stop_of(spot.until))
+}
+
+// Whether one of `ends` has this spot's start, and has this spot's end on its way to `until`.
+spec fn is_swept(spot: Spot, ends: [Spot], until: Day?) -> Bool {
+  any moved in ends {
+    moved.starts_with(spot)
+      and (spot.until == moved.until
+        or spot.until == until
+        or stop_of(moved.until) < stop_of(spot.until) < stop_of(until))
+  }
+}
+
+// Moves the start of each entry in `spots`, and the end of each in `ends`, to another day. A start
+// never writes over an entry that's staying.
+pub fn Directory.move(edit self, spots: [Spot], day: Day, ends: [Spot] = []) {
+  spec before = old @ledger
+  claim if fails { identical(self, old self) }
+
+  // No start is put on or after its end.
+  claim if succeeds {
+    spots.all(spot => day < stop_of(spot.until)) and ends.all(spot => spot.day < day)
+  }
+
+  claim if succeeds {
+    spots.all(spot => is_swept(spot, ends, day) or has_arrived(before, @ledger, spot, day))
+  }
+
+  claim every spot: Spot {
+    if before.entry(spot) is some(entry) and not spots.has(spot) and not is_swept(spot, ends, day) {
+      @ledger.entry(spot) == entry
+    }
+  }
+
+  // A change whose end is moved keeps its start, its value and its note.
+  claim if succeeds {
+    every spot in ends { has_new_end(before, @ledger, spot, day) }
+  }
+
+  claim if succeeds { is_moved(before, spots, ends, day, @ledger) }
+
+  self = Directory.of(with_starts(with_ends(@ledger, ends, day), spots, day))
+}
+
+// This says what's at every spot, so no copy stays on the old date, and nothing else is added.
+spec fn is_moved(before: Ledger, spots: [Spot], ends: [Spot], day: Day, after: Ledger) -> Bool {
+  every spot: Spot {
+    after.entry(spot) == match source_of(spot, spots, day) {
+      some(moved) => restarted(entry_with_ends(before, ends, day, moved), day)
+      none => if spots.has(spot) { none } else { entry_with_ends(before, ends, day, spot) }
+    }
+  }
+}
+
+// Returns the one of `spots` that lands on this spot when its start is moved to `day`.
+spec fn source_of(spot: Spot, spots: [Spot], day: Day) -> Spot? {
+  spots.first_where(it => Spot { ..it, day } == spot)
+}
+
+spec fn restarted(moved: Entry?, day: Day) -> Entry? {
+  entry = try moved
+  if day < stop_of(entry.until) { Entry { ..entry, day } } else { none }
+}
+
+spec fn entry_with_starts(before: Ledger, spots: [Spot], day: Day, spot: Spot) -> Entry? {
+  if source_of(spot, spots, day) is some(moved) { return restarted(before.entry(moved), day) }
+  if spots.has(spot) { none } else { before.entry(spot) }
+}
+
+fn with_starts(before: Ledger, spots: [Spot], day: Day) -> Ledger {
+  claim if succeeds {
+    every spot in spots {
+      day < stop_of(spot.until) and has_arrived(before, result, spot, day)
+    }
+  }
+
+  claim if succeeds {
+    every spot: Spot {
+      if before.entry(spot) is some(entry) and not spots.has(spot) { result.entry(spot) == entry }
+    }
+  }
+
+  claim if succeeds {
+    every spot: Spot {
+      result.entry(spot) == entry_with_starts(before, spots, day, spot)
+    }
+  }
+
+  staying = without(before, spots)
+  var after = copy staying
+  for at, moved in spots {
+    invariant every spot: Spot {
+      after.entry(spot) == match source_of(spot, spots[..at], day) {
+        some(source) => restarted(before.entry(source), day)
+        none => staying.entry(spot)
+      }
+    }
+
+    entry = before.entry(moved) else fail Refusal.misfit
+    target = Spot { ..moved, day }
+    if moved.until is some(end) and end <= day { fail Refusal.late_start(end) }
+    is_taken = day != moved.day and staying.starting(moved.id, moved.field, day) is not none
+    if is_taken or after.entry(target) is not none { fail Refusal.day_taken(target) }
+    after.put(moved.id, moved.field, Entry { ..entry, day })
+  }
+
+  after
+}
+
+spec fn has_arrived(before: Ledger, after: Ledger, spot: Spot, day: Day) -> Bool {
+  before.entry(spot) is some(entry) and after.entry(Spot { ..spot, day }) == Entry { ..entry, day }
+}
