@@ -3,7 +3,7 @@
 import text_search
 import time
 import ./rules/directory { Directory }
-import ./rules/ledger { Ledger }
+import ./rules/ledger { Ledger, Spot }
 import ./rules/schema { Day, Field, Id, Kind, Value }
 import ./rules/timeline { Entry }
 
@@ -106,6 +106,7 @@ type Story {
   ledger: Ledger = Ledger(),
   ids: Map<Text, Id> = Map(),
 }
+  claim @ledger.is_well_formed()
 
 fn Story.at_week(edit self, week: Int, note: Str = "") {
   @day = @this_monday + week * 7
@@ -113,7 +114,9 @@ fn Story.at_week(edit self, week: Int, note: Str = "") {
 }
 
 fn Story.set(edit self, name: Str, field: Field, value: Value) {
-  @ledger.put(@ids[name], field, Entry { day: @day, value, note: @note })
+  id = @ids[name]
+  if not @ledger.fits(Spot { id, field, day: @day }, value) { panic("the sample has a misfit") }
+  @ledger.put(id, field, Entry { day: @day, value, note: @note })
 }
 
 fn Story.link(edit self, name: Str, field: Field, target: Str) {

@@ -25,13 +25,14 @@ pub fn Directory.erase(edit self, spots: [Spot], ends: [Spot] = []) {
 
 // This says what's at every spot, so nothing is left behind or added.
 spec fn is_erased(before: Ledger, spots: [Spot], ends: [Spot], after: Ledger) -> Bool {
-  every spot: Spot {
+  after.has_records_of(before) and every spot: Spot {
     after.entry(spot)
       == if spots.has(spot) { none } else { entry_with_ends(before, ends, none, spot) }
   }
 }
 
 fn without(before: Ledger, spots: [Spot]) -> Ledger {
+  claim if succeeds { keeps_form(before, result) }
   claim if succeeds {
     every spot: Spot {
       result.entry(spot) == if spots.has(spot) { none } else { before.entry(spot) }
@@ -49,6 +50,7 @@ fn without(before: Ledger, spots: [Spot]) -> Ledger {
 
 // Gives temporary entries another end, or none.
 fn with_ends(before: Ledger, ends: [Spot], until: Day?) -> Ledger {
+  claim if succeeds { keeps_form(before, result) }
   claim if succeeds { ends.all(spot => spot.day < stop_of(until)) }
   claim if succeeds {
     every spot: Spot {
@@ -68,6 +70,7 @@ fn with_ends(before: Ledger, ends: [Spot], until: Day?) -> Ledger {
 
   var after = copy before, starts = Set<Spot>()
   for at, moved in ends {
+    invariant keeps_form(before, after)
     invariant every spot: Spot {
       after.entry(spot) == entry_with_ends(before, ends[..at], until, spot)
     }
@@ -158,7 +161,7 @@ pub fn Directory.move(edit self, spots: [Spot], day: Day, ends: [Spot] = []) {
 
 // This says what's at every spot, so no copy stays on the old date, and nothing else is added.
 spec fn is_moved(before: Ledger, spots: [Spot], ends: [Spot], day: Day, after: Ledger) -> Bool {
-  every spot: Spot {
+  after.has_records_of(before) and every spot: Spot {
     after.entry(spot) == match source_of(spot, spots, day) {
       some(moved) => restarted(entry_with_ends(before, ends, day, moved), day)
       none => if spots.has(spot) { none } else { entry_with_ends(before, ends, day, spot) }
@@ -182,6 +185,7 @@ spec fn entry_with_starts(before: Ledger, spots: [Spot], day: Day, spot: Spot) -
 }
 
 fn with_starts(before: Ledger, spots: [Spot], day: Day) -> Ledger {
+  claim if succeeds { keeps_form(before, result) }
   claim if succeeds {
     every spot in spots {
       day < stop_of(spot.until) and has_arrived(before, result, spot, day)
@@ -203,6 +207,7 @@ fn with_starts(before: Ledger, spots: [Spot], day: Day) -> Ledger {
   staying = without(before, spots)
   var after = copy staying
   for at, moved in spots {
+    invariant keeps_form(before, after)
     invariant every spot: Spot {
       after.entry(spot) == match source_of(spot, spots[..at], day) {
         some(source) => restarted(before.entry(source), day)
@@ -223,4 +228,8 @@ fn with_starts(before: Ledger, spots: [Spot], day: Day) -> Ledger {
 
 spec fn has_arrived(before: Ledger, after: Ledger, spot: Spot, day: Day) -> Bool {
   before.entry(spot) is some(entry) and after.entry(Spot { ..spot, day }) == Entry { ..entry, day }
+}
+
+spec fn keeps_form(before: Ledger, after: Ledger) -> Bool {
+  after.has_records_of(before) and if before.is_well_formed() { after.is_well_formed() }
 }

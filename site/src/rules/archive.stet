@@ -41,9 +41,18 @@ pub fn pack(staff: Directory) -> Archive {
 // A file may have been edited by hand, so it has to pass the same rules as any edit.
 pub fn unpack(archive: Archive) -> Directory? {
   var ledger = Ledger()
-  for record in archive.records { _ = ledger.add(record.kind) }
+  for record in archive.records {
+    invariant every spot: Spot { ledger.entry(spot) is none }
+
+    _ = ledger.add(record.kind)
+  }
+
   for id, record in archive.records {
+    invariant ledger.is_well_formed()
+
     for saved in record.entries {
+      invariant ledger.is_well_formed()
+
       (field, day) = (saved.field, saved.from.day_number())
       until = saved.until.map(date => Day(date.day_number()))
       spot = Spot { id, field, day, until }

@@ -16,6 +16,8 @@ pub type Directory { pub readonly ledger: Ledger }
   }
   // Nor is there any other conflict, such as two people in one position.
   claim is_sound(@ledger)
+  // Every value suits its field, as it has to for a saved directory to be read back.
+  claim @ledger.is_well_formed()
 
 pub Directory is StandIn {
   fn stand_in(self) -> Archive { archive.pack(self) }
@@ -52,6 +54,7 @@ pub type Refusal =
 pub fn Directory.new() -> Directory { Directory { ledger: Ledger() } }
 
 pub fn Directory.of(take ledger: Ledger) -> Directory {
+  proved require ledger.is_well_formed()
   claim succeeds == is_sound(old ledger)
   claim if succeeds { identical(result.ledger, old ledger) }
 
@@ -101,7 +104,12 @@ pub fn Directory.record(edit self, change: Change) {
 
 pub spec fn is_recorded(before: Ledger, change: Change, after: Ledger) -> Bool {
   (every key, _ in change.values { change.day < stop_of(change.ends.get(key)) })
+    and (every id: Id { after.kind(id) == kind_after(before, change, id) })
     and every spot: Spot { after.entry(spot) == entry_after(before, change, spot) }
+}
+
+spec fn kind_after(before: Ledger, change: Change, id: Id) -> Kind? {
+  if id == before.records.size { change.adds } else { before.kind(id) }
 }
 
 spec fn entry_after(before: Ledger, change: Change, spot: Spot) -> Entry? {
@@ -114,10 +122,13 @@ spec fn entry_after(before: Ledger, change: Change, spot: Spot) -> Entry? {
 
 fn with_change(before: Ledger, change: Change) -> Ledger {
   claim if succeeds { is_recorded(before, change, result) }
+  claim if succeeds and before.is_well_formed() { result.is_well_formed() }
 
   var after = copy before
   if change.adds is some(kind) { _ = after.add(kind) }
   for (id, field), value in change.values {
+    invariant every it: Id { after.kind(it) == kind_after(before, change, it) }
+    invariant if before.is_well_formed() { after.is_well_formed() }
     invariant every spot: Spot {
       is_waiting = _rest.has((spot.id, spot.field))
       after.entry(spot)

@@ -80,6 +80,17 @@ pub fn Ledger.fits(self, spot: Spot, value: Value) -> Bool {
   }
 }
 
+pub spec fn Ledger.is_well_formed(self) -> Bool {
+  every spot: Spot {
+    if @entry(spot) is some(entry) { @fits(spot, entry.value) }
+  }
+}
+
+// Whether two ledgers have the same records, whatever their entries are.
+pub spec fn Ledger.has_records_of(self, other: Ledger) -> Bool {
+  @records.size == other.records.size and every id: Id { @kind(id) == other.kind(id) }
+}
+
 // Whether a spot comes before a change on `changed`, or while a later entry has taken over from it.
 pub spec fn Ledger.is_out_of_reach(self, changed: Day, spot: Spot) -> Bool {
   spot.day < changed
@@ -91,6 +102,10 @@ pub spec fn Ledger.value_at(self, spot: Spot) -> Value { @value(spot.id, spot.fi
 // Adds a record that has no entries yet.
 pub fn Ledger.add(edit self, kind: Kind) -> Id {
   claim result == old @records.size and @records.size == result + 1
+  claim every id: Id {
+    @kind(id) == if id == result { some(kind) } else { (old self).kind(id) }
+  }
+
   claim every spot: Spot { @entry(spot) == (old self).entry(spot) }
   claim every spot: Spot { @value_at(spot) == (old self).value_at(spot) }
 
@@ -101,7 +116,7 @@ pub fn Ledger.add(edit self, kind: Kind) -> Id {
 pub fn Ledger.put(edit self, id: Id, field: Field, entry: Entry) {
   require id < @records.size
   spec written = Spot { id, field, day: entry.day, until: entry.until }
-  claim @records.size == old @records.size
+  claim @has_records_of(old self)
   claim @entry(written) == entry
   claim every spot: Spot { spot == written or @entry(spot) == (old self).entry(spot) }
 
@@ -111,7 +126,7 @@ pub fn Ledger.put(edit self, id: Id, field: Field, entry: Entry) {
 pub fn Ledger.enter(edit self, id: Id, field: Field, entry: Entry) {
   require id < @records.size
   spec written = Spot { id, field, day: entry.day, until: entry.until }
-  claim @records.size == old @records.size
+  claim @has_records_of(old self)
   claim @entry(written) == entry
   claim every spot: Spot {
     spot == written
@@ -123,7 +138,7 @@ pub fn Ledger.enter(edit self, id: Id, field: Field, entry: Entry) {
 
 pub fn Ledger.erase(edit self, erased: Spot) {
   require erased.id < @records.size
-  claim @records.size == old @records.size
+  claim @has_records_of(old self)
   claim @entry(erased) is none
   claim every spot: Spot { spot == erased or @entry(spot) == (old self).entry(spot) }
 
@@ -134,6 +149,7 @@ pub fn Ledger.erase(edit self, erased: Spot) {
 pub fn Ledger.set_end(edit self, moved: Spot, until: Day?) {
   require moved.day < stop_of(until)
   spec target = Spot { ..moved, until }
+  claim @has_records_of(old self)
   claim (old self).entry(moved) is some(entry) and @entry(target) == Entry { ..entry, until }
   claim every spot: Spot {
     is_gone = spot == moved or (target.replaces(spot) and not moved.replaces(spot))
