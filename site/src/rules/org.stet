@@ -1,7 +1,8 @@
 // The organization on one day: its open positions, and who is in each.
 import ./conflicts { position_held }
 import ./directory { Directory }
-import ./ledger { Ledger }
+import ./ledger { Ledger, shows_the_latest }
+import ./loops { is_loop }
 import ./schema { Day, Id }
 
 // An open position. `level` counts the positions above it.
@@ -41,6 +42,8 @@ pub fn Org.on(staff: Directory, day: Day) -> Org {
   claim every id, seat in result.seats { is_as_recorded(staff.ledger, id, seat, day) }
   claim every id: Id { result.seats.has(id) == is_open(staff.ledger, id, day) }
 
+  claim terminates
+
   ledger = staff.ledger
   holders = holders_on(staff, day)
   var seats = Map<Id, Seat>(), waiting = ledger.active(:position, day)
@@ -53,7 +56,14 @@ pub fn Org.on(staff: Directory, day: Day) -> Org {
       is_open(ledger, id, day) == (seats.has(id) or waiting.has(id))
     }
 
-    for id in waiting {
+    decreases waiting.size
+
+    proof one_is_ready(staff, waiting, day)
+    for at, id in waiting {
+      invariant every it in waiting[..at] {
+        if is_ready(ledger, waiting, it, day) { seats.has(it) }
+      }
+
       invariant every it: Id {
         is_open(ledger, it, day) == (seats.has(it) or waiting.has(it))
       }
@@ -71,6 +81,35 @@ pub fn Org.on(staff: Directory, day: Day) -> Org {
   }
 
   Org { seats }
+}
+
+// Whether a position is at the top, or its boss is open and isn't waiting, and so has a seat.
+spec fn is_ready(ledger: Ledger, waiting: [Id], id: Id, day: Day) -> Bool {
+  boss = ledger.link(id, :reports_to, day) else return true
+  is_open(ledger, boss, day) and not waiting.has(boss)
+}
+
+proof fn one_is_ready(staff: Directory, waiting: List<Id>, day: Day) {
+  require waiting.size > 0 and every id in waiting { is_open(staff.ledger, id, day) }
+  claim any id in waiting { is_ready(staff.ledger, waiting, id, day) }
+
+  prove not is_loop(staff.ledger, waiting, day)
+  prove every id in waiting {
+    if staff.ledger.link(id, :reports_to, day) is some(boss) { is_open(staff.ledger, boss, day) }
+  } by {
+    boss_is_open(staff, id, day)
+  }
+}
+
+proof fn boss_is_open(staff: Directory, id: Id, day: Day) {
+  require is_open(staff.ledger, id, day)
+  claim if staff.ledger.link(id, :reports_to, day) is some(boss) {
+    is_open(staff.ledger, boss, day)
+  }
+
+  boss = staff.ledger.link(id, :reports_to, day) else return
+  shows_the_latest(staff.ledger, id, :reports_to, day)
+  prove not conflicts.exists_on(staff.ledger, :dead_link(id, :reports_to, boss), day)
 }
 
 fn holders_on(staff: Directory, day: Day) -> Map<Id, Id> {
