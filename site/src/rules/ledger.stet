@@ -1,6 +1,6 @@
 // Every record's timelines. A ledger takes any entry, and a Directory decides which are allowed.
 import ./schema { Day, Field, Id, Kind, Value }
-import ./timeline { Entry, Timeline, stop_of }
+import ./timeline { Entry, Timeline, stop_of, timelines_go_by_entries }
 
 // Says where an entry is, or would be. A temporary one is known by both of its dates.
 pub data Spot { id: Id, field: Field, day: Day, until: Day? = none }
@@ -239,4 +239,36 @@ pub proof fn only_current_entries_count(
 
   shows_the_latest(one, id, field, day)
   shows_the_latest(other, id, field, day)
+}
+
+// There's nothing more to a ledger than its records' kinds and their entries.
+pub proof fn ledgers_go_by_entries(one: Ledger, other: Ledger) {
+  require one.has_records_of(other) and every spot: Spot { one.entry(spot) == other.entry(spot) }
+  claim identical(one, other)
+
+  prove every id in 0..one.records.size { identical(one.records[id], other.records[id]) } by {
+    prove one.kind(id) == other.kind(id)
+    prove every at in 0..Field.all.size {
+      identical(one.records[id].timelines[at], other.records[id].timelines[at])
+    } by {
+      fields_go_by_entries(one, other, id, Field.all[at])
+    }
+  }
+}
+
+proof fn fields_go_by_entries(one: Ledger, other: Ledger, id: Id, field: Field) {
+  require id < one.records.size and id < other.records.size
+  require every spot: Spot { one.entry(spot) == other.entry(spot) }
+
+  spec first = one.records[id].timelines[Int(field)]
+  spec second = other.records[id].timelines[Int(field)]
+  claim identical(first, second)
+
+  prove every day: Day {
+    every until: Day? { first.entry(day, until) == second.entry(day, until) }
+  } by {
+    prove one.entry(Spot { id, field, day, until }) == other.entry(Spot { id, field, day, until })
+  }
+
+  timelines_go_by_entries(first, second)
 }

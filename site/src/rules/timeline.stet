@@ -93,3 +93,17 @@ pub fn Timeline.erase(edit self, day: Day, soonest: Day?, latest: Day?) {
     it => not (it.day == day and stop_of(soonest) <= stop_of(it.until) <= stop_of(latest))
   )
 }
+
+// A timeline's entries have only one order.
+pub proof fn timelines_go_by_entries(one: Timeline, other: Timeline) {
+  require every day: Day {
+    every until: Day? { one.entry(day, until) == other.entry(day, until) }
+  }
+
+  claim identical(one, other)
+
+  prove every entry in one.entries { other.entry(entry.day, entry.until) == entry }
+  prove every entry in other.entries { one.entry(entry.day, entry.until) == entry }
+
+  same_members_sorted(one.entries, other.entries, (a, b) => a.yields_to(b))
+}
