@@ -20,7 +20,27 @@ pub fn Directory.erase(edit self, spots: [Spot], ends: [Spot] = []) {
 
   claim if succeeds { is_erased(old @ledger, spots, ends, @ledger) }
 
-  self = Directory.of(without(with_ends(@ledger, ends, none), spots))
+  // If it names entries that are there, and the outcome would keep the rules, it's accepted.
+  claim succeeds
+    == (can_erase(old @ledger, spots, ends)
+      and any wanted: Directory { is_erased(old @ledger, spots, ends, wanted.ledger) })
+  claim if fails :clash(found, proposed) {
+    is_erased(old @ledger, spots, ends, proposed) and exists_on(proposed, found.conflict, found.day)
+  }
+
+  after = without(with_ends(@ledger, ends, none), spots)
+  prove every wanted: Directory {
+    if is_erased(@ledger, spots, ends, wanted.ledger) { identical(after, wanted.ledger) }
+  } by {
+    ledgers_go_by_entries(after, wanted.ledger)
+  }
+
+  self = Directory.of(after)
+}
+
+spec fn can_erase(before: Ledger, spots: [Spot], ends: [Spot]) -> Bool {
+  can_end(before, ends, none)
+    and every spot in spots { entry_with_ends(before, ends, none, spot) is not none }
 }
 
 // This says what's at every spot, so nothing is left behind or added.
@@ -32,6 +52,12 @@ spec fn is_erased(before: Ledger, spots: [Spot], ends: [Spot], after: Ledger) ->
 }
 
 fn without(before: Ledger, spots: [Spot]) -> Ledger {
+  claim if every spot in spots { before.entry(spot) is not none } {
+    succeeds
+  } else {
+    fails :misfit
+  }
+
   claim if succeeds { keeps_form(before, result) }
   claim if succeeds {
     every spot: Spot {
@@ -50,6 +76,8 @@ fn without(before: Ledger, spots: [Spot]) -> Ledger {
 
 // Gives temporary entries another end, or none.
 fn with_ends(before: Ledger, ends: [Spot], until: Day?) -> Ledger {
+  claim succeeds == can_end(before, ends, until)
+  claim never fails :clash(_, _)
   claim if succeeds { keeps_form(before, result) }
   claim if succeeds { ends.all(spot => spot.day < stop_of(until)) }
   claim if succeeds {
@@ -70,6 +98,7 @@ fn with_ends(before: Ledger, ends: [Spot], until: Day?) -> Ledger {
 
   var after = copy before, starts = Set<Spot>()
   for at, moved in ends {
+    invariant can_end(before, ends[..at], until)
     invariant keeps_form(before, after)
     invariant every spot: Spot {
       after.entry(spot) == entry_with_ends(before, ends[..at], until, spot)
@@ -95,6 +124,25 @@ fn with_ends(before: Ledger, ends: [Spot], until: Day?) -> Ledger {
   after
 }
 
+// Each is a temporary entry with a start of its own, which would still have a day to show on.
+spec fn can_end(before: Ledger, ends: [Spot], until: Day?) -> Bool {
+  every at, moved in ends {
+    before.entry(moved) is not none
+      and moved.until is not none
+      and moved.day < stop_of(until)
+      and not is_hidden_until(before, moved, until)
+      and every earlier in 0..at { not ends[earlier].starts_with(moved) }
+  }
+}
+
+spec fn is_hidden_until(ledger: Ledger, spot: Spot, until: Day?) -> Bool {
+  any other: Spot {
+    other.starts_with(spot)
+      and ledger.entry(other) is not none
+      and stop_of(until) <= stop_of(other.until) < stop_of(spot.until)
+  }
+}
+
 spec fn has_new_end(before: Ledger, after: Ledger, spot: Spot, until: Day?) -> Bool {
   before.entry(spot) is some(entry)
     and entry.day < stop_of(until)
@@ -114,7 +162,13 @@ spec fn entry_with_ends(before: Ledger, ends: [Spot], until: Day?, spot: Spot) -
 
 // Whether a shorter entry of the same day shows in this one's place all the way to `end`.
 fn is_replaced_until(ledger: Ledger, spot: Spot, end: Day) -> Bool {
+  claim result == is_hidden_until(ledger, spot, end)
+
   entries = (ledger.timeline(spot.id, spot.field) else return false).entries
+  prove every it in entries {
+    ledger.entry(Spot { ..spot, day: it.day, until: it.until }) == it
+  }
+
   entries.any(it => it.day == spot.day and end <= stop_of(it.until) < stop_of(spot.until))
 }
 
@@ -156,7 +210,37 @@ pub fn Directory.move(edit self, spots: [Spot], day: Day, ends: [Spot] = []) {
 
   claim if succeeds { is_moved(before, spots, ends, day, @ledger) }
 
-  self = Directory.of(with_starts(with_ends(@ledger, ends, day), spots, day))
+  // If there's room for it on that day, and the outcome would keep the rules, it's accepted.
+  claim succeeds
+    == (can_end(before, ends, day)
+      and can_start(before, spots, ends, day)
+      and any wanted: Directory { is_moved(before, spots, ends, day, wanted.ledger) })
+  claim if fails :clash(found, proposed) {
+    is_moved(before, spots, ends, day, proposed) and exists_on(proposed, found.conflict, found.day)
+  }
+
+  after = with_starts(with_ends(@ledger, ends, day), spots, day)
+  prove every wanted: Directory {
+    if is_moved(before, spots, ends, day, wanted.ledger) { identical(after, wanted.ledger) }
+  } by {
+    ledgers_go_by_entries(after, wanted.ledger)
+  }
+
+  self = Directory.of(after)
+}
+
+// Each is an entry that would still start before its end, and wouldn't land on another.
+spec fn can_start(before: Ledger, spots: [Spot], ends: [Spot], day: Day) -> Bool {
+  every at, moved in spots {
+    target = Spot { ..moved, day }
+    entry_with_ends(before, ends, day, moved) is not none
+      and day < stop_of(moved.until)
+      and (every earlier in 0..at { Spot { ..spots[earlier], day } != target })
+      and every other: Spot {
+        is_staying = entry_with_ends(before, ends, day, other) is not none and not spots.has(other)
+        moved.day == day or not (is_staying and other.starts_with(target))
+      }
+  }
 }
 
 // This says what's at every spot, so no copy stays on the old date, and nothing else is added.
@@ -179,28 +263,20 @@ spec fn restarted(moved: Entry?, day: Day) -> Entry? {
   if day < stop_of(entry.until) { Entry { ..entry, day } } else { none }
 }
 
-spec fn entry_with_starts(before: Ledger, spots: [Spot], day: Day, spot: Spot) -> Entry? {
-  if source_of(spot, spots, day) is some(moved) { return restarted(before.entry(moved), day) }
-  if spots.has(spot) { none } else { before.entry(spot) }
-}
-
 fn with_starts(before: Ledger, spots: [Spot], day: Day) -> Ledger {
-  claim if succeeds { keeps_form(before, result) }
+  claim succeeds == can_start(before, spots, [], day)
+  claim never fails :clash(_, _)
   claim if succeeds {
-    every spot in spots {
-      day < stop_of(spot.until) and has_arrived(before, result, spot, day)
-    }
+    keeps_form(before, result) and is_moved(before, spots, [], day, result)
+  }
+
+  claim if succeeds {
+    every spot in spots { has_arrived(before, result, spot, day) }
   }
 
   claim if succeeds {
     every spot: Spot {
       if before.entry(spot) is some(entry) and not spots.has(spot) { result.entry(spot) == entry }
-    }
-  }
-
-  claim if succeeds {
-    every spot: Spot {
-      result.entry(spot) == entry_with_starts(before, spots, day, spot)
     }
   }
 
@@ -213,6 +289,11 @@ fn with_starts(before: Ledger, spots: [Spot], day: Day) -> Ledger {
         some(source) => restarted(before.entry(source), day)
         none => staying.entry(spot)
       }
+    }
+
+    invariant every done, it in spots[..at] {
+      (it.day == day or staying.starting(it.id, it.field, day) is none)
+        and every earlier in 0..done { Spot { ..spots[earlier], day } != Spot { ..it, day } }
     }
 
     entry = before.entry(moved) else fail Refusal.misfit

@@ -1,8 +1,10 @@
 // A ledger that's free of conflicts, and the three ways to edit it.
 import json { Json }
 import ./archive { Archive }
-import ./conflicts { Clash, first_clash, is_sound }
-import ./ledger { Ledger, Spot, only_current_entries_count, reach_is_limited }
+import ./conflicts { Clash, exists_on, first_clash, is_sound }
+import ./ledger {
+  Ledger, Spot, ledgers_go_by_entries, only_current_entries_count, reach_is_limited,
+}
 import ./loops { is_loop }
 import ./schema { Day, Field, Id, Kind, Value }
 import ./timeline { Entry, stop_of }
@@ -57,12 +59,15 @@ pub fn Directory.of(take ledger: Ledger) -> Directory {
   proved require ledger.is_well_formed()
   claim succeeds == is_sound(old ledger)
   claim if succeeds { identical(result.ledger, old ledger) }
+  claim if fails :clash(found, proposed) {
+    identical(proposed, old ledger) and exists_on(proposed, found.conflict, found.day)
+  }
 
   if first_clash(ledger) is some(found) { fail Refusal.clash(found, ledger) }
   prove every day: Day {
     every ring: List<Id> { not is_loop(ledger, ring, day) }
   } by {
-    prove not conflicts.exists_on(ledger, :reporting_loop(ring), day)
+    prove not exists_on(ledger, :reporting_loop(ring), day)
   }
 
   Directory { ledger }
@@ -78,6 +83,15 @@ pub fn Directory.record(edit self, change: Change) {
   // Its values are entered on its day, and every entry that they don't replace stays as it was.
   claim if succeeds { is_recorded(before, change, @ledger) }
 
+  // If the outcome would keep the rules, and so could be a directory, the change is accepted.
+  claim every wanted: Directory {
+    if is_recorded(before, change, wanted.ledger) { succeeds }
+  }
+
+  claim if fails :clash(found, proposed) {
+    is_recorded(before, change, proposed) and exists_on(proposed, found.conflict, found.day)
+  }
+
   // Whoever looks at a date that a later change governs sees no difference.
   claim every spot: Spot {
     if before.is_out_of_reach(change.day, spot) { @ledger.value_at(spot) == before.value_at(spot) }
@@ -88,7 +102,14 @@ pub fn Directory.record(edit self, change: Change) {
     if change.is_over(spot) { @ledger.value_at(spot) == before.value_at(spot) }
   }
 
-  self = Directory.of(with_change(@ledger, change))
+  after = with_change(@ledger, change)
+  prove every wanted: Directory {
+    if is_recorded(before, change, wanted.ledger) { identical(after, wanted.ledger) }
+  } by {
+    ledgers_go_by_entries(after, wanted.ledger)
+  }
+
+  self = Directory.of(after)
   prove every spot: Spot {
     if change.is_over(spot) { @ledger.value_at(spot) == before.value_at(spot) }
   } by {
@@ -104,6 +125,7 @@ pub fn Directory.record(edit self, change: Change) {
 
 pub spec fn is_recorded(before: Ledger, change: Change, after: Ledger) -> Bool {
   (every key, _ in change.values { change.day < stop_of(change.ends.get(key)) })
+    and after.records.size == before.records.size + (if change.adds is none { 0 } else { 1 })
     and (every id: Id { after.kind(id) == kind_after(before, change, id) })
     and every spot: Spot { after.entry(spot) == entry_after(before, change, spot) }
 }
@@ -123,10 +145,16 @@ spec fn entry_after(before: Ledger, change: Change, spot: Spot) -> Entry? {
 fn with_change(before: Ledger, change: Change) -> Ledger {
   claim if succeeds { is_recorded(before, change, result) }
   claim if succeeds and before.is_well_formed() { result.is_well_formed() }
+  claim every wanted: Ledger {
+    if is_recorded(before, change, wanted) and wanted.is_well_formed() { succeeds }
+  }
+
+  claim succeeds or fails :misfit
 
   var after = copy before
   if change.adds is some(kind) { _ = after.add(kind) }
   for (id, field), value in change.values {
+    invariant after.records.size == before.records.size + (if change.adds is none { 0 } else { 1 })
     invariant every it: Id { after.kind(it) == kind_after(before, change, it) }
     invariant if before.is_well_formed() { after.is_well_formed() }
     invariant every spot: Spot {
@@ -136,6 +164,10 @@ fn with_change(before: Ledger, change: Change) -> Ledger {
     }
 
     target = change.spot_for(id, field)
+    prove every wanted: Ledger {
+      if is_recorded(before, change, wanted) { wanted.entry(target)?.value == value }
+    }
+
     if not after.fits(target, value) { fail Refusal.misfit }
     after.enter(id, field, Entry { day: change.day, value, note: change.note, until: target.until })
   }

@@ -36,6 +36,13 @@ pub fn Ledger.in_force(self, id: Id, field: Field, day: Day) -> Entry? {
 
 // Returns the entry that takes effect on exactly this day.
 pub fn Ledger.starting(self, id: Id, field: Field, day: Day) -> Entry? {
+  claim match result {
+    some(entry) => @entry(Spot { id, field, day, until: entry.until }) == entry
+    none => every spot: Spot {
+      if spot.starts_with(Spot { id, field, day }) { @entry(spot) is none }
+    }
+  }
+
   entry = try @in_force(id, field, day)
   if entry.day == day { entry } else { none }
 }
