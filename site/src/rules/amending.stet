@@ -3,6 +3,8 @@ part of directory
 
 // Takes back entries that were made by mistake. Those in `ends` lose only their end, and so last.
 pub fn Directory.erase(edit self, spots: [Spot], ends: [Spot] = []) {
+  claim terminates
+  claim never panics
   claim if fails { identical(self, old self) }
   claim if succeeds { spots.all(spot => @ledger.entry(spot) is none) }
   claim every spot: Spot {
@@ -186,6 +188,8 @@ spec fn is_swept(spot: Spot, ends: [Spot], until: Day?) -> Bool {
 // never writes over an entry that's staying.
 pub fn Directory.move(edit self, spots: [Spot], day: Day, ends: [Spot] = []) {
   spec before = old @ledger
+  claim terminates
+  claim never panics
   claim if fails { identical(self, old self) }
 
   // No start is put on or after its end.

@@ -78,6 +78,8 @@ pub fn Directory.next_id(self) -> Id { @ledger.records.size }
 // Enters a change among those that are there, whether it's backdated or in the future.
 pub fn Directory.record(edit self, change: Change) {
   spec before = old @ledger
+  claim terminates
+  claim never panics
   claim if fails { identical(self, old self) }
 
   // Its values are entered on its day, and every entry that they don't replace stays as it was.

@@ -17,6 +17,8 @@ pub fn loop_above(ledger: Ledger, start: Id, day: Day) -> List<Id>? {
     none => every ring: List<Id> { not (ring.has(start) and is_loop(ledger, ring, day)) }
   }
 
+  claim terminates
+
   var path: List<Id> = [start], current = start
   loop {
     invariant path.size > 0 and path[path.size - 1] == current
@@ -25,7 +27,15 @@ pub fn loop_above(ledger: Ledger, start: Id, day: Day) -> List<Id>? {
       if ring.has(start) and is_loop(ledger, ring, day) { ring.has(current) }
     }
 
+    invariant every i in 0..path.size {
+      every earlier in 0..i { path[earlier] != path[i] }
+    }
+
+    invariant path.size <= ledger.records.size + 1
+    decreases ledger.records.size + 1 - path.size
+
     current = try ledger.link(current, :reports_to, day)
+    proof pigeonhole_in_range(path, id => id, 0, ledger.records.size)
     if path.has(current) { return path }
     path.push(current)
   }
