@@ -2,7 +2,7 @@
 import ../reports/dates
 import ../reports/names { label_of, name_of, value_text }
 import ../rules/conflicts { Clash }
-import ../rules/directory { Refusal }
+import ../rules/directory { Change, Refusal }
 import ../rules/ledger { Ledger, Spot }
 import ../rules/schema { Day, Id, Value }
 import ../rules/timeline { Entry, Timeline, stop_of }
@@ -83,6 +83,10 @@ fn quoted(ledger: Ledger, value: Value, day: Day) -> Text {
 
 // Returns what's wrong with a form, before the directory is asked.
 pub fn problem_with(form: Draft, ledger: Ledger, day: Day) -> Text? {
+  claim if ledger.is_well_formed() and form.to_change(ledger, day) returns made {
+    (result is none) == (is_timely(form, ledger, day) and is_complete(form, made, ledger, day))
+  }
+
   if form.intent is not :add and timing_problem(form, ledger, day) is some(problem) {
     return problem
   }
@@ -112,6 +116,35 @@ pub fn problem_with(form: Draft, ledger: Ledger, day: Day) -> Text? {
   }
 }
 
+spec fn is_complete(form: Draft, change: Change, ledger: Ledger, day: Day) -> Bool {
+  name = change.values.get((form.id(ledger), :name)) else ledger.value(form.id(ledger), :name, day)
+  name is not :blank
+    and day < stop_of(form.back_on)
+    and form.searches.is_empty()
+    and (change.note.is_empty() or not change.values.is_empty())
+    and if form.displaced(ledger, day) is some(other) { form.handovers.has(other) }
+}
+
+spec fn is_timely(form: Draft, ledger: Ledger, day: Day) -> Bool {
+  match form.intent {
+    :add => true
+    :change(id) => ledger.is_active(id, day)
+    :correct(id) => ledger.is_active(id, day) or ledger.days_of(id).has(day)
+    :end(id) => ledger.is_active(id, day) and not has_rival(ledger, id, :ended, day)
+    :restore(id) =>
+      ledger.value(id, :status, day) is :ended and not has_rival(ledger, id, :active, day)
+  }
+}
+
+// Whether a record's status changes on this very day, or its next change is to this same status.
+spec fn has_rival(ledger: Ledger, id: Id, status: Value, day: Day) -> Bool {
+  line = ledger.timeline(id, :status) else return false
+  any entry in line.entries {
+    is_next = day < entry.day and not line.entries.any(other => day <= other.day < entry.day)
+    entry.day == day or (is_next and entry.value == status)
+  }
+}
+
 fn timing_problem(form: Draft, ledger: Ledger, day: Day) -> Text? {
   id = form.id(ledger)
   name = name_of(ledger, id, day)
@@ -130,6 +163,15 @@ fn timing_problem(form: Draft, ledger: Ledger, day: Day) -> Text? {
 
 // Returns the day of an entry that this status would overwrite, or would only repeat.
 fn rival_status(ledger: Ledger, id: Id, status: Value, day: Day) -> Day? {
+  claim if ledger.is_well_formed() { (result is not none) == has_rival(ledger, id, status, day) }
+
+  prove if ledger.is_well_formed() and ledger.timeline(id, :status) is some(line) {
+    every it in line.entries {
+      ledger.entry(Spot { id, field: :status, day: it.day, until: it.until }) == it
+        and it.until is none
+    }
+  }
+
   next = try (try ledger.timeline(id, :status)).entries.first_where(entry => entry.day >= day)
   if next.day == day or next.value == status { next.day } else { none }
 }
