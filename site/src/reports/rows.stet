@@ -26,6 +26,9 @@ pub data PersonRow {
 pub PersonRow is fields.Fields
 
 pub fn person_row(ledger: Ledger, org: Org, id: Id, day: Day) -> PersonRow {
+  claim result.manager.id == manager_of(org, id)?.person
+  claim result.is_manager_acting == (manager_of(org, id) is some(found) and found.is_acting)
+
   position = ledger.link(id, :position, day)
   department = if position is some(held) { ledger.link(held, :department, day) } else { none }
   manager = manager_of(org, id)
@@ -79,6 +82,16 @@ pub DepartmentRow is fields.Fields
 
 // Returns a department's open positions, from the top down. The first of them leads it.
 pub fn positions_in(ledger: Ledger, org: Org, department: Id, day: Day) -> List<Id> {
+  claim every id: Id {
+    result.has(id) == (org.seats.has(id) and ledger.link(id, :department, day) == department)
+  }
+
+  // The first is the highest, or the first added if there's a tie.
+  claim every id in result {
+    (top, level) = (org.seats[result[0]].level, org.seats[id].level)
+    top < level or (top == level and result[0] <= id)
+  }
+
   found = org.seats.keys().filter(id => ledger.link(id, :department, day) == department)
   found.sorted_by(id => (org.seats[id].level, id))
 }

@@ -42,3 +42,15 @@ test "a save that this tab hasn't heard of yet isn't written over" {
   tab.click("Save")
   expect facts_shown(tab)[3..] == ["Location: Porto", "Phone: 101"]
 }
+
+test "the last 50 edits can be undone, and no more" {
+  set_time_limit(240s)
+  tab = open_record(di)
+  for number in 1..=51 {
+    enter(tab, "Phone", "{number}")
+    tab.click("Save")
+  }
+
+  for _ in 0..50 { tab.click("Undo") }
+  expect facts_shown(tab).has("Phone: 1") and tab.is_disabled("Undo")
+}
