@@ -56,11 +56,6 @@ pub fn pack(staff: Directory) -> Archive {
 
   var records = List<SavedRecord>()
   for id, record in staff.ledger.records {
-    invariant records.size == id
-    invariant every done, saved in records {
-      staff.ledger.kind(done) == saved.kind and lists(saved.entries, staff.ledger, done)
-    }
-
     records.push(SavedRecord { kind: record.kind, entries: pack_entries(staff.ledger, id) })
   }
 
@@ -104,8 +99,6 @@ fn pack_entry(field: Field, entry: Entry) -> SavedEntry {
     result.spot(id) == Spot { id, field, day: entry.day, until: entry.until }
   }
 
-  proof time.date_round_trip_from_day(entry.day)
-  proof time.date_round_trip_from_day(entry.until else 0)
   from = time.Date.from_day_number(entry.day)
   until = entry.until.map(day => time.Date.from_day_number(day))
   SavedEntry { field, from, value: entry.value, note: entry.note, until }
@@ -138,14 +131,11 @@ fn unpack_ledger(archive: Archive) -> Ledger? {
   for id, record in archive.records {
     invariant ledger.records.size == id
     invariant every done in 0..id { ledger.kind(done) == archive.records[done].kind }
-    invariant every spot: Spot { ledger.entry(spot) is none }
 
     _ = ledger.add(record.kind)
   }
 
-  spec empty = ledger
   for id, record in archive.records {
-    invariant ledger.has_records_of(empty) and ledger.is_well_formed()
     invariant every done in 0..id { lists(archive.records[done].entries, ledger, done) }
     invariant every spot: Spot { spot.id < id or ledger.entry(spot) is none }
 
@@ -174,11 +164,6 @@ fn unpack_entries(edit ledger: Ledger, id: Id, entries: [SavedEntry]) -> Bool {
   }
 
   for at, saved in entries {
-    invariant ledger.has_records_of(old ledger) and ledger.is_well_formed()
-    invariant every spot: Spot {
-      spot.id == id or ledger.entry(spot) == (old ledger).entry(spot)
-    }
-
     invariant lists(entries[..at], ledger, id)
 
     spot = saved.spot(id)

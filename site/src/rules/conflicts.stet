@@ -69,6 +69,14 @@ spec fn is_clear(ledger: Ledger, id: Id, day: Day) -> Bool {
 }
 
 fn rival_holder(ledger: Ledger, person: Id, day: Day) -> Conflict? {
+  claim match result {
+    some(conflict) => exists_on(ledger, conflict, day)
+    none => every other: Id {
+      held = position_held(ledger, person, day)
+      other == person or held is none or position_held(ledger, other, day) != held
+    }
+  }
+
   position = try position_held(ledger, person, day)
   for other in 0..ledger.records.size {
     if other != person and position_held(ledger, other, day) == position {
@@ -80,6 +88,13 @@ fn rival_holder(ledger: Ledger, person: Id, day: Day) -> Conflict? {
 }
 
 fn dead_link_from(ledger: Ledger, from: Id, day: Day) -> Conflict? {
+  claim match result {
+    some(conflict) => exists_on(ledger, conflict, day)
+    none => every to: Id {
+      not binding_links.any(it => is_dead_link(ledger, from, it, to, day))
+    }
+  }
+
   for field in binding_links {
     to = ledger.link(from, field, day) else continue
     if is_dead_link(ledger, from, field, to, day) { return :dead_link(from, field, to) }

@@ -254,7 +254,6 @@ pub proof fn ledgers_go_by_entries(one: Ledger, other: Ledger) {
   claim identical(one, other)
 
   prove every id in 0..one.records.size { identical(one.records[id], other.records[id]) } by {
-    prove one.kind(id) == other.kind(id)
     prove every at in 0..Field.all.size {
       identical(one.records[id].timelines[at], other.records[id].timelines[at])
     } by {

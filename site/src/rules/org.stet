@@ -41,7 +41,6 @@ pub fn Seat.occupant(self) -> Id? {
 pub fn Org.on(staff: Directory, day: Day) -> Org {
   claim every id, seat in result.seats { is_as_recorded(staff.ledger, id, seat, day) }
   claim every id: Id { result.seats.has(id) == is_open(staff.ledger, id, day) }
-
   claim terminates
 
   ledger = staff.ledger
@@ -52,6 +51,8 @@ pub fn Org.on(staff: Directory, day: Day) -> Org {
   // some.
   while not waiting.is_empty() {
     invariant every _, seat in seats { is_well_placed(seats, seat) }
+
+    // No position is dropped on the way.
     invariant every id: Id {
       is_open(ledger, id, day) == (seats.has(id) or waiting.has(id))
     }

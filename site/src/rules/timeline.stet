@@ -105,5 +105,6 @@ pub proof fn timelines_go_by_entries(one: Timeline, other: Timeline) {
   prove every entry in one.entries { other.entry(entry.day, entry.until) == entry }
   prove every entry in other.entries { one.entry(entry.day, entry.until) == entry }
 
+  // Both are sorted, with no ties, and they have the same members.
   same_members_sorted(one.entries, other.entries, (a, b) => a.yields_to(b))
 }
