@@ -33,7 +33,7 @@ change's end is part of it, and has no value or note of its own.
   or says "no change". Each can be moved, so long as the start stays before the end. Removing the
   start removes both, removing the end makes the change last, and a correction keeps the end.
 - When you move or remove a day's changes, only those that take effect that day are ticked at first.
-  Ends are ticked if the day has nothing else.
+  Ends are ticked if the day has nothing else. A record's lasting first values go with its start.
 - A second value on the same day replaces the first for as long as the second lasts. If the first
   lasts longer, even if it's temporary too, it stays in the history and takes over at the end.
   Otherwise it's gone, as it is once the second's end is removed or put off that far. While it's
@@ -54,39 +54,65 @@ change's end is part of it, and has no value or note of its own.
    change's start onto another's for the same field is refused.
 3. **A backdated correction leaves later changes intact,** temporary ones included. It's proved that
    recording a change alters only its own entries and those of its day that it replaces, and that
-   each field reads as it did before that day, and whenever a later change is in force. Moving or
-   removing entries is proved to keep all the others, except one of the same start that a
-   lengthened change now replaces. It's proved that the form gives no new value or end to a field of
-   its record that wasn't touched. The entry that moves a position's earlier holder is only tested.
+   each field reads as it did before that day, and whenever a later change is in force.
 4. **Once a temporary change is over, its field reads as if it had never been entered.** It's proved
    that recording one leaves its field as it was from its end on, and that a day's value never
-   depends on a change that's over, whatever else is in the history. It's also proved that no move
-   puts a start on or after its end. That a change gets the end that you typed, in the form or by a
-   move, is only tested. So is that it lasts once its end is removed.
+   depends on a change that's over, whatever else is in the history.
+5. **Moving or removing does just what was ticked.** It's proved that a change keeps its value and
+   its note when its start or its end is moved, and when its end is removed, after which it lasts.
+   No copy stays on the old date, nothing is added, and no start is put on or after its end. Every
+   other entry stays, except one of the same start that a lengthened change now replaces. Which
+   entries the dialog offers, and which it ticks at first, is only tested.
+6. **The form saves what was typed, and nothing else.** It's proved that a touched field shows its
+   trimmed value on the effective date, and is saved with the typed end, or in a correction with the
+   end that it had. If it has that value already, for good or with the same dates, it's left alone.
+   Every other field of every record reads as it did on every day, apart from the status that a
+   start, an ending or a return sets, and the position of an earlier holder. That person is swapped
+   or unassigned as was chosen, with the same end. The note is shared by all of the record's values
+   that take effect that day. That the boxes on the screen feed this, and which note is kept if you
+   don't touch it, are only tested.
+7. **An edit that breaks no rule is accepted.** It's proved that recording, moving and removing
+   succeed whenever the outcome would keep the rules on this page, and never hang or panic. A
+   refused edit changes nothing, and a conflict that's reported is one that its outcome would really
+   have, on the day that's named. It's also proved that the form itself holds a change back in just
+   these cases: no name, an end that isn't after the start, an unfinished choice, a note with no
+   change, or a date that doesn't suit the record's status. That the dialogs only name entries that
+   are there, and values of the right sort, is only tested. A save is also refused if another tab
+   has just saved, which is tested too.
+8. **A saved directory or a backup reads back the same.** It's proved that any directory's JSON
+   decodes to that directory, with its ends and notes. The browser's storage, downloading and
+   choosing a file, and that older backups still read as they did, are only tested. The browser's
+   JSON parser is assumed to be right.
+9. **A person's manager is whoever answers for the position above their highest one.** That's its
+   holder, or else its stand-in, or else whoever answers for the next position up. This is proved,
+   including when there's no manager and when one is acting. So is that a day's organization has
+   every position that exists that day and no other, each with the boss, holder and stand-in that
+   were recorded.
 
 These are proved too:
 
 - On every day, a position has at most one holder. No current person or position depends on a
   position or department that doesn't exist then. A record has no values before it starts, and has
   a name from then on.
-- A refused edit changes nothing, and a conflict that's reported really exists on the day that's
-  named. That a good edit is never refused for another reason is only tested, against plain models
-  of reporting lines and of one field's history, and by examples for the rest.
-- Whoever acts for a vacancy is its stand-in, or else the holder or stand-in of the nearest position
-  above that has one. Each position in a day's organization has the boss and the holder that were
-  recorded for that day. That none is left out is only tested, and so is which position's line a
-  person's manager comes from.
+- Every value suits its field. Which values suit which fields is tested, against a table.
+- The vacancies, and the positions under each position and in each department, are all found. A
+  department's first position is its highest.
 
-Everything else is only tested: what's drawn, the figures, the wording, the forms, Undo, saving and
-backups. The largest company tried has 500 people. Two tabs keep each other's edits, but a browser
-has no lock on its storage, so one of two saves in the same few milliseconds can be lost.
+Loops and the other conflicts are ruled out by a search that runs on every edit and every load. That
+search is proved to miss none, and to invent none. The sample company is checked as it's built, and
+would panic if it broke a rule. No proof covers running out of memory.
+
+Everything else is only tested: what's drawn, the figures, the wording and Undo. The largest company
+tried has 500 people. Two tabs keep each other's edits, but a browser has no lock on its storage, so
+one of two saves in the same few milliseconds can be lost.
 
 ## What the brief left open
 
 - Positions report to positions, and a person holds one at a time. A person's department is their
   position's, and a department is led by its highest position, or the first added if there's a tie.
 - A stand-in acts whenever their position is vacant and they're on the staff, until they're cleared.
-  One who stands in above their own level reports to that position's manager meanwhile.
+  One who stands in above their own level reports to that position's manager meanwhile. At their own
+  level, their own position counts. If they stand in for two equally high ones, either may count.
 - The date of a leaving or a closing is the first day without that person or position. Changes that
   were planned for later stay in the history, marked as having no effect.
 - Date fields take the years 1900 to 2199, so that a half-typed year isn't taken for a date.
