@@ -76,9 +76,9 @@ change's end is part of it, and has no value or note of its own.
    refused edit changes nothing, and a conflict that's reported is one that its outcome would really
    have, on the day that's named. It's also proved that the form itself holds a change back in just
    these cases: no name, an end that isn't after the start, an unfinished choice, a note with no
-   change, or a date that doesn't suit the record's status. That the dialogs only name entries that
-   are there, and values of the right sort, is only tested. A save is also refused if another tab
-   has just saved, which is tested too.
+   change, or a date that doesn't suit the record's status. It's only tested that the dialogs never
+   name a missing entry, a value of the wrong sort or two ends of one start, which are refused. A
+   save is also refused if another tab has just saved, which is tested too.
 8. **A saved directory or a backup reads back the same.** It's proved that any directory's JSON
    decodes to that directory, with its ends and notes. The browser's storage, downloading and
    choosing a file, and that older backups still read as they did, are only tested. The browser's
