@@ -1,9 +1,9 @@
 import test_tabs { css }
 import ../helpers {
-  begin_change, cells, row_names, facts_shown, fill, history_shown, open_record, pick,
-  problem_shown, show_day,
+  begin_change, cells, day, row_names, facts_shown, fill, history_shown, office_history,
+  open_record, open_with, pick, problem_shown, show_day,
 }
-import ../rules/fixtures { bo, cy, di, head, lead }
+import ../rules/fixtures { bo, change, cy, di, head, lead }
 
 with test_tabs
 
@@ -140,6 +140,21 @@ test "taking a position that's held asks what happens to its holder" {
   expect cells(tab, 2) == ["Chief", position, "Lead"]
   show_day(tab, "2027-04-01")
   expect cells(tab, 2) == ["Chief", "Head", "Lead"]
+}
+
+test "a swap is asked about again if the date is changed to one with nothing to swap" {
+  var staff = office_history()
+  staff.record(change(day("2027-03-10"), di, :position, :blank))
+  tab = open_with(staff, "/?view=people&open={di}")
+  tab.click("Record a change")
+  pick(tab, "Position", "Lead")
+  tab.click("They swap, and Cy becomes Clerk")
+  fill(tab, "Takes effect", "2027-03-15")
+  tab.click("Save")
+  expect problem_shown(tab) == "Choose what happens to Cy."
+  tab.click("Cy is left without a position")
+  tab.click("Save")
+  expect cells(tab, 2) == ["Chief", "—", "Lead"]
 }
 
 test "a vacancy that's promised to someone else can only be filled for a while" {
