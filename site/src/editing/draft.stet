@@ -146,6 +146,11 @@ pub fn Draft.to_change(self, ledger: Ledger, day: Day) -> Change {
       and result.ends.get((other, :position)) == @typed_end(ledger, :position, day)
   }
 
+  // Nobody else is left without a position unless that's what was chosen for them.
+  claim every (other, _), value in result.values {
+    if other != @id(ledger) and value is :blank { @handovers.get(other) is some(:unassign) }
+  }
+
   claim result.day == day and result.adds == if @intent is :add { some(@kind) } else { none }
   claim if @note is some(note) { result.note == unicode.trim(note) }
 
