@@ -1,7 +1,7 @@
 // What the forms say: how a change will fit among the others, and why one can't be made.
 import ../reports/dates
 import ../reports/names { label_of, name_of, value_text }
-import ../rules/conflicts { Clash }
+import ../rules/conflicts { Clash, position_held }
 import ../rules/directory { Change, Refusal }
 import ../rules/ledger { Ledger, Spot }
 import ../rules/schema { Day, Id, Value }
@@ -109,11 +109,8 @@ pub fn problem_with(form: Draft, ledger: Ledger, day: Day) -> Text? {
   }
 
   other = try form.displaced(ledger, day)
-  if form.handovers.has(other) {
-    none
-  } else {
-    "Choose what happens to {name_of(ledger, other, day)}."
-  }
+  if form.handed_to(ledger, other, day) is not none { return none }
+  "Choose what happens to {name_of(ledger, other, day)}."
 }
 
 spec fn is_complete(form: Draft, change: Change, ledger: Ledger, day: Day) -> Bool {
@@ -122,7 +119,10 @@ spec fn is_complete(form: Draft, change: Change, ledger: Ledger, day: Day) -> Bo
     and day < stop_of(form.back_on)
     and form.searches.is_empty()
     and (change.note.is_empty() or not change.values.is_empty())
-    and if form.displaced(ledger, day) is some(other) { form.handovers.has(other) }
+    and if form.displaced(ledger, day) is some(other) {
+      form.handovers.get(other) is some(handover)
+        and (handover is :unassign or position_held(ledger, form.id(ledger), day) is not none)
+    }
 }
 
 spec fn is_timely(form: Draft, ledger: Ledger, day: Day) -> Bool {

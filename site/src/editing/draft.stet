@@ -103,6 +103,15 @@ pub fn Draft.displaced(self, ledger: Ledger, day: Day) -> Id? {
   others.first_where(other => position_held(ledger, other, day) == position)
 }
 
+// Returns the position that a displaced person gets, or none if that's still to be chosen. A swap
+// may have been chosen for another date, and doesn't count on one with nothing to swap.
+pub fn Draft.handed_to(self, ledger: Ledger, other: Id, day: Day) -> Value? {
+  match try @handovers.get(other) {
+    :swap => :link(try position_held(ledger, @id(ledger), day))
+    :unassign => :blank
+  }
+}
+
 pub fn Draft.to_change(self, ledger: Ledger, day: Day) -> Change {
   // A field that wasn't touched gets no new value, and no new end.
   claim every field: Field {
@@ -142,8 +151,12 @@ pub fn Draft.to_change(self, ledger: Ledger, day: Day) -> Change {
   // That's done as it was chosen, and for as long as the position is taken.
   claim if @displaced(ledger, day) is some(other) and @handovers.get(other) is some(handover) {
     handed = if handover is :swap { position_held(ledger, @id(ledger), day) } else { none }
-    result.values.get((other, :position)) == (handed.map(it => Value.link(it)) else :blank)
-      and result.ends.get((other, :position)) == @typed_end(ledger, :position, day)
+    if handover is :swap and handed is none {
+      not result.values.has((other, :position))
+    } else {
+      result.values.get((other, :position)) == (handed.map(it => Value.link(it)) else :blank)
+        and result.ends.get((other, :position)) == @typed_end(ledger, :position, day)
+    }
   }
 
   // Nobody else is left without a position unless that's what was chosen for them.
@@ -157,12 +170,8 @@ pub fn Draft.to_change(self, ledger: Ledger, day: Day) -> Change {
   id = @id(ledger)
   var (values, ends) = @saved_fields(ledger, day)
   if @status() is some(status) { values[(id, :status)] = status }
-  if @displaced(ledger, day) is some(other) and @handovers.get(other) is some(handover) {
-    values[(other, :position)] = match (handover, position_held(ledger, id, day)) {
-      (:swap, some(vacated)) => :link(vacated)
-      else => :blank
-    }
-
+  if @displaced(ledger, day) is some(other) and @handed_to(ledger, other, day) is some(position) {
+    values[(other, :position)] = position
     if @end_of(ledger, :position, day) is some(end) { ends[(other, :position)] = end }
   }
 
