@@ -64,3 +64,17 @@ test "someone with no position has a manager only while they stand in" {
   expect managers(staff, 9) == [none, ada, bo, none]
   expect managers(staff, 10) == [none, ada, none, bo]
 }
+
+test "someone who stands in for two equally high positions takes the line of the first added" {
+  var staff = small_office()
+  (board, other_head, other_lead) = (staff.next_id(), staff.next_id() + 1, staff.next_id() + 2)
+  fixtures.add(edit staff, :position, "Board", [])
+  fixtures.add(edit staff, :position, "Other head", [(:reports_to, chief)])
+  fixtures.add(edit staff, :position, "Other lead", [(:reports_to, other_head)])
+  staff.record(change(0, cy, :position, :blank))
+  for position in [lead, other_lead] { staff.record(change(0, position, :stand_in, :link(di))) }
+
+  // This changes nothing about either position, or how high it is.
+  staff.record(change(10, head, :reports_to, :link(board)))
+  expect manager_of(Org.on(staff, each(9, 10)), di)?.person == bo
+}
