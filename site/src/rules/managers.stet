@@ -37,14 +37,23 @@ spec fn reaches(org: Org, person: Id, level: Int) -> Bool {
 }
 
 // Someone who stands in above their own level takes on that position's reporting line. Otherwise
-// they'd be managing their own manager. At the same level, their own position comes first.
-spec fn gives_the_line(org: Org, person: Id, seat: Seat) -> Bool {
-  seat.occupant() == person and every _, other in org.seats {
+// they'd be managing their own manager. At the same level, their own position comes first, and then
+// the one that was added first.
+spec fn gives_the_line(org: Org, person: Id, position: Id) -> Bool {
+  seat = org.seats.get(position) else return false
+  seat.occupant() == person and every id, other in org.seats {
     if other.occupant() == person {
-      is_preferred = other.holder == person and seat.holder != person
+      (is_own, is_other_own) = (seat.holder == person, other.holder == person)
+      is_preferred = if is_own == is_other_own { id < position } else { is_other_own }
       if is_preferred { seat.level < other.level } else { seat.level <= other.level }
     }
   }
+}
+
+// The rule leaves no tie, so a manager never depends on the order that the seats are in.
+pub proof fn only_one_gives_the_line(org: Org, person: Id, one: Id, other: Id) {
+  require gives_the_line(org, person, one) and gives_the_line(org, person, other)
+  claim one == other
 }
 
 spec fn has_a_seat(org: Org, person: Id) -> Bool {
@@ -53,7 +62,7 @@ spec fn has_a_seat(org: Org, person: Id) -> Bool {
 
 fn highest_seat(org: Org, person: Id) -> Id? {
   claim match result {
-    some(id) => org.seats.get(id) is some(seat) and gives_the_line(org, person, seat)
+    some(id) => gives_the_line(org, person, id)
     none => not has_a_seat(org, person)
   }
 
@@ -96,8 +105,8 @@ spec fn manager_above(org: Org, seat: Seat) -> Manager? {
 pub fn manager_of(org: Org, person: Id) -> Manager? {
   // It's whoever answers for the position above the person's highest one.
   claim if has_a_seat(org, person) {
-    any _, seat in org.seats {
-      gives_the_line(org, person, seat) and result == manager_above(org, seat)
+    any id, seat in org.seats {
+      gives_the_line(org, person, id) and result == manager_above(org, seat)
     }
   } else {
     result is none
