@@ -112,7 +112,7 @@ one of two saves in the same few milliseconds can be lost.
   position's, and a department is led by its highest position, or the first added if there's a tie.
 - A stand-in acts whenever their position is vacant and they're on the staff, until they're cleared.
   One who stands in above their own level reports to that position's manager meanwhile. At their own
-  level, their own position counts. If they stand in for two equally high ones, either may count.
+  level, their own position counts. Of two equally high ones, the first added counts.
 - The date of a leaving or a closing is the first day without that person or position. Changes that
   were planned for later stay in the history, marked as having no effect.
 - Date fields take the years 1900 to 2199, so that a half-typed year isn't taken for a date.

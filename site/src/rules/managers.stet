@@ -70,27 +70,26 @@ fn highest_seat(org: Org, person: Id) -> Id? {
     org.seats.get(id)?.occupant() == person and not reaches(org, person, level_of(org, id) - 1)
   }
 
-  var highest: Id? = none, level = 0
+  var highest: Id? = none
   for id, seat in org.seats {
-    invariant if highest is some(best) {
-      org.seats.get(best) is some(it) and it.level == level and it.occupant() == person
-    }
-
+    invariant if highest is some(best) { org.seats.get(best)?.occupant() == person }
     invariant every other, it in org.seats {
       if not _rest.has(other) and it.occupant() == person {
-        highest is some(best)
-          and level <= it.level
-          and if it.level == level and it.holder == person { org.holder(best) == person }
+        highest is some(best) and rank_of(org, best) <= rank_of(org, other)
       }
     }
 
     if seat.occupant() != person { continue }
-    if highest is none or seat.level < level or (seat.level == level and seat.holder == person) {
-      (highest, level) = (id, seat.level)
-    }
+    if highest is some(best) and rank_of(org, best) < rank_of(org, id) { continue }
+    highest = id
   }
 
   highest
+}
+
+fn rank_of(org: Org, position: Id) -> (Int, Bool, Id) {
+  seat = org.seats[position]
+  (seat.level, seat.holder is none, position)
 }
 
 // `position` is the one that's reported to. A manager who doesn't hold it is acting.
