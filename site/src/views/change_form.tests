@@ -88,6 +88,18 @@ test "a form with a mistake in it isn't saved" {
   expect history_shown(tab) == ["Moves to Oslo", "Joins as Clerk"]
 }
 
+test "a box with only a zero-width space in it counts as empty" {
+  tab = open_record(di)
+  tab.click("Record a change")
+  fill(tab, "Name", "\u{200b}")
+  tab.click("Save")
+  expect problem_shown(tab) == "Enter a name."
+  fill(tab, "Name", "Di")
+  fill(tab, "Location", "\u{200b}")
+  tab.click("Save")
+  expect history_shown(tab) == ["Location: none", "Moves to Oslo", "Joins as Clerk"]
+}
+
 test "Escape asks before it throws away what was typed" {
   tab = open_record(di)
   tab.click("Record a change")
