@@ -46,3 +46,12 @@ pub proof fn shows_no_other_change(
   shows_the_latest(before, seen.id, seen.field, seen.day)
   shows_the_latest(after, seen.id, seen.field, seen.day)
 }
+
+// Whatever is typed in a text box comes to a value that the directory takes for that field.
+pub proof fn any_text_fits(form: Draft, before: Ledger, after: Ledger, field: Field, day: Day) {
+  require after.kind(form.id(before)) == form.kind and form.kind.fields().has(field)
+  require field.links_to is none and form.entered.get(field) is some(:text(_))
+  claim if form.changed(before, field, day) is some(value) {
+    after.fits(Spot { id: form.id(before), field, day }, value)
+  }
+}
