@@ -87,7 +87,7 @@ fn tidied(value: Value) -> Value {
 
   :text(typed) = value else return value
   text = unicode.trim(typed)
-  if text.is_empty() { :blank } else { :text(text) }
+  if text.is_blank() { :blank } else { :text(text) }
 }
 
 // Returns whoever else holds the chosen position on that day.
@@ -230,7 +230,7 @@ fn Draft.saved(self, ledger: Ledger, field: Field, day: Day) -> (Value, Day?)? {
 spec fn as_typed(value: Value) -> Value {
   opaque
   match value {
-    :text(typed) if unicode.trim(typed) == "" => :blank
+    :text(typed) if unicode.trim(typed).is_blank() => :blank
     :text(typed) => :text(unicode.trim(typed))
     else => value
   }
