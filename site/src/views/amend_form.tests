@@ -30,6 +30,24 @@ test "a start can't be moved onto a later change, or past it" {
   expect problem_shown(tab) == "Di would have a change on Oct 1, 2026, with no start before it."
 }
 
+test "a start can't be moved past a change that empties a field, or be removed without it" {
+  var staff = office_history()
+  staff.record(change(day("2026-03-01"), di, :position, :blank))
+  tab = open_with(staff, "/?view=people&open={di}")
+  if each(true, false) {
+    amend(tab, "Jan 1, 2026", "Move to another date")
+    fill(tab, "New date", "2026-04-01")
+    tab.click("Move")
+  } else {
+    amend(tab, "Jan 1, 2026", "Remove from the history")
+    tab.click("Di: Position: none (Mar 1, 2026)")
+    tab.click("Remove")
+  }
+
+  expect problem_shown(tab) == "Di would have a change on Mar 1, 2026, with no start before it."
+  expect cells(tab, 2) == ["Chief", "Lead", "—"]
+}
+
 test "a swap is removed as a whole" {
   var staff = office_history(), swap = change(day("2026-12-01"), di, :position, :link(lead))
   swap.values[(cy, :position)] = :link(clerk)
