@@ -21,6 +21,7 @@ pub fn Directory.erase(edit self, spots: [Spot], ends: [Spot] = []) {
   }
 
   claim if succeeds { is_erased(old @ledger, spots, ends, @ledger) }
+  claim strands_nothing(old @ledger, @ledger)
 
   // If it names entries that are there, and the outcome would keep the rules, it's accepted.
   claim succeeds
@@ -213,6 +214,7 @@ pub fn Directory.move(edit self, spots: [Spot], day: Day, ends: [Spot] = []) {
   }
 
   claim if succeeds { is_moved(before, spots, ends, day, @ledger) }
+  claim strands_nothing(before, @ledger)
 
   // If there's room for it on that day, and the outcome would keep the rules, it's accepted.
   claim succeeds

@@ -7,6 +7,7 @@ import ./ledger {
 }
 import ./loops { is_loop }
 import ./schema { Day, Field, Id, Kind, Value }
+import ./starts { strands_nothing }
 import ./timeline { Entry, stop_of }
 
 part amending
