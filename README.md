@@ -94,6 +94,8 @@ These are proved too:
 - On every day, a position has at most one holder. No current person or position depends on a
   position or department that doesn't exist then. A record has no values before it starts, and has
   a name from then on.
+- No move or removal leaves a change before its record's start, even one that empties a field. A
+  directory that was saved with such a change still loads.
 - Every value suits its field. Which values suit which fields is tested, against a table.
 - The vacancies, and the positions under each position and in each department, are all found. A
   department's first position is its highest.

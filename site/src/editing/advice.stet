@@ -185,6 +185,7 @@ pub fn explain(refusal: Refusal, ledger: Ledger) -> Text {
     }
     :late_start(end) => "A temporary change has to start before it ends, on {dates.show(end)}."
     :early_end(start) => "A temporary change has to end after it starts, on {dates.show(start)}."
+    :no_start(Spot { id, day, .. }) => without_a_start(name_of(ledger, id, day), day)
     :misfit => "The directory was just changed in another tab. Check this, and try again."
   }
 }
@@ -216,9 +217,12 @@ fn explain_clash(clash: Clash, proposed: Ledger, ledger: Ledger) -> Text {
 
       "On {date}, {names[from]} would {verb} {names[to]}, which wouldn't exist."
     }
-    :before_start(id, _) | :nameless(id) =>
-      "{names[id]} would have a change on {date}, with no start before it."
+    :before_start(id, _) | :nameless(id) => without_a_start(names[id], day)
   }
+}
+
+fn without_a_start(name: Str, day: Day) -> Text {
+  "{name} would have a change on {dates.show(day)}, with no start before it."
 }
 
 // Leaves out any positions that only lead into the loop, and ends where it began.

@@ -25,8 +25,11 @@ pub fn Directory.erase(edit self, spots: [Spot], ends: [Spot] = []) {
 
   // If it names entries that are there, and the outcome would keep the rules, it's accepted.
   claim succeeds
-    == (can_erase(old @ledger, spots, ends)
-      and any wanted: Directory { is_erased(old @ledger, spots, ends, wanted.ledger) })
+    == (can_erase(old @ledger, spots, ends) and any wanted: Directory {
+      is_erased(old @ledger, spots, ends, wanted.ledger)
+        and strands_nothing(old @ledger, wanted.ledger)
+    })
+
   claim if fails :clash(found, proposed) {
     is_erased(old @ledger, spots, ends, proposed) and exists_on(proposed, found.conflict, found.day)
   }
@@ -38,7 +41,15 @@ pub fn Directory.erase(edit self, spots: [Spot], ends: [Spot] = []) {
     ledgers_go_by_entries(after, wanted.ledger)
   }
 
-  self = Directory.of(after)
+  self = amended(@ledger, after)
+}
+
+fn amended(before: Ledger, take after: Ledger) -> Directory {
+  proved require after.is_well_formed()
+
+  staff = Directory.of(after)
+  if newly_stranded(before, staff.ledger) is some(spot) { fail Refusal.no_start(spot) }
+  staff
 }
 
 spec fn can_erase(before: Ledger, spots: [Spot], ends: [Spot]) -> Bool {
@@ -220,7 +231,10 @@ pub fn Directory.move(edit self, spots: [Spot], day: Day, ends: [Spot] = []) {
   claim succeeds
     == (can_end(before, ends, day)
       and can_start(before, spots, ends, day)
-      and any wanted: Directory { is_moved(before, spots, ends, day, wanted.ledger) })
+      and any wanted: Directory {
+        is_moved(before, spots, ends, day, wanted.ledger) and strands_nothing(before, wanted.ledger)
+      })
+
   claim if fails :clash(found, proposed) {
     is_moved(before, spots, ends, day, proposed) and exists_on(proposed, found.conflict, found.day)
   }
@@ -232,7 +246,7 @@ pub fn Directory.move(edit self, spots: [Spot], day: Day, ends: [Spot] = []) {
     ledgers_go_by_entries(after, wanted.ledger)
   }
 
-  self = Directory.of(after)
+  self = amended(@ledger, after)
 }
 
 // Each is an entry that would still start before its end, and wouldn't land on another.

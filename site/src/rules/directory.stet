@@ -7,7 +7,7 @@ import ./ledger {
 }
 import ./loops { is_loop }
 import ./schema { Day, Field, Id, Kind, Value }
-import ./starts { strands_nothing }
+import ./starts { newly_stranded, strands_nothing }
 import ./timeline { Entry, stop_of }
 
 part amending
@@ -52,6 +52,7 @@ pub type Refusal =
   | day_taken(spot: Spot)  // A moved entry would land on another.
   | late_start(end: Day)   // A temporary entry's start would be moved to its end, or beyond.
   | early_end(start: Day)  // Or its end would be moved back as far as its start.
+  | no_start(spot: Spot)   // An entry would be left from before its record starts.
   | misfit                 // It names something that isn't there, or has a value of the wrong sort.
 
 pub fn Directory.new() -> Directory { Directory { ledger: Ledger() } }

@@ -61,6 +61,27 @@ test "two ends of one start can't be moved or removed at once, since one change 
   expect staff.erase([], ends: ends) fails :misfit
 }
 
+test "a directory that was saved with a change before its record's start can still be mended" {
+  var ledger = copy small_office().ledger
+  ledger.put(di, :position, Entry { day: -5, value: :blank })
+  ledger.put(di, :location, Entry { day: 10, value: :text("Oslo") })
+  var staff = archive.unpack(archive.pack(Directory.of(ledger))) else panic("it has to load")
+  staff.move([Spot { id: di, field: :location, day: 10 }], 20)
+  early = Spot { id: di, field: :position, day: -5 }
+  expect staff.move([early], -1) fails :no_start(_)
+  if each(true, false) { staff.move([early], 1) } else { staff.erase([early]) }
+  expect staff.ledger.entry(early) is none
+}
+
+test "a record can't be made to begin by leaving" {
+  var staff = small_office(), leaving = change(10, di, :status, :ended)
+  leaving.values[(di, :name)] = :text("Dee")
+  staff.record(leaving)
+  start = [Field.status, :name, :position].map(field => Spot { id: di, field, day: 0 })
+  expect staff.move(start, 20) fails :no_start(_)
+  expect staff.erase(start) fails :no_start(_)
+}
+
 test "a value has to suit its field" {
   var staff = small_office()
   expect staff.record(change(1, ada, :position, :link(bo))) fails :misfit
