@@ -73,6 +73,17 @@ test "removing a start deletes the record, unless something needs it" {
   expect problem_shown(tab) == "On Jan 1, 2026, Lead would report to Head, which wouldn't exist."
 }
 
+test "once a leaving is removed, the return that followed it changes nothing" {
+  var staff = office_history()
+  staff.record(change(day("2026-11-01"), di, :status, :ended))
+  staff.record(change(day("2026-12-01"), di, :status, :active))
+  tab = open_with(staff, "/?view=people&open={di}")
+  amend(tab, "Nov 1, 2026", "Remove from the history")
+  tab.click("Remove")
+  expect tab.texts(css(".standing")) == ["On the staff since Jan 1, 2026"]
+  expect history_shown(tab) == ["Rejoins (no effect)", "Moves to Oslo", "Joins as Clerk"]
+}
+
 test "a name and a note are corrected where they were entered" {
   tab = open_record(di)
   amend(tab, "Jan 1, 2026", "Correct the details")
