@@ -1,6 +1,6 @@
 import messages
 import ../rules/directory { Change }
-import ../rules/fixtures { change, di, small_office, temporary }
+import ../rules/fixtures { Career, career_end, change, di, small_office, temporary, with_career }
 
 with Intl = messages.English {}
 
@@ -43,4 +43,14 @@ test "a change that's replaced for a while keeps its own note" {
   staff.record(Change { ..temporary(10, 20, di, :location, :text("Paris")), note: "Audit" })
   event = event_on(staff.ledger, di, 10)
   expect event.note == "Audit" and event.lines.map(line => line.detail) == ["Transfer", ""]
+}
+
+test "a leaving or a return is told plainly on just the days that one happens" (career: Career) {
+  ledger = with_career(career).ledger
+  for day in 1..=career_end {
+    (was_here, is_here) = (ledger.is_active(di, day - 1), ledger.is_active(di, day))
+    told = event_on(ledger, di, day).lines.map(line => line.text)
+    expect told.has("Leaves") == (was_here and not is_here)
+    expect told.has("Rejoins") == (is_here and not was_here)
+  }
 }

@@ -44,3 +44,28 @@ pub fn small_office(day: Day = 0) -> Directory {
 
   staff
 }
+
+// What happens to Di after she joins. There are few days, so that changes often meet. Her leavings
+// and returns come in any order, as they can once some have been moved or removed.
+pub type CareerDay = Int where 1 <= it <= 6
+pub type Stay = Int where 1 <= it <= 3
+pub type Turn = leave | rejoin | relocate(Stay?)
+pub type Career = List<(CareerDay, Turn)> where it.size <= 10
+
+pub const career_end: Day = 10
+
+// Each of her moves is to a place of its own.
+pub fn with_career(career: Career) -> Directory {
+  var staff = small_office()
+  for number, (day, turn) in career {
+    place = Value.text("Room {number}")
+    staff.record(match turn {
+      :leave => change(day, di, :status, :ended)
+      :rejoin => change(day, di, :status, :active)
+      :relocate(none) => change(day, di, :location, place)
+      :relocate(some(stay)) => temporary(day, day + stay, di, :location, place)
+    })
+  }
+
+  staff
+}
