@@ -83,7 +83,8 @@ fn start_line(ledger: Ledger, spot: Spot, entry: Entry) -> Line {
   Spot { id, field, day, until } = spot
   kind = ledger.records[id].kind
   if field is :status {
-    return Line { spots: [spot], text: status_change(kind, ledger.is_active(id, day)) }
+    remark = if entry.value == ledger.value_before(id, field, day) { " (no effect)" } else { "" }
+    return Line { spots: [spot], text: status_change(kind, ledger.is_active(id, day)) + remark }
   }
 
   var line = Line {

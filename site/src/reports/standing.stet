@@ -7,7 +7,10 @@ import ./dates
 // Says whether a record has started or ended by this day, and when.
 pub fn standing_of(ledger: Ledger, id: Id, day: Day) -> Text {
   entries = (ledger.timeline(id, :status) else return "").entries
-  entry = entries.last_where(it => it.day <= day) else entries.first() else return ""
+
+  // An entry may only repeat the status, once the one before it has been moved or removed.
+  changes = entries.filter(it => it.value != ledger.value_before(id, :status, it.day))
+  entry = changes.last_where(it => it.day <= day) else changes.first() else return ""
   "{standing_words(ledger.records[id].kind, ledger.value(id, :status, day))} {dates.show(entry.day)}"
 }
 
