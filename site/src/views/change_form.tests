@@ -197,6 +197,33 @@ test "someone who leaves doesn't get their planned promotion" {
   expect row_names(tab) == ["Ada", "Di"] and cells(tab, 4) == ["—", "Ada acting"]
 }
 
+test "a promotion that someone missed by leaving is said to take effect when they return" {
+  var staff = office_history()
+  staff.record(change(day("2027-03-10"), cy, :status, :ended))
+  staff.record(change(day("2027-06-01"), cy, :status, :active))
+  tab = open_with(staff, "/?view=people&open={cy}")
+  show_day(tab, "2027-06-01")
+  expect facts_shown(tab).has("Position: Head")
+  expect history_shown(tab)[..3]
+    == ["Rejoins", "Becomes Head (no effect until Jun 1, 2027)", "Leaves"]
+}
+
+test "the form doesn't promise a promotion on a day that someone is away" {
+  var staff = office_history()
+  staff.record(change(day("2027-03-10"), cy, :status, :ended))
+  tab = open_with(staff, "/?view=people&open={cy}")
+  tab.click("Record a change")
+  pick(tab, "Position", "None")
+  expect tab.texts(css(".reach")) == ["Was “Lead”."]
+  tab.click("Cancel")
+
+  show_day(tab, "2027-03-20")
+  tab.click("Record a return")
+  pick(tab, "Position", "None")
+  expect tab.texts(css(".reach"))
+    == ["Was “Lead”. Lasts until Apr 1, 2027, when it becomes “Head”."]
+}
+
 test "someone can return, though not straight into a position that has been filled" {
   tab = open_record(bo)
   tab.click("Record a return")
