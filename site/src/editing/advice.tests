@@ -1,7 +1,8 @@
 import messages
 import ../rules/directory { Directory }
 import ../rules/fixtures {
-  ada, bo, change, chief, clerk, cy, head, lead, office, small_office, temporary,
+  Career, Stay, ada, bo, career_days, change, chief, clerk, cy, di, head, lead, office,
+  small_office, temporary, with_career,
 }
 import ./draft { Intent }
 
@@ -58,4 +59,46 @@ test "nobody leaves twice, rejoins while they're here, or changes while they're 
 test "a note with no change isn't silently dropped" {
   form = Draft { kind: :person, intent: :change(cy), note: "On leave" }
   expect problem_with(form, small_office().ledger, 5) == "A note needs a change to go with it."
+}
+
+test "the form names just the days on which someone who's here is seen to lose or regain a value" (
+  career: Career,
+  stay: Stay?,
+) {
+  before = with_career(career)
+  for start in career_days().filter(day => before.ledger.is_active(di, day)) {
+    (value, back_on) = (Value.text("New"), stay.map(it => Day(start + it)))
+    said =
+      reach_of(before.ledger, Spot { id: di, field: :location, day: start, until: back_on }, value)
+    var staff = copy before, form = Draft { kind: :person, intent: :change(di), back_on }
+    form.entered[:location] = value
+    staff.record(form.to_change(staff.ledger, start))
+
+    var was_shown = true
+    for day in career_days().filter(day => day > start) {
+      is_shown = if staff.ledger.is_active(di, day) {
+        staff.ledger.value(di, :location, day) == value
+      } else {
+        was_shown
+      }
+
+      expect said.contains(dates.show(day)) == (is_shown != was_shown)
+      expect said.contains("comes back on {dates.show(day)}") == (is_shown and not was_shown)
+      was_shown = is_shown
+    }
+  }
+}
+
+test "the form for a leaving names the day of a return that's already recorded" (career: Career) {
+  before = with_career(career)
+  form = Draft { kind: :person, intent: :end(di) }
+  for day in career_days().filter(day => problem_with(form, before.ledger, day) is none) {
+    var staff = copy before
+    staff.record(form.to_change(staff.ledger, day))
+    said = ending_of(before.ledger, di, day)
+    match career_days().first_where(it => it > day and staff.ledger.is_active(di, it)) {
+      some(back) => expect said.ends_with("have no effect until {dates.show(back)}.")
+      none => expect not said.contains("until")
+    }
+  }
 }

@@ -1,6 +1,8 @@
 import messages
 import ../rules/directory { Change }
-import ../rules/fixtures { Career, career_end, change, di, small_office, temporary, with_career }
+import ../rules/fixtures {
+  Career, career_days, career_end, change, di, small_office, temporary, with_career,
+}
 
 with Intl = messages.English {}
 
@@ -52,5 +54,27 @@ test "a leaving or a return is told plainly on just the days that one happens" (
     told = event_on(ledger, di, day).lines.map(line => line.text)
     expect told.has("Leaves") == (was_here and not is_here)
     expect told.has("Rejoins") == (is_here and not was_here)
+  }
+}
+
+test "a change that falls while someone is away names the day that it first shows, if any" (
+  career: Career,
+) {
+  ledger = with_career(career).ledger
+  for day in 1..=career_end {
+    for line in event_on(ledger, di, day).lines {
+      spot = line.spots[0]
+      if spot.field is not :location or line.part is :end { continue }
+      shown_from = career_days().first_where(
+        it => ledger.is_active(di, it)
+          and ledger.value(di, :location, it) == ledger.entry(spot)?.value
+      )
+
+      match shown_from {
+        _ if ledger.is_active(di, day) => expect not line.text.contains("no effect")
+        some(first) => expect line.text.ends_with("no effect until {dates.show(first)})")
+        none => expect line.text.ends_with("no effect)")
+      }
+    }
   }
 }

@@ -54,6 +54,8 @@ pub type Career = List<(CareerDay, Turn)> where it.size <= 10
 
 pub const career_end: Day = 10
 
+pub fn career_days() -> List<Day> { List.filled_by(career_end + 1, day => Day(day)) }
+
 // Each of her moves is to a place of its own.
 pub fn with_career(career: Career) -> Directory {
   var staff = small_office()
