@@ -116,7 +116,9 @@ one of two saves in the same few milliseconds can be lost.
   One who stands in above their own level reports to that position's manager meanwhile. At their own
   level, their own position counts. Of two equally high ones, the first added counts.
 - The date of a leaving or a closing is the first day without that person or position. Changes that
-  were planned for later stay in the history, marked as having no effect.
+  were planned for later stay in the history, marked as having no effect. After a return they do
+  take effect, and the history says from when. A leaving or a return that only repeats the status,
+  because the one before it was moved or removed, is marked as having no effect too.
 - Date fields take the years 1900 to 2199, so that a half-typed year isn't taken for a date.
 - The history says when changes take effect. It doesn't keep when they were entered, or by whom.
 

@@ -25,11 +25,15 @@ pub fn title_of(form: Draft, ledger: Ledger, day: Day) -> Text {
 pub fn ending_of(ledger: Ledger, id: Id, day: Day) -> Text {
   last = "The last day will be {dates.show(day - 1)}."
   if not ledger.days_of(id).any(other => other > day) { return last }
-  "{last} Later changes stay in the history, but have no effect."
+  statuses = (ledger.timeline(id, :status) else panic("only a record has changes")).entries
+  back = statuses.first_where(it => it.day > day and it.value is :active)
+  until = back.map(entry => " until {dates.show(entry.day)}") else ""
+  "{last} Later changes stay in the history, but have no effect{until}."
 }
 
-// Says what a new value at this spot replaces, and how long it will last.
-pub fn reach_of(ledger: Ledger, spot: Spot, value: Value) -> Text {
+// Says what a new value at this spot replaces, and how long it will last. `is_return` says that
+// the record comes back in the same change.
+pub fn reach_of(ledger: Ledger, spot: Spot, value: Value, is_return: Bool = false) -> Text {
   Spot { id, field, day, until } = spot
   was = quoted(ledger, ledger.value(id, field, day), day)
   var said = if ledger.starting(id, field, day) is none {
@@ -44,18 +48,24 @@ pub fn reach_of(ledger: Ledger, spot: Spot, value: Value) -> Text {
     said.add(" That was temporary, and this isn't.")
   }
 
-  if day < stop_of(until) and ledger.timeline(id, field) is some(line) {
-    said.add(course_of(ledger, line, Entry { day, value, until }))
+  var statuses = copy (ledger.timeline(id, :status) else return said)
+  if is_return { statuses.put(Entry { day, value: :active }) }
+  if day < stop_of(until)
+      and statuses.value(day) is :active
+      and ledger.timeline(id, field) is some(line) {
+    said.add(course_of(ledger, line, statuses, Entry { day, value, until }))
   }
 
   said
 }
 
-// Tries an entry in a timeline, and tells of each day that its value would go or come back.
-fn course_of(ledger: Ledger, take line: Timeline, entry: Entry) -> Text {
+// Tries an entry in a timeline, and tells of each day that its value would go or come back. Nothing
+// shows while the record is away, so those days don't count.
+fn course_of(ledger: Ledger, take line: Timeline, statuses: Timeline, entry: Entry) -> Text {
   was = line.value(entry.day)
   line.enter(entry)
-  days = line.days().filter(day => day > entry.day).sorted()
+  all_days = line.days() + statuses.days()
+  days = all_days.filter(day => day > entry.day and statuses.value(day) is :active).sorted()
   last_return = days.last_where(day => line.in_force(day) == entry) else entry.day
   var said = "", is_shown = true
   for day in days {

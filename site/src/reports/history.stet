@@ -104,9 +104,19 @@ fn start_line(ledger: Ledger, spot: Spot, entry: Entry) -> Line {
     line.detail = old_value(ledger, id, field, day)
   }
 
-  if not ledger.is_active(id, day) { remarks.push("no effect") }
+  if not ledger.is_active(id, day) { remarks.push(effect_while_away(ledger, spot, entry)) }
   if not remarks.is_empty() { line.text.add(" ({remarks.join("; ")})") }
   line
+}
+
+// A change that falls during an absence shows after all, if it's in force once that's over.
+fn effect_while_away(ledger: Ledger, spot: Spot, entry: Entry) -> Text {
+  Spot { id, field, .. } = spot
+  days = ledger.days_of(id).map(day => day).filter(day => ledger.is_active(id, day))
+  match days.filter(day => ledger.in_force(id, field, day) == entry).min() {
+    some(day) => "no effect until {dates.show(day)}"
+    none => "no effect"
+  }
 }
 
 // An end changes nothing if another entry has taken over, or takes over that same day.

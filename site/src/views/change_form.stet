@@ -121,7 +121,9 @@ view FieldRow(edit entries: Draft, field: Field, day: Day) {
       <small>"Acts while this is vacant. With none, the next manager up does."</small>
     }
     if @entries.intent is not :add and @entries.changed(store.ledger, field, day) is some(fresh) {
-      <small class="reach">{advice.reach_of(store.ledger, @spot, fresh)}</small>
+      <small class="reach">
+        {advice.reach_of(store.ledger, @spot, fresh, is_return: @entries.intent is :restore(_))}
+      </small>
     }
   </label>
 }
