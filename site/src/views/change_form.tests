@@ -3,7 +3,8 @@ import ../helpers {
   begin_change, cells, day, row_names, facts_shown, fill, history_shown, office_history,
   open_record, open_with, pick, problem_shown, show_day,
 }
-import ../rules/fixtures { bo, change, cy, di, head, lead }
+import ../rules/directory { Change }
+import ../rules/fixtures { bo, change, cy, di, head, lead, temporary }
 
 with test_tabs
 
@@ -36,6 +37,33 @@ test "a second value on the same day replaces the first" {
   expect tab.texts(css(".reach")) == ["Replaces “Oslo”, recorded for the same day."]
   tab.click("Save")
   expect history_shown(tab) == ["Moves to Bergen", "Joins as Clerk"]
+}
+
+test "the form names a change that it replaces, even one that a temporary change hides" {
+  var staff = office_history()
+  staff.record(temporary(day("2026-10-01"), day("2026-11-01"), di, :location, :text("Paris")))
+  tab = open_with(staff, "/?view=people&open={di}")
+  begin_change(tab, "2026-10-01")
+  fill(tab, "Location", "Lyon")
+  expect tab.texts(css(".reach")) == [
+    "Replaces “Paris”, recorded for the same day. That was temporary, and this isn't. Also replaces “Oslo”, which was to follow.",
+  ]
+  tab.click("Save")
+  expect history_shown(tab) == ["Moves to Lyon", "Joins as Clerk"]
+}
+
+test "the form names a note that it replaces, when the date is chosen last" {
+  var staff = office_history()
+  transfer = change(day("2026-10-01"), di, :location, :text("Oslo"))
+  staff.record(Change { ..transfer, note: "Agreed by Ada" })
+  tab = open_with(staff, "/?view=people&open={di}")
+  tab.click("Record a change")
+  fill(tab, "Phone", "101")
+  tab.type("Note", "New desk")
+  fill(tab, "Takes effect", "2026-10-01")
+  expect tab.texts(css(".reach")) == ["Replaces that day's note, “Agreed by Ada”.", "Was blank."]
+  tab.type("Note", "Agreed by Ada. New desk.")
+  expect tab.texts(css(".reach")) == ["Was blank."]
 }
 
 test "a change that would loop with a planned one is refused, and can be mended" {
