@@ -217,6 +217,26 @@ test "once a temporary change is over, it's as if it had never been entered" (
   }
 }
 
+test "the form names every value that saving it would erase" (before: List<Step>, length: Length?) {
+  saved = after_steps(Subject { kind: :person, id: di, field: :location }, before)
+  for start in 1..=6 {
+    (value, back_on) = (Value.text("New"), length.map(it => Day(start + it)))
+    spot = Spot { id: di, field: :location, day: start, until: back_on }
+    said = advice.reach_of(saved.ledger, spot, value)
+    var staff = copy saved, form = Draft { kind: :person, intent: :change(di), back_on }
+    form.entered[:location] = value
+    staff.record(form.to_change(staff.ledger, start))
+    for entry in saved.ledger.records[di].timelines[Int(Field.location)].entries {
+      if staff.ledger.entry(Spot { ..spot, day: entry.day, until: entry.until }) == entry {
+        continue
+      }
+
+      named: Text = if entry.value is :text(text) { "“{text}”" } else { "blank" }
+      expect said.contains("Replaces {named}") or said.contains("Also replaces {named}")
+    }
+  }
+}
+
 test "the form names just the days on which a new value will go and come back" (
   before: List<Step>,
   start: Date,
