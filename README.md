@@ -37,7 +37,8 @@ change's end is part of it, and has no value or note of its own.
 - A second value on the same day replaces the first for as long as the second lasts. If the first
   lasts longer, even if it's temporary too, it stays in the history and takes over at the end.
   Otherwise it's gone, as it is once the second's end is removed or put off that far. While it's
-  replaced, it can't be corrected, or cut so short that it would never show.
+  replaced, it can't be corrected, or cut so short that it would never show. The dialogs name each of
+  a record's values that would go in this way, and a note that would be replaced.
 - Entering a value that's already in force changes nothing, unless it's only in force temporarily.
   So to keep someone in a post that they hold for a while, choose it again.
 - **Directories and backups from before ends were saved read as they did.** A temporary change in

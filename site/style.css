@@ -62,7 +62,7 @@ dialog.editor { width: 34rem }
 .editor form > :not(.half) { grid-column: 1 / -1 }
 @media (max-width: 30rem) { .editor .half { grid-column: 1 / -1 } }
 .editor h2 { margin: 0; overflow-wrap: anywhere }
-.editor .reach { color: var(--primary-text); font-weight: 600 }
+.editor .reach { color: var(--primary-text); font-weight: 600; overflow-wrap: anywhere }
 
 /* A small arrow says that the field has a list. */
 input.picker {

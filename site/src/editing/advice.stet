@@ -1,5 +1,6 @@
 // What the forms say: how a change will fit among the others, and why one can't be made.
 import ../reports/dates
+import ../reports/history { note_on }
 import ../reports/names { label_of, name_of, value_text }
 import ../rules/conflicts { Clash, position_held }
 import ../rules/directory { Change, Refusal }
@@ -48,6 +49,10 @@ pub fn reach_of(ledger: Ledger, spot: Spot, value: Value, is_return: Bool = fals
     said.add(" That was temporary, and this isn't.")
   }
 
+  if ledger.starting(id, field, day) is some(first) {
+    for loss in losses_behind(ledger, Spot { ..spot, until: first.until }, until) { said.add(" {loss}") }
+  }
+
   var statuses = copy (ledger.timeline(id, :status) else return said)
   if is_return { statuses.put(Entry { day, value: :active }) }
   if day < stop_of(until)
@@ -57,6 +62,22 @@ pub fn reach_of(ledger: Ledger, spot: Spot, value: Value, is_return: Bool = fals
   }
 
   said
+}
+
+// Names the changes that were to take over from this temporary one, and would be erased if it, or
+// one in its place, lasted to `until`.
+pub fn losses_behind(ledger: Ledger, spot: Spot, until: Day?) -> List<Text> {
+  lost = (ledger.timeline(spot.id, spot.field) else return []).entries.filter(
+    it => it.day == spot.day and stop_of(spot.until) < stop_of(it.until) <= stop_of(until)
+  )
+
+  lost.map(it => "Also replaces {quoted(ledger, it.value, it.day)}, which was to follow.")
+}
+
+// A note that's typed before the date is chosen hides the one that the day already has.
+pub fn lost_note(form: Draft, ledger: Ledger, day: Day) -> Text? {
+  note = note_on(ledger, form.id(ledger), day)
+  if (try form.note).contains(note) { none } else { "Replaces that day's note, “{note}”." }
 }
 
 // Tries an entry in a timeline, and tells of each day that its value would go or come back. Nothing

@@ -4,7 +4,7 @@ import messages
 import ../rules/directory { Directory }
 import ../rules/fixtures { clerk, cy, di, lead, small_office }
 import ../rules/schema { Field }
-import ./advice { problem_with }
+import ./advice { losses_behind, problem_with }
 import ./draft { Draft, Handover }
 
 with Intl = messages.English {}
@@ -109,5 +109,22 @@ test "whatever is ticked, a refusal has a reason that can be explained" (
     :remove => staff.erase(starts, ends: ends)
   } catch refusal {
     expect refusal is not :misfit
+  }
+}
+
+test "there's one warning for each change that a new end erases" (wishes: Wishes, to: Date?) {
+  before = history_of(wishes)
+  (spots, until) = (all_spots(before.ledger), to.map(it => Day(it)))
+  for spot in spots {
+    var staff = copy before
+    match until {
+      some(day) => staff.move([], day, ends: [spot])
+      none => staff.erase([], ends: [spot])
+    } catch _ {
+      continue
+    }
+
+    expect losses_behind(before.ledger, spot, until).size
+      == spots.size - all_spots(staff.ledger).size
   }
 }

@@ -17,6 +17,9 @@ pub view AmendForm(what: Amendment, id: Id, day: Day) {
   var problem: Text? = none
   live starts = ticked_starts(@offers)
   live ends = ticked_ends(@offers)
+  live target = dates.entered(@date) else day
+  live new_end = if what is :move { some(@target) } else { none }
+  live losses = @ends.flat_map(spot => advice.losses_behind(store.ledger, spot, @new_end))
 
   task follow_other_tabs {
     restart on @offered
@@ -31,9 +34,8 @@ pub view AmendForm(what: Amendment, id: Id, day: Day) {
   }
 
   fn save() {
-    target = dates.entered(@date) else day
     match what {
-      :move => store.move(@starts, @ends, target)
+      :move => store.move(@starts, @ends, @target)
       :remove => store.erase(@starts, @ends)
     } catch refusal {
       @problem = advice.explain(refusal, store.ledger)
@@ -41,7 +43,7 @@ pub view AmendForm(what: Amendment, id: Id, day: Day) {
     }
 
     toasts.show(
-      if what is :move { "Moved to {dates.show(target)}." } else { "Removed." },
+      if what is :move { "Moved to {dates.show(@target)}." } else { "Removed." },
       kind: :success,
     )
     forms.close()
@@ -53,6 +55,7 @@ pub view AmendForm(what: Amendment, id: Id, day: Day) {
       <Ticks legend="Recorded for {dates.show(day)}" offers={edit @offers} is_own={true}/>
       <Ticks legend="Other changes that day, to take along" offers={edit @offers} is_own={false}/>
       if what is :move { <DayField label="New date" date={edit @date}/> }
+      if not @losses.is_empty() { <p class="reach">{@losses.join(" ")}</p> }
       <Problem text={@problem}/>
       <footer>
         <button type="button" on.click={forms.close()}>"Cancel"</button>

@@ -71,6 +71,9 @@ pub view ChangeForm(start: Draft, first_day: Day) {
           on.input={@entries.note = value}
         />
       </label>
+      if advice.lost_note(@entries, store.ledger, @day) is some(loss) {
+        <small class="reach">{loss}</small>
+      }
       if start.intent is :end(id) {
         <p class="reach">{advice.ending_of(store.ledger, id, @day)}</p>
       } else {

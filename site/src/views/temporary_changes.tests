@@ -223,6 +223,21 @@ test "a lasting change of the same day takes over from a stay, and isn't removed
   expect history_shown(tab) == ["Moves to Paris", "Joins as Clerk"]
 }
 
+test "putting off or removing an end names the change that it would erase" {
+  tab = open_di()
+  enter(tab, "Location", "Rome", "06-01", back: "08-01")
+  enter_the_stay(tab)
+  warning: List<Text> = ["Also replaces “Rome”, which was to follow."]
+  amend(tab, "Jul 1, 2027", "Move to another date")
+  fill(tab, "New date", "2027-07-31")
+  expect tab.count(css(".reach")) == 0
+  fill(tab, "New date", "2027-08-01")
+  expect tab.texts(css(".reach")) == warning
+  tab.click("Cancel")
+  amend(tab, "Jul 1, 2027", "Remove from the history")
+  expect tab.texts(css(".reach")) == warning
+}
+
 test "someone who holds a position for a while can be given it for good" {
   tab = open_di()
   enter(tab, "Position", "Lead", "06-01", back: "07-01")
