@@ -20,6 +20,16 @@ test "an edit can be undone and made again" {
   expect facts_shown(tab).has("Phone: 101") and tab.is_disabled("Redo")
 }
 
+test "an edit that's undone on a phone can be made again" {
+  tab = open_record(di)
+  tab.resize(360, 800)
+  enter(tab, "Phone", "101")
+  tab.click("Save")
+  tab.click("Undo")
+  tab.click("Redo")
+  expect facts_shown(tab).has("Phone: 101")
+}
+
 test "two tabs that edit at once keep both edits, and neither can undo the other's" {
   first = open_record(di)
   second = open_tab("/?open={di}")
