@@ -1,5 +1,5 @@
 import json
-import test_tabs { BrowserTab, open_tab }
+import test_tabs { BrowserTab, css, open_tab }
 import ../helpers { day, facts_shown, fill, office_history, open_record, problem_shown }
 import ../rules/fixtures { change, di }
 
@@ -28,6 +28,19 @@ test "an edit that's undone on a phone can be made again" {
   tab.click("Undo")
   tab.click("Redo")
   expect facts_shown(tab).has("Phone: 101")
+}
+
+test "every button of the toolbar shows, however narrow the screen is" {
+  tab = open_record(di)
+  expect tab.count(css(".toolbar > button")) == 5
+  for width in [320, 360, 390, 600, 900] {
+    tab.resize(width, 800)
+    for number in 1..=5 {
+      expect tab.is_visible(css(".toolbar > button:nth-of-type({number})"))
+    }
+
+    expect not tab.overflows_horizontally(css("html"))
+  }
 }
 
 test "two tabs that edit at once keep both edits, and neither can undo the other's" {
