@@ -78,6 +78,12 @@ input.picker {
 .handover legend { float: left; width: 100%; margin: 0; font-size: 1em }
 
 .toolbar { --gap: 0.25rem; flex-wrap: nowrap }
+
+@media (max-width: 24rem) {
+  .brand { white-space: normal; line-height: 1 }
+  .toolbar { --gap: 0rem }
+}
+
 .data-menu { --gap: 0.4rem }
 .data-menu button { width: 100%; justify-content: start }
 

@@ -29,7 +29,7 @@ pub view Toolbar() {
       <Icon name={icons.undo_2}/>
     </button>
     <button
-      class="icon ghost wide-only"
+      class="icon ghost"
       aria-label="Redo"
       data-tip="Redo"
       disabled={not store.can_redo}
