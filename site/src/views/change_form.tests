@@ -4,7 +4,7 @@ import ../helpers {
   open_record, open_with, pick, problem_shown, show_day,
 }
 import ../rules/directory { Change }
-import ../rules/fixtures { bo, change, cy, di, head, lead, temporary }
+import ../rules/fixtures { bo, change, cy, di, head, lead, small_office, temporary }
 
 with test_tabs
 
@@ -280,4 +280,13 @@ test "a position can't be closed while another reports to it" {
   tab.click("Close position")
   tab.click("Save")
   expect problem_shown(tab) == "On Mar 1, 2027, Lead would report to Head, which wouldn't exist."
+}
+
+test "the form for a leaving opens on the first day there is, which a backup can name" {
+  tab = open_with(small_office(day: day("0000-01-01")), "/?view=people&open={di}")
+  tab.click("Previous change")
+  tab.click("Record leaving")
+  fill(tab, "Takes effect", "2027-03-01")
+  tab.click("Save")
+  expect history_shown(tab) == ["Leaves", "Joins as Clerk"]
 }
