@@ -50,7 +50,9 @@ pub fn reach_of(ledger: Ledger, spot: Spot, value: Value, is_return: Bool = fals
   }
 
   if ledger.starting(id, field, day) is some(first) {
-    for loss in losses_behind(ledger, Spot { ..spot, until: first.until }, until) { said.add(" {loss}") }
+    for loss in losses_behind(ledger, Spot { ..spot, until: first.until }, until) {
+      said.add(" {loss}")
+    }
   }
 
   var statuses = copy (ledger.timeline(id, :status) else return said)

@@ -1,4 +1,5 @@
 import messages
+import ../reports/standing
 import ../rules/directory { Directory }
 import ../rules/fixtures {
   Career, Stay, ada, bo, career_days, change, chief, clerk, cy, di, head, lead, office,
@@ -101,4 +102,14 @@ test "the form for a leaving names the day of a return that's already recorded" 
       none => expect not said.contains("until")
     }
   }
+}
+
+test "a record's history and its forms can be worded on any day" (drawn: Day) {
+  day: Day = each(drawn, schema.first_day, schema.last_day)
+  ledger = small_office(day: day).ledger
+  expect history.event_on(ledger, di, day).summary() == "Joins as Clerk"
+  expect standing.standing_of(ledger, di, day) == "On the staff since {dates.show(day)}"
+  expect standing.tenures_of(ledger, clerk) == [standing.Tenure { person: di, from: day }]
+  expect reach_of(ledger, Spot { id: di, field: :phone, day }, :text("101")) == "Was blank."
+  expect ending_of(ledger, di, day).contains("The last day will be") == (day > schema.first_day)
 }
