@@ -24,7 +24,8 @@ pub fn title_of(form: Draft, ledger: Ledger, day: Day) -> Text {
 
 // The effective date of an ending is the first day without the record, which is easy to mistake.
 pub fn ending_of(ledger: Ledger, id: Id, day: Day) -> Text {
-  last = "The last day will be {dates.show(day - 1)}."
+  eve = Day.of(day - 1) else return "Choose a later date."
+  last = "The last day will be {dates.show(eve)}."
   if not ledger.days_of(id).any(other => other > day) { return last }
   statuses = (ledger.timeline(id, :status) else panic("only a record has changes")).entries
   back = statuses.first_where(it => it.day > day and it.value is :active)
