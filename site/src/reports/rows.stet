@@ -57,6 +57,9 @@ pub data PositionRow {
 pub PositionRow is fields.Fields
 
 pub fn position_row(ledger: Ledger, org: Org, id: Id, day: Day) -> PositionRow {
+  claim result.person.id == in_charge(org, id)
+  claim if org.seats.get(id) is some(seat) { result.is_vacant == (seat.holder is none) }
+
   is_vacant = org.holder(id) is none
   PositionRow {
     id,
