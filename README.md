@@ -9,6 +9,23 @@ and it has only been tried in Chromium.
     stet prove
     stet release        # Writes the site to site/dist.
 
+## Questions for the owner
+
+1. **Should a leaving cancel what was planned for after it?** Now it doesn't, so someone who returns
+   gets a promotion that fell during their absence, unless you choose otherwise in the form.
+2. **What should a swap hand over in a correction?** Now the other person gets the position that's
+   being corrected, and the form names it. They could get the one that was held before that change.
+3. **Should a past absence be accepted for someone who has a later leaving?** Now you have to remove
+   that leaving, and enter it again afterward. The form could take both dates of an absence.
+4. **Should a value that's already in force be recorded again?** Now it isn't, so "back to Oslo in
+   June" can only be entered after "Rome from February". Recording it would add lines that change
+   nothing.
+5. **Should saved data that can't be read be offered as a download?** Now the page says so and shows
+   the sample. The next save sets the old text aside, under `directory.unread` in the browser's
+   storage, where the page has no way to reach it.
+6. **Should a form close when another tab replaces the whole directory?** Now it keeps what was typed,
+   and is for whichever record now has the same number. Its title changes to that record's name.
+
 ## Using it
 
 The first visit shows a sample company. **Start your own** clears it.
@@ -37,8 +54,9 @@ change's end is part of it, and has no value or note of its own.
 - A second value on the same day replaces the first for as long as the second lasts. If the first
   lasts longer, even if it's temporary too, it stays in the history and takes over at the end.
   Otherwise it's gone, as it is once the second's end is removed or put off that far. While it's
-  replaced, it can't be corrected, or cut so short that it would never show. The dialogs name each of
-  a record's values that would go in this way, and a note that would be replaced.
+  replaced, it can't be corrected, or cut so short that it would never show.
+- The dialogs name each value that would go in this way, and a note that would be replaced. For a
+  position's earlier holder, they only say what becomes of that person. This is only tested.
 - Entering a value that's already in force changes nothing, unless it's only in force temporarily.
   So to keep someone in a post that they hold for a while, choose it again.
 - **Directories and backups from before ends were saved read as they did.** A temporary change in
@@ -69,17 +87,18 @@ change's end is part of it, and has no value or note of its own.
    end that it had. If it has that value already, for good or with the same dates, it's left alone.
    Every other field of every record reads as it did on every day, apart from the status that a
    start, an ending or a return sets, and the position of an earlier holder. That person is swapped
-   or unassigned as was chosen, with the same end. The note is shared by all of the record's values
-   that take effect that day. That the boxes on the screen feed this, and which note is kept if you
-   don't touch it, are only tested.
+   or unassigned as was chosen, with the same end, and a swap with nothing to hand over is no choice.
+   The note is shared by all of the record's values that take effect that day. That the boxes on the
+   screen feed this, and which note is kept if you don't touch it, are only tested.
 7. **An edit that breaks no rule is accepted.** It's proved that recording, moving and removing
    succeed whenever the outcome would keep the rules on this page, and never hang or panic. A
    refused edit changes nothing, and a conflict that's reported is one that its outcome would really
    have, on the day that's named. It's also proved that the form itself holds a change back in just
    these cases: no name, an end that isn't after the start, an unfinished choice, a note with no
-   change, or a date that doesn't suit the record's status. It's only tested that the dialogs never
-   name a missing entry, a value of the wrong sort or two ends of one start, which are refused. A
-   save is also refused if another tab has just saved, which is tested too.
+   change, or a date that doesn't suit the record's status. And it's proved that whatever is typed in
+   a text box suits its field. It's only tested that the dialogs never name a missing entry, a record
+   of the wrong kind or two ends of one start, which are refused. A save is also refused if another
+   tab has just saved, which is tested too.
 8. **A saved directory or a backup reads back the same.** It's proved that any directory's JSON
    decodes to that directory, with its ends and notes. The browser's storage, downloading and
    choosing a file, and that older backups still read as they did, are only tested. The browser's
@@ -100,6 +119,7 @@ These are proved too:
 - Every value suits its field. Which values suit which fields is tested, against a table.
 - The vacancies, and the positions under each position and in each department, are all found. A
   department's first position is its highest.
+- The row that's drawn for a position has whoever answers for it, and says whether it's vacant.
 
 Loops and the other conflicts are ruled out by a search that runs on every edit and every load. That
 search is proved to miss none, and to invent none. The sample company is checked as it's built, and

@@ -44,6 +44,7 @@ pub fn Directory.erase(edit self, spots: [Spot], ends: [Spot] = []) {
   self = amended(@ledger, after)
 }
 
+// A move or a removal can take a start away, so it has one more rule to keep than other edits.
 fn amended(before: Ledger, take after: Ledger) -> Directory {
   proved require after.is_well_formed()
 

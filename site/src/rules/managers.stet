@@ -87,6 +87,7 @@ fn highest_seat(org: Org, person: Id) -> Id? {
   highest
 }
 
+// Of the positions that someone occupies, the least in this order gives their reporting line.
 fn rank_of(org: Org, position: Id) -> (Int, Bool, Id) {
   seat = org.seats[position]
   (seat.level, seat.holder is none, position)

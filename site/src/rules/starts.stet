@@ -38,7 +38,9 @@ fn newly_stranded_in(before: Ledger, after: Ledger, id: Id, field: Field) -> Spo
   claim match result {
     some(spot) => is_stranded(after, spot) and not is_stranded(before, spot)
     none => every spot: Spot {
-      if spot.id == id and spot.field == field and is_stranded(after, spot) { is_stranded(before, spot) }
+      if spot.id == id and spot.field == field and is_stranded(after, spot) {
+        is_stranded(before, spot)
+      }
     }
   }
 
