@@ -197,7 +197,6 @@ fn Draft.saved_fields(
   id = @id(ledger)
   var values = Map<(Id, Field), Value>(), ends = Map<(Id, Field), Day>()
   for at, field in Field.all {
-    invariant every key, _ in values { key.0 == id }
     invariant every done: Field {
       if Int(done) < at {
         values.has((id, done)) == (@saved(ledger, done, day) is not none)

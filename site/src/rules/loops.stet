@@ -27,6 +27,7 @@ pub fn loop_above(ledger: Ledger, start: Id, day: Day) -> List<Id>? {
       if ring.has(start) and is_loop(ledger, ring, day) { ring.has(current) }
     }
 
+    // No position is on the path twice, so it can't grow for ever.
     invariant every i in 0..path.size {
       every earlier in 0..i { path[earlier] != path[i] }
     }

@@ -102,6 +102,7 @@ pub proof fn timelines_go_by_entries(one: Timeline, other: Timeline) {
 
   claim identical(one, other)
 
+  // Each has all of the other's entries.
   prove every entry in one.entries { other.entry(entry.day, entry.until) == entry }
   prove every entry in other.entries { one.entry(entry.day, entry.until) == entry }
 
