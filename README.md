@@ -9,23 +9,6 @@ and it has only been tried in Chromium.
     stet prove
     stet release        # Writes the site to site/dist.
 
-## Questions for the owner
-
-1. **Should a leaving cancel what was planned for after it?** Now it doesn't, so someone who returns
-   gets a promotion that fell during their absence, unless you choose otherwise in the form.
-2. **What should a swap hand over in a correction?** Now the other person gets the position that's
-   being corrected, and the form names it. They could get the one that was held before that change.
-3. **Should a past absence be accepted for someone who has a later leaving?** Now you have to remove
-   that leaving, and enter it again afterward. The form could take both dates of an absence.
-4. **Should a value that's already in force be recorded again?** Now it isn't, so "back to Oslo in
-   June" can only be entered after "Rome from February". Recording it would add lines that change
-   nothing.
-5. **Should saved data that can't be read be offered as a download?** Now the page says so and shows
-   the sample. The next save sets the old text aside, under `directory.unread` in the browser's
-   storage, where the page has no way to reach it.
-6. **Should a form close when another tab replaces the whole directory?** Now it keeps what was typed,
-   and is for whichever record now has the same number. Its title changes to that record's name.
-
 ## Using it
 
 The first visit shows a sample company. **Start your own** clears it.
@@ -50,15 +33,16 @@ change's end is part of it, and has no value or note of its own.
   or says "no change". Each can be moved, so long as the start stays before the end. Removing the
   start removes both, removing the end makes the change last, and a correction keeps the end.
 - When you move or remove a day's changes, only those that take effect that day are ticked at first.
-  Ends are ticked if the day has nothing else. A record's lasting first values go with its start.
+  Other changes' ends start unticked, unless the day has nothing else. Two ends of one start can't
+  be edited at once. A record's lasting first values move with its start.
 - A second value on the same day replaces the first for as long as the second lasts. If the first
   lasts longer, even if it's temporary too, it stays in the history and takes over at the end.
   Otherwise it's gone, as it is once the second's end is removed or put off that far. While it's
   replaced, it can't be corrected, or cut so short that it would never show.
 - The dialogs name each value that would go in this way, and a note that would be replaced. For a
   position's earlier holder, they only say what becomes of that person. This is only tested.
-- Entering a value that's already in force changes nothing, unless it's only in force temporarily.
-  So to keep someone in a post that they hold for a while, choose it again.
+- A value that's already in force isn't recorded again, unless it's only in force temporarily. So to
+  keep someone in a post that they hold for a while, choose it again.
 - **Directories and backups from before ends were saved read as they did.** A temporary change in
   one stays two ordinary changes. To tie them together, remove both and enter it again.
 
@@ -129,17 +113,18 @@ Everything else is only tested: what's drawn, the figures, the wording and Undo.
 tried has 500 people. Two tabs keep each other's edits, but a browser has no lock on its storage, so
 one of two saves in the same few milliseconds can be lost.
 
-## What the brief left open
+## Other rules
 
 - Positions report to positions, and a person holds one at a time. A person's department is their
   position's, and a department is led by its highest position, or the first added if there's a tie.
 - A stand-in acts whenever their position is vacant and they're on the staff, until they're cleared.
   One who stands in above their own level reports to that position's manager meanwhile. At their own
   level, their own position counts. Of two equally high ones, the first added counts.
-- The date of a leaving or a closing is the first day without that person or position. Changes that
-  were planned for later stay in the history, marked as having no effect. After a return they do
+- The date of a leaving or a closing is the first day without that person or position. It doesn't
+  cancel later plans, which stay in the history, marked as having no effect. After a return they do
   take effect, and the history says from when. A leaving or a return that only repeats the status,
   because the one before it was moved or removed, is marked as having no effect too.
+- In a correction, a swap hands over the position that's being corrected, and the form names it.
 - Date fields take the years 1900 to 2199, so that a half-typed year isn't taken for a date.
 - The history says when changes take effect. It doesn't keep when they were entered, or by whom.
 
