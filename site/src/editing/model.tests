@@ -25,7 +25,7 @@ type Step =
   | remove(Which)
   | remove_end(Which)
   | move_start(Which, Date)
-  | move_end(Which, Date)
+  | move_end(Which, Date)  // This gives a lasting change its first end.
 
 const final_day: Day = 11
 const depot: Id = 9
@@ -119,7 +119,7 @@ fn model_step(subject: Subject, take model: List<Entered>, step: Step) -> List<E
     }
     :remove_end(which) | :move_end(which, _) => {
       at = try place_of(model, which)
-      if model[at].end is none { return none }
+      if model[at].end is none and step is :remove_end(_) { return none }
       model[at].end = step.end()
       if model[at].stop() <= model[at].start or is_replaced(model, at) { return none }
     }

@@ -89,7 +89,7 @@ fn without(before: Ledger, spots: [Spot]) -> Ledger {
   after
 }
 
-// Gives temporary entries another end, or none.
+// Gives entries another end, or none.
 fn with_ends(before: Ledger, ends: [Spot], until: Day?) -> Ledger {
   claim succeeds == can_end(before, ends, until)
   claim never fails :clash(_, _)
@@ -127,7 +127,8 @@ fn with_ends(before: Ledger, ends: [Spot], until: Day?) -> Ledger {
 
     // Two entries of one start can't be given the same end, since one would vanish.
     if not starts.add(Spot { ..moved, until: none }) { fail Refusal.misfit }
-    if moved.until is none or after.entry(moved) is none { fail Refusal.misfit }
+    if after.entry(moved) is none { fail Refusal.misfit }
+    if moved.until is none and (until is none or has_to_last(before, moved)) { fail Refusal.misfit }
     if until is some(end) {
       if end <= moved.day { fail Refusal.early_end(moved.day) }
       if is_replaced_until(after, moved, end) { fail Refusal.day_taken(moved) }
@@ -139,11 +140,20 @@ fn with_ends(before: Ledger, ends: [Spot], until: Day?) -> Ledger {
   after
 }
 
-// Each is a temporary entry with a start of its own, which would still have a day to show on.
+// A status can't be given an end, and nor can the values that a record starts with.
+pub fn has_to_last(ledger: Ledger, spot: Spot) -> Bool {
+  spot.field is :status or ledger.start_of(spot.id) == spot.day
+}
+
+// Each is an entry with a start of its own, which would still have a day to show on. A lasting one
+// has no end to lose.
 spec fn can_end(before: Ledger, ends: [Spot], until: Day?) -> Bool {
   every at, moved in ends {
     before.entry(moved) is not none
-      and moved.until is not none
+      and (moved.until is not none
+        or (until is not none
+          and moved.field is not :status
+          and before.start_of(moved.id) != moved.day))
       and moved.day < stop_of(until)
       and not is_hidden_until(before, moved, until)
       and every earlier in 0..at { not ends[earlier].starts_with(moved) }
@@ -197,8 +207,8 @@ spec fn is_swept(spot: Spot, ends: [Spot], until: Day?) -> Bool {
   }
 }
 
-// Moves the start of each entry in `spots`, and the end of each in `ends`, to another day. A start
-// never writes over an entry that's staying.
+// Moves the start of each entry in `spots`, and the end of each in `ends`, to another day. A
+// lasting entry in `ends` gets its first end. A start never writes over an entry that's staying.
 pub fn Directory.move(edit self, spots: [Spot], day: Day, ends: [Spot] = []) {
   spec before = old @ledger
   claim terminates
@@ -248,6 +258,23 @@ pub fn Directory.move(edit self, spots: [Spot], day: Day, ends: [Spot] = []) {
   }
 
   self = amended(@ledger, after)
+}
+
+// Giving changes of one day an end alters no entry of any other day. So each field reads as it did
+// before that day, and whenever a later change is in force.
+pub proof fn an_end_spares_later_changes(
+  before: Ledger,
+  after: Ledger,
+  ends: [Spot],
+  start: Day,
+  end: Day,
+  seen: Spot,
+) {
+  require is_moved(before, [], ends, end, after) and ends.all(spot => spot.day == start)
+  claim seen.day == start or after.entry(seen) == before.entry(seen)
+  claim if before.is_out_of_reach(start, seen) { after.value_at(seen) == before.value_at(seen) }
+
+  if before.is_out_of_reach(start, seen) { reach_is_limited(before, after, start, seen) }
 }
 
 // Each is an entry that would still start before its end, and wouldn't land on another.

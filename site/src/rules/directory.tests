@@ -61,6 +61,21 @@ test "two ends of one start can't be moved or removed at once, since one change 
   expect staff.erase([], ends: ends) fails :misfit
 }
 
+test "a lasting change is given an end, unless it's a status or a first value" {
+  var staff = small_office()
+  staff.record(change(0, ada, :location, :text("Oslo")))
+  staff.record(Change { ..change(10, ada, :location, :text("Rome")), note: "Audit" })
+  staff.record(change(30, ada, :status, :ended))
+  rome = Spot { id: ada, field: :location, day: 10 }
+  expect staff.move([], 40, ends: [Spot { ..rome, day: 0 }]) fails :misfit
+  expect staff.move([], 40, ends: [Spot { id: ada, field: :status, day: 30 }]) fails :misfit
+  expect staff.move([], 10, ends: [rome]) fails :early_end(10)
+  staff.move([], 20, ends: [rome])
+  expect staff.ledger.in_force(ada, :location, 19)
+    == Entry { day: 10, value: :text("Rome"), note: "Audit", until: 20 }
+  expect staff.ledger.value(ada, :location, 20) == :text("Oslo")
+}
+
 test "a directory that was saved with a change before its record's start can still be mended" {
   var ledger = copy small_office().ledger
   ledger.put(di, :position, Entry { day: -5, value: :blank })
