@@ -19,9 +19,9 @@ The first visit shows a sample company. **Start your own** clears it.
 - **Record a change** from any record's pane, with a date in the past or the future. The form says
   what each value replaces and how long it will last. It can change back on a date that you give.
   In the outline, dragging a position onto another fills in the form.
-- **Mend the history** with the pencil beside a change: correct it, move it to another date, or
-  remove it. Removing a record's start deletes the record. The last 50 edits can be undone, until
-  the page is reloaded or another tab saves.
+- **Mend the history** with the pencil beside a change: correct it, move it to another date, give it
+  an end, or remove it. Removing a record's start deletes the record. The last 50 edits can be
+  undone, until the page is reloaded or another tab saves.
 - **Download a backup** from the button at the top right. The data is only in this browser.
 
 ## Temporary changes
@@ -32,6 +32,9 @@ change's end is part of it, and has no value or note of its own.
 - The history has a line for the start and one for the end, which names the value that comes back
   or says "no change". Each can be moved, so long as the start stays before the end. Removing the
   start removes both, removing the end makes the change last, and a correction keeps the end.
+- A lasting change that's given an end keeps its value and its note, and is then like any temporary
+  one. If the record has several that day, you tick which. A record's start and first values, a
+  leaving, a closing, a return and a reopening can't be given one.
 - When you move or remove a day's changes, only those that take effect that day are ticked at first.
   Other changes' ends start unticked, unless the day has nothing else. Two ends of one start can't
   be edited at once. A record's lasting first values move with its start.

@@ -73,3 +73,36 @@ pub fn amend(tab: BrowserTab, date: Str, choice: Str) {
 }
 
 pub fn problem_shown(tab: BrowserTab) -> Text { tab.texts(css(".problem")).join("") }
+
+// Chief (Ada) ← Head (Bo) ← Lead (vacant) ← Clerk (Di, in Oslo)
+pub fn open_di() -> BrowserTab {
+  var staff = small_office(day: day("2026-01-01"))
+  staff.record(change(day("2026-01-01"), di, :location, :text("Oslo")))
+  staff.record(change(day("2026-01-02"), cy, :status, :ended))
+  open_with(staff, "/?view=people&open={di}")
+}
+
+// These take dates in 2027, such as "06-01".
+pub fn fill_in(tab: BrowserTab, label: Str, value: Str, from: Str, back: Str? = none) {
+  begin_change(tab, "2027-{from}")
+  if label is "Position" | "Reports to" { pick(tab, label, value) } else { fill(tab, label, value) }
+  if back is some(date) { tab.type("If it's temporary, change back on", "2027-{date}") }
+}
+
+pub fn enter(tab: BrowserTab, label: Str, value: Str, from: Str, back: Str? = none) {
+  fill_in(tab, label, value, from, back: back)
+  tab.click("Save")
+}
+
+// Returns what the side pane shows for one field on each of these dates.
+pub fn shown_on(tab: BrowserTab, label: Str, dates: [Str]) -> List<Text> {
+  var values = List<Text>()
+  for date in dates {
+    show_day(tab, "2027-{date}")
+    for fact in facts_shown(tab) { values.push(fact.strip_prefix("{label}: ") else continue) }
+  }
+
+  values
+}
+
+pub fn places(tab: BrowserTab, dates: [Str]) -> List<Text> { shown_on(tab, "Location", dates) }

@@ -80,9 +80,8 @@ fn takes_effect(ledger: Ledger, spot: Spot) -> Bool {
 test "what takes effect for the record is ticked at first, or else its ends" (
   wishes: Wishes,
   person: Person,
-  what: Amendment,
 ) {
-  ledger = history_of(wishes).ledger
+  (ledger, what) = (history_of(wishes).ledger, each(Amendment.move, Amendment.remove))
   own = in_order(all_spots(ledger)).filter(spot => spot.id == person)
   for day in 0..=4 {
     offers = offers_for(ledger, what, person, day)
@@ -91,6 +90,22 @@ test "what takes effect for the record is ticked at first, or else its ends" (
     expect in_order(ticked_starts(offers)) == starts
     expect in_order(ticked_ends(offers))
       == own.filter(spot => starts.is_empty() and spot.until == day)
+  }
+}
+
+test "an end is offered for each lasting change of the day, and ticked if it's the only one" (
+  wishes: Wishes,
+  person: Person,
+) {
+  ledger = history_of(wishes).ledger
+  lasting = all_spots(ledger).filter(it => it.until is none and it.field is not :status)
+  for day in 0..=4 {
+    wanted = in_order(lasting.filter(spot => spot.day == day and day > 0))
+    own = wanted.filter(spot => spot.id == person)
+    offers = offers_for(ledger, :end, person, day)
+    expect in_order(offers.flat_map(offer => offer.spots)) == wanted
+    expect ticked_ends(offers) == own.filter(_ => own.size == 1)
+    expect ticked_starts(offers).is_empty()
   }
 }
 
@@ -105,7 +120,7 @@ test "whatever is ticked, a refusal has a reason that can be explained" (
   for at in 0..offers.size { offers[at].is_ticked = ((ticks >> (at % 32)) & 1) == 0 }
   (starts, ends) = (ticked_starts(offers), ticked_ends(offers))
   match what {
-    :move => staff.move(starts, to, ends: ends)
+    :move | :end => staff.move(starts, to, ends: ends)
     :remove => staff.erase(starts, ends: ends)
   } catch refusal {
     expect refusal is not :misfit

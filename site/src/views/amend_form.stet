@@ -1,4 +1,4 @@
-// The dialog that moves recorded changes to another date, or removes them.
+// The dialog that moves recorded changes to another date, gives them an end, or removes them.
 import time
 import widgets/dialog
 import widgets/toasts
@@ -13,12 +13,12 @@ import ./form_parts { DayField, Problem }
 pub view AmendForm(what: Amendment, id: Id, day: Day) {
   live offered = offers_for(store.ledger, what, id, day)
   var offers = @offered
-  var date: time.Date? = dates.date_of(day)
+  var date: time.Date? = if what is :end { none } else { dates.date_of(day) }
   var problem: Text? = none
   live starts = ticked_starts(@offers)
   live ends = ticked_ends(@offers)
   live target = dates.entered(@date) else day
-  live new_end = if what is :move { some(@target) } else { none }
+  live new_end = if what is :remove { none } else { some(@target) }
   live losses = @ends.flat_map(spot => advice.losses_behind(store.ledger, spot, @new_end))
 
   task follow_other_tabs {
@@ -35,17 +35,20 @@ pub view AmendForm(what: Amendment, id: Id, day: Day) {
 
   fn save() {
     match what {
-      :move => store.move(@starts, @ends, @target)
+      :move | :end => store.move(@starts, @ends, @target)
       :remove => store.erase(@starts, @ends)
     } catch refusal {
       @problem = advice.explain(refusal, store.ledger)
       return
     }
 
-    toasts.show(
-      if what is :move { "Moved to {dates.show(@target)}." } else { "Removed." },
-      kind: :success,
-    )
+    done: Text = match what {
+      :move => "Moved to {dates.show(@target)}."
+      :end => "Recorded. It ends on {dates.show(@target)}."
+      :remove => "Removed."
+    }
+
+    toasts.show(done, kind: :success)
     forms.close()
   }
 
@@ -55,12 +58,13 @@ pub view AmendForm(what: Amendment, id: Id, day: Day) {
       <Ticks legend="Recorded for {dates.show(day)}" offers={edit @offers} is_own={true}/>
       <Ticks legend="Other changes that day, to take along" offers={edit @offers} is_own={false}/>
       if what is :move { <DayField label="New date" date={edit @date}/> }
+      if what is :end { <DayField label="Change back on" date={edit @date}/> }
       if not @losses.is_empty() { <p class="reach">{@losses.join(" ")}</p> }
       <Problem text={@problem}/>
       <footer>
         <button type="button" on.click={forms.close()}>"Cancel"</button>
         <button
-          class={if what is :move { "primary" } else { "danger" }}
+          class={if what is :remove { "danger" } else { "primary" }}
           disabled={@starts.is_empty() and @ends.is_empty()}
         >
           {what.verb}

@@ -1,9 +1,9 @@
-import test_tabs { css }
+import test_tabs { BrowserTab, css, role }
 import ../helpers {
-  amend, cells, day, fill, history_shown, office_history, open_record, open_with, problem_shown,
-  row_names,
+  amend, cells, day, enter, fill, fill_in, history_shown, office_history, open_di, open_record,
+  open_with, pick, places, problem_shown, row_names, show_day,
 }
-import ../rules/fixtures { change, clerk, cy, di, head, lead }
+import ../rules/fixtures { change, clerk, cy, di, head, lead, temporary }
 
 with test_tabs
 
@@ -97,4 +97,73 @@ test "a name and a note are corrected where they were entered" {
   tab.type("Note", "Came by bike.")
   tab.click("Save")
   expect tab.texts(css(".note")) == ["Came by bike."]
+}
+
+fn end_on(tab: BrowserTab, date: Str) {
+  fill(tab, "Change back on", "2027-{date}")
+  tab.click("Save")
+}
+
+test "a lasting change that's given an end keeps its note, and becomes an ordinary temporary one" {
+  tab = open_di()
+  fill_in(tab, "Location", "Paris", "06-01")
+  tab.type("Note", "Audit")
+  tab.click("Save")
+  enter(tab, "Location", "Rome", "09-01")
+  amend(tab, "Jun 1, 2027", "Give it an end")
+  end_on(tab, "06-01")
+  expect problem_shown(tab) == "A temporary change has to end after it starts, on Jun 1, 2027."
+  end_on(tab, "07-01")
+  expect places(tab, ["06-30", "07-01", "09-01"]) == ["Paris", "Oslo", "Rome"]
+  expect tab.texts(css(".history .note")) == ["Audit"]
+  enter(tab, "Location", "Leeds", "05-01")
+  expect places(tab, ["07-01"]) == ["Leeds"]
+}
+
+test "a promotion can't be given an end once the old position has been filled" {
+  tab = open_di()
+  enter(tab, "Position", "Lead", "06-01")
+  show_day(tab, "2027-06-15")
+  tab.click("Add")
+  tab.click("New person")
+  fill(tab, "Name", "Eve")
+  pick(tab, "Position", "Clerk")
+  tab.click("Save")
+  tab.visit("/?view=people&open={di}")
+  before = tab.stored(:unsent, "directory")
+  amend(tab, "Jun 1, 2027", "Give it an end")
+  end_on(tab, "07-01")
+  expect problem_shown(tab) == "Di and Eve would both be Clerk on Jul 1, 2027."
+  expect tab.stored(:unsent, "directory") == before
+}
+
+test "of a day's changes, only those that are ticked get the end, and a swap gets it as a whole" {
+  tab = open_di()
+  fill_in(tab, "Position", "Head", "06-01")
+  tab.click("They swap, and Bo becomes Clerk")
+  fill(tab, "Location", "Paris")
+  tab.click("Save")
+  amend(tab, "Jun 1, 2027", "Give it an end")
+  expect tab.is_disabled("Save")
+  tab.click("Di: Becomes Head")
+  end_on(tab, "07-01")
+  expect problem_shown(tab) == "Di and Bo would both be Clerk on Jul 1, 2027."
+  tab.click("Bo: Becomes Clerk")
+  tab.click("Save")
+  expect places(tab, ["07-01"]) == ["Paris"] and cells(tab, 2) == ["Chief", "Head", "Clerk"]
+  tab.click("Undo")
+  expect cells(tab, 2) == ["Chief", "Clerk", "Head"]
+}
+
+test "an end is offered for a lasting change, and not for a start, a status or a temporary change" {
+  var staff = office_history()
+  staff.record(change(day("2026-11-01"), di, :status, :ended))
+  staff.record(change(day("2026-12-01"), di, :status, :active))
+  staff.record(temporary(day("2027-01-01"), day("2027-02-01"), di, :phone, :text("101")))
+  tab = open_with(staff, "/?view=people&open={di}")
+  for date in tab.texts(css(".when .link")) {
+    tab.click("Amend the change of {date}")
+    expect tab.texts(role(:menuitem)).has("Give it an end") == (date == "Oct 1, 2026")
+    tab.press("escape")
+  }
 }

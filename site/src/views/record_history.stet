@@ -6,7 +6,7 @@ import ../editing/draft { Draft }
 import ../reports/dates
 import ../reports/history { Event, events_of }
 import ../reports/standing { tenures_of }
-import ../rules/schema { Day, Id }
+import ../rules/schema { Id }
 import ../state/calendar
 import ../state/forms
 import ../state/store
@@ -31,7 +31,7 @@ view EventItem(step: Event) {
     <div class="when">
       <DayButton day={step.day}/>
       if step.day > calendar.today { <span class="badge">"planned"</span> }
-      <EventMenu id={step.id} day={step.day}/>
+      <EventMenu step={step}/>
     </div>
     for index, line in step.lines key index {
       <p class="what">{line.text}</p>
@@ -41,7 +41,8 @@ view EventItem(step: Event) {
   </li>
 }
 
-view EventMenu(id: Id, day: Day) {
+view EventMenu(step: Event) {
+  (id, day) = (step.id, step.day)
   kind = store.ledger.kind(id) else return
 
   <Menu class="icon ghost small amend" aria-label="Amend the change of {dates.show(day)}">
@@ -49,7 +50,7 @@ view EventMenu(id: Id, day: Day) {
     <MenuItem on.click={forms.show(:change(Draft { kind, intent: :correct(id) }, day))}>
       "Correct the details"
     </MenuItem>
-    for what in Amendment.all {
+    for what in Amendment.all if step.lines.any(line => what.suits(store.ledger, line)) {
       <MenuItem on.click={forms.show(:amend(what, id, day))}>{what.title}</MenuItem>
     }
   </Menu>

@@ -1,31 +1,12 @@
 // Temporary changes, from the form to the history. "The stay" is Di in Paris for June 2027.
 import test_tabs { BrowserTab, css }
 import ../helpers {
-  amend, begin_change, cells, day, facts_shown, fill, history_shown, open_with, pick, problem_shown,
-  show_day,
+  amend, cells, enter, facts_shown, fill, fill_in, history_shown, open_di, pick, places,
+  problem_shown, show_day, shown_on,
 }
-import ../rules/fixtures { change, clerk, cy, di, lead, small_office }
+import ../rules/fixtures { clerk, di, lead }
 
 with test_tabs
-
-// Chief (Ada) ← Head (Bo) ← Lead (vacant) ← Clerk (Di, in Oslo)
-fn open_di() -> BrowserTab {
-  var staff = small_office(day: day("2026-01-01"))
-  staff.record(change(day("2026-01-01"), di, :location, :text("Oslo")))
-  staff.record(change(day("2026-01-02"), cy, :status, :ended))
-  open_with(staff, "/?view=people&open={di}")
-}
-
-fn fill_in(tab: BrowserTab, label: Str, value: Str, from: Str, back: Str? = none) {
-  begin_change(tab, "2027-{from}")
-  if label is "Position" | "Reports to" { pick(tab, label, value) } else { fill(tab, label, value) }
-  if back is some(date) { tab.type("If it's temporary, change back on", "2027-{date}") }
-}
-
-fn enter(tab: BrowserTab, label: Str, value: Str, from: Str, back: Str? = none) {
-  fill_in(tab, label, value, from, back: back)
-  tab.click("Save")
-}
 
 fn enter_the_stay(tab: BrowserTab) { enter(tab, "Location", "Paris", "06-01", back: "07-01") }
 
@@ -39,19 +20,6 @@ fn move(tab: BrowserTab, date: Str, to: Str) {
   fill(tab, "New date", "2027-{to}")
   tab.click("Move")
 }
-
-// Returns what the side pane shows for one field on each of these dates.
-fn shown_on(tab: BrowserTab, label: Str, dates: [Str]) -> List<Text> {
-  var values = List<Text>()
-  for date in dates {
-    show_day(tab, "2027-{date}")
-    for fact in facts_shown(tab) { values.push(fact.strip_prefix("{label}: ") else continue) }
-  }
-
-  values
-}
-
-fn places(tab: BrowserTab, dates: [Str]) -> List<Text> { shown_on(tab, "Location", dates) }
 
 fn restore_a_backup(tab: BrowserTab) {
   tab.click("Your data")
