@@ -167,3 +167,10 @@ test "an end is offered for a lasting change, and not for a start, a status or a
     tab.press("escape")
   }
 }
+
+test "a move to the same date keeps the dialog open, which says so" {
+  tab = open_record(di)
+  amend(tab, "Oct 1, 2026", "Move to another date")
+  tab.click("Move")
+  expect problem_shown(tab) == "That's on Oct 1, 2026 already. Choose another date."
+}

@@ -1,7 +1,7 @@
 import test_tabs { css }
 import ../helpers {
-  begin_change, cells, day, row_names, facts_shown, fill, history_shown, office_history,
-  open_record, open_with, pick, problem_shown, show_day,
+  begin_change, cells, day, enter, row_names, facts_shown, fill, fill_in, history_shown,
+  office_history, open_di, open_record, open_with, pick, problem_shown, show_day,
 }
 import ../rules/directory { Change }
 import ../rules/fixtures { bo, change, cy, di, head, lead, small_office, temporary }
@@ -289,4 +289,24 @@ test "the form for a leaving opens on the first day there is, which a backup can
   fill(tab, "Takes effect", "2027-03-01")
   tab.click("Save")
   expect history_shown(tab) == ["Leaves", "Joins as Clerk"]
+}
+
+test "a value that's already in force keeps the form open, which says so" {
+  tab = open_di()
+  enter(tab, "Location", "Oslo", "06-01")
+  expect problem_shown(tab) == "There's nothing to record. Di is already in Oslo on Jun 1, 2027."
+  tab.click("Cancel")
+  expect tab.is_disabled("Undo")
+}
+
+test "an end for a change that's already there keeps the form open, which points to the pencil" {
+  tab = open_di()
+  enter(tab, "Location", "Paris", "06-01")
+  before = tab.stored(:unsent, "directory")
+  fill_in(tab, "Location", "Paris", "06-01", back: "07-01")
+  if each(false, true) { tab.type("Note", "Only for a month") }
+  tab.click("Save")
+  expect problem_shown(tab).contains("Di is already in Paris on Jun 1, 2027.")
+  expect problem_shown(tab).ends_with("use the pencil beside it in the history.")
+  expect tab.stored(:unsent, "directory") == before
 }
