@@ -3,7 +3,7 @@ import ../reports/dates
 import ../reports/history { note_on }
 import ../reports/names { label_of, name_of, value_text }
 import ../rules/conflicts { Clash, position_held }
-import ../rules/directory { Change, Refusal }
+import ../rules/directory { Change, Refusal, is_recorded }
 import ../rules/ledger { Ledger, Spot }
 import ../rules/schema { Day, Id, Value }
 import ../rules/timeline { Entry, Timeline, stop_of }
@@ -119,6 +119,15 @@ fn quoted(ledger: Ledger, value: Value, day: Day) -> Text {
 pub fn problem_with(form: Draft, ledger: Ledger, day: Day) -> Text? {
   claim if ledger.is_well_formed() and form.to_change(ledger, day) returns made {
     (result is none) == (is_timely(form, ledger, day) and is_complete(form, made, ledger, day))
+  }
+
+  // Saving a form that has no problem always alters the history.
+  claim if result is none and form.to_change(ledger, day) returns made {
+    every after: Ledger {
+      if is_recorded(ledger, made, after) {
+        any spot: Spot { after.entry(spot) != ledger.entry(spot) }
+      }
+    }
   }
 
   if form.intent is not :add and timing_problem(form, ledger, day) is some(problem) {

@@ -217,6 +217,28 @@ test "once a temporary change is over, it's as if it had never been entered" (
   }
 }
 
+test "a form is saved just if that records something, and the end that was typed" (
+  number: u8,
+  before: List<Step>,
+  choice: Choice?,
+  length: Length?,
+  has_note: Bool,
+) {
+  subject = subject_for(number)
+  saved = after_steps(subject, before)
+  for start in 1..=6 {
+    back_on = length.map(it => Day(start + it))
+    var staff = copy saved
+    var form = Draft { kind: subject.kind, intent: :change(subject.id), back_on }
+    if choice is some(chosen) { form.entered[subject.field] = subject.value(chosen) }
+    if has_note { form.note = "Audit" }
+    staff.record(form.to_change(staff.ledger, start)) catch _ { continue }
+    has_end =
+      back_on is none or staff.ledger.starting(subject.id, subject.field, start)?.until == back_on
+    expect (advice.problem_with(form, saved.ledger, start) is none) == (staff != saved and has_end)
+  }
+}
+
 test "the form names every value that saving it would erase" (before: List<Step>, length: Length?) {
   saved = after_steps(Subject { kind: :person, id: di, field: :location }, before)
   for start in 1..=6 {
