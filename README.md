@@ -18,6 +18,7 @@ The first visit shows a sample company. **Start your own** clears it.
   today, and `/` finds anyone, even if they've left.
 - **Record a change** from any record's pane, with a date in the past or the future. The form says
   what each value replaces and how long it will last. It can change back on a date that you give.
+  If Save would record nothing, or give that date to no value, the form stays open and says why.
   In the outline, dragging a position onto another fills in the form.
 - **Mend the history** with the pencil beside a change: correct it, move it to another date, give it
   an end, or remove it. Removing a record's start deletes the record. The last 50 edits can be

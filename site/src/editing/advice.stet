@@ -1,11 +1,11 @@
 // What the forms say: how a change will fit among the others, and why one can't be made.
 import ../reports/dates
 import ../reports/history { note_on }
-import ../reports/names { label_of, name_of, value_text }
+import ../reports/names { field_text, label_of, name_of, value_text }
 import ../rules/conflicts { Clash, position_held }
 import ../rules/directory { Change, Refusal, is_recorded }
 import ../rules/ledger { Ledger, Spot }
-import ../rules/schema { Day, Id, Value }
+import ../rules/schema { Day, Field, Id, Kind, Value }
 import ../rules/timeline { Entry, Timeline, stop_of }
 import ./draft { Draft }
 
@@ -147,8 +147,8 @@ pub fn problem_with(form: Draft, ledger: Ledger, day: Day) -> Text? {
   }
 
   change = form.to_change(ledger, day)
-  if change.values.is_empty() and not change.note.is_empty() {
-    return "A note needs a change to go with it."
+  if not has_news(form, change, ledger) or drops_its_end(form, change) {
+    return why_not_recorded(form, change, ledger)
   }
 
   other = try form.displaced(ledger, day)
@@ -161,11 +161,73 @@ spec fn is_complete(form: Draft, change: Change, ledger: Ledger, day: Day) -> Bo
   name is not :blank
     and day < stop_of(form.back_on)
     and form.searches.is_empty()
-    and (change.note.is_empty() or not change.values.is_empty())
+    and (any (id, field), _ in change.values { is_new(form, change, ledger, id, field) })
+    and if form.intent is :change(_) and form.back_on is some(back) {
+      any _, end in change.ends { end == back }
+    }
     and if form.displaced(ledger, day) is some(other) {
       form.handovers.get(other) is some(handover)
         and (handover is :unassign or position_held(ledger, form.id(ledger), day) is not none)
     }
+}
+
+// Whether a change gives a field another value or end than it has from that day, or a typed note.
+spec fn is_new(form: Draft, change: Change, ledger: Ledger, id: Id, field: Field) -> Bool {
+  kept = ledger.in_force(id, field, change.day) else return true
+  kept.day != change.day
+    or change.values.get((id, field)) != kept.value
+    or change.ends.get((id, field)) != kept.until
+    or (form.note is not none and change.note != kept.note)
+}
+
+// A change enters its day's other values again, to share its note, and that alone is no news.
+fn has_news(form: Draft, change: Change, ledger: Ledger) -> Bool {
+  change.values.any((key, value) => {
+    kept = ledger.starting(key.0, key.1, change.day) else return true
+    kept.value != value
+      or kept.until != change.ends.get(key)
+      or (form.note is not none and kept.note != change.note)
+  })
+}
+
+fn drops_its_end(form: Draft, change: Change) -> Bool {
+  form.intent is :change(_) and form.back_on is some(back) and not change.ends.values().has(back)
+}
+
+fn why_not_recorded(form: Draft, change: Change, ledger: Ledger) -> Text {
+  var said: Text = if has_news(form, change, ledger) {
+    "There's no new value to give that end."
+  } else if change.values.is_empty() and not change.note.is_empty() {
+    "A note needs a change to go with it."
+  } else if form.entered.is_empty() {
+    "Nothing was changed."
+  } else {
+    "There's nothing to record."
+  }
+
+  (id, day) = (form.id(ledger), change.day)
+  for field, _ in form.entered {
+    state = already(form.kind, field, field_text(ledger, id, field, day))
+    said.add(" {name_of(ledger, id, day)} {state} on {dates.show(day)}.")
+  }
+
+  if form.back_on is not none {
+    said.add(" To give a change an end, use the pencil beside it in the history.")
+  }
+
+  said
+}
+
+fn already(kind: Kind, field: Field, value: Str) -> Text {
+  label = label_of(kind, field).lower_ascii()
+  match field {
+    :reports_to if value.is_empty() => "already reports to no position"
+    _ if value.is_empty() => "already has no {label}"
+    :position => "is already {value}"
+    :department | :location => "is already in {value}"
+    :reports_to => "already reports to {value}"
+    else => "already has the {label} “{value}”"
+  }
 }
 
 spec fn is_timely(form: Draft, ledger: Ledger, day: Day) -> Bool {

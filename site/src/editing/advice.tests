@@ -48,7 +48,9 @@ fn allowed_days(intent: Intent) -> List<Day> {
   var staff = small_office()
   staff.record(change(10, cy, :status, :ended))
   days: List<Day> = [-5, 0, 5, 10, 15]
-  days.filter(day => problem_with(Draft { kind: :person, intent }, staff.ledger, day) is none)
+  var form = Draft { kind: :person, intent }
+  if intent is :change(_) | :correct(_) { form.entered[:phone] = :text("101") }
+  days.filter(day => problem_with(form, staff.ledger, day) is none)
 }
 
 test "nobody leaves twice, rejoins while they're here, or changes while they're away" {
@@ -60,6 +62,17 @@ test "nobody leaves twice, rejoins while they're here, or changes while they're 
 test "a note with no change isn't silently dropped" {
   form = Draft { kind: :person, intent: :change(cy), note: "On leave" }
   expect problem_with(form, small_office().ledger, 5) == "A note needs a change to go with it."
+}
+
+test "each value that's already in force is named" {
+  entered: List<(Field, Value)> = [
+    (:name, :text(" Di")),
+    (:position, :link(clerk)),
+    (:phone, :text("")),
+  ]
+  form = Draft { kind: :person, intent: :change(di), entered: Map.of_pairs(entered) }
+  expect (problem_with(form, small_office().ledger, 0) else "").replace(" on Jan 1, 1970", "")
+    == "There's nothing to record. Di already has the name “Di”. Di is already Clerk. Di already has no phone."
 }
 
 test "the form names just the days on which someone who's here is seen to lose or regain a value" (

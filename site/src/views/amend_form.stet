@@ -34,6 +34,11 @@ pub view AmendForm(what: Amendment, id: Id, day: Day) {
   }
 
   fn save() {
+    if what is :move and @target == day {
+      @problem = "That's on {dates.show(day)} already. Choose another date."
+      return
+    }
+
     match what {
       :move | :end => store.move(@starts, @ends, @target)
       :remove => store.erase(@starts, @ends)

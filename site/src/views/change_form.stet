@@ -32,14 +32,13 @@ pub view ChangeForm(start: Draft, first_day: Day) {
   fn save() {
     @problem = advice.problem_with(@entries, store.ledger, @day)
     if @problem is not none { return }
-    (id, before) = (@entries.id(store.ledger), copy store.staff)
+    id = @entries.id(store.ledger)
     store.record(@entries.to_change(store.ledger, @day)) catch refusal {
       @problem = advice.explain(refusal, store.ledger)
       return
     }
 
     forms.close()
-    if store.staff == before { return toasts.show("Nothing was changed.") }
     toasts.show("Recorded. Showing {dates.show(@day)}.", kind: :success)
     calendar.go_to(@day)
     if place.open != id { router.push(place.record_link(id)) }
@@ -127,6 +126,8 @@ view FieldRow(edit entries: Draft, field: Field, day: Day) {
       <small class="reach">
         {advice.reach_of(store.ledger, @spot, fresh, is_return: @entries.intent is :restore(_))}
       </small>
+    } else if @entries.back_on is not none and @entries.entered.has(field) {
+      <small class="unchanged">"Already in force, so it isn't recorded again with that end."</small>
     }
   </label>
 }

@@ -140,7 +140,7 @@ test "Escape asks before it throws away what was typed" {
   tab.click("Record a change")
   expect tab.value("Phone") == ""
   tab.click("Save")
-  expect tab.is_visible("Nothing was changed.")
+  expect problem_shown(tab) == "Nothing was changed."
 }
 
 test "a department, a position and a person are added ahead of time" {
@@ -309,4 +309,13 @@ test "an end for a change that's already there keeps the form open, which points
   expect problem_shown(tab).contains("Di is already in Paris on Jun 1, 2027.")
   expect problem_shown(tab).ends_with("use the pencil beside it in the history.")
   expect tab.stored(:unsent, "directory") == before
+}
+
+test "beside a new value, one that's already in force is said to get no end" {
+  tab = open_di()
+  fill_in(tab, "Location", "Oslo", "06-01", back: "07-01")
+  fill(tab, "Phone", "101")
+  expect tab.texts(css(".unchanged")) == ["Already in force, so it isn't recorded again with that end."]
+  tab.click("Save")
+  expect history_shown(tab)[1..] == ["Phone: 101 (temporary, until Jul 1, 2027)", "Joins as Clerk"]
 }
