@@ -50,6 +50,17 @@ change's end is part of it, and has no value or note of its own.
 - **Directories and backups from before ends were saved read as they did.** A temporary change in
   one stays two ordinary changes. To tie them together, remove both and enter it again.
 
+## Two tabs
+
+- When another tab replaces the whole directory, by restoring, clearing, loading the sample, or
+  undoing or redoing one of those, an open form closes, saves nothing and says why. So does a form
+  whose own record another tab deletes or undoes.
+- Other edits leave a form open, with what was typed and ticked. If a record that was chosen in it
+  has gone, you're asked to choose again.
+- To tell these apart, the browser keeps a random mark for the directory and one for each record
+  that's added. Backups don't have them. A tab that's still running an older version of the page
+  doesn't write them, so reload every tab after an update.
+
 ## The rules, and what's proved
 
 1. **There's no reporting loop on any date.** It's proved that no directory has a loop of positions

@@ -65,6 +65,14 @@ fn offers_of(
   })
 }
 
+// Returns the offers, with each that was made before ticked as it was then.
+pub fn with_ticks(offers: [Offer], earlier: [Offer]) -> List<Offer> {
+  offers.map(offer => {
+    same = earlier.find_where(it => it.spots == offer.spots and it.part == offer.part)
+    Offer { ..offer, is_ticked: same.map(at => earlier[at].is_ticked) else offer.is_ticked }
+  })
+}
+
 pub fn ticked_starts(offers: [Offer]) -> List<Spot> {
   claim every spot: Spot {
     result.has(spot) == offers.any(

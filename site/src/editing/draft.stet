@@ -27,12 +27,15 @@ pub data Draft {
   handovers: Map<Id, Handover> = Map(),
 }
 
-pub fn Draft.id(self, ledger: Ledger) -> Id {
+// Returns the record that the form is for, unless that's a new one.
+pub fn Draft.subject(self) -> Id? {
   match @intent {
-    :add => ledger.records.size
+    :add => none
     :change(id) | :correct(id) | :end(id) | :restore(id) => id
   }
 }
+
+pub fn Draft.id(self, ledger: Ledger) -> Id { @subject() else ledger.records.size }
 
 pub fn Draft.status(self) -> Value? {
   match @intent {
@@ -50,6 +53,17 @@ pub fn Draft.search(edit self, field: Field, words: Str) {
 pub fn Draft.pick(edit self, field: Field, target: Id?) {
   @searches.swap_remove(field)
   @entered[field] = target.map(id => Value.link(id)) else :blank
+}
+
+// A record that has gone can't stay chosen, since its number may pass to another. Its name is left
+// in the picker, as words that no choice has followed.
+pub fn Draft.forget(edit self, id: Id, name: Str) {
+  @handovers.swap_remove(id)
+  for field in Field.all {
+    if @entered.get(field) != Value.link(id) { continue }
+    @entered.swap_remove(field)
+    if not @searches.has(field) { @searches[field] = name }
+  }
 }
 
 pub fn Draft.shown(self, ledger: Ledger, field: Field, day: Day) -> Value {

@@ -1,19 +1,49 @@
 // The form that's open, if any.
+import widgets/toasts
 import ../editing/amendment { Amendment }
 import ../editing/draft { Draft, Intent }
+import ../editing/version { Version }
 import ../rules/schema { Day, Id, Kind }
 import ./calendar
+import ./store
 
 pub type Form = change(start: Draft, day: Day) | amend(what: Amendment, id: Id, day: Day) | find
 
-pub var open: Form? = none
+data Opened { form: Form, seen: Version }
+
+var opened: Opened? = none
+
+live loss = loss_of(@opened, store.current)
+
+// A form is never drawn once what it was opened for has gone, so it can't be saved to another.
+pub live open = if @loss is none { @opened?.form } else { none }
+
+fn loss_of(last: Opened?, now: Version) -> Text? {
+  Opened { form, seen } = try last
+  id = match form {
+    :change(start, _) => start.subject()
+    :amend(_, amended, _) => some(amended)
+    :find => return none
+  }
+
+  if now.replaces(seen) { return "replaced the whole directory" }
+  if now.keeps(try id, seen) { none } else { "removed its record" }
+}
+
+task close_a_lost_form {
+  restart on @loss
+
+  said = "The form was closed and nothing was saved, since another tab {@loss else return}."
+  toasts.show(said, kind: :warning, duration: 0s)
+  close()
+}
 
 pub fn show(form: Form) {
   calendar.pause()
-  @open = form
+  @opened = Opened { form, seen: store.current }
 }
 
 // A change takes effect on the day that's shown, unless another is entered.
 pub fn begin(kind: Kind, intent: Intent) { show(:change(Draft { kind, intent }, calendar.day)) }
 
-pub fn close() { @open = none }
+pub fn close() { @opened = none }

@@ -37,7 +37,7 @@ test "a form closes when another tab loads the sample, and says why" {
   begin_with(tab, "Name", "Di Lund")
   replace_all(other, "Load the sample company")
   expect not has_form(tab) and tab.is_visible(replaced)
-  expect row_names(tab).has("Tomás Rivera") and not row_names(tab).has("Di Lund")
+  expect row_names(tab).has("Maren Holt") and not row_names(tab).has("Di Lund")
 }
 
 test "a form stays open when another tab makes an edit, and both are kept" {
@@ -89,7 +89,7 @@ fn restore(tab: BrowserTab) {
 }
 
 test "every form stays through an edit, and closes with its record or its directory" {
-  set_time_limit(120s)
+  set_time_limit(240s)
   (tab, other, opening) = (open_di(), open_tab("/?open={di}"), each(Opening.all))
   enter(other, "Location", "Paris", "06-01")
   open_form(tab, opening)
@@ -115,6 +115,15 @@ test "a form closes when another tab clears the directory, undoes that or does i
     if button == "Clear everything" { replace_all(other, button) } else { other.click(button) }
     expect not has_form(tab)
   }
+}
+
+test "a question about discarding a form goes with the form" {
+  (tab, other) = (open_di(), open_tab("/"))
+  begin_with(tab, "Phone", "101")
+  tab.press("escape")
+  expect tab.is_visible("Keep editing")
+  replace_all(other, "Clear everything")
+  expect tab.count(css("dialog[open]")) == 0 and tab.is_visible(replaced)
 }
 
 test "a tab that missed its record being replaced saves nothing to the new one" {

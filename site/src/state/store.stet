@@ -1,6 +1,8 @@
 // The directory, which is saved in the browser.
+import page
 import storage
 import extra/undo { History }
+import ../editing/version { Marks, Version }
 import ../reports/dates
 import ../reports/history
 import ../reports/ruler
@@ -13,14 +15,15 @@ var opened_on = dates.local_day()
 
 live slot = storage.slot(
   "directory",
-  sample.company(@opened_on),
+  Version { staff: sample.company(@opened_on), marks: Marks { edition: "sample" } },
   area: :unsent,
   on.outside_change: @steps.clear(),
 )
 
-var steps = History<Directory>.new(max_steps: 50)
+var steps = History<Version>.new(max_steps: 50)
 
-pub live staff = @slot.value
+pub live current = @slot.value
+pub live staff = @current.staff
 pub live ledger = @staff.ledger
 pub live is_sample = @slot.found is none
 pub live is_unreadable = @slot.is_unreadable
@@ -32,43 +35,48 @@ pub live change_days = ruler.change_days(@ledger)
 // Each of these fails with a Refusal, and then changes nothing.
 
 pub fn record(change: Change) {
-  var next = copy @staff
+  var next = copy @staff, marks = copy @current.marks
   next.record(change)
-  commit(next)
+  if change.adds is not none { marks.stamps[@staff.next_id()] = page.uuid() }
+  commit(Version { staff: next, marks })
 }
 
 pub fn move(spots: [Spot], ends: [Spot], day: Day) {
   var next = copy @staff
   next.move(spots, day, ends: ends)
-  commit(next)
+  commit(Version { staff: next, marks: @current.marks })
 }
 
 pub fn erase(spots: [Spot], ends: [Spot]) {
   var next = copy @staff
   next.erase(spots, ends: ends)
-  commit(next)
+  commit(Version { staff: next, marks: @current.marks })
 }
 
 pub fn step_back() {
-  var earlier = copy @staff
+  var earlier = copy @current
   if @steps.undo(edit earlier) { save(earlier) }
 }
 
 pub fn step_forward() {
-  var later = copy @staff
+  var later = copy @current
   if @steps.redo(edit later) { save(later) }
 }
 
 // Puts another directory in the place of this one, as a step that can be undone.
-pub fn commit(next: Directory) {
-  before = copy @staff
+pub fn replace_with(next: Directory) {
+  commit(Version { staff: next, marks: Marks { edition: page.uuid() } })
+}
+
+fn commit(next: Version) {
+  before = copy @current
   save(next)
-  if next != before { @steps.record(before) }
+  if next.staff != before.staff { @steps.record(before) }
 }
 
 // An edit is worked out from what this tab shows, so it mustn't be saved over another tab's.
-fn save(next: Directory) {
-  seen = copy @staff
+fn save(next: Version) {
+  seen = copy @current
   @slot.change(saved => {
     if saved != seen { fail Refusal.misfit }
     saved = copy next

@@ -3,7 +3,7 @@ import time
 import widgets/dialog
 import widgets/toasts
 import ../editing/advice
-import ../editing/amendment { Amendment, Offer, offers_for, ticked_ends, ticked_starts }
+import ../editing/amendment { Amendment, Offer, offers_for, ticked_ends, ticked_starts, with_ticks }
 import ../reports/dates
 import ../rules/schema { Day, Id }
 import ../state/forms
@@ -24,7 +24,7 @@ pub view AmendForm(what: Amendment, id: Id, day: Day) {
   task follow_other_tabs {
     restart on @offered
 
-    @offers = @offered
+    @offers = with_ticks(@offered, @offers)
   }
 
   task forget_the_problem {

@@ -21,7 +21,20 @@ pub view ChangeForm(start: Draft, first_day: Day) {
   var entries = start
   var date: time.Date? = dates.date_of(first_day)
   var problem: Text? = none
+  var is_dismissing = false
+  var seen = store.current
   live day = dates.entered(@date) else first_day
+
+  task follow_other_tabs {
+    restart on store.current
+
+    before = @seen.staff.ledger
+    for id in 0..before.records.size {
+      if not store.current.keeps(id, @seen) { @entries.forget(id, name_of(before, id, @day)) }
+    }
+
+    @seen = store.current
+  }
 
   task forget_the_problem {
     restart on @entries, @date
@@ -44,9 +57,10 @@ pub view ChangeForm(start: Draft, first_day: Day) {
     if place.open != id { router.push(place.record_link(id)) }
   }
 
-  // Escape and a click outside are easy to do by accident.
-  action dismiss() {
-    skip if running
+  // Escape and a click outside are easy to do by accident. As this is a task, its question goes if
+  // another tab closes the form.
+  task dismiss {
+    run while @is_dismissing
 
     if @entries == start
         or await dialog.confirm(
@@ -56,9 +70,11 @@ pub view ChangeForm(start: Draft, first_day: Day) {
         ) {
       forms.close()
     }
+
+    @is_dismissing = false
   }
 
-  <dialog.Dialog aria-labelledby="form-title" class="editor" on.close={dismiss()}>
+  <dialog.Dialog aria-labelledby="form-title" class="editor" on.close={@is_dismissing = true}>
     <form on.submit={save()}>
       <h2 id="form-title">{advice.title_of(start, store.ledger, first_day)}</h2>
       <DayField label="Takes effect" date={edit @date} is_fixed={start.intent is :correct(_)}/>

@@ -315,7 +315,8 @@ test "beside a new value, one that's already in force is said to get no end" {
   tab = open_di()
   fill_in(tab, "Location", "Oslo", "06-01", back: "07-01")
   fill(tab, "Phone", "101")
-  expect tab.texts(css(".unchanged")) == ["Already in force, so it isn't recorded again with that end."]
+  expect tab.texts(css(".unchanged"))
+    == ["Already in force, so it isn't recorded again with that end."]
   tab.click("Save")
   expect history_shown(tab)[1..] == ["Phone: 101 (temporary, until Jul 1, 2027)", "Joins as Clerk"]
 }

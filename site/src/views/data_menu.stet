@@ -81,7 +81,7 @@ action replace_all(staff: Directory, what: Text) {
     return
   }
 
-  store.commit(staff) catch refusal {
+  store.replace_with(staff) catch refusal {
     return toasts.show(explain(refusal, store.ledger), kind: :error)
   }
 
