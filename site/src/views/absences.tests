@@ -1,0 +1,55 @@
+// A leaving or a closing that's entered together with its return.
+import test_tabs { BrowserTab, css }
+import ../helpers { cells, fill, history_shown, open_di, problem_shown, row_names, show_day }
+import ../rules/fixtures { bo }
+
+with test_tabs
+
+// Opens the pane of Bo, who leaves on Sep 1, 2027.
+fn open_bo() -> BrowserTab {
+  tab = open_di()
+  tab.visit("/?view=people&open={bo}")
+  tab.click("Record leaving")
+  fill(tab, "Takes effect", "2027-09-01")
+  tab.click("Save")
+  tab.click("Today")
+  tab
+}
+
+fn save_absence(tab: BrowserTab, from: Str, back: Str) {
+  fill(tab, "Takes effect", from)
+  tab.type("If they come back, return on", back)
+  tab.click("Save")
+}
+
+test "a past absence is fitted in before a later leaving, and one Undo takes it back" {
+  tab = open_bo()
+  before = tab.stored(:unsent, "directory")
+  tab.click("Record leaving")
+  save_absence(tab, "2026-05-01", "2026-08-01")
+  expect history_shown(tab) == ["Leaves", "Rejoins", "Leaves", "Joins as Head"]
+  show_day(tab, "2026-07-31")
+  expect cells(tab, 2) == ["Chief", "Clerk"] and cells(tab, 4) == ["—", "Ada acting"]
+  show_day(tab, "2026-08-01")
+  expect cells(tab, 2) == ["Chief", "Head", "Clerk"] and cells(tab, 4) == ["—", "Ada", "Bo acting"]
+  show_day(tab, "2027-09-01")
+  expect row_names(tab) == ["Ada", "Di"]
+  tab.click("Undo")
+  expect tab.stored(:unsent, "directory") == before
+}
+
+test "a return has to come after its leaving, and before the next change of status" {
+  tab = open_bo()
+  tab.click("Record leaving")
+  save_absence(tab, "2027-08-01", "2027-08-01")
+  expect problem_shown(tab) == "The return has to be after the leaving."
+  for back in ["2027-09-01", "2027-10-01", ""] {
+    save_absence(tab, "2027-08-01", back)
+    expect problem_shown(tab)
+      == "Bo already has a change of status on Sep 1, 2027. Move or remove that one in the history."
+  }
+
+  save_absence(tab, "2027-08-01", "2027-08-31")
+  expect tab.texts(css(".when .link"))
+    == ["Sep 1, 2027", "Aug 31, 2027", "Aug 1, 2027", "Jan 1, 2026"]
+}
