@@ -117,6 +117,21 @@ test "the form for a leaving names the day of a return that's already recorded" 
   }
 }
 
+test "an absence fits wherever someone is here, and her status has no change on any of its days" (
+  career: Career,
+) {
+  ledger = with_career(career).ledger
+  changed = [Int(0)] + career.filter(it => it.1 is :leave | :rejoin).map(it => Int(it.0))
+  for from in career_days() {
+    for back in career_days() {
+      form = Draft { kind: :person, intent: :end(di), back_on: back }
+      fits =
+        ledger.is_active(di, from) and from < back and not changed.any(it => from <= it <= back)
+      expect (problem_with(form, ledger, from) is none) == fits
+    }
+  }
+}
+
 test "a record's history and its forms can be worded on any day" (drawn: Day) {
   day: Day = each(drawn, schema.first_day, schema.last_day)
   ledger = small_office(day: day).ledger
