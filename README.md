@@ -139,6 +139,10 @@ one of two saves in the same few milliseconds can be lost.
   cancel later plans, which stay in the history, marked as having no effect. After a return they do
   take effect, and the history says from when. A leaving or a return that only repeats the status,
   because the one before it was moved or removed, is marked as having no effect too.
+- A leaving or a closing can be entered with the date of its return, as one edit. The return has to
+  be later, and the record has to exist on the first date, with no change of status from then to the
+  second, both included. Afterward they're an ordinary leaving and return, and the note is the
+  leaving's.
 - In a correction, a swap hands over the position that's being corrected, and the form names it.
 - Date fields take the years 1900 to 2199, so that a half-typed year isn't taken for a date.
 - The history says when changes take effect. It doesn't keep when they were entered, or by whom.

@@ -22,14 +22,24 @@ pub fn title_of(form: Draft, ledger: Ledger, day: Day) -> Text {
   }
 }
 
+// Returns none for a form that takes no second date.
+pub fn back_label(form: Draft) -> Text? {
+  match (form.intent, form.kind) {
+    (:change(_), _) => "If it's temporary, change back on"
+    (:end(_), :person) => "If they come back, return on"
+    (:end(_), _) => "If it's temporary, reopen on"
+    else => none
+  }
+}
+
 // The effective date of an ending is the first day without the record, which is easy to mistake.
-pub fn ending_of(ledger: Ledger, id: Id, day: Day) -> Text {
+pub fn ending_of(ledger: Ledger, id: Id, day: Day, returns_on: Day? = none) -> Text {
   eve = Day.of(day - 1) else return "Choose a later date."
   last = "The last day will be {dates.show(eve)}."
-  if not ledger.days_of(id).any(other => other > day) { return last }
+  if not ledger.days_of(id).any(other => day < other < stop_of(returns_on)) { return last }
   statuses = (ledger.timeline(id, :status) else panic("only a record has changes")).entries
-  back = statuses.first_where(it => it.day > day and it.value is :active)
-  until = back.map(entry => " until {dates.show(entry.day)}") else ""
+  recorded = statuses.first_where(it => it.day > day and it.value is :active)?.day
+  until = (returns_on else recorded).map(back => " until {dates.show(back)}") else ""
   "{last} Later changes stay in the history, but have no effect{until}."
 }
 
@@ -139,7 +149,11 @@ pub fn problem_with(form: Draft, ledger: Ledger, day: Day) -> Text? {
   }
 
   if form.back_on is some(back) and back <= day {
-    return "It can only change back after it takes effect."
+    return match (form.intent, form.kind) {
+      (:end(_), :person) => "The return has to be after the leaving."
+      (:end(_), _) => "The reopening has to be after the closing."
+      else => "It can only change back after it takes effect."
+    }
   }
 
   if form.searches.keys().first() is some(field) {
@@ -235,10 +249,18 @@ spec fn is_timely(form: Draft, ledger: Ledger, day: Day) -> Bool {
     :add => true
     :change(id) => ledger.is_active(id, day)
     :correct(id) => ledger.is_active(id, day) or ledger.days_of(id).has(day)
-    :end(id) => ledger.is_active(id, day) and not has_rival(ledger, id, :ended, day)
+    :end(id) => ledger.is_active(id, day) and match form.back_on {
+      some(back) => not has_status_change(ledger, id, day, back)
+      none => not has_rival(ledger, id, :ended, day)
+    }
     :restore(id) =>
       ledger.value(id, :status, day) is :ended and not has_rival(ledger, id, :active, day)
   }
+}
+
+spec fn has_status_change(ledger: Ledger, id: Id, first: Day, last: Day) -> Bool {
+  line = ledger.timeline(id, :status) else return false
+  any entry in line.entries { first <= entry.day <= last }
 }
 
 // Whether a record's status changes on this very day, or its next change is to this same status.
@@ -254,7 +276,8 @@ fn timing_problem(form: Draft, ledger: Ledger, day: Day) -> Text? {
   id = form.id(ledger)
   name = name_of(ledger, id, day)
   state = if form.kind is :person { "on the staff" } else { "in the organization" }
-  if form.status() is some(status) and rival_status(ledger, id, status, day) is some(other) {
+  if form.status() is some(status)
+      and rival_status(ledger, id, status, day, form.returns_on()) is some(other) {
     return "{name} already has a change of status on {dates.show(other)}. Move or remove that one in the history."
   }
 
@@ -266,9 +289,15 @@ fn timing_problem(form: Draft, ledger: Ledger, day: Day) -> Text? {
   }
 }
 
-// Returns the day of an entry that this status would overwrite, or would only repeat.
-fn rival_status(ledger: Ledger, id: Id, status: Value, day: Day) -> Day? {
-  claim if ledger.is_well_formed() { (result is not none) == has_rival(ledger, id, status, day) }
+// Returns the day of an entry that this status would overwrite, or would only repeat. If it has a
+// return, that's any entry up to then.
+fn rival_status(ledger: Ledger, id: Id, status: Value, day: Day, returns_on: Day?) -> Day? {
+  claim if ledger.is_well_formed() {
+    (result is not none) == match returns_on {
+      some(back) => has_status_change(ledger, id, day, back)
+      none => has_rival(ledger, id, status, day)
+    }
+  }
 
   prove if ledger.is_well_formed() and ledger.timeline(id, :status) is some(line) {
     every it in line.entries {
@@ -278,7 +307,12 @@ fn rival_status(ledger: Ledger, id: Id, status: Value, day: Day) -> Day? {
   }
 
   next = try (try ledger.timeline(id, :status)).entries.first_where(entry => entry.day >= day)
-  if next.day == day or next.value == status { next.day } else { none }
+  is_rival = match returns_on {
+    some(back) => next.day <= back
+    none => next.day == day or next.value == status
+  }
+
+  if is_rival { next.day } else { none }
 }
 
 pub fn explain(refusal: Refusal, ledger: Ledger) -> Text {

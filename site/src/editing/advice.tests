@@ -120,7 +120,8 @@ test "the form for a leaving names the day of a return that's already recorded" 
 test "an absence fits wherever someone is here, and her status has no change on any of its days" (
   career: Career,
 ) {
-  ledger = with_career(career).ledger
+  before = with_career(career)
+  ledger = before.ledger
   changed = [Int(0)] + career.filter(it => it.1 is :leave | :rejoin).map(it => Int(it.0))
   for from in career_days() {
     for back in career_days() {
@@ -128,6 +129,14 @@ test "an absence fits wherever someone is here, and her status has no change on 
       fits =
         ledger.is_active(di, from) and from < back and not changed.any(it => from <= it <= back)
       expect (problem_with(form, ledger, from) is none) == fits
+      if not fits { continue }
+      var staff = copy before
+      staff.record_absence(form.to_change(ledger, from), di, back)
+      for day in career_days() {
+        expect staff.ledger.is_active(di, day)
+          == (ledger.is_active(di, day) and not from <= day < back)
+        expect staff.ledger.in_force(di, :location, day) == ledger.in_force(di, :location, day)
+      }
     }
   }
 }

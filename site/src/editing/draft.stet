@@ -23,7 +23,7 @@ pub data Draft {
   entered: Map<Field, Value> = Map(),
   searches: Map<Field, Text> = Map(),  // Words in a picker that no choice has followed yet.
   note: Text? = none,
-  back_on: Day? = none,  // The day that a temporary change is over.
+  back_on: Day? = none,  // The day that a temporary change or an absence is over.
   handovers: Map<Id, Handover> = Map(),
 }
 
@@ -43,6 +43,11 @@ pub fn Draft.status(self) -> Value? {
     :end(_) => :ended
     :change(_) | :correct(_) => none
   }
+}
+
+// Returns the day of the return that goes with a leaving, if one was typed.
+pub fn Draft.returns_on(self) -> Day? {
+  if @intent is :end(_) { @back_on } else { none }
 }
 
 // Emptying a picker is a way to choose none.

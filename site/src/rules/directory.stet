@@ -1,4 +1,4 @@
-// A ledger that's free of conflicts, and the three ways to edit it.
+// A ledger that's free of conflicts, and the ways to edit it.
 import json { Json }
 import ./archive { Archive }
 import ./conflicts { Clash, exists_on, first_clash, is_sound }
@@ -127,11 +127,71 @@ pub fn Directory.record(edit self, change: Change) {
   }
 }
 
+// Enters a leaving and its record's return as one edit. Only the outcome has to keep the rules, so
+// a position can close for a while though it's needed later.
+pub fn Directory.record_absence(edit self, leaving: Change, id: Id, back: Day) {
+  spec before = old @ledger
+  claim terminates
+  claim never panics
+  claim if fails { identical(self, old self) }
+  claim if succeeds { is_absence(before, leaving, id, back, @ledger) }
+
+  // Every change of another day than the leaving's stays as it was entered.
+  claim every spot: Spot {
+    if spot.day != leaving.day and before.entry(spot) is some(entry) { @ledger.entry(spot) == entry }
+  }
+
+  // If the return has a later day to itself, and the outcome would keep the rules, it's accepted.
+  claim succeeds
+    == (id < before.records.size
+      and leaving.day < back
+      and before.entry(Spot { id, field: :status, day: back }) is none
+      and any wanted: Directory { is_absence(before, leaving, id, back, wanted.ledger) })
+
+  claim if fails :clash(found, proposed) {
+    is_absence(before, leaving, id, back, proposed) and exists_on(proposed, found.conflict, found.day)
+  }
+
+  arrival = Spot { id, field: :status, day: back }
+  if id >= @next_id() { fail Refusal.misfit }
+  if back <= leaving.day { fail Refusal.early_end(leaving.day) }
+  if @ledger.entry(arrival) is not none { fail Refusal.day_taken(arrival) }
+  var returned = copy @ledger
+  returned.put(id, :status, Entry { day: back, value: :active })
+  prove every wanted: Ledger {
+    is_absence(before, leaving, id, back, wanted) == is_recorded(returned, leaving, wanted)
+  }
+
+  after = with_change(returned, leaving)
+  prove every wanted: Directory {
+    if is_recorded(returned, leaving, wanted.ledger) { identical(after, wanted.ledger) }
+  } by {
+    ledgers_go_by_entries(after, wanted.ledger)
+  }
+
+  self = Directory.of(after)
+}
+
+pub spec fn is_absence(before: Ledger, leaving: Change, id: Id, back: Day, after: Ledger) -> Bool {
+  is_shaped_by(before, leaving, after) and every spot: Spot {
+    after.entry(spot) == if spot == Spot { id, field: :status, day: back } {
+      some(Entry { day: back, value: :active })
+    } else {
+      entry_after(before, leaving, spot)
+    }
+  }
+}
+
 pub spec fn is_recorded(before: Ledger, change: Change, after: Ledger) -> Bool {
+  is_shaped_by(before, change, after)
+    and every spot: Spot { after.entry(spot) == entry_after(before, change, spot) }
+}
+
+// Whether a change's ends come after its day, and a ledger has the records that it should then.
+spec fn is_shaped_by(before: Ledger, change: Change, after: Ledger) -> Bool {
   (every key, _ in change.values { change.day < stop_of(change.ends.get(key)) })
     and after.records.size == before.records.size + (if change.adds is none { 0 } else { 1 })
-    and (every id: Id { after.kind(id) == kind_after(before, change, id) })
-    and every spot: Spot { after.entry(spot) == entry_after(before, change, spot) }
+    and every id: Id { after.kind(id) == kind_after(before, change, id) }
 }
 
 spec fn kind_after(before: Ledger, change: Change, id: Id) -> Kind? {

@@ -8,7 +8,7 @@ import ../reports/history
 import ../reports/ruler
 import ../rules/directory { Change, Directory, Refusal }
 import ../rules/ledger { Spot }
-import ../rules/schema { Day }
+import ../rules/schema { Day, Id }
 import ../sample
 
 var opened_on = dates.local_day()
@@ -39,6 +39,12 @@ pub fn record(change: Change) {
   next.record(change)
   if change.adds is not none { marks.stamps[@staff.next_id()] = page.uuid() }
   commit(Version { staff: next, marks })
+}
+
+pub fn record_absence(leaving: Change, id: Id, back: Day) {
+  var next = copy @staff
+  next.record_absence(leaving, id, back)
+  commit(Version { staff: next, marks: @current.marks })
 }
 
 pub fn move(spots: [Spot], ends: [Spot], day: Day) {

@@ -45,8 +45,11 @@ pub view ChangeForm(start: Draft, first_day: Day) {
   fn save() {
     @problem = advice.problem_with(@entries, store.ledger, @day)
     if @problem is not none { return }
-    id = @entries.id(store.ledger)
-    store.record(@entries.to_change(store.ledger, @day)) catch refusal {
+    (id, change) = (@entries.id(store.ledger), @entries.to_change(store.ledger, @day))
+    match @entries.returns_on() {
+      some(back) => store.record_absence(change, id, back)
+      none => store.record(change)
+    } catch refusal {
       @problem = advice.explain(refusal, store.ledger)
       return
     }
@@ -90,14 +93,16 @@ pub view ChangeForm(start: Draft, first_day: Day) {
         <small class="reach">{loss}</small>
       }
       if start.intent is :end(id) {
-        <p class="reach">{advice.ending_of(store.ledger, id, @day)}</p>
+        <p class="reach">{advice.ending_of(store.ledger, id, @day, returns_on: @entries.back_on)}</p>
       } else {
         for field in start.kind.fields() {
           <FieldRow entries={edit @entries} field={field} day={@day}/>
           if field is :position { <HandoverChoice entries={edit @entries} day={@day}/> }
         }
       }
-      if start.intent is :change(_) { <BackField back_on={edit @entries.back_on}/> }
+      if advice.back_label(start) is some(label) {
+        <BackField label={label} back_on={edit @entries.back_on}/>
+      }
       <Problem text={@problem}/>
       <footer>
         <button type="button" on.click={forms.close()}>"Cancel"</button>

@@ -27,11 +27,11 @@ pub view DayField(label: Str, edit date: time.Date?, is_fixed: Bool = false) {
   </label>
 }
 
-pub view BackField(edit back_on: Day?) {
+pub view BackField(label: Str, edit back_on: Day?) {
   var date: time.Date? = none
 
   <label>
-    "If it's temporary, change back on"
+    {label}
     <input
       type="date"
       min={dates.earliest}
