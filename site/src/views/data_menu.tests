@@ -1,5 +1,5 @@
-import test_tabs { css, open_tab }
-import ../helpers { open_office, row_names }
+import test_tabs { BrowserTab, css, open_tab }
+import ../helpers { fill, open_office, row_names }
 
 with test_tabs
 
@@ -45,4 +45,44 @@ test "saved data that can't be read is reported, and isn't erased" {
   expect tab.has_text(css(".sample-notice"), "can't be read")
   tab.click("Start your own")
   expect tab.stored(:unsent, "directory.unread") == "damaged"
+}
+
+const rescue = "Download the unreadable data"
+
+fn last_download(tab: BrowserTab) -> Text {
+  file = tab.downloads().last() else panic("nothing was downloaded")
+  file.body.utf8() else panic("it isn't text")
+}
+
+// Returns the unreadable text that "Your data" gives, if it offers one.
+fn rescued(tab: BrowserTab) -> Text? {
+  tab.click("Your data")
+  button = css(".data-menu button", text: rescue)
+  if not tab.is_visible(button) {
+    tab.press("escape")
+    return none
+  }
+
+  tab.click(button)
+  last_download(tab)
+}
+
+test "saved data that can't be read can be downloaded, before and after it's set aside" {
+  tab = open_office()
+  expect rescued(tab) is none
+  tab.store(:unsent, "directory", "damaged")
+  tab.reload()
+  tab.click(css(".sample-notice button", text: rescue))
+  expect last_download(tab) == "damaged"
+
+  tab.click("Start your own")
+  tab.click("Add a department")
+  fill(tab, "Name", "Garden")
+  tab.click("Save")
+  tab.reload()
+  expect rescued(tab) == "damaged"
+  tab.click("Your data")
+  tab.click("Download a backup")
+  expect last_download(tab).starts_with(`{"records":[{"kind":"department",`)
+  expect last_download(tab).ends_with(`{"text":"Garden"},"note":""}]}]}`)
 }
