@@ -1,5 +1,6 @@
 import test_tabs { BrowserTab, css, open_tab }
-import ../helpers { fill, open_office, row_names }
+import ../helpers { fill, open_office, open_record, row_names }
+import ../rules/fixtures { di }
 
 with test_tabs
 
@@ -85,4 +86,43 @@ test "saved data that can't be read can be downloaded, before and after it's set
   tab.click("Download a backup")
   expect last_download(tab).starts_with(`{"records":[{"kind":"department",`)
   expect last_download(tab).ends_with(`{"text":"Garden"},"note":""}]}]}`)
+}
+
+// The texts are odd in different ways, one comes twice, and there are over nine, as "10" < "2".
+test "whatever couldn't be read, the latest is given just as it was saved" {
+  set_time_limit(120s)
+  tab = open_office()
+  texts: List<Text> = [
+    "", " Zoë\r\n\t", "\u{feff}\u{0}🙂", `{"records":[`, `{"records":[{"kind":"robot"}]}`, "", "6",
+    "7", "8", "9", "10", "11",
+  ]
+  for text in texts {
+    tab.store(:unsent, "directory", text)
+    tab.reload()
+    expect rescued(tab) == text
+    tab.click("Start your own")
+    expect rescued(tab) == text
+  }
+
+  tab.reload()
+  expect rescued(tab) == "11"
+}
+
+test "data that's damaged while the page is open is offered in every tab, heard of or not" {
+  (tab, other, is_heard) = (open_record(di), open_tab("/"), each(true, false))
+  tab.store(:unsent, "directory", "damaged", is_heard: is_heard)
+  if is_heard { expect rescued(tab) == "damaged" }
+  tab.click("Record a change")
+  fill(tab, "Phone", "101")
+  tab.click("Save")
+  expect rescued(tab) == "damaged" and rescued(other) == "damaged"
+}
+
+test "unreadable data is still offered when there's no room to set it aside" {
+  tab = open_office()
+  tab.store(:unsent, "directory", "damaged")
+  tab.reload()
+  tab.set_storage_full(true)
+  tab.click("Start your own")
+  expect rescued(tab) == "damaged"
 }
