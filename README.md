@@ -24,6 +24,9 @@ The first visit shows a sample company. **Start your own** clears it.
   an end, or remove it. Removing a record's start deletes the record. The last 50 edits can be
   undone, until the page is reloaded or another tab saves.
 - **Download a backup** from the button at the top right. The data is only in this browser.
+- **If what was saved can't be read,** the page says so and shows the sample. The notice and "Your
+  data" offer that text as a download, exactly as it was saved. The next save sets it aside, and
+  "Your data" goes on offering it, or the latest if there are several.
 
 ## Temporary changes
 

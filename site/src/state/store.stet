@@ -10,11 +10,14 @@ import ../rules/directory { Change, Directory, Refusal }
 import ../rules/ledger { Spot }
 import ../rules/schema { Day, Id }
 import ../sample
+import ./unread
+
+const key = "directory"
 
 var opened_on = dates.local_day()
 
 live slot = storage.slot(
-  "directory",
+  key,
   Version { staff: sample.company(@opened_on), marks: Marks { edition: "sample" } },
   area: :unsent,
   on.outside_change: @steps.clear(),
@@ -31,6 +34,23 @@ pub live can_undo = @steps.can_undo()
 pub live can_redo = @steps.can_redo()
 pub live events = history.all_events(@ledger)
 pub live change_days = ruler.change_days(@ledger)
+
+// The latest saved text that couldn't be read, whether or not it has been set aside.
+pub var unread_text: Text? = none
+
+live other_tabs = storage.watch(key, on.outside_change: find_unread_text())
+
+task follow_the_slot {
+  restart on @is_unreadable
+
+  find_unread_text()
+}
+
+fn find_unread_text() { @unread_text = unread_in_place() else unread.last_set_aside(key) }
+
+fn unread_in_place() -> Text? {
+  if @is_unreadable { Storage.get(:unsent, key) } else { none }
+}
 
 // Each of these fails with a Refusal, and then changes nothing.
 
@@ -82,9 +102,12 @@ fn commit(next: Version) {
 
 // An edit is worked out from what this tab shows, so it mustn't be saved over another tab's.
 fn save(next: Version) {
-  seen = copy @current
+  (seen, damaged) = (copy @current, unread_in_place())
   @slot.change(saved => {
     if saved != seen { fail Refusal.misfit }
     saved = copy next
   })
+
+  if damaged is some(text) { unread.set_aside_last(key, text) }
+  find_unread_text()
 }

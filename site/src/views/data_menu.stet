@@ -20,6 +20,11 @@ pub view DataMenu() {
     <div class="stack data-menu">
       <p class="muted">"The directory is kept only in this browser."</p>
       <button on.click={download()}><Icon name={icons.download}/>"Download a backup"</button>
+      if store.unread_text is not none {
+        <button on.click={download_unread()}>
+          <Icon name={icons.download}/>"Download the unreadable data"
+        </button>
+      }
       <uploads.FileButton
         accept=".json"
         multiple={false}
@@ -41,7 +46,11 @@ pub view DataMenu() {
 pub view SampleNotice() {
   if not store.is_sample { return }
   <p class="sample-notice" class.danger={store.is_unreadable}>
-    if store.is_unreadable { "What this browser had saved can't be read. " }
+    if store.is_unreadable {
+      "What this browser had saved can't be read. "
+      <button class="link" on.click={download_unread()}>"Download the unreadable data"</button>
+      ". "
+    }
     "This is a sample company. Drag the timeline, or change anything. "
     <button class="link" on.click={replace_all(Directory(), "an empty directory")}>
       "Start your own"
@@ -52,6 +61,12 @@ pub view SampleNotice() {
 fn download() {
   menus.close_popover()
   Files.download(File([json.encode(store.staff)], "staff-{dates.date_of(calendar.today)}.json"))
+}
+
+fn download_unread() {
+  menus.close_popover()
+  text = store.unread_text else return
+  Files.download(File([text], "staff-unreadable-{dates.date_of(calendar.today)}.txt"))
 }
 
 action restore(file: File) {
