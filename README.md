@@ -75,15 +75,18 @@ change's end is part of it, and has no value or note of its own.
    change's start onto another's for the same field is refused.
 3. **A backdated correction leaves later changes intact,** temporary ones included. It's proved that
    recording a change alters only its own entries and those of its day that it replaces, and that
-   each field reads as it did before that day, and whenever a later change is in force.
+   each field reads as it did before that day, and whenever a later change is in force. The same is
+   proved of giving a change an end. Recording an absence is proved to keep every change of another
+   day, and to alter no value but the record's status between its two dates.
 4. **Once a temporary change is over, its field reads as if it had never been entered.** It's proved
    that recording one leaves its field as it was from its end on, and that a day's value never
    depends on a change that's over, whatever else is in the history.
 5. **Moving or removing does just what was ticked.** It's proved that a change keeps its value and
-   its note when its start or its end is moved, and when its end is removed, after which it lasts.
-   No copy stays on the old date, nothing is added, and no start is put on or after its end. Every
-   other entry stays, except one of the same start that a lengthened change now replaces. Which
-   entries the dialog offers, and which it ticks at first, is only tested.
+   its note when its start or its end is moved, when it's given an end, and when its end is removed,
+   after which it lasts. A status or a lasting first value is never given one. No copy stays on the
+   old date, nothing is added, and no start is put on or after its end. Every other entry stays,
+   except one of the same start that a lengthened change now replaces. Which entries the dialog
+   offers, and which it ticks at first, is only tested.
 6. **The form saves what was typed, and nothing else.** It's proved that a touched field shows its
    trimmed value on the effective date, and is saved with the typed end, or in a correction with the
    end that it had. If it has that value already, for good or with the same dates, it's left alone.
@@ -92,24 +95,30 @@ change's end is part of it, and has no value or note of its own.
    or unassigned as was chosen, with the same end, and a swap with nothing to hand over is no choice.
    The note is shared by all of the record's values that take effect that day. That the boxes on the
    screen feed this, and which note is kept if you don't touch it, are only tested.
-7. **An edit that breaks no rule is accepted.** It's proved that recording, moving and removing
-   succeed whenever the outcome would keep the rules on this page, and never hang or panic. A
-   refused edit changes nothing, and a conflict that's reported is one that its outcome would really
-   have, on the day that's named. It's also proved that the form itself holds a change back in just
-   these cases: no name, an end that isn't after the start, an unfinished choice, a note with no
-   change, or a date that doesn't suit the record's status. And it's proved that whatever is typed in
-   a text box suits its field. It's only tested that the dialogs never name a missing entry, a record
-   of the wrong kind or two ends of one start, which are refused. A save is also refused if another
-   tab has just saved, which is tested too.
+7. **An edit that breaks no rule is accepted.** It's proved that recording a change or an absence,
+   moving, ending and removing succeed whenever the outcome would keep the rules on this page, and
+   never hang or panic. A refused edit changes nothing, and a conflict that's reported is one that
+   its outcome would really have, on the day that's named. It's also proved that the form itself
+   holds a change back in just these cases: no name, an end or a return that isn't after the start,
+   an unfinished choice, nothing new to record, an end that no value would get, or dates that don't
+   suit the record's status. And it's proved that whatever is typed in a text box suits its field.
+   It's only tested that the dialogs never name a missing entry, a record of the wrong kind or two
+   ends of one start, which are refused. A save is also refused if another tab has just saved, which
+   is tested too.
 8. **A saved directory or a backup reads back the same.** It's proved that any directory's JSON
-   decodes to that directory, with its ends and notes. The browser's storage, downloading and
-   choosing a file, and that older backups still read as they did, are only tested. The browser's
-   JSON parser is assumed to be right.
+   decodes to that directory, with its ends, notes and marks. The browser's storage, downloading and
+   choosing a file, getting back unreadable text, and that older saves and backups still read as they
+   did, are only tested. The browser's JSON parser is assumed to be right.
 9. **A person's manager is whoever answers for the position above their highest one.** That's its
    holder, or else its stand-in, or else whoever answers for the next position up. This is proved,
    including when there's no manager and when one is acting. So is that a day's organization has
    every position that exists that day and no other, each with the boss, holder and stand-in that
    were recorded.
+10. **Save either records something or says why it didn't.** It's proved that a change form with no
+    problem comes to a change that alters the history. The reasons' wording, and that a move to the
+    same date is held back, are only tested.
+11. **A form never saves to a record other than the one it was opened for.** This is only tested,
+    with two tabs, including one that missed the other's saves.
 
 These are proved too:
 
@@ -156,7 +165,7 @@ one of two saves in the same few milliseconds can be lost.
 |-|-|
 | rules/ | Timelines, the ledger, conflicts, the directory and acting managers, with their claims |
 | reports/ | Rows, history, the chart's layout and the timeline's graph, as plain functions |
-| editing/ | What a form's entries come to, and what the forms say |
+| editing/ | What a form's entries come to, what the forms say, and the marks that tell records apart |
 | state/ | The saved directory, the chosen day, the address and the open form |
 | views/ | The markup, and the page tests |
 

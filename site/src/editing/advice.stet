@@ -3,8 +3,8 @@ import ../reports/dates
 import ../reports/history { note_on }
 import ../reports/names { field_text, label_of, name_of, value_text }
 import ../rules/conflicts { Clash, position_held }
-import ../rules/directory { Change, Refusal, is_recorded }
-import ../rules/ledger { Ledger, Spot }
+import ../rules/directory { Change, Refusal, is_absence, is_recorded }
+import ../rules/ledger { Ledger, Spot, shows_the_latest }
 import ../rules/schema { Day, Field, Id, Kind, Value }
 import ../rules/timeline { Entry, Timeline, stop_of }
 import ./draft { Draft }
@@ -133,11 +133,7 @@ pub fn problem_with(form: Draft, ledger: Ledger, day: Day) -> Text? {
 
   // Saving a form that has no problem always alters the history.
   claim if result is none and form.to_change(ledger, day) returns made {
-    every after: Ledger {
-      if is_recorded(ledger, made, after) {
-        any spot: Spot { after.entry(spot) != ledger.entry(spot) }
-      }
-    }
+    not is_recorded(ledger, made, ledger)
   }
 
   if form.intent is not :add and timing_problem(form, ledger, day) is some(problem) {
@@ -170,6 +166,54 @@ pub fn problem_with(form: Draft, ledger: Ledger, day: Day) -> Text? {
   "Choose what happens to {name_of(ledger, other, day)}."
 }
 
+// Once an absence that fits has been saved, its record is away from the first date until the
+// second, and every field of every record otherwise reads as it did.
+pub proof fn an_absence_changes_nothing_else(
+  form: Draft,
+  before: Ledger,
+  after: Ledger,
+  day: Day,
+  back: Day,
+  seen: Spot,
+) {
+  require before.is_well_formed() and form.intent is :end(_) and form.entered.is_empty()
+  require form.back_on == back and day < back and is_timely(form, before, day)
+  require is_absence(before, form.to_change(before, day), form.id(before), back, after)
+
+  spec is_away = seen.id == form.id(before) and seen.field is :status and day <= seen.day < back
+  claim after.value_at(seen) == if is_away { Value.ended } else { before.value_at(seen) }
+
+  shows_the_latest(before, seen.id, seen.field, day)
+  shows_the_latest(before, seen.id, seen.field, seen.day)
+  shows_the_latest(after, seen.id, seen.field, seen.day)
+  spec id = form.id(before)
+  if seen.id != id or seen.field is not :status {
+    prove every spot: Spot {
+      if spot.id == seen.id and spot.field == seen.field {
+        after.entry(spot)?.value == before.entry(spot)?.value
+      }
+    }
+
+    return
+  }
+
+  // No status was recorded for these days, so the leaving and the return are all that's new.
+  prove every spot: Spot {
+    if spot.id == id and spot.field is :status and before.entry(spot) is not none {
+      spot.until is none and not day <= spot.day <= back
+    }
+  }
+
+  prove after.entry(Spot { id, field: :status, day })?.value == Value.ended
+  prove after.entry(Spot { id, field: :status, day: back })?.value == Value.active
+  prove every spot: Spot {
+    if spot.id == id and spot.field is :status {
+      after.entry(spot) == before.entry(spot)
+        or (spot.until is none and (spot.day == day or spot.day == back))
+    }
+  }
+}
+
 spec fn is_complete(form: Draft, change: Change, ledger: Ledger, day: Day) -> Bool {
   name = change.values.get((form.id(ledger), :name)) else ledger.value(form.id(ledger), :name, day)
   name is not :blank
@@ -196,6 +240,19 @@ spec fn is_new(form: Draft, change: Change, ledger: Ledger, id: Id, field: Field
 
 // A change enters its day's other values again, to share its note, and that alone is no news.
 fn has_news(form: Draft, change: Change, ledger: Ledger) -> Bool {
+  claim result == any (id, field), _ in change.values { is_new(form, change, ledger, id, field) }
+  claim if result { not is_recorded(ledger, change, ledger) }
+
+  prove every (id, field), value in change.values {
+    if is_recorded(ledger, change, ledger) { not is_new(form, change, ledger, id, field) }
+  } by {
+    shows_the_latest(ledger, id, field, change.day)
+    prove if is_recorded(ledger, change, ledger) {
+      ledger.entry(Spot { id, field, day: change.day, until: change.ends.get((id, field)) })?.value
+        == value
+    }
+  }
+
   change.values.any((key, value) => {
     kept = ledger.starting(key.0, key.1, change.day) else return true
     kept.value != value

@@ -7,7 +7,9 @@ import ../rules/schema { Id }
 
 // The edition changes when the whole directory is replaced, and a record is stamped as it's added.
 // Undo brings back the earlier marks. A save from before there were any reads as having none.
-pub data Marks { edition: Text = "", stamps: Map<Id, Text> = Map() }
+pub data Marks { edition: Text = "", stamps: List<(Id, Text)> = [] }
+
+fn Marks.stamp_of(self, id: Id) -> Text? { @stamps.last_where(it => it.0 == id).map(it => it.1) }
 
 pub data Version { staff: Directory, marks: Marks }
 
@@ -38,6 +40,6 @@ pub fn Version.replaces(self, earlier: Version) -> Bool { @marks.edition != earl
 // Whether a number still stands for the record that it did in an earlier version.
 pub fn Version.keeps(self, id: Id, earlier: Version) -> Bool {
   not @replaces(earlier)
-    and @marks.stamps.get(id) == earlier.marks.stamps.get(id)
+    and @marks.stamp_of(id) == earlier.marks.stamp_of(id)
     and @staff.ledger.start_of(id) is not none
 }

@@ -138,7 +138,9 @@ pub fn Directory.record_absence(edit self, leaving: Change, id: Id, back: Day) {
 
   // Every change of another day than the leaving's stays as it was entered.
   claim every spot: Spot {
-    if spot.day != leaving.day and before.entry(spot) is some(entry) { @ledger.entry(spot) == entry }
+    if spot.day != leaving.day and before.entry(spot) is some(entry) {
+      @ledger.entry(spot) == entry
+    }
   }
 
   // If the return has a later day to itself, and the outcome would keep the rules, it's accepted.
@@ -149,7 +151,8 @@ pub fn Directory.record_absence(edit self, leaving: Change, id: Id, back: Day) {
       and any wanted: Directory { is_absence(before, leaving, id, back, wanted.ledger) })
 
   claim if fails :clash(found, proposed) {
-    is_absence(before, leaving, id, back, proposed) and exists_on(proposed, found.conflict, found.day)
+    is_absence(before, leaving, id, back, proposed)
+      and exists_on(proposed, found.conflict, found.day)
   }
 
   arrival = Spot { id, field: :status, day: back }
@@ -174,11 +177,12 @@ pub fn Directory.record_absence(edit self, leaving: Change, id: Id, back: Day) {
 
 pub spec fn is_absence(before: Ledger, leaving: Change, id: Id, back: Day, after: Ledger) -> Bool {
   is_shaped_by(before, leaving, after) and every spot: Spot {
-    after.entry(spot) == if spot == Spot { id, field: :status, day: back } {
-      some(Entry { day: back, value: :active })
-    } else {
-      entry_after(before, leaving, spot)
-    }
+    after.entry(spot)
+      == if spot == Spot { id, field: :status, day: back } {
+        some(Entry { day: back, value: :active })
+      } else {
+        entry_after(before, leaving, spot)
+      }
   }
 }
 

@@ -46,7 +46,9 @@ task follow_the_slot {
   find_unread_text()
 }
 
-fn find_unread_text() { @unread_text = unread_in_place() else unread.last_set_aside(key) }
+fn find_unread_text() {
+  @unread_text = unread_in_place() else unread.last_set_aside(key)
+}
 
 fn unread_in_place() -> Text? {
   if @is_unreadable { Storage.get(:unsent, key) } else { none }
@@ -57,7 +59,7 @@ fn unread_in_place() -> Text? {
 pub fn record(change: Change) {
   var next = copy @staff, marks = copy @current.marks
   next.record(change)
-  if change.adds is not none { marks.stamps[@staff.next_id()] = page.uuid() }
+  if change.adds is not none { marks.stamps.push((@staff.next_id(), page.uuid())) }
   commit(Version { staff: next, marks })
 }
 

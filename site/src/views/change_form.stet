@@ -93,7 +93,9 @@ pub view ChangeForm(start: Draft, first_day: Day) {
         <small class="reach">{loss}</small>
       }
       if start.intent is :end(id) {
-        <p class="reach">{advice.ending_of(store.ledger, id, @day, returns_on: @entries.back_on)}</p>
+        <p class="reach">
+          {advice.ending_of(store.ledger, id, @day, returns_on: @entries.back_on)}
+        </p>
       } else {
         for field in start.kind.fields() {
           <FieldRow entries={edit @entries} field={field} day={@day}/>
