@@ -17,6 +17,7 @@ pub view AmendForm(what: Amendment, id: Id, day: Day) {
   var problem: Text? = none
   live starts = ticked_starts(@offers)
   live ends = ticked_ends(@offers)
+  live has_ticks = @offers.any(offer => offer.is_ticked)
   live target = dates.entered(@date) else day
   live new_end = if what is :remove { none } else { some(@target) }
   live losses = @ends.flat_map(spot => advice.losses_behind(store.ledger, spot, @new_end))
@@ -62,6 +63,7 @@ pub view AmendForm(what: Amendment, id: Id, day: Day) {
       <h2 id="form-title">{what.title}</h2>
       <Ticks legend="Recorded for {dates.show(day)}" offers={edit @offers} is_own={true}/>
       <Ticks legend="Other changes that day, to take along" offers={edit @offers} is_own={false}/>
+      if not @has_ticks { <small>"Tick at least one change."</small> }
       if what is :move { <DayField label="New date" date={edit @date}/> }
       if what is :end { <DayField label="Change back on" date={edit @date}/> }
       if not @losses.is_empty() { <p class="reach">{@losses.join(" ")}</p> }
@@ -70,7 +72,7 @@ pub view AmendForm(what: Amendment, id: Id, day: Day) {
         <button type="button" on.click={forms.close()}>"Cancel"</button>
         <button
           class={if what is :remove { "danger" } else { "primary" }}
-          disabled={@starts.is_empty() and @ends.is_empty()}
+          disabled={not @has_ticks}
         >
           {what.verb}
         </button>

@@ -144,7 +144,7 @@ test "of a day's changes, only those that are ticked get the end, and a swap get
   fill(tab, "Location", "Paris")
   tab.click("Save")
   amend(tab, "Jun 1, 2027", "Give it an end")
-  expect tab.is_disabled("Save")
+  expect tab.is_disabled("Save") and tab.is_visible("Tick at least one change.")
   tab.click("Di: Becomes Head")
   end_on(tab, "07-01")
   expect problem_shown(tab) == "Di and Bo would both be Clerk on Jul 1, 2027."
