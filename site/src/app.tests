@@ -1,7 +1,12 @@
+import json
 import test_tabs { css, open_tab }
-import ./helpers { day, facts_shown, fill, open_office, open_with, row_names, show_day }
+import ./editing/version { Marks, Version }
+import ./helpers {
+  amend, day, facts_shown, fill, history_shown, open_office, open_with, row_names, show_day,
+}
 import ./rules/directory { Directory }
 import ./rules/ledger { Ledger }
+import ./rules/schema { Id }
 import ./rules/timeline { Entry }
 
 with test_tabs
@@ -45,6 +50,22 @@ test "a company of 500 can be browsed and edited" {
   tab.click("Chart")
   show_day(tab, "2018-01-01")
   expect tab.texts(css(".figures dd")) == ["53", "53", "0"] and tab.count(css(".seat")) == 53
+}
+
+test "in a company of 500 that was entered by hand, an end and an absence can be recorded" {
+  set_time_limit(120s)
+  marks = Marks { stamps: List.filled_by(1000, id => (Id(id), "{id}")) }
+  tab = open_tab("/?view=people&open=3")
+  tab.store(:unsent, "directory", json.encode(Version { staff: large_company(500), marks }))
+  amend(tab, "Apr 19, 2017", "Give it an end")
+  fill(tab, "Change back on", "2017-05-01")
+  tab.click("Save")
+  tab.click("Record leaving")
+  fill(tab, "Takes effect", "2020-01-01")
+  tab.type("If they come back, return on", "2020-02-01")
+  tab.click("Save")
+  expect history_shown(tab)[..4]
+    == ["Rejoins", "Leaves", "Moves to Oslo", "Location: none (a temporary change ends)"]
 }
 
 test "clicking and typing at random breaks nothing" {
