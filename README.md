@@ -51,7 +51,7 @@ change's end is part of it, and has no value or note of its own.
 - A value that's already in force isn't recorded again, unless it's only in force temporarily. So to
   keep someone in a post that they hold for a while, choose it again.
 - **Directories and backups from before ends were saved read as they did.** A temporary change in
-  one stays two ordinary changes. To tie them together, remove both and enter it again.
+  one stays two ordinary changes. To tie them together, remove the second and give the first an end.
 
 ## Two tabs
 
@@ -107,8 +107,8 @@ change's end is part of it, and has no value or note of its own.
    is tested too.
 8. **A saved directory or a backup reads back the same.** It's proved that any directory's JSON
    decodes to that directory, with its ends, notes and marks. The browser's storage, downloading and
-   choosing a file, getting back unreadable text, and that older saves and backups still read as they
-   did, are only tested. The browser's JSON parser is assumed to be right.
+   choosing a file, getting back unreadable text, and that older saves and backups still read as
+   they did, are only tested. The browser's JSON parser is assumed to be right.
 9. **A person's manager is whoever answers for the position above their highest one.** That's its
    holder, or else its stand-in, or else whoever answers for the next position up. This is proved,
    including when there's no manager and when one is acting. So is that a day's organization has
