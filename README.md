@@ -24,6 +24,7 @@ The first visit shows a sample company. **Start your own** clears it.
   an end, or remove it. Removing a record's start deletes the record. The last 50 edits can be
   undone, until the page is reloaded or another tab saves.
 - **Download a backup** from the button at the top right. The data is only in this browser.
+- **Take a staff list out, or bring one in,** from the same button. See "Staff lists".
 - **If what was saved can't be read,** the page says so and shows the sample. The notice and "Your
   data" offer that text as a download, exactly as it was saved. The next save sets it aside, and
   "Your data" goes on offering it, or the latest if there are several.
@@ -52,6 +53,63 @@ change's end is part of it, and has no value or note of its own.
   keep someone in a post that they hold for a while, choose it again.
 - **Directories and backups from before ends were saved read as they did.** A temporary change in
   one stays two ordinary changes. To tie them together, remove the second and give the first an end.
+
+## Staff lists
+
+**The download** is the shown day's staff as CSV, sorted by name, with the columns Name, Position,
+Department, Manager, Location, Email and Phone. A manager who shares a name with someone else on the
+staff is given by email, if they have one. A cell that a spreadsheet would run or alter, such as a
+phone number, starts with `'`. Some spreadsheets show that mark, and an import drops it.
+
+**An import** takes a file and an effective date, from "Your data" or the empty chart. The file is
+UTF-8 CSV, with commas or semicolons, and those headings in any order. Only Name is required. Empty
+rows and other columns are skipped. A missing column leaves its field alone, and an empty cell means
+none. Capitals and outer spaces never count as a difference.
+
+- **Who.** A row is the person with its email, or else the one with its name whom no other row's
+  email claims, preferring those on the staff that day. Otherwise someone new joins. One who has
+  left returns. Those not listed stay, unless "This is the whole staff" is ticked. Then they leave.
+- **Position.** They keep theirs if it has that title, and it moves to the row's department.
+  Otherwise, in the rows' order, they take the first-added position with that title and department
+  that nobody else would hold then or later, or else a new one. Without a Department column, any
+  department will do. Unknown departments are created, and nothing is closed.
+- **Manager.** It's the name or the email of anyone on the staff after the import. The reporting
+  line stays if they'd have that manager anyway, acting or not. Otherwise their position goes under
+  the manager's own, or under none if the cell is empty.
+- **Only differences are recorded,** as lasting changes, so a repeated temporary value stays
+  temporary. A value replaces one of the same day, and keeps its note. As in the forms, nobody can
+  leave or return on a day when their status already changes, or if their next change of status is
+  that same one. Only the outcome has to keep the directory's rules, so people can swap.
+- **The preview** lists all that would be recorded, and follows the date, the tick and other tabs'
+  edits. It closes if another tab replaces the directory. One Undo takes back the whole import.
+- **Any problem stops the whole import.** The rows' problems are listed together, by the numbers
+  that a spreadsheet shows. Once there are none, an outcome that would break a rule on any date is
+  explained as in the forms. A file that can't be read, lacks Name, repeats one of the headings or
+  lists nobody is refused.
+
+**The limits of matching:**
+
+- Names, emails, titles and departments are those of the effective date, or for someone who starts
+  later, of their first day. A former or a future name or email isn't looked for.
+- Spelling, accents, word order and inner spaces count, so "Lund, Di" isn't "Di Lund". Capitals
+  follow Unicode's general rules, which don't pair Turkish İ with i. A phone number is just text.
+- Someone whose name has changed is only recognized by their email. Without it they join as a new
+  person, so read who joins and leaves in the preview. A newcomer with the name or the email of
+  someone who has left is taken for that person.
+- Rows with the same email are one person, and so are rows with the same name and no email. An email
+  that several of the staff share is refused. So is a download that has such people, if it's brought
+  back in.
+- A manager's name that several people share is refused. The exception is how a download writes it:
+  they're the manager already, and the only one of that name without an email.
+- Only positions and departments that are open on the date are matched. One that's closed, or opens
+  later, gets a new namesake. A name that several departments share is refused, unless the person
+  keeps a position that's in one of them. A changed title or department name never renames anything.
+- Someone who returns keeps their old position only if it's open, and nobody else would hold it that
+  day. If not, the row needs a Position.
+- Stand-ins aren't changed. One who acts above their own position has that post's manager, so a row
+  that names another may be impossible.
+- A row that's short of cells has empty ones. One with text beyond the last heading is refused,
+  since a cell has probably been split at a comma.
 
 ## Two tabs
 
@@ -119,6 +177,10 @@ change's end is part of it, and has no value or note of its own.
     same date is held back, are only tested.
 11. **A form never saves to a record other than the one it was opened for.** This is only tested,
     with two tabs, including one that missed the other's saves.
+12. **An import records exactly what its preview showed, or nothing. Afterward, every row is true on
+    that date.**
+13. **An import leaves earlier days, and every separately entered later change, intact.**
+14. **Bringing a day's download back in, for that day, never changes anything.**
 
 These are proved too:
 
