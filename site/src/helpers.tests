@@ -75,11 +75,20 @@ pub fn amend(tab: BrowserTab, date: Str, choice: Str) {
 pub fn problem_shown(tab: BrowserTab) -> Text { tab.texts(css(".problem")).join("") }
 
 // Chief (Ada) ← Head (Bo) ← Lead (vacant) ← Clerk (Di, in Oslo)
-pub fn open_di() -> BrowserTab {
+pub fn office_with_a_vacancy() -> Directory {
   var staff = small_office(day: day("2026-01-01"))
   staff.record(change(day("2026-01-01"), di, :location, :text("Oslo")))
   staff.record(change(day("2026-01-02"), cy, :status, :ended))
-  open_with(staff, "/?view=people&open={di}")
+  staff
+}
+
+pub fn open_di() -> BrowserTab { open_with(office_with_a_vacancy(), "/?view=people&open={di}") }
+
+pub fn downloaded_list(tab: BrowserTab) -> Text {
+  tab.click("Your data")
+  tab.click("Download this day's staff list")
+  file = tab.downloads().last() else panic("nothing was downloaded")
+  file.body.utf8() else panic("it isn't text")
 }
 
 // These take dates in 2027, such as "06-01".

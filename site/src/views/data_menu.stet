@@ -1,4 +1,4 @@
-// Backups, and replacing the whole directory.
+// Staff lists, backups, and replacing the whole directory.
 import browser
 import icons { Icon }
 import json
@@ -8,6 +8,7 @@ import widgets/dialog
 import widgets/menus { Popover }
 import widgets/toasts
 import ../editing/advice { explain }
+import ../lists/download { staff_list }
 import ../reports/dates
 import ../rules/directory { Directory }
 import ../sample
@@ -15,11 +16,19 @@ import ../state/calendar
 import ../state/store
 
 pub view DataMenu() {
-  <Popover class="icon ghost" aria-label="Your data" data-tip="Your data" popup_label="Backups">
+  <Popover
+    class="icon ghost"
+    aria-label="Your data"
+    data-tip="Your data"
+    popup_label="Staff lists and backups"
+  >
     view label() { <Icon name={icons.database}/> }
     <div class="stack data-menu">
       <p class="muted">"The directory is kept only in this browser."</p>
-      <button on.click={download()}><Icon name={icons.download}/>"Download a backup"</button>
+      <button on.click={download_list()}>
+        <Icon name={icons.file_down}/>"Download this day's staff list"
+      </button>
+      <button on.click={download_backup()}><Icon name={icons.download}/>"Download a backup"</button>
       if store.unread_text is not none {
         <button on.click={download_unread()}>
           <Icon name={icons.download}/>"Download the unreadable data"
@@ -58,7 +67,13 @@ pub view SampleNotice() {
   </p>
 }
 
-fn download() {
+fn download_list() {
+  menus.close_popover()
+  name = "staff-{dates.date_of(calendar.day)}.csv"
+  Files.download(File([staff_list(store.staff, calendar.day)], name))
+}
+
+fn download_backup() {
   menus.close_popover()
   Files.download(File([json.encode(store.staff)], "staff-{dates.date_of(calendar.today)}.json"))
 }

@@ -1,8 +1,19 @@
 import test_tabs { BrowserTab, css, open_tab }
-import ../helpers { fill, open_office, open_record, row_names }
+import ../helpers { downloaded_list, fill, open_di, open_office, open_record, row_names, show_day }
 import ../rules/fixtures { di }
 
 with test_tabs
+
+test "the staff list is the shown day's" {
+  tab = open_di()
+  headings = "Name,Position,Department,Manager,Location,Email,Phone"
+  people = "Ada,Chief,Office,,,,\r\nBo,Head,Office,Ada,,,\r\nDi,Clerk,Office,Bo,Oslo,,"
+  expect downloaded_list(tab) == "\u{feff}{headings}\r\n{people}\r\n"
+
+  show_day(tab, "2026-01-01")
+  expect downloaded_list(tab).lines().last() == "Di,Clerk,Office,Cy,Oslo,,"
+  expect tab.downloads().map(it => it.name) == ["staff-2027-03-01.csv", "staff-2026-01-01.csv"]
+}
 
 test "a backup brings back a directory that was cleared" {
   tab = open_office()
