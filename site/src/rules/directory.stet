@@ -11,6 +11,7 @@ import ./starts { newly_stranded, strands_nothing }
 import ./timeline { Entry, stop_of }
 
 part amending
+part batches
 
 pub type Directory { pub readonly ledger: Ledger }
   // There's no reporting loop on any date.

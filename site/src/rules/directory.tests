@@ -174,3 +174,31 @@ test "it takes and refuses the same edits as a plain model" (steps: List<Step>) 
     }
   }
 }
+
+test "a batch adds several records and swaps two people, or else changes nothing" {
+  var staff = small_office()
+  var batch = Batch { day: 5, adds: [:department, :department] }
+  for id in [Id(9), Id(10)] {
+    batch.values[(id, :status)] = :active
+    batch.values[(id, :name)] = :text("Lab {id}")
+  }
+
+  batch.values[(bo, :position)] = :link(clerk)
+  expect staff.record_batch(batch) fails :clash(Clash { day: 5, .. }, _)
+  expect staff == small_office()
+
+  batch.values[(di, :position)] = :link(head)
+  staff.record_batch(batch)
+  expect staff.ledger.link(di, :position, 4) == clerk
+    and staff.ledger.link(di, :position, 5) == head
+  expect staff.ledger.active(:department, 5) == [0, 9, 10]
+}
+
+test "a batch's value replaces those of its day, and keeps their notes" {
+  var staff = small_office()
+  staff.record(Change { ..change(5, di, :location, :text("Rome")), note: "Agreed." })
+  staff.record(Change { ..temporary(5, 7, di, :location, :text("Oslo")), note: "A course." })
+  staff.record_batch(Batch { day: 5, values: change(5, di, :location, :text("Paris")).values })
+  expect staff.ledger.timeline(di, :location)?.entries
+    == [Entry { day: 5, value: :text("Paris"), note: "Agreed. A course." }]
+}

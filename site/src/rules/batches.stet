@@ -1,0 +1,135 @@
+// Entering lasting values for many records as one edit.
+part of directory
+
+// The records that it `adds` are numbered on from the directory's `next_id`.
+pub data Batch { day: Day, values: Map<(Id, Field), Value> = Map(), adds: List<Kind> = [] }
+
+// Only the outcome has to keep the rules, so people can swap.
+pub fn Directory.record_batch(edit self, batch: Batch) {
+  spec before = old @ledger
+  claim terminates
+  claim never panics
+  claim if fails { identical(self, old self) }
+  claim if succeeds { is_batch_recorded(before, batch, @ledger) }
+
+  // If the outcome would keep the rules, it's accepted.
+  claim every wanted: Directory {
+    if is_batch_recorded(before, batch, wanted.ledger) { succeeds }
+  }
+
+  claim if fails :clash(found, proposed) {
+    is_batch_recorded(before, batch, proposed) and exists_on(proposed, found.conflict, found.day)
+  }
+
+  // Every change of another day stays as it was entered, and none is added.
+  claim every spot: Spot {
+    spot.day == batch.day or @ledger.entry(spot) == before.entry(spot)
+  }
+
+  // Whoever looks at an earlier date, or one that a later change governs, sees no difference.
+  claim every spot: Spot {
+    if before.is_out_of_reach(batch.day, spot) { @ledger.value_at(spot) == before.value_at(spot) }
+  }
+
+  after = with_batch(@ledger, batch)
+  prove every wanted: Directory {
+    if is_batch_recorded(before, batch, wanted.ledger) { identical(after, wanted.ledger) }
+  } by {
+    ledgers_go_by_entries(after, wanted.ledger)
+  }
+
+  self = Directory.of(after)
+  prove every spot: Spot {
+    if before.is_out_of_reach(batch.day, spot) { @ledger.value_at(spot) == before.value_at(spot) }
+  } by {
+    reach_is_limited(before, @ledger, batch.day, spot)
+  }
+}
+
+pub spec fn is_batch_recorded(before: Ledger, batch: Batch, after: Ledger) -> Bool {
+  has_added(before, batch.adds, after)
+    and every spot: Spot { after.entry(spot) == entry_after_batch(before, batch, spot) }
+}
+
+spec fn has_added(before: Ledger, kinds: [Kind], after: Ledger) -> Bool {
+  count = before.records.size
+  after.records.size == count + kinds.size and every id: Id {
+    after.kind(id) == if id < count { before.kind(id) } else { kinds.get(id - count) }
+  }
+}
+
+// A lasting value replaces all that its field had for that day.
+spec fn entry_after_batch(before: Ledger, batch: Batch, spot: Spot) -> Entry? {
+  value = batch.values.get((spot.id, spot.field)) else return before.entry(spot)
+  if spot.day != batch.day { return before.entry(spot) }
+  if spot.until is not none { return none }
+  Entry { day: spot.day, value, note: kept_note(before, spot.id, spot.field, spot.day) }
+}
+
+// Returns the outcome, which may have conflicts.
+pub fn with_batch(before: Ledger, batch: Batch) -> Ledger {
+  claim if succeeds { is_batch_recorded(before, batch, result) }
+  claim if succeeds and before.is_well_formed() { result.is_well_formed() }
+  claim every wanted: Ledger {
+    if is_batch_recorded(before, batch, wanted) and wanted.is_well_formed() { succeeds }
+  }
+
+  claim succeeds or fails :misfit
+
+  var after = copy before
+  for at, kind in batch.adds {
+    invariant has_added(before, batch.adds[..at], after)
+    invariant every spot: Spot { after.entry(spot) == before.entry(spot) }
+
+    _ = after.add(kind)
+  }
+
+  for (id, field), value in batch.values {
+    invariant has_added(before, batch.adds, after)
+    invariant if before.is_well_formed() { after.is_well_formed() }
+    invariant every spot: Spot {
+      is_waiting = _rest.has((spot.id, spot.field))
+      after.entry(spot)
+        == if is_waiting { before.entry(spot) } else { entry_after_batch(before, batch, spot) }
+    }
+
+    prove every wanted: Ledger {
+      if is_batch_recorded(before, batch, wanted) {
+        wanted.entry(Spot { id, field, day: batch.day })?.value == value
+      }
+    }
+
+    if not after.fits(Spot { id, field, day: batch.day }, value) { fail Refusal.misfit }
+    note = kept_note(before, id, field, batch.day)
+    after.enter(id, field, Entry { day: batch.day, value, note })
+  }
+
+  after
+}
+
+// A batch has no note of its own, so each value takes over those of the entries that it replaces.
+fn kept_note(before: Ledger, id: Id, field: Field, day: Day) -> Text {
+  replaced_notes(before, id, field, day).join(" ")
+}
+
+fn replaced_notes(before: Ledger, id: Id, field: Field, day: Day) -> List<Text> {
+  claim every spot: Spot {
+    if spot.starts_with(Spot { id, field, day }) and before.entry(spot) is some(entry) {
+      entry.note.is_empty() or result.has(entry.note)
+    }
+  }
+
+  var notes = List<Text>()
+  line = before.timeline(id, field) else return notes
+  for at, entry in line.entries {
+    invariant every it in line.entries[..at] {
+      it.day != day or it.note.is_empty() or notes.has(it.note)
+    }
+
+    if entry.day == day and not entry.note.is_empty() and not notes.has(entry.note) {
+      notes.push(entry.note)
+    }
+  }
+
+  notes
+}
