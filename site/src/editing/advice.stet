@@ -329,7 +329,7 @@ spec fn has_rival(ledger: Ledger, id: Id, status: Value, day: Day) -> Bool {
   }
 }
 
-fn timing_problem(form: Draft, ledger: Ledger, day: Day) -> Text? {
+pub fn timing_problem(form: Draft, ledger: Ledger, day: Day) -> Text? {
   id = form.id(ledger)
   name = name_of(ledger, id, day)
   state = if form.kind is :person { "on the staff" } else { "in the organization" }
