@@ -120,7 +120,12 @@ fn next_cells(edit reader: csv.Reader) -> List<Text>? {
     }
 
     if not has_row { return none }
-    cells = reader.row.map(cell => Text(unicode.trim(csv.unescape_formula(cell))))
+    cells = reader.row.map(cell => tidied(csv.unescape_formula(cell)))
     if cells.any(cell => not cell.is_empty()) { return cells }
   }
+}
+
+// As in the forms, a cell that has only zero-width spaces is empty too.
+fn tidied(cell: Str) -> Text {
+  if cell.is_blank() { "" } else { unicode.trim(cell) }
 }

@@ -30,6 +30,8 @@ test "an apostrophe or a quote that's part of a name stays" {
   expect column_in("Name\n't Hooft\nDi \"Dee\" Lund", :name) == ["'t Hooft", "Di \"Dee\" Lund"]
 }
 
+expect column_in("Name,Phone\nDi,\u{200b}", :phone) == [""]
+
 expect read("") fails :nobody
 expect read("Name,Email\n,\n") fails :nobody
 expect read("\"Title\";\"Pay\"\n1;2") fails :no_name_column
