@@ -3,6 +3,7 @@ import ../editing/advice { explain }
 import ../rules/directory { Batch, Directory, is_batch_recorded }
 import ../rules/schema { Day }
 import ./people { settle_people }
+import ./positions { settle_positions }
 import ./sheet { Sheet }
 import ./work { Problem, Work }
 
@@ -17,7 +18,8 @@ pub fn plan_for(staff: Directory, sheet: Sheet, day: Day, is_whole: Bool) -> Ver
   }
 
   var work = Work(staff.ledger, day)
-  _ = settle_people(edit work, sheet.rows, is_whole)
+  listed = settle_people(edit work, sheet.rows, is_whole)
+  settle_positions(edit work, listed)
   if not work.problems.is_empty() { return stopped_by(work.problems) }
   var after = copy staff
   after.record_batch(work.batch) catch refusal { return :stopped([explain(refusal, staff.ledger)]) }
