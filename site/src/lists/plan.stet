@@ -2,28 +2,54 @@
 import ../editing/advice { explain }
 import ../rules/directory { Batch, Directory, is_batch_recorded }
 import ../rules/schema { Day }
-import ./people { settle_people }
+import ./lines { settle_lines }
+import ./people { Listed, settle_people }
 import ./positions { settle_positions }
 import ./sheet { Sheet }
+import ./truth { is_true_of, untrue_rows }
 import ./work { Problem, Work }
 
-pub data Plan { batch: Batch, after: Directory }
+pub data Plan { batch: Batch, after: Directory, listed: List<Listed> }
 
 pub type Verdict = ready(Plan) | stopped(problems: List<Text>)
 
 // With `is_whole`, those who aren't listed leave.
 pub fn plan_for(staff: Directory, sheet: Sheet, day: Day, is_whole: Bool) -> Verdict {
-  claim if result is :ready(Plan { batch, after }) {
+  claim if result is :ready(Plan { batch, after, .. }) {
     batch.day == day and is_batch_recorded(staff.ledger, batch, after.ledger)
+  }
+
+  // Only differences are recorded.
+  claim if result is :ready(plan) {
+    every (id, field), value in plan.batch.values { value != staff.ledger.value(id, field, day) }
+  }
+
+  // Afterward, every row is true on that date.
+  claim if result is :ready(Plan { after, listed, .. }) {
+    listed.size == sheet.rows.size and every at, row in sheet.rows {
+      listed[at].person is some(person) and is_true_of(row, after, person, day)
+    }
   }
 
   var work = Work(staff.ledger, day)
   listed = settle_people(edit work, sheet.rows, is_whole)
   settle_positions(edit work, listed)
-  if not work.problems.is_empty() { return stopped_by(work.problems) }
+  settle_lines(edit work, listed, staff)
+
+  // Rows with problems were left out, so a conflict may only be due to that.
   var after = copy staff
-  after.record_batch(work.batch) catch refusal { return :stopped([explain(refusal, staff.ledger)]) }
-  :ready(Plan { batch: work.batch, after })
+  after.record_batch(work.batch) catch refusal {
+    if not work.problems.is_empty() { return stopped_by(work.problems) }
+    return :stopped([explain(refusal, staff.ledger)])
+  }
+
+  untrue = untrue_rows(listed, after, day)
+  if work.problems.is_empty() and untrue.is_empty() {
+    return :ready(Plan { batch: work.batch, after, listed })
+  }
+
+  reported = Set.of(work.problems.flat_map(problem => problem.rows))
+  stopped_by(work.problems + untrue.filter(problem => not reported.has(problem.rows[0])))
 }
 
 fn stopped_by(problems: [Problem]) -> Verdict {
