@@ -46,14 +46,21 @@ pub fn ending_of(ledger: Ledger, id: Id, day: Day, returns_on: Day? = none) -> T
 // Says what a new value at this spot replaces, and how long it will last. `is_return` says that
 // the record comes back in the same change.
 pub fn reach_of(ledger: Ledger, spot: Spot, value: Value, is_return: Bool = false) -> Text {
-  Spot { id, field, day, until } = spot
+  Spot { id, field, day, .. } = spot
   was = quoted(ledger, ledger.value(id, field, day), day)
-  var said = if ledger.starting(id, field, day) is none {
+  said = if ledger.starting(id, field, day) is none {
     "Was {was}."
   } else {
     "Replaces {was}, recorded for the same day."
   }
 
+  said + aftermath_of(ledger, spot, value, is_return)
+}
+
+// The rest of a value's reach, beyond what its field had. Each sentence starts with a space.
+pub fn aftermath_of(ledger: Ledger, spot: Spot, value: Value, is_return: Bool) -> Text {
+  Spot { id, field, day, until } = spot
+  var said = ""
   if until is none
       and ledger.in_force(id, field, day) is some(current)
       and current.until is not none {
