@@ -11,6 +11,7 @@ import ./views/change_form { ChangeForm }
 import ./views/data_menu { SampleNotice }
 import ./views/date_bar { DateBar }
 import ./views/finder { Finder }
+import ./views/import_form { ImportForm }
 import ./views/keys
 import ./views/toolbar { Toolbar }
 import ./views/workspace { Workspace }
@@ -32,6 +33,7 @@ view Page() {
     match forms.open {
       some(:change(start, day)) => <ChangeForm start={start} first_day={day}/>
       some(:amend(what, id, day)) => <AmendForm what={what} id={id} day={day}/>
+      some(:staff_list(day)) => <ImportForm first_day={day}/>
       some(:find) => <Finder/>
       none => {}
     }

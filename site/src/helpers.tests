@@ -82,7 +82,9 @@ pub fn office_with_a_vacancy() -> Directory {
   staff
 }
 
-pub fn open_di() -> BrowserTab { open_with(office_with_a_vacancy(), "/?view=people&open={di}") }
+pub fn open_di() -> BrowserTab {
+  open_with(office_with_a_vacancy(), "/?view=people&open={di}")
+}
 
 pub fn downloaded_list(tab: BrowserTab) -> Text {
   tab.click("Your data")
@@ -115,3 +117,16 @@ pub fn shown_on(tab: BrowserTab, label: Str, dates: [Str]) -> List<Text> {
 }
 
 pub fn places(tab: BrowserTab, dates: [Str]) -> List<Text> { shown_on(tab, "Location", dates) }
+
+// Chooses a file in the open import dialog. A slash separates its rows.
+pub fn choose_list(tab: BrowserTab, file: Str) {
+  tab.add_file("payroll.csv", "text/csv", file.replace(" / ", "\n").bytes)
+  tab.type(css("dialog input[type=file]"), "payroll.csv")
+}
+
+pub fn preview_list(tab: BrowserTab, file: Str, date: Str = "06-01") {
+  tab.click("Your data")
+  tab.click("Bring in a staff list")
+  choose_list(tab, file)
+  fill(tab, "Takes effect", "2027-{date}")
+}

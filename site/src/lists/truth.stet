@@ -67,7 +67,8 @@ fn objection_to(row: Row, ledger: Ledger, chart: Org, listed: Id?, day: Day) -> 
     id = source else return "they'd have no {column.name}"
     shown = field_text(ledger, id, field, day)
     is_met = if column is :manager {
-      not cell.is_empty() and (is_same(cell, shown) or is_same(cell, field_text(ledger, id, :email, day)))
+      not cell.is_empty()
+        and (is_same(cell, shown) or is_same(cell, field_text(ledger, id, :email, day)))
     } else {
       is_same(cell, shown)
     }

@@ -7,7 +7,11 @@ import ../rules/schema { Day, Id, Kind }
 import ./calendar
 import ./store
 
-pub type Form = change(start: Draft, day: Day) | amend(what: Amendment, id: Id, day: Day) | find
+pub type Form =
+  | change(start: Draft, day: Day)
+  | amend(what: Amendment, id: Id, day: Day)
+  | staff_list(day: Day)
+  | find
 
 data Opened { form: Form, seen: Version }
 
@@ -23,6 +27,7 @@ fn loss_of(last: Opened?, now: Version) -> Text? {
   id = match form {
     :change(start, _) => start.subject()
     :amend(_, amended, _) => some(amended)
+    :staff_list(_) => none
     :find => return none
   }
 
@@ -45,5 +50,7 @@ pub fn show(form: Form) {
 
 // A change takes effect on the day that's shown, unless another is entered.
 pub fn begin(kind: Kind, intent: Intent) { show(:change(Draft { kind, intent }, calendar.day)) }
+
+pub fn begin_import() { show(:staff_list(calendar.day)) }
 
 pub fn close() { @opened = none }

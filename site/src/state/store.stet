@@ -6,7 +6,7 @@ import ../editing/version { Marks, Version }
 import ../reports/dates
 import ../reports/history
 import ../reports/ruler
-import ../rules/directory { Change, Directory, Refusal }
+import ../rules/directory { Batch, Change, Directory, Refusal }
 import ../rules/ledger { Spot }
 import ../rules/schema { Day, Id }
 import ../sample
@@ -60,6 +60,13 @@ pub fn record(change: Change) {
   var next = copy @staff, marks = copy @current.marks
   next.record(change)
   if change.adds is not none { marks.stamps.push((@staff.next_id(), page.uuid())) }
+  commit(Version { staff: next, marks })
+}
+
+pub fn record_batch(batch: Batch) {
+  var next = copy @staff, marks = copy @current.marks
+  next.record_batch(batch)
+  for id in @staff.next_id()..next.next_id() { marks.stamps.push((id, page.uuid())) }
   commit(Version { staff: next, marks })
 }
 

@@ -13,6 +13,7 @@ import ../reports/dates
 import ../rules/directory { Directory }
 import ../sample
 import ../state/calendar
+import ../state/forms
 import ../state/store
 
 pub view DataMenu() {
@@ -28,6 +29,7 @@ pub view DataMenu() {
       <button on.click={download_list()}>
         <Icon name={icons.file_down}/>"Download this day's staff list"
       </button>
+      <button on.click={begin_import()}><Icon name={icons.file_up}/>"Bring in a staff list"</button>
       <button on.click={download_backup()}><Icon name={icons.download}/>"Download a backup"</button>
       if store.unread_text is not none {
         <button on.click={download_unread()}>
@@ -71,6 +73,11 @@ fn download_list() {
   menus.close_popover()
   name = "staff-{dates.date_of(calendar.day)}.csv"
   Files.download(File([staff_list(store.staff, calendar.day)], name))
+}
+
+fn begin_import() {
+  menus.close_popover()
+  forms.begin_import()
 }
 
 fn download_backup() {

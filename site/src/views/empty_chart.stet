@@ -17,5 +17,6 @@ pub view EmptyChart() {
         <button on.click={forms.begin(kind, :add)}>"Add a {kind.name}"</button>
       }
     </div>
+    <button class="link" on.click={forms.begin_import()}>"Or bring in a staff list"</button>
   </div>
 }
