@@ -2,7 +2,8 @@ import json
 import test_tabs { css, open_tab }
 import ./editing/version { Marks, Version }
 import ./helpers {
-  amend, day, facts_shown, fill, history_shown, open_office, open_with, row_names, show_day,
+  amend, day, downloaded_list, facts_shown, fill, history_shown, open_office, open_with,
+  preview_list, row_names, show_day,
 }
 import ./rules/directory { Directory }
 import ./rules/ledger { Ledger }
@@ -66,6 +67,36 @@ test "in a company of 500 that was entered by hand, an end and an absence can be
   tab.click("Save")
   expect history_shown(tab)[..4]
     == ["Rejoins", "Leaves", "Moves to Oslo", "Location: none (a temporary change ends)"]
+}
+
+// Person N holds Post N + `shift`, and each manager has six people.
+fn large_list(shift: Int) -> Text {
+  rows = List.filled_by(500, number => {
+    manager: Text = if number == 0 { "" } else { "Person {(number - 1) / 6}" }
+    post = "Post {(number + shift) % 500},Team {number % 20}"
+    "Person {number},{post},{manager},Rome,p{number}@office.example,+47 555 {number}"
+  })
+
+  "Name,Position,Department,Manager,Location,Email,Phone / {rows.join(" / ")}"
+}
+
+test "a list of 500 fills an empty directory, and its download has nothing to record" {
+  set_time_limit(120s)
+  tab = open_with(Directory(), "/")
+  preview_list(tab, large_list(0))
+  expect tab.is_visible("500 people join · 500 new positions · 20 new departments")
+  tab.click("Save")
+  expect tab.texts(css(".figures dd")) == ["500", "500", "0"]
+  preview_list(tab, downloaded_list(tab))
+  expect tab.is_visible("There's nothing to record.")
+}
+
+test "a list of 500 gives everyone in a company another position" {
+  set_time_limit(120s)
+  tab = open_with(large_company(500), "/?view=people&open=15")
+  preview_list(tab, large_list(250))
+  tab.click("Save")
+  expect facts_shown(tab)[..3] == ["Position: Post 257", "Department: Team 7", "Manager: Person 1"]
 }
 
 test "clicking and typing at random breaks nothing" {
