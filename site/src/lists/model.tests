@@ -44,6 +44,7 @@ fn history(steps: Steps) -> Directory {
   add(edit staff, :position, "Lead", [(:reports_to, chief)])
   add(edit staff, :department, "Lab", [])
   add(edit staff, :person, "Eve", [], day: if steps.size % 3 == 0 { today + 1 } else { 0 })
+  staff.record(change(1, cy, :status, :ended))
   (people, posts) = (staff.ledger.ids(:person), staff.ledger.ids(:position))
   for Step { what, date, whom, pick, stay } in steps {
     (person, post) = (people[whom % 5], posts[whom % 5])

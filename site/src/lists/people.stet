@@ -21,6 +21,8 @@ const own_fields: List<(Column, Field)> = [
 ]
 
 pub fn settle_people(edit work: Work, rows: [Row], is_whole: Bool) -> List<Listed> {
+  claim result.size == rows.size and every at, row in rows { identical(result[at].row, row) }
+
   meanings = meanings_of(rows, work.before, work.day())
   var listed = List<Listed>(), first_with = Map<Identity, Int>(), twins = Map<Int, List<Int>>()
   for at, row in rows {

@@ -49,7 +49,10 @@ pub fn untrue_rows(listed: [Listed], staff: Directory, day: Day) -> List<Problem
 
   chart = Org.on(staff, day)
   var problems = List<Problem>()
-  for Listed { row, person } in listed {
+  for at, Listed { row, person } in listed {
+    invariant problems.is_empty()
+      == every it in listed[..at] { it.person is some(id) and is_true_of(it.row, staff, id, day) }
+
     reason = objection_to(row, staff.ledger, chart, person, day) else continue
     text = "This can't be made true, since {reason}. Look at who stands in for which position."
     problems.push(Problem { rows: [row.number], text })
@@ -59,6 +62,11 @@ pub fn untrue_rows(listed: [Listed], staff: Directory, day: Day) -> List<Problem
 }
 
 fn objection_to(row: Row, ledger: Ledger, chart: Org, listed: Id?, day: Day) -> Text? {
+  claim (result is none)
+    == (listed is some(id)
+      and ledger.is_active(id, day)
+      and every column, cell in row.cells { is_so(column, cell, ledger, chart, id, day) })
+
   person = listed else return "it's nobody"
   if not ledger.is_active(person, day) { return "they wouldn't be on the staff" }
   for column, cell in row.cells {
