@@ -98,12 +98,14 @@ none. Capitals and outer spaces never count as a difference.
   someone who has left is taken for that person.
 - Rows with the same email are one person, and so are rows with the same name and no email. An email
   that several of the staff share is refused. So is a download that has such people, if it's brought
-  back in.
+  back in. To tell two namesakes apart, first give at least one of them an email in the directory.
 - A manager's name that several people share is refused. The exception is how a download writes it:
   they're the manager already, and the only one of that name without an email.
 - Only positions and departments that are open on the date are matched. One that's closed, or opens
-  later, gets a new namesake. A name that several departments share is refused, unless the person
-  keeps a position that's in one of them. A changed title or department name never renames anything.
+  later, gets a new namesake. A vacancy that's to be closed is still taken, so the import is refused
+  until that closing is removed. A changed title or department name never renames anything.
+- A name that several departments share is refused, unless the person keeps a position that's in one
+  of them.
 - Someone who returns keeps their old position only if it's open, and nobody else would hold it that
   day. If not, the row needs a Position.
 - Stand-ins aren't changed. One who acts above their own position has that post's manager, so a row
@@ -178,9 +180,18 @@ none. Capitals and outer spaces never count as a difference.
 11. **A form never saves to a record other than the one it was opened for.** This is only tested,
     with two tabs, including one that missed the other's saves.
 12. **An import records exactly what its preview showed, or nothing. Afterward, every row is true on
-    that date.**
-13. **An import leaves earlier days, and every separately entered later change, intact.**
-14. **Bringing a day's download back in, for that day, never changes anything.**
+    that date.** It's proved that the values which were worked out are all saved or none is, that
+    nothing else is saved, and that each differs from what's in force. The rows are checked against
+    the outcome on every import, and it's proved that one that gets through has every cell true of
+    someone on the staff. Reading the file, who a row is, which position and line they get, who
+    leaves, which lists are refused, and that the preview tells of every value are only tested.
+13. **An import leaves earlier days, and every separately entered later change, intact.** It's proved
+    that it adds, alters and removes no change of another day, and that each field reads as it did
+    before that date, and whenever a later change is in force. So is that a value takes over the
+    notes of those that it replaces.
+14. **Bringing a day's download back in, for that day, never changes anything.** It has nothing to
+    record, or it's refused because people can't be told apart. This is only tested, on drawn
+    histories. So is what the download holds, and no spreadsheet was at hand to open it in.
 
 These are proved too:
 
@@ -199,8 +210,8 @@ search is proved to miss none, and to invent none. The sample company is checked
 would panic if it broke a rule. No proof covers running out of memory.
 
 Everything else is only tested: what's drawn, the figures, the wording and Undo. The largest company
-tried has 500 people. Two tabs keep each other's edits, but a browser has no lock on its storage, so
-one of two saves in the same few milliseconds can be lost.
+in the tests has 500 people. Two tabs keep each other's edits, but a browser has no lock on its
+storage, so one of two saves in the same few milliseconds can be lost.
 
 ## Other rules
 
@@ -228,6 +239,7 @@ one of two saves in the same few milliseconds can be lost.
 | rules/ | Timelines, the ledger, conflicts, the directory and acting managers, with their claims |
 | reports/ | Rows, history, the chart's layout and the timeline's graph, as plain functions |
 | editing/ | What a form's entries come to, what the forms say, and the marks that tell records apart |
+| lists/ | Staff lists: the CSV file, the download, what an import comes to, and its preview |
 | state/ | The saved directory, the chosen day, the address and the open form |
 | views/ | The markup, and the page tests |
 
