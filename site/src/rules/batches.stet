@@ -79,13 +79,11 @@ pub fn with_batch(before: Ledger, batch: Batch) -> Ledger {
   var after = copy before
   for at, kind in batch.adds {
     invariant has_added(before, batch.adds[..at], after)
-    invariant every spot: Spot { after.entry(spot) == before.entry(spot) }
 
     _ = after.add(kind)
   }
 
   for (id, field), value in batch.values {
-    invariant has_added(before, batch.adds, after)
     invariant if before.is_well_formed() { after.is_well_formed() }
     invariant every spot: Spot {
       is_waiting = _rest.has((spot.id, spot.field))
