@@ -24,7 +24,7 @@ pub fn settle_people(edit work: Work, rows: [Row], is_whole: Bool) -> List<Liste
   claim result.size == rows.size and every at, row in rows { identical(result[at].row, row) }
 
   meanings = meanings_of(rows, work.before, work.day())
-  var listed = List<Listed>(), first_with = Map<Identity, Int>(), twins = Map<Int, List<Int>>()
+  var listed = List<Listed>(), first_with = Map<Identity, Int>(), twins = Map<Int, List<Row>>()
   for at, row in rows {
     listed.push(Listed { row, person: none })
     if row.text(:name).is_empty() {
@@ -36,15 +36,15 @@ pub fn settle_people(edit work: Work, rows: [Row], is_whole: Bool) -> List<Liste
       identities = identities_of(row, known)
       first = identities.filter_map(it => first_with.get(it).map(found => found)).min() else at
       for identity in identities { _ = first_with.get_or_insert(identity, first) }
-      twins.get_or_insert(first, []).push(row.number)
+      twins.get_or_insert(first, []).push(row)
       if first == at { listed[at].person = enroll(edit work, row, known) }
     }
   }
 
-  for first, numbers in twins {
-    if numbers.size == 1 { continue }
-    name = rows[first].text(:name)
-    work.report(numbers, "These are one person, {name}. Namesakes need different emails.")
+  for _, group in twins {
+    if group.size > 1 {
+      work.report(group.map(row => row.number), why_one_person(group))
+    }
   }
 
   if is_whole {
@@ -87,6 +87,18 @@ fn identities_of(row: Row, known: Id?) -> List<Identity> {
   ]
   if known is some(id) { identities.push(:known(id)) }
   identities
+}
+
+// Rows with different emails can only be one person by matching the same name in the directory.
+fn why_one_person(rows: [Row]) -> Text {
+  name = rows[0].text(:name)
+  remedy = if Set.of(rows.map(row => name_key(row.text(:email)))).size == rows.size {
+    "If they're namesakes, first give {name} the right email in the directory."
+  } else {
+    "Namesakes need different emails."
+  }
+
+  "These are one person, {name}. {remedy}"
 }
 
 // Puts a row's person on the staff, with the details that are their own.

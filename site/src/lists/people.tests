@@ -63,11 +63,20 @@ test "namesakes need different emails, and rows that share one are one person" {
     ("Name / Eve / Flo / EVE / eve", "2, 4 and 5", "Eve"),
     ("Name,Email / Eve,a@x / Flo,A@x", "2 and 3", "Eve"),
     ("Name,Email / Ada,a@x / Bo,a@x", "2 and 3", "Ada"),
-    ("Name,Email / Di,a@x / Di,b@x", "2 and 3", "Di"),
   ] {
     expect problems_of(staff, file)
       == ["Rows {rows}: These are one person, {name}. Namesakes need different emails."]
   }
+}
+
+test "namesakes with new emails can't be told from someone in the directory, until one is given" {
+  var staff = office_with_a_vacancy()
+  file = "Name,Email / Di,a@x / Di,b@x"
+  expect problems_of(staff, file) == [
+    "Rows 2 and 3: These are one person, Di. If they're namesakes, first give Di the right email in the directory.",
+  ]
+  record(edit staff, "02-01", di, :email, :text("b@x"))
+  expect planned(staff, file).listed.map(it => it.person) == [some(newcomer), some(di)]
 }
 
 test "someone who only starts later is a problem if they're listed, and doesn't leave if not" {
