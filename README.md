@@ -184,11 +184,12 @@ none. Capitals and outer spaces never count as a difference.
     nothing else is saved, and that each differs from what's in force. The rows are checked against
     the outcome on every import, and it's proved that one that gets through has every cell true of
     someone on the staff. Reading the file, who a row is, which position and line they get, who
-    leaves, which lists are refused, and that the preview tells of every value are only tested.
-13. **An import leaves earlier days, and every separately entered later change, intact.** It's proved
-    that it adds, alters and removes no change of another day, and that each field reads as it did
-    before that date, and whenever a later change is in force. So is that a value takes over the
-    notes of those that it replaces.
+    leaves, which lists are refused, that the preview tells of every value, and that Save is given
+    those values are only tested.
+13. **An import leaves earlier days, and every separately entered later change, intact.** It's
+    proved that it adds, alters and removes no change of another day, and that each field reads as
+    it did before that date, and whenever a later change is in force. So is that a value takes over
+    the notes of those that it replaces.
 14. **Bringing a day's download back in, for that day, never changes anything.** It has nothing to
     record, or it's refused because people can't be told apart. This is only tested, on drawn
     histories. So is what the download holds, and no spreadsheet was at hand to open it in.
