@@ -54,6 +54,27 @@ change's end is part of it, and has no value or note of its own.
 - **Directories and backups from before ends were saved read as they did.** A temporary change in
   one stays two ordinary changes. To tie them together, remove the second and give the first an end.
 
+## Closing a position
+
+If open positions report to it on the closing date, the form lists them, each with its holder or as
+vacant. Save closes it and moves them to the position under "Its reports go to", as one edit with
+one Undo. Their holders, their departments and their own reports stay as they are.
+
+- The choice starts as the position that it reports to on that date, or None. It follows the date
+  and other tabs' edits until you make your own. The list always follows them.
+- With a date for reopening, the moves are temporary, and end on that date.
+- Each move is an ordinary change, and stays where it is if the closing is moved or removed. So it
+  gives way to that position's later changes, replaces one of the same day, and lasts even if the
+  position was only reporting there for a while. The list says so, under the position.
+- Your note goes with the closing alone. A move only keeps the note that its position's reporting
+  line already had for that day.
+- Only the listed positions are moved. If another would report to it while it's closed, because that
+  one opens, reopens or moves there later, nothing is saved and the form says why. The same goes for
+  a position that somebody would hold.
+- Choosing one of the listed positions, or one below them, would make a loop, and is refused. To put
+  one of the team in charge, first move that one up. A choice that isn't open for as long as they'd
+  report to it is refused too.
+
 ## Staff lists
 
 **The download** is the shown day's staff as CSV, sorted by name, with the columns Name, Position,
