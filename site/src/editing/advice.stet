@@ -242,7 +242,7 @@ spec fn is_new(form: Draft, change: Change, ledger: Ledger, id: Id, field: Field
   kept.day != change.day
     or change.values.get((id, field)) != kept.value
     or change.ends.get((id, field)) != kept.until
-    or (form.note is not none and change.note != kept.note)
+    or (form.note is not none and change.note_for(id, field) != kept.note)
 }
 
 // A change enters its day's other values again, to share its note, and that alone is no news.
@@ -264,7 +264,7 @@ fn has_news(form: Draft, change: Change, ledger: Ledger) -> Bool {
     kept = ledger.starting(key.0, key.1, change.day) else return true
     kept.value != value
       or kept.until != change.ends.get(key)
-      or (form.note is not none and kept.note != change.note)
+      or (form.note is not none and kept.note != change.note_for(key.0, key.1))
   })
 }
 

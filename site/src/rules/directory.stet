@@ -37,7 +37,12 @@ pub data Change {
   values: Map<(Id, Field), Value>,
   ends: Map<(Id, Field), Day> = Map(),  // The day that each temporary value is over.
   note: Text = "",
+  own_notes: Map<(Id, Field), Text> = Map(),  // For the values that don't share `note`.
   adds: Kind? = none,
+}
+
+pub fn Change.note_for(self, id: Id, field: Field) -> Text {
+  @own_notes.get((id, field)) else @note
 }
 
 fn Change.spot_for(self, id: Id, field: Field) -> Spot {
@@ -208,7 +213,7 @@ spec fn entry_after(before: Ledger, change: Change, spot: Spot) -> Entry? {
   written = change.spot_for(spot.id, spot.field)
   if not written.replaces(spot) { return before.entry(spot) }
   if spot != written or stop_of(spot.until) <= spot.day { return none }
-  Entry { day: spot.day, value, note: change.note, until: spot.until }
+  Entry { day: spot.day, value, note: change.note_for(spot.id, spot.field), until: spot.until }
 }
 
 fn with_change(before: Ledger, change: Change) -> Ledger {
@@ -238,7 +243,8 @@ fn with_change(before: Ledger, change: Change) -> Ledger {
     }
 
     if not after.fits(target, value) { fail Refusal.misfit }
-    after.enter(id, field, Entry { day: change.day, value, note: change.note, until: target.until })
+    note = change.note_for(id, field)
+    after.enter(id, field, Entry { day: change.day, value, note, until: target.until })
   }
 
   after

@@ -37,6 +37,19 @@ test "two people can swap positions in one change" {
   staff.record(swap)
 }
 
+test "a value can have a note of its own, or none, in place of its change's" {
+  var staff = small_office()
+  var moves = Change { ..change(10, ada, :phone, :text("101")), note: "New" }
+  for (id, note) in [(bo, ""), (cy, "Own")] {
+    moves.values[(id, :phone)] = :text("102")
+    moves.own_notes[(id, :phone)] = note
+  }
+
+  staff.record(moves)
+  expect [ada, bo, cy].filter_map(id => staff.ledger.starting(id, :phone, 10)?.note)
+    == ["New", "", "Own"]
+}
+
 test "a position can't be given away for good while its holder is due back" {
   var staff = small_office()
   staff.record(temporary(10, 20, cy, :position, :blank))
