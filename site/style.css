@@ -76,6 +76,9 @@ input.picker {
 .picker-list [role=listbox] { max-height: 15rem; overflow-y: auto }
 .handover { padding: 0.6rem 0.8rem; border: 0; border-radius: var(--radius); background: var(--warning-soft) }
 .handover legend { float: left; width: 100%; margin: 0; font-size: 1em }
+.reports { overflow-wrap: anywhere }
+.reports p { margin: 0 0 0.25rem; font-weight: 500 }
+.reports ul { margin: 0; padding-inline-start: 1.25rem }
 
 .toolbar { --gap: 0.25rem; flex-wrap: nowrap }
 

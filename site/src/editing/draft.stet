@@ -2,7 +2,7 @@
 import unicode
 import ../reports/history { note_on }
 import ../rules/conflicts { position_held }
-import ../rules/directory { Change, is_recorded }
+import ../rules/directory { Change, is_recorded, kept_note }
 import ../rules/ledger { Ledger, Spot, shows_the_latest }
 import ../rules/schema { Day, Field, Id, Kind, Value }
 
@@ -131,6 +131,19 @@ pub fn Draft.handed_to(self, ledger: Ledger, other: Id, day: Day) -> Value? {
   }
 }
 
+// Returns the positions that a closing hands on. The form lists these, and Save moves these.
+pub fn Draft.reports(self, ledger: Ledger, day: Day) -> List<Id> {
+  :end(id) = @intent else return []
+  if @kind is not :position { return [] }
+  others = ledger.active(:position, day).filter(other => other != id)
+  others.filter(other => ledger.link(other, :reports_to, day) == id)
+}
+
+// Returns the position that they'll report to.
+pub fn Draft.new_boss(self, ledger: Ledger, day: Day) -> Value {
+  ledger.value(@id(ledger), :reports_to, day)
+}
+
 pub fn Draft.to_change(self, ledger: Ledger, day: Day) -> Change {
   // A field that wasn't touched gets no new value, and no new end.
   claim every field: Field {
@@ -194,8 +207,15 @@ pub fn Draft.to_change(self, ledger: Ledger, day: Day) -> Change {
     if @end_of(ledger, :position, day) is some(end) { ends[(other, :position)] = end }
   }
 
+  var own_notes = Map<(Id, Field), Text>()
+  for report in @reports(ledger, day) {
+    values[(report, :reports_to)] = @new_boss(ledger, day)
+    own_notes[(report, :reports_to)] = kept_note(ledger, report, :reports_to, day)
+    if @back_on is some(end) { ends[(report, :reports_to)] = end }
+  }
+
   adds = if @intent is :add { some(@kind) } else { none }
-  Change { day, values, ends, note: unicode.trim(@shown_note(ledger, day)), adds }
+  Change { day, values, ends, note: unicode.trim(@shown_note(ledger, day)), own_notes, adds }
 }
 
 fn Draft.saved_fields(

@@ -105,8 +105,8 @@ pub fn with_batch(before: Ledger, batch: Batch) -> Ledger {
   after
 }
 
-// A batch has no note of its own, so each value takes over those of the entries that it replaces.
-fn kept_note(before: Ledger, id: Id, field: Field, day: Day) -> Text {
+// A value that's entered with no note takes over those that its field had for that day.
+pub fn kept_note(before: Ledger, id: Id, field: Field, day: Day) -> Text {
   replaced_notes(before, id, field, day).join(" ")
 }
 

@@ -9,6 +9,7 @@ import ../reports/dates
 import ../reports/names { label_of, name_of, value_text }
 import ../rules/conflicts { position_held }
 import ../rules/ledger { Spot }
+import ../rules/org { Org }
 import ../rules/schema { Day, Field }
 import ../state/calendar
 import ../state/forms
@@ -96,6 +97,7 @@ pub view ChangeForm(start: Draft, first_day: Day) {
         <p class="reach">
           {advice.ending_of(store.ledger, id, @day, returns_on: @entries.back_on)}
         </p>
+        <ReportsHandedOn entries={@entries} day={@day}/>
       } else {
         for field in start.kind.fields() {
           <FieldRow entries={edit @entries} field={field} day={@day}/>
@@ -179,4 +181,21 @@ view HandoverChoice(edit entries: Draft, day: Day) {
       </label>
     }
   </fieldset>
+}
+
+// No position can report to a closed one, so a closing has to move its reports in the same change.
+view ReportsHandedOn(entries: Draft, day: Day) {
+  live reports = entries.reports(store.ledger, day)
+  live chart = Org.on(store.staff, day)
+
+  if @reports.is_empty() { return }
+  <div class="reports">
+    <p id="reports-title">"Reporting to it on {dates.show(day)}"</p>
+    <ul aria-labelledby="reports-title">
+      for id in @reports key id {
+        holder = @chart.holder(id).map(it => name_of(store.ledger, it, day)) else "vacant"
+        <li><span>"{name_of(store.ledger, id, day)} ({holder})"</span></li>
+      }
+    </ul>
+  </div>
 }

@@ -275,11 +275,11 @@ test "the form's choices and its hint follow its own date" {
   expect tab.texts(css("[role=option] span")).join(" ") == names
 }
 
-test "a position can't be closed while another reports to it" {
+test "a position can't be closed while someone is due to hold it" {
   tab = open_record(head)
   tab.click("Close position")
   tab.click("Save")
-  expect problem_shown(tab) == "On Mar 1, 2027, Lead would report to Head, which wouldn't exist."
+  expect problem_shown(tab) == "On Apr 1, 2027, Cy would hold Head, which wouldn't exist."
 }
 
 test "the form for a leaving opens on the first day there is, which a backup can name" {

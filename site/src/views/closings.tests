@@ -1,0 +1,174 @@
+// Closing a position that others report to.
+import test_tabs { BrowserTab, css }
+import ../helpers { amend, day, fill, history_shown, open_with, problem_shown, shown_on }
+import ../rules/directory { Change, Directory }
+import ../rules/fixtures { add, change, chief, clerk, head, lead, office }
+import ../rules/schema { Id }
+
+with test_tabs
+
+const cook: Id = 5
+const porter: Id = 6
+const ada: Id = 7
+const di: Id = 9
+const eve: Id = 10
+
+// Chief (Ada) ← Head (Bo) ← Lead (vacant) ← Clerk (Di)
+//                                         ← Cook (vacant) ← Porter (Eve)
+fn team() -> Directory {
+  var staff = Directory()
+  start = day("2026-01-01")
+  add(edit staff, :department, "Office", [], day: start)
+  add(edit staff, :position, "Chief", [(:department, office)], day: start)
+  lines = [("Head", chief), ("Lead", head), ("Clerk", lead), ("Cook", lead), ("Porter", cook)]
+  for (title, boss) in lines {
+    add(edit staff, :position, title, [(:department, office), (:reports_to, boss)], day: start)
+  }
+
+  for (name, position) in [("Ada", chief), ("Bo", head), ("Di", clerk), ("Eve", porter)] {
+    add(edit staff, :person, name, [(:position, position)], day: start)
+  }
+
+  staff
+}
+
+fn team_after(changes: [Change]) -> Directory {
+  var staff = team()
+  for made in changes { staff.record(made) }
+  staff
+}
+
+// These take dates in 2027, such as "06-01".
+fn line_change(date: Str, id: Id, boss: Id) -> Change {
+  change(day("2027-{date}"), id, :reports_to, :link(boss))
+}
+
+fn ending(date: Str, id: Id) -> Change { change(day("2027-{date}"), id, :status, :ended) }
+
+fn begin_closing(staff: Directory, id: Id, date: Str = "06-01") -> BrowserTab {
+  tab = open_with(staff, "/?view=people&open={id}")
+  tab.click("Close position")
+  fill(tab, "Takes effect", "2027-{date}")
+  tab
+}
+
+fn listed(tab: BrowserTab) -> List<Text> { tab.texts(css(".reports li > span")) }
+
+fn show_record(tab: BrowserTab, id: Id) { tab.visit("/?view=people&open={id}") }
+
+fn facts_of(tab: BrowserTab, id: Id, label: Str, dates: [Str]) -> List<Text> {
+  show_record(tab, id)
+  shown_on(tab, label, dates)
+}
+
+fn bosses(tab: BrowserTab, id: Id, dates: [Str]) -> List<Text> {
+  facts_of(tab, id, "Reports to", dates)
+}
+
+test "a closing hands its reports to its own boss, and theirs stay with them" {
+  tab = begin_closing(team(), lead)
+  expect listed(tab) == ["Clerk (Di)", "Cook (vacant)"]
+  tab.click("Save")
+  expect history_shown(tab) == ["Closes", "Is created under Head"]
+  for id in [clerk, cook] {
+    expect bosses(tab, id, ["05-31", "06-01"]) == ["Lead", "Head"]
+  }
+
+  expect bosses(tab, porter, ["06-01"]) == ["Cook"]
+  expect facts_of(tab, di, "Manager", ["05-31", "06-01"]) == ["Bo acting", "Bo"]
+  expect shown_on(tab, "Position", ["06-01"]) == ["Clerk"]
+  expect shown_on(tab, "Department", ["06-01"]) == ["Office"]
+}
+
+test "one Undo takes back a closing and its moves" {
+  tab = begin_closing(team(), lead)
+  if each(false, true) { tab.type("If it's temporary, reopen on", "2027-09-01") }
+  tab.click("Save")
+  tab.click("Undo")
+  expect shown_on(tab, "Oversees", ["06-01"]) == ["Clerk, Cook"] and tab.is_disabled("Undo")
+  show_record(tab, clerk)
+  expect history_shown(tab) == ["Is created under Lead"]
+}
+
+test "the moves end with a reopening, and the note goes with the closing alone" {
+  tab = begin_closing(team(), lead)
+  tab.type("If it's temporary, reopen on", "2027-09-01")
+  tab.type("Note", "Summer")
+  tab.click("Save")
+  expect tab.texts(css(".history .note")) == ["Summer"]
+  for id in [clerk, cook] {
+    expect bosses(tab, id, ["06-01", "08-31", "09-01"]) == ["Head", "Head", "Lead"]
+    expect tab.count(css(".history .note")) == 0
+      and history_shown(tab) == [
+        "Reports to Lead (a temporary change ends)",
+        "Reports to Head (temporary, until Sep 1, 2027)",
+        "Is created under Lead",
+      ]
+  }
+}
+
+test "the reports of a position at the top go to none" {
+  tab = begin_closing(team_after([ending("04-01", ada)]), chief)
+  expect listed(tab) == ["Head (Bo)"]
+  tab.click("Save")
+  expect bosses(tab, head, ["05-31", "06-01"]) == ["Chief", "—"]
+}
+
+test "a position that's held can't be closed, and its reports stay" {
+  tab = begin_closing(team(), head)
+  before = tab.stored(:unsent, "directory")
+  tab.click("Save")
+  expect problem_shown(tab) == "On Jun 1, 2027, Bo would hold Head, which wouldn't exist."
+  expect tab.stored(:unsent, "directory") == before
+  tab.click("Cancel")
+  expect bosses(tab, lead, ["06-01"]) == ["Head"]
+}
+
+test "a position with no reports closes with no list and no choice" {
+  tab = begin_closing(team_after([ending("04-01", eve)]), porter)
+  expect tab.count(css(".reports")) == 0 and tab.count(css("dialog .picker")) == 0
+  tab.click("Save")
+  expect history_shown(tab) == ["Closes", "Is created under Cook"]
+}
+
+test "the moves stay where they are when their closing is removed or moved" {
+  tab = begin_closing(team(), lead)
+  tab.click("Save")
+  if each(true, false) {
+    amend(tab, "Jun 1, 2027", "Remove from the history")
+    tab.click("Remove")
+  } else {
+    amend(tab, "Jun 1, 2027", "Move to another date")
+    fill(tab, "New date", "2027-07-01")
+    tab.click("Move")
+  }
+
+  expect bosses(tab, lead, ["06-01"]) == ["Head"]
+  for id in [clerk, cook] {
+    expect bosses(tab, id, ["05-31", "06-01"]) == ["Lead", "Head"]
+  }
+}
+
+test "a position that would only report to it later isn't moved, and stops the closing" {
+  tab = begin_closing(team_after([line_change("07-01", porter, lead)]), lead)
+  before = tab.stored(:unsent, "directory")
+  expect listed(tab) == ["Clerk (Di)", "Cook (vacant)"]
+  tab.click("Save")
+  expect problem_shown(tab) == "On Jul 1, 2027, Porter would report to Lead, which wouldn't exist."
+  expect tab.stored(:unsent, "directory") == before
+}
+
+test "a closed position isn't listed or moved" {
+  tab = begin_closing(team_after([ending("04-01", di), ending("06-01", clerk)]), lead)
+  expect listed(tab) == ["Cook (vacant)"]
+  tab.click("Save")
+  show_record(tab, clerk)
+  expect history_shown(tab) == ["Closes", "Is created under Lead"]
+}
+
+test "a department's closing and a leaving hand nothing on" {
+  (id, button) = each((office, "Close department"), (ada, "Record leaving"))
+  tab = open_with(team(), "/?view=people&open={id}")
+  tab.click(button)
+  expect tab.count(css(".reports")) == 0 and tab.count(css("dialog .picker")) == 0
+}
