@@ -67,6 +67,13 @@ pub fn begin_change(tab: BrowserTab, date: Str) {
   fill(tab, "Takes effect", date)
 }
 
+pub fn add_record(tab: BrowserTab, kind: Str, name: Str) {
+  tab.click("Add")
+  tab.click("New {kind}")
+  fill(tab, if kind == "position" { "Title" } else { "Name" }, name)
+  tab.click("Save")
+}
+
 pub fn amend(tab: BrowserTab, date: Str, choice: Str) {
   tab.click("Amend the change of {date}")
   tab.click(choice)

@@ -22,6 +22,8 @@ pub fn title_of(form: Draft, ledger: Ledger, day: Day) -> Text {
   }
 }
 
+pub const destination_label = "Its reports go to"
+
 // Returns none for a form that takes no second date.
 pub fn back_label(form: Draft) -> Text? {
   match (form.intent, form.kind) {
@@ -159,8 +161,11 @@ pub fn problem_with(form: Draft, ledger: Ledger, day: Day) -> Text? {
     }
   }
 
-  if form.searches.keys().first() is some(field) {
-    return "Choose from the list under “{label_of(form.kind, field)}”, or clear it."
+  if form.searches.keys().first() is some(field) { return unchosen(label_of(form.kind, field)) }
+
+  // With no reports, the picker isn't shown, so what was left in it doesn't matter.
+  if form.destination is :searching(_) and not form.reports(ledger, day).is_empty() {
+    return unchosen(destination_label)
   }
 
   change = form.to_change(ledger, day)
@@ -172,6 +177,8 @@ pub fn problem_with(form: Draft, ledger: Ledger, day: Day) -> Text? {
   if form.handed_to(ledger, other, day) is not none { return none }
   "Choose what happens to {name_of(ledger, other, day)}."
 }
+
+fn unchosen(label: Str) -> Text { "Choose from the list under “{label}”, or clear it." }
 
 // Once an absence that fits has been saved, its record is away from the first date until the
 // second, and every field of every record otherwise reads as it did.

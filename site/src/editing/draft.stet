@@ -14,6 +14,10 @@ pub type Intent = add | change(Id) | correct(Id) | end(Id) | restore(Id)
 // What becomes of someone whose position is given to another.
 pub type Handover = swap | unassign
 
+// Where a closed position's reports go. Until one is picked, it's whichever that position reports
+// to on the effective date. `searching` has words in the picker that no choice has followed yet.
+pub type Destination = its_boss | picked(Id?) | searching(words: Text)
+
 // `entered` has only the fields that were touched. The others show whatever is in force on the
 // effective date, and aren't saved. If they were, a backdated form would write today's values into
 // the past.
@@ -25,6 +29,7 @@ pub data Draft {
   note: Text? = none,
   back_on: Day? = none,  // The day that a temporary change or an absence is over.
   handovers: Map<Id, Handover> = Map(),
+  destination: Destination = :its_boss,
 }
 
 // Returns the record that the form is for, unless that's a new one.
@@ -60,10 +65,15 @@ pub fn Draft.pick(edit self, field: Field, target: Id?) {
   @entered[field] = target.map(id => Value.link(id)) else :blank
 }
 
+pub fn Draft.search_destination(edit self, words: Str) {
+  @destination = if words.is_blank() { :picked(none) } else { :searching(words) }
+}
+
 // A record that has gone can't stay chosen, since its number may pass to another. Its name is left
 // in the picker, as words that no choice has followed.
 pub fn Draft.forget(edit self, id: Id, name: Str) {
   @handovers.swap_remove(id)
+  if @destination == :picked(id) { @destination = :searching(name) }
   for field in Field.all {
     if @entered.get(field) != Value.link(id) { continue }
     @entered.swap_remove(field)
@@ -141,7 +151,8 @@ pub fn Draft.reports(self, ledger: Ledger, day: Day) -> List<Id> {
 
 // Returns the position that they'll report to.
 pub fn Draft.new_boss(self, ledger: Ledger, day: Day) -> Value {
-  ledger.value(@id(ledger), :reports_to, day)
+  :picked(target) = @destination else return ledger.value(@id(ledger), :reports_to, day)
+  target.map(id => Value.link(id)) else :blank
 }
 
 pub fn Draft.to_change(self, ledger: Ledger, day: Day) -> Change {

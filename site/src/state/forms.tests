@@ -1,7 +1,8 @@
 // What becomes of an open form when another tab saves.
 import test_tabs { BrowserTab, css, open_tab }
 import ../helpers {
-  amend, enter, facts_shown, fill, fill_in, history_shown, open_di, pick, problem_shown, row_names,
+  add_record, amend, enter, facts_shown, fill, fill_in, history_shown, open_di, pick, problem_shown,
+  row_names,
 }
 import ../rules/fixtures { bo, di }
 
@@ -18,13 +19,6 @@ fn replace_all(tab: BrowserTab, choice: Str) {
   tab.click("Your data")
   tab.click(choice)
   tab.click("Replace")
-}
-
-fn add_record(tab: BrowserTab, kind: Str, name: Str) {
-  tab.click("Add")
-  tab.click("New {kind}")
-  fill(tab, if kind == "position" { "Title" } else { "Name" }, name)
-  tab.click("Save")
 }
 
 fn begin_with(tab: BrowserTab, label: Str, text: Str) {

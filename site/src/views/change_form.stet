@@ -97,7 +97,7 @@ pub view ChangeForm(start: Draft, first_day: Day) {
         <p class="reach">
           {advice.ending_of(store.ledger, id, @day, returns_on: @entries.back_on)}
         </p>
-        <ReportsHandedOn entries={@entries} day={@day}/>
+        <ReportsHandedOn entries={edit @entries} day={@day}/>
       } else {
         for field in start.kind.fields() {
           <FieldRow entries={edit @entries} field={field} day={@day}/>
@@ -184,8 +184,9 @@ view HandoverChoice(edit entries: Draft, day: Day) {
 }
 
 // No position can report to a closed one, so a closing has to move its reports in the same change.
-view ReportsHandedOn(entries: Draft, day: Day) {
-  live reports = entries.reports(store.ledger, day)
+view ReportsHandedOn(edit entries: Draft, day: Day) {
+  live boss = @entries.new_boss(store.ledger, day)
+  live reports = @entries.reports(store.ledger, day)
   live chart = Org.on(store.staff, day)
 
   if @reports.is_empty() { return }
@@ -198,4 +199,17 @@ view ReportsHandedOn(entries: Draft, day: Day) {
       }
     </ul>
   </div>
+  <label>
+    {advice.destination_label}
+    <Picker
+      label={advice.destination_label}
+      kind={:position}
+      day={day}
+      chosen={@boss.target()}
+      except={@entries.id(store.ledger)}
+      typed={if @entries.destination is :searching(words) { words } else { none }}
+      on.search={@entries.search_destination(value)}
+      on.pick={@entries.destination = :picked(value)}
+    />
+  </label>
 }

@@ -1,6 +1,9 @@
 // Closing a position that others report to.
-import test_tabs { BrowserTab, css }
-import ../helpers { amend, day, fill, history_shown, open_with, problem_shown, shown_on }
+import json
+import test_tabs { BrowserTab, css, open_tab }
+import ../helpers {
+  add_record, amend, day, enter, fill, history_shown, open_with, pick, problem_shown, shown_on,
+}
 import ../rules/directory { Change, Directory }
 import ../rules/fixtures { add, change, chief, clerk, head, lead, office }
 import ../rules/schema { Id }
@@ -12,6 +15,8 @@ const porter: Id = 6
 const ada: Id = 7
 const di: Id = 9
 const eve: Id = 10
+
+const choice = "Its reports go to"
 
 // Chief (Ada) ← Head (Bo) ← Lead (vacant) ← Clerk (Di)
 //                                         ← Cook (vacant) ← Porter (Eve)
@@ -54,6 +59,8 @@ fn begin_closing(staff: Directory, id: Id, date: Str = "06-01") -> BrowserTab {
 
 fn listed(tab: BrowserTab) -> List<Text> { tab.texts(css(".reports li > span")) }
 
+fn offered(tab: BrowserTab) -> Text { tab.value(css("input[aria-label='{choice}']")) }
+
 fn show_record(tab: BrowserTab, id: Id) { tab.visit("/?view=people&open={id}") }
 
 fn facts_of(tab: BrowserTab, id: Id, label: Str, dates: [Str]) -> List<Text> {
@@ -67,7 +74,7 @@ fn bosses(tab: BrowserTab, id: Id, dates: [Str]) -> List<Text> {
 
 test "a closing hands its reports to its own boss, and theirs stay with them" {
   tab = begin_closing(team(), lead)
-  expect listed(tab) == ["Clerk (Di)", "Cook (vacant)"]
+  expect listed(tab) == ["Clerk (Di)", "Cook (vacant)"] and offered(tab) == "Head"
   tab.click("Save")
   expect history_shown(tab) == ["Closes", "Is created under Head"]
   for id in [clerk, cook] {
@@ -109,7 +116,8 @@ test "the moves end with a reopening, and the note goes with the closing alone" 
 
 test "the reports of a position at the top go to none" {
   tab = begin_closing(team_after([ending("04-01", ada)]), chief)
-  expect listed(tab) == ["Head (Bo)"]
+  expect listed(tab) == ["Head (Bo)"] and offered(tab) == ""
+  expect tab.attribute(css("dialog .picker"), "placeholder") == "None"
   tab.click("Save")
   expect bosses(tab, head, ["05-31", "06-01"]) == ["Chief", "—"]
 }
@@ -171,4 +179,101 @@ test "a department's closing and a leaving hand nothing on" {
   tab = open_with(team(), "/?view=people&open={id}")
   tab.click(button)
   expect tab.count(css(".reports")) == 0 and tab.count(css("dialog .picker")) == 0
+}
+
+test "the reports can go to another position, or to none" {
+  (chosen, of_di, of_eve) = each(("Chief", "Ada", "Ada acting"), ("None", "—", "—"))
+  tab = begin_closing(team(), lead)
+  pick(tab, choice, chosen)
+  tab.click("Save")
+  expect facts_of(tab, di, "Manager", ["06-01"]) == [of_di]
+  expect facts_of(tab, eve, "Manager", ["06-01"]) == [of_eve]
+}
+
+test "the choices are None and the other positions that are open on the form's date" {
+  tab = begin_closing(team_after([ending("04-01", eve), ending("06-01", porter)]), lead)
+  tab.click(css("dialog .picker"))
+  expect tab.texts(css("[role=option] span")) == ["None", "Chief", "Clerk", "Cook", "Head"]
+}
+
+test "the list follows the date, and so does the choice until one is made" {
+  moves = [line_change("04-01", cook, chief), line_change("04-01", lead, chief)]
+  tab = begin_closing(team_after(moves), lead, date: "03-01")
+  expect listed(tab) == ["Clerk (Di)", "Cook (vacant)"] and offered(tab) == "Head"
+  (chosen, later) = each(("", "Chief"), ("None", ""), ("Head", "Head"))
+  if not chosen.is_empty() { pick(tab, choice, chosen) }
+  fill(tab, "Takes effect", "2027-06-01")
+  expect listed(tab) == ["Clerk (Di)"] and offered(tab) == later
+  tab.click("Save")
+  expect bosses(tab, clerk, ["06-01"]) == [if later.is_empty() { "—" } else { later }]
+  expect bosses(tab, cook, ["06-01"]) == ["Chief"]
+}
+
+test "the list follows another tab's edits, and so does the choice until one is made" {
+  (tab, other) = (begin_closing(team(), lead), open_tab("/?view=people&open={porter}"))
+  later = each("Chief", "Head")
+  if later == "Head" { pick(tab, choice, "Head") }
+  enter(other, "Reports to", "Lead", "05-01")
+  show_record(other, lead)
+  enter(other, "Reports to", "Chief", "05-01")
+  expect listed(tab) == ["Clerk (Di)", "Cook (vacant)", "Porter (Eve)"] and offered(tab) == later
+  tab.click("Save")
+  expect bosses(other, porter, ["05-31", "06-01"]) == ["Lead", later]
+}
+
+test "a tab that missed a new report saves nothing until it has listed it" {
+  tab = begin_closing(team(), lead)
+  unseen = json.encode(team_after([line_change("05-01", porter, lead)]))
+  tab.store(:unsent, "directory", unseen, is_heard: false)
+  expect listed(tab) == ["Clerk (Di)", "Cook (vacant)"]
+  tab.click("Save")
+  expect problem_shown(tab)
+    == "The directory was just changed in another tab. Check this, and try again."
+  expect tab.stored(:unsent, "directory") == unseen
+  expect listed(tab) == ["Clerk (Di)", "Cook (vacant)", "Porter (Eve)"]
+}
+
+test "a choice that another tab takes back has to be made again" {
+  (tab, other) = (begin_closing(team(), lead), open_tab("/?view=people"))
+  add_record(other, "position", "Deputy")
+  pick(tab, choice, "Deputy")
+  other.click("Undo")
+  add_record(other, "position", "Gardener")
+  tab.click("Save")
+  expect offered(tab) == "Deputy"
+  expect problem_shown(tab) == "Choose from the list under “Its reports go to”, or clear it."
+}
+
+test "words left in the choice hold the closing back only while it has reports" {
+  moves = [line_change("07-01", clerk, head), line_change("07-01", cook, head)]
+  tab = begin_closing(team_after(moves), lead)
+  fill(tab, choice, "Nobody")
+  tab.click("Save")
+  expect problem_shown(tab) == "Choose from the list under “Its reports go to”, or clear it."
+  if each(true, false) {
+    fill(tab, "Takes effect", "2027-07-01")
+  } else {
+    fill(tab, choice, "")
+    tab.press("escape")  // The picker's open list covers Save.
+  }
+
+  tab.click("Save")
+  expect history_shown(tab) == ["Closes", "Is created under Head"]
+}
+
+test "a choice that would make a loop, or that closes, saves nothing" {
+  var staff = team()
+  add(edit staff, :position, "Deputy", [], day: day("2027-01-01"))
+  staff.record(ending("08-01", staff.next_id() - 1))
+  tab = begin_closing(staff, lead)
+  before = tab.stored(:unsent, "directory")
+  for (chosen, problem) in [
+    ("Clerk", "That would make a reporting loop on Jun 1, 2027: Clerk → Clerk."),
+    ("Porter", "That would make a reporting loop on Jun 1, 2027: Porter → Cook → Porter."),
+    ("Deputy", "On Aug 1, 2027, Clerk would report to Deputy, which wouldn't exist."),
+  ] {
+    pick(tab, choice, chosen)
+    tab.click("Save")
+    expect problem_shown(tab) == problem and tab.stored(:unsent, "directory") == before
+  }
 }
