@@ -79,6 +79,7 @@ input.picker {
 .reports { overflow-wrap: anywhere }
 .reports p { margin: 0 0 0.25rem; font-weight: 500 }
 .reports ul { margin: 0; padding-inline-start: 1.25rem }
+.reports small { display: block }
 
 .toolbar { --gap: 0.25rem; flex-wrap: nowrap }
 

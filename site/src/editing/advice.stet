@@ -59,6 +59,15 @@ pub fn reach_of(ledger: Ledger, spot: Spot, value: Value, is_return: Bool = fals
   said + aftermath_of(ledger, spot, value, is_return)
 }
 
+// The same for a report that a closing hands on. That it reported to the closing position goes
+// without saying, unless that was recorded for the same day.
+pub fn reach_of_move(form: Draft, ledger: Ledger, report: Id, day: Day) -> Text {
+  spot = Spot { id: report, field: :reports_to, day, until: form.back_on }
+  boss = form.new_boss(ledger, day)
+  if ledger.starting(report, :reports_to, day) is not none { return reach_of(ledger, spot, boss) }
+  aftermath_of(ledger, spot, boss, false).trim()
+}
+
 // The rest of a value's reach, beyond what its field had. Each sentence starts with a space.
 pub fn aftermath_of(ledger: Ledger, spot: Spot, value: Value, is_return: Bool) -> Text {
   Spot { id, field, day, until } = spot

@@ -195,7 +195,11 @@ view ReportsHandedOn(edit entries: Draft, day: Day) {
     <ul aria-labelledby="reports-title">
       for id in @reports key id {
         holder = @chart.holder(id).map(it => name_of(store.ledger, it, day)) else "vacant"
-        <li><span>"{name_of(store.ledger, id, day)} ({holder})"</span></li>
+        reach = advice.reach_of_move(@entries, store.ledger, id, day)
+        <li>
+          <span>"{name_of(store.ledger, id, day)} ({holder})"</span>
+          if not reach.is_empty() { <small class="reach">{reach}</small> }
+        </li>
       }
     </ul>
   </div>

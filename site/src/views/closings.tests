@@ -5,7 +5,7 @@ import ../helpers {
   add_record, amend, day, enter, fill, history_shown, open_with, pick, problem_shown, shown_on,
 }
 import ../rules/directory { Change, Directory }
-import ../rules/fixtures { add, change, chief, clerk, head, lead, office }
+import ../rules/fixtures { add, change, chief, clerk, head, lead, office, temporary }
 import ../rules/schema { Id }
 
 with test_tabs
@@ -75,6 +75,7 @@ fn bosses(tab: BrowserTab, id: Id, dates: [Str]) -> List<Text> {
 test "a closing hands its reports to its own boss, and theirs stay with them" {
   tab = begin_closing(team(), lead)
   expect listed(tab) == ["Clerk (Di)", "Cook (vacant)"] and offered(tab) == "Head"
+  expect tab.count(css(".reports .reach")) == 0
   tab.click("Save")
   expect history_shown(tab) == ["Closes", "Is created under Head"]
   for id in [clerk, cook] {
@@ -276,4 +277,24 @@ test "a choice that would make a loop, or that closes, saves nothing" {
     tab.click("Save")
     expect problem_shown(tab) == problem and tab.stored(:unsent, "directory") == before
   }
+}
+
+test "the list says how each move fits among its position's other changes" {
+  loan = temporary(day("2027-05-01"), day("2027-08-01"), porter, :reports_to, :link(lead))
+  same_day = Change { ..line_change("06-01", cook, lead), note: "Agreed" }
+  tab = begin_closing(team_after([line_change("07-01", clerk, chief), same_day, loan]), lead)
+  tab.type("Note", "Cut")
+  expect tab.texts(css(".reports .reach")) == [
+    "Lasts until Jul 1, 2027, when it becomes “Chief”.",
+    "Replaces “Lead”, recorded for the same day.",
+    "That was temporary, and this isn't.",
+  ]
+  tab.type("If it's temporary, reopen on", "2027-06-15")
+  expect tab.texts(css(".reports .reach")).last() == "Changes back on Jun 15, 2027."
+  tab.type("If it's temporary, reopen on", "")
+  tab.click("Save")
+  expect bosses(tab, clerk, ["06-30", "07-01"]) == ["Head", "Chief"]
+  show_record(tab, cook)
+  expect history_shown(tab) == ["Reports to Head", "Is created under Lead"]
+  expect tab.texts(css(".history .note")) == ["Agreed"]
 }
