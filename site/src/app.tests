@@ -3,9 +3,10 @@ import test_tabs { css, open_tab }
 import ./editing/version { Marks, Version }
 import ./helpers {
   amend, day, downloaded_list, facts_shown, fill, history_shown, open_office, open_with,
-  preview_list, row_names, show_day,
+  preview_list, row_names, show_day, shown_on,
 }
 import ./rules/directory { Directory }
+import ./rules/fixtures { change }
 import ./rules/ledger { Ledger }
 import ./rules/schema { Id }
 import ./rules/timeline { Entry }
@@ -67,6 +68,20 @@ test "in a company of 500 that was entered by hand, an end and an absence can be
   tab.click("Save")
   expect history_shown(tab)[..4]
     == ["Rejoins", "Leaves", "Moves to Oslo", "Location: none (a temporary change ends)"]
+}
+
+test "a position with 498 reports can be closed" {
+  set_time_limit(120s)
+  var staff = large_company(500), flattening = change(day("2027-01-01"), 3, :status, :ended)
+  for number in 2..500 { flattening.values[(Id(number * 2), :reports_to)] = :link(2) }
+  staff.record(flattening)
+  tab = open_with(staff, "/?view=people&open=2")
+  tab.click("Close position")
+  tab.type("If it's temporary, reopen on", "2027-09-01")
+  expect tab.count(css(".reports li")) == 498
+  tab.click("Save")
+  tab.visit("/?view=people&open=999")
+  expect shown_on(tab, "Manager", ["08-31", "09-01"]) == ["Person 0", "Person 0 acting"]
 }
 
 // Person N holds Post N + `shift`, and each manager has six people.
