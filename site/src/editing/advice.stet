@@ -190,7 +190,8 @@ pub fn problem_with(form: Draft, ledger: Ledger, day: Day) -> Text? {
 fn unchosen(label: Str) -> Text { "Choose from the list under “{label}”, or clear it." }
 
 // Once an absence that fits has been saved, its record is away from the first date until the
-// second, and every field of every record otherwise reads as it did.
+// second. Any reports are under the chosen position meanwhile, and every field of every record
+// otherwise reads as it did.
 pub proof fn an_absence_changes_nothing_else(
   form: Draft,
   before: Ledger,
@@ -204,12 +205,24 @@ pub proof fn an_absence_changes_nothing_else(
   require is_absence(before, form.to_change(before, day), form.id(before), back, after)
 
   spec is_away = seen.id == form.id(before) and seen.field is :status and day <= seen.day < back
-  claim after.value_at(seen) == if is_away { Value.ended } else { before.value_at(seen) }
+  claim after.value_at(seen)
+    == if is_away {
+      Value.ended
+    } else if form.shows_a_move(before, day, seen) {
+      form.chosen_boss(before, day)
+    } else {
+      before.value_at(seen)
+    }
 
   shows_the_latest(before, seen.id, seen.field, day)
   shows_the_latest(before, seen.id, seen.field, seen.day)
   shows_the_latest(after, seen.id, seen.field, seen.day)
   spec id = form.id(before)
+  if seen.field is :reports_to and form.hands_on(before, seen.id, day) {
+    prove after.entry(Spot { ..seen, day, until: back })?.value == form.chosen_boss(before, day)
+    return
+  }
+
   if seen.id != id or seen.field is not :status {
     prove every spot: Spot {
       if spot.id == seen.id and spot.field == seen.field {
@@ -242,6 +255,8 @@ spec fn is_complete(form: Draft, change: Change, ledger: Ledger, day: Day) -> Bo
   name is not :blank
     and day < stop_of(form.back_on)
     and form.searches.is_empty()
+    and (form.destination is not :searching(_)
+      or every other: Id { not form.hands_on(ledger, other, day) })
     and (any (id, field), _ in change.values { is_new(form, change, ledger, id, field) })
     and if form.intent is :change(_) and form.back_on is some(back) {
       any _, end in change.ends { end == back }

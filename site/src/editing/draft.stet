@@ -5,6 +5,7 @@ import ../rules/conflicts { position_held }
 import ../rules/directory { Change, is_recorded, kept_note }
 import ../rules/ledger { Ledger, Spot, shows_the_latest }
 import ../rules/schema { Day, Field, Id, Kind, Value }
+import ../rules/timeline { stop_of }
 
 part saving_proofs
 
@@ -143,6 +144,8 @@ pub fn Draft.handed_to(self, ledger: Ledger, other: Id, day: Day) -> Value? {
 
 // Returns the positions that a closing hands on. The form lists these, and Save moves these.
 pub fn Draft.reports(self, ledger: Ledger, day: Day) -> List<Id> {
+  claim every other: Id { result.has(other) == @hands_on(ledger, other, day) }
+
   :end(id) = @intent else return []
   if @kind is not :position { return [] }
   others = ledger.active(:position, day).filter(other => other != id)
@@ -151,6 +154,8 @@ pub fn Draft.reports(self, ledger: Ledger, day: Day) -> List<Id> {
 
 // Returns the position that they'll report to.
 pub fn Draft.new_boss(self, ledger: Ledger, day: Day) -> Value {
+  claim result == @chosen_boss(ledger, day)
+
   :picked(target) = @destination else return ledger.value(@id(ledger), :reports_to, day)
   target.map(id => Value.link(id)) else :blank
 }
@@ -185,10 +190,12 @@ pub fn Draft.to_change(self, ledger: Ledger, day: Day) -> Change {
     :change(id) | :correct(id) => @entered.has(:status) or leaves_alone(result, ledger, id, :status)
   }
 
-  // No other record changes, except that a position's holder may be handed another, or none.
+  // No other record changes, except that a position's holder may be handed another, or none, and
+  // that a closing hands on its reports.
   claim every (other, field), _ in result.values {
     other == @id(ledger)
       or (field is :position and @displaces(ledger, other, day) and @handovers.has(other))
+      or (field is :reports_to and @hands_on(ledger, other, day))
   }
 
   // That's done as it was chosen, and for as long as the position is taken.
@@ -203,8 +210,24 @@ pub fn Draft.to_change(self, ledger: Ledger, day: Day) -> Change {
   }
 
   // Nobody else is left without a position unless that's what was chosen for them.
-  claim every (other, _), value in result.values {
-    if other != @id(ledger) and value is :blank { @handovers.get(other) is some(:unassign) }
+  claim every (other, field), value in result.values {
+    if other != @id(ledger) and field is :position and value is :blank {
+      @handovers.get(other) is some(:unassign)
+    }
+  }
+
+  // Each report goes where it was chosen to, until any reopening, and doesn't get the form's note.
+  claim every other: Id {
+    if @hands_on(ledger, other, day) {
+      result.values.get((other, :reports_to)) == @chosen_boss(ledger, day)
+        and result.ends.get((other, :reports_to)) == @back_on
+        and result.note_for(other, :reports_to) == kept_note(ledger, other, :reports_to, day)
+    }
+  }
+
+  // Every other value does get it.
+  claim every (other, field), _ in result.own_notes {
+    field is :reports_to and @hands_on(ledger, other, day)
   }
 
   claim result.day == day and result.adds == if @intent is :add { some(@kind) } else { none }
@@ -218,15 +241,47 @@ pub fn Draft.to_change(self, ledger: Ledger, day: Day) -> Change {
     if @end_of(ledger, :position, day) is some(end) { ends[(other, :position)] = end }
   }
 
-  var own_notes = Map<(Id, Field), Text>()
-  for report in @reports(ledger, day) {
-    values[(report, :reports_to)] = @new_boss(ledger, day)
-    own_notes[(report, :reports_to)] = kept_note(ledger, report, :reports_to, day)
-    if @back_on is some(end) { ends[(report, :reports_to)] = end }
+  adds = if @intent is :add { some(@kind) } else { none }
+  var change = Change { day, values, ends, note: unicode.trim(@shown_note(ledger, day)), adds }
+  @add_moves(edit change, ledger)
+  change
+}
+
+fn Draft.add_moves(self, edit change: Change, ledger: Ledger) {
+  spec before = old change
+  claim change.day == before.day and change.note == before.note and change.adds == before.adds
+  claim every key: (Id, Field) {
+    if key.1 is :reports_to and @hands_on(ledger, key.0, change.day) {
+      change.values.get(key) == @chosen_boss(ledger, change.day)
+        and change.ends.get(key) == (@back_on else before.ends.get(key))
+        and change.own_notes.get(key) == kept_note(ledger, key.0, :reports_to, change.day)
+    } else {
+      change.values.get(key) == before.values.get(key)
+        and change.ends.get(key) == before.ends.get(key)
+        and change.own_notes.get(key) == before.own_notes.get(key)
+    }
   }
 
-  adds = if @intent is :add { some(@kind) } else { none }
-  Change { day, values, ends, note: unicode.trim(@shown_note(ledger, day)), own_notes, adds }
+  day = change.day
+  (reports, boss) = (@reports(ledger, day), @new_boss(ledger, day))
+  for at, report in reports {
+    invariant change.day == day and change.note == before.note and change.adds == before.adds
+    invariant every key: (Id, Field) {
+      if key.1 is :reports_to and reports[..at].has(key.0) {
+        change.values.get(key) == boss
+          and change.ends.get(key) == (@back_on else before.ends.get(key))
+          and change.own_notes.get(key) == kept_note(ledger, key.0, :reports_to, day)
+      } else {
+        change.values.get(key) == before.values.get(key)
+          and change.ends.get(key) == before.ends.get(key)
+          and change.own_notes.get(key) == before.own_notes.get(key)
+      }
+    }
+
+    change.values[(report, :reports_to)] = boss
+    change.own_notes[(report, :reports_to)] = kept_note(ledger, report, :reports_to, day)
+    if @back_on is some(end) { change.ends[(report, :reports_to)] = end }
+  }
 }
 
 fn Draft.saved_fields(
@@ -314,6 +369,33 @@ spec fn Draft.displaces(self, ledger: Ledger, other: Id, day: Day) -> Bool {
     and ledger.kind(other) is some(:person)
     and chosen is :link(position)
     and position_held(ledger, other, day) == position
+}
+
+// Whether the form closes a position, and this is another open one that reports to it on that day.
+pub spec fn Draft.hands_on(self, ledger: Ledger, other: Id, day: Day) -> Bool {
+  @kind is :position
+    and @intent is :end(closed)
+    and other != closed
+    and ledger.kind(other) is some(:position)
+    and ledger.value(other, :status, day) is :active
+    and ledger.value(other, :reports_to, day) == Value.link(closed)
+}
+
+pub spec fn Draft.chosen_boss(self, ledger: Ledger, day: Day) -> Value {
+  match @destination {
+    :picked(some(position)) => :link(position)
+    :picked(none) => :blank
+    :its_boss | :searching(_) => ledger.value(@id(ledger), :reports_to, day)
+  }
+}
+
+// Whether one of a closing's moves shows here. It does until any reopening, unless a later change
+// has taken over.
+pub spec fn Draft.shows_a_move(self, ledger: Ledger, day: Day, seen: Spot) -> Bool {
+  seen.field is :reports_to
+    and @hands_on(ledger, seen.id, day)
+    and seen.day < stop_of(@back_on)
+    and not ledger.is_out_of_reach(day, seen)
 }
 
 // Whether a change leaves a field out, or only enters again what it has for that day.

@@ -25,7 +25,7 @@ pub proof fn shows_what_was_typed(
 }
 
 // Every other field of every record reads as it did on every day, apart from the record's own
-// status and the position of someone who was displaced.
+// status, the position of someone who was displaced, and the line of a report that was handed on.
 pub proof fn shows_no_other_change(
   form: Draft,
   before: Ledger,
@@ -37,7 +37,8 @@ pub proof fn shows_no_other_change(
   require if seen.id == form.id(before) {
     seen.field is not :status and not form.entered.has(seen.field)
   } else {
-    seen.field is not :position or not form.displaces(before, seen.id, day)
+    (seen.field is not :position or not form.displaces(before, seen.id, day))
+      and (seen.field is not :reports_to or not form.hands_on(before, seen.id, day))
   }
 
   claim after.value_at(seen) == before.value_at(seen)
@@ -45,6 +46,35 @@ pub proof fn shows_no_other_change(
   shows_the_latest(before, seen.id, seen.field, day)
   shows_the_latest(before, seen.id, seen.field, seen.day)
   shows_the_latest(after, seen.id, seen.field, seen.day)
+}
+
+// Once a closing has been saved, the position is closed and its reports are under the chosen one.
+// Nothing else reads differently, so nobody has lost a position, a department or a report.
+pub proof fn a_closing_changes_nothing_else(
+  form: Draft,
+  before: Ledger,
+  after: Ledger,
+  day: Day,
+  seen: Spot,
+) {
+  require form.intent is :end(_) and form.entered.is_empty() and form.back_on is none
+  require is_recorded(before, form.to_change(before, day), after)
+  claim if before.is_well_formed() and not before.is_out_of_reach(day, seen) {
+    if seen.id == form.id(before) and seen.field is :status { after.value_at(seen) is :ended }
+  }
+
+  claim if form.shows_a_move(before, day, seen) {
+    after.value_at(seen) == form.chosen_boss(before, day)
+  } else if seen.id != form.id(before) or seen.field is not :status {
+    after.value_at(seen) == before.value_at(seen)
+  }
+
+  shows_the_latest(before, seen.id, seen.field, day)
+  shows_the_latest(before, seen.id, seen.field, seen.day)
+  shows_the_latest(after, seen.id, seen.field, seen.day)
+  if form.shows_a_move(before, day, seen) {
+    prove after.entry(Spot { ..seen, day, until: none })?.value == form.chosen_boss(before, day)
+  }
 }
 
 // Whatever is typed in a text box comes to a value that the directory takes for that field.
