@@ -158,7 +158,7 @@ none. Capitals and outer spaces never count as a difference.
    recording a change alters only its own entries and those of its day that it replaces, and that
    each field reads as it did before that day, and whenever a later change is in force. The same is
    proved of giving a change an end. Recording an absence is proved to keep every change of another
-   day, and to alter no value but the record's status between its two dates.
+   day, and to alter no value but the record's status and its reports' lines between its two dates.
 4. **Once a temporary change is over, its field reads as if it had never been entered.** It's proved
    that recording one leaves its field as it was from its end on, and that a day's value never
    depends on a change that's over, whatever else is in the history.
@@ -172,10 +172,11 @@ none. Capitals and outer spaces never count as a difference.
    trimmed value on the effective date, and is saved with the typed end, or in a correction with the
    end that it had. If it has that value already, for good or with the same dates, it's left alone.
    Every other field of every record reads as it did on every day, apart from the status that a
-   start, an ending or a return sets, and the position of an earlier holder. That person is swapped
-   or unassigned as was chosen, with the same end, and a swap with nothing to hand over is no choice.
-   The note is shared by all of the record's values that take effect that day. That the boxes on the
-   screen feed this, and which note is kept if you don't touch it, are only tested.
+   start, an ending or a return sets, a closing's moves, and the position of an earlier holder. That
+   person is swapped or unassigned as was chosen, with the same end, and a swap with nothing to hand
+   over is no choice. The note is shared by all of the record's values that take effect that day.
+   That the boxes on the screen feed this, and which note is kept if you don't touch it, are only
+   tested.
 7. **An edit that breaks no rule is accepted.** It's proved that recording a change or an absence,
    moving, ending and removing succeed whenever the outcome would keep the rules on this page, and
    never hang or panic. A refused edit changes nothing, and a conflict that's reported is one that
@@ -214,6 +215,15 @@ none. Capitals and outer spaces never count as a difference.
 14. **Bringing a day's download back in, for that day, never changes anything.** It has nothing to
     record, or it's refused because people can't be told apart. This is only tested, on drawn
     histories. So is what the download holds, and no spreadsheet was at hand to open it in.
+15. **A closing and its moves are saved together, or nothing is saved and the form says why.** It's
+    proved that they're one change, which is recorded whole or not at all. So is that each report is
+    then under the chosen position, until any reopening and except while a later change is in force,
+    and that no move gets your note. That Save sends this change, the reasons' wording and Undo are
+    only tested.
+16. **No position is moved unless the form listed it.** It's proved that the list has just the open
+    positions that report to it on the closing date, that just those are moved, and that nothing
+    else but the closed position's status reads differently on any day. That the screen shows this
+    list and follows other tabs is only tested, including in a tab that missed another's save.
 
 These are proved too:
 
