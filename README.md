@@ -147,103 +147,112 @@ none. Capitals and outer spaces never count as a difference.
 
 ## The rules, and what's proved
 
-1. **There's no reporting loop on any date.** It's proved that no directory has a loop of positions
-   on any day, whether it came from an edit, from Undo or from a file. It's also proved that acting
-   managers can't make a loop among people.
-2. **A field never has two values on one day.** It's proved that of any two of a field's changes,
-   one gives way, and that the field shows the latest that has begun and hasn't ended. A second
-   value for the same day replaces the first, and the form says so before you save. Moving a
-   change's start onto another's for the same field is refused.
+The proofs cover what the page works out, and not the screen. So for every rule, these are only
+tested: what's drawn and how it's worded, that Save is given what you typed, ticked or previewed,
+Undo, following other tabs, and the browser's storage and files.
+
+1. **There's no reporting loop on any date.** This is proved of positions, whether the directory
+   came from an edit, from Undo or from a file. It's also proved that acting managers can't make a
+   loop among people.
+2. **A field never has two values on one day.** It's proved that a field shows the latest-starting
+   change that has begun and hasn't ended, and that there's never a tie. A second value for the same
+   day replaces the first. Moving a change's start onto another's for the same field is refused.
 3. **A backdated correction leaves later changes intact,** temporary ones included. It's proved that
-   recording a change alters only its own entries and those of its day that it replaces, and that
-   each field reads as it did before that day, and whenever a later change is in force. The same is
-   proved of giving a change an end. Recording an absence is proved to keep every change of another
-   day, and to alter no value but the record's status and its reports' lines between its two dates.
-4. **Once a temporary change is over, its field reads as if it had never been entered.** It's proved
-   that recording one leaves its field as it was from its end on, and that a day's value never
-   depends on a change that's over, whatever else is in the history.
-5. **Moving or removing does just what was ticked.** It's proved that a change keeps its value and
-   its note when its start or its end is moved, when it's given an end, and when its end is removed,
-   after which it lasts. A status or a lasting first value is never given one. No copy stays on the
-   old date, nothing is added, and no start is put on or after its end. Every other entry stays,
-   except one of the same start that a lengthened change now replaces. Which entries the dialog
-   offers, and which it ticks at first, is only tested.
-6. **The form saves what was typed, and nothing else.** It's proved that a touched field shows its
-   trimmed value on the effective date, and is saved with the typed end, or in a correction with the
-   end that it had. If it has that value already, for good or with the same dates, it's left alone.
-   Every other field of every record reads as it did on every day, apart from the status that a
-   start, an ending or a return sets, a closing's moves, and the position of an earlier holder. That
-   person is swapped or unassigned as was chosen, with the same end, and a swap with nothing to hand
-   over is no choice. The note is shared by all of the record's values that take effect that day.
-   That the boxes on the screen feed this, and which note is kept if you don't touch it, are only
+   recording a change, or giving one an end, alters no change of another day. Each field reads as it
+   did before that day, and whenever a later change is in force. An absence is proved to keep other
+   days' changes too. It alters only the record's status and its reports' lines, until the return.
+4. **Once a temporary change is over, its field reads as if it had never been entered.** This is
+   proved, whatever else is in the history.
+5. **Moving or removing does just what was ticked.** Which changes the dialog offers, and which it
+   ticks at first, is only tested. These are proved:
+   - A change keeps its value and its note when it's moved, is given an end or loses its end.
+   - No copy stays on the old date, and nothing is added.
+   - Every other change stays, unless one of the same day is lengthened and now replaces it.
+   - A start stays before its end. A status or a record's lasting first value never gets an end.
+6. **The form saves what was typed, and nothing else.** These are proved:
+   - A field that you touch shows what you typed on the effective date, without its outer spaces.
+     It's left alone if it has that value already, for good or with the same dates.
+   - It gets the end that you typed. A correction keeps the end of the change that's on that date
+     when you save. If another tab has moved or removed that change, it adds a lasting one.
+   - A position's earlier holder is swapped or unassigned as you chose, with the same end. A swap
+     isn't accepted if there's no position to hand over.
+   - Nothing else reads differently on any day, except the status that the form is there to set,
+     and a closing's moves.
+
+   A note that you type is proved to go with the new values. That the record's other values for that
+   day share it, and which note is kept if you type none, are only tested.
+7. **An edit that breaks no rule is accepted.** This is proved of recording a change or an absence,
+   and of moving, ending and removing, and none of those can hang or panic. It's proved too that a
+   refused edit changes nothing, that a reported conflict would really happen on the day that's
+   named, and that a text box takes any text. The form is proved to hold a change back just for:
+   - no name, or an unfinished choice
+   - an end or a return that isn't after the start
+   - nothing new to record, or an end that no value would get
+   - dates that don't suit the record's status
+
+   A save is also refused if another tab has just saved. So is an edit that names a missing change,
+   a record of the wrong kind or two ends of one start. That no dialog makes such an edit is only
    tested.
-7. **An edit that breaks no rule is accepted.** It's proved that recording a change or an absence,
-   moving, ending and removing succeed whenever the outcome would keep the rules on this page, and
-   never hang or panic. A refused edit changes nothing, and a conflict that's reported is one that
-   its outcome would really have, on the day that's named. It's also proved that the form itself
-   holds a change back in just these cases: no name, an end or a return that isn't after the start,
-   an unfinished choice, nothing new to record, an end that no value would get, or dates that don't
-   suit the record's status. And it's proved that whatever is typed in a text box suits its field.
-   It's only tested that the dialogs never name a missing entry, a record of the wrong kind or two
-   ends of one start, which are refused. A save is also refused if another tab has just saved, which
-   is tested too.
 8. **A saved directory or a backup reads back the same.** It's proved that any directory's JSON
-   decodes to that directory, with its ends, notes and marks. The browser's storage, downloading and
-   choosing a file, getting back unreadable text, and that older saves and backups still read as
-   they did, are only tested. The browser's JSON parser is assumed to be right.
+   decodes to that directory, with its ends, notes and marks. The browser's JSON parser is assumed
+   to be right. That older saves and backups still read as they did is only tested.
 9. **A person's manager is whoever answers for the position above their highest one.** That's its
    holder, or else its stand-in, or else whoever answers for the next position up. This is proved,
-   including when there's no manager and when one is acting. So is that a day's organization has
-   every position that exists that day and no other, each with the boss, holder and stand-in that
-   were recorded.
-10. **Save either records something or says why it didn't.** It's proved that a change form with no
-    problem comes to a change that alters the history. The reasons' wording, and that a move to the
-    same date is held back, are only tested.
-11. **A form never saves to a record other than the one it was opened for.** This is only tested,
-    with two tabs, including one that missed the other's saves.
+   including when there's no manager and when one is acting. It's also proved that a day has just
+   the positions that are open then, each with the boss, holder and stand-in that were recorded.
+10. **Save either records something or says why it didn't.** It's proved that a change which the
+    form lets through alters the history. That a move to the same date is held back is only tested.
+11. **A form never saves to a record other than the one it was opened for.** This is only tested.
 12. **An import records exactly what its preview showed, or nothing. Afterward, every row is true on
-    that date.** It's proved that the values which were worked out are all saved or none is, that
-    nothing else is saved, and that each differs from what's in force. The rows are checked against
-    the outcome on every import, and it's proved that one that gets through has every cell true of
-    someone on the staff. Reading the file, who a row is, which position and line they get, who
-    leaves, which lists are refused, that the preview tells of every value, and that Save is given
-    those values are only tested.
+    that date.** It's proved that the values which were worked out are saved together or not at all,
+    that each is a difference, and that nothing else is saved. The rows are checked against the
+    outcome on every import, and that check is proved: every cell is true of someone on the staff.
+    Whether that's the right person is only tested. So are reading the file, which position and
+    reporting line each row gets, who leaves, which lists are refused, and the preview.
 13. **An import leaves earlier days, and every separately entered later change, intact.** It's
-    proved that it adds, alters and removes no change of another day, and that each field reads as
-    it did before that date, and whenever a later change is in force. So is that a value takes over
-    the notes of those that it replaces.
+    proved that it adds, alters and removes no change of another day. Each field reads as it did
+    before that date, and whenever a later change is in force. That a value keeps the notes of those
+    that it replaces is only tested.
 14. **Bringing a day's download back in, for that day, never changes anything.** It has nothing to
-    record, or it's refused because people can't be told apart. This is only tested, on drawn
-    histories. So is what the download holds, and no spreadsheet was at hand to open it in.
+    record, or it's refused because people can't be told apart. This is only tested, on random
+    histories. So is what the download holds, and it hasn't been opened in a spreadsheet.
 15. **A closing and its moves are saved together, or nothing is saved and the form says why.** It's
-    proved that they're one change, which is recorded whole or not at all. So is that each report is
-    then under the chosen position, until any reopening and except while a later change is in force,
-    and that no move gets your note. That Save sends this change, the reasons' wording and Undo are
-    only tested.
+    proved that they're recorded whole or not at all, and that no move gets your note. It's also
+    proved that each report is then under the chosen position until any reopening, except while a
+    later change is in force.
 16. **No position is moved unless the form listed it.** It's proved that the list has just the open
-    positions that report to it on the closing date, that just those are moved, and that nothing
-    else but the closed position's status reads differently on any day. That the screen shows this
-    list and follows other tabs is only tested, including in a tab that missed another's save.
+    positions that report to it on the closing date, and that just those are moved. Apart from the
+    closing and its moves, nothing reads differently on any day.
 
 These are proved too:
 
-- On every day, a position has at most one holder. No current person or position depends on a
-  position or department that doesn't exist then. A record has no values before it starts, and has
-  a name from then on.
+- On every day, a position has at most one holder.
 - No move or removal leaves a change before its record's start, even one that empties a field. A
   directory that was saved with such a change still loads.
-- Every value suits its field. Which values suit which fields is tested, against a table.
-- The vacancies, and the positions under each position and in each department, are all found. A
-  department's first position is its highest.
-- The row that's drawn for a position has whoever answers for it, and says whether it's vacant.
+- Every value suits its field. Which values suit which fields is only tested.
+- The vacancies, and the positions under each position and in each department, are all found. So is
+  whoever answers for each position.
+- A department's positions start with its highest, which is the one with the fewest positions above
+  it. Who is named as the department's leader is only tested.
 
-Loops and the other conflicts are ruled out by a search that runs on every edit and every load. That
-search is proved to miss none, and to invent none. The sample company is checked as it's built, and
-would panic if it broke a rule. No proof covers running out of memory.
+Every edit and every load is searched for conflicts, on all dates. The search is proved to miss none
+and to invent none. But for these three rules, the proof takes the search's own word for what a
+conflict is, so whether it looks for the right thing is only tested:
 
-Everything else is only tested: what's drawn, the figures, the wording and Undo. The largest company
-in the tests has 500 people. Two tabs keep each other's edits, but a browser has no lock on its
-storage, so one of two saves in the same few milliseconds can be lost.
+- No current person or position depends on a position or department that doesn't exist then.
+- A record has no values before it starts.
+- It has a name from then on.
+
+Everything else is only tested, including the figures. The largest company in the tests has 500
+people. The sample company is checked as it's built, and would panic if it broke a rule. No proof
+covers running out of memory.
+
+A recorded edit can still be lost in two ways:
+
+- The browser's storage holds about 5 MB, which some 5,000 people nearly fill. An edit that doesn't
+  fit is shown, with a warning that it couldn't be saved, and a reload loses it.
+- Two tabs keep each other's edits, but a browser has no lock on its storage. So one of two saves in
+  the same few milliseconds can be lost.
 
 ## Other rules
 
