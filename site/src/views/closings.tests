@@ -7,41 +7,11 @@ import ../helpers {
 import ../rules/directory { Change, Directory }
 import ../rules/fixtures { add, change, chief, clerk, head, lead, office, temporary }
 import ../rules/schema { Id }
+import ../team { ada, cook, di, eve, porter, team_after }
 
 with test_tabs
 
-const cook: Id = 5
-const porter: Id = 6
-const ada: Id = 7
-const di: Id = 9
-const eve: Id = 10
-
 const choice = "Its reports go to"
-
-// Chief (Ada) ← Head (Bo) ← Lead (vacant) ← Clerk (Di)
-//                                         ← Cook (vacant) ← Porter (Eve)
-fn team() -> Directory {
-  var staff = Directory()
-  start = day("2026-01-01")
-  add(edit staff, :department, "Office", [], day: start)
-  add(edit staff, :position, "Chief", [(:department, office)], day: start)
-  lines = [("Head", chief), ("Lead", head), ("Clerk", lead), ("Cook", lead), ("Porter", cook)]
-  for (title, boss) in lines {
-    add(edit staff, :position, title, [(:department, office), (:reports_to, boss)], day: start)
-  }
-
-  for (name, position) in [("Ada", chief), ("Bo", head), ("Di", clerk), ("Eve", porter)] {
-    add(edit staff, :person, name, [(:position, position)], day: start)
-  }
-
-  staff
-}
-
-fn team_after(changes: [Change]) -> Directory {
-  var staff = team()
-  for made in changes { staff.record(made) }
-  staff
-}
 
 // These take dates in 2027, such as "06-01".
 fn line_change(date: Str, id: Id, boss: Id) -> Change {
@@ -73,7 +43,7 @@ fn bosses(tab: BrowserTab, id: Id, dates: [Str]) -> List<Text> {
 }
 
 test "a closing hands its reports to its own boss, and theirs stay with them" {
-  tab = begin_closing(team(), lead)
+  tab = begin_closing(team_after([]), lead)
   expect listed(tab) == ["Clerk (Di)", "Cook (vacant)"] and offered(tab) == "Head"
   expect tab.count(css(".reports .reach")) == 0
   tab.click("Save")
@@ -89,7 +59,7 @@ test "a closing hands its reports to its own boss, and theirs stay with them" {
 }
 
 test "one Undo takes back a closing and its moves" {
-  tab = begin_closing(team(), lead)
+  tab = begin_closing(team_after([]), lead)
   if each(false, true) { tab.type("If it's temporary, reopen on", "2027-09-01") }
   tab.click("Save")
   tab.click("Undo")
@@ -99,7 +69,7 @@ test "one Undo takes back a closing and its moves" {
 }
 
 test "the moves end with a reopening, and the note goes with the closing alone" {
-  tab = begin_closing(team(), lead)
+  tab = begin_closing(team_after([]), lead)
   tab.type("If it's temporary, reopen on", "2027-09-01")
   tab.type("Note", "Summer")
   tab.click("Save")
@@ -124,7 +94,7 @@ test "the reports of a position at the top go to none" {
 }
 
 test "a position that's held can't be closed, and its reports stay" {
-  tab = begin_closing(team(), head)
+  tab = begin_closing(team_after([]), head)
   before = tab.stored(:unsent, "directory")
   tab.click("Save")
   expect problem_shown(tab) == "On Jun 1, 2027, Bo would hold Head, which wouldn't exist."
@@ -141,7 +111,7 @@ test "a position with no reports closes with no list and no choice" {
 }
 
 test "the moves stay where they are when their closing is removed or moved" {
-  tab = begin_closing(team(), lead)
+  tab = begin_closing(team_after([]), lead)
   tab.click("Save")
   if each(true, false) {
     amend(tab, "Jun 1, 2027", "Remove from the history")
@@ -177,14 +147,14 @@ test "a closed position isn't listed or moved" {
 
 test "a department's closing and a leaving hand nothing on" {
   (id, button) = each((office, "Close department"), (ada, "Record leaving"))
-  tab = open_with(team(), "/?view=people&open={id}")
+  tab = open_with(team_after([]), "/?view=people&open={id}")
   tab.click(button)
   expect tab.count(css(".reports")) == 0 and tab.count(css("dialog .picker")) == 0
 }
 
 test "the reports can go to another position, or to none" {
   (chosen, of_di, of_eve) = each(("Chief", "Ada", "Ada acting"), ("None", "—", "—"))
-  tab = begin_closing(team(), lead)
+  tab = begin_closing(team_after([]), lead)
   pick(tab, choice, chosen)
   tab.click("Save")
   expect facts_of(tab, di, "Manager", ["06-01"]) == [of_di]
@@ -211,7 +181,7 @@ test "the list follows the date, and so does the choice until one is made" {
 }
 
 test "the list follows another tab's edits, and so does the choice until one is made" {
-  (tab, other) = (begin_closing(team(), lead), open_tab("/?view=people&open={porter}"))
+  (tab, other) = (begin_closing(team_after([]), lead), open_tab("/?view=people&open={porter}"))
   later = each("Chief", "Head")
   if later == "Head" { pick(tab, choice, "Head") }
   enter(other, "Reports to", "Lead", "05-01")
@@ -223,7 +193,7 @@ test "the list follows another tab's edits, and so does the choice until one is 
 }
 
 test "a tab that missed a new report saves nothing until it has listed it" {
-  tab = begin_closing(team(), lead)
+  tab = begin_closing(team_after([]), lead)
   unseen = json.encode(team_after([line_change("05-01", porter, lead)]))
   tab.store(:unsent, "directory", unseen, is_heard: false)
   expect listed(tab) == ["Clerk (Di)", "Cook (vacant)"]
@@ -235,7 +205,7 @@ test "a tab that missed a new report saves nothing until it has listed it" {
 }
 
 test "a choice that another tab takes back has to be made again" {
-  (tab, other) = (begin_closing(team(), lead), open_tab("/?view=people"))
+  (tab, other) = (begin_closing(team_after([]), lead), open_tab("/?view=people"))
   add_record(other, "position", "Deputy")
   pick(tab, choice, "Deputy")
   other.click("Undo")
@@ -263,7 +233,7 @@ test "words left in the choice hold the closing back only while it has reports" 
 }
 
 test "a choice that would make a loop, or that closes, saves nothing" {
-  var staff = team()
+  var staff = team_after([])
   add(edit staff, :position, "Deputy", [], day: day("2027-01-01"))
   staff.record(ending("08-01", staff.next_id() - 1))
   tab = begin_closing(staff, lead)
