@@ -1,0 +1,63 @@
+// What becomes of the boxes in a dialog for removing, moving or ending when another tab saves.
+import test_tabs { BrowserTab, css, open_tab }
+import ../helpers {
+  amend, day, facts_shown, fill, history_shown, open_with, places, show_day, shown_on,
+}
+import ../rules/fixtures { add, change }
+import ../team { di, team_after }
+
+with test_tabs
+
+const withdrawn =
+  "The form was closed and nothing was saved, since another tab changed something that was ticked."
+
+fn ticked(tab: BrowserTab) -> List<Text> {
+  tab.texts(css("dialog fieldset label")).filter(label => tab.is_checked(label))
+}
+
+// On Jun 1, Di moves to Oslo and gets a phone number.
+fn two_tabs_on_di() -> (BrowserTab, BrowserTab) {
+  staff = team_after([
+    change(day("2027-06-01"), di, :location, :text("Oslo")),
+    change(day("2027-06-01"), di, :phone, :text("101")),
+  ])
+
+  (open_with(staff, "/?view=people&open={di}"), open_tab("/?view=people&open={di}"))
+}
+
+fn end_the_move(tab: BrowserTab) {
+  amend(tab, "Jun 1, 2027", "Give it an end")
+  tab.click("Di: Moves to Oslo")
+  fill(tab, "Change back on", "2027-09-01")
+  tab.click("Save")
+}
+
+test "a change that was unticked stays so when another tab gives it an end" {
+  (tab, other) = two_tabs_on_di()
+  amend(tab, "Jun 1, 2027", "Remove from the history")
+  tab.click("Di: Moves to Oslo")
+  end_the_move(other)
+  expect ticked(tab) == ["Di: Phone: 101"]
+  tab.click("Remove")
+  expect places(tab, ["06-01", "09-01"]) == ["Oslo", "Leeds"]
+  expect shown_on(tab, "Phone", ["06-01"]).is_empty() and not tab.is_visible(withdrawn)
+}
+
+test "the dialog closes when what's ticked becomes one of a record's first values" {
+  var staff = team_after([])
+  fay = staff.next_id()
+  add(edit staff, :person, "Fay", [], day: day("2027-05-01"))
+  staff.record(change(day("2027-06-01"), fay, :phone, :text("101")))
+  staff.record(change(day("2027-08-01"), fay, :location, :text("Rome")))
+  (tab, other) =
+    (open_with(staff, "/?view=people&open={fay}"), open_tab("/?view=people&open={fay}"))
+  amend(tab, "Jun 1, 2027", "Remove from the history")
+  amend(other, "May 1, 2027", "Move to another date")
+  fill(other, "New date", "2027-06-01")
+  other.click("Move")
+  expect tab.count(css("dialog.editor")) == 0 and tab.is_visible(withdrawn)
+  expect history_shown(tab) == ["Moves to Rome", "Joins"]
+  show_day(tab, "2027-06-01")
+  expect tab.is_visible("On the staff since Jun 1, 2027") and facts_shown(tab).has("Phone: 101")
+  expect places(tab, ["07-31", "08-01"]) == ["Rome"]
+}
