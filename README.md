@@ -141,6 +141,10 @@ none. Capitals and outer spaces never count as a difference.
   whose own record another tab deletes or undoes.
 - Other edits leave a form open, with what was typed and ticked. If a record that was chosen in it
   has gone, you're asked to choose again.
+- **In a dialog for removing, moving or ending,** another tab's edit never ticks or unticks a box,
+  and a new box starts unticked. A change keeps its box when it's corrected or its end is altered.
+  If something that's ticked is no longer offered by itself, the dialog closes, saves nothing and
+  says why. That includes a record's start, once it has other first values.
 - To tell these apart, the browser keeps a random mark for the directory and one for each record
   that's added. Backups don't have them. A tab that's still running an older version of the page
   doesn't write them, so reload every tab after an update.

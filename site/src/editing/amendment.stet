@@ -5,6 +5,7 @@ import ../reports/names { name_of }
 import ../rules/directory { has_to_last }
 import ../rules/ledger { Ledger, Spot }
 import ../rules/schema { Day, Id }
+import ./version { Version }
 
 pub table Amendment | title: Str                | verb: Str {
   move              | "Move to another date"    | "Move"
@@ -65,12 +66,18 @@ fn offers_of(
   })
 }
 
-// Returns the offers, with each that was made before ticked as it was then.
-pub fn with_ticks(offers: [Offer], earlier: [Offer]) -> List<Offer> {
-  offers.map(offer => {
-    same = earlier.find_where(it => it.spots == offer.spots and it.part == offer.part)
-    Offer { ..offer, is_ticked: same.map(at => earlier[at].is_ticked) else offer.is_ticked }
-  })
+// Returns the offers of `now`, with just those ticked that were ticked among the `earlier` offers of
+// `seen`. Returns none if one of those is no longer offered by itself.
+pub fn with_ticks(offers: [Offer], now: Version, earlier: [Offer], seen: Version) -> List<Offer>? {
+  var kept = offers.map(offer => Offer { ..offer, is_ticked: false })
+  for ticked in earlier.filter(offer => offer.is_ticked) {
+    var spots = List<Spot>()
+    for spot in ticked.spots { spots.push(try now.place_of(spot, seen)) }
+    at = try kept.find_where(it => it.spots == spots and (it.part is :end) == (ticked.part is :end))
+    kept[at].is_ticked = true
+  }
+
+  kept
 }
 
 pub fn ticked_starts(offers: [Offer]) -> List<Spot> {

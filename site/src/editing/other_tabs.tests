@@ -7,6 +7,7 @@ import ../rules/fixtures { change, cy, di, small_office, temporary }
 import ../rules/ledger { Ledger, Spot }
 import ../rules/schema { Field, Value }
 import ./amendment { Amendment, Offer, offers_for, ticked_ends, ticked_starts, with_ticks }
+import ./version { Marks, Version }
 
 with Intl = messages.English {}
 
@@ -61,6 +62,8 @@ fn edits_of(steps: Steps) -> List<(Directory, Directory)> {
   edits
 }
 
+fn unmarked(staff: Directory) -> Version { Version { staff, marks: Marks {} } }
+
 fn change_at(ledger: Ledger, spot: Spot) -> Text {
   entry = ledger.entry(spot) else panic("nothing is there")
   text = if entry.value is :text(typed) { typed.replace("*", "") } else { "" }
@@ -88,7 +91,7 @@ test "whatever another tab does, just the same things are ticked, or else the di
       fresh = offers_for(after.ledger, what, di, day)
       wanted = ticked_in(before.ledger, shown)
       can_stay = wanted.all(it => fresh.any(offer => meaning_of(after.ledger, offer) == it))
-      followed = some(with_ticks(fresh, shown))
+      followed = with_ticks(fresh, unmarked(after), shown, unmarked(before))
       expect followed.map(offers => ticked_in(after.ledger, offers))
         == if can_stay { some(wanted) } else { none }
       if followed is some(offers) {

@@ -38,7 +38,12 @@ fn loss_of(last: Opened?, now: Version) -> Text? {
 task close_a_lost_form {
   restart on @loss
 
-  said = "The form was closed and nothing was saved, since another tab {@loss else return}."
+  give_up(@loss else return)
+}
+
+// Closes the form, and says what another tab did to it.
+pub fn give_up(deed: Str) {
+  said = "The form was closed and nothing was saved, since another tab {deed}."
   toasts.show(said, kind: :warning, duration: 0s)
   close()
 }

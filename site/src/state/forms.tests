@@ -94,6 +94,7 @@ test "every form stays through an edit, and closes with its record or its direct
   amend(other, "Jan 1, 2026", "Remove from the history")
   other.click("Remove")
   expect has_form(tab) == (opening is :addition) and tab.is_visible(removed) != has_form(tab)
+  expect tab.count(css(".toast")) == if has_form(tab) { 0 } else { 1 }
   other.click("Undo")
   if opening is not :addition { open_form(tab, opening) }
 

@@ -13,6 +13,7 @@ import ./form_parts { DayField, Problem }
 pub view AmendForm(what: Amendment, id: Id, day: Day) {
   live offered = offers_for(store.ledger, what, id, day)
   var offers = @offered
+  var seen = store.current
   var date: time.Date? = if what is :end { none } else { dates.date_of(day) }
   var problem: Text? = none
   live starts = ticked_starts(@offers)
@@ -23,15 +24,11 @@ pub view AmendForm(what: Amendment, id: Id, day: Day) {
   live losses = @ends.flat_map(spot => advice.losses_behind(store.ledger, spot, @new_end))
 
   task follow_other_tabs {
-    restart on @offered
+    restart on store.current
 
-    @offers = with_ticks(@offered, @offers)
-  }
-
-  task forget_the_problem {
-    restart on @offers, @date
-
-    @problem = none
+    @offers = with_ticks(@offered, store.current, @offers, @seen)
+      else return forms.give_up("changed something that was ticked")
+    @seen = store.current
   }
 
   fn save() {
@@ -59,7 +56,7 @@ pub view AmendForm(what: Amendment, id: Id, day: Day) {
   }
 
   <dialog.Dialog aria-labelledby="form-title" class="editor" on.close={forms.close()}>
-    <form on.submit={save()}>
+    <form on.submit={save()} on.input={@problem = none}>
       <h2 id="form-title">{what.title}</h2>
       <Ticks legend="Recorded for {dates.show(day)}" offers={edit @offers} is_own={true}/>
       <Ticks legend="Other changes that day, to take along" offers={edit @offers} is_own={false}/>

@@ -14,6 +14,7 @@ test "a promotion can be brought forward, but not to before the position was fre
   tab.click("Move")
   expect problem_shown(tab) == "Cy and Bo would both be Head on Jan 31, 2027."
   fill(tab, "New date", "2027-02-01")
+  expect problem_shown(tab) == ""
   tab.click("Move")
   expect cells(tab, 2) == ["Chief", "Head", "Clerk"]
   expect tab.texts(css(".when .link")) == ["Feb 1, 2027", "Jan 1, 2026"]
@@ -57,6 +58,7 @@ test "a swap is removed as a whole" {
   tab.click("Remove")
   expect problem_shown(tab) == "Cy and Di would both be Clerk on Dec 1, 2026."
   tab.click("Cy: Becomes Clerk")
+  expect problem_shown(tab) == ""
   tab.click("Remove")
   expect cells(tab, 2) == ["Chief", "Lead", "Clerk"]
 }

@@ -1,9 +1,11 @@
 // What becomes of the boxes in a dialog for removing, moving or ending when another tab saves.
+import json
 import test_tabs { BrowserTab, css, open_tab }
 import ../helpers {
-  amend, day, facts_shown, fill, history_shown, open_with, places, show_day, shown_on,
+  amend, day, facts_shown, fill, history_shown, open_with, places, problem_shown, show_day,
+  shown_on,
 }
-import ../rules/fixtures { add, change }
+import ../rules/fixtures { add, change, temporary }
 import ../team { di, team_after }
 
 with test_tabs
@@ -60,4 +62,45 @@ test "the dialog closes when what's ticked becomes one of a record's first value
   show_day(tab, "2027-06-01")
   expect tab.is_visible("On the staff since Jun 1, 2027") and facts_shown(tab).has("Phone: 101")
   expect places(tab, ["07-31", "08-01"]) == ["Rome"]
+}
+
+test "a change that was ticked stays so through a correction and a new end" {
+  (tab, other) = two_tabs_on_di()
+  amend(tab, "Jun 1, 2027", "Move to another date")
+  tab.click("Di: Phone: 101")
+  end_the_move(other)
+  amend(other, "Jun 1, 2027", "Correct the details")
+  fill(other, "Location", "Bergen")
+  fill(other, "Email", "di@x")
+  other.click("Save")
+  expect ticked(tab) == ["Di: Moves to Bergen (temporary, until Sep 1, 2027)"]
+  expect tab.count(css("dialog fieldset label")) == 3
+  fill(tab, "New date", "2027-06-08")
+  tab.click("Move")
+  expect places(tab, ["06-01", "06-08", "09-01"]) == ["Leeds", "Bergen", "Leeds"]
+  expect shown_on(tab, "Phone", ["06-01"]) == ["101"] and not tab.is_visible(withdrawn)
+}
+
+test "an end isn't given to a change that another tab has just given one" {
+  (tab, other) = two_tabs_on_di()
+  amend(tab, "Jun 1, 2027", "Give it an end")
+  tab.click("Di: Moves to Oslo")
+  end_the_move(other)
+  expect tab.count(css("dialog.editor")) == 0 and tab.texts(css(".toast")).size == 1
+  expect tab.is_visible(withdrawn)
+}
+
+test "a tab that missed another's edit removes nothing until it has caught up" {
+  (tab, _) = two_tabs_on_di()
+  amend(tab, "Jun 1, 2027", "Remove from the history")
+  tab.click("Di: Moves to Oslo")
+  unseen = json.encode(team_after([
+    temporary(day("2027-06-01"), day("2027-09-01"), di, :location, :text("Oslo")),
+    change(day("2027-06-01"), di, :phone, :text("101")),
+  ]))
+
+  tab.store(:unsent, "directory", unseen, is_heard: false)
+  tab.click("Remove")
+  expect tab.stored(:unsent, "directory") == unseen and ticked(tab) == ["Di: Phone: 101"]
+  expect problem_shown(tab).starts_with("The directory was just changed in another tab.")
 }
