@@ -2,6 +2,9 @@ import messages
 import ../helpers { office_with_a_vacancy }
 import ../rules/directory { Directory }
 import ../rules/fixtures { ada, add, bo, clerk, cy, di, head, lead, office, temporary }
+import ../reports/names { field_text }
+import ../rules/schema { Field }
+import ../team { team_after }
 import ./examples { on, planned, problems_of, record, roll }
 
 with Intl = messages.English {}
@@ -101,4 +104,38 @@ test "a department needs a position" {
   file = each("Name,Department / Eve,Office", "Name,Position,Department / Di,,Office")
   expect problems_of(office_with_a_vacancy(), file)
     == ["Row 2: There's a department, but no position to put in it."]
+}
+
+// Returns the title, the department and the boss of the first row's position, on Jun 1.
+fn placing(staff: Directory, file: Str) -> List<Text> {
+  plan = planned(staff, file)
+  person = plan.listed[0].person else panic("it's nobody")
+  post = position_held(plan.after.ledger, person, on("06-01")) else return []
+  [Field.name, :department, :reports_to].map(
+    field => field_text(plan.after.ledger, post, field, on("06-01"))
+  )
+}
+
+test "the old position fills in for just the columns that are missing, and not for a vacancy" {
+  staff = team_after([])
+  expect placing(staff, "Name,Position,Department / Di,Buyer,Sales") == ["Buyer", "Sales", "Lead"]
+  expect placing(staff, "Name,Position,Manager / Di,Buyer,Ada") == ["Buyer", "Office", "Chief"]
+  expect placing(staff, "Name,Position,Department,Manager / Di,Buyer,,") == ["Buyer", "", ""]
+  expect placing(staff, "Name,Position / Eve,Lead") == ["Lead", "Office", "Head"]
+  expect not adds_a_position(staff, "Name,Position / Eve,Lead")
+}
+
+test "it fills in as it was that day, whatever the import does to it, and not for one who returns" {
+  var staff = office_with_a_vacancy()
+  staff.record(temporary(on("05-01"), on("07-01"), clerk, :reports_to, :link(head)))
+  expect placing(staff, "Name,Position / Di,Buyer / Bo,Clerk") == ["Buyer", "Office", "Head"]
+  expect placing(staff, "Name,Position / Cy,Buyer") == ["Buyer", "", ""]
+}
+
+test "a new position can't stay under one that's to be closed, which is refused as in the forms" {
+  var staff = office_with_a_vacancy()
+  record(edit staff, "09-01", clerk, :reports_to, :link(head))
+  record(edit staff, "09-01", lead, :status, :ended)
+  expect problems_of(staff, "Name,Position / Di,Buyer")
+    == ["On Sep 1, 2027, Buyer would report to Lead, which wouldn't exist."]
 }

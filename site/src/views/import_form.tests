@@ -1,12 +1,13 @@
 import json
 import test_tabs { BrowserTab, css, open_tab }
 import ../helpers {
-  choose_list, downloaded_list, enter, facts_shown, fill, office_with_a_vacancy, open_di, open_with,
+  cells, choose_list, downloaded_list, enter, facts_shown, fill, office_with_a_vacancy, open_di, open_with,
   places, preview_list, problem_shown, row_names, show_day,
 }
 import ../lists/examples { on, record, roll }
 import ../rules/directory { Directory }
 import ../rules/fixtures { add, bo, chief, clerk, di, head, lead, temporary }
+import ../team { team_after }
 
 with test_tabs
 
@@ -104,6 +105,20 @@ test "two people swap, a vacancy is filled and a position is added" {
   expect roll(saved(tab))[1..]
     == ["Bo,Clerk,Office,Eve", "Di,Head,Office,Ada,Oslo", "Eve,Lead,Office,Di", "Flo,Lead"]
   expect saved(tab).ledger.ids(:position).size == 5
+}
+
+test "a new title keeps its holder's department and manager, and the preview shows both" {
+  tab = open_with(team_after([]), "/?view=people")
+  preview_list(tab, "Name,Position / Di,Senior Clerk / Flo,Intern")
+  expect names_in(tab, "positions") == ["Senior Clerk (Di)", "Intern (Flo)"]
+  expect tab.texts(css(".group-positions small")).first()
+    == "Department: Office. Reports to: Lead (vacant)."
+  tab.click("Save")
+  expect row_names(tab) == ["Ada", "Bo", "Di", "Eve", "Flo"]
+  expect cells(tab, 2)[2..] == ["Senior Clerk", "Porter", "Intern"]
+  expect cells(tab, 3)[2..] == ["Office", "Office", "—"]
+  expect cells(tab, 4)[2..] == ["Bo acting", "Bo acting", "—"]
+  expect tab.texts(css(".vacancies div > a")) == ["Lead", "Clerk", "Cook"]
 }
 
 test "a reporting line only changes if the manager would be another" {
