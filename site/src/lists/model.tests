@@ -260,6 +260,36 @@ test "managers change only reporting lines, and only those that they have to" (
   expect after == expected
 }
 
+// Only taking a position that was there already, or giving one up, can alter what a file leaves
+// out.
+test "whatever a file has no column for stays as it was, for everyone on the staff" (
+  steps: Steps,
+  lines: Lines,
+  has_department: Bool,
+  has_email: Bool,
+  has_manager: Bool,
+) {
+  has = Headings { position: each(true, false), department: has_department, email: has_email }
+  staff = history(steps)
+  :ready(made) = plan_for(staff, sheet_of(lines, has, has_manager), today, false) else return
+  (before, after) = (staff.ledger, made.after.ledger)
+  for person in before.active(:person, today) {
+    for (has_column, field) in [(has.position, Field.position), (has.email, Field.email)] {
+      expect has_column or after.value(person, field, today) == before.value(person, field, today)
+    }
+
+    was = before.link(person, :position, today) else continue
+    now = after.link(person, :position, today) else continue
+    if now != was and now < staff.next_id() { continue }
+    for (has_column, field) in [
+      (has.department, Field.department),
+      (has_manager, Field.reports_to),
+    ] {
+      expect has_column or after.value(now, field, today) == before.value(was, field, today)
+    }
+  }
+}
+
 test "the preview names each record and field that differs afterward, and no other" (
   steps: Steps,
   lines: Lines,
