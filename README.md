@@ -94,6 +94,10 @@ none. Capitals and outer spaces never count as a difference.
   Otherwise, in the rows' order, they take the first-added position with that title and department
   that nobody else would hold then or later, or else a new one. Without a Department column, any
   department will do. Unknown departments are created, and nothing is closed.
+- **A new position** for someone who holds one that day takes what the file has no column for from
+  the old one, as that was on the date, before the import. So it's in the same department, and
+  reports to the same position. The preview shows both. These last, even if the old one's were
+  temporary, so the import is refused if that department or position is to be closed.
 - **Manager.** It's the name or the email of anyone on the staff after the import. The reporting
   line stays if they'd have that manager anyway, acting or not. Otherwise their position goes under
   the manager's own, or under none if the cell is empty.

@@ -207,6 +207,15 @@ fn model(before: Ledger, rows: [Row], is_whole: Bool) -> Ledger? {
         .map(it => it)
       post = free else create(edit ledger, :position, title)
       give(edit ledger, id, :position, :link(post))
+      if free is none and position_held(before, id, today) is some(old_post) {
+        if team is none {
+          give(edit ledger, post, :department, before.value(old_post, :department, today))
+        }
+
+        if not rows[at].cells.has(:manager) {
+          give(edit ledger, post, :reports_to, before.value(old_post, :reports_to, today))
+        }
+      }
     }
 
     match ledger.link(id, :position, today) {
@@ -239,10 +248,9 @@ test "managers change only reporting lines, and only those that they have to" (
   lines: Lines,
   has: Headings,
 ) {
-  staff = history(steps)
-  :ready(made) = plan_for(staff, sheet_of(lines, has, true), today, false) else return
-  var expected =
-    model(staff.ledger, sheet_of(lines, has, false).rows, false) else panic("it's refused")
+  (staff, list) = (history(steps), sheet_of(lines, has, true))
+  :ready(made) = plan_for(staff, list, today, false) else return
+  var expected = model(staff.ledger, list.rows, false) else panic("it's refused")
   (after, chart) = (made.after.ledger, Org.on(made.after, today))
   for person in made.listed.filter_map(it => it.person) {
     post = after.link(person, :position, today) else continue

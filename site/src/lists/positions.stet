@@ -1,11 +1,11 @@
 // Which position each row of a staff list gets, and in which department.
 import ../rules/conflicts { position_held }
 import ../rules/ledger { Ledger }
-import ../rules/schema { Day, Id, Value }
+import ../rules/schema { Day, Field, Id, Value }
 import ../rules/timeline { Entry }
 import ./lookup { Lookup, is_same }
 import ./people { Listed }
-import ./sheet { Row }
+import ./sheet { Column, Row }
 import ./work { Work }
 
 pub fn settle_positions(edit work: Work, listed: [Listed]) {
@@ -40,12 +40,28 @@ pub fn settle_positions(edit work: Work, listed: [Listed]) {
         is_free = holders.get(it)?.all(holder => holder == id) else true
         is_free and (department is none or department == work.value(it, :department))
       })
-      else work.add(:position, title)
+      else add_position(edit work, row, id)
 
     holders.get_or_insert(position, []).push(id)
     work.set(id, :position, :link(position))
     if department is some(value) { work.set(position, :department, value) }
   }
+}
+
+// The position that the person held before the import fills in for the columns that are missing.
+fn add_position(edit work: Work, row: Row, person: Id) -> Id {
+  (position, day) = (work.add(:position, row.text(:position)), work.day())
+  former = position_held(work.before, person, day) else return position
+  for (column, field) in [
+    (Column.department, Field.department),
+    (Column.manager, Field.reports_to),
+  ] {
+    if not row.cells.has(column) {
+      work.set(position, field, work.before.value(former, field, day))
+    }
+  }
+
+  position
 }
 
 pub fn position_of(work: Work, person: Id?) -> Id? { work.value(try person, :position).target() }

@@ -3,7 +3,6 @@ import ../helpers { office_with_a_vacancy }
 import ../rules/directory { Directory }
 import ../rules/fixtures { ada, add, bo, clerk, cy, di, head, lead, office, temporary }
 import ../reports/names { field_text }
-import ../rules/schema { Field }
 import ../team { team_after }
 import ./examples { on, planned, problems_of, record, roll }
 
