@@ -250,9 +250,8 @@ test "a choice that would make a loop, or that closes, saves nothing" {
 }
 
 test "the list says how each move fits among its position's other changes" {
-  loan = temporary(day("2027-05-01"), day("2027-08-01"), porter, :reports_to, :link(lead))
   same_day = Change { ..line_change("06-01", cook, lead), note: "Agreed" }
-  tab = begin_closing(team_after([line_change("07-01", clerk, chief), same_day, loan]), lead)
+  tab = begin_closing(team_after([line_change("07-01", clerk, chief), same_day, loan()]), lead)
   tab.type("Note", "Cut")
   expect tab.texts(css(".reports .reach")) == [
     "Lasts until Jul 1, 2027, when it becomes “Chief”.",
@@ -267,4 +266,40 @@ test "the list says how each move fits among its position's other changes" {
   show_record(tab, cook)
   expect history_shown(tab) == ["Reports to Head", "Is created under Lead"]
   expect tab.texts(css(".history .note")) == ["Agreed"]
+}
+
+// Porter belongs under Cook.
+fn loan() -> Change {
+  temporary(day("2027-05-01"), day("2027-08-01"), porter, :reports_to, :link(lead))
+}
+
+test "a position that's on loan is moved until it goes back, and one Undo takes back all of it" {
+  tab = begin_closing(team_after([loan()]), lead)
+  expect tab.texts(css(".reports .reach")) == ["Lasts until Aug 1, 2027, when it becomes “Cook”."]
+  tab.click("Save")
+  tab.click("Undo")
+  expect json.try_decode<Directory>(tab.stored(:unsent, "directory") else "")
+    == team_after([loan()])
+  tab.click("Redo")
+  expect bosses(tab, porter, ["05-31", "06-01", "07-31", "08-01"])
+    == ["Lead", "Head", "Head", "Cook"]
+  expect facts_of(tab, head, "Oversees", ["08-01"]) == ["Clerk, Cook"]
+}
+
+test "or until the reopening, if that's sooner" {
+  tab = begin_closing(team_after([loan()]), lead)
+  (back, of_porter, of_clerk) = each(
+    ("10-01", "Head Head Head Cook", "Head Lead"),
+    ("07-01", "Head Lead Lead Cook", "Lead Lead"),
+  )
+
+  tab.type("If it's temporary, reopen on", "2027-{back}")
+  tab.click("Save")
+  expect bosses(tab, porter, ["06-30", "07-01", "07-31", "08-01"]).join(" ") == of_porter
+  expect bosses(tab, clerk, ["09-30", "10-01"]).join(" ") == of_clerk
+}
+
+test "the list gives the end of a loan's move even if no other boss takes over then" {
+  tab = begin_closing(team_after([line_change("04-01", porter, head), loan()]), lead)
+  expect tab.texts(css(".reports .reach")) == ["The move ends on Aug 1, 2027."]
 }
