@@ -7,7 +7,7 @@ import ../rules/directory { Change, Refusal, is_absence, is_recorded }
 import ../rules/ledger { Ledger, Spot, shows_the_latest }
 import ../rules/schema { Day, Field, Id, Kind, Value }
 import ../rules/timeline { Entry, Timeline, stop_of }
-import ./draft { Draft }
+import ./draft { Draft, spares_other_lines }
 
 pub fn title_of(form: Draft, ledger: Ledger, day: Day) -> Text {
   name = name_of(ledger, form.id(ledger), day)
@@ -213,6 +213,8 @@ pub proof fn an_absence_changes_nothing_else(
     } else {
       before.value_at(seen)
     }
+
+  claim spares_other_lines(before, form.id(before), after, seen)
 
   shows_the_latest(before, seen.id, seen.field, day)
   shows_the_latest(before, seen.id, seen.field, seen.day)

@@ -66,8 +66,8 @@ fn offers_of(
   })
 }
 
-// Returns the offers of `now`, with just those ticked that were ticked among the `earlier` offers of
-// `seen`. Returns none if one of those is no longer offered by itself.
+// Returns the offers of `now`, with just those ticked that were ticked among the `earlier` offers
+// of `seen`. Returns none if one of those is no longer offered by itself.
 pub fn with_ticks(offers: [Offer], now: Version, earlier: [Offer], seen: Version) -> List<Offer>? {
   var kept = offers.map(offer => Offer { ..offer, is_ticked: false })
   for ticked in earlier.filter(offer => offer.is_ticked) {

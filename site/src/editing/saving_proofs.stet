@@ -69,11 +69,21 @@ pub proof fn a_closing_changes_nothing_else(
     after.value_at(seen) == before.value_at(seen)
   }
 
+  claim spares_other_lines(before, form.id(before), after, seen)
+
   shows_the_latest(before, seen.id, seen.field, day)
   shows_the_latest(before, seen.id, seen.field, seen.day)
   shows_the_latest(after, seen.id, seen.field, seen.day)
   if form.shows_a_move(before, day, seen) {
     prove after.entry(Spot { ..seen, day, until: none })?.value == form.chosen_boss(before, day)
+  }
+}
+
+// A closing never changes whom a position reports to, on a day when that wouldn't have been the
+// closed one.
+pub spec fn spares_other_lines(before: Ledger, closed: Id, after: Ledger, seen: Spot) -> Bool {
+  if seen.field is :reports_to and before.value_at(seen) != Value.link(closed) {
+    after.value_at(seen) == before.value_at(seen)
   }
 }
 

@@ -1,8 +1,8 @@
 import json
 import test_tabs { BrowserTab, css, open_tab }
 import ../helpers {
-  cells, choose_list, downloaded_list, enter, facts_shown, fill, office_with_a_vacancy, open_di, open_with,
-  places, preview_list, problem_shown, row_names, show_day,
+  cells, choose_list, downloaded_list, enter, facts_shown, fill, office_with_a_vacancy, open_di,
+  open_with, places, preview_list, problem_shown, row_names, show_day,
 }
 import ../lists/examples { on, record, roll }
 import ../rules/directory { Directory }
