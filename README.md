@@ -63,14 +63,17 @@ one Undo. Their holders, their departments and their own reports stay as they ar
 - The choice starts as the position that it reports to on that date, or None. It follows the date
   and other tabs' edits until you make your own. The list always follows them.
 - With a date for reopening, the moves are temporary, and end on that date.
+- A position that only reports there for a while is moved until it would have gone back to another
+  boss or to none, or until the reopening if that's sooner. The list gives that date. It's worked
+  out without the changes that start after the closing, so it still suits if those are removed.
 - Each move is an ordinary change, and stays where it is if the closing is moved or removed. So it
-  gives way to that position's later changes, replaces one of the same day, and lasts even if the
-  position was only reporting there for a while. The list says so, under the position.
+  gives way to that position's later changes, and replaces one of the same day. The list says so,
+  under the position.
 - Your note goes with the closing alone. A move only keeps the note that its position's reporting
   line already had for that day.
 - Only the listed positions are moved. If another would report to it while it's closed, because that
-  one opens, reopens or moves there later, nothing is saved and the form says why. The same goes for
-  a position that somebody would hold.
+  one opens, reopens, moves or comes back there later, nothing is saved and the form says why. The
+  same goes for a position that somebody would hold.
 - Choosing one of the listed positions, or one below them, would make a loop, and is refused. To put
   one of the team in charge, first move that one up. A choice that isn't open for as long as they'd
   report to it is refused too.
@@ -226,11 +229,13 @@ Undo, following other tabs, and the browser's storage and files.
     histories. So is what the download holds, and it hasn't been opened in a spreadsheet.
 15. **A closing and its moves are saved together, or nothing is saved and the form says why.** It's
     proved that they're recorded whole or not at all, and that no move gets your note. It's also
-    proved that each report is then under the chosen position until any reopening, except while a
-    later change is in force.
+    proved that each report is then under the chosen position until any reopening, or until it would
+    have gone back to another boss, except while a later change is in force.
 16. **No position is moved unless the form listed it.** It's proved that the list has just the open
     positions that report to it on the closing date, and that just those are moved. Apart from the
     closing and its moves, nothing reads differently on any day.
+17. **Closing a position never changes whom another reports to, on a day when that one wouldn't have
+    reported to it.** This is proved, with a reopening and without one.
 
 These are proved too:
 

@@ -7,7 +7,7 @@ import ../rules/directory { Change, Refusal, is_absence, is_recorded }
 import ../rules/ledger { Ledger, Spot, shows_the_latest }
 import ../rules/schema { Day, Field, Id, Kind, Value }
 import ../rules/timeline { Entry, Timeline, stop_of }
-import ./draft { Draft, spares_other_lines }
+import ./draft { Draft, a_move_shows_while_it_lasts, spares_other_lines }
 
 pub fn title_of(form: Draft, ledger: Ledger, day: Day) -> Text {
   name = name_of(ledger, form.id(ledger), day)
@@ -62,10 +62,21 @@ pub fn reach_of(ledger: Ledger, spot: Spot, value: Value, is_return: Bool = fals
 // The same for a report that a closing hands on. That it reported to the closing position goes
 // without saying, unless that was recorded for the same day.
 pub fn reach_of_move(form: Draft, ledger: Ledger, report: Id, day: Day) -> Text {
-  spot = Spot { id: report, field: :reports_to, day, until: form.back_on }
+  spot = Spot { id: report, field: :reports_to, day, until: form.end_of_move(ledger, report, day) }
   boss = form.new_boss(ledger, day)
-  if ledger.starting(report, :reports_to, day) is not none { return reach_of(ledger, spot, boss) }
-  aftermath_of(ledger, spot, boss, false).trim()
+  var said = if ledger.starting(report, :reports_to, day) is none {
+    aftermath_of(ledger, spot, boss, false)
+  } else {
+    reach_of(ledger, spot, boss)
+  }
+
+  // An end that wasn't typed is always given, even if the report has the same boss either side of
+  // it.
+  if spot.until is some(end) and end != form.back_on and not said.contains(" {dates.show(end)}") {
+    said.add(" The move ends on {dates.show(end)}.")
+  }
+
+  said.trim()
 }
 
 // The rest of a value's reach, beyond what its field had. Each sentence starts with a space.
@@ -221,7 +232,7 @@ pub proof fn an_absence_changes_nothing_else(
   shows_the_latest(after, seen.id, seen.field, seen.day)
   spec id = form.id(before)
   if seen.field is :reports_to and form.hands_on(before, seen.id, day) {
-    prove after.entry(Spot { ..seen, day, until: back })?.value == form.chosen_boss(before, day)
+    a_move_shows_while_it_lasts(form, before, after, day, seen)
     return
   }
 

@@ -17,7 +17,13 @@ const final_day: Day = 10
 type Date = Int where 1 <= it <= 6
 type Length = Int where 1 <= it <= 3
 type Post = Int where 0 <= it <= 5
-type Step = line(Date, Length?, Post, boss: Post?) | close(Date, Post) | reopen(Date, Post)
+
+type Step =
+  | line(Date, Length?, Post, boss: Post?)
+  | close(Date, Post)
+  | reopen(Date, Post)
+  | loan(Date, Length, Post)
+
 type Steps = List<Step> where it.size <= 12
 
 // It starts with Clerk and Cook under a vacant Lead, and Porter under Cook.
@@ -35,6 +41,8 @@ fn after_steps(steps: [Step]) -> Directory {
           none => change(day, positions[post], :reports_to, value)
         }
       }
+      :loan(day, days, post) =>
+        temporary(day, day + days, positions[post], :reports_to, :link(lead))
       :close(day, post) => change(day, positions[post], :status, :ended)
       :reopen(day, post) => change(day, positions[post], :status, :active)
     }) catch _ {
@@ -47,12 +55,24 @@ fn after_steps(steps: [Step]) -> Directory {
 
 data Closing { day: Day, back: Day?, reports: List<Id>, boss: Id? }
 
+// Whether a report would have gone back to another boss by this day, leaving out its later changes.
+fn has_gone_back(before: Directory, closing: Closing, id: Id, by: Day) -> Bool {
+  var line = copy (before.ledger.timeline(id, :reports_to) else panic("it's a position"))
+  for later in closing.day + 1..=final_day { line.erase(later, later, none) }
+  for day in closing.day..=by {
+    if line.value(day) != Value.link(lead) { return true }
+  }
+
+  false
+}
+
 // Returns each position's boss on one day. A move gives way to a change that starts after it.
 fn bosses_on(before: Directory, closing: Closing, day: Day) -> Map<Id, Id?> {
   Map.of(positions, id => {
     since = before.ledger.in_force(id, :reports_to, day)?.day else 0
-    is_moved =
-      closing.reports.has(id) and since <= closing.day <= day < (closing.back else final_day + 1)
+    is_moved = closing.reports.has(id)
+      and since <= closing.day <= day < (closing.back else final_day + 1)
+      and not has_gone_back(before, closing, id, day)
     (id, if is_moved { closing.boss } else { before.ledger.link(id, :reports_to, day) })
   })
 }

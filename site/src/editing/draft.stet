@@ -160,6 +160,13 @@ pub fn Draft.new_boss(self, ledger: Ledger, day: Day) -> Value {
   target.map(id => Value.link(id)) else :blank
 }
 
+// Returns the day that a report's move is over. That's when it would have gone back to another
+// boss, or the reopening if that's sooner.
+pub fn Draft.end_of_move(self, ledger: Ledger, report: Id, day: Day) -> Day? {
+  back = (ledger.timeline(report, :reports_to) else return @back_on).end_of_value(day)
+  if stop_of(back) < stop_of(@back_on) { back } else { @back_on }
+}
+
 pub fn Draft.to_change(self, ledger: Ledger, day: Day) -> Change {
   // A field that wasn't touched gets no new value, and no new end.
   claim every field: Field {
@@ -216,11 +223,12 @@ pub fn Draft.to_change(self, ledger: Ledger, day: Day) -> Change {
     }
   }
 
-  // Each report goes where it was chosen to, until any reopening, and doesn't get the form's note.
+  // Each report goes where it was chosen to, until its move is over, and doesn't get the form's
+  // note.
   claim every other: Id {
     if @hands_on(ledger, other, day) {
       result.values.get((other, :reports_to)) == @chosen_boss(ledger, day)
-        and result.ends.get((other, :reports_to)) == @back_on
+        and result.ends.get((other, :reports_to)) == @end_of_move(ledger, other, day)
         and result.note_for(other, :reports_to) == kept_note(ledger, other, :reports_to, day)
     }
   }
@@ -253,7 +261,8 @@ fn Draft.add_moves(self, edit change: Change, ledger: Ledger) {
   claim every key: (Id, Field) {
     if key.1 is :reports_to and @hands_on(ledger, key.0, change.day) {
       change.values.get(key) == @chosen_boss(ledger, change.day)
-        and change.ends.get(key) == (@back_on else before.ends.get(key))
+        and change.ends.get(key)
+          == (@end_of_move(ledger, key.0, change.day) else before.ends.get(key))
         and change.own_notes.get(key) == kept_note(ledger, key.0, :reports_to, change.day)
     } else {
       change.values.get(key) == before.values.get(key)
@@ -269,7 +278,7 @@ fn Draft.add_moves(self, edit change: Change, ledger: Ledger) {
     invariant every key: (Id, Field) {
       if key.1 is :reports_to and reports[..at].has(key.0) {
         change.values.get(key) == boss
-          and change.ends.get(key) == (@back_on else before.ends.get(key))
+          and change.ends.get(key) == (@end_of_move(ledger, key.0, day) else before.ends.get(key))
           and change.own_notes.get(key) == kept_note(ledger, key.0, :reports_to, day)
       } else {
         change.values.get(key) == before.values.get(key)
@@ -280,7 +289,7 @@ fn Draft.add_moves(self, edit change: Change, ledger: Ledger) {
 
     change.values[(report, :reports_to)] = boss
     change.own_notes[(report, :reports_to)] = kept_note(ledger, report, :reports_to, day)
-    if @back_on is some(end) { change.ends[(report, :reports_to)] = end }
+    if @end_of_move(ledger, report, day) is some(end) { change.ends[(report, :reports_to)] = end }
   }
 }
 
@@ -389,13 +398,23 @@ pub spec fn Draft.chosen_boss(self, ledger: Ledger, day: Day) -> Value {
   }
 }
 
-// Whether one of a closing's moves shows here. It does until any reopening, unless a later change
-// has taken over.
+// Whether one of a closing's moves shows here. It does until any reopening, or until the report
+// would have gone back to another boss, unless a later change has taken over.
 pub spec fn Draft.shows_a_move(self, ledger: Ledger, day: Day, seen: Spot) -> Bool {
   seen.field is :reports_to
     and @hands_on(ledger, seen.id, day)
     and seen.day < stop_of(@back_on)
+    and @would_stay(ledger, seen.id, day, seen.day)
     and not ledger.is_out_of_reach(day, seen)
+}
+
+// Whether a report would be under the closing position all through these days, but for later
+// changes.
+spec fn Draft.would_stay(self, ledger: Ledger, report: Id, first: Day, last: Day) -> Bool {
+  line = ledger.timeline(report, :reports_to) else return false
+  every day: Day {
+    if first <= day <= last { line.value_as_of(first, day) == Value.link(@id(ledger)) }
+  }
 }
 
 // Whether a change leaves a field out, or only enters again what it has for that day.

@@ -74,9 +74,42 @@ pub proof fn a_closing_changes_nothing_else(
   shows_the_latest(before, seen.id, seen.field, day)
   shows_the_latest(before, seen.id, seen.field, seen.day)
   shows_the_latest(after, seen.id, seen.field, seen.day)
-  if form.shows_a_move(before, day, seen) {
-    prove after.entry(Spot { ..seen, day, until: none })?.value == form.chosen_boss(before, day)
+  if seen.field is :reports_to and form.hands_on(before, seen.id, day) {
+    a_move_shows_while_it_lasts(form, before, after, day, seen)
   }
+}
+
+// What a report's line reads as, once its move has been entered.
+pub proof fn a_move_shows_while_it_lasts(
+  form: Draft,
+  before: Ledger,
+  after: Ledger,
+  day: Day,
+  seen: Spot,
+) {
+  spec move = Spot { ..seen, day, until: form.end_of_move(before, seen.id, day) }
+
+  require seen.field is :reports_to and form.hands_on(before, seen.id, day)
+  require after.entry(move)?.value == form.chosen_boss(before, day)
+  require every spot: Spot {
+    if spot.id == seen.id and spot.field is :reports_to and spot != move {
+      after.entry(spot) == if move.replaces(spot) { none } else { before.entry(spot) }
+    }
+  }
+
+  claim after.value_at(seen)
+    == if form.shows_a_move(before, day, seen) {
+      form.chosen_boss(before, day)
+    } else {
+      before.value_at(seen)
+    }
+
+  claim spares_other_lines(before, form.id(before), after, seen)
+
+  shows_the_latest(before, seen.id, seen.field, seen.day)
+  shows_the_latest(after, seen.id, seen.field, seen.day)
+  prove form.shows_a_move(before, day, seen)
+    == (seen.day < stop_of(move.until) and not before.is_out_of_reach(day, seen))
 }
 
 // A closing never changes whom a position reports to, on a day when that wouldn't have been the

@@ -51,6 +51,39 @@ pub fn Timeline.in_force(self, day: Day) -> read Entry? {
 
 pub fn Timeline.value(self, day: Day) -> Value { (@in_force(day) else return :blank).value }
 
+// The value that a day would have if nothing started after `known`.
+pub spec fn Timeline.value_as_of(self, known: Day, day: Day) -> Value {
+  @entries.last_where(entry => entry.day <= known and entry.spans(day))?.value else :blank
+}
+
+// Returns the day that this day's value would give way to another, if nothing started after it. Its
+// own entry may end sooner, and leave one with the same value.
+pub fn Timeline.end_of_value(self, day: Day) -> Day? {
+  claim if result is some(end) { day < end and @value_as_of(day, end) != @value(day) }
+  claim every later: Day {
+    if day <= later < stop_of(result) { @value_as_of(day, later) == @value(day) }
+  }
+
+  value = @value(day)
+  var end = day
+  for at, entry in reverse @entries {
+    invariant day <= end
+    invariant every done in at + 1..@entries.size {
+      @entries[done].day > day or stop_of(@entries[done].until) <= end
+    }
+
+    invariant every later: Day {
+      if day <= later < end { @value_as_of(day, later) == value }
+    }
+
+    if entry.day > day or not entry.spans(end) { continue }
+    if entry.value != value { return end }
+    end = try entry.until
+  }
+
+  if value is :blank { none } else { end }
+}
+
 // Returns the days on which an entry starts or ends, in no particular order.
 pub fn Timeline.days(self) -> List<Day> {
   @entries.map(entry => entry.day) + @entries.filter_map(entry => entry.until)

@@ -32,3 +32,15 @@ test "a value replaces those of the same day for as long as it lasts" {
   timeline.enter(city(10, "Rome"))
   expect timeline.entries == [city(10, "Rome")]
 }
+
+test "a value runs on through entries that repeat it, whatever starts later" {
+  var timeline = Timeline()
+  timeline.put(Entry { ..city(5, "Oslo"), until: 40 })
+  timeline.put(Entry { ..city(10, "Oslo"), until: 20 })
+  timeline.put(city(15, "Rome"))
+  expect timeline.end_of_value(12) == 40 and timeline.end_of_value(15) is none
+  timeline.put(city(0, "Oslo"))
+  expect timeline.end_of_value(12) is none
+  timeline.put(Entry { ..city(7, "Leeds"), until: 30 })
+  expect timeline.end_of_value(12) == 20
+}

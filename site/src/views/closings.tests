@@ -256,7 +256,7 @@ test "the list says how each move fits among its position's other changes" {
   expect tab.texts(css(".reports .reach")) == [
     "Lasts until Jul 1, 2027, when it becomes “Chief”.",
     "Replaces “Lead”, recorded for the same day.",
-    "That was temporary, and this isn't.",
+    "Lasts until Aug 1, 2027, when it becomes “Cook”.",
   ]
   tab.type("If it's temporary, reopen on", "2027-06-15")
   expect tab.texts(css(".reports .reach")).last() == "Changes back on Jun 15, 2027."
