@@ -1,20 +1,28 @@
 // What becomes of an open "Correct the details" when another tab saves.
+import json
 import test_tabs { BrowserTab, css, open_tab }
 import ../helpers { amend, day, fill, open_with, places }
-import ../rules/fixtures { temporary }
+import ../reports/names { value_text }
+import ../rules/directory { Change, Directory }
+import ../rules/fixtures { change, temporary }
+import ../rules/ledger { Spot }
 import ../team { di, team_after }
 
 with test_tabs
 
 const lost = "The form was closed and nothing was saved, since another tab moved or removed a change that you were correcting."
 
+const june = day("2027-06-01")
+const september = day("2027-09-01")
+
+fn stay_in(place: Str) -> Change { temporary(june, september, di, :location, :text(place)) }
+
 fn has_form(tab: BrowserTab) -> Bool { tab.count(css("dialog.editor")) == 1 }
 
 // Di is in "Olso" from Jun 1 until Sep 1, and the first tab has begun to correct that.
 fn two_tabs() -> (BrowserTab, BrowserTab) {
-  stay = temporary(day("2027-06-01"), day("2027-09-01"), di, :location, :text("Olso"))
   address = "/?view=people&open={di}"
-  (tab, other) = (open_with(team_after([stay]), address), open_tab(address))
+  (tab, other) = (open_with(team_after([stay_in("Olso")]), address), open_tab(address))
   amend(tab, "Jun 1, 2027", "Correct the details")
   (tab, other)
 }
@@ -53,4 +61,68 @@ test "it stays open when only the end is moved, and keeps the new one" {
   tab.click("Save")
   expect places(tab, ["05-31", "06-01", "09-30", "10-01"]) == ["Leeds", "Oslo", "Oslo", "Leeds"]
   expect not tab.is_visible(lost)
+}
+
+// Every kind of edit to the stay, and some to what's around it.
+table Meddling       | closes: Bool | stays_correctable: Bool {
+  move_start         | true         | false
+  remove             | true         | false
+  replace_for_longer | true         | false
+  replace_for_less   | false        | false
+  move_end           | false        | true
+  remove_end         | false        | true
+  correct            | false        | true
+  move_phone         | false        | true
+  add_later_change   | false        | true
+}
+
+fn meddle(edit staff: Directory, meddling: Meddling) {
+  stay = Spot { id: di, field: :location, day: june, until: september }
+  match meddling {
+    :move_start => staff.move([stay], june - 7)
+    :remove => staff.erase([stay])
+    :replace_for_longer => staff.record(change(june, di, :location, :text("Rome")))
+    :replace_for_less => staff.record(temporary(june, june + 7, di, :location, :text("Rome")))
+    :move_end => staff.move([], june + 7, ends: [stay])
+    :remove_end => staff.erase([], ends: [stay])
+    :correct => staff.record(stay_in("Osl"))
+    :move_phone => staff.move([Spot { id: di, field: :phone, day: june }], june + 7)
+    :add_later_change => staff.record(change(june + 7, di, :location, :text("Rome")))
+  }
+}
+
+// Returns the start, the end and the text of each of Di's changes of location.
+fn moves_in(staff: Directory) -> List<(Int, Int?, Text)> {
+  (staff.ledger.timeline(di, :location) else return []).entries.map(
+    it => (Int(it.day), it.until.map(end => Int(end)), value_text(staff.ledger, it.value, it.day))
+  )
+}
+
+test "whatever another tab does, a correction alters its own change's value or nothing" {
+  set_time_limit(240s)
+  before = team_after([stay_in("Olso"), change(june, di, :phone, :text("101"))])
+  (tab, types_first) = (open_with(before, "/?view=people&open={di}"), each(true, false))
+  for meddling in Meddling.all {
+    var staff = copy before
+    meddle(edit staff, meddling)
+    tab.store(:unsent, "directory", json.encode(before))
+    tab.reload()
+    amend(tab, "Jun 1, 2027", "Correct the details")
+    if types_first { fill(tab, "Location", "Oslo") } else { fill(tab, "Name", "Di") }
+    tab.store(:unsent, "directory", json.encode(staff))
+    if not types_first { fill(tab, "Location", "Oslo") }
+    is_closed = not has_form(tab)
+    if not is_closed { tab.click("Save") }
+
+    saved = json.decode<Directory>(tab.stored(:unsent, "directory") else "")
+    expect moves_in(saved) == moves_in(staff).map(((start, end, text)) => {
+      (
+        start,
+        end,
+        if meddling.stays_correctable and start == june { Text("Oslo") } else { copy text },
+      )
+    })
+
+    expect is_closed == meddling.closes and tab.is_visible(lost) == is_closed
+  }
 }
