@@ -152,6 +152,11 @@ none. Capitals and outer spaces never count as a difference.
   and a new box starts unticked. A change keeps its box when it's corrected or its end is altered.
   If something that's ticked is no longer offered by itself, the dialog closes, saves nothing and
   says why. That includes a record's start, once it has other first values.
+- **A correction** closes in the same way when another tab moves or removes a change that you're
+  correcting, or replaces it with a longer one. Those are the changes whose fields you touch, even
+  afterward, or all of the day's until you touch one. It also closes once the day has none left.
+  Other edits leave it open, and it keeps whatever end its change has by then. While a shorter
+  change of the same day replaces that one, Save is held back and says why.
 - To tell these apart, the browser keeps a random mark for the directory and one for each record
   that's added. Backups don't have them. A tab that's still running an older version of the page
   doesn't write them, so reload every tab after an update.
@@ -184,7 +189,7 @@ Undo, following other tabs, and the browser's storage and files.
    - A field that you touch shows what you typed on the effective date, without its outer spaces.
      It's left alone if it has that value already, for good or with the same dates.
    - It gets the end that you typed. A correction keeps the end of the change that's on that date
-     when you save. If another tab has moved or removed that change, it adds a lasting one.
+     when you save. That this is still the change that you meant is only tested.
    - A position's earlier holder is swapped or unassigned as you chose, with the same end. A swap
      isn't accepted if there's no position to hand over.
    - Nothing else reads differently on any day, except the status that the form is there to set,
@@ -201,9 +206,9 @@ Undo, following other tabs, and the browser's storage and files.
    - nothing new to record, or an end that no value would get
    - dates that don't suit the record's status
 
-   A save is also refused if another tab has just saved. So is an edit that names a missing change,
-   a record of the wrong kind or two ends of one start. That no dialog makes such an edit is only
-   tested.
+   A save is also refused if another tab has just saved, or has replaced the change that's being
+   corrected. So is an edit that names a missing change, a record of the wrong kind or two ends of
+   one start. That no dialog makes such an edit is only tested.
 8. **A saved directory or a backup reads back the same.** It's proved that any directory's JSON
    decodes to that directory, with its ends, notes and marks. The browser's JSON parser is assumed
    to be right. That older saves and backups still read as they did is only tested.

@@ -7,6 +7,8 @@ import ../rules/fixtures { change, cy, di, small_office, temporary }
 import ../rules/ledger { Ledger, Spot }
 import ../rules/schema { Field, Value }
 import ./amendment { Amendment, Offer, offers_for, ticked_ends, ticked_starts, with_ticks }
+import ./correction { Corrected }
+import ./draft { Draft }
 import ./version { Marks, Version }
 
 with Intl = messages.English {}
@@ -97,6 +99,32 @@ test "whatever another tab does, just the same things are ticked, or else the di
       if followed is some(offers) {
         expect offers.map(offer => offer.label) == fresh.map(offer => offer.label)
       }
+    }
+  }
+}
+
+test "a correction closes just if its change has left the day, and never saves to another" (
+  steps: Steps,
+) {
+  var form = Draft { kind: :person, intent: :correct(di) }
+  form.entered[:location] = :text("Oslo")
+  for (before, after) in edits_of(steps) {
+    for day in 0..=3 {
+      spot = Spot { id: di, field: :location, day }
+      until = (before.ledger.starting(di, :location, day) else continue).until
+      meant = change_at(before.ledger, Spot { ..spot, until })
+      entries = (after.ledger.timeline(di, :location) else panic("she has a location")).entries
+      found = entries.first_where(
+        it => change_at(after.ledger, Spot { ..spot, day: it.day, until: it.until }) == meant
+      )
+
+      var corrected = Corrected()
+      corrected.follow(form, day, unmarked(before), unmarked(before))
+      corrected.follow(form, day, unmarked(after), unmarked(before))
+      expect corrected.is_lost(form) == (found?.day != day)
+      if corrected.is_lost(form) { continue }
+      is_same_end = form.to_change(after.ledger, day).ends.get((di, :location)) == found?.until
+      expect (corrected.problem(form, after.ledger) is none) == is_same_end
     }
   }
 }

@@ -4,6 +4,7 @@ import time
 import widgets/dialog
 import widgets/toasts
 import ../editing/advice
+import ../editing/correction { Corrected }
 import ../editing/draft { Draft, Handover }
 import ../reports/dates
 import ../reports/names { label_of, name_of, value_text }
@@ -24,7 +25,9 @@ pub view ChangeForm(start: Draft, first_day: Day) {
   var problem: Text? = none
   var is_dismissing = false
   var seen = store.current
+  var corrected = Corrected()
   live day = dates.entered(@date) else first_day
+  live is_lost = @corrected.is_lost(@entries)
 
   task follow_other_tabs {
     restart on store.current
@@ -34,7 +37,14 @@ pub view ChangeForm(start: Draft, first_day: Day) {
       if not store.current.keeps(id, @seen) { @entries.forget(id, name_of(before, id, @day)) }
     }
 
+    @corrected.follow(start, first_day, store.current, @seen)
     @seen = store.current
+  }
+
+  task close_a_lost_correction {
+    run while @is_lost
+
+    forms.give_up("moved or removed a change that you were correcting")
   }
 
   task forget_the_problem {
@@ -44,7 +54,7 @@ pub view ChangeForm(start: Draft, first_day: Day) {
   }
 
   fn save() {
-    @problem = advice.problem_with(@entries, store.ledger, @day)
+    @problem = @corrected.problem(@entries, store.ledger) else advice.problem_with(@entries, store.ledger, @day)
     if @problem is not none { return }
     (id, change) = (@entries.id(store.ledger), @entries.to_change(store.ledger, @day))
     match @entries.returns_on() {

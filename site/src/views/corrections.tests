@@ -1,7 +1,7 @@
 // What becomes of an open "Correct the details" when another tab saves.
 import json
 import test_tabs { BrowserTab, css, open_tab }
-import ../helpers { amend, day, fill, open_with, places }
+import ../helpers { amend, day, enter, fill, open_with, places, problem_shown }
 import ../reports/names { value_text }
 import ../rules/directory { Change, Directory }
 import ../rules/fixtures { change, temporary }
@@ -61,6 +61,33 @@ test "it stays open when only the end is moved, and keeps the new one" {
   tab.click("Save")
   expect places(tab, ["05-31", "06-01", "09-30", "10-01"]) == ["Leeds", "Oslo", "Oslo", "Leeds"]
   expect not tab.is_visible(lost)
+}
+
+test "it closes before anything has been typed too" {
+  (tab, other) = two_tabs()
+  move(other, "Jun 1", "06-08")
+  expect not has_form(tab) and tab.texts(css(".toast")).size == 1 and tab.is_visible(lost)
+}
+
+test "it's held back for as long as a shorter change replaces its own" {
+  (tab, other) = two_tabs()
+  fill(tab, "Location", "Oslo")
+  enter(other, "Location", "Rome", "06-01", back: "07-01")
+  tab.click("Save")
+  expect problem_shown(tab)
+    == "Another tab has replaced this change of “Location” until Jul 1, 2027, so it can't be corrected."
+  other.click("Undo")
+  tab.click("Save")
+  expect places(tab, ["06-01", "08-31", "09-01"]) == ["Oslo", "Oslo", "Leeds"]
+}
+
+test "a tab that missed the move saves nothing, and closes once it has caught up" {
+  (tab, _) = two_tabs()
+  fill(tab, "Location", "Oslo")
+  unseen = json.encode(team_after([Change { ..stay_in("Olso"), day: june + 7 }]))
+  tab.store(:unsent, "directory", unseen, is_heard: false)
+  tab.click("Save")
+  expect not has_form(tab) and tab.is_visible(lost) and tab.stored(:unsent, "directory") == unseen
 }
 
 // Every kind of edit to the stay, and some to what's around it.
