@@ -276,6 +276,8 @@ A recorded edit can still be lost in two ways:
 
 - Positions report to positions, and a person holds one at a time. A person's department is their
   position's, and a department is led by its highest position, or the first added if there's a tie.
+- Wherever a list names someone who is acting, the mark shows in full, and the name is shortened if
+  need be. To leave room for it, the outline stops indenting once a row gets too narrow.
 - A stand-in acts whenever their position is vacant and they're on the staff, until they're cleared.
   One who stands in above their own level reports to that position's manager meanwhile. At their own
   level, their own position counts. Of two equally high ones, the first added counts.

@@ -45,6 +45,14 @@ td a:not(.badge) { color: inherit }
 
 .person { display: inline-flex; align-items: center; gap: 0.6rem }
 
+/* A cell cuts off its end, so the name of someone who is acting gives way to the mark. A phone's
+   cells wrap instead. */
+@media (min-width: 30rem) {
+  td .marked { display: flex; align-items: baseline; gap: 0.3em }
+  td .marked > span { flex: none }
+  td .marked > a { overflow: hidden; text-overflow: ellipsis }
+}
+
 /* Each department's colors. They match the look's hue-1 to hue-6, which only style badges. */
 .tone-0 { --tint: var(--secondary); --ink: var(--muted-foreground) }
 .tone-1 { --tint: var(--tint-1); --ink: var(--ink-1) }
@@ -95,3 +103,6 @@ input.picker {
 .listing > .empty { gap: 0.75rem; margin-block: auto }
 .chart-bar { --gap: 0.4rem }
 .outline { flex: 1; min-height: 0; max-width: 44rem }
+
+/* Deep in the outline, the indent stops growing, so that "Acting:" always has room. */
+.outline .tree-arrow { padding-inline-start: min(var(--depth) * 1rem + 6px, 100% - 9.75rem) }

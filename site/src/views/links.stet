@@ -23,16 +23,20 @@ pub view RowLink(id: Id) {
 }
 
 pub view ManagerLink(id: Id?, is_acting: Bool) {
-  <RecordLink id={id}/>
-  if is_acting and id is not none { " " <span class="badge warning">"acting"</span> }
+  <span class.marked={is_acting}>
+    <RecordLink id={id}/>
+    if is_acting and id is not none { " " <span class="badge warning">"acting"</span> }
+  </span>
 }
 
 pub view HolderLink(id: Id?, is_vacant: Bool) {
-  if is_vacant { <span class="badge warning">"Vacant"</span> " " }
-  if id is not none {
-    <RecordLink id={id}/>
-    if is_vacant { <span class="muted">" acts"</span> }
-  }
+  <span class.marked={is_vacant}>
+    if is_vacant { <span class="badge warning">"Vacant"</span> " " }
+    if id is not none {
+      <RecordLink id={id}/>
+      if is_vacant { <span class="muted">" acts"</span> }
+    }
+  </span>
 }
 
 pub view DepartmentLink(id: Id?) {
