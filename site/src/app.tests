@@ -114,6 +114,22 @@ test "a list of 500 gives everyone in a company another position" {
   expect facts_shown(tab)[..3] == ["Position: Post 257", "Department: Team 7", "Manager: Person 1"]
 }
 
+test "a list of 500 new titles keeps the lines, and its day's ticks stay through another tab's edit" {
+  set_time_limit(180s)
+  tab = open_with(large_company(500), "/?view=people&open=15")
+  rows = List.filled_by(500, number => "Person {number},Senior {number}")
+  preview_list(tab, "Name,Position / {rows.join(" / ")}")
+  tab.click("Save")
+  tab.visit("/?view=people&open=1007")
+  expect shown_on(tab, "Reports to", ["06-01"]) == ["Post 1"]
+
+  amend(tab, "Jun 1, 2027", "Move to another date")
+  var saved = json.decode<Version>(tab.stored(:unsent, "directory") else "")
+  saved.staff.record(change(day("2027-06-01"), 3, :phone, :text("101")))
+  tab.store(:unsent, "directory", json.encode(saved))
+  expect tab.count(css("dialog fieldset input")) == 1001 and tab.count(css("dialog :checked")) == 1
+}
+
 test "clicking and typing at random breaks nothing" {
   set_time_limit(120s)
   open_office(address: each("/?open=8", "/?view=positions&open=2")).run_random_steps(80)
