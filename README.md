@@ -47,8 +47,8 @@ change's end is part of it, and has no value or note of its own.
   lasts longer, even if it's temporary too, it stays in the history and takes over at the end.
   Otherwise it's gone, as it is once the second's end is removed or put off that far. While it's
   replaced, it can't be corrected, or cut so short that it would never show.
-- The dialogs name each value that would go in this way, and a note that would be replaced. For a
-  position's earlier holder, they only say what becomes of that person. This is only tested.
+- The dialogs name each value that would go in this way, and a note that would be replaced, but see
+  "Known limits". This is only tested.
 - A value that's already in force isn't recorded again, unless it's only in force temporarily. So to
   keep someone in a post that they hold for a while, choose it again.
 - **Directories and backups from before ends were saved read as they did.** A temporary change in
@@ -110,6 +110,10 @@ none. Capitals and outer spaces never count as a difference.
   that same one. Only the outcome has to keep the directory's rules, so people can swap.
 - **The preview** lists all that would be recorded, and follows the date, the tick and other tabs'
   edits. It closes if another tab replaces the directory. One Undo takes back the whole import.
+  Once Undo has gone, its changes can only be moved or removed by ticking each.
+- **Bring lists in by the order of their dates.** As a newer one recorded only differences, an older
+  one that comes in later can override what it said, or make a second department of the same name.
+  The preview doesn't warn of that.
 - **Any problem stops the whole import.** The rows' problems are listed together, by the numbers
   that a spreadsheet shows. Once there are none, an outcome that would break a rule on any date is
   explained as in the forms. A file that can't be read, lacks Name, repeats one of the headings or
@@ -123,7 +127,7 @@ none. Capitals and outer spaces never count as a difference.
   follow Unicode's general rules, which don't pair Turkish İ with i. A phone number is just text.
 - Someone whose name has changed is only recognized by their email. Without it they join as a new
   person, so read who joins and leaves in the preview. A newcomer with the name or the email of
-  someone who has left is taken for that person.
+  someone who has left is taken for that person. The preview marks neither as doubtful.
 - Rows with the same email are one person, and so are rows with the same name and no email. An email
   that several of the staff share is refused. So is a download that has such people, if it's brought
   back in. To tell two namesakes apart, first give at least one of them an email in the directory.
@@ -241,6 +245,12 @@ Undo, following other tabs, and the browser's storage and files.
     closing and its moves, nothing reads differently on any day.
 17. **Closing a position never changes whom another reports to, on a day when that one wouldn't have
     reported to it.** This is proved, with a reopening and without one.
+18. **Whatever another tab does, a dialog removes, moves or ends only what you left ticked, and a
+    correction keeps its change's end.** This is only tested, on random edits and their undoing.
+    Changes have no marks, so one that's replaced by another with the same dates counts as
+    corrected.
+19. **Someone for whom an import makes a new position keeps their department and their reporting
+    line, unless the file has that column.** This is only tested, on random histories and lists.
 
 These are proved too:
 
@@ -268,7 +278,8 @@ covers running out of memory.
 A recorded edit can still be lost in two ways:
 
 - The browser's storage holds about 5 MB, which some 5,000 people nearly fill. An edit that doesn't
-  fit is shown, with a warning that it couldn't be saved, and a reload loses it.
+  fit isn't refused. It's shown, with a warning that it couldn't be saved, and a reload loses it.
+  Unreadable data that's too large to set aside stops every save in the same way.
 - Two tabs keep each other's edits, but a browser has no lock on its storage. So one of two saves in
   the same few milliseconds can be lost.
 
@@ -276,9 +287,12 @@ A recorded edit can still be lost in two ways:
 
 - Positions report to positions, and a person holds one at a time. A person's department is their
   position's, and a department is led by its highest position, or the first added if there's a tie.
+  The highest has the fewest above it, so one that reports to nobody leads, whatever its title.
 - Wherever a list names someone who is acting, the mark shows in full, and the name is shortened if
   need be. To leave room for it, the outline stops indenting once a row gets too narrow.
 - A stand-in acts whenever their position is vacant and they're on the staff, until they're cleared.
+  Holding the position or leaving doesn't clear them, so they act again on stepping down or
+  rejoining.
   One who stands in above their own level reports to that position's manager meanwhile. At their own
   level, their own position counts. Of two equally high ones, the first added counts.
 - The date of a leaving or a closing is the first day without that person or position. It doesn't
@@ -288,10 +302,28 @@ A recorded edit can still be lost in two ways:
 - A leaving or a closing can be entered with the date of its return, as one edit. The return has to
   be later, and the record has to exist on the first date, with no change of status from then to the
   second, both included. Afterward they're an ordinary leaving and return, and the note is the
-  leaving's.
+  leaving's. So the return stays where it is if the leaving is moved or removed, with no warning,
+  and it ends any earlier leaving that's recorded afterward.
+- For a position's earlier holder, the form only says what becomes of them on that date. It doesn't
+  say that they lose a return to their own post, or a change of the same day with its note.
 - In a correction, a swap hands over the position that's being corrected, and the form names it.
+  Someone whom the mistake left without a position doesn't get it back, and isn't mentioned.
+- Removing the changes of a record's first day starts with its whole history ticked. The dialog
+  doesn't call that a deletion.
+- The pickers give a position's title and its holder, so vacancies with one title look alike. Enter
+  takes the first match in alphabetical order, even if another is exact.
+- Find goes by the names of the day that's shown, and not by former or future ones.
 - Date fields take the years 1900 to 2199, so that a half-typed year isn't taken for a date.
 - The history says when changes take effect. It doesn't keep when they were entered, or by whom.
+
+## Known limits
+
+- If a field has a lasting and a temporary change on one day, a form may warn that a note will be
+  replaced when it stays. A third change that replaces both erases the hidden one's note unnamed.
+- "Replace everything" says that it can be undone until the page is reloaded or closed. A save in
+  another tab ends that too, and the old directory is then lost, so download a backup first.
+- A temporary change that ends during an absence is shown as ending with "no change", though the
+  person returns with the earlier value. Removing that line makes the change last.
 
 ## The code
 
@@ -299,7 +331,7 @@ A recorded edit can still be lost in two ways:
 |-|-|
 | rules/ | Timelines, the ledger, conflicts, the directory and acting managers, with their claims |
 | reports/ | Rows, history, the chart's layout and the timeline's graph, as plain functions |
-| editing/ | What a form's entries come to, what the forms say, and the marks that tell records apart |
+| editing/ | What a form's entries come to, what the forms say, and following records and changes through other tabs' edits |
 | lists/ | Staff lists: the CSV file, the download, what an import comes to, and its preview |
 | state/ | The saved directory, the chosen day, the address and the open form |
 | views/ | The markup, and the page tests |

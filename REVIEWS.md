@@ -1,5 +1,8 @@
 # Reviews
 
+The owner has answered both of these. README.md gives the rules that were settled, and the three
+bugs that remain as known limits.
+
 ## January 8, 2027, at commit 7958960
 
 I found two bugs, both small. I found no way to make a reporting loop, give a field two values on
