@@ -70,8 +70,7 @@ pub fn reach_of_move(form: Draft, ledger: Ledger, report: Id, day: Day) -> Text 
     reach_of(ledger, spot, boss)
   }
 
-  // An end that wasn't typed is always given, even if the report has the same boss either side of
-  // it.
+  // An end that wasn't typed is always given, even if the boss doesn't change then.
   if spot.until is some(end) and end != form.back_on and not said.contains(" {dates.show(end)}") {
     said.add(" The move ends on {dates.show(end)}.")
   }

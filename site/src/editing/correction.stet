@@ -1,5 +1,5 @@
-// The changes that an open correction is for. Save corrects whatever takes effect on the form's day,
-// so it mustn't go ahead once another tab has left something else there.
+// The changes that an open correction is for. Save corrects whatever takes effect on the form's
+// day, so it mustn't go ahead once another tab has left something else there.
 import ../reports/dates
 import ../reports/names { label_of }
 import ../rules/ledger { Ledger, Spot }

@@ -72,6 +72,7 @@ pub fn Timeline.end_of_value(self, day: Day) -> Day? {
       @entries[done].day > day or stop_of(@entries[done].until) <= end
     }
 
+    // The entries that have been passed give this value all the way to `end`.
     invariant every later: Day {
       if day <= later < end { @value_as_of(day, later) == value }
     }

@@ -54,7 +54,8 @@ pub view ChangeForm(start: Draft, first_day: Day) {
   }
 
   fn save() {
-    @problem = @corrected.problem(@entries, store.ledger) else advice.problem_with(@entries, store.ledger, @day)
+    @problem = @corrected.problem(@entries, store.ledger)
+      else advice.problem_with(@entries, store.ledger, @day)
     if @problem is not none { return }
     (id, change) = (@entries.id(store.ledger), @entries.to_change(store.ledger, @day))
     match @entries.returns_on() {
