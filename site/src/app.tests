@@ -2,9 +2,10 @@ import json
 import test_tabs { css, open_tab }
 import ./editing/version { Marks, Version }
 import ./helpers {
-  amend, day, downloaded_list, facts_shown, fill, history_shown, open_office, open_with,
-  preview_list, row_names, show_day, shown_on,
+  amend, downloaded_list, facts_shown, fill, history_shown, open_office, open_with, preview_list,
+  row_names, show_day, shown_on,
 }
+import ./offices { day }
 import ./rules/directory { Directory }
 import ./rules/fixtures { change }
 import ./rules/ledger { Ledger }

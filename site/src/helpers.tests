@@ -1,28 +1,10 @@
-// What the page tests share. Their clock starts on March 1, 2027.
+// What the page tests do on the page, and read from it. Their clock starts on March 1, 2027.
 import json
 import test_tabs { BrowserTab, css, open_tab }
-import time
+import ./offices { office_history, office_with_a_vacancy }
 import ./rules/directory { Directory }
-import ./rules/fixtures { add, bo, change, chief, clerk, cy, di, head, small_office }
-import ./rules/schema { Day, Id }
-
-pub const depot: Id = 9
-
-pub fn day(text: Str) -> Day {
-  (time.Date.parse(text) else panic("not a date")).day_number()
-}
-
-// From January 1, 2026, it's Chief (Ada) ← Head (Bo) ← Lead (Cy) ← Clerk (Di), all in Office.
-pub fn office_history() -> Directory {
-  var staff = small_office(day: day("2026-01-01"))
-  staff.record(change(day("2026-01-01"), di, :location, :text("Leeds")))
-  add(edit staff, :department, "Depot", [], day: day("2026-06-01"))
-  staff.record(change(day("2026-06-01"), clerk, :department, :link(depot)))
-  staff.record(change(day("2026-10-01"), di, :location, :text("Oslo")))
-  staff.record(change(day("2027-02-01"), bo, :status, :ended))
-  staff.record(change(day("2027-04-01"), cy, :position, :link(head)))
-  staff
-}
+import ./rules/fixtures { di }
+import ./rules/schema { Id }
 
 pub fn open_with(staff: Directory, address: Str) -> BrowserTab {
   tab = open_tab(address)
@@ -80,14 +62,6 @@ pub fn amend(tab: BrowserTab, date: Str, choice: Str) {
 }
 
 pub fn problem_shown(tab: BrowserTab) -> Text { tab.texts(css(".problem")).join("") }
-
-// Chief (Ada) ← Head (Bo) ← Lead (vacant) ← Clerk (Di, in Oslo)
-pub fn office_with_a_vacancy() -> Directory {
-  var staff = small_office(day: day("2026-01-01"))
-  staff.record(change(day("2026-01-01"), di, :location, :text("Oslo")))
-  staff.record(change(day("2026-01-02"), cy, :status, :ended))
-  staff
-}
 
 pub fn open_di() -> BrowserTab {
   open_with(office_with_a_vacancy(), "/?view=people&open={di}")

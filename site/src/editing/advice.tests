@@ -2,8 +2,8 @@ import messages
 import ../reports/standing
 import ../rules/directory { Directory }
 import ../rules/fixtures {
-  Career, Stay, ada, bo, career_days, change, chief, clerk, cy, di, head, lead, office,
-  small_office, temporary, with_career,
+  Career, Stay, ada, bo, career_days, change, chief, clerk, cy, di, head, office, small_office,
+  temporary, with_career,
 }
 import ./draft { Intent }
 

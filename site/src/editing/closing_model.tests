@@ -1,15 +1,15 @@
 // Closes Lead in drawn histories, and compares the outcome with a plain table of who reports where.
 import messages
 import ../rules/directory { Directory }
-import ../rules/fixtures { add, change, chief, clerk, cy, head, lead, small_office, temporary }
+import ../rules/fixtures {
+  add, change, chief, clerk, cook, cy, head, lead, porter, small_office, temporary,
+}
 import ../rules/schema { Day, Id, Value }
 import ./advice
 import ./draft { Destination, Draft }
 
 with Intl = messages.English {}
 
-const cook: Id = 9
-const porter: Id = 10
 const positions: List<Id> = [chief, head, lead, clerk, cook, porter]
 const final_day: Day = 10
 

@@ -4,7 +4,7 @@ import messages
 import ../reports/dates
 import ../rules/directory { Directory }
 import ../rules/fixtures {
-  ada, add, bo, change, chief, clerk, cy, di, head, lead, office, small_office,
+  ada, add, bo, change, chief, clerk, cy, di, lead, office, porter, small_office,
 }
 import ../rules/ledger { Spot }
 import ../rules/schema { Day, Field, Id, Kind, Value }
@@ -29,7 +29,6 @@ type Step =
 
 const final_day: Day = 11
 const depot: Id = 9
-const porter: Id = 10
 
 // From this day Cy is Porter and Lead reports to Clerk, so Di can't be Porter, and Clerk can't
 // report to Lead. Each of those is its field's last choice.

@@ -1,7 +1,6 @@
 // Has another tab make drawn edits under an open dialog. Each change has a text of its own, so
 // these tests always know which is which, however its dates are altered.
 import messages
-import ../reports/history { Part }
 import ../rules/directory { Directory }
 import ../rules/fixtures { change, cy, di, small_office, temporary }
 import ../rules/ledger { Ledger, Spot }

@@ -1,4 +1,4 @@
-import ../rules/fixtures { ada, add, bo, change, clerk, cy, di, lead, small_office }
+import ../rules/fixtures { add, bo, change, clerk, cy, di, small_office }
 
 fn lines_of(staff: Directory, day: Day) -> List<Text> {
   staff_list(staff, day).lines()[1..].map(line => line.replace("\"", ""))

@@ -1,6 +1,6 @@
 // What the tests of imports share. Their office is Chief (Ada) ← Head (Bo) ← Lead (vacant) ← Clerk
 // (Di, in Oslo), their dates are in 2027, and a slash separates a file's rows.
-import ../helpers { day }
+import ../offices { day }
 import ../rules/directory { Directory }
 import ../rules/fixtures { change }
 import ../rules/schema { Day, Field, Id, Value }

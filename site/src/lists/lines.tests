@@ -1,5 +1,5 @@
 import messages
-import ../helpers { office_with_a_vacancy }
+import ../offices { office_with_a_vacancy }
 import ../rules/fixtures { ada, add, bo, chief, clerk, di, head, lead }
 import ./examples { on, planned, problems_of, record, roll }
 

@@ -3,14 +3,14 @@ import messages
 import ../reports/names { field_text }
 import ../rules/conflicts { first_clash, position_held }
 import ../rules/directory { Directory }
-import ../rules/fixtures { ada, add, bo, change, chief, cy, di, office, small_office, temporary }
+import ../rules/fixtures { add, change, chief, cy, di, office, small_office, temporary }
 import ../rules/ledger { Ledger }
 import ../rules/managers { manager_of }
 import ../rules/org { Org }
 import ../rules/schema { Day, Field, Id, Kind, Value }
 import ../rules/timeline { Entry }
 import ./download { staff_list }
-import ./plan { Plan, plan_for }
+import ./plan { plan_for }
 import ./preview { preview_of }
 import ./sheet { Column, Row, Sheet }
 

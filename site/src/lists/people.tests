@@ -1,5 +1,5 @@
 import messages
-import ../helpers { office_with_a_vacancy }
+import ../offices { office_with_a_vacancy }
 import ../reports/history { note_on }
 import ../rules/directory { Change }
 import ../rules/fixtures { ada, add, bo, change, cy, di, temporary }

@@ -1,9 +1,8 @@
 import messages
-import ../helpers { office_with_a_vacancy }
-import ../rules/directory { Directory }
-import ../rules/fixtures { ada, add, bo, clerk, cy, di, head, lead, office, temporary }
+import ../offices { office_with_a_vacancy, team_after }
 import ../reports/names { field_text }
-import ../team { team_after }
+import ../rules/directory { Directory }
+import ../rules/fixtures { add, bo, clerk, di, head, lead, office, temporary }
 import ./examples { on, planned, problems_of, record, roll }
 
 with Intl = messages.English {}

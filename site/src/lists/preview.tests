@@ -1,6 +1,6 @@
 import messages
-import ../helpers { office_with_a_vacancy }
-import ../rules/fixtures { bo, cy, di, temporary }
+import ../offices { office_with_a_vacancy }
+import ../rules/fixtures { bo, di, temporary }
 import ./examples { on, planned, record }
 
 with Intl = messages.English {}

@@ -14,6 +14,11 @@ pub const bo: Id = 6
 pub const cy: Id = 7
 pub const di: Id = 8
 
+// An office that has these adds them next, in this order. So a name has one number in every test.
+pub const cook: Id = 9
+pub const porter: Id = 10
+pub const eve: Id = 11
+
 pub fn change(day: Day, id: Id, field: Field, value: Value) -> Change {
   Change { day, values: Map.of_pairs([((id, field), value)]) }
 }

@@ -1,8 +1,9 @@
 import test_tabs { BrowserTab, css, role }
 import ../helpers {
-  amend, cells, day, enter, fill, fill_in, history_shown, office_history, open_di, open_record,
-  open_with, pick, places, problem_shown, row_names, show_day,
+  amend, cells, enter, fill, fill_in, history_shown, open_di, open_record, open_with, pick, places,
+  problem_shown, row_names, show_day,
 }
+import ../offices { day, office_history }
 import ../rules/fixtures { change, clerk, cy, di, head, lead, temporary }
 
 with test_tabs

@@ -1,8 +1,9 @@
 import test_tabs { css }
 import ../helpers {
-  begin_change, cells, day, enter, row_names, facts_shown, fill, fill_in, history_shown,
-  office_history, open_di, open_record, open_with, pick, problem_shown, show_day,
+  begin_change, cells, enter, facts_shown, fill, fill_in, history_shown, open_di, open_record,
+  open_with, pick, problem_shown, row_names, show_day,
 }
+import ../offices { day, office_history }
 import ../rules/directory { Change }
 import ../rules/fixtures { bo, change, cy, di, head, lead, small_office, temporary }
 

@@ -2,12 +2,14 @@
 import json
 import test_tabs { BrowserTab, css, open_tab }
 import ../helpers {
-  add_record, amend, day, enter, fill, history_shown, open_with, pick, problem_shown, shown_on,
+  add_record, amend, enter, fill, history_shown, open_with, pick, problem_shown, shown_on,
 }
+import ../offices { day, team_after }
 import ../rules/directory { Change, Directory }
-import ../rules/fixtures { add, change, chief, clerk, head, lead, office, temporary }
+import ../rules/fixtures {
+  ada, add, change, chief, clerk, cook, di, eve, head, lead, office, porter, temporary,
+}
 import ../rules/schema { Id }
-import ../team { ada, cook, di, eve, porter, team_after }
 
 with test_tabs
 

@@ -1,12 +1,12 @@
 // What becomes of an open "Correct the details" when another tab saves.
 import json
 import test_tabs { BrowserTab, css, open_tab }
-import ../helpers { amend, day, enter, fill, open_with, places, problem_shown }
+import ../helpers { amend, enter, fill, open_with, places, problem_shown }
+import ../offices { day, team_after }
 import ../reports/names { value_text }
 import ../rules/directory { Change, Directory }
-import ../rules/fixtures { change, temporary }
+import ../rules/fixtures { change, di, temporary }
 import ../rules/ledger { Spot }
-import ../team { di, team_after }
 
 with test_tabs
 

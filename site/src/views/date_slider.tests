@@ -1,5 +1,6 @@
 import test_tabs { css }
-import ../helpers { day, open_office, row_names }
+import ../helpers { open_office, row_names }
+import ../offices { day }
 
 with test_tabs
 

@@ -1,5 +1,6 @@
 import test_tabs
-import ../helpers { cells, day, office_history, open_office, open_with, row_names, show_day }
+import ../helpers { cells, open_office, open_with, row_names, show_day }
+import ../offices { day, office_history }
 import ../rules/fixtures { change, di }
 
 test "a department counts its staff and vacancies on the day" with test_tabs {

@@ -1,7 +1,6 @@
 import test_tabs { css }
-import ../helpers {
-  day, facts_shown, history_shown, office_history, open_office, open_record, open_with, show_day,
-}
+import ../helpers { facts_shown, history_shown, open_office, open_record, open_with, show_day }
+import ../offices { day, office_history }
 import ../rules/fixtures { ada, bo, change, cy, di, head, office }
 
 with test_tabs

@@ -1,13 +1,13 @@
 import json
 import test_tabs { BrowserTab, css, open_tab }
 import ../helpers {
-  cells, choose_list, downloaded_list, enter, facts_shown, fill, office_with_a_vacancy, open_di,
-  open_with, places, preview_list, problem_shown, row_names, show_day,
+  cells, choose_list, downloaded_list, enter, facts_shown, fill, open_di, open_with, places,
+  preview_list, problem_shown, row_names, show_day,
 }
 import ../lists/examples { on, record, roll }
+import ../offices { office_with_a_vacancy, team_after }
 import ../rules/directory { Directory }
 import ../rules/fixtures { add, bo, chief, clerk, di, head, lead, temporary }
-import ../team { team_after }
 
 with test_tabs
 

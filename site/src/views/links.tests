@@ -1,8 +1,8 @@
 // The mark of someone who is acting has to show in full, however little room there is.
 import test_tabs { BoundingBox, BrowserTab, css }
-import ../helpers { day, open_with }
-import ../rules/fixtures { add, change, chief, head }
-import ../team { bo, porter, team_after }
+import ../helpers { open_with }
+import ../offices { day, team_after }
+import ../rules/fixtures { add, bo, change, chief, head, porter }
 
 with test_tabs
 

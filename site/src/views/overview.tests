@@ -1,5 +1,6 @@
 import test_tabs { css }
-import ../helpers { day, office_history, open_office, open_with, show_day }
+import ../helpers { open_office, open_with, show_day }
+import ../offices { day, office_history }
 import ../rules/fixtures { ada, change, di, head }
 
 with test_tabs

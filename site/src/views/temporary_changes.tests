@@ -1,8 +1,8 @@
 // Temporary changes, from the form to the history. "The stay" is Di in Paris for June 2027.
 import test_tabs { BrowserTab, css }
 import ../helpers {
-  amend, cells, enter, facts_shown, fill, fill_in, history_shown, open_di, pick, places,
-  problem_shown, show_day, shown_on,
+  amend, cells, enter, facts_shown, fill, fill_in, history_shown, open_di, places, problem_shown,
+  show_day, shown_on,
 }
 import ../rules/fixtures { clerk, di, lead }
 

@@ -2,11 +2,10 @@
 import json
 import test_tabs { BrowserTab, css, open_tab }
 import ../helpers {
-  amend, day, facts_shown, fill, history_shown, open_with, places, problem_shown, show_day,
-  shown_on,
+  amend, facts_shown, fill, history_shown, open_with, places, problem_shown, show_day, shown_on,
 }
-import ../rules/fixtures { add, change, temporary }
-import ../team { di, team_after }
+import ../offices { day, team_after }
+import ../rules/fixtures { add, change, di, temporary }
 
 with test_tabs
 

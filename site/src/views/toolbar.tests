@@ -1,6 +1,7 @@
 import json
 import test_tabs { BrowserTab, css, open_tab }
-import ../helpers { day, facts_shown, fill, office_history, open_record, problem_shown }
+import ../helpers { facts_shown, fill, open_record, problem_shown }
+import ../offices { day, office_history }
 import ../rules/fixtures { change, di }
 
 with test_tabs
