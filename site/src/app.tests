@@ -2,8 +2,8 @@ import json
 import test_tabs { css, open_tab }
 import ./editing/version { Marks, Version }
 import ./helpers {
-  amend, downloaded_list, facts_shown, fill, history_shown, open_office, open_with, preview_list,
-  row_names, show_day, shown_on,
+  amend, begin_with, downloaded_list, facts_shown, fill, history_shown, open_office, open_with,
+  preview_list, row_names, show_day, shown_on,
 }
 import ./offices { day }
 import ./rules/directory { Directory }
@@ -45,8 +45,7 @@ fn large_company(size: Int) -> Directory {
 test "a company of 500 can be browsed and edited" {
   set_time_limit(120s)
   tab = open_with(large_company(500), "/?view=people&open=3")
-  tab.click("Record a change")
-  fill(tab, "Phone", "101")
+  begin_with(tab, "Phone", "101")
   tab.click("Save")
   expect facts_shown(tab).has("Phone: 101")
   for _ in 0..20 { tab.click("Previous change") }

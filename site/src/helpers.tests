@@ -6,6 +6,8 @@ import ./rules/directory { Directory }
 import ./rules/fixtures { di }
 import ./rules/schema { Id }
 
+// Opening the page.
+
 pub fn open_with(staff: Directory, address: Str) -> BrowserTab {
   tab = open_tab(address)
   tab.store(:unsent, "directory", json.encode(staff))
@@ -17,15 +19,21 @@ pub fn open_office(address: Str = "/?view=people") -> BrowserTab {
   open_with(office_history(), address)
 }
 
+pub fn open_record(id: Id) -> BrowserTab { open_office(address: "/?view=people&open={id}") }
+
+pub fn open_di() -> BrowserTab {
+  open_with(office_with_a_vacancy(), "/?view=people&open={di}")
+}
+
 pub fn show_day(tab: BrowserTab, date: Str) { tab.type("Day to show", date) }
+
+// Reading it back.
 
 pub fn row_names(tab: BrowserTab) -> List<Text> { tab.texts(css(".row-link")) }
 
 pub fn cells(tab: BrowserTab, number: Int) -> List<Text> {
   tab.texts(css("tbody td:nth-child({number})"))
 }
-
-pub fn open_record(id: Id) -> BrowserTab { open_office(address: "/?view=people&open={id}") }
 
 // Returns what the side pane says of the open record, as in "Manager: Bo".
 pub fn facts_shown(tab: BrowserTab) -> List<Text> {
@@ -34,6 +42,25 @@ pub fn facts_shown(tab: BrowserTab) -> List<Text> {
 }
 
 pub fn history_shown(tab: BrowserTab) -> List<Text> { tab.texts(css(".history .what")) }
+
+// Returns what the side pane shows for one field on each of these dates in 2027, such as "06-01".
+pub fn shown_on(tab: BrowserTab, label: Str, dates: [Str]) -> List<Text> {
+  var values = List<Text>()
+  for date in dates {
+    show_day(tab, "2027-{date}")
+    for fact in facts_shown(tab) { values.push(fact.strip_prefix("{label}: ") else continue) }
+  }
+
+  values
+}
+
+pub fn places(tab: BrowserTab, dates: [Str]) -> List<Text> { shown_on(tab, "Location", dates) }
+
+pub fn has_form(tab: BrowserTab) -> Bool { tab.count(css("dialog.editor")) == 1 }
+
+pub fn problem_shown(tab: BrowserTab) -> Text { tab.texts(css(".problem")).join("") }
+
+// Filling in forms.
 
 pub fn pick(tab: BrowserTab, label: Str, name: Str) {
   tab.type(css("dialog input[aria-label='{label}']"), name)
@@ -49,6 +76,25 @@ pub fn begin_change(tab: BrowserTab, date: Str) {
   fill(tab, "Takes effect", date)
 }
 
+// Leaves the form open, for the day that's shown.
+pub fn begin_with(tab: BrowserTab, label: Str, text: Str) {
+  tab.click("Record a change")
+  fill(tab, label, text)
+}
+
+// Leaves the form open. Its dates are in 2027, such as "06-01".
+pub fn fill_in(tab: BrowserTab, label: Str, value: Str, from: Str, back: Str? = none) {
+  begin_change(tab, "2027-{from}")
+  if label is "Position" | "Reports to" { pick(tab, label, value) } else { fill(tab, label, value) }
+  if back is some(date) { tab.type("If it's temporary, change back on", "2027-{date}") }
+}
+
+// Does the same, and saves.
+pub fn enter(tab: BrowserTab, label: Str, value: Str, from: Str, back: Str? = none) {
+  fill_in(tab, label, value, from, back: back)
+  tab.click("Save")
+}
+
 pub fn add_record(tab: BrowserTab, kind: Str, name: Str) {
   tab.click("Add")
   tab.click("New {kind}")
@@ -61,43 +107,49 @@ pub fn amend(tab: BrowserTab, date: Str, choice: Str) {
   tab.click(choice)
 }
 
-pub fn problem_shown(tab: BrowserTab) -> Text { tab.texts(css(".problem")).join("") }
+// Moves a change of 2027 from a day such as "Jun 1" to one such as "06-08".
+pub fn move(tab: BrowserTab, from: Str, to: Str) {
+  amend(tab, "{from}, 2027", "Move to another date")
+  fill(tab, "New date", "2027-{to}")
+  tab.click("Move")
+}
 
-pub fn open_di() -> BrowserTab {
-  open_with(office_with_a_vacancy(), "/?view=people&open={di}")
+pub fn remove(tab: BrowserTab, date: Str) {
+  amend(tab, "{date}, 2027", "Remove from the history")
+  tab.click("Remove")
+}
+
+// Using "Your data".
+
+pub fn replace_all(tab: BrowserTab, choice: Str) {
+  tab.click("Your data")
+  tab.click(choice)
+  tab.click("Replace")
+}
+
+pub fn last_download(tab: BrowserTab) -> Text {
+  file = tab.downloads().last() else panic("nothing was downloaded")
+  file.body.utf8() else panic("it isn't text")
+}
+
+pub fn downloaded_backup(tab: BrowserTab) -> Text {
+  tab.click("Your data")
+  tab.click("Download a backup")
+  last_download(tab)
+}
+
+pub fn restore(tab: BrowserTab, backup: Str) {
+  tab.add_file("backup.json", "application/json", backup.bytes)
+  tab.click("Your data")
+  tab.type(css("input[type=file]"), "backup.json")
+  tab.click("Replace")
 }
 
 pub fn downloaded_list(tab: BrowserTab) -> Text {
   tab.click("Your data")
   tab.click("Download this day's staff list")
-  file = tab.downloads().last() else panic("nothing was downloaded")
-  file.body.utf8() else panic("it isn't text")
+  last_download(tab)
 }
-
-// These take dates in 2027, such as "06-01".
-pub fn fill_in(tab: BrowserTab, label: Str, value: Str, from: Str, back: Str? = none) {
-  begin_change(tab, "2027-{from}")
-  if label is "Position" | "Reports to" { pick(tab, label, value) } else { fill(tab, label, value) }
-  if back is some(date) { tab.type("If it's temporary, change back on", "2027-{date}") }
-}
-
-pub fn enter(tab: BrowserTab, label: Str, value: Str, from: Str, back: Str? = none) {
-  fill_in(tab, label, value, from, back: back)
-  tab.click("Save")
-}
-
-// Returns what the side pane shows for one field on each of these dates.
-pub fn shown_on(tab: BrowserTab, label: Str, dates: [Str]) -> List<Text> {
-  var values = List<Text>()
-  for date in dates {
-    show_day(tab, "2027-{date}")
-    for fact in facts_shown(tab) { values.push(fact.strip_prefix("{label}: ") else continue) }
-  }
-
-  values
-}
-
-pub fn places(tab: BrowserTab, dates: [Str]) -> List<Text> { shown_on(tab, "Location", dates) }
 
 // Chooses a file in the open import dialog. A slash separates its rows.
 pub fn choose_list(tab: BrowserTab, file: Str) {

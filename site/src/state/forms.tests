@@ -1,8 +1,8 @@
 // What becomes of an open form when another tab saves.
 import test_tabs { BrowserTab, css, open_tab }
 import ../helpers {
-  add_record, amend, enter, facts_shown, fill, fill_in, history_shown, open_di, pick, problem_shown,
-  row_names,
+  add_record, amend, begin_with, downloaded_backup, enter, facts_shown, fill, fill_in, has_form,
+  history_shown, open_di, pick, problem_shown, replace_all, restore, row_names,
 }
 import ../rules/fixtures { bo, di }
 
@@ -12,19 +12,6 @@ const replaced =
   "The form was closed and nothing was saved, since another tab replaced the whole directory."
 
 const removed = "The form was closed and nothing was saved, since another tab removed its record."
-
-fn has_form(tab: BrowserTab) -> Bool { tab.count(css("dialog.editor")) == 1 }
-
-fn replace_all(tab: BrowserTab, choice: Str) {
-  tab.click("Your data")
-  tab.click(choice)
-  tab.click("Replace")
-}
-
-fn begin_with(tab: BrowserTab, label: Str, text: Str) {
-  tab.click("Record a change")
-  fill(tab, label, text)
-}
 
 test "a form closes when another tab loads the sample, and says why" {
   (tab, other) = (open_di(), open_tab("/"))
@@ -72,16 +59,6 @@ fn open_form(tab: BrowserTab, opening: Opening) {
   }
 }
 
-fn restore(tab: BrowserTab) {
-  tab.click("Your data")
-  tab.click("Download a backup")
-  backup = tab.downloads().last() else panic("nothing was downloaded")
-  tab.add_file(backup.name, "application/json", backup.body)
-  tab.click("Your data")
-  tab.type(css("input[type=file]"), backup.name)
-  tab.click("Replace")
-}
-
 test "every form stays through an edit, and closes with its record or its directory" {
   set_time_limit(240s)
   (tab, other, opening) = (open_di(), open_tab("/?open={di}"), each(Opening.all))
@@ -99,7 +76,7 @@ test "every form stays through an edit, and closes with its record or its direct
   if opening is not :addition { open_form(tab, opening) }
 
   // A backup may be of any directory, so even one that looks the same counts as another.
-  restore(other)
+  restore(other, downloaded_backup(other))
   expect not has_form(tab) and tab.is_visible(replaced)
 }
 

@@ -1,7 +1,7 @@
 import test_tabs { css }
 import ../helpers {
-  begin_change, cells, enter, facts_shown, fill, fill_in, history_shown, open_di, open_record,
-  open_with, pick, problem_shown, row_names, show_day,
+  begin_change, begin_with, cells, enter, facts_shown, fill, fill_in, has_form, history_shown,
+  open_di, open_record, open_with, pick, problem_shown, row_names, show_day,
 }
 import ../offices { day, office_history }
 import ../rules/directory { Change }
@@ -24,8 +24,7 @@ test "a backdated change is fitted in before a later one, and is kept" {
 
 test "backdating a half-filled form keeps what was typed, and saves no other field" {
   tab = open_record(di)
-  tab.click("Record a change")
-  fill(tab, "Phone", "101")
+  begin_with(tab, "Phone", "101")
   fill(tab, "Takes effect", "2026-05-01")
   tab.click("Save")
   expect history_shown(tab) == ["Moves to Oslo", "Phone: 101", "Joins as Clerk"]
@@ -58,8 +57,7 @@ test "the form names a note that it replaces, when the date is chosen last" {
   transfer = change(day("2026-10-01"), di, :location, :text("Oslo"))
   staff.record(Change { ..transfer, note: "Agreed by Ada" })
   tab = open_with(staff, "/?view=people&open={di}")
-  tab.click("Record a change")
-  fill(tab, "Phone", "101")
+  begin_with(tab, "Phone", "101")
   tab.type("Note", "New desk")
   fill(tab, "Takes effect", "2026-10-01")
   expect tab.texts(css(".reach")) == ["Replaces that day's note, “Agreed by Ada”.", "Was blank."]
@@ -102,8 +100,7 @@ test "a stand-in who is named with the keyboard acts from that day" {
 
 test "a form with a mistake in it isn't saved" {
   tab = open_record(di)
-  tab.click("Record a change")
-  fill(tab, "Phone", "101")
+  begin_with(tab, "Phone", "101")
   (label, text) = each(
     ("Name", " "),
     ("Position", "Wizard"),
@@ -112,15 +109,14 @@ test "a form with a mistake in it isn't saved" {
   )
   fill(tab, label, text)
   tab.click("Save")
-  expect tab.count(css("dialog.editor")) == 1
+  expect has_form(tab)
   tab.click("Cancel")
   expect history_shown(tab) == ["Moves to Oslo", "Joins as Clerk"]
 }
 
 test "a box with only a zero-width space in it counts as empty" {
   tab = open_record(di)
-  tab.click("Record a change")
-  fill(tab, "Name", "\u{200b}")
+  begin_with(tab, "Name", "\u{200b}")
   tab.click("Save")
   expect problem_shown(tab) == "Enter a name."
   fill(tab, "Name", "Di")
@@ -131,8 +127,7 @@ test "a box with only a zero-width space in it counts as empty" {
 
 test "Escape asks before it throws away what was typed" {
   tab = open_record(di)
-  tab.click("Record a change")
-  fill(tab, "Phone", "101")
+  begin_with(tab, "Phone", "101")
   tab.press("escape")
   tab.click("Keep editing")
   expect tab.value("Phone") == "101"

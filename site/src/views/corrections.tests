@@ -1,7 +1,7 @@
 // What becomes of an open "Correct the details" when another tab saves.
 import json
 import test_tabs { BrowserTab, css, open_tab }
-import ../helpers { amend, enter, fill, open_with, places, problem_shown }
+import ../helpers { amend, enter, fill, has_form, move, open_with, places, problem_shown, remove }
 import ../offices { day, team_after }
 import ../reports/names { value_text }
 import ../rules/directory { Change, Directory }
@@ -17,25 +17,12 @@ const september = day("2027-09-01")
 
 fn stay_in(place: Str) -> Change { temporary(june, september, di, :location, :text(place)) }
 
-fn has_form(tab: BrowserTab) -> Bool { tab.count(css("dialog.editor")) == 1 }
-
 // Di is in "Olso" from Jun 1 until Sep 1, and the first tab has begun to correct that.
 fn two_tabs() -> (BrowserTab, BrowserTab) {
   address = "/?view=people&open={di}"
   (tab, other) = (open_with(team_after([stay_in("Olso")]), address), open_tab(address))
   amend(tab, "Jun 1, 2027", "Correct the details")
   (tab, other)
-}
-
-fn move(tab: BrowserTab, from: Str, to: Str) {
-  amend(tab, "{from}, 2027", "Move to another date")
-  fill(tab, "New date", "2027-{to}")
-  tab.click("Move")
-}
-
-fn remove(tab: BrowserTab, date: Str) {
-  amend(tab, "{date}, 2027", "Remove from the history")
-  tab.click("Remove")
 }
 
 test "a correction closes when another tab moves its change" {

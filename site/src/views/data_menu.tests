@@ -1,5 +1,8 @@
 import test_tabs { BrowserTab, css, open_tab }
-import ../helpers { downloaded_list, fill, open_di, open_office, open_record, row_names, show_day }
+import ../helpers {
+  begin_with, downloaded_backup, downloaded_list, fill, last_download, open_di, open_office,
+  open_record, replace_all, restore, row_names, show_day,
+}
 import ../rules/fixtures { di }
 
 with test_tabs
@@ -17,19 +20,12 @@ test "the staff list is the shown day's" {
 
 test "a backup brings back a directory that was cleared" {
   tab = open_office()
-  tab.click("Your data")
-  tab.click("Download a backup")
-  backup = tab.downloads()[0]
-  expect backup.name == "staff-2027-03-01.json"
-  tab.click("Your data")
-  tab.click("Clear everything")
-  tab.click("Replace")
+  backup = downloaded_backup(tab)
+  expect tab.downloads()[0].name == "staff-2027-03-01.json"
+  replace_all(tab, "Clear everything")
   expect tab.is_visible("There are no positions on Mar 1, 2027")
 
-  tab.add_file(backup.name, "application/json", backup.body)
-  tab.click("Your data")
-  tab.type(css("input[type=file]"), backup.name)
-  tab.click("Replace")
+  restore(tab, backup)
   tab.click("People")
   expect row_names(tab) == ["Ada", "Cy", "Di"]
 }
@@ -61,11 +57,6 @@ test "saved data that can't be read is reported, and isn't erased" {
 
 const rescue = "Download the unreadable data"
 
-fn last_download(tab: BrowserTab) -> Text {
-  file = tab.downloads().last() else panic("nothing was downloaded")
-  file.body.utf8() else panic("it isn't text")
-}
-
 // Returns the unreadable text that "Your data" gives, if it offers one.
 fn rescued(tab: BrowserTab) -> Text? {
   tab.click("Your data")
@@ -93,10 +84,9 @@ test "saved data that can't be read can be downloaded, before and after it's set
   tab.click("Save")
   tab.reload()
   expect rescued(tab) == "damaged"
-  tab.click("Your data")
-  tab.click("Download a backup")
-  expect last_download(tab).starts_with(`{"records":[{"kind":"department",`)
-  expect last_download(tab).ends_with(`{"text":"Garden"},"note":""}]}]}`)
+  backup = downloaded_backup(tab)
+  expect backup.starts_with(`{"records":[{"kind":"department",`)
+  expect backup.ends_with(`{"text":"Garden"},"note":""}]}]}`)
 }
 
 // The texts are odd in different ways, one comes twice, and there are over nine, as "10" < "2".
@@ -123,8 +113,7 @@ test "data that's damaged while the page is open is offered in every tab, heard 
   (tab, other, is_heard) = (open_record(di), open_tab("/"), each(true, false))
   tab.store(:unsent, "directory", "damaged", is_heard: is_heard)
   if is_heard { expect rescued(tab) == "damaged" }
-  tab.click("Record a change")
-  fill(tab, "Phone", "101")
+  begin_with(tab, "Phone", "101")
   tab.click("Save")
   expect rescued(tab) == "damaged" and rescued(other) == "damaged"
 }

@@ -1,8 +1,8 @@
 import json
 import test_tabs { BrowserTab, css, open_tab }
 import ../helpers {
-  cells, choose_list, downloaded_list, enter, facts_shown, fill, open_di, open_with, places,
-  preview_list, problem_shown, row_names, show_day,
+  cells, choose_list, downloaded_list, enter, facts_shown, fill, has_form, open_di, open_with,
+  places, preview_list, problem_shown, replace_all, row_names, show_day,
 }
 import ../lists/examples { on, record, roll }
 import ../offices { office_with_a_vacancy, team_after }
@@ -196,10 +196,8 @@ test "the preview follows another tab's edits, and closes if it replaces the dir
   (tab, other) = (open_with_rome(), open_tab("/?open={di}"))
   enter(other, "Location", "Paris", "05-01")
   expect summary(tab) == nothing and tab.is_disabled("Save")
-  other.click("Your data")
-  other.click("Clear everything")
-  other.click("Replace")
-  expect tab.count(css("dialog.editor")) == 0 and saved(tab) == Directory()
+  replace_all(other, "Clear everything")
+  expect not has_form(tab) and saved(tab) == Directory()
   expect tab.is_visible(
     "The form was closed and nothing was saved, since another tab replaced the whole directory."
   )
@@ -229,5 +227,5 @@ test "a form for someone whose import is undone doesn't pass to the next import'
   preview_list(other, "Name / Flo", date: "02-01")
   other.click("Save")
   tab.store(:unsent, "directory", other.stored(:unsent, "directory"))
-  expect tab.count(css("dialog.editor")) == 0 and row_names(tab).has("Flo")
+  expect not has_form(tab) and row_names(tab).has("Flo")
 }

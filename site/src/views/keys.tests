@@ -1,5 +1,5 @@
 import test_tabs { css }
-import ../helpers { facts_shown, fill, open_office, open_record }
+import ../helpers { begin_with, facts_shown, open_office, open_record }
 import ../rules/fixtures { di }
 
 with test_tabs
@@ -22,8 +22,7 @@ test "someone who has left can still be found" {
 
 test "the undo key does nothing behind a form" {
   tab = open_record(di)
-  tab.click("Record a change")
-  fill(tab, "Phone", "101")
+  begin_with(tab, "Phone", "101")
   tab.click("Save")
   tab.click("Record a change")
   tab.press_in("Cancel", "ctrl+z")

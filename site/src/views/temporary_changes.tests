@@ -1,8 +1,8 @@
 // Temporary changes, from the form to the history. "The stay" is Di in Paris for June 2027.
 import test_tabs { BrowserTab, css }
 import ../helpers {
-  amend, cells, enter, facts_shown, fill, fill_in, history_shown, open_di, places, problem_shown,
-  show_day, shown_on,
+  amend, cells, downloaded_backup, enter, facts_shown, fill, fill_in, history_shown, move, open_di,
+  places, problem_shown, remove, restore, show_day, shown_on,
 }
 import ../rules/fixtures { clerk, di, lead }
 
@@ -10,33 +10,18 @@ with test_tabs
 
 fn enter_the_stay(tab: BrowserTab) { enter(tab, "Location", "Paris", "06-01", back: "07-01") }
 
-fn remove(tab: BrowserTab, date: Str) {
-  amend(tab, "{date}, 2027", "Remove from the history")
-  tab.click("Remove")
-}
-
-fn move(tab: BrowserTab, date: Str, to: Str) {
-  amend(tab, "{date}, 2027", "Move to another date")
-  fill(tab, "New date", "2027-{to}")
-  tab.click("Move")
-}
-
-fn restore_a_backup(tab: BrowserTab) {
-  tab.click("Your data")
-  tab.click("Download a backup")
-  backup = tab.downloads()[0]
-  tab.click("Undo")
-  tab.add_file(backup.name, "application/json", backup.body)
-  tab.click("Your data")
-  tab.type(css("input[type=file]"), backup.name)
-  tab.click("Replace")
-  tab.visit("/?view=people&open={di}")
-}
-
 test "a stay goes back to a transfer that was reported late" {
   tab = open_di()
   enter_the_stay(tab)
-  if each(true, false) { tab.reload() } else { restore_a_backup(tab) }
+  if each(true, false) {
+    tab.reload()
+  } else {
+    backup = downloaded_backup(tab)
+    tab.click("Undo")
+    restore(tab, backup)
+    tab.visit("/?view=people&open={di}")
+  }
+
   enter(tab, "Location", "Rome", "02-01")
   expect places(tab, ["01-31", "05-31", "06-01", "06-30", "07-01"])
     == ["Oslo", "Rome", "Paris", "Paris", "Rome"]

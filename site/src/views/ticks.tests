@@ -2,7 +2,8 @@
 import json
 import test_tabs { BrowserTab, css, open_tab }
 import ../helpers {
-  amend, facts_shown, fill, history_shown, open_with, places, problem_shown, show_day, shown_on,
+  amend, facts_shown, fill, has_form, history_shown, open_with, places, problem_shown, show_day,
+  shown_on,
 }
 import ../offices { day, team_after }
 import ../rules/fixtures { add, change, di, temporary }
@@ -56,7 +57,7 @@ test "the dialog closes when what's ticked becomes one of a record's first value
   amend(other, "May 1, 2027", "Move to another date")
   fill(other, "New date", "2027-06-01")
   other.click("Move")
-  expect tab.count(css("dialog.editor")) == 0 and tab.is_visible(withdrawn)
+  expect not has_form(tab) and tab.is_visible(withdrawn)
   expect history_shown(tab) == ["Moves to Rome", "Joins"]
   show_day(tab, "2027-06-01")
   expect tab.is_visible("On the staff since Jun 1, 2027") and facts_shown(tab).has("Phone: 101")
@@ -85,7 +86,7 @@ test "an end isn't given to a change that another tab has just given one" {
   amend(tab, "Jun 1, 2027", "Give it an end")
   tab.click("Di: Moves to Oslo")
   end_the_move(other)
-  expect tab.count(css("dialog.editor")) == 0 and tab.texts(css(".toast")).size == 1
+  expect not has_form(tab) and tab.texts(css(".toast")).size == 1
   expect tab.is_visible(withdrawn)
 }
 

@@ -1,19 +1,14 @@
 import json
-import test_tabs { BrowserTab, css, open_tab }
-import ../helpers { facts_shown, fill, open_record, problem_shown }
+import test_tabs { css, open_tab }
+import ../helpers { begin_with, facts_shown, open_record, problem_shown }
 import ../offices { day, office_history }
 import ../rules/fixtures { change, di }
 
 with test_tabs
 
-fn enter(tab: BrowserTab, label: Str, text: Str) {
-  tab.click("Record a change")
-  fill(tab, label, text)
-}
-
 test "an edit can be undone and made again" {
   tab = open_record(di)
-  enter(tab, "Phone", "101")
+  begin_with(tab, "Phone", "101")
   tab.click("Save")
   tab.click("Undo")
   expect not facts_shown(tab).has("Phone: 101") and tab.is_disabled("Undo")
@@ -24,7 +19,7 @@ test "an edit can be undone and made again" {
 test "an edit that's undone on a phone can be made again" {
   tab = open_record(di)
   tab.resize(360, 800)
-  enter(tab, "Phone", "101")
+  begin_with(tab, "Phone", "101")
   tab.click("Save")
   tab.click("Undo")
   tab.click("Redo")
@@ -47,8 +42,8 @@ test "every button of the toolbar shows, however narrow the screen is" {
 test "two tabs that edit at once keep both edits, and neither can undo the other's" {
   first = open_record(di)
   second = open_tab("/?open={di}")
-  enter(first, "Phone", "101")
-  enter(second, "Location", "Porto")
+  begin_with(first, "Phone", "101")
+  begin_with(second, "Location", "Porto")
   first.click("Save")
   second.click("Save")
   expect facts_shown(first)[3..] == ["Location: Porto", "Phone: 101"]
@@ -57,7 +52,7 @@ test "two tabs that edit at once keep both edits, and neither can undo the other
 
 test "a save that this tab hasn't heard of yet isn't written over" {
   tab = open_record(di)
-  enter(tab, "Phone", "101")
+  begin_with(tab, "Phone", "101")
   var elsewhere = office_history()
   elsewhere.record(change(day("2027-01-01"), di, :location, :text("Porto")))
   tab.store(:unsent, "directory", json.encode(elsewhere), is_heard: false)
@@ -71,7 +66,7 @@ test "the last 50 edits can be undone, and no more" {
   set_time_limit(240s)
   tab = open_record(di)
   for number in 1..=51 {
-    enter(tab, "Phone", "{number}")
+    begin_with(tab, "Phone", "{number}")
     tab.click("Save")
   }
 
