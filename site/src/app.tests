@@ -2,8 +2,9 @@ import json
 import test_tabs { css, open_tab }
 import ./editing/version { Marks, Version }
 import ./helpers {
-  amend, begin_with, downloaded_list, facts_shown, fill, history_shown, open_office, open_with,
-  preview_list, row_names, show_day, shown_on,
+  address_of, amend, begin_with, downloaded_list, facts_shown, fill, history_shown, open_at,
+  open_office, open_with, overwrite, preview_list, row_names, saved_text, show_day, show_record,
+  shown_on,
 }
 import ./offices { day }
 import ./rules/directory { Directory }
@@ -44,7 +45,7 @@ fn large_company(size: Int) -> Directory {
 
 test "a company of 500 can be browsed and edited" {
   set_time_limit(120s)
-  tab = open_with(large_company(500), "/?view=people&open=3")
+  tab = open_at(large_company(500), 3)
   begin_with(tab, "Phone", "101")
   tab.click("Save")
   expect facts_shown(tab).has("Phone: 101")
@@ -57,8 +58,8 @@ test "a company of 500 can be browsed and edited" {
 test "in a company of 500 that was entered by hand, an end and an absence can be recorded" {
   set_time_limit(120s)
   marks = Marks { stamps: List.filled_by(1000, id => (Id(id), "{id}")) }
-  tab = open_tab("/?view=people&open=3")
-  tab.store(:unsent, "directory", json.encode(Version { staff: large_company(500), marks }))
+  tab = open_tab(address_of(3))
+  overwrite(tab, json.encode(Version { staff: large_company(500), marks }))
   amend(tab, "Apr 19, 2017", "Give it an end")
   fill(tab, "Change back on", "2017-05-01")
   tab.click("Save")
@@ -75,12 +76,12 @@ test "a position with 498 reports can be closed" {
   var staff = large_company(500), flattening = change(day("2027-01-01"), 3, :status, :ended)
   for number in 2..500 { flattening.values[(Id(number * 2), :reports_to)] = :link(2) }
   staff.record(flattening)
-  tab = open_with(staff, "/?view=people&open=2")
+  tab = open_at(staff, 2)
   tab.click("Close position")
   tab.type("If it's temporary, reopen on", "2027-09-01")
   expect tab.count(css(".reports li")) == 498
   tab.click("Save")
-  tab.visit("/?view=people&open=999")
+  show_record(tab, 999)
   expect shown_on(tab, "Manager", ["08-31", "09-01"]) == ["Person 0", "Person 0 acting"]
 }
 
@@ -108,7 +109,7 @@ test "a list of 500 fills an empty directory, and its download has nothing to re
 
 test "a list of 500 gives everyone in a company another position" {
   set_time_limit(120s)
-  tab = open_with(large_company(500), "/?view=people&open=15")
+  tab = open_at(large_company(500), 15)
   preview_list(tab, large_list(250))
   tab.click("Save")
   expect facts_shown(tab)[..3] == ["Position: Post 257", "Department: Team 7", "Manager: Person 1"]
@@ -116,17 +117,17 @@ test "a list of 500 gives everyone in a company another position" {
 
 test "a list of 500 new titles keeps the lines, and its day's ticks stay through another tab's edit" {
   set_time_limit(180s)
-  tab = open_with(large_company(500), "/?view=people&open=15")
+  tab = open_at(large_company(500), 15)
   rows = List.filled_by(500, number => "Person {number},Senior {number}")
   preview_list(tab, "Name,Position / {rows.join(" / ")}")
   tab.click("Save")
-  tab.visit("/?view=people&open=1007")
+  show_record(tab, 1007)
   expect shown_on(tab, "Reports to", ["06-01"]) == ["Post 1"]
 
   amend(tab, "Jun 1, 2027", "Move to another date")
-  var saved = json.decode<Version>(tab.stored(:unsent, "directory") else "")
+  var saved = json.decode<Version>(saved_text(tab) else "")
   saved.staff.record(change(day("2027-06-01"), 3, :phone, :text("101")))
-  tab.store(:unsent, "directory", json.encode(saved))
+  overwrite(tab, json.encode(saved))
   expect tab.count(css("dialog fieldset input")) == 1001 and tab.count(css("dialog :checked")) == 1
 }
 

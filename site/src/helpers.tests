@@ -6,24 +6,44 @@ import ./rules/directory { Directory }
 import ./rules/fixtures { di }
 import ./rules/schema { Id }
 
+// What the browser has saved.
+
+// This isn't taken from the store, since another key would lose everyone's directory.
+pub const storage_key = "directory"
+
+pub fn saved_text(tab: BrowserTab) -> Text? { tab.stored(:unsent, storage_key) }
+
+pub fn saved_directory(tab: BrowserTab) -> Directory {
+  json.decode<Directory>(saved_text(tab) else panic("nothing is saved"))
+}
+
+// Saves this text as another tab would. Without `is_heard`, the tab misses that.
+pub fn overwrite(tab: BrowserTab, text: Str?, is_heard: Bool = true) {
+  tab.store(:unsent, storage_key, text, is_heard: is_heard)
+}
+
 // Opening the page.
+
+pub fn address_of(id: Id, section: Str = "people") -> Text { "/?view={section}&open={id}" }
 
 pub fn open_with(staff: Directory, address: Str) -> BrowserTab {
   tab = open_tab(address)
-  tab.store(:unsent, "directory", json.encode(staff))
+  overwrite(tab, json.encode(staff))
   tab.reload()
   tab
 }
+
+pub fn open_at(staff: Directory, id: Id) -> BrowserTab { open_with(staff, address_of(id)) }
 
 pub fn open_office(address: Str = "/?view=people") -> BrowserTab {
   open_with(office_history(), address)
 }
 
-pub fn open_record(id: Id) -> BrowserTab { open_office(address: "/?view=people&open={id}") }
+pub fn open_record(id: Id) -> BrowserTab { open_at(office_history(), id) }
 
-pub fn open_di() -> BrowserTab {
-  open_with(office_with_a_vacancy(), "/?view=people&open={di}")
-}
+pub fn open_di() -> BrowserTab { open_at(office_with_a_vacancy(), di) }
+
+pub fn show_record(tab: BrowserTab, id: Id) { tab.visit(address_of(id)) }
 
 pub fn show_day(tab: BrowserTab, date: Str) { tab.type("Day to show", date) }
 

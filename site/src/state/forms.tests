@@ -1,8 +1,9 @@
 // What becomes of an open form when another tab saves.
 import test_tabs { BrowserTab, css, open_tab }
 import ../helpers {
-  add_record, amend, begin_with, downloaded_backup, enter, facts_shown, fill, fill_in, has_form,
-  history_shown, open_di, pick, problem_shown, replace_all, restore, row_names,
+  add_record, address_of, amend, begin_with, downloaded_backup, enter, facts_shown, fill, fill_in,
+  has_form, history_shown, open_di, overwrite, pick, problem_shown, replace_all, restore, row_names,
+  saved_text,
 }
 import ../rules/fixtures { bo, di }
 
@@ -22,7 +23,7 @@ test "a form closes when another tab loads the sample, and says why" {
 }
 
 test "a form stays open when another tab makes an edit, and both are kept" {
-  (tab, other) = (open_di(), open_tab("/?open={bo}"))
+  (tab, other) = (open_di(), open_tab(address_of(bo, section: "chart")))
   begin_with(tab, "Name", "Di Lund")
   begin_with(other, "Phone", "101")
   other.click("Save")
@@ -61,7 +62,7 @@ fn open_form(tab: BrowserTab, opening: Opening) {
 
 test "every form stays through an edit, and closes with its record or its directory" {
   set_time_limit(240s)
-  (tab, other, opening) = (open_di(), open_tab("/?open={di}"), each(Opening.all))
+  (tab, other, opening) = (open_di(), open_tab(address_of(di, section: "chart")), each(Opening.all))
   enter(other, "Location", "Paris", "06-01")
   open_form(tab, opening)
   enter(other, "Name", "Dee", "02-01")
@@ -100,17 +101,17 @@ test "a question about discarding a form goes with the form" {
 
 test "a tab that missed its record being replaced saves nothing to the new one" {
   (tab, other) = (open_di(), open_tab("/", browser: "elsewhere"))
-  other.store(:unsent, "directory", tab.stored(:unsent, "directory"))
+  overwrite(other, saved_text(tab))
   add_record(other, "person", "Eve")
-  tab.store(:unsent, "directory", other.stored(:unsent, "directory"))
+  overwrite(tab, saved_text(other))
   tab.click(css(".row-link", text: "Eve"))
   begin_with(tab, "Phone", "101")
   other.click("Undo")
   add_record(other, "person", each("Flo", "Eve"))
-  tab.store(:unsent, "directory", other.stored(:unsent, "directory"), is_heard: false)
+  overwrite(tab, saved_text(other), is_heard: false)
   tab.click("Save")
   expect not has_form(tab) and tab.is_visible(removed)
-  expect tab.stored(:unsent, "directory") == other.stored(:unsent, "directory")
+  expect saved_text(tab) == saved_text(other)
 }
 
 test "a position that was chosen in a form doesn't pass to the next one that's added" {
@@ -145,7 +146,7 @@ test "what was chosen for a position's holder doesn't pass to the next person wh
 }
 
 test "what was ticked stays so when another tab records a change on the same day" {
-  (tab, other) = (open_di(), open_tab("/?open={bo}"))
+  (tab, other) = (open_di(), open_tab(address_of(bo, section: "chart")))
   fill_in(tab, "Location", "Paris", "06-01")
   fill(tab, "Phone", "101")
   tab.click("Save")

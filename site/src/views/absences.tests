@@ -1,7 +1,8 @@
 // A leaving or a closing that's entered together with its return.
 import test_tabs { BrowserTab, css }
 import ../helpers {
-  amend, cells, enter, fill, history_shown, open_di, problem_shown, row_names, show_day,
+  amend, cells, enter, fill, history_shown, open_di, problem_shown, row_names, saved_text, show_day,
+  show_record,
 }
 import ../rules/fixtures { bo, clerk }
 
@@ -10,7 +11,7 @@ with test_tabs
 // Opens the pane of Bo, who leaves on Sep 1, 2027.
 fn open_bo() -> BrowserTab {
   tab = open_di()
-  tab.visit("/?view=people&open={bo}")
+  show_record(tab, bo)
   tab.click("Record leaving")
   fill(tab, "Takes effect", "2027-09-01")
   tab.click("Save")
@@ -26,7 +27,7 @@ fn save_absence(tab: BrowserTab, from: Str, back: Str) {
 
 test "a past absence is fitted in before a later leaving, and one Undo takes it back" {
   tab = open_bo()
-  before = tab.stored(:unsent, "directory")
+  before = saved_text(tab)
   tab.click("Record leaving")
   save_absence(tab, "2026-05-01", "2026-08-01")
   expect history_shown(tab) == ["Leaves", "Rejoins", "Leaves", "Joins as Head"]
@@ -37,7 +38,7 @@ test "a past absence is fitted in before a later leaving, and one Undo takes it 
   show_day(tab, "2027-09-01")
   expect row_names(tab) == ["Ada", "Di"]
   tab.click("Undo")
-  expect tab.stored(:unsent, "directory") == before
+  expect saved_text(tab) == before
 }
 
 test "a return has to come after its leaving, and before the next change of status" {
@@ -76,7 +77,7 @@ test "an absence is then an ordinary leaving and return, and its note goes with 
 test "a position can close for a while though it's needed later, but not while it's held" {
   tab = open_di()
   enter(tab, "Position", "None", "05-01", back: "08-01")
-  tab.visit("/?view=people&open={clerk}")
+  show_record(tab, clerk)
   tab.click("Close position")
   fill(tab, "Takes effect", "2027-05-01")
   for (back, problem) in [

@@ -1,7 +1,7 @@
 import test_tabs { BrowserTab, css, role }
 import ../helpers {
-  amend, cells, enter, fill, fill_in, history_shown, open_di, open_record, open_with, pick, places,
-  problem_shown, row_names, show_day,
+  address_of, amend, cells, enter, fill, fill_in, history_shown, open_at, open_di, open_record,
+  pick, places, problem_shown, row_names, saved_text, show_day, show_record,
 }
 import ../offices { day, office_history }
 import ../rules/fixtures { change, clerk, cy, di, head, lead, temporary }
@@ -35,7 +35,7 @@ test "a start can't be moved onto a later change, or past it" {
 test "a start can't be moved past a change that empties a field, or be removed without it" {
   var staff = office_history()
   staff.record(change(day("2026-03-01"), di, :position, :blank))
-  tab = open_with(staff, "/?view=people&open={di}")
+  tab = open_at(staff, di)
   if each(true, false) {
     amend(tab, "Jan 1, 2026", "Move to another date")
     fill(tab, "New date", "2026-04-01")
@@ -54,7 +54,7 @@ test "a swap is removed as a whole" {
   var staff = office_history(), swap = change(day("2026-12-01"), di, :position, :link(lead))
   swap.values[(cy, :position)] = :link(clerk)
   staff.record(swap)
-  tab = open_with(staff, "/?view=people&open={di}")
+  tab = open_at(staff, di)
   amend(tab, "Dec 1, 2026", "Remove from the history")
   tab.click("Remove")
   expect problem_shown(tab) == "Cy and Di would both be Clerk on Dec 1, 2026."
@@ -70,7 +70,7 @@ test "removing a start deletes the record, unless something needs it" {
   expect tab.is_checked("Di: Moves to Oslo (Oct 1, 2026)")
   tab.click("Remove")
   expect row_names(tab) == ["Ada", "Cy"] and tab.texts(css(".figures dd")) == ["2", "4", "2"]
-  tab.visit("/?open={head}")
+  tab.visit(address_of(head, section: "chart"))
   amend(tab, "Jan 1, 2026", "Remove from the history")
   tab.click("Remove")
   expect problem_shown(tab) == "On Jan 1, 2026, Lead would report to Head, which wouldn't exist."
@@ -80,7 +80,7 @@ test "once a leaving is removed, the return that followed it changes nothing" {
   var staff = office_history()
   staff.record(change(day("2026-11-01"), di, :status, :ended))
   staff.record(change(day("2026-12-01"), di, :status, :active))
-  tab = open_with(staff, "/?view=people&open={di}")
+  tab = open_at(staff, di)
   amend(tab, "Nov 1, 2026", "Remove from the history")
   tab.click("Remove")
   expect tab.texts(css(".standing")) == ["On the staff since Jan 1, 2026"]
@@ -132,12 +132,12 @@ test "a promotion can't be given an end once the old position has been filled" {
   fill(tab, "Name", "Eve")
   pick(tab, "Position", "Clerk")
   tab.click("Save")
-  tab.visit("/?view=people&open={di}")
-  before = tab.stored(:unsent, "directory")
+  show_record(tab, di)
+  before = saved_text(tab)
   amend(tab, "Jun 1, 2027", "Give it an end")
   end_on(tab, "07-01")
   expect problem_shown(tab) == "Di and Eve would both be Clerk on Jul 1, 2027."
-  expect tab.stored(:unsent, "directory") == before
+  expect saved_text(tab) == before
 }
 
 test "of a day's changes, only those that are ticked get the end, and a swap gets it as a whole" {
@@ -163,7 +163,7 @@ test "an end is offered for a lasting change, and not for a start, a status or a
   staff.record(change(day("2026-11-01"), di, :status, :ended))
   staff.record(change(day("2026-12-01"), di, :status, :active))
   staff.record(temporary(day("2027-01-01"), day("2027-02-01"), di, :phone, :text("101")))
-  tab = open_with(staff, "/?view=people&open={di}")
+  tab = open_at(staff, di)
   for date in tab.texts(css(".when .link")) {
     tab.click("Amend the change of {date}")
     expect tab.texts(role(:menuitem)).has("Give it an end") == (date == "Oct 1, 2026")

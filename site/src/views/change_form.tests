@@ -1,7 +1,8 @@
 import test_tabs { css }
 import ../helpers {
-  begin_change, begin_with, cells, enter, facts_shown, fill, fill_in, has_form, history_shown,
-  open_di, open_record, open_with, pick, problem_shown, row_names, show_day,
+  address_of, begin_change, begin_with, cells, enter, facts_shown, fill, fill_in, has_form,
+  history_shown, open_at, open_di, open_record, pick, problem_shown, row_names, saved_text,
+  show_day,
 }
 import ../offices { day, office_history }
 import ../rules/directory { Change }
@@ -42,7 +43,7 @@ test "a second value on the same day replaces the first" {
 test "the form names a change that it replaces, even one that a temporary change hides" {
   var staff = office_history()
   staff.record(temporary(day("2026-10-01"), day("2026-11-01"), di, :location, :text("Paris")))
-  tab = open_with(staff, "/?view=people&open={di}")
+  tab = open_at(staff, di)
   begin_change(tab, "2026-10-01")
   fill(tab, "Location", "Lyon")
   expect tab.texts(css(".reach")) == [
@@ -56,7 +57,7 @@ test "the form names a note that it replaces, when the date is chosen last" {
   var staff = office_history()
   transfer = change(day("2026-10-01"), di, :location, :text("Oslo"))
   staff.record(Change { ..transfer, note: "Agreed by Ada" })
-  tab = open_with(staff, "/?view=people&open={di}")
+  tab = open_at(staff, di)
   begin_with(tab, "Phone", "101")
   tab.type("Note", "New desk")
   fill(tab, "Takes effect", "2026-10-01")
@@ -70,12 +71,12 @@ test "a change that would loop with a planned one is refused, and can be mended"
   begin_change(tab, "2027-03-01")
   pick(tab, "Reports to", "Chief")
   tab.click("Save")
-  tab.visit("/?open={head}")
+  tab.visit(address_of(head, section: "chart"))
   begin_change(tab, "2030-01-01")
   pick(tab, "Reports to", "Clerk")
   tab.click("Save")
 
-  tab.visit("/?open={lead}")
+  tab.visit(address_of(lead, section: "chart"))
   begin_change(tab, "2028-01-01")
   pick(tab, "Reports to", "Head")
   tab.click("Save")
@@ -181,7 +182,7 @@ test "taking a position that's held asks what happens to its holder" {
 test "a swap is asked about again if the date is changed to one with nothing to swap" {
   var staff = office_history()
   staff.record(change(day("2027-03-10"), di, :position, :blank))
-  tab = open_with(staff, "/?view=people&open={di}")
+  tab = open_at(staff, di)
   tab.click("Record a change")
   pick(tab, "Position", "Lead")
   tab.click("They swap, and Cy becomes Clerk")
@@ -225,7 +226,7 @@ test "a promotion that someone missed by leaving is said to take effect when the
   var staff = office_history()
   staff.record(change(day("2027-03-10"), cy, :status, :ended))
   staff.record(change(day("2027-06-01"), cy, :status, :active))
-  tab = open_with(staff, "/?view=people&open={cy}")
+  tab = open_at(staff, cy)
   show_day(tab, "2027-06-01")
   expect facts_shown(tab).has("Position: Head")
   expect history_shown(tab)[..3]
@@ -235,7 +236,7 @@ test "a promotion that someone missed by leaving is said to take effect when the
 test "the form doesn't promise a promotion on a day that someone is away" {
   var staff = office_history()
   staff.record(change(day("2027-03-10"), cy, :status, :ended))
-  tab = open_with(staff, "/?view=people&open={cy}")
+  tab = open_at(staff, cy)
   tab.click("Record a change")
   pick(tab, "Position", "None")
   expect tab.texts(css(".reach")) == ["Was “Lead”."]
@@ -279,7 +280,7 @@ test "a position can't be closed while someone is due to hold it" {
 }
 
 test "the form for a leaving opens on the first day there is, which a backup can name" {
-  tab = open_with(small_office(day: day("0000-01-01")), "/?view=people&open={di}")
+  tab = open_at(small_office(day: day("0000-01-01")), di)
   tab.click("Previous change")
   tab.click("Record leaving")
   fill(tab, "Takes effect", "2027-03-01")
@@ -298,13 +299,13 @@ test "a value that's already in force keeps the form open, which says so" {
 test "an end for a change that's already there keeps the form open, which points to the pencil" {
   tab = open_di()
   enter(tab, "Location", "Paris", "06-01")
-  before = tab.stored(:unsent, "directory")
+  before = saved_text(tab)
   fill_in(tab, "Location", "Paris", "06-01", back: "07-01")
   if each(false, true) { tab.type("Note", "Only for a month") }
   tab.click("Save")
   expect problem_shown(tab).contains("Di is already in Paris on Jun 1, 2027.")
   expect problem_shown(tab).ends_with("use the pencil beside it in the history.")
-  expect tab.stored(:unsent, "directory") == before
+  expect saved_text(tab) == before
 }
 
 test "beside a new value, one that's already in force is said to get no end" {

@@ -2,7 +2,8 @@
 import json
 import test_tabs { BrowserTab, css, open_tab }
 import ../helpers {
-  add_record, amend, enter, fill, history_shown, open_with, pick, problem_shown, shown_on,
+  add_record, address_of, amend, enter, fill, history_shown, open_at, overwrite, pick,
+  problem_shown, saved_directory, saved_text, show_record, shown_on,
 }
 import ../offices { day, team_after }
 import ../rules/directory { Change, Directory }
@@ -23,7 +24,7 @@ fn line_change(date: Str, id: Id, boss: Id) -> Change {
 fn ending(date: Str, id: Id) -> Change { change(day("2027-{date}"), id, :status, :ended) }
 
 fn begin_closing(staff: Directory, id: Id, date: Str = "06-01") -> BrowserTab {
-  tab = open_with(staff, "/?view=people&open={id}")
+  tab = open_at(staff, id)
   tab.click("Close position")
   fill(tab, "Takes effect", "2027-{date}")
   tab
@@ -32,8 +33,6 @@ fn begin_closing(staff: Directory, id: Id, date: Str = "06-01") -> BrowserTab {
 fn listed(tab: BrowserTab) -> List<Text> { tab.texts(css(".reports li > span")) }
 
 fn offered(tab: BrowserTab) -> Text { tab.value(css("input[aria-label='{choice}']")) }
-
-fn show_record(tab: BrowserTab, id: Id) { tab.visit("/?view=people&open={id}") }
 
 fn facts_of(tab: BrowserTab, id: Id, label: Str, dates: [Str]) -> List<Text> {
   show_record(tab, id)
@@ -97,10 +96,10 @@ test "the reports of a position at the top go to none" {
 
 test "a position that's held can't be closed, and its reports stay" {
   tab = begin_closing(team_after([]), head)
-  before = tab.stored(:unsent, "directory")
+  before = saved_text(tab)
   tab.click("Save")
   expect problem_shown(tab) == "On Jun 1, 2027, Bo would hold Head, which wouldn't exist."
-  expect tab.stored(:unsent, "directory") == before
+  expect saved_text(tab) == before
   tab.click("Cancel")
   expect bosses(tab, lead, ["06-01"]) == ["Head"]
 }
@@ -132,11 +131,11 @@ test "the moves stay where they are when their closing is removed or moved" {
 
 test "a position that would only report to it later isn't moved, and stops the closing" {
   tab = begin_closing(team_after([line_change("07-01", porter, lead)]), lead)
-  before = tab.stored(:unsent, "directory")
+  before = saved_text(tab)
   expect listed(tab) == ["Clerk (Di)", "Cook (vacant)"]
   tab.click("Save")
   expect problem_shown(tab) == "On Jul 1, 2027, Porter would report to Lead, which wouldn't exist."
-  expect tab.stored(:unsent, "directory") == before
+  expect saved_text(tab) == before
 }
 
 test "a closed position isn't listed or moved" {
@@ -149,7 +148,7 @@ test "a closed position isn't listed or moved" {
 
 test "a department's closing and a leaving hand nothing on" {
   (id, button) = each((office, "Close department"), (ada, "Record leaving"))
-  tab = open_with(team_after([]), "/?view=people&open={id}")
+  tab = open_at(team_after([]), id)
   tab.click(button)
   expect tab.count(css(".reports")) == 0 and tab.count(css("dialog .picker")) == 0
 }
@@ -183,7 +182,7 @@ test "the list follows the date, and so does the choice until one is made" {
 }
 
 test "the list follows another tab's edits, and so does the choice until one is made" {
-  (tab, other) = (begin_closing(team_after([]), lead), open_tab("/?view=people&open={porter}"))
+  (tab, other) = (begin_closing(team_after([]), lead), open_tab(address_of(porter)))
   later = each("Chief", "Head")
   if later == "Head" { pick(tab, choice, "Head") }
   enter(other, "Reports to", "Lead", "05-01")
@@ -197,12 +196,12 @@ test "the list follows another tab's edits, and so does the choice until one is 
 test "a tab that missed a new report saves nothing until it has listed it" {
   tab = begin_closing(team_after([]), lead)
   unseen = json.encode(team_after([line_change("05-01", porter, lead)]))
-  tab.store(:unsent, "directory", unseen, is_heard: false)
+  overwrite(tab, unseen, is_heard: false)
   expect listed(tab) == ["Clerk (Di)", "Cook (vacant)"]
   tab.click("Save")
   expect problem_shown(tab)
     == "The directory was just changed in another tab. Check this, and try again."
-  expect tab.stored(:unsent, "directory") == unseen
+  expect saved_text(tab) == unseen
   expect listed(tab) == ["Clerk (Di)", "Cook (vacant)", "Porter (Eve)"]
 }
 
@@ -239,7 +238,7 @@ test "a choice that would make a loop, or that closes, saves nothing" {
   add(edit staff, :position, "Deputy", [], day: day("2027-01-01"))
   staff.record(ending("08-01", staff.next_id() - 1))
   tab = begin_closing(staff, lead)
-  before = tab.stored(:unsent, "directory")
+  before = saved_text(tab)
   for (chosen, problem) in [
     ("Clerk", "That would make a reporting loop on Jun 1, 2027: Clerk → Clerk."),
     ("Porter", "That would make a reporting loop on Jun 1, 2027: Porter → Cook → Porter."),
@@ -247,7 +246,7 @@ test "a choice that would make a loop, or that closes, saves nothing" {
   ] {
     pick(tab, choice, chosen)
     tab.click("Save")
-    expect problem_shown(tab) == problem and tab.stored(:unsent, "directory") == before
+    expect problem_shown(tab) == problem and saved_text(tab) == before
   }
 }
 
@@ -280,8 +279,7 @@ test "a position that's on loan is moved until it goes back, and one Undo takes 
   expect tab.texts(css(".reports .reach")) == ["Lasts until Aug 1, 2027, when it becomes “Cook”."]
   tab.click("Save")
   tab.click("Undo")
-  expect json.try_decode<Directory>(tab.stored(:unsent, "directory") else "")
-    == team_after([loan()])
+  expect saved_directory(tab) == team_after([loan()])
   tab.click("Redo")
   expect bosses(tab, porter, ["05-31", "06-01", "07-31", "08-01"])
     == ["Lead", "Head", "Head", "Cook"]

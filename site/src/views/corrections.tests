@@ -1,7 +1,10 @@
 // What becomes of an open "Correct the details" when another tab saves.
 import json
 import test_tabs { BrowserTab, css, open_tab }
-import ../helpers { amend, enter, fill, has_form, move, open_with, places, problem_shown, remove }
+import ../helpers {
+  address_of, amend, enter, fill, has_form, move, open_at, overwrite, places, problem_shown, remove,
+  saved_directory, saved_text,
+}
 import ../offices { day, team_after }
 import ../reports/names { value_text }
 import ../rules/directory { Change, Directory }
@@ -19,8 +22,7 @@ fn stay_in(place: Str) -> Change { temporary(june, september, di, :location, :te
 
 // Di is in "Olso" from Jun 1 until Sep 1, and the first tab has begun to correct that.
 fn two_tabs() -> (BrowserTab, BrowserTab) {
-  address = "/?view=people&open={di}"
-  (tab, other) = (open_with(team_after([stay_in("Olso")]), address), open_tab(address))
+  (tab, other) = (open_at(team_after([stay_in("Olso")]), di), open_tab(address_of(di)))
   amend(tab, "Jun 1, 2027", "Correct the details")
   (tab, other)
 }
@@ -72,9 +74,9 @@ test "a tab that missed the move saves nothing, and closes once it has caught up
   (tab, _) = two_tabs()
   fill(tab, "Location", "Oslo")
   unseen = json.encode(team_after([Change { ..stay_in("Olso"), day: june + 7 }]))
-  tab.store(:unsent, "directory", unseen, is_heard: false)
+  overwrite(tab, unseen, is_heard: false)
   tab.click("Save")
-  expect not has_form(tab) and tab.is_visible(lost) and tab.stored(:unsent, "directory") == unseen
+  expect not has_form(tab) and tab.is_visible(lost) and saved_text(tab) == unseen
 }
 
 // Every kind of edit to the stay, and some to what's around it.
@@ -115,21 +117,20 @@ fn moves_in(staff: Directory) -> List<(Int, Int?, Text)> {
 test "whatever another tab does, a correction alters its own change's value or nothing" {
   set_time_limit(240s)
   before = team_after([stay_in("Olso"), change(june, di, :phone, :text("101"))])
-  (tab, types_first) = (open_with(before, "/?view=people&open={di}"), each(true, false))
+  (tab, types_first) = (open_at(before, di), each(true, false))
   for meddling in Meddling.all {
     var staff = copy before
     meddle(edit staff, meddling)
-    tab.store(:unsent, "directory", json.encode(before))
+    overwrite(tab, json.encode(before))
     tab.reload()
     amend(tab, "Jun 1, 2027", "Correct the details")
     if types_first { fill(tab, "Location", "Oslo") } else { fill(tab, "Name", "Di") }
-    tab.store(:unsent, "directory", json.encode(staff))
+    overwrite(tab, json.encode(staff))
     if not types_first { fill(tab, "Location", "Oslo") }
     is_closed = not has_form(tab)
     if not is_closed { tab.click("Save") }
 
-    saved = json.decode<Directory>(tab.stored(:unsent, "directory") else "")
-    expect moves_in(saved) == moves_in(staff).map(((start, end, text)) => {
+    expect moves_in(saved_directory(tab)) == moves_in(staff).map(((start, end, text)) => {
       (
         start,
         end,

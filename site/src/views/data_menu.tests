@@ -1,7 +1,7 @@
 import test_tabs { BrowserTab, css, open_tab }
 import ../helpers {
   begin_with, downloaded_backup, downloaded_list, fill, last_download, open_di, open_office,
-  open_record, replace_all, restore, row_names, show_day,
+  open_record, overwrite, replace_all, restore, row_names, show_day, storage_key,
 }
 import ../rules/fixtures { di }
 
@@ -48,11 +48,11 @@ test "the sample stays away once you've started your own" {
 
 test "saved data that can't be read is reported, and isn't erased" {
   tab = open_office()
-  tab.store(:unsent, "directory", "damaged")
+  overwrite(tab, "damaged")
   tab.reload()  // An open page keeps the good copy that it has.
   expect tab.has_text(css(".sample-notice"), "can't be read")
   tab.click("Start your own")
-  expect tab.stored(:unsent, "directory.unread") == "damaged"
+  expect tab.stored(:unsent, "{storage_key}.unread") == "damaged"
 }
 
 const rescue = "Download the unreadable data"
@@ -73,7 +73,7 @@ fn rescued(tab: BrowserTab) -> Text? {
 test "saved data that can't be read can be downloaded, before and after it's set aside" {
   tab = open_office()
   expect rescued(tab) is none
-  tab.store(:unsent, "directory", "damaged")
+  overwrite(tab, "damaged")
   tab.reload()
   tab.click(css(".sample-notice button", text: rescue))
   expect last_download(tab) == "damaged"
@@ -98,7 +98,7 @@ test "whatever couldn't be read, the latest is given just as it was saved" {
     "7", "8", "9", "10", "11",
   ]
   for text in texts {
-    tab.store(:unsent, "directory", text)
+    overwrite(tab, text)
     tab.reload()
     expect rescued(tab) == text
     tab.click("Start your own")
@@ -111,7 +111,7 @@ test "whatever couldn't be read, the latest is given just as it was saved" {
 
 test "data that's damaged while the page is open is offered in every tab, heard of or not" {
   (tab, other, is_heard) = (open_record(di), open_tab("/"), each(true, false))
-  tab.store(:unsent, "directory", "damaged", is_heard: is_heard)
+  overwrite(tab, "damaged", is_heard: is_heard)
   if is_heard { expect rescued(tab) == "damaged" }
   begin_with(tab, "Phone", "101")
   tab.click("Save")
@@ -120,7 +120,7 @@ test "data that's damaged while the page is open is offered in every tab, heard 
 
 test "unreadable data is still offered when there's no room to set it aside" {
   tab = open_office()
-  tab.store(:unsent, "directory", "damaged")
+  overwrite(tab, "damaged")
   tab.reload()
   tab.set_storage_full(true)
   tab.click("Start your own")

@@ -1,5 +1,7 @@
 import test_tabs { css }
-import ../helpers { facts_shown, history_shown, open_office, open_record, open_with, show_day }
+import ../helpers {
+  address_of, facts_shown, history_shown, open_office, open_record, open_with, show_day,
+}
 import ../offices { day, office_history }
 import ../rules/fixtures { ada, bo, change, cy, di, head, office }
 
@@ -74,7 +76,7 @@ test "a change is marked as planned by today's date, whichever day is showing" {
 test "a record goes by the name that it had on the day" {
   var staff = office_history()
   staff.record(change(day("2026-09-01"), cy, :name, :text("Cyrus")))
-  tab = open_with(staff, "/?open={di}")
+  tab = open_with(staff, address_of(di, section: "chart"))
   expect facts_shown(tab).has("Manager: Cyrus")
   show_day(tab, "2026-08-31")
   expect facts_shown(tab).has("Manager: Cy")

@@ -1,8 +1,9 @@
 import json
 import test_tabs { BrowserTab, css, open_tab }
 import ../helpers {
-  cells, choose_list, downloaded_list, enter, facts_shown, fill, has_form, open_di, open_with,
-  places, preview_list, problem_shown, replace_all, row_names, show_day,
+  address_of, cells, choose_list, downloaded_list, enter, facts_shown, fill, has_form, open_at,
+  open_di, open_with, overwrite, places, preview_list, problem_shown, replace_all, row_names,
+  saved_directory, saved_text, show_day,
 }
 import ../lists/examples { on, record, roll }
 import ../offices { office_with_a_vacancy, team_after }
@@ -14,8 +15,6 @@ with test_tabs
 const nothing = "There's nothing to record."
 const whole = "This is the whole staff"
 
-fn open_on(staff: Directory) -> BrowserTab { open_with(staff, "/?view=people&open={di}") }
-
 fn summary(tab: BrowserTab) -> Text { tab.texts(css(".summary")).join("") }
 
 fn names_in(tab: BrowserTab, group: Str) -> List<Text> { tab.texts(css(".group-{group} b")) }
@@ -25,10 +24,6 @@ fn edits_shown(tab: BrowserTab) -> List<Text> {
 }
 
 fn problems_shown(tab: BrowserTab) -> List<Text> { tab.texts(css(".stopped li")) }
-
-fn saved(tab: BrowserTab) -> Directory {
-  json.decode<Directory>(tab.stored(:unsent, "directory") else panic("nothing is saved"))
-}
 
 test "a list fills an empty directory from the chart, and one Undo empties it" {
   tab = open_with(Directory(), "/")
@@ -43,14 +38,15 @@ test "a list fills an empty directory from the chart, and one Undo empties it" {
   expect summary(tab) == "3 people join · 3 new positions · 1 new department"
   expect names_in(tab, "joins") == ["Flo", "Gus", "Eve"] and names_in(tab, "departments") == ["Lab"]
   expect names_in(tab, "positions") == ["Engineer (Flo)", "Engineer (Gus)", "Head, Lab (Eve)"]
-  expect tab.is_visible("1 column is skipped: Salary.") and saved(tab) == Directory()
+  expect tab.is_visible("1 column is skipped: Salary.") and saved_directory(tab) == Directory()
   tab.click("Save")
-  expect roll(saved(tab)) == ["Eve,Head, Lab,Lab", "Flo,Engineer,Lab,Eve", "Gus,Engineer,Lab,Eve"]
+  expect roll(saved_directory(tab))
+    == ["Eve,Head, Lab,Lab", "Flo,Engineer,Lab,Eve", "Gus,Engineer,Lab,Eve"]
   expect tab.texts(css(".figures dd")) == ["3", "3", "0"]
   show_day(tab, "2027-05-31")
   expect tab.texts(css(".figures dd")) == ["0", "0", "0"]
   tab.click("Undo")
-  expect saved(tab) == Directory() and tab.is_disabled("Undo")
+  expect saved_directory(tab) == Directory() and tab.is_disabled("Undo")
 }
 
 test "a day's download has nothing to record for that day" {
@@ -64,7 +60,7 @@ test "nor has one with a phone number, a stand-in and a temporary value, as the 
   record(edit staff, "04-01", di, :phone, :text("+47 555 0101"))
   record(edit staff, "04-01", lead, :stand_in, :link(di))
   staff.record(temporary(on("06-01"), on("07-01"), di, :location, :text("Liège")))
-  tab = open_on(staff)
+  tab = open_at(staff, di)
   show_day(tab, "2027-06-15")
   preview_list(tab, downloaded_list(tab), date: "06-15")
   tab.click(whole)
@@ -74,7 +70,7 @@ test "nor has one with a phone number, a stand-in and a temporary value, as the 
 fn open_with_rome() -> BrowserTab {
   var staff = office_with_a_vacancy()
   record(edit staff, "09-01", di, :location, :text("Rome"))
-  tab = open_on(staff)
+  tab = open_at(staff, di)
   preview_list(tab, "location;name / Paris; di")
   tab
 }
@@ -94,7 +90,7 @@ test "if it's the whole staff, those who aren't listed leave" {
   tab.click(whole)
   expect summary(tab) == "2 people leave · 1 change" and names_in(tab, "leaves") == ["Ada", "Bo"]
   tab.click("Save")
-  expect row_names(tab) == ["Di"] and roll(saved(tab), date: "05-31").size == 3
+  expect row_names(tab) == ["Di"] and roll(saved_directory(tab), date: "05-31").size == 3
 }
 
 test "two people swap, a vacancy is filled and a position is added" {
@@ -102,9 +98,9 @@ test "two people swap, a vacancy is filled and a position is added" {
   preview_list(tab, "Name,Position / Bo,Clerk / Di,Head / Eve,Lead / Flo,Lead")
   expect edits_shown(tab) == ["Bo | Position | Head | Clerk", "Di | Position | Clerk | Head"]
   tab.click("Save")
-  expect roll(saved(tab))[1..]
+  expect roll(saved_directory(tab))[1..]
     == ["Bo,Clerk,Office,Eve", "Di,Head,Office,Ada,Oslo", "Eve,Lead,Office,Di", "Flo,Lead"]
-  expect saved(tab).ledger.ids(:position).size == 5
+  expect saved_directory(tab).ledger.ids(:position).size == 5
 }
 
 test "a new title keeps its holder's department and manager, and the preview shows both" {
@@ -129,38 +125,38 @@ test "a reporting line only changes if the manager would be another" {
   choose_list(tab, "Name,Position,Manager / Di,Clerk,Bo / Eve,Lead,Bo")
   expect edits_shown(tab) == ["Clerk (Di) | Reports to | Lead (vacant) | Head (Bo)"]
   tab.click("Save")
-  expect roll(saved(tab))[2..] == ["Di,Clerk,Office,Bo,Oslo", "Eve,Lead,Office,Bo"]
+  expect roll(saved_directory(tab))[2..] == ["Di,Clerk,Office,Bo,Oslo", "Eve,Lead,Office,Bo"]
 }
 
 test "a loop on a later date stops all of it" {
   var staff = office_with_a_vacancy()
   record(edit staff, "04-01", clerk, :reports_to, :link(chief))
   record(edit staff, "09-01", head, :reports_to, :link(clerk))
-  tab = open_on(staff)
+  tab = open_at(staff, di)
   preview_list(tab, "Name,Manager,Location / Ada,,Bergen / Di,Bo,Oslo")
   expect problems_shown(tab)
     == ["That would make a reporting loop on Sep 1, 2027: Head → Clerk → Head."]
-  expect tab.is_disabled("Save") and saved(tab) == staff
+  expect tab.is_disabled("Save") and saved_directory(tab) == staff
 }
 
 test "an email finds someone under a new name, and one who has left returns" {
   var staff = office_with_a_vacancy()
   record(edit staff, "02-01", di, :email, :text("di@office.example"))
   record(edit staff, "04-01", bo, :status, :ended)
-  tab = open_on(staff)
+  tab = open_at(staff, di)
   preview_list(tab, "Name,Email / Di Lund,DI@office.example / Bo,")
   expect summary(tab) == "1 person returns · 1 change" and names_in(tab, "returns") == ["Bo"]
   expect edits_shown(tab) == ["Di | Name | Di | Di Lund"]
   tab.click("Save")
-  expect roll(saved(tab))[1..]
+  expect roll(saved_directory(tab))[1..]
     == ["Bo,Head,Office,Ada", "Di Lund,Clerk,Office,Bo,Oslo,di@office.example"]
-  expect saved(tab).next_id() == staff.next_id()
+  expect saved_directory(tab).next_id() == staff.next_id()
 }
 
 test "the rows' problems are listed together" {
   var staff = office_with_a_vacancy()
   add(edit staff, :person, "Eve", [], day: on("09-01"))
-  tab = open_on(staff)
+  tab = open_at(staff, di)
   preview_list(tab, "Name,Manager / ,Ada / Di,Zed / Bo,Ada / Bo,Ada / Eve,")
   expect problems_shown(tab) == [
     "Row 2: There's no name.",
@@ -193,11 +189,11 @@ test "the preview follows the date, and there's none to save without one" {
 }
 
 test "the preview follows another tab's edits, and closes if it replaces the directory" {
-  (tab, other) = (open_with_rome(), open_tab("/?open={di}"))
+  (tab, other) = (open_with_rome(), open_tab(address_of(di, section: "chart")))
   enter(other, "Location", "Paris", "05-01")
   expect summary(tab) == nothing and tab.is_disabled("Save")
   replace_all(other, "Clear everything")
-  expect not has_form(tab) and saved(tab) == Directory()
+  expect not has_form(tab) and saved_directory(tab) == Directory()
   expect tab.is_visible(
     "The form was closed and nothing was saved, since another tab replaced the whole directory."
   )
@@ -207,9 +203,9 @@ test "a preview that missed another tab's edit saves nothing, and catches up" {
   tab = open_with_rome()
   var staff = office_with_a_vacancy()
   record(edit staff, "05-01", di, :location, :text("Bergen"))
-  tab.store(:unsent, "directory", json.encode(staff), is_heard: false)
+  overwrite(tab, json.encode(staff), is_heard: false)
   tab.click("Save")
-  expect saved(tab) == staff and edits_shown(tab) == ["Di | Location | Bergen | Paris"]
+  expect saved_directory(tab) == staff and edits_shown(tab) == ["Di | Location | Bergen | Paris"]
   expect problem_shown(tab).starts_with("The directory was just changed in another tab.")
   tab.click("Save")
   expect places(tab, ["05-31", "06-01"]) == ["Bergen", "Paris"]
@@ -217,15 +213,15 @@ test "a preview that missed another tab's edit saves nothing, and catches up" {
 
 test "a form for someone whose import is undone doesn't pass to the next import's newcomer" {
   (tab, other) = (open_di(), open_tab("/", browser: "elsewhere"))
-  other.store(:unsent, "directory", tab.stored(:unsent, "directory"))
+  overwrite(other, saved_text(tab))
   preview_list(other, "Name / Eve", date: "02-01")
   other.click("Save")
-  tab.store(:unsent, "directory", other.stored(:unsent, "directory"))
+  overwrite(tab, saved_text(other))
   tab.click(css(".row-link", text: "Eve"))
   tab.click("Record a change")
   other.click("Undo")
   preview_list(other, "Name / Flo", date: "02-01")
   other.click("Save")
-  tab.store(:unsent, "directory", other.stored(:unsent, "directory"))
+  overwrite(tab, saved_text(other))
   expect not has_form(tab) and row_names(tab).has("Flo")
 }

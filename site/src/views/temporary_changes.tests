@@ -2,7 +2,7 @@
 import test_tabs { BrowserTab, css }
 import ../helpers {
   amend, cells, downloaded_backup, enter, facts_shown, fill, fill_in, history_shown, move, open_di,
-  places, problem_shown, remove, restore, show_day, shown_on,
+  places, problem_shown, remove, restore, saved_text, show_day, show_record, shown_on,
 }
 import ../rules/fixtures { clerk, di, lead }
 
@@ -19,7 +19,7 @@ test "a stay goes back to a transfer that was reported late" {
     backup = downloaded_backup(tab)
     tab.click("Undo")
     restore(tab, backup)
-    tab.visit("/?view=people&open={di}")
+    show_record(tab, di)
   }
 
   enter(tab, "Location", "Rome", "02-01")
@@ -94,17 +94,17 @@ test "a trip during a stay goes back to the stay, unless that's over" {
 
 test "a reporting line is refused if it would come back into a loop" {
   tab = open_di()
-  tab.visit("/?view=people&open={clerk}")
+  show_record(tab, clerk)
   enter(tab, "Reports to", "Chief", "01-01")
   enter(tab, "Reports to", "Head", "06-01", back: "07-01")
-  tab.visit("/?view=people&open={lead}")
+  show_record(tab, lead)
   enter(tab, "Reports to", "Clerk", "08-01")
-  tab.visit("/?view=people&open={clerk}")
-  before = tab.stored(:unsent, "directory")
+  show_record(tab, clerk)
+  before = saved_text(tab)
   enter(tab, "Reports to", "Lead", "02-01")
   expect problem_shown(tab)
     == "That would make a reporting loop on Aug 1, 2027: Lead → Clerk → Lead."
-  expect tab.stored(:unsent, "directory") == before
+  expect saved_text(tab) == before
 }
 
 fn positions_on(tab: BrowserTab, date: Str) -> List<Text> {

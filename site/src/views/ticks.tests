@@ -2,8 +2,8 @@
 import json
 import test_tabs { BrowserTab, css, open_tab }
 import ../helpers {
-  amend, facts_shown, fill, has_form, history_shown, open_with, places, problem_shown, show_day,
-  shown_on,
+  address_of, amend, facts_shown, fill, has_form, history_shown, open_at, overwrite, places,
+  problem_shown, saved_text, show_day, shown_on,
 }
 import ../offices { day, team_after }
 import ../rules/fixtures { add, change, di, temporary }
@@ -24,7 +24,7 @@ fn two_tabs_on_di() -> (BrowserTab, BrowserTab) {
     change(day("2027-06-01"), di, :phone, :text("101")),
   ])
 
-  (open_with(staff, "/?view=people&open={di}"), open_tab("/?view=people&open={di}"))
+  (open_at(staff, di), open_tab(address_of(di)))
 }
 
 fn end_the_move(tab: BrowserTab) {
@@ -51,8 +51,7 @@ test "the dialog closes when what's ticked becomes one of a record's first value
   add(edit staff, :person, "Fay", [], day: day("2027-05-01"))
   staff.record(change(day("2027-06-01"), fay, :phone, :text("101")))
   staff.record(change(day("2027-08-01"), fay, :location, :text("Rome")))
-  (tab, other) =
-    (open_with(staff, "/?view=people&open={fay}"), open_tab("/?view=people&open={fay}"))
+  (tab, other) = (open_at(staff, fay), open_tab(address_of(fay)))
   amend(tab, "Jun 1, 2027", "Remove from the history")
   amend(other, "May 1, 2027", "Move to another date")
   fill(other, "New date", "2027-06-01")
@@ -99,8 +98,8 @@ test "a tab that missed another's edit removes nothing until it has caught up" {
     change(day("2027-06-01"), di, :phone, :text("101")),
   ]))
 
-  tab.store(:unsent, "directory", unseen, is_heard: false)
+  overwrite(tab, unseen, is_heard: false)
   tab.click("Remove")
-  expect tab.stored(:unsent, "directory") == unseen and ticked(tab) == ["Di: Phone: 101"]
+  expect saved_text(tab) == unseen and ticked(tab) == ["Di: Phone: 101"]
   expect problem_shown(tab).starts_with("The directory was just changed in another tab.")
 }

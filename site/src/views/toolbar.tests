@@ -1,6 +1,6 @@
 import json
 import test_tabs { css, open_tab }
-import ../helpers { begin_with, facts_shown, open_record, problem_shown }
+import ../helpers { address_of, begin_with, facts_shown, open_record, overwrite, problem_shown }
 import ../offices { day, office_history }
 import ../rules/fixtures { change, di }
 
@@ -41,7 +41,7 @@ test "every button of the toolbar shows, however narrow the screen is" {
 
 test "two tabs that edit at once keep both edits, and neither can undo the other's" {
   first = open_record(di)
-  second = open_tab("/?open={di}")
+  second = open_tab(address_of(di, section: "chart"))
   begin_with(first, "Phone", "101")
   begin_with(second, "Location", "Porto")
   first.click("Save")
@@ -55,7 +55,7 @@ test "a save that this tab hasn't heard of yet isn't written over" {
   begin_with(tab, "Phone", "101")
   var elsewhere = office_history()
   elsewhere.record(change(day("2027-01-01"), di, :location, :text("Porto")))
-  tab.store(:unsent, "directory", json.encode(elsewhere), is_heard: false)
+  overwrite(tab, json.encode(elsewhere), is_heard: false)
   tab.click("Save")
   expect problem_shown(tab).contains("another tab")
   tab.click("Save")
