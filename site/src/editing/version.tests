@@ -21,7 +21,7 @@ test "a change is told from an earlier one with its value, and from a new record
   expect Version { staff, marks: Marks {} }.place_of(spot, earlier) is none
 }
 
-test "if either of two changes could be the one that's left, neither is taken for it" {
+test "when another tab leaves one change where two alike were, neither is taken for it" {
   var staff = small_office()
   for end in [30, 20] {
     staff.record(temporary(10, end, di, :location, :text("Oslo")))

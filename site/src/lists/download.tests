@@ -9,7 +9,7 @@ test "a day with no staff has just the headings, after the mark that says it's U
     == "\u{feff}Name,Position,Department,Manager,Location,Email,Phone\r\n"
 }
 
-test "the list has that day's staff, by name whatever its capitals and accents" {
+test "a download has that day's staff, by name whatever its capitals and accents" {
   var staff = small_office()
   for name in ["zed", "Émile", "al"] { add(edit staff, :person, name, [], day: 1) }
   staff.record(change(1, cy, :status, :ended))

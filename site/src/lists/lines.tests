@@ -16,7 +16,7 @@ fn lines_from(staff: Directory, file: Str) -> List<(Id, Id?)> {
     .sorted_by(line => line.0)
 }
 
-test "a line stays if it gives that manager anyway, acting or not, or none" {
+test "a reporting line stays if it gives the row's manager anyway, acting or not, or none" {
   var staff = office_with_a_vacancy()
   expect lines_from(staff, "Name,Manager / Ada, / Bo,ADA / Di,Bo").is_empty()
   expect lines_from(staff, "Name,Position,Manager / Ada,, / Bo,Head,").is_empty()
@@ -25,7 +25,7 @@ test "a line stays if it gives that manager anyway, acting or not, or none" {
   expect lines_from(staff, "Name,Manager / Di,Eve / Eve,Bo").is_empty()
 }
 
-test "otherwise it goes under the manager's own position, or none, and two can trade places" {
+test "a row with another manager goes under that one's position, or none, and two can swap" {
   staff = office_with_a_vacancy()
   expect lines_from(staff, "Name,Manager / Ada,Bo / Bo,") == [(chief, some(head)), (head, none)]
 }

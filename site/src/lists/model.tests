@@ -227,7 +227,7 @@ fn model(before: Ledger, rows: [Row], is_whole: Bool) -> Ledger? {
   if first_clash(ledger) is none { ledger } else { none }
 }
 
-test "people, positions and departments are as in the model" (
+test "an import's people, positions and departments are as in the model" (
   steps: Steps,
   lines: Lines,
   has: Headings,

@@ -108,7 +108,7 @@ test "a repeated temporary value stays temporary, and a new one lasts" {
   expect roll(after, date: "08-01")[2] == "Di,Clerk,Office,Bo,Paris"
 }
 
-test "the day's note stays, whether or not its value is replaced" {
+test "an import keeps the day's note, whether or not it replaces that value" {
   var staff = office_with_a_vacancy()
   staff.record(Change { ..change(on("06-01"), di, :location, :text("Rome")), note: "Agreed." })
   after = planned(staff, each("Name,Location / Di,Paris", "Name,Phone / Di,101")).after

@@ -98,7 +98,7 @@ test "a department that could be several is a problem, unless it's the one they'
   expect held(staff, "Name,Position,Department / Eve,Lead,Office", ["Eve"]) == [lead]
 }
 
-test "a department needs a position" {
+test "a row with a department needs a position" {
   file = each("Name,Department / Eve,Office", "Name,Position,Department / Di,,Office")
   expect problems_of(office_with_a_vacancy(), file)
     == ["Row 2: There's a department, but no position to put in it."]
@@ -114,7 +114,7 @@ fn placing(staff: Directory, file: Str) -> List<Text> {
   )
 }
 
-test "the old position fills in for just the columns that are missing, and not for a vacancy" {
+test "a new position takes just the missing columns from the old one, and a vacancy takes none" {
   staff = team_after([])
   expect placing(staff, "Name,Position,Department / Di,Buyer,Sales") == ["Buyer", "Sales", "Lead"]
   expect placing(staff, "Name,Position,Manager / Di,Buyer,Ada") == ["Buyer", "Office", "Chief"]
@@ -123,7 +123,7 @@ test "the old position fills in for just the columns that are missing, and not f
   expect not adds_a_position(staff, "Name,Position / Eve,Lead")
 }
 
-test "it fills in as it was that day, whatever the import does to it, and not for one who returns" {
+test "a new position copies the old one as it was before the import, but not for one who returns" {
   var staff = office_with_a_vacancy()
   staff.record(temporary(on("05-01"), on("07-01"), clerk, :reports_to, :link(head)))
   expect placing(staff, "Name,Position / Di,Buyer / Bo,Clerk") == ["Buyer", "Office", "Head"]

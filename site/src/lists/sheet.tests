@@ -10,7 +10,7 @@ test "headings come in any order and capitals, with either separator and any lin
   expect read(text).skipped == ["Salary"] and not read(text).rows[0].cells.has(:email)
 }
 
-test "the other separator is just text" {
+test "a comma is just text in a file with semicolons, and so is a semicolon in one with commas" {
   expect column_in("Name;Location;Boss, name\nLund, Di;Oslo, Norway;", :name) == ["Lund, Di"]
   expect column_in("Name,Location\nDi,a;b;c;d", :location) == ["a;b;c;d"]
   expect column_in("Name\nLund, Di", :name) == ["Lund, Di"]

@@ -172,7 +172,9 @@ fn is_accepted(edit staff: Directory, step: Step) -> Bool {
   true
 }
 
-test "it takes and refuses the same edits as a plain model" (steps: List<Step>) {
+test "a directory takes and refuses the same edits of reporting lines as a plain model" (
+  steps: List<Step>,
+) {
   var staff = small_office(), lines = Lines()
   for position in [head, lead, clerk] { lines[(position, 0)] = position - 1 }
   for step in steps {

@@ -69,7 +69,7 @@ test "one Undo takes back a closing and its moves" {
   expect history_shown(tab) == ["Is created under Lead"]
 }
 
-test "the moves end with a reopening, and the note goes with the closing alone" {
+test "a closing's moves end with its reopening, and its note goes with the closing alone" {
   tab = begin_closing(team_after([]), lead)
   tab.type("If it's temporary, reopen on", "2027-09-01")
   tab.type("Note", "Summer")
@@ -86,7 +86,7 @@ test "the moves end with a reopening, and the note goes with the closing alone" 
   }
 }
 
-test "the reports of a position at the top go to none" {
+test "when a position at the top closes, its reports go to none" {
   tab = begin_closing(team_after([ending("04-01", ada)]), chief)
   expect listed(tab) == ["Head (Bo)"] and offered(tab) == ""
   expect tab.attribute(css("dialog .picker"), "placeholder") == "None"
@@ -111,7 +111,7 @@ test "a position with no reports closes with no list and no choice" {
   expect history_shown(tab) == ["Closes", "Is created under Cook"]
 }
 
-test "the moves stay where they are when their closing is removed or moved" {
+test "a closing's moves stay where they are when it's removed or moved" {
   tab = begin_closing(team_after([]), lead)
   tab.click("Save")
   if each(true, false) {
@@ -129,7 +129,7 @@ test "the moves stay where they are when their closing is removed or moved" {
   }
 }
 
-test "a position that would only report to it later isn't moved, and stops the closing" {
+test "a position that would only report to a closed one later isn't moved, and stops the closing" {
   tab = begin_closing(team_after([line_change("07-01", porter, lead)]), lead)
   before = saved_text(tab)
   expect listed(tab) == ["Clerk (Di)", "Cook (vacant)"]
@@ -138,7 +138,7 @@ test "a position that would only report to it later isn't moved, and stops the c
   expect saved_text(tab) == before
 }
 
-test "a closed position isn't listed or moved" {
+test "a closing doesn't list or move a report that's closed itself" {
   tab = begin_closing(team_after([ending("04-01", di), ending("06-01", clerk)]), lead)
   expect listed(tab) == ["Cook (vacant)"]
   tab.click("Save")
@@ -153,7 +153,7 @@ test "a department's closing and a leaving hand nothing on" {
   expect tab.count(css(".reports")) == 0 and tab.count(css("dialog .picker")) == 0
 }
 
-test "the reports can go to another position, or to none" {
+test "a closing's reports can go to another position, or to none" {
   (chosen, of_di, of_eve) = each(("Chief", "Ada", "Ada acting"), ("None", "—", "—"))
   tab = begin_closing(team_after([]), lead)
   pick(tab, choice, chosen)
@@ -162,13 +162,13 @@ test "the reports can go to another position, or to none" {
   expect facts_of(tab, eve, "Manager", ["06-01"]) == [of_eve]
 }
 
-test "the choices are None and the other positions that are open on the form's date" {
+test "a closing offers None and the other positions that are open on the form's date" {
   tab = begin_closing(team_after([ending("04-01", eve), ending("06-01", porter)]), lead)
   tab.click(css("dialog .picker"))
   expect tab.texts(css("[role=option] span")) == ["None", "Chief", "Clerk", "Cook", "Head"]
 }
 
-test "the list follows the date, and so does the choice until one is made" {
+test "a closing's list follows the date, and so does its choice until one is made" {
   moves = [line_change("04-01", cook, chief), line_change("04-01", lead, chief)]
   tab = begin_closing(team_after(moves), lead, date: "03-01")
   expect listed(tab) == ["Clerk (Di)", "Cook (vacant)"] and offered(tab) == "Head"
@@ -181,7 +181,7 @@ test "the list follows the date, and so does the choice until one is made" {
   expect bosses(tab, cook, ["06-01"]) == ["Chief"]
 }
 
-test "the list follows another tab's edits, and so does the choice until one is made" {
+test "a closing's list follows another tab's edits, and so does its choice until one is made" {
   (tab, other) = (begin_closing(team_after([]), lead), open_tab(address_of(porter)))
   later = each("Chief", "Head")
   if later == "Head" { pick(tab, choice, "Head") }
@@ -193,7 +193,7 @@ test "the list follows another tab's edits, and so does the choice until one is 
   expect bosses(other, porter, ["05-31", "06-01"]) == ["Lead", later]
 }
 
-test "a tab that missed a new report saves nothing until it has listed it" {
+test "a closing whose tab missed a new report saves nothing until it has listed it" {
   tab = begin_closing(team_after([]), lead)
   unseen = json.encode(team_after([line_change("05-01", porter, lead)]))
   overwrite(tab, unseen, is_heard: false)
@@ -205,7 +205,7 @@ test "a tab that missed a new report saves nothing until it has listed it" {
   expect listed(tab) == ["Clerk (Di)", "Cook (vacant)", "Porter (Eve)"]
 }
 
-test "a choice that another tab takes back has to be made again" {
+test "a closing's choice has to be made again if another tab takes that position back" {
   (tab, other) = (begin_closing(team_after([]), lead), open_tab("/?view=people"))
   add_record(other, "position", "Deputy")
   pick(tab, choice, "Deputy")
@@ -216,7 +216,7 @@ test "a choice that another tab takes back has to be made again" {
   expect problem_shown(tab) == "Choose from the list under “Its reports go to”, or clear it."
 }
 
-test "words left in the choice hold the closing back only while it has reports" {
+test "words left in a closing's picker hold it back only while it has reports" {
   moves = [line_change("07-01", clerk, head), line_change("07-01", cook, head)]
   tab = begin_closing(team_after(moves), lead)
   fill(tab, choice, "Nobody")
@@ -233,7 +233,7 @@ test "words left in the choice hold the closing back only while it has reports" 
   expect history_shown(tab) == ["Closes", "Is created under Head"]
 }
 
-test "a choice that would make a loop, or that closes, saves nothing" {
+test "a closing saves nothing if its choice would make a loop, or is to close too" {
   var staff = team_after([])
   add(edit staff, :position, "Deputy", [], day: day("2027-01-01"))
   staff.record(ending("08-01", staff.next_id() - 1))
@@ -250,7 +250,7 @@ test "a choice that would make a loop, or that closes, saves nothing" {
   }
 }
 
-test "the list says how each move fits among its position's other changes" {
+test "a closing's list says how each move fits among its position's other changes" {
   same_day = Change { ..line_change("06-01", cook, lead), note: "Agreed" }
   tab = begin_closing(team_after([line_change("07-01", clerk, chief), same_day, loan()]), lead)
   tab.type("Note", "Cut")
@@ -274,7 +274,7 @@ fn loan() -> Change {
   temporary(day("2027-05-01"), day("2027-08-01"), porter, :reports_to, :link(lead))
 }
 
-test "a position that's on loan is moved until it goes back, and one Undo takes back all of it" {
+test "a closing moves a position on loan until it goes back, and one Undo takes back all of it" {
   tab = begin_closing(team_after([loan()]), lead)
   expect tab.texts(css(".reports .reach")) == ["Lasts until Aug 1, 2027, when it becomes “Cook”."]
   tab.click("Save")
@@ -286,7 +286,7 @@ test "a position that's on loan is moved until it goes back, and one Undo takes 
   expect facts_of(tab, head, "Oversees", ["08-01"]) == ["Clerk, Cook"]
 }
 
-test "or until the reopening, if that's sooner" {
+test "a closing moves a position on loan only until the reopening, if that's sooner" {
   tab = begin_closing(team_after([loan()]), lead)
   (back, of_porter, of_clerk) = each(
     ("10-01", "Head Head Head Cook", "Head Lead"),
@@ -299,7 +299,7 @@ test "or until the reopening, if that's sooner" {
   expect bosses(tab, clerk, ["09-30", "10-01"]).join(" ") == of_clerk
 }
 
-test "the list gives the end of a loan's move even if no other boss takes over then" {
+test "a closing's list gives the end of a loan's move even if no other boss takes over then" {
   tab = begin_closing(team_after([line_change("04-01", porter, head), loan()]), lead)
   expect tab.texts(css(".reports .reach")) == ["The move ends on Aug 1, 2027."]
 }

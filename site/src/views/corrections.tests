@@ -35,7 +35,7 @@ test "a correction closes when another tab moves its change" {
   expect places(tab, ["06-01", "06-08", "09-01"]) == ["Leeds", "Olso", "Leeds"]
 }
 
-test "or removes it" {
+test "a correction closes when another tab removes its change" {
   (tab, other) = two_tabs()
   fill(tab, "Location", "Oslo")
   remove(other, "Jun 1")
@@ -43,7 +43,7 @@ test "or removes it" {
   expect places(tab, ["06-01", "06-08", "09-01"]) == ["Leeds", "Leeds", "Leeds"]
 }
 
-test "it stays open when only the end is moved, and keeps the new one" {
+test "a correction stays open when another tab moves only its end, and keeps the new one" {
   (tab, other) = two_tabs()
   fill(tab, "Location", "Oslo")
   move(other, "Sep 1", "10-01")
@@ -52,13 +52,13 @@ test "it stays open when only the end is moved, and keeps the new one" {
   expect not tab.is_visible(lost)
 }
 
-test "it closes before anything has been typed too" {
+test "a correction with nothing typed in it closes when another tab moves its change" {
   (tab, other) = two_tabs()
   move(other, "Jun 1", "06-08")
   expect not has_form(tab) and tab.texts(css(".toast")).size == 1 and tab.is_visible(lost)
 }
 
-test "it's held back for as long as a shorter change replaces its own" {
+test "a correction is held back for as long as another tab's shorter change replaces its own" {
   (tab, other) = two_tabs()
   fill(tab, "Location", "Oslo")
   enter(other, "Location", "Rome", "06-01", back: "07-01")
@@ -70,7 +70,7 @@ test "it's held back for as long as a shorter change replaces its own" {
   expect places(tab, ["06-01", "08-31", "09-01"]) == ["Oslo", "Oslo", "Leeds"]
 }
 
-test "a tab that missed the move saves nothing, and closes once it has caught up" {
+test "a correction whose tab missed its change being moved saves nothing, and then closes" {
   (tab, _) = two_tabs()
   fill(tab, "Location", "Oslo")
   unseen = json.encode(team_after([Change { ..stay_in("Olso"), day: june + 7 }]))

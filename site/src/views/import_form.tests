@@ -55,7 +55,7 @@ test "a day's download has nothing to record for that day" {
   expect summary(tab) == nothing and tab.is_disabled("Save")
 }
 
-test "nor has one with a phone number, a stand-in and a temporary value, as the whole staff" {
+test "a download with a phone number, a stand-in and a temporary value has nothing to record" {
   var staff = office_with_a_vacancy()
   record(edit staff, "04-01", di, :phone, :text("+47 555 0101"))
   record(edit staff, "04-01", lead, :stand_in, :link(di))
@@ -75,7 +75,7 @@ fn open_with_rome() -> BrowserTab {
   tab
 }
 
-test "a value is fitted before a later one, and those who aren't listed stay" {
+test "an imported value is fitted before a later one, and those who aren't listed stay" {
   tab = open_with_rome()
   expect edits_shown(tab)
     == ["Di | Location | Oslo | Paris Lasts until Sep 1, 2027, when it becomes “Rome”."]
@@ -85,7 +85,7 @@ test "a value is fitted before a later one, and those who aren't listed stay" {
   expect places(tab, ["05-31", "06-01", "09-01"]) == ["Oslo", "Paris", "Rome"]
 }
 
-test "if it's the whole staff, those who aren't listed leave" {
+test "if a list is the whole staff, those who aren't on it leave" {
   tab = open_with_rome()
   tab.click(whole)
   expect summary(tab) == "2 people leave · 1 change" and names_in(tab, "leaves") == ["Ada", "Bo"]
@@ -93,7 +93,7 @@ test "if it's the whole staff, those who aren't listed leave" {
   expect row_names(tab) == ["Di"] and roll(saved_directory(tab), date: "05-31").size == 3
 }
 
-test "two people swap, a vacancy is filled and a position is added" {
+test "one import swaps two people, fills a vacancy and adds a position" {
   tab = open_di()
   preview_list(tab, "Name,Position / Bo,Clerk / Di,Head / Eve,Lead / Flo,Lead")
   expect edits_shown(tab) == ["Bo | Position | Head | Clerk", "Di | Position | Clerk | Head"]
@@ -117,7 +117,7 @@ test "a new title keeps its holder's department and manager, and the preview sho
   expect tab.texts(css(".vacancies div > a")) == ["Lead", "Clerk", "Cook"]
 }
 
-test "a reporting line only changes if the manager would be another" {
+test "an import only changes a reporting line if the manager would be another" {
   tab = open_di()
   preview_list(tab, "Name,Position,Manager / Di,Clerk,Eve / Eve,Lead,Bo")
   expect summary(tab) == "1 person joins"
@@ -128,7 +128,7 @@ test "a reporting line only changes if the manager would be another" {
   expect roll(saved_directory(tab))[2..] == ["Di,Clerk,Office,Bo,Oslo", "Eve,Lead,Office,Bo"]
 }
 
-test "a loop on a later date stops all of it" {
+test "a loop on a later date stops a whole import" {
   var staff = office_with_a_vacancy()
   record(edit staff, "04-01", clerk, :reports_to, :link(chief))
   record(edit staff, "09-01", head, :reports_to, :link(clerk))
@@ -153,7 +153,7 @@ test "an email finds someone under a new name, and one who has left returns" {
   expect saved_directory(tab).next_id() == staff.next_id()
 }
 
-test "the rows' problems are listed together" {
+test "the problems of a list's rows are shown together" {
   var staff = office_with_a_vacancy()
   add(edit staff, :person, "Eve", [], day: on("09-01"))
   tab = open_at(staff, di)
@@ -179,7 +179,7 @@ test "a file that's refused says why, and takes the place of the last one" {
   expect problem_shown(tab) == "" and names_in(tab, "joins") == ["Zoë"]
 }
 
-test "the preview follows the date, and there's none to save without one" {
+test "an import's preview follows the date, and there's none to save without one" {
   tab = open_with_rome()
   fill(tab, "Takes effect", "2027-10-01")
   expect edits_shown(tab) == ["Di | Location | Rome | Paris"]
@@ -188,7 +188,7 @@ test "the preview follows the date, and there's none to save without one" {
   expect summary(tab) == "" and tab.is_disabled("Save")
 }
 
-test "the preview follows another tab's edits, and closes if it replaces the directory" {
+test "an import's preview follows another tab's edits, and closes if it replaces the directory" {
   (tab, other) = (open_with_rome(), open_tab(address_of(di, section: "chart")))
   enter(other, "Location", "Paris", "05-01")
   expect summary(tab) == nothing and tab.is_disabled("Save")

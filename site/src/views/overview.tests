@@ -5,7 +5,7 @@ import ../rules/fixtures { ada, change, di, head }
 
 with test_tabs
 
-test "the figures and lists follow the day" {
+test "the overview's figures and lists follow the day" {
   tab = open_office()
   expect tab.texts(css(".figures dd")) == ["3", "4", "1"]
   expect tab.texts(css(".vacancies small")) == ["Ada acts as the next manager up"]

@@ -3,7 +3,7 @@ import ../helpers { cells, open_office, row_names, show_day }
 
 with test_tabs
 
-test "the list is redrawn for each day" {
+test "the People list is redrawn for each day" {
   tab = open_office()
   expect row_names(tab) == ["Ada", "Cy", "Di"]
   expect cells(tab, 2) == ["Chief", "Lead", "Clerk"]

@@ -45,7 +45,7 @@ test "a change that was unticked stays so when another tab gives it an end" {
   expect shown_on(tab, "Phone", ["06-01"]).is_empty() and not tab.is_visible(withdrawn)
 }
 
-test "the dialog closes when what's ticked becomes one of a record's first values" {
+test "a dialog closes when another tab makes what's ticked one of a record's first values" {
   var staff = team_after([])
   fay = staff.next_id()
   add(edit staff, :person, "Fay", [], day: day("2027-05-01"))
@@ -63,7 +63,7 @@ test "the dialog closes when what's ticked becomes one of a record's first value
   expect places(tab, ["07-31", "08-01"]) == ["Rome"]
 }
 
-test "a change that was ticked stays so through a correction and a new end" {
+test "a change that was ticked stays so when another tab corrects it and gives it an end" {
   (tab, other) = two_tabs_on_di()
   amend(tab, "Jun 1, 2027", "Move to another date")
   tab.click("Di: Phone: 101")

@@ -26,7 +26,7 @@ test "an edit that's undone on a phone can be made again" {
   expect facts_shown(tab).has("Phone: 101")
 }
 
-test "every button of the toolbar shows, however narrow the screen is" {
+test "every button of the toolbar shows at 320, 360, 390, 600 and 900 pixels" {
   tab = open_record(di)
   expect tab.count(css(".toolbar > button")) == 5
   for width in [320, 360, 390, 600, 900] {
