@@ -2,8 +2,8 @@
 import json
 import test_tabs { BrowserTab, css, open_tab }
 import ../helpers {
-  address_of, amend, enter, fill, has_form, move, open_at, overwrite, places, problem_shown, remove,
-  saved_directory, saved_text,
+  address_of, amend, enter, fill, has_form, history_shown, move, open_at, overwrite, places,
+  problem_shown, remove, saved_directory, saved_text,
 }
 import ../offices { day, team_after }
 import ../reports/names { value_text }
@@ -77,6 +77,22 @@ test "a correction whose tab missed its change being moved saves nothing, and th
   overwrite(tab, unseen, is_heard: false)
   tab.click("Save")
   expect not has_form(tab) and tab.is_visible(lost) and saved_text(tab) == unseen
+}
+
+test "a correction closes when you touch a field whose change another tab has removed" {
+  staff =
+    team_after([change(june, di, :location, :text("Olso")), change(june, di, :phone, :text("101"))])
+  (tab, other) = (open_at(staff, di), open_tab(address_of(di)))
+  amend(tab, "Jun 1, 2027", "Correct the details")
+  fill(tab, "Location", "Oslo")
+  amend(other, "Jun 1, 2027", "Remove from the history")
+  other.click("Di: Moves to Olso")
+  other.click("Remove")
+  before = saved_text(other)
+  expect has_form(tab) and history_shown(other) == ["Moves to Olso", "Joins as Clerk"]
+  fill(tab, "Phone", "102")
+  expect not has_form(tab) and tab.is_visible(lost) and saved_text(tab) == before
+  expect places(tab, ["06-01"]) == ["Olso"]
 }
 
 // Every kind of edit to the stay, and some to what's around it.

@@ -2,11 +2,11 @@
 import json
 import test_tabs { BrowserTab, css, open_tab }
 import ../helpers {
-  address_of, amend, facts_shown, fill, has_form, history_shown, open_at, overwrite, places,
-  problem_shown, saved_text, show_day, shown_on,
+  address_of, amend, enter, facts_shown, fill, has_form, history_shown, move, open_at, overwrite,
+  places, problem_shown, saved_text, show_day, shown_on,
 }
 import ../offices { day, team_after }
-import ../rules/fixtures { add, change, di, temporary }
+import ../rules/fixtures { add, change, di, eve, temporary }
 
 with test_tabs
 
@@ -102,4 +102,16 @@ test "a tab that missed another's edit removes nothing until it has caught up" {
   tab.click("Remove")
   expect saved_text(tab) == unseen and ticked(tab) == ["Di: Phone: 101"]
   expect problem_shown(tab).starts_with("The directory was just changed in another tab.")
+}
+
+test "a dialog's message stays through another tab's edit, and goes with your own input" {
+  staff = team_after([change(day("2027-06-01"), di, :location, :text("Oslo"))])
+  (tab, other) = (open_at(staff, di), open_tab(address_of(eve)))
+  move(tab, "Jun 1", "06-01")
+  said = "That's on Jun 1, 2027 already. Choose another date."
+  expect problem_shown(tab) == said
+  enter(other, "Phone", "101", "06-01")
+  expect tab.is_visible("Eve: Phone: 101") and problem_shown(tab) == said
+  fill(tab, "New date", "2027-06-08")
+  expect problem_shown(tab) == ""
 }
