@@ -4,8 +4,9 @@ import messages
 import ../rules/directory { Directory }
 import ../rules/fixtures { clerk, cy, di, lead, small_office }
 import ../rules/schema { Field }
-import ./advice { losses_behind, problem_with }
 import ./draft { Draft, Handover }
+import ./hints { losses_behind }
+import ./objections { problem_with }
 
 with Intl = messages.English {}
 

@@ -5,8 +5,9 @@ import ../rules/fixtures {
   add, change, chief, clerk, cook, cy, head, lead, porter, small_office, temporary,
 }
 import ../rules/schema { Day, Id, Value }
-import ./advice
 import ./draft { Destination, Draft }
+import ./objections { problem_with }
+import ./status { status_problem }
 
 with Intl = messages.English {}
 
@@ -123,8 +124,9 @@ test "a closing moves just its reports, or else breaks a rule and saves nothing"
     for destination in [Destination.its_boss, :picked(target)] {
       back = length.map(it => Day(start + it))
       form = Draft { kind: :position, intent: :end(lead), back_on: back, destination }
-      expect advice.problem_with(form, ledger, start) == advice.timing_problem(form, ledger, start)
-      if advice.timing_problem(form, ledger, start) is not none { continue }
+      untimely = status_problem(ledger, lead, :ended, start, returns_on: back)
+      expect problem_with(form, ledger, start) == untimely
+      if untimely is not none { continue }
       closing = Closing {
         day: start,
         back,

@@ -2,10 +2,11 @@
 import unicode
 import ../reports/history { note_on }
 import ../rules/conflicts { position_held }
-import ../rules/directory { Change, is_recorded, kept_note }
+import ../rules/directory { Change, is_absence, is_recorded, kept_note }
 import ../rules/ledger { Ledger, Spot, shows_the_latest }
 import ../rules/schema { Day, Field, Id, Kind, Value }
 import ../rules/timeline { stop_of }
+import ./status { can_leave }
 
 part saving_proofs
 
@@ -390,7 +391,7 @@ pub spec fn Draft.hands_on(self, ledger: Ledger, other: Id, day: Day) -> Bool {
     and ledger.value(other, :reports_to, day) == Value.link(closed)
 }
 
-pub spec fn Draft.chosen_boss(self, ledger: Ledger, day: Day) -> Value {
+spec fn Draft.chosen_boss(self, ledger: Ledger, day: Day) -> Value {
   match @destination {
     :picked(some(position)) => :link(position)
     :picked(none) => :blank
@@ -400,7 +401,7 @@ pub spec fn Draft.chosen_boss(self, ledger: Ledger, day: Day) -> Value {
 
 // Whether one of a closing's moves shows here. It does until any reopening, or until the report
 // would have gone back to another boss, unless a later change has taken over.
-pub spec fn Draft.shows_a_move(self, ledger: Ledger, day: Day, seen: Spot) -> Bool {
+spec fn Draft.shows_a_move(self, ledger: Ledger, day: Day, seen: Spot) -> Bool {
   seen.field is :reports_to
     and @hands_on(ledger, seen.id, day)
     and seen.day < stop_of(@back_on)

@@ -8,8 +8,9 @@ import ../rules/fixtures {
 }
 import ../rules/ledger { Spot }
 import ../rules/schema { Day, Field, Id, Kind, Value }
-import ./advice
 import ./draft { Draft }
+import ./hints
+import ./objections { problem_with }
 
 with Intl = messages.English {}
 
@@ -234,7 +235,7 @@ test "a form is saved just if that records something, and the end that was typed
     staff.record(form.to_change(staff.ledger, start)) catch _ { continue }
     has_end =
       back_on is none or staff.ledger.starting(subject.id, subject.field, start)?.until == back_on
-    expect (advice.problem_with(form, saved.ledger, start) is none) == (staff != saved and has_end)
+    expect (problem_with(form, saved.ledger, start) is none) == (staff != saved and has_end)
   }
 }
 
@@ -243,7 +244,7 @@ test "the form names every value that saving it would erase" (before: List<Step>
   for start in 1..=6 {
     (value, back_on) = (Value.text("New"), length.map(it => Day(start + it)))
     spot = Spot { id: di, field: :location, day: start, until: back_on }
-    said = advice.reach_of(saved.ledger, spot, value)
+    said = hints.reach_of(saved.ledger, spot, value)
     var staff = copy saved, form = Draft { kind: :person, intent: :change(di), back_on }
     form.entered[:location] = value
     staff.record(form.to_change(staff.ledger, start))
@@ -265,7 +266,7 @@ test "the form names just the days on which a new value will go and come back" (
 ) {
   var staff = after_steps(Subject { kind: :person, id: di, field: :location }, before)
   (value, back_on) = (Value.text("New"), length.map(it => Day(start + it)))
-  said = advice.reach_of(
+  said = hints.reach_of(
     staff.ledger,
     Spot { id: di, field: :location, day: start, until: back_on },
     value,

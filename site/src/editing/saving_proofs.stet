@@ -1,5 +1,5 @@
 // What the directory shows once a form has been saved. These join the claims of `Draft.to_change`
-// to those of `Directory.record`.
+// to those of `Directory.record` and `Directory.record_absence`.
 part of draft
 
 // A field that was touched shows what was typed, on the day that it takes effect.
@@ -79,8 +79,71 @@ pub proof fn a_closing_changes_nothing_else(
   }
 }
 
+// Once an absence that fits has been saved, its record is away from the first date until the
+// second. Any reports are under the chosen position meanwhile, and every field of every record
+// otherwise reads as it did.
+pub proof fn an_absence_changes_nothing_else(
+  form: Draft,
+  before: Ledger,
+  after: Ledger,
+  day: Day,
+  back: Day,
+  seen: Spot,
+) {
+  require before.is_well_formed() and form.intent is :end(_) and form.entered.is_empty()
+  require form.back_on == back and day < back and can_leave(before, form.id(before), day, back)
+  require is_absence(before, form.to_change(before, day), form.id(before), back, after)
+
+  spec is_away = seen.id == form.id(before) and seen.field is :status and day <= seen.day < back
+  claim after.value_at(seen)
+    == if is_away {
+      Value.ended
+    } else if form.shows_a_move(before, day, seen) {
+      form.chosen_boss(before, day)
+    } else {
+      before.value_at(seen)
+    }
+
+  claim spares_other_lines(before, form.id(before), after, seen)
+
+  shows_the_latest(before, seen.id, seen.field, day)
+  shows_the_latest(before, seen.id, seen.field, seen.day)
+  shows_the_latest(after, seen.id, seen.field, seen.day)
+  spec id = form.id(before)
+  if seen.field is :reports_to and form.hands_on(before, seen.id, day) {
+    a_move_shows_while_it_lasts(form, before, after, day, seen)
+    return
+  }
+
+  if seen.id != id or seen.field is not :status {
+    prove every spot: Spot {
+      if spot.id == seen.id and spot.field == seen.field {
+        after.entry(spot)?.value == before.entry(spot)?.value
+      }
+    }
+
+    return
+  }
+
+  // No status was recorded for these days, so the leaving and the return are all that's new.
+  prove every spot: Spot {
+    if spot.id == id and spot.field is :status and before.entry(spot) is not none {
+      spot.until is none and not day <= spot.day <= back
+    }
+  }
+
+  prove after.entry(Spot { id, field: :status, day })?.value == Value.ended
+  prove after.entry(Spot { id, field: :status, day: back })?.value == Value.active
+  prove every spot: Spot {
+    if spot.id == id and spot.field is :status {
+      after.entry(spot) == before.entry(spot)
+        or (spot.until is none and (spot.day == day or spot.day == back))
+    }
+  }
+}
+
 // What a report's line reads as, once its move has been entered.
-pub proof fn a_move_shows_while_it_lasts(
+proof fn a_move_shows_while_it_lasts(
   form: Draft,
   before: Ledger,
   after: Ledger,
@@ -114,7 +177,7 @@ pub proof fn a_move_shows_while_it_lasts(
 
 // A closing never changes whom a position reports to, on a day when that wouldn't have been the
 // closed one.
-pub spec fn spares_other_lines(before: Ledger, closed: Id, after: Ledger, seen: Spot) -> Bool {
+spec fn spares_other_lines(before: Ledger, closed: Id, after: Ledger, seen: Spot) -> Bool {
   if seen.field is :reports_to and before.value_at(seen) != Value.link(closed) {
     after.value_at(seen) == before.value_at(seen)
   }

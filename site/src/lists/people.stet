@@ -1,11 +1,10 @@
 // Who each row of a staff list is, and so who joins, returns and leaves.
 import unicode { name_key }
-import ../editing/advice { timing_problem }
-import ../editing/draft { Draft, Intent }
+import ../editing/status { status_problem }
 import ../reports/dates
 import ../reports/names { name_of }
 import ../rules/ledger { Ledger }
-import ../rules/schema { Day, Field, Id }
+import ../rules/schema { Day, Field, Id, Value }
 import ./lookup { Lookup }
 import ./sheet { Column, Row }
 import ./work { Work }
@@ -111,7 +110,7 @@ fn enroll(edit work: Work, row: Row, known: Id?) -> Id? {
     return none
   }
 
-  if work.value(id, :status) is :ended { change_status(edit work, :restore(id), [row.number]) }
+  if work.value(id, :status) is :ended { change_status(edit work, id, :active, [row.number]) }
   for (column, field) in own_fields {
     work.set_text(id, field, row.cells.get(column) else continue)
   }
@@ -121,13 +120,15 @@ fn enroll(edit work: Work, row: Row, known: Id?) -> Id? {
 
 fn dismiss_all_but(edit work: Work, listed: Set<Id>) {
   for id in work.before.active(:person, work.day()) {
-    if not listed.has(id) { change_status(edit work, :end(id), []) }
+    if not listed.has(id) { change_status(edit work, id, :ended, []) }
   }
 }
 
 // A leaving or a return is held back just when its form would be.
-fn change_status(edit work: Work, intent: Intent, rows: [Int]) {
-  form = Draft { kind: :person, intent }
-  if timing_problem(form, work.before, work.day()) is some(problem) { work.report(rows, problem) }
-  work.set(form.id(work.before), :status, form.status() else panic("it's a leaving or a return"))
+fn change_status(edit work: Work, id: Id, status: Value, rows: [Int]) {
+  if status_problem(work.before, id, status, work.day()) is some(problem) {
+    work.report(rows, problem)
+  }
+
+  work.set(id, :status, status)
 }

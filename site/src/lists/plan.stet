@@ -1,5 +1,5 @@
 // What bringing in a staff list comes to.
-import ../editing/advice { explain }
+import ../editing/refusals { explain }
 import ../rules/directory { Batch, Directory, is_batch_recorded }
 import ../rules/schema { Day }
 import ./lines { settle_lines }

@@ -1,6 +1,6 @@
 // All that an import would record, in words.
 import fields
-import ../editing/advice { aftermath_of, ending_of }
+import ../editing/hints { aftermath_of, ending_of }
 import ../reports/names { field_text, label_of, name_of }
 import ../rules/directory { Directory }
 import ../rules/ledger { Ledger, Spot }

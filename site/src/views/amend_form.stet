@@ -2,8 +2,9 @@
 import time
 import widgets/dialog
 import widgets/toasts
-import ../editing/advice
 import ../editing/amendment { Amendment, Offer, offers_for, ticked_ends, ticked_starts, with_ticks }
+import ../editing/hints
+import ../editing/refusals { explain }
 import ../reports/dates
 import ../rules/schema { Day, Id }
 import ../state/forms
@@ -21,7 +22,7 @@ pub view AmendForm(what: Amendment, id: Id, day: Day) {
   live has_ticks = @offers.any(offer => offer.is_ticked)
   live target = dates.entered(@date) else day
   live new_end = if what is :remove { none } else { some(@target) }
-  live losses = @ends.flat_map(spot => advice.losses_behind(store.ledger, spot, @new_end))
+  live losses = @ends.flat_map(spot => hints.losses_behind(store.ledger, spot, @new_end))
 
   task follow_other_tabs {
     restart on store.current
@@ -41,7 +42,7 @@ pub view AmendForm(what: Amendment, id: Id, day: Day) {
       :move | :end => store.move(@starts, @ends, @target)
       :remove => store.erase(@starts, @ends)
     } catch refusal {
-      @problem = advice.explain(refusal, store.ledger)
+      @problem = explain(refusal, store.ledger)
       return
     }
 

@@ -3,9 +3,11 @@ import router
 import time
 import widgets/dialog
 import widgets/toasts
-import ../editing/advice
 import ../editing/correction { Corrected }
 import ../editing/draft { Draft, Handover }
+import ../editing/hints
+import ../editing/objections { problem_with }
+import ../editing/refusals { explain }
 import ../reports/dates
 import ../reports/names { label_of, name_of, value_text }
 import ../rules/conflicts { position_held }
@@ -54,15 +56,15 @@ pub view ChangeForm(start: Draft, first_day: Day) {
   }
 
   fn save() {
-    @problem = @corrected.problem(@entries, store.ledger)
-      else advice.problem_with(@entries, store.ledger, @day)
+    @problem =
+      @corrected.problem(@entries, store.ledger) else problem_with(@entries, store.ledger, @day)
     if @problem is not none { return }
     (id, change) = (@entries.id(store.ledger), @entries.to_change(store.ledger, @day))
     match @entries.returns_on() {
       some(back) => store.record_absence(change, id, back)
       none => store.record(change)
     } catch refusal {
-      @problem = advice.explain(refusal, store.ledger)
+      @problem = explain(refusal, store.ledger)
       return
     }
 
@@ -91,7 +93,7 @@ pub view ChangeForm(start: Draft, first_day: Day) {
 
   <dialog.Dialog aria-labelledby="form-title" class="editor" on.close={@is_dismissing = true}>
     <form on.submit={save()}>
-      <h2 id="form-title">{advice.title_of(start, store.ledger, first_day)}</h2>
+      <h2 id="form-title">{hints.title_of(start, store.ledger, first_day)}</h2>
       <DayField label="Takes effect" date={edit @date} is_fixed={start.intent is :correct(_)}/>
       <label class="half">
         "Note"
@@ -101,13 +103,11 @@ pub view ChangeForm(start: Draft, first_day: Day) {
           on.input={@entries.note = value}
         />
       </label>
-      if advice.lost_note(@entries, store.ledger, @day) is some(loss) {
+      if hints.lost_note(@entries, store.ledger, @day) is some(loss) {
         <small class="reach">{loss}</small>
       }
       if start.intent is :end(id) {
-        <p class="reach">
-          {advice.ending_of(store.ledger, id, @day, returns_on: @entries.back_on)}
-        </p>
+        <p class="reach">{hints.ending_of(store.ledger, id, @day, returns_on: @entries.back_on)}</p>
         <ReportsHandedOn entries={edit @entries} day={@day}/>
       } else {
         for field in start.kind.fields() {
@@ -115,7 +115,7 @@ pub view ChangeForm(start: Draft, first_day: Day) {
           if field is :position { <HandoverChoice entries={edit @entries} day={@day}/> }
         }
       }
-      if advice.back_label(start) is some(label) {
+      if hints.back_label(start) is some(label) {
         <BackField label={label} back_on={edit @entries.back_on}/>
       }
       <Problem text={@problem}/>
@@ -160,7 +160,7 @@ view FieldRow(edit entries: Draft, field: Field, day: Day) {
     }
     if @entries.intent is not :add and @entries.changed(store.ledger, field, day) is some(fresh) {
       <small class="reach">
-        {advice.reach_of(store.ledger, @spot, fresh, is_return: @entries.intent is :restore(_))}
+        {hints.reach_of(store.ledger, @spot, fresh, is_return: @entries.intent is :restore(_))}
       </small>
     } else if @entries.back_on is not none and @entries.entered.has(field) {
       <small class="unchanged">"Already in force, so it isn't recorded again with that end."</small>
@@ -206,7 +206,7 @@ view ReportsHandedOn(edit entries: Draft, day: Day) {
     <ul aria-labelledby="reports-title">
       for id in @reports key id {
         holder = @chart.holder(id).map(it => name_of(store.ledger, it, day)) else "vacant"
-        reach = advice.reach_of_move(@entries, store.ledger, id, day)
+        reach = hints.reach_of_move(@entries, store.ledger, id, day)
         <li>
           <span>"{name_of(store.ledger, id, day)} ({holder})"</span>
           if not reach.is_empty() { <small class="reach">{reach}</small> }
@@ -215,9 +215,9 @@ view ReportsHandedOn(edit entries: Draft, day: Day) {
     </ul>
   </div>
   <label>
-    {advice.destination_label}
+    {hints.destination_label}
     <Picker
-      label={advice.destination_label}
+      label={hints.destination_label}
       kind={:position}
       day={day}
       chosen={@boss.target()}

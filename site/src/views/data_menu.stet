@@ -7,7 +7,7 @@ import uploads
 import widgets/dialog
 import widgets/menus { Popover }
 import widgets/toasts
-import ../editing/advice { explain }
+import ../editing/refusals { explain }
 import ../lists/download { staff_list }
 import ../reports/dates
 import ../rules/directory { Directory }

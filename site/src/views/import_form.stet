@@ -5,7 +5,7 @@ import uploads
 import extra/data_table { column }
 import widgets/dialog
 import widgets/toasts
-import ../editing/advice { explain }
+import ../editing/refusals { explain }
 import ../lists/plan { Verdict, plan_for }
 import ../lists/preview { Edit, Group, Preview, preview_of }
 import ../lists/sheet { Sheet }

@@ -2,7 +2,7 @@
 import icons { Icon }
 import widgets/menus { Menu, MenuItem }
 import widgets/toasts
-import ../editing/advice { explain }
+import ../editing/refusals { explain }
 import ../rules/schema { Kind }
 import ../state/forms
 import ../state/store
