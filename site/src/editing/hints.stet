@@ -43,64 +43,82 @@ pub fn ending_of(ledger: Ledger, id: Id, day: Day, returns_on: Day? = none) -> T
   "{last} Later changes stay in the history, but have no effect{until}."
 }
 
+// A note that's typed before the date is chosen hides the one that the day already has.
+pub fn lost_note(form: Draft, ledger: Ledger, day: Day) -> Text? {
+  note = note_on(ledger, form.id(ledger), day)
+  if (try form.note).contains(note) { none } else { "Replaces that day's note, “{note}”." }
+}
+
+// A sentence of a hint, and the days that it names.
+data Remark { text: Text, days: List<Day> = [] }
+
+fn prose_of(remarks: [Remark]) -> Text { remarks.map(remark => remark.text).join(" ") }
+
 // Says what a new value at this spot replaces, and how long it will last. `is_return` says that
 // the record comes back in the same change.
 pub fn reach_of(ledger: Ledger, spot: Spot, value: Value, is_return: Bool = false) -> Text {
-  Spot { id, field, day, .. } = spot
-  was = quoted(ledger, ledger.value(id, field, day), day)
-  said = if ledger.starting(id, field, day) is none {
-    "Was {was}."
-  } else {
-    "Replaces {was}, recorded for the same day."
-  }
-
-  said + aftermath_of(ledger, spot, value, is_return)
+  prose_of([former_value(ledger, spot)] + aftermath_of(ledger, spot, value, is_return))
 }
 
 // The same for a report that a closing hands on. That it reported to the closing position goes
 // without saying, unless that was recorded for the same day.
 pub fn reach_of_move(form: Draft, ledger: Ledger, report: Id, day: Day) -> Text {
   spot = Spot { id: report, field: :reports_to, day, until: form.end_of_move(ledger, report, day) }
-  boss = form.new_boss(ledger, day)
-  var said = if ledger.starting(report, :reports_to, day) is none {
-    aftermath_of(ledger, spot, boss, false)
-  } else {
-    reach_of(ledger, spot, boss)
+  var remarks = aftermath_of(ledger, spot, form.new_boss(ledger, day), false)
+  if ledger.starting(report, :reports_to, day) is not none {
+    remarks.insert(0, former_value(ledger, spot))
   }
 
   // An end that wasn't typed is always given, even if the boss doesn't change then.
-  if spot.until is some(end) and end != form.back_on and not said.contains(" {dates.show(end)}") {
-    said.add(" The move ends on {dates.show(end)}.")
+  if spot.until is some(end) and end != form.back_on and not remarks.any(it => it.days.has(end)) {
+    remarks.push(Remark { text: "The move ends on {dates.show(end)}.", days: [end] })
   }
 
-  said.trim()
+  prose_of(remarks)
 }
 
-// The rest of a value's reach, beyond what its field had. Each sentence starts with a space.
-pub fn aftermath_of(ledger: Ledger, spot: Spot, value: Value, is_return: Bool) -> Text {
+// The same for a value that an import gives. Its preview has a column for the former one.
+pub fn reach_of_import(ledger: Ledger, spot: Spot, value: Value) -> Text {
+  var remarks = aftermath_of(ledger, spot, value, not ledger.is_active(spot.id, spot.day))
+  if ledger.starting(spot.id, spot.field, spot.day) is not none {
+    remarks.insert(0, Remark { text: "Replaces a value recorded for the same day." })
+  }
+
+  prose_of(remarks)
+}
+
+fn former_value(ledger: Ledger, spot: Spot) -> Remark {
+  Spot { id, field, day, .. } = spot
+  was = quoted(ledger, ledger.value(id, field, day), day)
+  if ledger.starting(id, field, day) is none { return Remark { text: "Was {was}." } }
+  Remark { text: "Replaces {was}, recorded for the same day." }
+}
+
+// The rest of a value's reach, beyond what its field had.
+fn aftermath_of(ledger: Ledger, spot: Spot, value: Value, is_return: Bool) -> List<Remark> {
   Spot { id, field, day, until } = spot
-  var said = ""
+  var remarks = List<Remark>()
   if until is none
       and ledger.in_force(id, field, day) is some(current)
       and current.until is not none {
-    said.add(" That was temporary, and this isn't.")
+    remarks.push(Remark { text: "That was temporary, and this isn't." })
   }
 
   if ledger.starting(id, field, day) is some(first) {
     for loss in losses_behind(ledger, Spot { ..spot, until: first.until }, until) {
-      said.add(" {loss}")
+      remarks.push(Remark { text: loss })
     }
   }
 
-  var statuses = copy (ledger.timeline(id, :status) else return said)
+  var statuses = copy (ledger.timeline(id, :status) else return remarks)
   if is_return { statuses.put(Entry { day, value: :active }) }
   if day < stop_of(until)
       and statuses.value(day) is :active
       and ledger.timeline(id, field) is some(line) {
-    said.add(course_of(ledger, line, statuses, Entry { day, value, until }))
+    remarks.append(course_of(ledger, line, statuses, Entry { day, value, until }))
   }
 
-  said
+  remarks
 }
 
 // Names the changes that were to take over from this temporary one, and would be erased if it, or
@@ -113,38 +131,43 @@ pub fn losses_behind(ledger: Ledger, spot: Spot, until: Day?) -> List<Text> {
   lost.map(it => "Also replaces {quoted(ledger, it.value, it.day)}, which was to follow.")
 }
 
-// A note that's typed before the date is chosen hides the one that the day already has.
-pub fn lost_note(form: Draft, ledger: Ledger, day: Day) -> Text? {
-  note = note_on(ledger, form.id(ledger), day)
-  if (try form.note).contains(note) { none } else { "Replaces that day's note, “{note}”." }
-}
-
 // Tries an entry in a timeline, and tells of each day that its value would go or come back. Nothing
 // shows while the record is away, so those days don't count.
-fn course_of(ledger: Ledger, take line: Timeline, statuses: Timeline, entry: Entry) -> Text {
+fn course_of(
+  ledger: Ledger,
+  take line: Timeline,
+  statuses: Timeline,
+  entry: Entry,
+) -> List<Remark> {
   was = line.value(entry.day)
   line.enter(entry)
   all_days = line.days() + statuses.days()
   days = all_days.filter(day => day > entry.day and statuses.value(day) is :active).sorted()
   last_return = days.last_where(day => line.in_force(day) == entry) else entry.day
-  var said = "", is_shown = true
+  var remarks = List<Remark>(), gone_since: Day? = none
   for day in days {
     now = line.value(day)
-    if (now == entry.value) == is_shown { continue }
-    is_shown = not is_shown
-    (date, named) = (dates.show(day), quoted(ledger, now, day))
-    if is_shown {
-      said.add(", and comes back on {date}.")
+    if (now == entry.value) == (gone_since is none) { continue }
+    date = dates.show(day)
+    if gone_since.take() is some(gone) {
+      other = quoted(ledger, line.value(gone), gone)
+      text = "Gives way to {other} on {dates.show(gone)}, and comes back on {date}."
+      remarks.push(Remark { text, days: [gone, day] })
     } else if day < last_return {
-      said.add(" Gives way to {named} on {date}")
-    } else if day == entry.until and now == was {
-      return "{said} Changes back on {date}."
+      gone_since = day
     } else {
-      return "{said} Lasts until {date}, when it becomes {named}."
+      text = if day == entry.until and now == was {
+        "Changes back on {date}."
+      } else {
+        "Lasts until {date}, when it becomes {quoted(ledger, now, day)}."
+      }
+
+      remarks.push(Remark { text, days: [day] })
+      break
     }
   }
 
-  said
+  remarks
 }
 
 fn quoted(ledger: Ledger, value: Value, day: Day) -> Text {

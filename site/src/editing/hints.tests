@@ -1,7 +1,8 @@
 import messages
 import ../reports/standing
 import ../rules/fixtures {
-  Career, Stay, ada, career_days, change, clerk, di, small_office, temporary, with_career,
+  Career, CareerDay, Stay, ada, career_days, change, chief, clerk, di, head, lead, small_office,
+  temporary, with_career,
 }
 import ./objections { problem_with }
 
@@ -76,4 +77,20 @@ test "a record's history and its forms can be worded on any day" (drawn: Day) {
   expect standing.tenures_of(ledger, clerk) == [standing.Tenure { person: di, from: day }]
   expect reach_of(ledger, Spot { id: di, field: :phone, day }, :text("101")) == "Was blank."
   expect ending_of(ledger, di, day).contains("The last day will be") == (day > schema.first_day)
+}
+
+test "a closing's list names the end of a loan's move just once, whatever else happens that day" (
+  start: CareerDay,
+  stay: Stay?,
+) {
+  var staff = small_office()
+  staff.record(change(0, clerk, :reports_to, :link(each(chief, head))))
+  staff.record(temporary(1, 5, clerk, :reports_to, :link(lead)))
+  staff.record(match stay {
+    some(days) => temporary(start + 2, start + 2 + days, clerk, :reports_to, :blank)
+    none => change(start + 2, clerk, :reports_to, :blank)
+  })
+
+  said = reach_of_move(Draft { kind: :position, intent: :end(lead) }, staff.ledger, clerk, 2)
+  expect said.split_text(dates.show(5)).list().size == 2
 }

@@ -1,11 +1,11 @@
 // All that an import would record, in words.
 import fields
-import ../editing/hints { aftermath_of, ending_of }
+import ../editing/hints { ending_of, reach_of_import }
 import ../reports/names { field_text, label_of, name_of }
 import ../rules/directory { Directory }
 import ../rules/ledger { Ledger, Spot }
 import ../rules/org { Org }
-import ../rules/schema { Day, Field, Id, Value }
+import ../rules/schema { Day, Field, Id }
 import ./plan { Plan }
 
 pub table Group | heading: Str      | one: Str         | several: Str {
@@ -75,21 +75,13 @@ fn item_for(id: Id, before: Side, after: Side) -> Item {
 
 fn edit_for(id: Id, field: Field, before: Side, after: Side) -> Edit {
   (ledger, day) = (before.ledger, before.day)
-  value = after.ledger.value(id, field, day)
-  replacing = if ledger.starting(id, field, day) is none {
-    ""
-  } else {
-    "Replaces a value recorded for the same day."
-  }
-
-  aftermath = aftermath_of(ledger, Spot { id, field, day }, value, not ledger.is_active(id, day))
   Edit {
     id,
     record: if field is :name { before.name(id) } else { after.name(id) },
     field: label_of(ledger.records[id].kind, field),
     was: before.text(id, field) else "none",
     now: after.text(id, field) else "none",
-    remark: "{replacing}{aftermath}".trim(),
+    remark: reach_of_import(ledger, Spot { id, field, day }, after.ledger.value(id, field, day)),
   }
 }
 
