@@ -1,9 +1,8 @@
 // What has been entered in the change form, and the change that it comes to.
 import unicode
 import ../reports/history { note_on }
-import ../rules/conflicts { position_held }
-import ../rules/directory { Change, is_absence, is_recorded, kept_note }
-import ../rules/ledger { Ledger, Spot, shows_the_latest }
+import ../rules/directory { Change, is_absence, is_recorded }
+import ../rules/ledger { FieldOnDay, Ledger, Spot, shows_the_latest }
 import ../rules/schema { Day, Field, Id, Kind, Value }
 import ../rules/timeline { stop_of }
 import ./status { can_leave }
@@ -131,14 +130,14 @@ pub fn Draft.displaced(self, ledger: Ledger, day: Day) -> Id? {
   if (@status() else ledger.value(@id(ledger), :status, day)) is not :active { return none }
   position = try @shown(ledger, :position, day).target()
   others = ledger.ids(:person).filter(other => other != @id(ledger))
-  others.first_where(other => position_held(ledger, other, day) == position)
+  others.first_where(other => ledger.position_held(other, day) == position)
 }
 
 // Returns the position that a displaced person gets, or none if that's still to be chosen. A swap
 // may have been chosen for another date, and doesn't count on one with nothing to swap.
 pub fn Draft.handed_to(self, ledger: Ledger, other: Id, day: Day) -> Value? {
   match try @handovers.get(other) {
-    :swap => :link(try position_held(ledger, @id(ledger), day))
+    :swap => :link(try ledger.position_held(@id(ledger), day))
     :unassign => :blank
   }
 }
@@ -208,7 +207,7 @@ pub fn Draft.to_change(self, ledger: Ledger, day: Day) -> Change {
 
   // That's done as it was chosen, and for as long as the position is taken.
   claim if @displaced(ledger, day) is some(other) and @handovers.get(other) is some(handover) {
-    handed = if handover is :swap { position_held(ledger, @id(ledger), day) } else { none }
+    handed = if handover is :swap { ledger.position_held(@id(ledger), day) } else { none }
     if handover is :swap and handed is none {
       not result.values.has((other, :position))
     } else {
@@ -230,7 +229,7 @@ pub fn Draft.to_change(self, ledger: Ledger, day: Day) -> Change {
     if @hands_on(ledger, other, day) {
       result.values.get((other, :reports_to)) == @chosen_boss(ledger, day)
         and result.ends.get((other, :reports_to)) == @end_of_move(ledger, other, day)
-        and result.note_for(other, :reports_to) == kept_note(ledger, other, :reports_to, day)
+        and result.note_for(other, :reports_to) == ledger.kept_note(other, :reports_to, day)
     }
   }
 
@@ -264,7 +263,7 @@ fn Draft.add_moves(self, edit change: Change, ledger: Ledger) {
       change.values.get(key) == @chosen_boss(ledger, change.day)
         and change.ends.get(key)
           == (@end_of_move(ledger, key.0, change.day) else before.ends.get(key))
-        and change.own_notes.get(key) == kept_note(ledger, key.0, :reports_to, change.day)
+        and change.own_notes.get(key) == ledger.kept_note(key.0, :reports_to, change.day)
     } else {
       change.values.get(key) == before.values.get(key)
         and change.ends.get(key) == before.ends.get(key)
@@ -280,7 +279,7 @@ fn Draft.add_moves(self, edit change: Change, ledger: Ledger) {
       if key.1 is :reports_to and reports[..at].has(key.0) {
         change.values.get(key) == boss
           and change.ends.get(key) == (@end_of_move(ledger, key.0, day) else before.ends.get(key))
-          and change.own_notes.get(key) == kept_note(ledger, key.0, :reports_to, day)
+          and change.own_notes.get(key) == ledger.kept_note(key.0, :reports_to, day)
       } else {
         change.values.get(key) == before.values.get(key)
           and change.ends.get(key) == before.ends.get(key)
@@ -289,7 +288,7 @@ fn Draft.add_moves(self, edit change: Change, ledger: Ledger) {
     }
 
     change.values[(report, :reports_to)] = boss
-    change.own_notes[(report, :reports_to)] = kept_note(ledger, report, :reports_to, day)
+    change.own_notes[(report, :reports_to)] = ledger.kept_note(report, :reports_to, day)
     if @end_of_move(ledger, report, day) is some(end) { change.ends[(report, :reports_to)] = end }
   }
 }
@@ -378,7 +377,7 @@ spec fn Draft.displaces(self, ledger: Ledger, other: Id, day: Day) -> Bool {
     and other != @id(ledger)
     and ledger.kind(other) is some(:person)
     and chosen is :link(position)
-    and position_held(ledger, other, day) == position
+    and ledger.position_held(other, day) == position
 }
 
 // Whether the form closes a position, and this is another open one that reports to it on that day.
@@ -401,7 +400,7 @@ spec fn Draft.chosen_boss(self, ledger: Ledger, day: Day) -> Value {
 
 // Whether one of a closing's moves shows here. It does until any reopening, or until the report
 // would have gone back to another boss, unless a later change has taken over.
-spec fn Draft.shows_a_move(self, ledger: Ledger, day: Day, seen: Spot) -> Bool {
+spec fn Draft.shows_a_move(self, ledger: Ledger, day: Day, seen: FieldOnDay) -> Bool {
   seen.field is :reports_to
     and @hands_on(ledger, seen.id, day)
     and seen.day < stop_of(@back_on)

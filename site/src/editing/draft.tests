@@ -54,7 +54,7 @@ test "a temporary change gives no end to the other changes of its day, and keeps
   expect staff.ledger.value(di, :location, 29) == :text("Paris")
   expect staff.ledger.value(di, :location, 30) == :blank
   expect staff.ledger.value(di, :phone, 30) == :text("101")
-  expect position_held(staff.ledger, di, 30) == clerk
+  expect staff.ledger.position_held(di, 30) == clerk
 }
 
 test "correcting a temporary change keeps its end" {
@@ -76,5 +76,5 @@ test "someone who is displaced by a corrected temporary change comes back at its
   var form = Draft { ..draft_for(di, [(:position, :link(head))]), intent: :correct(di) }
   form.handovers[bo] = :unassign
   staff.record(form.to_change(staff.ledger, 10))
-  expect position_held(staff.ledger, bo, 29) is none and position_held(staff.ledger, bo, 30) == head
+  expect staff.ledger.position_held(bo, 29) is none and staff.ledger.position_held(bo, 30) == head
 }

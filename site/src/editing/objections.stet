@@ -1,7 +1,6 @@
 // The rules for when a form's Save is held back, before the directory is asked.
 import ../reports/dates
 import ../reports/names { field_text, label_of, name_of }
-import ../rules/conflicts { position_held }
 import ../rules/directory { Change, is_recorded }
 import ../rules/ledger { Ledger, Spot, shows_the_latest }
 import ../rules/schema { Day, Field, Id, Kind, Value }
@@ -88,7 +87,7 @@ spec fn is_complete(form: Draft, change: Change, ledger: Ledger, day: Day) -> Bo
     }
     and if form.displaced(ledger, day) is some(other) {
       form.handovers.get(other) is some(handover)
-        and (handover is :unassign or position_held(ledger, form.id(ledger), day) is not none)
+        and (handover is :unassign or ledger.position_held(form.id(ledger), day) is not none)
     }
 }
 

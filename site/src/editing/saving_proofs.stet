@@ -31,7 +31,7 @@ pub proof fn shows_no_other_change(
   before: Ledger,
   after: Ledger,
   day: Day,
-  seen: Spot,
+  seen: FieldOnDay,
 ) {
   require is_recorded(before, form.to_change(before, day), after)
   require if seen.id == form.id(before) {
@@ -55,7 +55,7 @@ pub proof fn a_closing_changes_nothing_else(
   before: Ledger,
   after: Ledger,
   day: Day,
-  seen: Spot,
+  seen: FieldOnDay,
 ) {
   require form.intent is :end(_) and form.entered.is_empty() and form.back_on is none
   require is_recorded(before, form.to_change(before, day), after)
@@ -88,7 +88,7 @@ pub proof fn an_absence_changes_nothing_else(
   after: Ledger,
   day: Day,
   back: Day,
-  seen: Spot,
+  seen: FieldOnDay,
 ) {
   require before.is_well_formed() and form.intent is :end(_) and form.entered.is_empty()
   require form.back_on == back and day < back and can_leave(before, form.id(before), day, back)
@@ -148,9 +148,10 @@ proof fn a_move_shows_while_it_lasts(
   before: Ledger,
   after: Ledger,
   day: Day,
-  seen: Spot,
+  seen: FieldOnDay,
 ) {
-  spec move = Spot { ..seen, day, until: form.end_of_move(before, seen.id, day) }
+  spec until = form.end_of_move(before, seen.id, day)
+  spec move = Spot { id: seen.id, field: :reports_to, day, until }
 
   require seen.field is :reports_to and form.hands_on(before, seen.id, day)
   require after.entry(move)?.value == form.chosen_boss(before, day)
@@ -172,12 +173,12 @@ proof fn a_move_shows_while_it_lasts(
   shows_the_latest(before, seen.id, seen.field, seen.day)
   shows_the_latest(after, seen.id, seen.field, seen.day)
   prove form.shows_a_move(before, day, seen)
-    == (seen.day < stop_of(move.until) and not before.is_out_of_reach(day, seen))
+    == (seen.day < stop_of(until) and not before.is_out_of_reach(day, seen))
 }
 
 // A closing never changes whom a position reports to, on a day when that wouldn't have been the
 // closed one.
-spec fn spares_other_lines(before: Ledger, closed: Id, after: Ledger, seen: Spot) -> Bool {
+spec fn spares_other_lines(before: Ledger, closed: Id, after: Ledger, seen: FieldOnDay) -> Bool {
   if seen.field is :reports_to and before.value_at(seen) != Value.link(closed) {
     after.value_at(seen) == before.value_at(seen)
   }

@@ -1,7 +1,7 @@
 // Brings drawn lists into drawn histories, and compares that with the README's rules done slowly.
 import messages
 import ../reports/names { field_text }
-import ../rules/conflicts { first_clash, position_held }
+import ../rules/conflicts { first_clash }
 import ../rules/directory { Directory }
 import ../rules/fixtures { add, change, chief, cy, di, office, small_office, temporary }
 import ../rules/ledger { Ledger }
@@ -160,7 +160,7 @@ fn model_people(edit ledger: Ledger, rows: [Row], is_whole: Bool) -> List<Id>? {
 }
 
 fn is_wanted(ledger: Ledger, post: Id, others: [Id], last: Day) -> Bool {
-  range_of(today, last).any(day => others.any(id => position_held(ledger, id, day) == post))
+  range_of(today, last).any(day => others.any(id => ledger.position_held(id, day) == post))
 }
 
 fn range_of(first: Day, last: Day) -> List<Day> {
@@ -207,7 +207,7 @@ fn model(before: Ledger, rows: [Row], is_whole: Bool) -> Ledger? {
         .map(it => it)
       post = free else create(edit ledger, :position, title)
       give(edit ledger, id, :position, :link(post))
-      if free is none and position_held(before, id, today) is some(old_post) {
+      if free is none and before.position_held(id, today) is some(old_post) {
         if team is none {
           give(edit ledger, post, :department, before.value(old_post, :department, today))
         }

@@ -1,5 +1,4 @@
 // Which position each row of a staff list gets, and in which department.
-import ../rules/conflicts { position_held }
 import ../rules/ledger { Ledger }
 import ../rules/schema { Day, Field, Id, Value }
 import ../rules/timeline { Entry }
@@ -51,7 +50,7 @@ pub fn settle_positions(edit work: Work, listed: [Listed]) {
 // The position that the person held before the import fills in for the columns that are missing.
 fn add_position(edit work: Work, row: Row, person: Id) -> Id {
   (position, day) = (work.add(:position, row.text(:position)), work.day())
-  former = position_held(work.before, person, day) else return position
+  former = work.before.position_held(person, day) else return position
   for (column, field) in [
     (Column.department, Field.department),
     (Column.manager, Field.reports_to),
@@ -94,7 +93,7 @@ fn holders_from(ledger: Ledger, first: Day) -> Map<Id, List<Id>> {
   var holders = Map<Id, List<Id>>()
   for person in ledger.ids(:person) {
     for day in ledger.days_of(person).map(day => max(day, first)) {
-      holders.get_or_insert(position_held(ledger, person, day) else continue, []).push(person)
+      holders.get_or_insert(ledger.position_held(person, day) else continue, []).push(person)
     }
   }
 

@@ -11,7 +11,7 @@ with Intl = messages.English {}
 fn held(staff: Directory, file: Str, names: [Str], is_whole: Bool = false) -> List<Id> {
   ledger = planned(staff, file, is_whole: is_whole).after.ledger
   people = Lookup(ledger, ledger.active(:person, on("06-01")), :name, on("06-01"))
-  names.filter_map(name => position_held(ledger, people.all(name)[0], on("06-01")))
+  names.filter_map(name => ledger.position_held(people.all(name)[0], on("06-01")))
 }
 
 fn adds_a_position(staff: Directory, file: Str) -> Bool {
@@ -108,7 +108,7 @@ test "a row with a department needs a position" {
 fn placing(staff: Directory, file: Str) -> List<Text> {
   plan = planned(staff, file)
   person = plan.listed[0].person else panic("it's nobody")
-  post = position_held(plan.after.ledger, person, on("06-01")) else return []
+  post = plan.after.ledger.position_held(person, on("06-01")) else return []
   [Field.name, :department, :reports_to].map(
     field => field_text(plan.after.ledger, post, field, on("06-01"))
   )

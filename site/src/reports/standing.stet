@@ -1,5 +1,4 @@
 // How long things have been as they are.
-import ../rules/conflicts { position_held }
 import ../rules/ledger { Ledger }
 import ../rules/schema { Day, Id, Kind, Value }
 import ./dates
@@ -32,7 +31,7 @@ pub fn tenures_of(ledger: Ledger, position: Id) -> List<Tenure> {
   for person in ledger.ids(:person) {
     var was_holding = false
     for day in ledger.days_of(person).map(day => day).sorted() {
-      is_holding = position_held(ledger, person, day) == position
+      is_holding = ledger.position_held(person, day) == position
       if is_holding and not was_holding { tenures.push(Tenure { person, from: day }) }
       if was_holding and not is_holding { tenures[tenures.size - 1].through = day - 1 }
       was_holding = is_holding

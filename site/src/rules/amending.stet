@@ -268,10 +268,11 @@ pub proof fn an_end_spares_later_changes(
   ends: [Spot],
   start: Day,
   end: Day,
-  seen: Spot,
+  spot: Spot,
+  seen: FieldOnDay,
 ) {
-  require is_moved(before, [], ends, end, after) and ends.all(spot => spot.day == start)
-  claim seen.day == start or after.entry(seen) == before.entry(seen)
+  require is_moved(before, [], ends, end, after) and ends.all(it => it.day == start)
+  claim spot.day == start or after.entry(spot) == before.entry(spot)
   claim if before.is_out_of_reach(start, seen) { after.value_at(seen) == before.value_at(seen) }
 
   if before.is_out_of_reach(start, seen) { reach_is_limited(before, after, start, seen) }

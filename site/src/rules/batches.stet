@@ -27,8 +27,8 @@ pub fn Directory.record_batch(edit self, batch: Batch) {
   }
 
   // Whoever looks at an earlier date, or one that a later change governs, sees no difference.
-  claim every spot: Spot {
-    if before.is_out_of_reach(batch.day, spot) { @ledger.value_at(spot) == before.value_at(spot) }
+  claim every seen: FieldOnDay {
+    if before.is_out_of_reach(batch.day, seen) { @ledger.value_at(seen) == before.value_at(seen) }
   }
 
   after = with_batch(@ledger, batch)
@@ -39,10 +39,10 @@ pub fn Directory.record_batch(edit self, batch: Batch) {
   }
 
   self = Directory.of(after)
-  prove every spot: Spot {
-    if before.is_out_of_reach(batch.day, spot) { @ledger.value_at(spot) == before.value_at(spot) }
+  prove every seen: FieldOnDay {
+    if before.is_out_of_reach(batch.day, seen) { @ledger.value_at(seen) == before.value_at(seen) }
   } by {
-    reach_is_limited(before, @ledger, batch.day, spot)
+    reach_is_limited(before, @ledger, batch.day, seen)
   }
 }
 
@@ -63,7 +63,7 @@ spec fn entry_after_batch(before: Ledger, batch: Batch, spot: Spot) -> Entry? {
   value = batch.values.get((spot.id, spot.field)) else return before.entry(spot)
   if spot.day != batch.day { return before.entry(spot) }
   if spot.until is not none { return none }
-  Entry { day: spot.day, value, note: kept_note(before, spot.id, spot.field, spot.day) }
+  Entry { day: spot.day, value, note: before.kept_note(spot.id, spot.field, spot.day) }
 }
 
 // Returns the outcome, which may have conflicts.
@@ -98,36 +98,9 @@ pub fn with_batch(before: Ledger, batch: Batch) -> Ledger {
     }
 
     if not after.fits(Spot { id, field, day: batch.day }, value) { fail Refusal.misfit }
-    note = kept_note(before, id, field, batch.day)
+    note = before.kept_note(id, field, batch.day)
     after.enter(id, field, Entry { day: batch.day, value, note })
   }
 
   after
-}
-
-// A value that's entered with no note takes over those that its field had for that day.
-pub fn kept_note(before: Ledger, id: Id, field: Field, day: Day) -> Text {
-  replaced_notes(before, id, field, day).join(" ")
-}
-
-fn replaced_notes(before: Ledger, id: Id, field: Field, day: Day) -> List<Text> {
-  claim every spot: Spot {
-    if spot.starts_with(Spot { id, field, day }) and before.entry(spot) is some(entry) {
-      entry.note.is_empty() or result.has(entry.note)
-    }
-  }
-
-  var notes = List<Text>()
-  line = before.timeline(id, field) else return notes
-  for at, entry in line.entries {
-    invariant every it in line.entries[..at] {
-      it.day != day or it.note.is_empty() or notes.has(it.note)
-    }
-
-    if entry.day == day and not entry.note.is_empty() and not notes.has(entry.note) {
-      notes.push(entry.note)
-    }
-  }
-
-  notes
 }

@@ -15,10 +15,6 @@ pub data Clash { day: Day, conflict: Conflict }
 // A stand-in isn't among these, since that appointment just lapses when the person leaves.
 const binding_links: List<Field> = [:position, :department, :reports_to]
 
-pub fn position_held(ledger: Ledger, person: Id, day: Day) -> Id? {
-  if ledger.is_active(person, day) { ledger.link(person, :position, day) } else { none }
-}
-
 fn is_dead_link(ledger: Ledger, from: Id, field: Field, to: Id, day: Day) -> Bool {
   ledger.link(from, field, day) == to
     and ledger.is_active(from, day)
@@ -37,8 +33,8 @@ pub spec fn exists_on(ledger: Ledger, conflict: Conflict, day: Day) -> Bool {
   match conflict {
     :reporting_loop(ring) => is_loop(ledger, ring, day)
     :two_holders(first, second) => {
-      held = position_held(ledger, first, day)
-      first != second and held is not none and position_held(ledger, second, day) == held
+      held = ledger.position_held(first, day)
+      first != second and held is not none and ledger.position_held(second, day) == held
     }
     :dead_link(from, field, to) =>
       binding_links.has(field) and is_dead_link(ledger, from, field, to, day)
@@ -72,14 +68,14 @@ fn rival_holder(ledger: Ledger, person: Id, day: Day) -> Conflict? {
   claim match result {
     some(conflict) => exists_on(ledger, conflict, day)
     none => every other: Id {
-      held = position_held(ledger, person, day)
-      other == person or held is none or position_held(ledger, other, day) != held
+      held = ledger.position_held(person, day)
+      other == person or held is none or ledger.position_held(other, day) != held
     }
   }
 
-  position = try position_held(ledger, person, day)
+  position = try ledger.position_held(person, day)
   for other in 0..ledger.records.size {
-    if other != person and position_held(ledger, other, day) == position {
+    if other != person and ledger.position_held(other, day) == position {
       return :two_holders(person, other)
     }
   }

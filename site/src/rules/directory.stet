@@ -3,7 +3,7 @@ import json { Json }
 import ./archive { Archive }
 import ./conflicts { Clash, exists_on, first_clash, is_sound }
 import ./ledger {
-  Ledger, Spot, ledgers_go_by_entries, only_current_entries_count, reach_is_limited,
+  FieldOnDay, Ledger, Spot, ledgers_go_by_entries, only_current_entries_count, reach_is_limited,
 }
 import ./loops { is_loop }
 import ./schema { Day, Field, Id, Kind, Value }
@@ -49,8 +49,8 @@ fn Change.spot_for(self, id: Id, field: Field) -> Spot {
   Spot { id, field, day: @day, until: @ends.get((id, field)) }
 }
 
-spec fn Change.is_over(self, spot: Spot) -> Bool {
-  @ends.get((spot.id, spot.field)) is some(end) and end <= spot.day
+spec fn Change.is_over(self, seen: FieldOnDay) -> Bool {
+  @ends.get((seen.id, seen.field)) is some(end) and end <= seen.day
 }
 
 pub type Refusal =
@@ -103,13 +103,13 @@ pub fn Directory.record(edit self, change: Change) {
   }
 
   // Whoever looks at a date that a later change governs sees no difference.
-  claim every spot: Spot {
-    if before.is_out_of_reach(change.day, spot) { @ledger.value_at(spot) == before.value_at(spot) }
+  claim every seen: FieldOnDay {
+    if before.is_out_of_reach(change.day, seen) { @ledger.value_at(seen) == before.value_at(seen) }
   }
 
   // Once a temporary value is over, its field reads as if it had never been entered.
-  claim every spot: Spot {
-    if change.is_over(spot) { @ledger.value_at(spot) == before.value_at(spot) }
+  claim every seen: FieldOnDay {
+    if change.is_over(seen) { @ledger.value_at(seen) == before.value_at(seen) }
   }
 
   after = with_change(@ledger, change)
@@ -120,16 +120,16 @@ pub fn Directory.record(edit self, change: Change) {
   }
 
   self = Directory.of(after)
-  prove every spot: Spot {
-    if change.is_over(spot) { @ledger.value_at(spot) == before.value_at(spot) }
+  prove every seen: FieldOnDay {
+    if change.is_over(seen) { @ledger.value_at(seen) == before.value_at(seen) }
   } by {
-    only_current_entries_count(before, @ledger, spot.id, spot.field, spot.day)
+    only_current_entries_count(before, @ledger, seen.id, seen.field, seen.day)
   }
 
-  prove every spot: Spot {
-    if before.is_out_of_reach(change.day, spot) { @ledger.value_at(spot) == before.value_at(spot) }
+  prove every seen: FieldOnDay {
+    if before.is_out_of_reach(change.day, seen) { @ledger.value_at(seen) == before.value_at(seen) }
   } by {
-    reach_is_limited(before, @ledger, change.day, spot)
+    reach_is_limited(before, @ledger, change.day, seen)
   }
 }
 

@@ -14,6 +14,10 @@ pub spec fn Spot.replaces(self, other: Spot) -> Bool {
   @starts_with(other) and stop_of(other.until) <= stop_of(@until)
 }
 
+// Says what's being looked at, where a Spot says what was entered. The entry that shows may have
+// started on any day up to this one.
+pub data FieldOnDay { id: Id, field: Field, day: Day }
+
 pub data Record { kind: Kind, timelines: List<Timeline> } where timelines.size == Field.all.size
 
 pub type Ledger { pub readonly records: List<Record> }
@@ -60,6 +64,11 @@ pub fn Ledger.link(self, id: Id, field: Field, day: Day) -> Id? { @value(id, fie
 
 pub fn Ledger.is_active(self, id: Id, day: Day) -> Bool { @value(id, :status, day) is :active }
 
+// Someone who isn't on the staff holds none.
+pub fn Ledger.position_held(self, person: Id, day: Day) -> Id? {
+  if @is_active(person, day) { @link(person, :position, day) } else { none }
+}
+
 // Returns a record's first day, or none if all of its entries have been erased.
 pub fn Ledger.start_of(self, id: Id) -> Day? { (try @timeline(id, :status)).entries.first()?.day }
 
@@ -98,13 +107,15 @@ pub spec fn Ledger.has_records_of(self, other: Ledger) -> Bool {
   @records.size == other.records.size and every id: Id { @kind(id) == other.kind(id) }
 }
 
-// Whether a spot comes before a change on `changed`, or while a later entry has taken over from it.
-pub spec fn Ledger.is_out_of_reach(self, changed: Day, spot: Spot) -> Bool {
-  spot.day < changed
-    or (@in_force(spot.id, spot.field, spot.day) is some(entry) and entry.day > changed)
+// Whether this is before a change on `changed`, or while a later entry has taken over from it.
+pub spec fn Ledger.is_out_of_reach(self, changed: Day, seen: FieldOnDay) -> Bool {
+  seen.day < changed
+    or (@in_force(seen.id, seen.field, seen.day) is some(entry) and entry.day > changed)
 }
 
-pub spec fn Ledger.value_at(self, spot: Spot) -> Value { @value(spot.id, spot.field, spot.day) }
+pub spec fn Ledger.value_at(self, seen: FieldOnDay) -> Value {
+  @value(seen.id, seen.field, seen.day)
+}
 
 // Adds a record that has no entries yet.
 pub fn Ledger.add(edit self, kind: Kind) -> Id {
@@ -114,7 +125,7 @@ pub fn Ledger.add(edit self, kind: Kind) -> Id {
   }
 
   claim every spot: Spot { @entry(spot) == (old self).entry(spot) }
-  claim every spot: Spot { @value_at(spot) == (old self).value_at(spot) }
+  claim every seen: FieldOnDay { @value_at(seen) == (old self).value_at(seen) }
 
   @records.push(Record { kind, timelines: List.filled(Field.all.size, Timeline()) })
   @records.size - 1
@@ -185,6 +196,34 @@ pub spec fn Ledger.changes_on(self, id: Id, day: Day) -> Bool {
   }
 }
 
+// Returns the note for an imported value or a closing's move. Having none of their own, they keep
+// those that their field had for that day.
+pub fn Ledger.kept_note(self, id: Id, field: Field, day: Day) -> Text {
+  @replaced_notes(id, field, day).join(" ")
+}
+
+fn Ledger.replaced_notes(self, id: Id, field: Field, day: Day) -> List<Text> {
+  claim every spot: Spot {
+    if spot.starts_with(Spot { id, field, day }) and @entry(spot) is some(entry) {
+      entry.note.is_empty() or result.has(entry.note)
+    }
+  }
+
+  var notes = List<Text>()
+  line = @timeline(id, field) else return notes
+  for at, entry in line.entries {
+    invariant every it in line.entries[..at] {
+      it.day != day or it.note.is_empty() or notes.has(it.note)
+    }
+
+    if entry.day == day and not entry.note.is_empty() and not notes.has(entry.note) {
+      notes.push(entry.note)
+    }
+  }
+
+  notes
+}
+
 // A field shows the latest-starting of its entries that have begun and haven't ended.
 pub proof fn shows_the_latest(ledger: Ledger, id: Id, field: Field, day: Day) {
   spec shown = ledger.in_force(id, field, day)
@@ -215,16 +254,16 @@ pub proof fn carries_over(ledger: Ledger, id: Id, field: Field, day: Day) {
 
 // If two ledgers differ only in their entries for the day `changed`, they agree about a field on
 // every earlier day, and whenever a later entry is in force.
-pub proof fn reach_is_limited(before: Ledger, after: Ledger, changed: Day, spot: Spot) {
-  require every other: Spot {
-    other.day == changed or after.entry(other) == before.entry(other)
+pub proof fn reach_is_limited(before: Ledger, after: Ledger, changed: Day, seen: FieldOnDay) {
+  require every spot: Spot {
+    spot.day == changed or after.entry(spot) == before.entry(spot)
   }
 
-  require before.is_out_of_reach(changed, spot)
-  claim after.value_at(spot) == before.value_at(spot)
+  require before.is_out_of_reach(changed, seen)
+  claim after.value_at(seen) == before.value_at(seen)
 
-  shows_the_latest(before, spot.id, spot.field, spot.day)
-  shows_the_latest(after, spot.id, spot.field, spot.day)
+  shows_the_latest(before, seen.id, seen.field, seen.day)
+  shows_the_latest(after, seen.id, seen.field, seen.day)
 }
 
 // A field's value on a day depends only on its entries that have begun and haven't ended. So once a

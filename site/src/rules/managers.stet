@@ -1,5 +1,4 @@
 // Who manages whom on one day, including who acts while a position is vacant.
-import ./conflicts { position_held }
 import ./directory { Directory }
 import ./org { Org, Seat }
 import ./schema { Day, Id }
@@ -136,9 +135,9 @@ pub proof fn the_holder_above_manages(
   spec ledger = staff.ledger
 
   require ledger.kind(own) is some(:position) and ledger.is_active(own, day)
-  require position_held(ledger, person, day) == own
+  require ledger.position_held(person, day) == own
   require ledger.link(own, :reports_to, day) == boss.position
-  require position_held(ledger, boss.person, day) == boss.position and not boss.is_acting
+  require ledger.position_held(boss.person, day) == boss.position and not boss.is_acting
   require every other: Id { ledger.link(other, :stand_in, day) != person }
 
   claim manager_of(Org.on(staff, day), person) == boss

@@ -1,9 +1,9 @@
 // The organization on one day: its open positions, and who is in each.
-import ./conflicts { position_held }
 import ./directory { Directory }
 import ./ledger { Ledger, shows_the_latest }
 import ./loops { is_loop }
 import ./schema { Day, Id }
+import ./conflicts
 
 // An open position. `level` counts the positions above it.
 pub data Seat { boss: Id?, level: Int, holder: Id?, stand_in: Id? }
@@ -114,24 +114,24 @@ proof fn boss_is_open(staff: Directory, id: Id, day: Day) {
 }
 
 fn holders_on(staff: Directory, day: Day) -> Map<Id, Id> {
-  claim every position, person in result { position_held(staff.ledger, person, day) == position }
+  claim every position, person in result { staff.ledger.position_held(person, day) == position }
   claim every person: Id {
-    if position_held(staff.ledger, person, day) is some(position) { result.get(position) == person }
+    if staff.ledger.position_held(person, day) is some(position) { result.get(position) == person }
   }
 
   ledger = staff.ledger
   var holders = Map<Id, Id>()
   for person in 0..ledger.records.size {
-    invariant every position, holder in holders { position_held(ledger, holder, day) == position }
+    invariant every position, holder in holders { ledger.position_held(holder, day) == position }
     invariant every earlier in 0..person {
-      if position_held(ledger, earlier, day) is some(held) { holders.get(held) == earlier }
+      if ledger.position_held(earlier, day) is some(held) { holders.get(held) == earlier }
     }
 
     prove every other: Id {
       not conflicts.exists_on(ledger, :two_holders(person, other), day)
     }
 
-    if position_held(ledger, person, day) is some(position) { holders[position] = person }
+    if ledger.position_held(person, day) is some(position) { holders[position] = person }
   }
 
   holders

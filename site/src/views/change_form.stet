@@ -10,7 +10,6 @@ import ../editing/objections { problem_with }
 import ../editing/refusals { explain }
 import ../reports/dates
 import ../reports/names { label_of, name_of, value_text }
-import ../rules/conflicts { position_held }
 import ../rules/ledger { Spot }
 import ../rules/org { Org }
 import ../rules/schema { Day, Field }
@@ -172,7 +171,7 @@ view FieldRow(edit entries: Draft, field: Field, day: Day) {
 view HandoverChoice(edit entries: Draft, day: Day) {
   other = @entries.displaced(store.ledger, day) else return
   name = name_of(store.ledger, other, day)
-  vacated = position_held(store.ledger, @entries.id(store.ledger), day)
+  vacated = store.ledger.position_held(@entries.id(store.ledger), day)
 
   <fieldset class="handover">
     <legend>"{name} holds that position on {dates.show(day)}"</legend>
