@@ -8,7 +8,7 @@ import ./helpers {
 }
 import ./offices { day }
 import ./rules/directory { Directory }
-import ./rules/fixtures { change }
+import ./rules/fixtures { change, include }
 import ./rules/ledger { Ledger }
 import ./rules/schema { Id }
 import ./rules/timeline { Entry }
@@ -74,7 +74,10 @@ test "in a company of 500 that was entered by hand, an end and an absence can be
 test "a position with 498 reports can be closed" {
   set_time_limit(120s)
   var staff = large_company(500), flattening = change(day("2027-01-01"), 3, :status, :ended)
-  for number in 2..500 { flattening.values[(Id(number * 2), :reports_to)] = :link(2) }
+  for number in 2..500 {
+    include(edit flattening, Id(number * 2), :reports_to, :link(2))
+  }
+
   staff.record(flattening)
   tab = open_at(staff, 2)
   tab.click("Close position")

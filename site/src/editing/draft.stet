@@ -1,7 +1,7 @@
 // What has been entered in the change form, and the change that it comes to.
 import unicode
 import ../reports/history { note_on }
-import ../rules/directory { Change, is_absence, is_recorded }
+import ../rules/directory { Change, NewValue, is_absence, is_recorded }
 import ../rules/ledger { FieldOnDay, Ledger, Spot, shows_the_latest }
 import ../rules/schema { Day, Field, Id, Kind, Value }
 import ../rules/timeline { stop_of }
@@ -88,6 +88,10 @@ pub fn Draft.shown(self, ledger: Ledger, field: Field, day: Day) -> Value {
 
 pub fn Draft.shown_note(self, ledger: Ledger, day: Day) -> Text {
   @note else note_on(ledger, @id(ledger), day)
+}
+
+pub fn Draft.saved_note(self, ledger: Ledger, day: Day) -> Text {
+  unicode.trim(@shown_note(ledger, day))
 }
 
 // Returns the day that a field's new value is over. A correction keeps the end that's there.
@@ -177,10 +181,8 @@ pub fn Draft.to_change(self, ledger: Ledger, day: Day) -> Change {
 
   // One that was touched gets the value and the end that were typed, unless it has them already.
   claim every field, typed in @entered {
-    key = (@id(ledger), field)
     if field is not :status and not @repeats(ledger, field, as_typed(typed), day) {
-      result.values.get(key) == as_typed(typed)
-        and result.ends.get(key) == @typed_end(ledger, field, day)
+      gives(result, @id(ledger), field, as_typed(typed), @typed_end(ledger, field, day))
     }
   }
 
@@ -192,8 +194,8 @@ pub fn Draft.to_change(self, ledger: Ledger, day: Day) -> Change {
 
   // The status changes only if that's what the form is for. No form has a box for it.
   claim match @intent {
-    :add | :restore(_) => result.values.get((@id(ledger), :status)) == Value.active
-    :end(id) => result.values.get((id, :status)) == Value.ended
+    :add | :restore(_) => gives(result, @id(ledger), :status, :active, none)
+    :end(id) => gives(result, id, :status, :ended, none)
     :change(id) | :correct(id) => @entered.has(:status) or leaves_alone(result, ledger, id, :status)
   }
 
@@ -211,105 +213,76 @@ pub fn Draft.to_change(self, ledger: Ledger, day: Day) -> Change {
     if handover is :swap and handed is none {
       not result.values.has((other, :position))
     } else {
-      result.values.get((other, :position)) == (handed.map(it => Value.link(it)) else :blank)
-        and result.ends.get((other, :position)) == @typed_end(ledger, :position, day)
+      position = handed.map(it => Value.link(it)) else :blank
+      gives(result, other, :position, position, @typed_end(ledger, :position, day))
     }
   }
 
   // Nobody else is left without a position unless that's what was chosen for them.
-  claim every (other, field), value in result.values {
-    if other != @id(ledger) and field is :position and value is :blank {
+  claim every (other, field), new in result.values {
+    if other != @id(ledger) and field is :position and new.value is :blank {
       @handovers.get(other) is some(:unassign)
     }
   }
 
-  // Each report goes where it was chosen to, until its move is over, and doesn't get the form's
-  // note.
+  // Each report gets its move, which doesn't have the form's note.
   claim every other: Id {
     if @hands_on(ledger, other, day) {
-      result.values.get((other, :reports_to)) == @chosen_boss(ledger, day)
-        and result.ends.get((other, :reports_to)) == @end_of_move(ledger, other, day)
-        and result.note_for(other, :reports_to) == ledger.kept_note(other, :reports_to, day)
+      result.values.get((other, :reports_to)) == @move_of(ledger, other, day)
     }
   }
 
-  // Every other value does get it.
-  claim every (other, field), _ in result.own_notes {
-    field is :reports_to and @hands_on(ledger, other, day)
+  // Every other value does have it.
+  claim every (other, field), new in result.values {
+    (field is :reports_to and @hands_on(ledger, other, day))
+      or new.note == unicode.trim(@note else note_on(ledger, @id(ledger), day))
   }
 
-  claim result.day == day and result.adds == if @intent is :add { some(@kind) } else { none }
-  claim if @note is some(note) { result.note == unicode.trim(note) }
+  claim result.day == day
+  claim if @intent is :add { result.adds == [@kind] } else { result.adds.is_empty() }
 
-  id = @id(ledger)
-  var (values, ends) = @saved_fields(ledger, day)
-  if @status() is some(status) { values[(id, :status)] = status }
-  if @displaced(ledger, day) is some(other) and @handed_to(ledger, other, day) is some(position) {
-    values[(other, :position)] = position
-    if @end_of(ledger, :position, day) is some(end) { ends[(other, :position)] = end }
+  (id, note) = (@id(ledger), @saved_note(ledger, day))
+  var values = @saved_fields(ledger, day, note)
+  if @status() is some(status) { values[(id, :status)] = NewValue { value: status, note } }
+  if @displaced(ledger, day) is some(other) and @handed_to(ledger, other, day) is some(value) {
+    values[(other, :position)] = NewValue { value, until: @end_of(ledger, :position, day), note }
   }
 
-  adds = if @intent is :add { some(@kind) } else { none }
-  var change = Change { day, values, ends, note: unicode.trim(@shown_note(ledger, day)), adds }
-  @add_moves(edit change, ledger)
-  change
+  @add_moves(edit values, ledger, day)
+  Change { day, values, adds: if @intent is :add { [@kind] } else { [] } }
 }
 
-fn Draft.add_moves(self, edit change: Change, ledger: Ledger) {
-  spec before = old change
-  claim change.day == before.day and change.note == before.note and change.adds == before.adds
+fn Draft.add_moves(self, edit values: Map<(Id, Field), NewValue>, ledger: Ledger, day: Day) {
+  spec before = old values
   claim every key: (Id, Field) {
-    if key.1 is :reports_to and @hands_on(ledger, key.0, change.day) {
-      change.values.get(key) == @chosen_boss(ledger, change.day)
-        and change.ends.get(key)
-          == (@end_of_move(ledger, key.0, change.day) else before.ends.get(key))
-        and change.own_notes.get(key) == ledger.kept_note(key.0, :reports_to, change.day)
-    } else {
-      change.values.get(key) == before.values.get(key)
-        and change.ends.get(key) == before.ends.get(key)
-        and change.own_notes.get(key) == before.own_notes.get(key)
-    }
+    is_moved = key.1 is :reports_to and @hands_on(ledger, key.0, day)
+    values.get(key) == if is_moved { some(@move_of(ledger, key.0, day)) } else { before.get(key) }
   }
 
-  day = change.day
   (reports, boss) = (@reports(ledger, day), @new_boss(ledger, day))
   for at, report in reports {
-    invariant change.day == day and change.note == before.note and change.adds == before.adds
     invariant every key: (Id, Field) {
-      if key.1 is :reports_to and reports[..at].has(key.0) {
-        change.values.get(key) == boss
-          and change.ends.get(key) == (@end_of_move(ledger, key.0, day) else before.ends.get(key))
-          and change.own_notes.get(key) == ledger.kept_note(key.0, :reports_to, day)
-      } else {
-        change.values.get(key) == before.values.get(key)
-          and change.ends.get(key) == before.ends.get(key)
-          and change.own_notes.get(key) == before.own_notes.get(key)
-      }
+      is_moved = key.1 is :reports_to and reports[..at].has(key.0)
+      values.get(key) == if is_moved { some(@move_of(ledger, key.0, day)) } else { before.get(key) }
     }
 
-    change.values[(report, :reports_to)] = boss
-    change.own_notes[(report, :reports_to)] = ledger.kept_note(report, :reports_to, day)
-    if @end_of_move(ledger, report, day) is some(end) { change.ends[(report, :reports_to)] = end }
+    values[(report, :reports_to)] = NewValue {
+      value: boss,
+      until: @end_of_move(ledger, report, day),
+      note: ledger.kept_note(report, :reports_to, day),
+    }
   }
 }
 
-fn Draft.saved_fields(
-  self,
-  ledger: Ledger,
-  day: Day,
-) -> (Map<(Id, Field), Value>, Map<(Id, Field), Day>) {
-  claim every key, _ in result.0 { key.0 == @id(ledger) }
-  claim every key, _ in result.1 { result.0.has(key) }
+fn Draft.saved_fields(self, ledger: Ledger, day: Day, note: Str) -> Map<(Id, Field), NewValue> {
+  claim every key, new in result { key.0 == @id(ledger) and new.note == note }
   claim every field: Field {
-    key = (@id(ledger), field)
-    match @saved(ledger, field, day) {
-      some((value, until)) => result.0.get(key) == value and result.1.get(key) == until
-      none => not result.0.has(key)
-    }
+    result.get((@id(ledger), field)).map(new => (new.value, new.until))
+      == @saved(ledger, field, day)
   }
 
   id = @id(ledger)
-  var values = Map<(Id, Field), Value>(), ends = Map<(Id, Field), Day>()
+  var values = Map<(Id, Field), NewValue>()
   for at, field in Field.all {
     invariant every done: Field {
       if Int(done) < at {
@@ -317,17 +290,17 @@ fn Draft.saved_fields(
       }
     }
 
-    invariant every key, _ in ends { values.has(key) }
-    invariant every key, value in values {
-      @saved(ledger, key.1, day) == some((value, ends.get(key)))
+    invariant every key, new in values {
+      key.0 == id
+        and new.note == note
+        and @saved(ledger, key.1, day) == some((new.value, new.until))
     }
 
     (value, until) = @saved(ledger, field, day) else continue
-    values[(id, field)] = value
-    if until is some(end) { ends[(id, field)] = end }
+    values[(id, field)] = NewValue { value, until, note }
   }
 
-  (values, ends)
+  values
 }
 
 // Returns the value and the end to save for a field. What the record already has for this day is
@@ -398,6 +371,15 @@ spec fn Draft.chosen_boss(self, ledger: Ledger, day: Day) -> Value {
   }
 }
 
+// A report goes where it was chosen to, until its move is over, and keeps its own note.
+spec fn Draft.move_of(self, ledger: Ledger, report: Id, day: Day) -> NewValue {
+  NewValue {
+    value: @chosen_boss(ledger, day),
+    until: @end_of_move(ledger, report, day),
+    note: ledger.kept_note(report, :reports_to, day),
+  }
+}
+
 // Whether one of a closing's moves shows here. It does until any reopening, or until the report
 // would have gone back to another boss, unless a later change has taken over.
 spec fn Draft.shows_a_move(self, ledger: Ledger, day: Day, seen: FieldOnDay) -> Bool {
@@ -417,11 +399,15 @@ spec fn Draft.would_stay(self, ledger: Ledger, report: Id, first: Day, last: Day
   }
 }
 
+spec fn gives(change: Change, id: Id, field: Field, value: Value, until: Day?) -> Bool {
+  change.values.get((id, field)) is some(new) and new.value == value and new.until == until
+}
+
 // Whether a change leaves a field out, or only enters again what it has for that day.
 spec fn leaves_alone(change: Change, ledger: Ledger, id: Id, field: Field) -> Bool {
-  value = change.values.get((id, field)) else return true
+  new = change.values.get((id, field)) else return true
   ledger.in_force(id, field, change.day) is some(kept)
     and kept.day == change.day
-    and kept.value == value
-    and kept.until == change.ends.get((id, field))
+    and kept.value == new.value
+    and kept.until == new.until
 }

@@ -17,7 +17,7 @@ test "a handover applies only to the person that it was chosen for" {
   ledger = small_office().ledger
   var form = draft_for(di, [(:position, :link(lead))])
   form.handovers[cy] = :swap
-  expect form.to_change(ledger, 10).values.get((cy, :position)) == Value.link(clerk)
+  expect form.to_change(ledger, 10).values.get((cy, :position))?.value == Value.link(clerk)
   form.entered[:position] = :link(head)
   expect form.displaced(ledger, 10) == bo
   expect form.to_change(ledger, 10) == change(10, di, :position, :link(head))

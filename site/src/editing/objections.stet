@@ -75,7 +75,8 @@ fn timing_problem(form: Draft, ledger: Ledger, day: Day) -> Text? {
 fn unchosen(label: Str) -> Text { "Choose from the list under “{label}”, or clear it." }
 
 spec fn is_complete(form: Draft, change: Change, ledger: Ledger, day: Day) -> Bool {
-  name = change.values.get((form.id(ledger), :name)) else ledger.value(form.id(ledger), :name, day)
+  name = change.values.get((form.id(ledger), :name))?.value
+    else ledger.value(form.id(ledger), :name, day)
   name is not :blank
     and day < stop_of(form.back_on)
     and form.searches.is_empty()
@@ -83,7 +84,7 @@ spec fn is_complete(form: Draft, change: Change, ledger: Ledger, day: Day) -> Bo
       or every other: Id { not form.hands_on(ledger, other, day) })
     and (any (id, field), _ in change.values { is_new(form, change, ledger, id, field) })
     and if form.intent is :change(_) and form.back_on is some(back) {
-      any _, end in change.ends { end == back }
+      any _, new in change.values { new.until == back }
     }
     and if form.displaced(ledger, day) is some(other) {
       form.handovers.get(other) is some(handover)
@@ -93,11 +94,12 @@ spec fn is_complete(form: Draft, change: Change, ledger: Ledger, day: Day) -> Bo
 
 // Whether a change gives a field another value or end than it has from that day, or a typed note.
 spec fn is_new(form: Draft, change: Change, ledger: Ledger, id: Id, field: Field) -> Bool {
+  new = change.values.get((id, field)) else return false
   kept = ledger.in_force(id, field, change.day) else return true
   kept.day != change.day
-    or change.values.get((id, field)) != kept.value
-    or change.ends.get((id, field)) != kept.until
-    or (form.note is not none and change.note_for(id, field) != kept.note)
+    or new.value != kept.value
+    or new.until != kept.until
+    or (form.note is not none and new.note != kept.note)
 }
 
 // A change enters its day's other values again, to share its note, and that alone is no news.
@@ -105,32 +107,33 @@ fn has_news(form: Draft, change: Change, ledger: Ledger) -> Bool {
   claim result == any (id, field), _ in change.values { is_new(form, change, ledger, id, field) }
   claim if result { not is_recorded(ledger, change, ledger) }
 
-  prove every (id, field), value in change.values {
+  prove every (id, field), new in change.values {
     if is_recorded(ledger, change, ledger) { not is_new(form, change, ledger, id, field) }
   } by {
     shows_the_latest(ledger, id, field, change.day)
     prove if is_recorded(ledger, change, ledger) {
-      ledger.entry(Spot { id, field, day: change.day, until: change.ends.get((id, field)) })?.value
-        == value
+      ledger.entry(Spot { id, field, day: change.day, until: new.until })?.value == new.value
     }
   }
 
-  change.values.any((key, value) => {
+  change.values.any((key, new) => {
     kept = ledger.starting(key.0, key.1, change.day) else return true
-    kept.value != value
-      or kept.until != change.ends.get(key)
-      or (form.note is not none and kept.note != change.note_for(key.0, key.1))
+    kept.value != new.value
+      or kept.until != new.until
+      or (form.note is not none and kept.note != new.note)
   })
 }
 
 fn drops_its_end(form: Draft, change: Change) -> Bool {
-  form.intent is :change(_) and form.back_on is some(back) and not change.ends.values().has(back)
+  form.intent is :change(_)
+    and form.back_on is some(back)
+    and not change.values.any((_, new) => new.until == back)
 }
 
 fn why_not_recorded(form: Draft, change: Change, ledger: Ledger) -> Text {
   var said: Text = if has_news(form, change, ledger) {
     "There's no new value to give that end."
-  } else if change.values.is_empty() and not change.note.is_empty() {
+  } else if change.values.is_empty() and not form.saved_note(ledger, change.day).is_empty() {
     "A note needs a change to go with it."
   } else if form.entered.is_empty() {
     "Nothing was changed."

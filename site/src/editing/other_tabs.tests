@@ -122,7 +122,8 @@ test "a correction closes just if its change has left the day, and never saves t
       corrected.follow(form, day, unmarked(after), unmarked(before))
       expect corrected.is_lost(form) == (found?.day != day)
       if corrected.is_lost(form) { continue }
-      is_same_end = form.to_change(after.ledger, day).ends.get((di, :location)) == found?.until
+      is_same_end =
+        form.to_change(after.ledger, day).values.get((di, :location))?.until == found?.until
       expect (corrected.problem(form, after.ledger) is none) == is_same_end
     }
   }

@@ -19,8 +19,8 @@ pub proof fn shows_what_was_typed(
   shows_the_latest(after, form.id(before), field, day)
   spec change = form.to_change(before, day)
   spec key = (form.id(before), field)
-  prove if change.values.get(key) is some(value) {
-    after.entry(Spot { id: key.0, field, day, until: change.ends.get(key) })?.value == value
+  prove if change.values.get(key) is some(new) {
+    after.entry(Spot { id: key.0, field, day, until: new.until })?.value == new.value
   }
 }
 

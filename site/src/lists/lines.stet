@@ -1,5 +1,5 @@
 // The reporting lines that give each row of a staff list its manager.
-import ../rules/directory { Batch, Directory }
+import ../rules/directory { Change, Directory }
 import ../rules/managers { manager_of }
 import ../rules/org { Org }
 import ../rules/schema { Id, Value }
@@ -16,7 +16,7 @@ pub fn settle_lines(edit work: Work, listed: [Listed], before: Directory) {
   wishes = wishes_of(edit work, listed, Org.on(before, work.day()))
 
   // If the positions already have a conflict, no reporting line would mend it.
-  var chart = chart_after(before, work.batch) else return
+  var chart = chart_after(before, work.change) else return
   acting = Set.of(chart.vacancies().filter_map(id => chart.seats[id].stand_in))
   _ = grant(edit work, wishes.filter(wish => not acting.has(wish.person)), chart)
 
@@ -24,7 +24,7 @@ pub fn settle_lines(edit work: Work, listed: [Listed], before: Directory) {
   // Halfway through a swap there may be a loop, and then the last chart has to do.
   var waiting = wishes.filter(wish => acting.has(wish.person))
   while not waiting.is_empty() {
-    if chart_after(before, work.batch) is some(latest) { chart = latest }
+    if chart_after(before, work.change) is some(latest) { chart = latest }
     untouched = grant(edit work, waiting, chart)
     if untouched.size == waiting.size { return }
     waiting = untouched
@@ -32,10 +32,10 @@ pub fn settle_lines(edit work: Work, listed: [Listed], before: Directory) {
 }
 
 // Returns none if the outcome has a conflict.
-fn chart_after(before: Directory, batch: Batch) -> Org? {
+fn chart_after(before: Directory, change: Change) -> Org? {
   var after = copy before
-  after.record_batch(batch) catch _ { return none }
-  Org.on(after, batch.day)
+  after.record(change) catch _ { return none }
+  Org.on(after, change.day)
 }
 
 // Returns the wishes that are true anyway, whose lines stay.

@@ -7,9 +7,9 @@ with Intl = messages.English {}
 
 // Returns the reporting lines that a file changes.
 fn lines_from(staff: Directory, file: Str) -> List<(Id, Id?)> {
-  planned(staff, file).batch.values
-    .filter_map(((id, field), value) => if field is :reports_to {
-      some((id, value.target()))
+  planned(staff, file).change.values
+    .filter_map(((id, field), new) => if field is :reports_to {
+      some((id, new.value.target()))
     } else {
       none
     })
@@ -51,7 +51,7 @@ test "a shared name is a problem, unless a download has no other way to give tha
   doubt = "Row 2: The manager, “Bo”, could mean several people. Use an email that only they have."
   expect problems_of(staff, "Name,Manager / Di,Bo") == [doubt]
   record(edit staff, "02-01", 9, :email, :text("other@x"))
-  expect planned(staff, "Name,Manager / Di,Bo").batch.values.is_empty()
+  expect planned(staff, "Name,Manager / Di,Bo").change.values.is_empty()
   expect problems_of(staff, "Name,Manager / Ada,Bo") == [doubt]
   record(edit staff, "02-01", bo, :email, :text("bo@x"))
   expect problems_of(staff, "Name,Manager / Di,Bo") == [doubt]

@@ -344,7 +344,7 @@ test "a day's download never changes anything on that day" (
   keys = List.filled_by(known.size, at => if mails[at] == "" { known[at] } else { mails[at] })
   is_unclear = Set.of(keys).size < keys.size or mails.any(mail => known.has(mail))
   match plan_for(staff, list, day, is_whole) {
-    :ready(made) => expect made.batch.values.is_empty() and made.after == staff
+    :ready(made) => expect made.change.values.is_empty() and made.after == staff
     :stopped(_) => expect is_unclear
   }
 }

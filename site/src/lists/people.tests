@@ -1,7 +1,6 @@
 import messages
 import ../offices { office_with_a_vacancy }
 import ../reports/history { note_on }
-import ../rules/directory { Change }
 import ../rules/fixtures { ada, add, bo, change, cy, di, temporary }
 import ../rules/ledger { Spot }
 import ./examples { on, planned, problems_of, record, roll }
@@ -14,7 +13,7 @@ test "a missing column leaves its field alone, an empty cell means none, and cap
   var staff = office_with_a_vacancy()
   record(edit staff, "01-01", di, :phone, :text("101"))
   record(edit staff, "01-01", di, :name, :text("Zoë"))
-  expect planned(staff, "Name,Location / ZOE\u{308} , oslo").batch.values.is_empty()
+  expect planned(staff, "Name,Location / ZOE\u{308} , oslo").change.values.is_empty()
   expect roll(planned(staff, "Name,Location / Zoë, / Eve,Rome").after)[2..]
     == ["Eve,,,,Rome", "Zoë,Clerk,Office,Bo,,,101"]
 }
@@ -33,7 +32,7 @@ test "someone on the staff is preferred to one who has left, by name and by emai
   record(edit staff, "02-01", cy, :name, :text("Di"))
   for id in [cy, di] { record(edit staff, "02-01", id, :email, :text("di@x")) }
   for file in ["Name / Di", "Name,Email / Di,di@x"] {
-    expect planned(staff, file).batch.values.is_empty()
+    expect planned(staff, file).change.values.is_empty()
   }
 
   expect planned(staff, "Name,Email / Di, / Di,di@x").after.ledger.is_active(cy, on("06-01"))
@@ -43,7 +42,7 @@ test "someone who was deleted isn't matched" {
   var staff = office_with_a_vacancy()
   add(edit staff, :person, "Eve", [])
   staff.erase([Field.status, :name].map(field => Spot { id: newcomer, field, day: 0 }))
-  expect planned(staff, "Name / Eve").batch.adds == [:person]
+  expect planned(staff, "Name / Eve").change.adds == [:person]
 }
 
 test "a name or an email that could mean several people is a problem" {
@@ -58,7 +57,7 @@ test "a name or an email that could mean several people is a problem" {
 
 test "namesakes need different emails, and rows that share one are one person" {
   staff = office_with_a_vacancy()
-  expect planned(staff, "Name,Email / Eve,a@x / Eve,b@x / Eve,").batch.adds.size == 3
+  expect planned(staff, "Name,Email / Eve,a@x / Eve,b@x / Eve,").change.adds.size == 3
   for (file, rows, name) in [
     ("Name / Eve / Flo / EVE / eve", "2, 4 and 5", "Eve"),
     ("Name,Email / Eve,a@x / Flo,A@x", "2 and 3", "Eve"),
@@ -110,7 +109,7 @@ test "a repeated temporary value stays temporary, and a new one lasts" {
 
 test "an import keeps the day's note, whether or not it replaces that value" {
   var staff = office_with_a_vacancy()
-  staff.record(Change { ..change(on("06-01"), di, :location, :text("Rome")), note: "Agreed." })
+  staff.record(change(on("06-01"), di, :location, :text("Rome"), note: "Agreed."))
   after = planned(staff, each("Name,Location / Di,Paris", "Name,Phone / Di,101")).after
   expect note_on(after.ledger, di, on("06-01")) == "Agreed."
 }

@@ -1,28 +1,26 @@
 // What bringing in a staff list comes to.
 import ../editing/refusals { explain }
-import ../rules/directory { Batch, Directory, is_batch_recorded }
+import ../rules/directory { Change, Directory, is_recorded }
 import ../rules/schema { Day }
 import ./lines { settle_lines }
 import ./people { Listed, settle_people }
 import ./positions { settle_positions }
 import ./sheet { Sheet }
 import ./truth { is_true_of, untrue_rows }
-import ./work { Problem, Work }
+import ./work { Problem, Work, has_lasting_differences }
 
-pub data Plan { batch: Batch, after: Directory, listed: List<Listed> }
+pub data Plan { change: Change, after: Directory, listed: List<Listed> }
 
 pub type Verdict = ready(Plan) | stopped(problems: List<Text>)
 
 // With `is_whole`, those who aren't listed leave.
 pub fn plan_for(staff: Directory, sheet: Sheet, day: Day, is_whole: Bool) -> Verdict {
-  claim if result is :ready(Plan { batch, after, .. }) {
-    batch.day == day and is_batch_recorded(staff.ledger, batch, after.ledger)
+  claim if result is :ready(Plan { change, after, .. }) {
+    change.day == day and is_recorded(staff.ledger, change, after.ledger)
   }
 
-  // Only differences are recorded.
-  claim if result is :ready(plan) {
-    every (id, field), value in plan.batch.values { value != staff.ledger.value(id, field, day) }
-  }
+  // Only differences are recorded, as lasting changes.
+  claim if result is :ready(plan) { has_lasting_differences(plan.change, staff.ledger) }
 
   // Afterward, every row is true on that date.
   claim if result is :ready(Plan { after, listed, .. }) {
@@ -38,14 +36,14 @@ pub fn plan_for(staff: Directory, sheet: Sheet, day: Day, is_whole: Bool) -> Ver
 
   // Rows with problems were left out, so a conflict may only be due to that.
   var after = copy staff
-  after.record_batch(work.batch) catch refusal {
+  after.record(work.change) catch refusal {
     if not work.problems.is_empty() { return stopped_by(work.problems) }
     return :stopped([explain(refusal, staff.ledger)])
   }
 
   untrue = untrue_rows(listed, after, day)
   if work.problems.is_empty() and untrue.is_empty() {
-    return :ready(Plan { batch: work.batch, after, listed })
+    return :ready(Plan { change: work.change, after, listed })
   }
 
   reported = Set.of(work.problems.flat_map(problem => problem.rows))

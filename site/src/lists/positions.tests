@@ -15,13 +15,13 @@ fn held(staff: Directory, file: Str, names: [Str], is_whole: Bool = false) -> Li
 }
 
 fn adds_a_position(staff: Directory, file: Str) -> Bool {
-  planned(staff, file).batch.adds.has(:position)
+  planned(staff, file).change.adds.has(:position)
 }
 
 test "a kept position moves to the row's department, which is created once" {
   plan = planned(office_with_a_vacancy(), "Name,Department / Ada, / Bo,Lab / Di,LAB")
   expect roll(plan.after) == ["Ada,Chief", "Bo,Head,Lab,Ada", "Di,Clerk,Lab,Bo,Oslo"]
-  expect plan.batch.adds == [:department] and plan.after.ledger.is_active(office, on("06-01"))
+  expect plan.change.adds == [:department] and plan.after.ledger.is_active(office, on("06-01"))
 }
 
 test "a vacancy has to be in the row's department, or in none if the cell is empty" {

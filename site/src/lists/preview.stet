@@ -41,11 +41,11 @@ pub fn Preview.counts(self) -> List<Text> {
 data Side { ledger: read Ledger, chart: Org, day: Day, first_new: Id }
 
 pub fn preview_of(staff: Directory, plan: Plan) -> Preview {
-  (day, first_new) = (plan.batch.day, staff.next_id())
+  (day, first_new) = (plan.change.day, staff.next_id())
   before = Side { ledger: staff.ledger, chart: Org.on(staff, day), day, first_new }
   after = Side { ledger: plan.after.ledger, chart: Org.on(plan.after, day), day, first_new }
   var items = List<Item>(), edits = List<Edit>()
-  for (id, field) in plan.batch.values.keys().sorted_by(key => (key.0, Int(key.1))) {
+  for (id, field) in plan.change.values.keys().sorted_by(key => (key.0, Int(key.1))) {
     if field is :status {
       items.push(item_for(id, before, after))
     } else if id < first_new {

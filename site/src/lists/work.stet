@@ -1,6 +1,6 @@
 // An import as it's being worked out: what it would record, and what's wrong with its rows.
 import ../reports/names { value_text }
-import ../rules/directory { Batch, with_batch }
+import ../rules/directory { Change, NewValue, with_change }
 import ../rules/ledger { Ledger }
 import ../rules/schema { Day, Field, Id, Kind, Value }
 import ./lookup { is_same }
@@ -16,19 +16,28 @@ pub fn Problem.sentence(self) -> Text {
 
 pub type Work {
   pub readonly before: Ledger,
-  pub readonly batch: Batch,
+  pub readonly change: Change,
   pub readonly problems: List<Problem> = [],
 }
-  // Only differences are recorded, so a value that's in force for a while stays temporary.
-  claim every (id, field), value in @batch.values { value != @before.value(id, field, @batch.day) }
+  claim has_lasting_differences(@change, @before)
 
-pub fn Work.new(before: Ledger, day: Day) -> Work { Work { before, batch: Batch { day } } }
+// Whether a change has only differences, so that a value that's in force for a while stays
+// temporary. Each of them lasts, and keeps the notes of those that it replaces.
+pub spec fn has_lasting_differences(change: Change, before: Ledger) -> Bool {
+  every (id, field), new in change.values {
+    new.value != before.value(id, field, change.day)
+      and new.until is none
+      and new.note == before.kept_note(id, field, change.day)
+  }
+}
 
-pub fn Work.day(self) -> Day { @batch.day }
+pub fn Work.new(before: Ledger, day: Day) -> Work { Work { before, change: Change { day } } }
+
+pub fn Work.day(self) -> Day { @change.day }
 
 // Returns a field's value on the effective date, as the import has it so far.
 pub fn Work.value(self, id: Id, field: Field) -> Value {
-  @batch.values.get((id, field)) else @before.value(id, field, @day())
+  @change.values.get((id, field))?.value else @before.value(id, field, @day())
 }
 
 pub fn Work.text(self, id: Id, field: Field) -> Text {
@@ -38,14 +47,14 @@ pub fn Work.text(self, id: Id, field: Field) -> Text {
 }
 
 pub fn Work.outcome(self) -> Ledger {
-  with_batch(@before, @batch) catch _ { panic("an import only gives fields what suits them") }
+  with_change(@before, @change) catch _ { panic("an import only gives fields what suits them") }
 }
 
 pub fn Work.set(edit self, id: Id, field: Field, value: Value) {
   if value == @before.value(id, field, @day()) {
-    @batch.values.swap_remove((id, field))
+    @change.values.swap_remove((id, field))
   } else {
-    @batch.values[(id, field)] = value
+    @change.values[(id, field)] = NewValue { value, note: @before.kept_note(id, field, @day()) }
   }
 }
 
@@ -55,8 +64,8 @@ pub fn Work.set_text(edit self, id: Id, field: Field, text: Str) {
 }
 
 pub fn Work.add(edit self, kind: Kind, name: Str) -> Id {
-  id = Id(@before.records.size + @batch.adds.size)
-  @batch.adds.push(kind)
+  id = Id(@before.records.size + @change.adds.size)
+  @change.adds.push(kind)
   @set(id, :status, :active)
   @set(id, :name, :text(name))
   id

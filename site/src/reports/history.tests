@@ -1,5 +1,4 @@
 import messages
-import ../rules/directory { Change }
 import ../rules/fixtures {
   Career, career_days, career_end, change, di, small_office, temporary, with_career,
 }
@@ -41,8 +40,8 @@ test "a temporary change on a record's first day has a line of its own" {
 
 test "a change that's replaced for a while keeps its own note" {
   var staff = small_office()
-  staff.record(Change { ..change(10, di, :location, :text("Rome")), note: "Transfer" })
-  staff.record(Change { ..temporary(10, 20, di, :location, :text("Paris")), note: "Audit" })
+  staff.record(change(10, di, :location, :text("Rome"), note: "Transfer"))
+  staff.record(temporary(10, 20, di, :location, :text("Paris"), note: "Audit"))
   event = event_on(staff.ledger, di, 10)
   expect event.note == "Audit" and event.lines.map(line => line.detail) == ["Transfer", ""]
 }

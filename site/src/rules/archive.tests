@@ -5,7 +5,7 @@ fn load(text: Str) -> Directory? { json.try_decode<Directory>(text) }
 test "whatever is recorded reads back the same" (day: schema.Day, place: Text, note: Text) {
   var staff = small_office()
   value = if place.is_blank() { Value.blank } else { :text(place) }
-  staff.record(directory.Change { ..change(day.abs(), ada, :location, value), note })
+  staff.record(change(day.abs(), ada, :location, value, note: note))
   expect load(json.encode(staff)) == staff
 }
 
@@ -61,11 +61,7 @@ test "a backup that has every field, and ends, is read and written just as it al
   staff.record(change(2, 1, :reports_to, :blank))
   staff.record(temporary(3, 4, 1, :stand_in, :link(2)))
   staff.record(change(5, 2, :location, :text("Oslo")))
-  staff.record(directory.Change {
-    ..temporary(5, 9, 2, :location, :text("Rome")),
-    note: `A "trip"`,
-  })
-
+  staff.record(temporary(5, 9, 2, :location, :text("Rome"), note: `A "trip"`))
   staff.record(temporary(6, schema.last_day, 2, :email, :text("z@example.com")))
   staff.record(change(7, 2, :phone, :text("101")))
   staff.record(change(31, 2, :status, :ended))

@@ -11,7 +11,6 @@ import ./starts { newly_stranded, strands_nothing }
 import ./timeline { Entry, stop_of }
 
 part amending
-part batches
 
 pub type Directory { pub readonly ledger: Ledger }
   // There's no reporting loop on any date.
@@ -31,26 +30,15 @@ pub Directory is StandIn {
 
 pub Directory is Json
 
-// Values that take effect together. If it `adds` a record, that gets the directory's `next_id`.
-pub data Change {
-  day: Day,
-  values: Map<(Id, Field), Value>,
-  ends: Map<(Id, Field), Day> = Map(),  // The day that each temporary value is over.
-  note: Text = "",
-  own_notes: Map<(Id, Field), Text> = Map(),  // For the values that don't share `note`.
-  adds: Kind? = none,
-}
+// If it's temporary, `until` is the first day without it.
+pub data NewValue { value: Value, until: Day? = none, note: Text = "" }
 
-pub fn Change.note_for(self, id: Id, field: Field) -> Text {
-  @own_notes.get((id, field)) else @note
-}
-
-fn Change.spot_for(self, id: Id, field: Field) -> Spot {
-  Spot { id, field, day: @day, until: @ends.get((id, field)) }
-}
+// Values that take effect together, from a form or an import. The records that it `adds` are
+// numbered on from the directory's `next_id`.
+pub data Change { day: Day, values: Map<(Id, Field), NewValue> = Map(), adds: List<Kind> = [] }
 
 spec fn Change.is_over(self, seen: FieldOnDay) -> Bool {
-  @ends.get((seen.id, seen.field)) is some(end) and end <= seen.day
+  @values.get((seen.id, seen.field)) is some(new) and stop_of(new.until) <= seen.day
 }
 
 pub type Refusal =
@@ -83,7 +71,8 @@ pub fn Directory.of(take ledger: Ledger) -> Directory {
 
 pub fn Directory.next_id(self) -> Id { @ledger.records.size }
 
-// Enters a change among those that are there, whether it's backdated or in the future.
+// Enters a change among those that are there, whether it's backdated or in the future. Only the
+// outcome has to keep the rules, so people can swap.
 pub fn Directory.record(edit self, change: Change) {
   spec before = old @ledger
   claim terminates
@@ -102,7 +91,12 @@ pub fn Directory.record(edit self, change: Change) {
     is_recorded(before, change, proposed) and exists_on(proposed, found.conflict, found.day)
   }
 
-  // Whoever looks at a date that a later change governs sees no difference.
+  // Every change of another day stays as it was entered, and none is added.
+  claim every spot: Spot {
+    spot.day == change.day or @ledger.entry(spot) == before.entry(spot)
+  }
+
+  // Whoever looks at an earlier date, or one that a later change governs, sees no difference.
   claim every seen: FieldOnDay {
     if before.is_out_of_reach(change.day, seen) { @ledger.value_at(seen) == before.value_at(seen) }
   }
@@ -199,24 +193,27 @@ pub spec fn is_recorded(before: Ledger, change: Change, after: Ledger) -> Bool {
 
 // Whether a change's ends come after its day, and a ledger has the records that it should then.
 spec fn is_shaped_by(before: Ledger, change: Change, after: Ledger) -> Bool {
-  (every key, _ in change.values { change.day < stop_of(change.ends.get(key)) })
-    and after.records.size == before.records.size + (if change.adds is none { 0 } else { 1 })
-    and every id: Id { after.kind(id) == kind_after(before, change, id) }
+  (every _, new in change.values { change.day < stop_of(new.until) })
+    and has_added(before, change.adds, after)
 }
 
-spec fn kind_after(before: Ledger, change: Change, id: Id) -> Kind? {
-  if id == before.records.size { change.adds } else { before.kind(id) }
+spec fn has_added(before: Ledger, kinds: [Kind], after: Ledger) -> Bool {
+  count = before.records.size
+  after.records.size == count + kinds.size and every id: Id {
+    after.kind(id) == if id < count { before.kind(id) } else { kinds.get(id - count) }
+  }
 }
 
 spec fn entry_after(before: Ledger, change: Change, spot: Spot) -> Entry? {
-  value = change.values.get((spot.id, spot.field)) else return before.entry(spot)
-  written = change.spot_for(spot.id, spot.field)
+  new = change.values.get((spot.id, spot.field)) else return before.entry(spot)
+  written = Spot { ..spot, day: change.day, until: new.until }
   if not written.replaces(spot) { return before.entry(spot) }
   if spot != written or stop_of(spot.until) <= spot.day { return none }
-  Entry { day: spot.day, value, note: change.note_for(spot.id, spot.field), until: spot.until }
+  Entry { day: spot.day, value: new.value, note: new.note, until: spot.until }
 }
 
-fn with_change(before: Ledger, change: Change) -> Ledger {
+// Returns the outcome, which may have conflicts.
+pub fn with_change(before: Ledger, change: Change) -> Ledger {
   claim if succeeds { is_recorded(before, change, result) }
   claim if succeeds and before.is_well_formed() { result.is_well_formed() }
   claim every wanted: Ledger {
@@ -226,10 +223,13 @@ fn with_change(before: Ledger, change: Change) -> Ledger {
   claim succeeds or fails :misfit
 
   var after = copy before
-  if change.adds is some(kind) { _ = after.add(kind) }
-  for (id, field), value in change.values {
-    invariant after.records.size == before.records.size + (if change.adds is none { 0 } else { 1 })
-    invariant every it: Id { after.kind(it) == kind_after(before, change, it) }
+  for at, kind in change.adds {
+    invariant has_added(before, change.adds[..at], after)
+
+    _ = after.add(kind)
+  }
+
+  for (id, field), NewValue { value, until, note } in change.values {
     invariant if before.is_well_formed() { after.is_well_formed() }
     invariant every spot: Spot {
       is_waiting = _rest.has((spot.id, spot.field))
@@ -237,14 +237,13 @@ fn with_change(before: Ledger, change: Change) -> Ledger {
         == if is_waiting { before.entry(spot) } else { entry_after(before, change, spot) }
     }
 
-    target = change.spot_for(id, field)
+    target = Spot { id, field, day: change.day, until }
     prove every wanted: Ledger {
       if is_recorded(before, change, wanted) { wanted.entry(target)?.value == value }
     }
 
     if not after.fits(target, value) { fail Refusal.misfit }
-    note = change.note_for(id, field)
-    after.enter(id, field, Entry { day: change.day, value, note, until: target.until })
+    after.enter(id, field, Entry { day: change.day, value, note, until })
   }
 
   after

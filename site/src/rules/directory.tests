@@ -1,4 +1,6 @@
-import ./fixtures { ada, bo, change, chief, clerk, cy, di, head, lead, small_office, temporary }
+import ./fixtures {
+  ada, bo, change, chief, clerk, cy, di, head, include, lead, small_office, temporary,
+}
 
 test "an edit that's harmless now is refused if it loops with a planned one" {
   var staff = small_office()
@@ -33,16 +35,14 @@ test "a move doesn't write over another entry" {
 test "two people can swap positions in one change" {
   var staff = small_office(), swap = change(10, cy, :position, :link(clerk))
   expect staff.record(swap) fails :clash(_, _)
-  swap.values[(di, :position)] = :link(lead)
+  include(edit swap, di, :position, :link(lead))
   staff.record(swap)
 }
 
-test "a value can have a note of its own, or none, in place of its change's" {
-  var staff = small_office()
-  var moves = Change { ..change(10, ada, :phone, :text("101")), note: "New" }
+test "each of a change's values has a note of its own, or none" {
+  var staff = small_office(), moves = change(10, ada, :phone, :text("101"), note: "New")
   for (id, note) in [(bo, ""), (cy, "Own")] {
-    moves.values[(id, :phone)] = :text("102")
-    moves.own_notes[(id, :phone)] = note
+    include(edit moves, id, :phone, :text("102"), note: note)
   }
 
   staff.record(moves)
@@ -77,7 +77,7 @@ test "two ends of one start can't be moved or removed at once, since one change 
 test "a lasting change is given an end, unless it's a status or a first value" {
   var staff = small_office()
   staff.record(change(0, ada, :location, :text("Oslo")))
-  staff.record(Change { ..change(10, ada, :location, :text("Rome")), note: "Audit" })
+  staff.record(change(10, ada, :location, :text("Rome"), note: "Audit"))
   staff.record(change(30, ada, :status, :ended))
   rome = Spot { id: ada, field: :location, day: 10 }
   expect staff.move([], 40, ends: [Spot { ..rome, day: 0 }]) fails :misfit
@@ -103,7 +103,7 @@ test "a directory that was saved with a change before its record's start can sti
 
 test "a record can't be made to begin by leaving" {
   var staff = small_office(), leaving = change(10, di, :status, :ended)
-  leaving.values[(di, :name)] = :text("Dee")
+  include(edit leaving, di, :name, :text("Dee"))
   staff.record(leaving)
   start = [Field.status, :name, :position].map(field => Spot { id: di, field, day: 0 })
   expect staff.move(start, 20) fails :no_start(_)
@@ -190,30 +190,21 @@ test "a directory takes and refuses the same edits of reporting lines as a plain
   }
 }
 
-test "a batch adds several records and swaps two people, or else changes nothing" {
+test "a change adds several records and swaps two people, or else changes nothing" {
   var staff = small_office()
-  var batch = Batch { day: 5, adds: [:department, :department] }
+  var made = Change { day: 5, adds: [:department, :department] }
   for id in [Id(9), Id(10)] {
-    batch.values[(id, :status)] = :active
-    batch.values[(id, :name)] = :text("Lab {id}")
+    include(edit made, id, :status, :active)
+    include(edit made, id, :name, :text("Lab {id}"))
   }
 
-  batch.values[(bo, :position)] = :link(clerk)
-  expect staff.record_batch(batch) fails :clash(Clash { day: 5, .. }, _)
+  include(edit made, bo, :position, :link(clerk))
+  expect staff.record(made) fails :clash(Clash { day: 5, .. }, _)
   expect staff == small_office()
 
-  batch.values[(di, :position)] = :link(head)
-  staff.record_batch(batch)
+  include(edit made, di, :position, :link(head))
+  staff.record(made)
   expect staff.ledger.link(di, :position, 4) == clerk
     and staff.ledger.link(di, :position, 5) == head
   expect staff.ledger.active(:department, 5) == [0, 9, 10]
-}
-
-test "a batch's value replaces those of its day, and keeps their notes" {
-  var staff = small_office()
-  staff.record(Change { ..change(5, di, :location, :text("Rome")), note: "Agreed." })
-  staff.record(Change { ..temporary(5, 7, di, :location, :text("Oslo")), note: "A course." })
-  staff.record_batch(Batch { day: 5, values: change(5, di, :location, :text("Paris")).values })
-  expect staff.ledger.timeline(di, :location)?.entries
-    == [Entry { day: 5, value: :text("Paris"), note: "Agreed. A course." }]
 }

@@ -1,7 +1,7 @@
 // A small organization for tests. It all starts on one day.
 //
 //     Chief (Ada) ← Head (Bo) ← Lead (Cy) ← Clerk (Di)
-import ./directory { Change, Directory }
+import ./directory { Change, Directory, NewValue }
 import ./schema { Day, Field, Id, Kind, Value }
 
 pub const office: Id = 0
@@ -19,19 +19,32 @@ pub const cook: Id = 9
 pub const porter: Id = 10
 pub const eve: Id = 11
 
-pub fn change(day: Day, id: Id, field: Field, value: Value) -> Change {
-  Change { day, values: Map.of_pairs([((id, field), value)]) }
+pub fn change(day: Day, id: Id, field: Field, value: Value, note: Str = "") -> Change {
+  Change { day, values: Map.of_pairs([((id, field), NewValue { value, note })]) }
 }
 
-pub fn temporary(day: Day, until: Day, id: Id, field: Field, value: Value) -> Change {
-  Change { ..change(day, id, field, value), ends: Map.of_pairs([((id, field), until)]) }
+pub fn temporary(
+  day: Day,
+  until: Day,
+  id: Id,
+  field: Field,
+  value: Value,
+  note: Str = "",
+) -> Change {
+  Change { day, values: Map.of_pairs([((id, field), NewValue { value, until, note })]) }
+}
+
+// Gives a change one more lasting value.
+pub fn include(edit made: Change, id: Id, field: Field, value: Value, note: Str = "") {
+  made.values[(id, field)] = NewValue { value, note }
 }
 
 pub fn add(edit staff: Directory, kind: Kind, name: Str, links: [(Field, Id)], day: Day = 0) {
   id = staff.next_id()
-  var start = Change { ..change(day, id, :status, :active), adds: kind }
-  start.values[(id, :name)] = :text(name)
-  for (field, target) in links { start.values[(id, field)] = :link(target) }
+  var start = Change { day, adds: [kind] }
+  include(edit start, id, :status, :active)
+  include(edit start, id, :name, :text(name))
+  for (field, target) in links { include(edit start, id, field, :link(target)) }
   staff.record(start)
 }
 

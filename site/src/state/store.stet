@@ -6,7 +6,7 @@ import ../editing/version { Marks, Version }
 import ../reports/dates
 import ../reports/history
 import ../reports/ruler
-import ../rules/directory { Batch, Change, Directory, Refusal }
+import ../rules/directory { Change, Directory, Refusal }
 import ../rules/ledger { Spot }
 import ../rules/schema { Day, Id }
 import ../sample
@@ -57,35 +57,27 @@ fn unread_in_place() -> Text? {
 // Each of these fails with a Refusal, and then changes nothing.
 
 pub fn record(change: Change) {
-  var next = copy @staff, marks = copy @current.marks
+  var next = copy @staff
   next.record(change)
-  if change.adds is not none { marks.stamps.push((@staff.next_id(), page.uuid())) }
-  commit(Version { staff: next, marks })
-}
-
-pub fn record_batch(batch: Batch) {
-  var next = copy @staff, marks = copy @current.marks
-  next.record_batch(batch)
-  for id in @staff.next_id()..next.next_id() { marks.stamps.push((id, page.uuid())) }
-  commit(Version { staff: next, marks })
+  commit_edit(next)
 }
 
 pub fn record_absence(leaving: Change, id: Id, back: Day) {
   var next = copy @staff
   next.record_absence(leaving, id, back)
-  commit(Version { staff: next, marks: @current.marks })
+  commit_edit(next)
 }
 
 pub fn move(spots: [Spot], ends: [Spot], day: Day) {
   var next = copy @staff
   next.move(spots, day, ends: ends)
-  commit(Version { staff: next, marks: @current.marks })
+  commit_edit(next)
 }
 
 pub fn erase(spots: [Spot], ends: [Spot]) {
   var next = copy @staff
   next.erase(spots, ends: ends)
-  commit(Version { staff: next, marks: @current.marks })
+  commit_edit(next)
 }
 
 pub fn step_back() {
@@ -101,6 +93,13 @@ pub fn step_forward() {
 // Puts another directory in the place of this one, as a step that can be undone.
 pub fn replace_with(next: Directory) {
   commit(Version { staff: next, marks: Marks { edition: page.uuid() } })
+}
+
+// An edit keeps the directory's marks, and stamps each record that it adds.
+fn commit_edit(take next: Directory) {
+  var marks = copy @current.marks
+  for id in @staff.next_id()..next.next_id() { marks.stamps.push((id, page.uuid())) }
+  commit(Version { staff: next, marks })
 }
 
 fn commit(next: Version) {

@@ -4,7 +4,7 @@ import ../helpers {
   pick, places, problem_shown, row_names, saved_text, show_day, show_record,
 }
 import ../offices { day, office_history }
-import ../rules/fixtures { change, clerk, cy, di, head, lead, temporary }
+import ../rules/fixtures { change, clerk, cy, di, head, include, lead, temporary }
 
 with test_tabs
 
@@ -52,7 +52,7 @@ test "a start can't be moved past a change that empties a field, or be removed w
 
 test "a swap is removed as a whole" {
   var staff = office_history(), swap = change(day("2026-12-01"), di, :position, :link(lead))
-  swap.values[(cy, :position)] = :link(clerk)
+  include(edit swap, cy, :position, :link(clerk))
   staff.record(swap)
   tab = open_at(staff, di)
   amend(tab, "Dec 1, 2026", "Remove from the history")

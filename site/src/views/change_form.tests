@@ -5,7 +5,6 @@ import ../helpers {
   show_day,
 }
 import ../offices { day, office_history }
-import ../rules/directory { Change }
 import ../rules/fixtures { bo, change, cy, di, head, lead, small_office, temporary }
 
 with test_tabs
@@ -55,8 +54,7 @@ test "the form names a change that it replaces, even one that a temporary change
 
 test "the form names a note that it replaces, when the date is chosen last" {
   var staff = office_history()
-  transfer = change(day("2026-10-01"), di, :location, :text("Oslo"))
-  staff.record(Change { ..transfer, note: "Agreed by Ada" })
+  staff.record(change(day("2026-10-01"), di, :location, :text("Oslo"), note: "Agreed by Ada"))
   tab = open_at(staff, di)
   begin_with(tab, "Phone", "101")
   tab.type("Note", "New desk")

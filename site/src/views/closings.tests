@@ -251,7 +251,7 @@ test "a closing saves nothing if its choice would make a loop, or is to close to
 }
 
 test "a closing's list says how each move fits among its position's other changes" {
-  same_day = Change { ..line_change("06-01", cook, lead), note: "Agreed" }
+  same_day = change(day("2027-06-01"), cook, :reports_to, :link(lead), note: "Agreed")
   tab = begin_closing(team_after([line_change("07-01", clerk, chief), same_day, loan()]), lead)
   tab.type("Note", "Cut")
   expect tab.texts(css(".reports .reach")) == [

@@ -42,14 +42,14 @@ pub view ImportForm(first_day: Day) {
 
   fn save() {
     some(:ready(ready)) = copy @verdict else return
-    store.record_batch(ready.batch) catch refusal {
+    store.record(ready.change) catch refusal {
       @problem = explain(refusal, store.ledger)
       return
     }
 
     forms.close()
-    toasts.show("The list was brought in. Showing {dates.show(ready.batch.day)}.", kind: :success)
-    calendar.go_to(ready.batch.day)
+    toasts.show("The list was brought in. Showing {dates.show(ready.change.day)}.", kind: :success)
+    calendar.go_to(ready.change.day)
   }
 
   // This isn't a form, so that Enter in the date field doesn't save before the preview is read.
@@ -93,7 +93,7 @@ fn verdict_on(list: Sheet?, day: Day?, is_whole: Bool) -> Verdict? {
 }
 
 fn has_news(verdict: Verdict?) -> Bool {
-  verdict is some(:ready(ready)) and not ready.batch.values.is_empty()
+  verdict is some(:ready(ready)) and not ready.change.values.is_empty()
 }
 
 view Findings(verdict: Verdict?, skipped: [Text]) {
