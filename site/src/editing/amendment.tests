@@ -14,17 +14,17 @@ with Intl = messages.English {}
 type Date = Int where 0 <= it <= 4
 type Person = Int where cy <= it <= di
 type Post = Int where lead <= it <= clerk
-type Wish = relocate(u8, back_on: Date?) | transfer(Post, Handover, back_on: Date?) | leave | rejoin
+type Wish = relocate(u8, until: Date?) | transfer(Post, Handover, until: Date?) | leave | rejoin
 type Wishes = List<(Person, Date, Wish)> where it.size <= 12
 
 fn form_for(person: Id, wish: Wish) -> Draft {
   var form = Draft { kind: :person, intent: :change(person) }
   match wish {
-    :relocate(room, back_on) =>
-      (form.entered[:location], form.back_on) = (:text("Room {room}"), back_on.map(it => Day(it)))
-    :transfer(post, handover, back_on) => {
+    :relocate(room, until) =>
+      (form.entered[:location], form.until) = (:text("Room {room}"), until.map(it => Day(it)))
+    :transfer(post, handover, until) => {
       form.entered[:position] = :link(post)
-      form.back_on = back_on.map(it => Day(it))
+      form.until = until.map(it => Day(it))
       for other in [cy, di] { form.handovers[other] = handover }
     }
     :leave => form.intent = :end(person)

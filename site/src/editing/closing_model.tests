@@ -5,7 +5,7 @@ import ../rules/fixtures {
   add, change, chief, clerk, cook, cy, head, lead, porter, small_office, temporary,
 }
 import ../rules/schema { Day, Id, Value }
-import ./draft { Destination, Draft }
+import ./draft { Destination, Draft, Ending }
 import ./objections { problem_with }
 import ./status { status_problem }
 
@@ -102,7 +102,7 @@ fn breaks_a_rule(before: Directory, closing: Closing, day: Day) -> Bool {
 
 fn is_saved(edit staff: Directory, form: Draft, day: Day) -> Bool {
   made = form.to_change(staff.ledger, day)
-  match form.returns_on() {
+  match form.ending.returns_on {
     some(back) => staff.record_absence(made, lead, back)
     none => staff.record(made)
   } catch _ {
@@ -123,7 +123,8 @@ test "a closing moves just its reports, or else breaks a rule and saves nothing"
   for start in 1..=6 {
     for destination in [Destination.its_boss, :picked(target)] {
       back = length.map(it => Day(start + it))
-      form = Draft { kind: :position, intent: :end(lead), back_on: back, destination }
+      ending = Ending { returns_on: back, destination }
+      form = Draft { kind: :position, intent: :end(lead), ending }
       untimely = status_problem(ledger, lead, :ended, start, returns_on: back)
       expect problem_with(form, ledger, start) == untimely
       if untimely is not none { continue }

@@ -7,6 +7,7 @@ import ../rules/schema { Day, Field, Id, Kind, Value }
 import ../rules/timeline { stop_of }
 import ./status { can_leave }
 
+part closing
 part saving_proofs
 
 // A correction is a change to what was recorded for one day, so its date is fixed.
@@ -14,10 +15,6 @@ pub type Intent = add | change(Id) | correct(Id) | end(Id) | restore(Id)
 
 // What becomes of someone whose position is given to another.
 pub type Handover = swap | unassign
-
-// Where a closed position's reports go. Until one is picked, it's whichever that position reports
-// to on the effective date. `searching` has words in the picker that no choice has followed yet.
-pub type Destination = its_boss | picked(Id?) | searching(words: Text)
 
 // `entered` has only the fields that were touched. The others show whatever is in force on the
 // effective date, and aren't saved. If they were, a backdated form would write today's values into
@@ -28,9 +25,9 @@ pub data Draft {
   entered: Map<Field, Value> = Map(),
   searches: Map<Field, Text> = Map(),  // Words in a picker that no choice has followed yet.
   note: Text? = none,
-  back_on: Day? = none,  // The day that a temporary change or an absence is over.
+  until: Day? = none,  // The day that a temporary change is over.
   handovers: Map<Id, Handover> = Map(),
-  destination: Destination = :its_boss,
+  ending: Ending = Ending {},  // For a leaving or a closing, which closing.stet has.
 }
 
 // Returns the record that the form is for, unless that's a new one.
@@ -51,11 +48,6 @@ pub fn Draft.status(self) -> Value? {
   }
 }
 
-// Returns the day of the return that goes with a leaving, if one was typed.
-pub fn Draft.returns_on(self) -> Day? {
-  if @intent is :end(_) { @back_on } else { none }
-}
-
 // Emptying a picker is a way to choose none.
 pub fn Draft.search(edit self, field: Field, words: Str) {
   if words.is_blank() { @pick(field, none) } else { @searches[field] = words }
@@ -66,15 +58,11 @@ pub fn Draft.pick(edit self, field: Field, target: Id?) {
   @entered[field] = target.map(id => Value.link(id)) else :blank
 }
 
-pub fn Draft.search_destination(edit self, words: Str) {
-  @destination = if words.is_blank() { :picked(none) } else { :searching(words) }
-}
-
 // A record that has gone can't stay chosen, since its number may pass to another. Its name is left
 // in the picker, as words that no choice has followed.
 pub fn Draft.forget(edit self, id: Id, name: Str) {
   @handovers.swap_remove(id)
-  if @destination == :picked(id) { @destination = :searching(name) }
+  @ending.forget(id, name)
   for field in Field.all {
     if @entered.get(field) != Value.link(id) { continue }
     @entered.swap_remove(field)
@@ -98,7 +86,7 @@ pub fn Draft.saved_note(self, ledger: Ledger, day: Day) -> Text {
 pub fn Draft.end_of(self, ledger: Ledger, field: Field, day: Day) -> Day? {
   claim result == @typed_end(ledger, field, day)
 
-  if @intent is :correct(id) { (try ledger.starting(id, field, day)).until } else { @back_on }
+  if @intent is :correct(id) { (try ledger.starting(id, field, day)).until } else { @until }
 }
 
 // Returns a field's new value, unless that's in force already. One that's only in force for a while
@@ -144,31 +132,6 @@ pub fn Draft.handed_to(self, ledger: Ledger, other: Id, day: Day) -> Value? {
     :swap => :link(try ledger.position_held(@id(ledger), day))
     :unassign => :blank
   }
-}
-
-// Returns the positions that a closing hands on. The form lists these, and Save moves these.
-pub fn Draft.reports(self, ledger: Ledger, day: Day) -> List<Id> {
-  claim every other: Id { result.has(other) == @hands_on(ledger, other, day) }
-
-  :end(id) = @intent else return []
-  if @kind is not :position { return [] }
-  others = ledger.active(:position, day).filter(other => other != id)
-  others.filter(other => ledger.link(other, :reports_to, day) == id)
-}
-
-// Returns the position that they'll report to.
-pub fn Draft.new_boss(self, ledger: Ledger, day: Day) -> Value {
-  claim result == @chosen_boss(ledger, day)
-
-  :picked(target) = @destination else return ledger.value(@id(ledger), :reports_to, day)
-  target.map(id => Value.link(id)) else :blank
-}
-
-// Returns the day that a report's move is over. That's when it would have gone back to another
-// boss, or the reopening if that's sooner.
-pub fn Draft.end_of_move(self, ledger: Ledger, report: Id, day: Day) -> Day? {
-  back = (ledger.timeline(report, :reports_to) else return @back_on).end_of_value(day)
-  if stop_of(back) < stop_of(@back_on) { back } else { @back_on }
 }
 
 pub fn Draft.to_change(self, ledger: Ledger, day: Day) -> Change {
@@ -252,28 +215,6 @@ pub fn Draft.to_change(self, ledger: Ledger, day: Day) -> Change {
   Change { day, values, adds: if @intent is :add { [@kind] } else { [] } }
 }
 
-fn Draft.add_moves(self, edit values: Map<(Id, Field), NewValue>, ledger: Ledger, day: Day) {
-  spec before = old values
-  claim every key: (Id, Field) {
-    is_moved = key.1 is :reports_to and @hands_on(ledger, key.0, day)
-    values.get(key) == if is_moved { some(@move_of(ledger, key.0, day)) } else { before.get(key) }
-  }
-
-  (reports, boss) = (@reports(ledger, day), @new_boss(ledger, day))
-  for at, report in reports {
-    invariant every key: (Id, Field) {
-      is_moved = key.1 is :reports_to and reports[..at].has(key.0)
-      values.get(key) == if is_moved { some(@move_of(ledger, key.0, day)) } else { before.get(key) }
-    }
-
-    values[(report, :reports_to)] = NewValue {
-      value: boss,
-      until: @end_of_move(ledger, report, day),
-      note: ledger.kept_note(report, :reports_to, day),
-    }
-  }
-}
-
 fn Draft.saved_fields(self, ledger: Ledger, day: Day, note: Str) -> Map<(Id, Field), NewValue> {
   claim every key, new in result { key.0 == @id(ledger) and new.note == note }
   claim every field: Field {
@@ -311,7 +252,9 @@ fn Draft.saved(self, ledger: Ledger, field: Field, day: Day) -> (Value, Day?)? {
   (kept.value, kept.until)
 }
 
-// The claims use these in place of the code's own helpers, so that one slip can't change both.
+// The claims say with these what the code works out in its own way, so that one slip can't change
+// both. They do share `displaced` and `end_of_move` with the code, so those have claims of their
+// own. The rest that they share are lookups, such as `id` and `note_on`.
 
 spec fn as_typed(value: Value) -> Value {
   opaque
@@ -324,7 +267,7 @@ spec fn as_typed(value: Value) -> Value {
 
 // A correction has no box for an end, and keeps the one that's there.
 spec fn Draft.typed_end(self, ledger: Ledger, field: Field, day: Day) -> Day? {
-  :correct(id) = @intent else return @back_on
+  :correct(id) = @intent else return @until
   corrected = try ledger.in_force(id, field, day)
   if corrected.day == day { corrected.until } else { none }
 }
@@ -351,52 +294,6 @@ spec fn Draft.displaces(self, ledger: Ledger, other: Id, day: Day) -> Bool {
     and ledger.kind(other) is some(:person)
     and chosen is :link(position)
     and ledger.position_held(other, day) == position
-}
-
-// Whether the form closes a position, and this is another open one that reports to it on that day.
-pub spec fn Draft.hands_on(self, ledger: Ledger, other: Id, day: Day) -> Bool {
-  @kind is :position
-    and @intent is :end(closed)
-    and other != closed
-    and ledger.kind(other) is some(:position)
-    and ledger.value(other, :status, day) is :active
-    and ledger.value(other, :reports_to, day) == Value.link(closed)
-}
-
-spec fn Draft.chosen_boss(self, ledger: Ledger, day: Day) -> Value {
-  match @destination {
-    :picked(some(position)) => :link(position)
-    :picked(none) => :blank
-    :its_boss | :searching(_) => ledger.value(@id(ledger), :reports_to, day)
-  }
-}
-
-// A report goes where it was chosen to, until its move is over, and keeps its own note.
-spec fn Draft.move_of(self, ledger: Ledger, report: Id, day: Day) -> NewValue {
-  NewValue {
-    value: @chosen_boss(ledger, day),
-    until: @end_of_move(ledger, report, day),
-    note: ledger.kept_note(report, :reports_to, day),
-  }
-}
-
-// Whether one of a closing's moves shows here. It does until any reopening, or until the report
-// would have gone back to another boss, unless a later change has taken over.
-spec fn Draft.shows_a_move(self, ledger: Ledger, day: Day, seen: FieldOnDay) -> Bool {
-  seen.field is :reports_to
-    and @hands_on(ledger, seen.id, day)
-    and seen.day < stop_of(@back_on)
-    and @would_stay(ledger, seen.id, day, seen.day)
-    and not ledger.is_out_of_reach(day, seen)
-}
-
-// Whether a report would be under the closing position all through these days, but for later
-// changes.
-spec fn Draft.would_stay(self, ledger: Ledger, report: Id, first: Day, last: Day) -> Bool {
-  line = ledger.timeline(report, :reports_to) else return false
-  every day: Day {
-    if first <= day <= last { line.value_as_of(first, day) == Value.link(@id(ledger)) }
-  }
 }
 
 spec fn gives(change: Change, id: Id, field: Field, value: Value, until: Day?) -> Bool {

@@ -28,7 +28,7 @@ test "the end of a temporary change doesn't undo a change that came meanwhile" {
   staff.record(change(each(20, 30), di, :location, :text("Oslo")))
   var form = draft_for(di, [(:location, :text("Porto")), (:position, :link(lead))])
   form.handovers[cy] = :swap
-  form.back_on = 30
+  form.until = 30
   staff.record(form.to_change(staff.ledger, 10))
   expect staff.ledger.value(di, :location, 30) == :text("Oslo")
   expect staff.ledger.link(cy, :position, 29) == clerk
@@ -43,7 +43,7 @@ test "correcting someone's leaving doesn't displace their successor" {
 }
 
 fn send_to_paris(edit staff: Directory, from: Day) {
-  form = Draft { ..draft_for(di, [(:location, :text("Paris"))]), back_on: 30 }
+  form = Draft { ..draft_for(di, [(:location, :text("Paris"))]), until: 30 }
   staff.record(form.to_change(staff.ledger, from))
 }
 
@@ -71,7 +71,7 @@ test "correcting a temporary change keeps its end" {
 test "someone who is displaced by a corrected temporary change comes back at its end" {
   var staff = small_office()
   staff.record(
-    Draft { ..draft_for(di, [(:position, :blank)]), back_on: 30 }.to_change(staff.ledger, 10)
+    Draft { ..draft_for(di, [(:position, :blank)]), until: 30 }.to_change(staff.ledger, 10)
   )
   var form = Draft { ..draft_for(di, [(:position, :link(head))]), intent: :correct(di) }
   form.handovers[bo] = :unassign

@@ -3,7 +3,7 @@ import ../reports/dates
 import ../reports/history { note_on }
 import ../reports/names { name_of, value_text }
 import ../rules/ledger { Ledger, Spot }
-import ../rules/schema { Day, Id, Value }
+import ../rules/schema { Day, Id, Kind, Value }
 import ../rules/timeline { Entry, Timeline, stop_of }
 import ./draft { Draft }
 
@@ -21,15 +21,10 @@ pub fn title_of(form: Draft, ledger: Ledger, day: Day) -> Text {
 }
 
 pub const destination_label = "Its reports go to"
+pub const until_label = "If it's temporary, change back on"
 
-// Returns none for a form that takes no second date.
-pub fn back_label(form: Draft) -> Text? {
-  match (form.intent, form.kind) {
-    (:change(_), _) => "If it's temporary, change back on"
-    (:end(_), :person) => "If they come back, return on"
-    (:end(_), _) => "If it's temporary, reopen on"
-    else => none
-  }
+pub fn return_label(kind: Kind) -> Text {
+  if kind is :person { "If they come back, return on" } else { "If it's temporary, reopen on" }
 }
 
 // The effective date of an ending is the first day without the record, which is easy to mistake.
@@ -70,7 +65,9 @@ pub fn reach_of_move(form: Draft, ledger: Ledger, report: Id, day: Day) -> Text 
   }
 
   // An end that wasn't typed is always given, even if the boss doesn't change then.
-  if spot.until is some(end) and end != form.back_on and not remarks.any(it => it.days.has(end)) {
+  if spot.until is some(end)
+      and end != form.ending.returns_on
+      and not remarks.any(it => it.days.has(end)) {
     remarks.push(Remark { text: "The move ends on {dates.show(end)}.", days: [end] })
   }
 

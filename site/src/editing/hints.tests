@@ -33,10 +33,9 @@ test "the form names just the days on which someone who's here is seen to lose o
 ) {
   before = with_career(career)
   for start in career_days().filter(day => before.ledger.is_active(di, day)) {
-    (value, back_on) = (Value.text("New"), stay.map(it => Day(start + it)))
-    said =
-      reach_of(before.ledger, Spot { id: di, field: :location, day: start, until: back_on }, value)
-    var staff = copy before, form = Draft { kind: :person, intent: :change(di), back_on }
+    (value, until) = (Value.text("New"), stay.map(it => Day(start + it)))
+    said = reach_of(before.ledger, Spot { id: di, field: :location, day: start, until }, value)
+    var staff = copy before, form = Draft { kind: :person, intent: :change(di), until }
     form.entered[:location] = value
     staff.record(form.to_change(staff.ledger, start))
 

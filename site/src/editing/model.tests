@@ -69,7 +69,7 @@ fn Subject.start(self) -> Directory {
 }
 
 fn Subject.enter(self, edit staff: Directory, entered: Entered) {
-  var form = Draft { kind: @kind, intent: :change(@id), back_on: entered.end }
+  var form = Draft { kind: @kind, intent: :change(@id), until: entered.end }
   form.entered[@field] = @value(entered.choice)
   staff.record(form.to_change(staff.ledger, entered.start))
 }
@@ -227,14 +227,14 @@ test "a form is saved just if that records something, and the end that was typed
   subject = subject_for(number)
   saved = after_steps(subject, before)
   for start in 1..=6 {
-    back_on = length.map(it => Day(start + it))
+    until = length.map(it => Day(start + it))
     var staff = copy saved
-    var form = Draft { kind: subject.kind, intent: :change(subject.id), back_on }
+    var form = Draft { kind: subject.kind, intent: :change(subject.id), until }
     if choice is some(chosen) { form.entered[subject.field] = subject.value(chosen) }
     if has_note { form.note = "Audit" }
     staff.record(form.to_change(staff.ledger, start)) catch _ { continue }
     has_end =
-      back_on is none or staff.ledger.starting(subject.id, subject.field, start)?.until == back_on
+      until is none or staff.ledger.starting(subject.id, subject.field, start)?.until == until
     expect (problem_with(form, saved.ledger, start) is none) == (staff != saved and has_end)
   }
 }
@@ -242,10 +242,10 @@ test "a form is saved just if that records something, and the end that was typed
 test "the form names every value that saving it would erase" (before: List<Step>, length: Length?) {
   saved = after_steps(Subject { kind: :person, id: di, field: :location }, before)
   for start in 1..=6 {
-    (value, back_on) = (Value.text("New"), length.map(it => Day(start + it)))
-    spot = Spot { id: di, field: :location, day: start, until: back_on }
+    (value, until) = (Value.text("New"), length.map(it => Day(start + it)))
+    spot = Spot { id: di, field: :location, day: start, until }
     said = hints.reach_of(saved.ledger, spot, value)
-    var staff = copy saved, form = Draft { kind: :person, intent: :change(di), back_on }
+    var staff = copy saved, form = Draft { kind: :person, intent: :change(di), until }
     form.entered[:location] = value
     staff.record(form.to_change(staff.ledger, start))
     for entry in saved.ledger.records[di].timelines[Int(Field.location)].entries {
@@ -265,14 +265,10 @@ test "the form names just the days on which a new value will go and come back" (
   length: Length?,
 ) {
   var staff = after_steps(Subject { kind: :person, id: di, field: :location }, before)
-  (value, back_on) = (Value.text("New"), length.map(it => Day(start + it)))
-  said = hints.reach_of(
-    staff.ledger,
-    Spot { id: di, field: :location, day: start, until: back_on },
-    value,
-  )
+  (value, until) = (Value.text("New"), length.map(it => Day(start + it)))
+  said = hints.reach_of(staff.ledger, Spot { id: di, field: :location, day: start, until }, value)
 
-  var form = Draft { kind: :person, intent: :change(di), back_on }
+  var form = Draft { kind: :person, intent: :change(di), until }
   form.entered[:location] = value
   staff.record(form.to_change(staff.ledger, start))
   for day in start + 1..=final_day {

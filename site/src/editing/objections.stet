@@ -25,18 +25,16 @@ pub fn problem_with(form: Draft, ledger: Ledger, day: Day) -> Text? {
     return "Enter a {label_of(form.kind, :name).lower_ascii()}."
   }
 
-  if form.back_on is some(back) and back <= day {
-    return match (form.intent, form.kind) {
-      (:end(_), :person) => "The return has to be after the leaving."
-      (:end(_), _) => "The reopening has to be after the closing."
-      else => "It can only change back after it takes effect."
-    }
+  if stop_of(form.until) <= day { return "It can only change back after it takes effect." }
+  if stop_of(form.ending.returns_on) <= day {
+    if form.kind is :person { return "The return has to be after the leaving." }
+    return "The reopening has to be after the closing."
   }
 
   if form.searches.keys().first() is some(field) { return unchosen(label_of(form.kind, field)) }
 
   // With no reports, the picker isn't shown, so what was left in it doesn't matter.
-  if form.destination is :searching(_) and not form.reports(ledger, day).is_empty() {
+  if form.ending.destination is :searching(_) and not form.reports(ledger, day).is_empty() {
     return unchosen(destination_label)
   }
 
@@ -56,7 +54,7 @@ spec fn is_timely(form: Draft, ledger: Ledger, day: Day) -> Bool {
     :add => true
     :change(id) => ledger.is_active(id, day)
     :correct(id) => ledger.is_active(id, day) or ledger.days_of(id).has(day)
-    :end(id) => can_leave(ledger, id, day, form.back_on)
+    :end(id) => can_leave(ledger, id, day, form.ending.returns_on)
     :restore(id) => can_return(ledger, id, day)
   }
 }
@@ -67,7 +65,7 @@ fn timing_problem(form: Draft, ledger: Ledger, day: Day) -> Text? {
     :change(id) | :correct(id) if ledger.is_active(id, day) => none
     :correct(id) if ledger.days_of(id).has(day) => none
     :change(id) | :correct(id) => not_there(ledger, id, day)
-    :end(id) => status_problem(ledger, id, :ended, day, returns_on: form.back_on)
+    :end(id) => status_problem(ledger, id, :ended, day, returns_on: form.ending.returns_on)
     :restore(id) => status_problem(ledger, id, :active, day)
   }
 }
@@ -78,13 +76,14 @@ spec fn is_complete(form: Draft, change: Change, ledger: Ledger, day: Day) -> Bo
   name = change.values.get((form.id(ledger), :name))?.value
     else ledger.value(form.id(ledger), :name, day)
   name is not :blank
-    and day < stop_of(form.back_on)
+    and day < stop_of(form.until)
+    and day < stop_of(form.ending.returns_on)
     and form.searches.is_empty()
-    and (form.destination is not :searching(_)
+    and (form.ending.destination is not :searching(_)
       or every other: Id { not form.hands_on(ledger, other, day) })
     and (any (id, field), _ in change.values { is_new(form, change, ledger, id, field) })
-    and if form.intent is :change(_) and form.back_on is some(back) {
-      any _, new in change.values { new.until == back }
+    and if form.intent is :change(_) and form.until is some(end) {
+      any _, new in change.values { new.until == end }
     }
     and if form.displaced(ledger, day) is some(other) {
       form.handovers.get(other) is some(handover)
@@ -126,8 +125,8 @@ fn has_news(form: Draft, change: Change, ledger: Ledger) -> Bool {
 
 fn drops_its_end(form: Draft, change: Change) -> Bool {
   form.intent is :change(_)
-    and form.back_on is some(back)
-    and not change.values.any((_, new) => new.until == back)
+    and form.until is some(end)
+    and not change.values.any((_, new) => new.until == end)
 }
 
 fn why_not_recorded(form: Draft, change: Change, ledger: Ledger) -> Text {
@@ -147,7 +146,7 @@ fn why_not_recorded(form: Draft, change: Change, ledger: Ledger) -> Text {
     said.add(" {name_of(ledger, id, day)} {state} on {dates.show(day)}.")
   }
 
-  if form.back_on is not none {
+  if form.until is not none {
     said.add(" To give a change an end, use the pencil beside it in the history.")
   }
 

@@ -2,7 +2,7 @@ import messages
 import ../rules/fixtures {
   Career, bo, career_days, change, clerk, cy, di, small_office, with_career,
 }
-import ./draft { Intent }
+import ./draft { Ending, Intent }
 
 with Intl = messages.English {}
 
@@ -46,7 +46,7 @@ test "an absence fits wherever someone is here, and her status has no change on 
   changed = [Int(0)] + career.filter(it => it.1 is :leave | :rejoin).map(it => Int(it.0))
   for from in career_days() {
     for back in career_days() {
-      form = Draft { kind: :person, intent: :end(di), back_on: back }
+      form = Draft { kind: :person, intent: :end(di), ending: Ending { returns_on: back } }
       fits =
         ledger.is_active(di, from) and from < back and not changed.any(it => from <= it <= back)
       expect (problem_with(form, ledger, from) is none) == fits

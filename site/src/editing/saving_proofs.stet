@@ -57,7 +57,7 @@ pub proof fn a_closing_changes_nothing_else(
   day: Day,
   seen: FieldOnDay,
 ) {
-  require form.intent is :end(_) and form.entered.is_empty() and form.back_on is none
+  require form.intent is :end(_) and form.entered.is_empty() and form.ending.returns_on is none
   require is_recorded(before, form.to_change(before, day), after)
   claim if before.is_well_formed() and not before.is_out_of_reach(day, seen) {
     if seen.id == form.id(before) and seen.field is :status { after.value_at(seen) is :ended }
@@ -91,7 +91,9 @@ pub proof fn an_absence_changes_nothing_else(
   seen: FieldOnDay,
 ) {
   require before.is_well_formed() and form.intent is :end(_) and form.entered.is_empty()
-  require form.back_on == back and day < back and can_leave(before, form.id(before), day, back)
+  require form.ending.returns_on == back
+    and day < back
+    and can_leave(before, form.id(before), day, back)
   require is_absence(before, form.to_change(before, day), form.id(before), back, after)
 
   spec is_away = seen.id == form.id(before) and seen.field is :status and day <= seen.day < back

@@ -17,7 +17,7 @@ import ../state/calendar
 import ../state/forms
 import ../state/place
 import ../state/store
-import ./form_parts { BackField, DayField, Problem }
+import ./form_parts { DayField, OptionalDayField, Problem }
 import ./picker { Picker }
 
 pub view ChangeForm(start: Draft, first_day: Day) {
@@ -59,7 +59,7 @@ pub view ChangeForm(start: Draft, first_day: Day) {
       @corrected.problem(@entries, store.ledger) else problem_with(@entries, store.ledger, @day)
     if @problem is not none { return }
     (id, change) = (@entries.id(store.ledger), @entries.to_change(store.ledger, @day))
-    match @entries.returns_on() {
+    match @entries.ending.returns_on {
       some(back) => store.record_absence(change, id, back)
       none => store.record(change)
     } catch refusal {
@@ -106,16 +106,22 @@ pub view ChangeForm(start: Draft, first_day: Day) {
         <small class="reach">{loss}</small>
       }
       if start.intent is :end(id) {
-        <p class="reach">{hints.ending_of(store.ledger, id, @day, returns_on: @entries.back_on)}</p>
+        <p class="reach">
+          {hints.ending_of(store.ledger, id, @day, returns_on: @entries.ending.returns_on)}
+        </p>
         <ReportsHandedOn entries={edit @entries} day={@day}/>
+        <OptionalDayField
+          label={hints.return_label(start.kind)}
+          day={edit @entries.ending.returns_on}
+        />
       } else {
         for field in start.kind.fields() {
           <FieldRow entries={edit @entries} field={field} day={@day}/>
           if field is :position { <HandoverChoice entries={edit @entries} day={@day}/> }
         }
       }
-      if hints.back_label(start) is some(label) {
-        <BackField label={label} back_on={edit @entries.back_on}/>
+      if start.intent is :change(_) {
+        <OptionalDayField label={hints.until_label} day={edit @entries.until}/>
       }
       <Problem text={@problem}/>
       <footer>
@@ -161,7 +167,7 @@ view FieldRow(edit entries: Draft, field: Field, day: Day) {
       <small class="reach">
         {hints.reach_of(store.ledger, @spot, fresh, is_return: @entries.intent is :restore(_))}
       </small>
-    } else if @entries.back_on is not none and @entries.entered.has(field) {
+    } else if @entries.until is not none and @entries.entered.has(field) {
       <small class="unchanged">"Already in force, so it isn't recorded again with that end."</small>
     }
   </label>
@@ -221,9 +227,9 @@ view ReportsHandedOn(edit entries: Draft, day: Day) {
       day={day}
       chosen={@boss.target()}
       except={@entries.id(store.ledger)}
-      typed={if @entries.destination is :searching(words) { words } else { none }}
-      on.search={@entries.search_destination(value)}
-      on.pick={@entries.destination = :picked(value)}
+      typed={if @entries.ending.destination is :searching(words) { words } else { none }}
+      on.search={@entries.ending.search(value)}
+      on.pick={@entries.ending.destination = :picked(value)}
     />
   </label>
 }

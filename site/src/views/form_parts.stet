@@ -27,7 +27,7 @@ pub view DayField(label: Str, edit date: time.Date?, is_fixed: Bool = false) {
   </label>
 }
 
-pub view BackField(label: Str, edit back_on: Day?) {
+pub view OptionalDayField(label: Str, edit day: Day?) {
   var date: time.Date? = none
 
   <label>
@@ -37,7 +37,7 @@ pub view BackField(label: Str, edit back_on: Day?) {
       min={dates.earliest}
       max={dates.latest}
       value={edit @date}
-      on.input={@back_on = dates.entered(@date)}
+      on.input={@day = dates.entered(@date)}
     />
   </label>
 }
