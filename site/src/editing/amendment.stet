@@ -5,7 +5,6 @@ import ../reports/names { name_of }
 import ../rules/directory { has_to_last }
 import ../rules/ledger { Ledger, Spot }
 import ../rules/schema { Day, Id }
-import ./version { Version }
 
 pub table Amendment | title: Str                | verb: Str {
   move              | "Move to another date"    | "Move"
@@ -64,20 +63,6 @@ fn offers_of(
     part: if amendment is :end { :end } else { line.part },
     is_own,
   })
-}
-
-// Returns the offers of `now`, with just those ticked that were ticked among the `earlier` offers
-// of `seen`. Returns none if one of those is no longer offered by itself.
-pub fn with_ticks(offers: [Offer], now: Version, earlier: [Offer], seen: Version) -> List<Offer>? {
-  var kept = offers.map(offer => Offer { ..offer, is_ticked: false })
-  for ticked in earlier.filter(offer => offer.is_ticked) {
-    var spots = List<Spot>()
-    for spot in ticked.spots { spots.push(try now.place_of(spot, seen)) }
-    at = try kept.find_where(it => it.spots == spots and (it.part is :end) == (ticked.part is :end))
-    kept[at].is_ticked = true
-  }
-
-  kept
 }
 
 pub fn ticked_starts(offers: [Offer]) -> List<Spot> {

@@ -1,7 +1,8 @@
-// The form that's open, if any.
+// The form that's open, if any, and how much it has seen of other tabs' edits.
 import widgets/toasts
 import ../editing/amendment { Amendment }
 import ../editing/draft { Draft, Intent }
+import ../editing/following { Loss, Update }
 import ../editing/version { Version }
 import ../rules/schema { Day, Id, Kind }
 import ./calendar
@@ -22,17 +23,16 @@ live loss = loss_of(@opened, store.current)
 // A form is never drawn once what it was opened for has gone, so it can't be saved to another.
 pub live open = if @loss is none { @opened?.form } else { none }
 
-fn loss_of(last: Opened?, now: Version) -> Text? {
+fn loss_of(last: Opened?, now: Version) -> Loss? {
   Opened { form, seen } = try last
-  id = match form {
+  subject = match form {
     :change(start, _) => start.subject()
     :amend(_, amended, _) => some(amended)
     :staff_list(_) => none
     :find => return none
   }
 
-  if now.replaces(seen) { return "replaced the whole directory" }
-  if now.keeps(try id, seen) { none } else { "removed its record" }
+  Update { seen, now }.loss_for(subject)
 }
 
 task close_a_lost_form {
@@ -41,9 +41,22 @@ task close_a_lost_form {
   give_up(@loss else return)
 }
 
+// A form that holds choices or ticks calls this whenever the directory changes. `take_in` brings
+// those up to date, or else returns why the form has to close.
+pub fn follow(take_in: fn(Update) -> Loss?) {
+  Opened { form, seen } = @opened else return
+
+  // That closes it anyway, and catching up would hide it.
+  if @loss is not none { return }
+  match take_in(Update { seen, now: store.current }) {
+    some(found) => give_up(found)
+    none => @opened = Opened { form, seen: store.current }
+  }
+}
+
 // Closes the form, and says what another tab did to it.
-pub fn give_up(deed: Str) {
-  said = "The form was closed and nothing was saved, since another tab {deed}."
+fn give_up(found: Loss) {
+  said = "The form was closed and nothing was saved, since another tab {found.deed}."
   toasts.show(said, kind: :warning, duration: 0s)
   close()
 }

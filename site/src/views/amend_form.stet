@@ -2,7 +2,8 @@
 import time
 import widgets/dialog
 import widgets/toasts
-import ../editing/amendment { Amendment, Offer, offers_for, ticked_ends, ticked_starts, with_ticks }
+import ../editing/amendment { Amendment, Offer, offers_for, ticked_ends, ticked_starts }
+import ../editing/following { follow_ticks }
 import ../editing/hints
 import ../editing/refusals { explain }
 import ../reports/dates
@@ -14,7 +15,6 @@ import ./form_parts { DayField, Problem }
 pub view AmendForm(what: Amendment, id: Id, day: Day) {
   live offered = offers_for(store.ledger, what, id, day)
   var offers = @offered
-  var seen = store.current
   var date: time.Date? = if what is :end { none } else { dates.date_of(day) }
   var problem: Text? = none
   live starts = ticked_starts(@offers)
@@ -27,9 +27,7 @@ pub view AmendForm(what: Amendment, id: Id, day: Day) {
   task follow_other_tabs {
     restart on store.current
 
-    @offers = with_ticks(@offered, store.current, @offers, @seen)
-      else return forms.give_up("changed something that was ticked")
-    @seen = store.current
+    forms.follow(update => follow_ticks(edit @offers, @offered, update))
   }
 
   fn save() {
@@ -56,6 +54,8 @@ pub view AmendForm(what: Amendment, id: Id, day: Day) {
     forms.close()
   }
 
+  // The message goes with your own input. It can't wait for `offers` to change, as the change form's
+  // does for its entries, since another tab's edit changes those too.
   <dialog.Dialog aria-labelledby="form-title" class="editor" on.close={forms.close()}>
     <form on.submit={save()} on.input={@problem = none}>
       <h2 id="form-title">{what.title}</h2>

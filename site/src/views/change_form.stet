@@ -3,8 +3,8 @@ import router
 import time
 import widgets/dialog
 import widgets/toasts
-import ../editing/correction { Corrected }
 import ../editing/draft { Draft, Handover }
+import ../editing/following { Corrected, follow_choices }
 import ../editing/hints
 import ../editing/objections { problem_with }
 import ../editing/refusals { explain }
@@ -25,29 +25,23 @@ pub view ChangeForm(start: Draft, first_day: Day) {
   var date: time.Date? = dates.date_of(first_day)
   var problem: Text? = none
   var is_dismissing = false
-  var seen = store.current
   var corrected = Corrected()
   live day = dates.entered(@date) else first_day
-  live is_lost = @corrected.is_lost(@entries)
+  live loss = @corrected.loss(@entries)
 
+  // A correction can also be lost later, when you touch a field whose change has gone.
   task follow_other_tabs {
-    restart on store.current
+    restart on store.current, @loss
 
-    before = @seen.staff.ledger
-    for id in 0..before.records.size {
-      if not store.current.keeps(id, @seen) { @entries.forget(id, name_of(before, id, @day)) }
-    }
-
-    @corrected.follow(start, first_day, store.current, @seen)
-    @seen = store.current
+    forms.follow(update => {
+      follow_choices(edit @entries, @day, update)
+      @corrected.follow(start, first_day, update)
+      @loss
+    })
   }
 
-  task close_a_lost_correction {
-    run while @is_lost
-
-    forms.give_up("moved or removed a change that you were correcting")
-  }
-
+  // The message is about these, so it goes when they change, even by another tab taking a choice
+  // away. Its other edits leave them alone, and so the message stays.
   task forget_the_problem {
     restart on @entries, @date
 
@@ -102,8 +96,8 @@ pub view ChangeForm(start: Draft, first_day: Day) {
           on.input={@entries.note = value}
         />
       </label>
-      if hints.lost_note(@entries, store.ledger, @day) is some(loss) {
-        <small class="reach">{loss}</small>
+      if hints.lost_note(@entries, store.ledger, @day) is some(warning) {
+        <small class="reach">{warning}</small>
       }
       if start.intent is :end(id) {
         <p class="reach">

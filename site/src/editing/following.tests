@@ -1,13 +1,11 @@
-// Has another tab make drawn edits under an open dialog. Each change has a text of its own, so
+// Has another tab make edits under an open dialog. Each drawn change has a text of its own, so
 // these tests always know which is which, however its dates are altered.
 import messages
 import ../rules/directory { Directory }
 import ../rules/fixtures { change, cy, di, small_office, temporary }
 import ../rules/ledger { Ledger, Spot }
 import ../rules/schema { Field, Value }
-import ./amendment { Amendment, Offer, offers_for, ticked_ends, ticked_starts, with_ticks }
-import ./correction { Corrected }
-import ./draft { Draft }
+import ./amendment { Amendment, Offer, offers_for, ticked_ends, ticked_starts }
 import ./version { Marks, Version }
 
 with Intl = messages.English {}
@@ -86,17 +84,18 @@ test "whatever another tab does, just the same things are ticked, or else the di
   ticks: u8,
 ) {
   for (before, after) in edits_of(steps) {
+    (seen, now) = (unmarked(before), unmarked(after))
     for day in 0..=3 {
       var shown = offers_for(before.ledger, what, di, day)
       for at in 0..shown.size { shown[at].is_ticked = ((ticks >> (at % 8)) & 1) == 1 }
       fresh = offers_for(after.ledger, what, di, day)
       wanted = ticked_in(before.ledger, shown)
       can_stay = wanted.all(it => fresh.any(offer => meaning_of(after.ledger, offer) == it))
-      followed = with_ticks(fresh, unmarked(after), shown, unmarked(before))
-      expect followed.map(offers => ticked_in(after.ledger, offers))
-        == if can_stay { some(wanted) } else { none }
-      if followed is some(offers) {
-        expect offers.map(offer => offer.label) == fresh.map(offer => offer.label)
+      loss = follow_ticks(edit shown, fresh, Update { seen, now })
+      expect loss == if can_stay { none } else { some(Loss.ticked) }
+      if can_stay {
+        expect ticked_in(after.ledger, shown) == wanted
+        expect shown.map(offer => offer.label) == fresh.map(offer => offer.label)
       }
     }
   }
@@ -108,6 +107,7 @@ test "a correction closes just if its change has left the day, and never saves t
   var form = Draft { kind: :person, intent: :correct(di) }
   form.entered[:location] = :text("Oslo")
   for (before, after) in edits_of(steps) {
+    (seen, now) = (unmarked(before), unmarked(after))
     for day in 0..=3 {
       spot = Spot { id: di, field: :location, day }
       until = (before.ledger.starting(di, :location, day) else continue).until
@@ -118,13 +118,42 @@ test "a correction closes just if its change has left the day, and never saves t
       )
 
       var corrected = Corrected()
-      corrected.follow(form, day, unmarked(before), unmarked(before))
-      corrected.follow(form, day, unmarked(after), unmarked(before))
-      expect corrected.is_lost(form) == (found?.day != day)
-      if corrected.is_lost(form) { continue }
+      corrected.follow(form, day, Update { seen, now: seen })
+      corrected.follow(form, day, Update { seen, now })
+      expect corrected.loss(form) == if found?.day == day { none } else { some(Loss.corrected) }
+      if found?.day != day { continue }
       is_same_end =
         form.to_change(after.ledger, day).values.get((di, :location))?.until == found?.until
       expect (corrected.problem(form, after.ledger) is none) == is_same_end
     }
   }
+}
+
+fn place_after(spot: Spot, seen: Version, now: Version) -> Spot? {
+  Update { seen, now }.place_of(spot)
+}
+
+test "a change is told from an earlier one with its value, and from a new record's" {
+  var staff = small_office()
+  for (day, place) in [(10, "Oslo"), (20, "Rome"), (30, "Oslo")] {
+    staff.record(change(day, di, :location, :text(place)))
+  }
+
+  (seen, spot) = (unmarked(staff), Spot { id: di, field: :location, day: 30 })
+  staff.move([spot], 35)
+  expect place_after(spot, seen, unmarked(staff)) == Spot { ..spot, day: 35 }
+  expect place_after(spot, seen, Version { staff, marks: Marks { stamps: [(di, "new")] } }) is none
+  staff.erase([Spot { ..spot, day: 35 }])
+  expect place_after(spot, seen, unmarked(staff)) is none
+}
+
+test "when another tab leaves one change where two alike were, neither is taken for it" {
+  var staff = small_office()
+  for end in [30, 20] {
+    staff.record(temporary(10, end, di, :location, :text("Oslo")))
+  }
+
+  (seen, spot) = (unmarked(staff), Spot { id: di, field: :location, day: 10 })
+  staff.move([], 40, ends: [Spot { ..spot, until: 20 }])
+  expect place_after(Spot { ..spot, until: 30 }, seen, unmarked(staff)) is none
 }
