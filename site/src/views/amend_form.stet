@@ -54,8 +54,8 @@ pub view AmendForm(what: Amendment, id: Id, day: Day) {
     forms.close()
   }
 
-  // The message goes with your own input. It can't wait for `offers` to change, as the change form's
-  // does for its entries, since another tab's edit changes those too.
+  // The message goes with your own input. It can't wait for `offers` to change, as the change
+  // form's does for its entries, since another tab's edit changes those too.
   <dialog.Dialog aria-labelledby="form-title" class="editor" on.close={forms.close()}>
     <form on.submit={save()} on.input={@problem = none}>
       <h2 id="form-title">{what.title}</h2>

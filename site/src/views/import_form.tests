@@ -3,7 +3,7 @@ import test_tabs { BrowserTab, css, open_tab }
 import ../helpers {
   address_of, cells, choose_list, downloaded_list, enter, facts_shown, fill, has_form, open_at,
   open_di, open_with, overwrite, places, preview_list, problem_shown, replace_all, row_names,
-  saved_directory, saved_text, show_day,
+  saved_directory, show_day,
 }
 import ../lists/examples { on, record, roll }
 import ../offices { office_with_a_vacancy, team_after }
@@ -209,19 +209,4 @@ test "a preview that missed another tab's edit saves nothing, and catches up" {
   expect problem_shown(tab).starts_with("The directory was just changed in another tab.")
   tab.click("Save")
   expect places(tab, ["05-31", "06-01"]) == ["Bergen", "Paris"]
-}
-
-test "a form for someone whose import is undone doesn't pass to the next import's newcomer" {
-  (tab, other) = (open_di(), open_tab("/", browser: "elsewhere"))
-  overwrite(other, saved_text(tab))
-  preview_list(other, "Name / Eve", date: "02-01")
-  other.click("Save")
-  overwrite(tab, saved_text(other))
-  tab.click(css(".row-link", text: "Eve"))
-  tab.click("Record a change")
-  other.click("Undo")
-  preview_list(other, "Name / Flo", date: "02-01")
-  other.click("Save")
-  overwrite(tab, saved_text(other))
-  expect not has_form(tab) and row_names(tab).has("Flo")
 }

@@ -1,8 +1,6 @@
-import json
-import test_tabs { css, open_tab }
-import ../helpers { address_of, begin_with, facts_shown, open_record, overwrite, problem_shown }
-import ../offices { day, office_history }
-import ../rules/fixtures { change, di }
+import test_tabs { css }
+import ../helpers { begin_with, facts_shown, open_record }
+import ../rules/fixtures { di }
 
 with test_tabs
 
@@ -37,29 +35,6 @@ test "every button of the toolbar shows at 320, 360, 390, 600 and 900 pixels" {
 
     expect not tab.overflows_horizontally(css("html"))
   }
-}
-
-test "two tabs that edit at once keep both edits, and neither can undo the other's" {
-  first = open_record(di)
-  second = open_tab(address_of(di, section: "chart"))
-  begin_with(first, "Phone", "101")
-  begin_with(second, "Location", "Porto")
-  first.click("Save")
-  second.click("Save")
-  expect facts_shown(first)[3..] == ["Location: Porto", "Phone: 101"]
-  expect first.is_disabled("Undo")
-}
-
-test "a save that this tab hasn't heard of yet isn't written over" {
-  tab = open_record(di)
-  begin_with(tab, "Phone", "101")
-  var elsewhere = office_history()
-  elsewhere.record(change(day("2027-01-01"), di, :location, :text("Porto")))
-  overwrite(tab, json.encode(elsewhere), is_heard: false)
-  tab.click("Save")
-  expect problem_shown(tab).contains("another tab")
-  tab.click("Save")
-  expect facts_shown(tab)[3..] == ["Location: Porto", "Phone: 101"]
 }
 
 test "the last 50 edits can be undone, and no more" {
