@@ -7,11 +7,6 @@ pub fn Directory.erase(edit self, spots: [Spot], ends: [Spot] = []) {
   claim never panics
   claim if fails { identical(self, old self) }
   claim if succeeds { spots.all(spot => @ledger.entry(spot) is none) }
-  claim every spot: Spot {
-    spots.has(spot)
-      or is_swept(spot, ends, none)
-      or @ledger.entry(spot) == (old @ledger).entry(spot)
-  }
 
   // A change that loses its end lasts, with the value and the note that it had.
   claim if succeeds {
@@ -20,6 +15,7 @@ pub fn Directory.erase(edit self, spots: [Spot], ends: [Spot] = []) {
     }
   }
 
+  // Every other change stays, unless one of the same day is lengthened over it.
   claim if succeeds { is_erased(old @ledger, spots, ends, @ledger) }
   claim strands_nothing(old @ledger, @ledger)
 
@@ -95,12 +91,6 @@ fn with_ends(before: Ledger, ends: [Spot], until: Day?) -> Ledger {
   claim never fails :clash(_, _)
   claim if succeeds { keeps_form(before, result) }
   claim if succeeds { ends.all(spot => spot.day < stop_of(until)) }
-  claim if succeeds {
-    every spot: Spot {
-      is_swept(spot, ends, until) or result.entry(spot) == before.entry(spot)
-    }
-  }
-
   claim if succeeds {
     every spot in ends { has_new_end(before, result, spot, until) }
   }
@@ -197,16 +187,6 @@ fn is_replaced_until(ledger: Ledger, spot: Spot, end: Day) -> Bool {
   entries.any(it => it.day == spot.day and end <= stop_of(it.until) < stop_of(spot.until))
 }
 
-// Whether one of `ends` has this spot's start, and has this spot's end on its way to `until`.
-spec fn is_swept(spot: Spot, ends: [Spot], until: Day?) -> Bool {
-  any moved in ends {
-    moved.starts_with(spot)
-      and (spot.until == moved.until
-        or spot.until == until
-        or stop_of(moved.until) < stop_of(spot.until) < stop_of(until))
-  }
-}
-
 // Moves the start of each entry in `spots`, and the end of each in `ends`, to another day. A
 // lasting entry in `ends` gets its first end. A start never writes over an entry that's staying.
 pub fn Directory.move(edit self, spots: [Spot], day: Day, ends: [Spot] = []) {
@@ -220,21 +200,13 @@ pub fn Directory.move(edit self, spots: [Spot], day: Day, ends: [Spot] = []) {
     spots.all(spot => day < stop_of(spot.until)) and ends.all(spot => spot.day < day)
   }
 
-  claim if succeeds {
-    spots.all(spot => is_swept(spot, ends, day) or has_arrived(before, @ledger, spot, day))
-  }
-
-  claim every spot: Spot {
-    if before.entry(spot) is some(entry) and not spots.has(spot) and not is_swept(spot, ends, day) {
-      @ledger.entry(spot) == entry
-    }
-  }
-
   // A change whose end is moved keeps its start, its value and its note.
   claim if succeeds {
     every spot in ends { has_new_end(before, @ledger, spot, day) }
   }
 
+  // One whose start is moved keeps its end, its value and its note. Every other change stays,
+  // unless one of the same day is lengthened over it.
   claim if succeeds { is_moved(before, spots, ends, day, @ledger) }
   claim strands_nothing(before, @ledger)
 
