@@ -76,6 +76,10 @@ pub proof fn a_closing_changes_nothing_else(
   shows_the_latest(after, seen.id, seen.field, seen.day)
   if seen.field is :reports_to and form.hands_on(before, seen.id, day) {
     a_move_shows_while_it_lasts(form, before, after, day, seen)
+  } else if seen.id == form.id(before) and seen.field is :status {
+    prove after.entry(Spot { id: seen.id, field: :status, day })?.value == Value.ended
+  } else {
+    shows_no_other_change(form, before, after, day, seen)
   }
 }
 
