@@ -71,8 +71,6 @@ pub proof fn a_closing_changes_nothing_else(
 
   claim spares_other_lines(before, form.id(before), after, seen)
 
-  shows_the_latest(before, seen.id, seen.field, day)
-  shows_the_latest(before, seen.id, seen.field, seen.day)
   shows_the_latest(after, seen.id, seen.field, seen.day)
   if seen.field is :reports_to and form.hands_on(before, seen.id, day) {
     a_move_shows_while_it_lasts(form, before, after, day, seen)

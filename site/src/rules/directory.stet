@@ -223,11 +223,7 @@ pub fn with_change(before: Ledger, change: Change) -> Ledger {
   claim succeeds or fails :misfit
 
   var after = copy before
-  for at, kind in change.adds {
-    invariant has_added(before, change.adds[..at], after)
-
-    _ = after.add(kind)
-  }
+  for kind in change.adds { _ = after.add(kind) }
 
   for (id, field), NewValue { value, until, note } in change.values {
     invariant if before.is_well_formed() { after.is_well_formed() }
@@ -238,9 +234,6 @@ pub fn with_change(before: Ledger, change: Change) -> Ledger {
     }
 
     target = Spot { id, field, day: change.day, until }
-    prove every wanted: Ledger {
-      if is_recorded(before, change, wanted) { wanted.entry(target)?.value == value }
-    }
 
     if not after.fits(target, value) { fail Refusal.misfit }
     after.enter(id, field, Entry { day: change.day, value, note, until })

@@ -32,7 +32,6 @@ pub fn loop_above(ledger: Ledger, start: Id, day: Day) -> List<Id>? {
       every earlier in 0..i { path[earlier] != path[i] }
     }
 
-    invariant path.size <= ledger.records.size + 1
     decreases ledger.records.size + 1 - path.size
 
     current = try ledger.link(current, :reports_to, day)

@@ -136,8 +136,10 @@ pub proof fn timelines_go_by_entries(one: Timeline, other: Timeline) {
 
   claim identical(one, other)
 
-  // Each has all of the other's entries.
+  // The other has all of this one's entries.
   prove every entry in one.entries { other.entry(entry.day, entry.until) == entry }
+
+  // And the reverse. The prover can do without this, but a reader needs both halves.
   prove every entry in other.entries { one.entry(entry.day, entry.until) == entry }
 
   // Both are sorted, with no ties, and they have the same members.
