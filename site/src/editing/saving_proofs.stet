@@ -147,7 +147,7 @@ pub proof fn an_absence_changes_nothing_else(
 }
 
 // What a report's line reads as, once its move has been entered.
-proof fn a_move_shows_while_it_lasts(
+pub proof fn a_move_shows_while_it_lasts(
   form: Draft,
   before: Ledger,
   after: Ledger,

@@ -199,6 +199,9 @@ pub spec fn Ledger.changes_on(self, id: Id, day: Day) -> Bool {
 // Returns the note for an imported value or a closing's move. Having none of their own, they keep
 // those that their field had for that day.
 pub fn Ledger.kept_note(self, id: Id, field: Field, day: Day) -> Text {
+  claim terminates
+  claim never panics
+
   @replaced_notes(id, field, day).join(" ")
 }
 
