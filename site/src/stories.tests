@@ -43,8 +43,9 @@ test "a newcomer brings in three people, and records a plan, a late transfer and
   open_row(tab, "Bo")
   record_leaving(tab, "06-01")
   open_row(tab, "Di")
-  expect places(tab, ["02-01", "08-31", "09-01"]) == ["Leeds", "Leeds", "Oslo"]
-  expect shown_on(tab, "Manager", ["05-31", "06-01"]) == ["Bo", "Ada acting"]
+  dates: List<Str> = ["02-01", "05-31", "06-01", "08-31", "09-01"]
+  expect places(tab, dates) == ["Leeds", "Leeds", "Leeds", "Leeds", "Oslo"]
+  expect shown_on(tab, "Manager", dates) == ["Bo", "Bo", "Ada acting", "Ada acting", "Ada acting"]
 }
 
 test "a closing's move of a loan still ends with the loan once a later change is removed" {

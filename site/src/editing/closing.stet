@@ -92,9 +92,9 @@ spec fn Draft.chosen_boss(self, ledger: Ledger, day: Day) -> Value {
   }
 }
 
-// A report goes where it was chosen to, until its move is over, and keeps its own note.
-// The end comes from the code, whose claim above says what it has to be. So does the note, which is
-// only tested.
+// A report goes where it was chosen to, until its move is over, and keeps its own note. This shares
+// two helpers with the code. `end_of_move` has a claim of its own, but `kept_note`'s answer is only
+// tested.
 spec fn Draft.move_of(self, ledger: Ledger, report: Id, day: Day) -> NewValue {
   NewValue {
     value: @chosen_boss(ledger, day),
